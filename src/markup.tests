@@ -1,0 +1,54 @@
+fn links(text: Str) -> Text {
+  scan(text).link_targets.map(target => target.of(text)).join(",")
+}
+
+fn quoted(text: Str) -> Text { scan(text).quoted.map(span => span.of(text)).join(",") }
+
+// Writes each call as name(argument;argument), in the order that they close.
+fn calls(text: Str) -> Text {
+  scan(text).calls
+    .map(
+      call => "{call.name.of(text)}({call.arguments.map(field => field.span.of(text)).join(";")})"
+    )
+    .join(" ")
+}
+
+test links {
+  "[[A]] [[B|b]] [C] [[D]"                   => "A,B"
+  "[[File:A.png|thumb|See [[B]]]]"           => "B,File:A.png"
+  "[[[A]]]"                                  => "A"
+  "<!-- [[A]] --> [[B]] <!-- [[C]]"          => "B"
+  "<NoWiki>[[A]]</nowiki > <nowiki /> [[B]]" => "B"
+  `<syntaxhighlight lang="lua">s = [[A]]</pre></syntaxhighlight>[[B]]` => "B"
+  "<pre>[[A]]"                               => ""
+  "<present> [[A]] <pre-release> [[B]]"      => "A,B"
+  "<ref name=a>[[A]]</ref> <ref>[[B]]"       => "A,B"
+  "é[[É]]"                                   => "É"
+}
+
+test calls {
+  `{{A|x=1|{{B|y}}}}`                    => `B(y) A(x=1;{{B|y}})`
+  `{{A|[[B|b]]|c}}`                      => `A([[B|b]];c)`
+  `{{A|{{{1|x}}}}}`                      => `A({{{1|x}}})`
+  `{{{{A}}|x}}`                          => `A() {{A}}(x)`
+  `{{A|<nowiki>|}}</nowiki>|<!--|-->}}`  => `A(<nowiki>|}}</nowiki>;<!--|-->)`
+  `{{A|<gallery>a.png|{{B}}</gallery>}}` => `B() A(<gallery>a.png|{{B}}</gallery>)`
+  `{{A|<code>a|b</code>}}`               => `A(<code>a;b</code>)`
+  `{{A|[[B}}`                            => ""
+  `{{ {{A}} }`                           => "A()"
+  "\{\{A|\n== a|b ==\n}}"                => "A(\n== a|b ==\n)"
+}
+
+test quoted {
+  "a <code>b <tt>c</tt></code> d" => "<code>b <tt>c</tt></code>"
+  "</code> <kbd>a"                => "<kbd>a"
+  " a\nb\n c"                     => " a, c"
+  "\{\{A\n |x=\n   y\n}}"         => ""
+  "\{\{A\n y"                     => " y"
+  "\{|\n | cell\n |}"             => ""
+}
+
+test "an argument's name ends at its own first equals sign" {
+  arguments = scan(`{{A|x=y=z|[[B|=]]|<ref name=a/>}}`).calls[0].arguments
+  expect arguments.map(field => field.equals) == [some(5), none, none]
+}
