@@ -1,0 +1,113 @@
+// The places in a page that a change may rewrite, by what each one is about. None of them is in
+// quoted code.
+import ./markup { Call, Field }
+import ./spans { Span }
+import ./titles
+
+// Titles are canonical, and include their namespace. A parameter with no name has its number.
+pub type Subject = link(Text) | category(Text) | parameter(template: Text, name: Text)
+
+pub type Outline { pub readonly text: Text, places: Map<Subject, List<Span>> }
+
+pub fn Outline.of(take text: Text) -> Outline {
+  found = markup.scan(text)
+  reader = Reader {
+    text,
+    comment_ends: Map.of(found.comments, comment => (comment.start, comment.end)),
+    comment_starts: Map.of(found.comments, comment => (comment.end, comment.start)),
+  }
+
+  var all = found.link_targets.filter_map(target => reader.link(target))
+  for call in found.calls { all.append(reader.parameters(call)) }
+  all.sort_by_int(place => place.span.start)
+
+  quoted = spans.outermost(found.quoted)
+  var places = Map<Subject, List<Span>>()
+  for place in take all {
+    Place { subject, span } = take place
+    if spans.is_inside(quoted, span.start) or spans.is_inside(quoted, span.end) { continue }
+    edit known = places.get_or_insert(subject, [])
+    if not (known.last() is some(outer) and span.start <= outer.end) { known.push(span) }
+  }
+
+  Outline { text, places }
+}
+
+// Returns a link's title, a category's name or a parameter's value, wherever the page has one, in
+// order. If one of them holds another, only the outer one is listed.
+pub fn Outline.places_of(self, subject: Subject) -> [Span] {
+  if @places.get(subject) is some(places) { places } else { [] }
+}
+
+data Place { subject: Subject, span: Span }
+
+type Reader { text: Str, comment_ends: Map<Size, Size>, comment_starts: Map<Size, Size> }
+
+const ends_title = ascii_set(`#{`)
+
+fn Reader.link(self, target: Span) -> Place? {
+  var span = @trimmed(target)
+  if span.of(@text).find_in(ends_title) is some(size) {
+    rest = span.of(@text)[size..]
+
+    // {{!}} stands for a pipe. Any other template makes the title unknown.
+    if not (rest.starts_with("#") or rest.starts_with(`{{!}}`)) { return none }
+    span = @trimmed(Span { start: span.start, end: span.start + size })
+  }
+
+  // A leading colon makes a plain link of what would otherwise put the page in a category.
+  has_colon = span.of(@text).starts_with(":")
+  if has_colon { span = @after_colon(span) }
+  title = try titles.canonical(span.of(@text))
+  if titles.is_in("Category", title) and not has_colon {
+    Place { subject: :category(title), span: @after_colon(span) }
+  } else {
+    Place { subject: :link(title), span }
+  }
+}
+
+fn Reader.after_colon(self, span: Span) -> Span {
+  colon = span.of(@text).find(':') else panic("the caller has seen a colon")
+  @trimmed(Span { start: span.start + colon + 1, end: span.end })
+}
+
+fn Reader.parameters(self, call: Call) -> List<Place> {
+  template = titles.canonical_in("Template", @trimmed(call.name).of(@text)) else return []
+  var places = List<Place>(), position = 0
+  for argument in call.arguments {
+    Field { span, equals } = argument
+    if equals is some(at) {
+      name = @trimmed(Span { start: span.start, end: at }).of(@text)
+      if name.has('{') { continue }  // It's worked out by another template.
+      value = @trimmed(Span { start: at + 1, end: span.end })
+      places.push(Place { subject: :parameter(template, name), span: value })
+    } else {
+      position += 1
+      places.push(Place { subject: :parameter(template, "{position}"), span: @trimmed(span) })
+    }
+  }
+
+  places
+}
+
+const indent = ascii_set(" \t")
+
+// Leaves out the white space and comments at both ends. If that's all there is, the result is the
+// empty span where a value would go, which is on the first line.
+fn Reader.trimmed(self, span: Span) -> Span {
+  var start = span.start, end = span.end
+  while start < end {
+    start = if @text[start].is_space() { start + 1 } else { @comment_ends.get(start) else break }
+  }
+
+  if start >= end {
+    gap = @text.bytes[..end].skip(span.start, indent)
+    return Span { start: gap, end: gap }
+  }
+
+  loop {
+    end = if @text[end - 1].is_space() { end - 1 } else { @comment_starts.get(end) else break }
+  }
+
+  Span { start, end }
+}

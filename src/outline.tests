@@ -1,0 +1,69 @@
+// Returns the text with «» around each place of the subject.
+fn marked(text: Str, subject: Subject) -> Text {
+  var result = copy text
+  for span in reverse Outline.of(text).places_of(subject) {
+    result.insert(span.end, "»")
+    result.insert(span.start, "«")
+  }
+
+  result
+}
+
+// Checks that the places are just those that are marked.
+fn check_places(subject: Subject, expected: Str) {
+  expect marked(expected.replace("«", "").replace("»", ""), subject) == expected
+}
+
+test "a link's place is its title" {
+  check_places(
+    :link("Old sword"),
+    each(
+      "[[«Old sword»]]s [[ «old_sword» #Stats|it]] [[:«Old sword»]] [[Old swords]] Old sword",
+      `{{Box|a=[[«Old sword»{{!}}it]]}} [[Old sword{{S}}]] [[«Old sword»#{{S}}]]`,
+      "[[File:A.png|[[«Old sword»<!-- sic -->]]]] [[A|Old sword]]",
+    ),
+  )
+}
+
+test "a link to a category isn't a membership" {
+  check_places(:category("Category:Old"), "[[category: «old» |key]] [[:Category:Old]] [[Old]]")
+  check_places(:link("Category:Old"), "[[Category:Old]] [[:«Category:Old»]]")
+}
+
+test "quoted code has no places" {
+  check_places(:link("A"), "<code>[[A]]</code>[[«A»]]<pre>[[A]]</pre>\n s = [[A]]\n[[«A»]]")
+  check_places(
+    :parameter("Template:T", "a"),
+    each(
+      `<code>{{T|a=1}}</code> {{T|a=«<code>1</code>»}}`,
+      `{{T|a=<code>x|y</code>}} {{T|b=<code>x|a=y</code>}}`,
+    ),
+  )
+}
+
+test "a parameter's place is its value, without the space and comments around it" {
+  check_places(
+    :parameter("Template:T", "a"),
+    each(
+      "\{\{ t\n | a = «1 2» <!-- checked -->\n | A = 3\n}}",
+      "\{\{T\n|a = «»\n|a=«»<!-- none -->}}",
+      `{{Template:T<!-- c -->|<!-- c -->a=«x=y»}} {{T2|a=1}} {{{T|a=1}}}`,
+    ),
+  )
+}
+
+test "a parameter belongs to the innermost template" {
+  check_places(
+    :parameter("Template:T", "a"),
+    each(
+      `{{T|b={{U|a=1}}|a=«{{U|a=2}}»}}`,
+      `{{U|a={{#if:x|{{T|a=«1»}}}}}}`,
+      `{{T|a=«1»|b={{T|a=«2»}}}}`,
+      `{{T|a=«{{T|a=2}}»}}`,
+    ),
+  )
+}
+
+test "parameters without names are counted" {
+  check_places(:parameter("Template:T", "2"), `{{T|x|a=1| «y» |z}} {{T|2=«y»}} {{T|x}}`)
+}
