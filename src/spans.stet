@@ -23,3 +23,16 @@ pub fn is_inside(spans: [Span], position: Size) -> Bool {
   spans.get(spans.partition_point(span => span.end <= position)) is some(next)
     and next.start < position
 }
+
+// Returns the text with `replacement` in place of each span. They have to be in order and apart.
+pub fn splice(text: [u8], spans: [Span], replacement: [u8]) -> List<u8> {
+  var spliced = List<u8>(), done: Size = 0
+  for span in spans {
+    spliced.extend(text[done..span.start])
+    spliced.extend(replacement)
+    done = span.end
+  }
+
+  spliced.extend(text[done..])
+  spliced
+}

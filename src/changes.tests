@@ -1,0 +1,120 @@
+fn after(change: Change, text: Str) -> Text {
+  match change.apply(Outline.of(text)) {
+    :changed(page) => page.text
+    :nothing_to_change => "(nothing to change)"
+    :no_such_parameter => "(no such parameter)"
+    :breaks_markup => "(breaks markup)"
+  }
+}
+
+test "a rename keeps a link's section, label and spacing" {
+  rename = rename_link("old sword", "iSword")
+  expect after(rename, "[[ Old_sword#Stats |it]]\r\n[[old sword]]s")
+    == "[[ iSword#Stats |it]]\r\n[[iSword]]s"
+  expect after(rename, "<nowiki>[[Old sword]]</nowiki>") == "(nothing to change)"
+}
+
+test "a move keeps the sort key, and leaves links to the category" {
+  expect after(move_category("Old", "Category:New"), "[[:Category:Old]] [[category:Old|*]]")
+    == "[[:Category:Old]] [[category:New|*]]"
+}
+
+test "a value is set in every call that has the parameter" {
+  set = set_value("Item", "damage", " 12 ")
+  expect after(set, `{{Item|damage = 10 <!--x-->|drop={{item|damage=}}}}{{Item}}`)
+    == `{{Item|damage = 12 <!--x-->|drop={{item|damage=12}}}}{{Item}}`
+  expect after(set, `{{Item|damage=12}}`) == "(nothing to change)"
+  expect after(set, `{{Item|drop={{Other|damage=1}}}}`) == "(no such parameter)"
+}
+
+test "a value may have markup of its own, but can't spill out of its place" {
+  page = `{{T|a=1|b=2}} <nowiki>x</nowiki> <!-- y -->`
+  expect after(set_value("T", "a", `{{U|[[V|v]]}}`), page).starts_with(`{{T|a={{U|[[V|v]]}}|b=2}}`)
+
+  stray = each("1|b=3", "1}}", `{{U`, "[[V", "1<nowiki>", "1<!--", "<code>1")
+  expect after(set_value("T", "a", stray), page) == "(breaks markup)"
+  expect after(set_value("T", "1", "x=y"), `{{T|z}}`) == "(breaks markup)"
+}
+
+test "a change that makes no sense is turned down" {
+  expect rename_link("A", "B|C") fails :not_a_title
+  expect rename_link("A b", "a_b") fails :same_title
+  expect rename_link("A", each("Image:B", "category:B")) fails :changes_kind
+  expect move_category("A", "Category:A") fails :same_title
+  expect set_value("T", each(" ", "a=b"), "1") fails :not_a_parameter
+  expect set_value("T", "a", each("~~~~", `{{SUBST:U}}`)) fails :expanded_value
+}
+
+// A generated page is a tree, so the test knows what's live in it without parsing.
+type Piece =
+  | old_link
+  | other_link
+  | damage
+  | prose
+  | in_template(List<Piece>)
+  | in_caption(List<Piece>)
+  | in_code(List<Piece>)
+  | in_nowiki(List<Piece>)
+
+fn render(pieces: [Piece], title: Str, damage: Str) -> Text {
+  var text = ""
+  for piece in pieces {
+    text.add(match piece {
+      :old_link => "[[{title}|x]]"
+      :other_link => "[[Older]]"
+      :damage => "\{\{Item\n | damage = {damage} \n}}"
+      :prose => "\r\nOld é damage=10\t"
+      :in_template(inner) => "\{\{Box|damage={render(inner, title, damage)}}}"
+      :in_caption(inner) => "[[File:A.png|{render(inner, title, damage)}]]"
+      :in_code(inner) => "<code>{render(inner, "Old", "10")}</code>"
+      :in_nowiki(inner) => "<nowiki>{render(inner, "Old", "10").replace("<", "&lt;")}</nowiki>"
+    })
+  }
+
+  text
+}
+
+test "only the requested places change, however they're nested" (pieces: List<Piece>) {
+  var page = Outline.of(render(pieces, "Old", "10"))
+  for change in [rename_link("Old", "Newer"), set_value("Item", "damage", "7")] {
+    if change.apply(page) is :changed(changed) { page = changed }
+  }
+
+  expect page.text == render(pieces, "Newer", "7")
+}
+
+const tokens: List<Text> = [
+  `{{`,
+  `{{T|`,
+  "}}",
+  "}",
+  "[[",
+  "[[A",
+  "]]",
+  "|",
+  "a=",
+  "=",
+  "\n",
+  " ",
+  "é",
+  ":",
+  "#",
+  "<ref>",
+  "</ref>",
+  "<code>",
+  "</code>",
+  "<!--",
+  "-->",
+  "<pre",
+  ">",
+  "Category:",
+]
+
+test "in broken markup, a second try has nothing left to change" (choices: List<u8>) {
+  page = Outline.of(choices.map(choice => tokens[Int(choice) % tokens.size]).join(""))
+  for change in [rename_link("A", "B"), set_value("T", "a", "1"), set_value("T", "1", "")] {
+    if change.apply(page) is :changed(changed) {
+      expect change.apply(changed) is :nothing_to_change
+    }
+  }
+}
