@@ -1,0 +1,36 @@
+// Writes requests as a bot would. Each comes from the rule "main" of its bot.
+import json
+
+fn request(id: Str, bot: Str, page: Str, fields: [(Str, Str)]) -> Text {
+  var line = json.object().put("id", id).put("bot", bot).put("rule", "main").put("page", page)
+  for (name, value) in fields { line = line.put(name, value) }
+  "{line.finish()}\n"
+}
+
+pub fn rename(id: Str, page: Str, from: Str, to: Str, bot: Str = "Links") -> Text {
+  request(id, bot, page, [("action", "rename_link"), ("from", from), ("to", to)])
+}
+
+pub fn move(id: Str, page: Str, from: Str, to: Str) -> Text {
+  request(id, "Categories", page, [("action", "move_category"), ("from", from), ("to", to)])
+}
+
+pub fn set_damage(id: Str, page: Str, value: Str, bot: Str = "Stats") -> Text {
+  request(id, bot, page, [
+    ("action", "set_value"),
+    ("template", "Item"),
+    ("parameter", "damage"),
+    ("value", value),
+  ])
+}
+
+// Shortens report lines to "id:outcome id:outcome", sorted.
+pub fn outcomes(lines: Str) -> Text {
+  var pairs = List<Text>()
+  for line in lines.lines() {
+    report = json.parse(line)
+    pairs.push("{report.at("id").text()}:{report.at("outcome").text()}")
+  }
+
+  pairs.sorted().join(" ")
+}

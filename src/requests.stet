@@ -1,0 +1,65 @@
+// What bots send: one JSON object on each line.
+import json
+import ./changes { Change }
+import ./titles
+
+// One of a bot's jobs, such as "update the stats for patch 1.6". Many requests come from one rule.
+pub data Rule { bot: Text, name: Text }
+
+pub fn Rule.describe(self) -> Text { "{@bot}/{@name}" }
+
+// `id` is the bot's own label, which comes back in the report. `page` is a canonical title.
+pub data Request { id: Text, rule: Rule, page: Text, change: Change }
+
+pub data Malformed { reason: Text }
+
+pub fn parse(line: [u8]) -> Request {
+  read_request(json.parse(line).root()) catch e {
+    fail Malformed {
+      reason: match e {
+        Malformed(malformed) => malformed.reason
+        json.Error(error) => "{error}"
+        changes.Invalid(invalid) => invalid.message
+      },
+    }
+  }
+}
+
+fn read_request(fields: json.Node) -> Request {
+  change = read_change(fields)
+  Request {
+    id: fields.at("id").text(),
+    rule: Rule { bot: fields.at("bot").text(min: 1), name: fields.at("rule").text(min: 1) },
+    page: titles.canonical(fields.at("page").text()) else fail changes.Invalid.not_a_title,
+    change,
+  }
+}
+
+fn read_change(fields: json.Node) -> Change {
+  match fields.at("action").text() {
+    "rename_link" => {
+      allow_only(fields, ["from", "to"])
+      changes.rename_link(fields.at("from").text(), fields.at("to").text())
+    }
+    "move_category" => {
+      allow_only(fields, ["from", "to"])
+      changes.move_category(fields.at("from").text(), fields.at("to").text())
+    }
+    "set_value" => {
+      allow_only(fields, ["template", "parameter", "value"])
+      template = fields.at("template").text()
+      changes.set_value(template, fields.at("parameter").text(), fields.at("value").text())
+    }
+    else => fail Malformed { reason: "action must be rename_link, move_category or set_value" }
+  }
+}
+
+// A field that we don't know may be a condition that the bot relies on, so it isn't ignored.
+fn allow_only(fields: json.Node, names: [Str]) {
+  for member in fields.entries() {
+    name = member.name
+    if name is not "id" | "bot" | "rule" | "page" | "action" and not names.has(name) {
+      fail Malformed { reason: "this action has no field {name}" }
+    }
+  }
+}

@@ -1,0 +1,31 @@
+fn line(action: Str) -> Text {
+  `{"id":"7","bot":"Ann","rule":"links","page":"iron_sword",` + action + "}"
+}
+
+fn complaint(text: Str) -> Text {
+  _ = parse(text) catch e { return e.reason }
+  "none"
+}
+
+test "each action is read" {
+  expect parse(line(`"action":"rename_link","from":"A","to":"B"`)) == Request {
+    id: "7",
+    rule: Rule { bot: "Ann", name: "links" },
+    page: "Iron sword",
+    change: changes.rename_link("A", "B"),
+  }
+
+  expect parse(line(`"action":"move_category","from":"A","to":"B"`)).change
+    == changes.move_category("A", "B")
+  expect parse(line(`"action":"set_value","template":"T","parameter":"a","value":"1"`)).change
+    == changes.set_value("T", "a", "1")
+}
+
+test "a malformed request says what's wrong" {
+  expect complaint(line(`"action":"delete"`)).contains("must be rename_link")
+  expect complaint(line(`"action":"rename_link","from":"A"`)).contains("to")
+  expect complaint(line(`"action":"rename_link","from":"A","to":"B","only_if":"C"`))
+    .contains("only_if")
+  expect complaint(line(`"action":"rename_link","from":"A","to":"a"`)).contains("same title")
+  expect complaint("rename A to B") != "none"
+}
