@@ -1,0 +1,34 @@
+// How a request can end.
+
+pub type Outcome = applied | unnecessary | refused
+
+pub type Verdict =
+  | applied
+  | nothing_to_change
+  | superseded
+  | no_such_page
+  | not_wikitext
+  | no_such_parameter
+  | breaks_markup
+  | wiki_refused(code: Text)
+
+pub fn Verdict.outcome(self) -> Outcome {
+  match self {
+    :applied => :applied
+    :nothing_to_change | :superseded => :unnecessary
+    :no_such_page | :not_wikitext | :no_such_parameter | :breaks_markup | :wiki_refused(_) => :refused
+  }
+}
+
+pub fn Verdict.reason(self) -> Text? {
+  match self {
+    :applied => none
+    :nothing_to_change => "nothing outside quoted code needs this change"
+    :superseded => "a later request for this page undoes it"
+    :no_such_page => "the page doesn't exist"
+    :not_wikitext => "the page has no wikitext that can be read"
+    :no_such_parameter => "no call of the template on this page has that parameter"
+    :breaks_markup => "the new text would break the markup around it"
+    :wiki_refused(code) => "the wiki refused: {code}"
+  }
+}
