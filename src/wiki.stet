@@ -1,0 +1,159 @@
+// The wiki, through MediaWiki's Action API.
+import error
+import json
+import settings
+import web
+
+pub type Wiki { api: web.Client }
+
+// The token goes only to this URL's host, and no other code can read it.
+pub fn from_settings() -> Wiki {
+  url = settings.url("WIKI_URL") else fail error.other("WIKI_URL isn't set")
+  Wiki { api: web.Client { ..client_for(url), auth: web.bearer_from_env("WIKI_TOKEN", url) } }
+}
+
+// With `assert`, an expired token can't lead to an anonymous edit. With `maxlag`, an overloaded
+// wiki turns us away before its readers.
+fn client_for(url: Url) -> web.Client {
+  web.Client {
+    site: web.site("{url}?format=json&formatversion=2&assert=user&maxlag=5"),
+    timeout: 30s,
+    headers: [("user-agent", "wikiqueue/1.0")],
+  }
+}
+
+pub type Trouble =
+  // The wiki didn't do it, and may be asked again after this time.
+  | busy(LogLine, Duration)
+  // There's no telling whether the wiki did it.
+  | no_answer(LogLine)
+  // The account may do nothing until an operator sees to it.
+  | locked_out(code: Text)
+  // The wiki won't do it for this page.
+  | refused(code: Text)
+
+pub Trouble is Shown {
+  fn text(self) -> LogLine {
+    match self {
+      :busy(why, _) => "the wiki is unavailable: {why}"
+      :no_answer(why) => "the wiki gave no clear answer: {why}"
+      :locked_out(code) => "the wiki doesn't accept this account: {code}"
+      :refused(code) => "the wiki refused: {code}"
+    }
+  }
+}
+
+// Only this module can make a Page, so its text is always that of its revision. `id` stays the same
+// when a page is moved.
+pub type Page { pub readonly id: Int, pub readonly revision: Int, pub readonly text: Text }
+
+pub type Lookup = found(Page) | missing | not_wikitext
+
+// Returns the latest revision. A redirect isn't followed.
+pub fn Wiki.read(self, title: Str) -> Lookup fails Trouble {
+  answer = @get("/?action=query&prop=revisions&rvprop=ids%7Ccontent&rvslots=main&titles={title}")
+  lookup_in(answer.at("query")) catch e { fail Trouble.no_answer("{e}") }
+}
+
+fn lookup_in(query: json.Node) -> Lookup {
+  page = query.at("pages").item(0)
+  if query.at("interwiki").has_value() or is_absent(page) { return :missing }
+
+  revision = page.at("revisions").item(0)
+  revision_id = revision.at("revid").int()
+  slot = revision.at("slots").at("main")
+  if slot.at("texthidden").as_bool() == true or slot.at("contentmodel").text() != "wikitext" {
+    return :not_wikitext
+  }
+
+  :found(Page {
+    id: page.at("pageid").int(),
+    revision: revision_id,
+    text: slot.at("content").text(),
+  })
+}
+
+fn is_absent(page: json.Node) -> Bool {
+  page.at("missing").has_value() or page.at("invalid").has_value() or page.at("special").has_value()
+}
+
+pub fn Wiki.edit_token(self) -> Text fails Trouble {
+  answer = @get("/?action=query&meta=tokens")
+  answer.at("query").at("tokens").at("csrftoken").text() catch e { fail Trouble.no_answer("{e}") }
+}
+
+// `no_change` means that someone else had already made the same edit.
+pub type Saved = revision(Int) | no_change | conflict
+
+// Saves a text that was made from `base`. If someone has edited since, the wiki merges the two
+// edits or reports a conflict. It's sent only once, whatever happens.
+pub fn Wiki.save(self, base: Page, text: Str, summary: Str, token: Str) -> Saved fails Trouble {
+  // With basetimestamp, the wiki would ignore a conflict with an edit from this same account.
+  fields = web.form([
+    ("action", "edit"),
+    ("pageid", "{base.id}"),
+    ("baserevid", "{base.revision}"),
+    ("nocreate", "1"),
+    ("bot", "1"),
+    ("summary", summary),
+    ("text", text),
+    ("token", token),
+  ])
+  answer = @call("/", web.Request { method: "POST", body: :form(fields) }) catch trouble {
+    if trouble is :refused(code) and is_conflict(code) { return :conflict }
+    fail trouble
+  }
+
+  saved = answer.at("edit")
+  if saved.at("newrevid").as_int() is some(revision) { return :revision(revision) }
+  if saved.at("nochange").has_value() { return :no_change }
+  if saved.at("result").as_text() != "Failure" { fail Trouble.no_answer("the edit has no result") }
+  fail Trouble.refused(if saved.at("captcha").has_value() { "captcha" } else { "failure" })
+}
+
+fn is_conflict(code: Str) -> Bool {
+  code is "editconflict" | "pagedeleted" | "missingtitle" | "nosuchpageid" | "nosuchrevid"
+}
+
+fn Wiki.get(self, path: Url) -> json.Doc fails Trouble {
+  @call(path, web.Request { decompress: true })
+}
+
+// How long to wait if a busy wiki doesn't say.
+const default_pause = 1m
+
+fn Wiki.call(self, path: Url, request: web.Request) -> json.Doc fails Trouble {
+  result = @api.send(path, request)
+  :response(response) = result else {
+    fail if result.shows_not_done() {
+      Trouble.busy("{result}", 0s)
+    } else {
+      Trouble.no_answer("{result}")
+    }
+  }
+
+  pause = response.retry_after(Clock.now()) else default_pause
+  match response.status {
+    200 => {}
+    401 => fail Trouble.locked_out("401")
+    413 => fail Trouble.refused("413")
+    429 => fail Trouble.busy("status 429", pause)
+    300..=499 => fail Trouble.busy("status {response.status}", 0s)
+    else => fail Trouble.no_answer("status {response.status}")
+  }
+
+  answer = response.json() catch e { fail Trouble.no_answer("{e}") }
+  if answer.at("error").at("code").as_text() is some(code) { fail trouble_with(code, pause) }
+  answer
+}
+
+fn trouble_with(code: Str, pause: Duration) -> Trouble {
+  if code.starts_with("internal_api_error") { return :no_answer("{code}") }
+  if code.starts_with("mwoauth-") { return :locked_out(code) }
+  match code {
+    "maxlag" | "ratelimited" | "readonly" | "badtoken" => :busy("{code}", pause)
+    "assertuserfailed" | "blocked" | "autoblocked" | "readapidenied" | "writeapidenied" =>
+      :locked_out(code)
+    else => :refused(code)
+  }
+}
