@@ -1,0 +1,57 @@
+// Decides which page to work on next. A page that has requests is in one of two lines, or else one
+// task has its job, so no two tasks work on it at once.
+
+// Pages are checked first, and only those that need an edit wait for a turn to save.
+pub type Line = checking | saving
+
+pub data Job { page: Text, failures: Size = 0 }
+
+// `number` keeps jobs that are due together in the order that they were added.
+data Entry { due: MonotonicTime, number: Int, job: Job }
+
+fn is_earlier(a: Entry, b: Entry) -> Bool { (a.due, a.number) < (b.due, b.number) }
+
+pub type Schedule {
+  pages: Set<Text> = Set(),
+  lines: [Heap<Entry>; 2] = [Heap(), Heap()],
+  entries_added: Int = 0,
+  paused_until: MonotonicTime = MonotonicTime.distant_past(),
+}
+
+// Notes that a page has requests. If it has a job already, they join that one.
+pub fn Schedule.add(edit self, page: Str, due: MonotonicTime) {
+  if @pages.add(page) { @put_back(Job { page }, :checking, due) }
+}
+
+pub fn Schedule.put_back(edit self, take job: Job, line: Line, due: MonotonicTime) {
+  @entries_added += 1
+  @lines[Int(line)].push(Entry { due, number: @entries_added, job }, is_earlier)
+}
+
+pub fn Schedule.finish(edit self, job: Job) { @pages.swap_remove(job.page) }
+
+// Holds up every job, for a wiki that has asked for some rest.
+pub fn Schedule.pause(edit self, until: MonotonicTime) { @paused_until = max(@paused_until, until) }
+
+pub fn Schedule.next_due(self, line: Line) -> MonotonicTime {
+  first = @lines[Int(line)].peek() else return MonotonicTime.distant_future()
+  max(first.due, @paused_until)
+}
+
+// The caller has to put the job back or finish it.
+pub fn Schedule.take_due(edit self, line: Line, now: MonotonicTime) -> Job? {
+  if now < @next_due(line) { return none }
+  (try @lines[Int(line)].pop(is_earlier)).job
+}
+
+// A page that keeps failing is tried less and less often, so that it can't hold up the others.
+table retry_delay(failures: Size) -> Duration {
+  0     => 10s
+  1..=2 => 30s
+  3..=5 => 2m
+  else  => 10m
+}
+
+pub fn Schedule.retry(edit self, job: Job, now: MonotonicTime) {
+  @put_back(Job { ..job, failures: job.failures + 1 }, :checking, now + retry_delay(job.failures))
+}
