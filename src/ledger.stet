@@ -1,31 +1,58 @@
 // All that the queue knows, which is what the events in its journal add up to.
 import json { Json }
 import ./journal { Damaged, Journal }
+import ./reports { Report }
 import ./requests { Request }
+import ./verdicts { Verdict }
 
-pub type Event = submitted(List<Request>)
+pub type Event =
+  | submitted(List<Request>)
+  // These requests ended with no edit.
+  | settled(Batch)
 
 pub Event is Json { is_saved = true }
 
+// The verdicts on a page's oldest requests, in order.
+pub data Batch { page: Text, verdicts: List<Verdict> }
+
+// An event that can't follow the ones before it.
+pub data Inconsistent {}
+
 // `waiting` has each page's requests in the order that they came, and no page that has none.
+// Requests that have ended are only in the journal.
 pub type Ledger { pub readonly waiting: Map<Text, List<Request>> = Map() }
 
-pub fn Ledger.apply(edit self, take event: Event) {
+pub fn Ledger.new() -> Ledger { Ledger {} }
+
+// Returns the reports of the requests that the event ends.
+pub fn Ledger.apply(edit self, take event: Event) -> List<Report> {
   match take event {
     :submitted(requests) => for request in take requests {
       @waiting.get_or_insert(request.page, []).push(request)
     }
+    :settled(batch) => return @settle(batch)
   }
+
+  []
 }
 
-// Returns the position after the event, once it's stored.
-pub fn record(journal: Journal, event: Event) -> Size { journal.append(json.encode(event)) }
+fn Ledger.settle(edit self, batch: Batch) -> List<Report> {
+  edit requests = @waiting.get(batch.page) else fail Inconsistent {}
+  count = batch.verdicts.size
+  if count > requests.size { fail Inconsistent {} }
 
-pub fn load(journal: Journal) -> Ledger {
-  var ledger = Ledger {}
-  journal.read(0, (record, end) => {
-    ledger.apply(json.decode_saved<Event>(record) catch _ { fail Damaged { at: end } })
+  reports = List.filled_by(count, i => Report { request: requests[i], verdict: batch.verdicts[i] })
+  requests.remove_range(0, count)
+  if requests.is_empty() { @waiting.swap_remove(batch.page) }
+  reports
+}
+
+// Returns once the event is stored.
+pub fn record(journal: Journal, event: Event) { _ = journal.append(json.encode(event)) }
+
+// Calls `handle` with each event from a position on, and with the position after it.
+pub fn read_events(journal: Journal, from: Size, handle: fn(take Event, Size) fails Inconsistent) {
+  journal.read(from, (record, end) => {
+    handle(json.decode_saved<Event>(record), end) catch _ { fail Damaged { at: end } }
   })
-
-  ledger
 }

@@ -1,17 +1,30 @@
 // wikiqueue: combines many bots' requested changes into one edit for each wiki page.
 import cli
 import io
+import sockets
+import tasks
 import ./journal { Journal }
-import ./ledger
+import ./ledger { Ledger }
 import ./reports
 import ./requests { Request }
+import ./wiki
+import ./worker
 
 // Combines bots' requested changes into one edit for each wiki page.
 type Command =
-  | submit(folder: cli.File)  // queue the requests on standard input
-  | report(folder: cli.File)  // print what became of each request
+  | submit(folder: cli.File)    // queue the requests on standard input
+  | run(folder: cli.File, Run)  // edit the wiki at WIKI_URL, with the token in WIKI_TOKEN
+  | report(folder: cli.File)    // print what became of each request
+
+data Run {
+  gather: Delay = 10s,  // how long a request waits for others on its page
+  until_idle: Bool,     // exit once no request is waiting
+}
+
+type Delay = Duration where it >= 0s
 
 Command is cli.Cli
+Run is cli.Cli { gather as "--gather DURATION" }
 
 // Queues requests as they arrive, so a bot can keep the pipe open. Returns 1 if any was malformed.
 fn submit(folder: Path) -> u8 {
@@ -32,9 +45,7 @@ fn submit(folder: Path) -> u8 {
 
     // The lines that have already come share one write to the disk.
     if input.buffered().has('\n') { continue }
-    if not batch.is_empty() {
-      _ = ledger.record(journal, :submitted(replace(edit batch, [])))
-    }
+    if not batch.is_empty() { ledger.record(journal, :submitted(replace(edit batch, []))) }
 
     io.write_stdout(replace(edit receipts, ""))
   }
@@ -42,8 +53,36 @@ fn submit(folder: Path) -> u8 {
   exit_code
 }
 
+// This is long enough for a save that's under way to end and be recorded.
+const grace = 1m
+
+fn run(folder: Path, options: Run) -> u8 {
+  site = wiki.from_settings() catch e { return io.report(2, "wikiqueue: {e}") }
+  journal = Journal.create(folder)
+
+  // The system releases the lock however this process ends, so it's never left stale.
+  _lock = io.lock("{folder}/", 0s) catch io.Error { reason: :busy, .. } {
+    return io.report(3, "wikiqueue: another worker is using {folder.display()}")
+  }
+
+  Run { gather, until_idle } = options
+  (_, received) = sockets.until_signal([:int, :term, :hup], grace, () => {
+    worker.run(journal, site, worker.Options { gather, until_idle }) catch e {
+      // A signal also makes file calls fail, which isn't worth reporting.
+      if not tasks.is_canceled() { fail e }
+    }
+  })
+
+  if received is some(signal) { Signals.exit_with_signal(signal) }
+  0
+}
+
 fn report(folder: Path) -> u8 {
-  state = ledger.load(Journal.in_folder(folder))
+  var state = Ledger.new()
+  ledger.read_events(Journal.in_folder(folder), 0, (event, _) => {
+    for ended in state.apply(event) { Console.print(ended.line()) }
+  })
+
   for _, waiting in state.waiting {
     for request in waiting { Console.print(reports.waiting_line(request)) }
   }
@@ -55,6 +94,7 @@ fn main() -> u8 {
   command = cli.read<Command>("wikiqueue") catch e { return cli.report(e) }
   match command {
     :submit(folder) => submit(folder.path())
+    :run(folder, options) => run(folder.path(), options)
     :report(folder) => report(folder.path())
   } catch e {
     io.report(3, "wikiqueue: {e}")

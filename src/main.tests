@@ -1,19 +1,32 @@
 // These tests run the real main on a simulated machine.
 import tasks
 import server/scenarios {
-  becomes_true, check_all_or_nothing, run_command, start_command, write_file,
+  Peers, becomes_true, peer_address, set_peer, wait, check_all_or_nothing, run_command,
+  start_command, write_file,
 }
+import ./fake_wiki { FakeWiki }
 import ./helpers { move, outcomes, rename, set_damage }
 
-with scenarios
+with scenarios, Peers = FakeWiki {}
 
-fn with_queue(scene: fn()) { scenarios.run(main, autostart: false, scene) }
+fn with_queue(scene: fn()) {
+  settings: [Str] = ["WIKI_URL={peer_address("wiki")}/api.php", "WIKI_TOKEN=placeholder-token"]
+  scenarios.run(main, autostart: false, settings: settings, scene)
+}
 
 fn submit_all(lines: [Text]) {
   expect run_command("submit q", input: lines.join("")).exit_code == 0
 }
 
 fn reported() -> Text { outcomes(run_command("report q").stdout) }
+
+// Submits the requests, runs the worker until it's idle, and returns the outcomes that it printed.
+fn work_on(lines: [Text]) -> Text {
+  submit_all(lines)
+  result = run_command("run q --until-idle")
+  expect result.exit_code == 0
+  outcomes(result.stdout)
+}
 
 // ## Submitting
 
@@ -60,5 +73,53 @@ test "a folder with no queue has no report" {
   with_queue(() => {
     result = run_command("report q")
     expect result.exit_code == 3 and result.stderr.contains("no such file")
+  })
+}
+
+// ## Checking
+
+test "requests that need no edit are reported once" {
+  with_queue(() => {
+    Peers.write("Axe", "[[B]]")
+    Peers.write("Module:Axe", "s = [[A]]")
+    expect work_on([rename("1", "Axe", "A", "B"), set_damage("2", "Axe", "1")])
+      == "1:unnecessary 2:refused"
+    expect work_on([rename("3", "Bow", "A", "B"), rename("4", "Module:Axe", "A", "B")])
+      == "3:refused 4:refused"
+    expect reported() == "1:unnecessary 2:refused 3:refused 4:refused"
+  })
+}
+
+test "a running worker takes new requests, and keeps out a second worker" {
+  with_queue(() => {
+    running = start_command("run q")
+    wait(1m)
+    submit_all([rename("1", "Bow", "A", "B")])
+    expect becomes_true(15s, () => outcomes(running.stdout()) == "1:refused")
+    expect run_command("run q").stderr.contains("another worker")
+    running.signal(:term)
+    expect running.wait_for_exit(1s) == 143
+  })
+}
+
+test "requests outlast a wiki that's down" {
+  with_queue(() => {
+    set_peer("wiki", each(:down, :stall, :status(503), :status(429)))
+    submit_all([rename("1", "Bow", "A", "B")])
+    running = start_command("run q --until-idle")
+    wait(3m)
+    expect reported() == "1:waiting"
+    set_peer("wiki", :ok)
+    expect running.wait_for_exit(5m) == 0 and reported() == "1:refused"
+  })
+}
+
+test "a bad token stops the worker, and refuses no request" {
+  with_queue(() => {
+    set_peer("wiki", :status(401))
+    submit_all([rename("1", "Bow", "A", "B")])
+    result = run_command("run q")
+    expect result.exit_code == 3 and result.stderr.contains("doesn't accept this account")
+    expect reported() == "1:waiting"
   })
 }

@@ -1,13 +1,29 @@
 // What bots are told: one JSON object on each line.
 import json { Json }
 import ./requests { Request }
+import ./verdicts { Verdict }
 
-data Line is Json { id: Text, bot: Text, rule: Text, page: Text, outcome: Text }
+pub data Report { request: Request, verdict: Verdict }
 
-pub fn waiting_line(request: Request) -> Text {
-  Request { id, rule, page, .. } = request
-  json.encode(Line { id, bot: rule.bot, rule: rule.name, page, outcome: "waiting" })
+data Line is Json {
+  id: Text,
+  bot: Text,
+  rule: Text,
+  page: Text,
+  outcome: Text,
+  reason: Text? = none,
 }
+
+fn line_for(request: Request, outcome: Str) -> Line {
+  Request { id, rule, page, .. } = request
+  Line { id, bot: rule.bot, rule: rule.name, page, outcome }
+}
+
+pub fn Report.line(self) -> Text {
+  json.encode(Line { ..line_for(@request, @verdict.outcome().name), reason: @verdict.reason() })
+}
+
+pub fn waiting_line(request: Request) -> Text { json.encode(line_for(request, "waiting")) }
 
 // For a line of input that isn't a request.
 pub fn malformed_line(line_number: Int, reason: Str) -> Text {

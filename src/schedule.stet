@@ -18,6 +18,8 @@ pub type Schedule {
   paused_until: MonotonicTime = MonotonicTime.distant_past(),
 }
 
+pub fn Schedule.new() -> Schedule { Schedule {} }
+
 // Notes that a page has requests. If it has a job already, they join that one.
 pub fn Schedule.add(edit self, page: Str, due: MonotonicTime) {
   if @pages.add(page) { @put_back(Job { page }, :checking, due) }

@@ -6,7 +6,7 @@ fn Schedule.pages_due(edit self, line: Line, now: MonotonicTime) -> Text {
 
 test "pages take their turns in order, once each" {
   now = Clock.monotonic()
-  var schedule = Schedule {}
+  var schedule = Schedule.new()
   for page in ["c", "a", "c", "d", "b"] { schedule.add(page, now + 5s) }
   expect schedule.pages_due(:checking, now) == "" and schedule.pages_due(:saving, now + 5s) == ""
   expect schedule.pages_due(:checking, now + 5s) == "cadb"
@@ -14,7 +14,7 @@ test "pages take their turns in order, once each" {
 
 test "a page gets no second job until its first is finished" {
   now = Clock.monotonic()
-  var schedule = Schedule {}
+  var schedule = Schedule.new()
   schedule.add("a", now)
   job = schedule.take_due(:checking, now) else panic("it's due")
   schedule.add("a", now)
@@ -26,7 +26,7 @@ test "a page gets no second job until its first is finished" {
 
 test "a pause holds up everything, and a shorter one doesn't end it" {
   now = Clock.monotonic()
-  var schedule = Schedule {}
+  var schedule = Schedule.new()
   schedule.add("a", now)
   schedule.pause(now + 1m)
   schedule.pause(now + 1s)
@@ -35,7 +35,7 @@ test "a pause holds up everything, and a shorter one doesn't end it" {
 
 test "a page that keeps failing waits longer" {
   now = Clock.monotonic()
-  var schedule = Schedule {}
+  var schedule = Schedule.new()
   schedule.retry(Job { page: "a", failures: 9 }, now)
   schedule.retry(Job { page: "b" }, now)
   expect schedule.pages_due(:checking, now + 9m) == "b"

@@ -16,7 +16,8 @@ pub fn Verdict.outcome(self) -> Outcome {
   match self {
     :applied => :applied
     :nothing_to_change | :superseded => :unnecessary
-    :no_such_page | :not_wikitext | :no_such_parameter | :breaks_markup | :wiki_refused(_) => :refused
+    :no_such_page | :not_wikitext | :no_such_parameter | :breaks_markup | :wiki_refused(_) =>
+      :refused
   }
 }
 

@@ -47,11 +47,16 @@ pub Trouble is Shown {
 // when a page is moved.
 pub type Page { pub readonly id: Int, pub readonly revision: Int, pub readonly text: Text }
 
-pub type Lookup = found(Page) | missing | not_wikitext
+pub type Lookup = found(Page) | missing | not_wikitext | forbidden(code: Text)
 
 // Returns the latest revision. A redirect isn't followed.
 pub fn Wiki.read(self, title: Str) -> Lookup fails Trouble {
-  answer = @get("/?action=query&prop=revisions&rvprop=ids%7Ccontent&rvslots=main&titles={title}")
+  answer = @get(
+    "/?action=query&prop=revisions&rvprop=ids%7Ccontent&rvslots=main&titles={title}"
+  ) catch :refused(code) {
+    return :forbidden(code)
+  }
+
   lookup_in(answer.at("query")) catch e { fail Trouble.no_answer("{e}") }
 }
 

@@ -1,0 +1,127 @@
+// What the worker's tasks share. Its ledger only changes by reading the journal, so it's the same
+// as the one that a restart would build.
+import tasks
+import ./journal { Journal }
+import ./ledger { Event, Ledger }
+import ./requests { Request }
+import ./schedule { Job, Line, Schedule }
+
+pub shared port Desk = State {
+  position,
+  apply,
+  start_reporting,
+  take_reports,
+  is_idle,
+  waiting_for,
+  next_due,
+  take_due,
+  pass_on,
+  finish,
+  retry,
+  pause,
+}
+
+const changed = tasks.Notify.new()
+
+// `gather` is how long a page's first request waits for others to join it.
+pub type State {
+  gather: Duration,
+  ledger: Ledger = Ledger.new(),
+  journal_position: Size = 0,
+  schedule: Schedule = Schedule.new(),
+  is_reporting: Bool = false,
+  unprinted: Text = "",
+}
+
+pub fn State.new(gather: Duration) -> State { State { gather } }
+
+fn State.position(self) -> Size { @journal_position }
+
+// Two tasks may read the same event, and the second is ignored.
+fn State.apply(edit self, take event: Event, end: Size, now: MonotonicTime)
+    fails ledger.Inconsistent {
+  if end <= @journal_position { return }
+  if @is_reporting and event is :submitted(requests) {
+    for request in requests { @schedule.add(request.page, now + @gather) }
+  }
+
+  reports = @ledger.apply(event)
+  @journal_position = end
+  if @is_reporting {
+    for report in reports { @unprinted.add("{report.line()}\n") }
+    changed.wake_all()
+  }
+}
+
+// The events so far were an earlier run's, so what matters of them is what's still waiting.
+fn State.start_reporting(edit self, now: MonotonicTime) {
+  @is_reporting = true
+  for page, _ in @ledger.waiting { @schedule.add(page, now + @gather) }
+}
+
+fn State.take_reports(edit self) -> Text? {
+  if @unprinted.is_empty() { none } else { replace(edit @unprinted, "") }
+}
+
+fn State.is_idle(self) -> Bool { @ledger.waiting.is_empty() }
+
+fn State.waiting_for(self, page: Str) -> List<Request> {
+  @ledger.waiting.get(page) else panic("a page that has a job has requests")
+}
+
+fn State.next_due(self, line: Line) -> MonotonicTime { @schedule.next_due(line) }
+
+fn State.take_due(edit self, line: Line, now: MonotonicTime) -> Job? {
+  @schedule.take_due(line, now)
+}
+
+fn State.pause(edit self, until: MonotonicTime) { @schedule.pause(until) }
+
+// Puts a job at the back of the line for saving.
+fn State.pass_on(edit self, job: Job, now: MonotonicTime) {
+  @schedule.put_back(job, :saving, now)
+  changed.wake_all()
+}
+
+// More requests may have come during the job.
+fn State.finish(edit self, job: Job, now: MonotonicTime) {
+  @schedule.finish(job)
+  if @ledger.waiting.has(job.page) { @schedule.add(job.page, now + @gather) }
+  changed.wake_all()
+}
+
+fn State.retry(edit self, job: Job, now: MonotonicTime) {
+  @schedule.retry(job, now)
+  changed.wake_all()
+}
+
+// Reads what this process and others have added to the journal.
+pub fn catch_up(journal: Journal) {
+  ledger.read_events(
+    journal,
+    Desk.position(),
+    (event, end) => Desk.apply(event, end, Clock.monotonic()),
+  )
+}
+
+pub fn commit(journal: Journal, event: Event) {
+  ledger.record(journal, event)
+  catch_up(journal)
+}
+
+// Waits for a job, and returns none if this task is canceled.
+pub fn next_job(line: Line) -> Job? {
+  while not tasks.is_canceled() {
+    now = Clock.monotonic()
+    if Desk.take_due(line, now) is some(job) { return job }
+    due = Desk.next_due(line)
+    _ = changed.wait_until(min(due - now, 1h), () => Desk.next_due(line) < due)
+  }
+
+  none
+}
+
+// Waits for lines to print, and returns none if this task is canceled.
+pub fn next_reports() -> Text? {
+  if changed.wait_for_item(() => Desk.take_reports()) is :ok(lines) { lines } else { none }
+}
