@@ -1,30 +1,91 @@
 // A small MediaWiki, for the tests that run the whole program.
+import diff
 import json
+import url
 import server/scenarios { FakeResponse, PeerRequest, Peers }
 
-pub data Revision { id: Int, user: Text, text: Text }
+pub data Revision { id: Int, user: Text, text: Text, summary: Text = "" }
 
 // A page's id is its position in `pages`.
 pub data Page { title: Text, revisions: List<Revision> = [] }
 
-pub shared type FakeWiki { pub pages: List<Page> = [], pub last_revision: Int = 0 }
+pub shared type FakeWiki {
+  pub pages: List<Page> = [],
+  pub last_revision: Int = 0,
+  pub save_times: List<Moment> = [],
+  // Each save is preceded by one of these texts, which a person writes just before it.
+  pub interruptions: List<Text> = [],
+  // Each save fails with one of these codes.
+  pub save_errors: List<Text> = [],
+}
 
 fn FakeWiki.id_of(self, title: Str) -> Int? { @pages.find_where(page => page.title == title) }
 
 // A person's edit, which creates the page if need be.
 pub fn FakeWiki.write(edit self, title: Str, text: Str) {
   if @id_of(title) is none { @pages.push(Page { title }) }
+  @add_revision(@id_of(title) else panic("it was just made"), "Pat", text, "")
+}
+
+fn FakeWiki.add_revision(edit self, id: Int, user: Str, text: Str, summary: Str) {
   @last_revision += 1
-  id = @id_of(title) else panic("it was just made")
-  @pages[id].revisions.push(Revision { id: @last_revision, user: "Pat", text })
+  @pages[id].revisions.push(Revision { id: @last_revision, user, text, summary })
+}
+
+pub fn FakeWiki.history(self, title: Str) -> List<Revision> {
+  @pages[@id_of(title) else panic("there's no such page")].revisions
+}
+
+pub fn FakeWiki.text(self, title: Str) -> Text { @history(title).last()?.text else "" }
+
+pub fn FakeWiki.bot_edits(self, title: Str) -> Int {
+  @history(title).count(each => each.user == "Queue")
 }
 
 pub FakeWiki is Peers {
   fn respond(edit self, request: PeerRequest) -> FakeResponse {
     expect request.header("authorization") == "Bearer placeholder-token"
     expect request.query.get("assert") == "user" and request.query.get("maxlag") == "5"
-    FakeResponse { body: @latest(request.query.get("titles") else panic("an unknown call")) }
+    body = if request.route[0] == "POST" {
+      @save_times.push(request.at)
+      @save(request.body)
+    } else if request.query.get("meta") == "tokens" {
+      `{"query":{"tokens":{"csrftoken":"t+\\"}}}`
+    } else {
+      @latest(request.query.get("titles") else panic("an unknown call"))
+    }
+
+    FakeResponse { body }
   }
+}
+
+fn field(form: Str, name: Str) -> Text {
+  url.find_param(form, name) else panic("a field is missing")
+}
+
+fn number(form: Str, name: Str) -> Int {
+  field(form, name).to_int() else panic("it isn't a number")
+}
+
+fn error(code: Str) -> Text { "\{\"error\":\{\"code\":\"{code}\"}}" }
+
+// As the real one does, it merges a save with the edits that came after its base, if it can.
+fn FakeWiki.save(edit self, form: Str) -> Text {
+  expect field(form, "token") == `t+\` and field(form, "bot") == "1"
+  id = number(form, "pageid")
+  if not @interruptions.is_empty() { @add_revision(id, "Pat", @interruptions.remove(0), "") }
+  if not @save_errors.is_empty() { return error(@save_errors.remove(0)) }
+
+  revisions = copy @pages[id].revisions
+  base = revisions.first_where(each => each.id == number(form, "baserevid"))
+    else return error("nosuchrevid")
+  current = revisions[revisions.size - 1].text
+  merged =
+    diff.merge(base.text, field(form, "text"), current).text() else return error("editconflict")
+  if merged == current.bytes { return `{"edit":{"result":"Success","nochange":true}}` }
+
+  @add_revision(id, "Queue", merged.utf8_lossy(), field(form, "summary"))
+  "\{\"edit\":\{\"result\":\"Success\",\"newrevid\":{@last_revision}}}"
 }
 
 fn FakeWiki.latest(self, title: Str) -> Text {

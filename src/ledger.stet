@@ -9,6 +9,7 @@ pub type Event =
   | submitted(List<Request>)
   // These requests ended with no edit.
   | settled(Batch)
+  | saved(Batch, revision: Int)
 
 pub Event is Json { is_saved = true }
 
@@ -30,18 +31,27 @@ pub fn Ledger.apply(edit self, take event: Event) -> List<Report> {
     :submitted(requests) => for request in take requests {
       @waiting.get_or_insert(request.page, []).push(request)
     }
-    :settled(batch) => return @settle(batch)
+    :settled(batch) => return @settle(batch, none)
+    :saved(batch, revision) => return @settle(batch, revision)
   }
 
   []
 }
 
-fn Ledger.settle(edit self, batch: Batch) -> List<Report> {
+fn Ledger.settle(edit self, batch: Batch, revision: Int?) -> List<Report> {
   edit requests = @waiting.get(batch.page) else fail Inconsistent {}
   count = batch.verdicts.size
   if count > requests.size { fail Inconsistent {} }
 
-  reports = List.filled_by(count, i => Report { request: requests[i], verdict: batch.verdicts[i] })
+  reports = List.filled_by(count, i => {
+    verdict = batch.verdicts[i]
+    Report {
+      request: requests[i],
+      verdict,
+      revision: if verdict is :applied { revision } else { none },
+    }
+  })
+
   requests.remove_range(0, count)
   if requests.is_empty() { @waiting.swap_remove(batch.page) }
   reports

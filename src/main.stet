@@ -17,10 +17,12 @@ type Command =
   | report(folder: cli.File)    // print what became of each request
 
 data Run {
-  gather: Delay = 10s,  // how long a request waits for others on its page
-  until_idle: Bool,     // exit once no request is waiting
+  saves_per_minute: Rate = 4,  // the most that the wiki allows
+  gather: Delay = 10s,         // how long a request waits for others on its page
+  until_idle: Bool,            // exit once no request is waiting
 }
 
+type Rate = Int where it >= 1
 type Delay = Duration where it >= 0s
 
 Command is cli.Cli
@@ -56,7 +58,7 @@ fn submit(folder: Path) -> u8 {
 // This is long enough for a save that's under way to end and be recorded.
 const grace = 1m
 
-fn run(folder: Path, options: Run) -> u8 {
+fn run(folder: Path, flags: Run) -> u8 {
   site = wiki.from_settings() catch e { return io.report(2, "wikiqueue: {e}") }
   journal = Journal.create(folder)
 
@@ -65,9 +67,10 @@ fn run(folder: Path, options: Run) -> u8 {
     return io.report(3, "wikiqueue: another worker is using {folder.display()}")
   }
 
-  Run { gather, until_idle } = options
+  Run { saves_per_minute, gather, until_idle } = flags
+  options = worker.Options { time_between_saves: 1m / saves_per_minute, gather, until_idle }
   (_, received) = sockets.until_signal([:int, :term, :hup], grace, () => {
-    worker.run(journal, site, worker.Options { gather, until_idle }) catch e {
+    worker.run(journal, site, options) catch e {
       // A signal also makes file calls fail, which isn't worth reporting.
       if not tasks.is_canceled() { fail e }
     }
@@ -94,7 +97,7 @@ fn main() -> u8 {
   command = cli.read<Command>("wikiqueue") catch e { return cli.report(e) }
   match command {
     :submit(folder) => submit(folder.path())
-    :run(folder, options) => run(folder.path(), options)
+    :run(folder, flags) => run(folder.path(), flags)
     :report(folder) => report(folder.path())
   } catch e {
     io.report(3, "wikiqueue: {e}")

@@ -123,3 +123,80 @@ test "a bad token stops the worker, and refuses no request" {
     expect reported() == "1:waiting"
   })
 }
+
+// ## Saving
+
+test "three bots' requests make one edit" {
+  with_queue(() => {
+    Peers.write(
+      "Axe",
+      `{{Item|damage=10|from=[[Old mine]]}} <code>[[Old mine]]</code> [[Category:Tools]]`,
+    )
+    submit_all([rename("1", "Axe", "Old mine", "Deep mine")])
+    submit_all([set_damage("2", "axe", "12")])
+    expect work_on([move("3", "Axe", "Tools", "Weapons"), move("4", "Axe", "Tools", "Weapons")])
+      == "1:applied 2:applied 3:applied 4:unnecessary"
+
+    expect Peers.bot_edits("Axe") == 1
+    expect Peers.text("Axe")
+      == `{{Item|damage=12|from=[[Deep mine]]}} <code>[[Old mine]]</code> [[Category:Weapons]]`
+    expect run_command("report q").stdout.lines()[0]
+      == `{"id":"1","bot":"Links","rule":"main","page":"Axe","outcome":"applied","revision":2}`
+  })
+}
+
+test "after a person's edit, the changes are made again on their text" {
+  with_queue(() => {
+    Peers.write("Axe", "[[A]]")
+    Peers.interruptions = ["[[A]] is sharp", "[[A]] is sharp, like [[A|this]]"]
+    expect work_on([rename("1", "Axe", "A", "B")]) == "1:applied"
+    expect Peers.text("Axe") == "[[B]] is sharp, like [[B|this]]" and Peers.save_times.size == 3
+  })
+}
+
+test "a change that a person makes first is unnecessary" {
+  with_queue(() => {
+    Peers.write("Axe", "[[A]]")
+    Peers.interruptions = [each("[[B]]", "[[B]] is sharp")]
+    expect work_on([rename("1", "Axe", "A", "B")]) == "1:unnecessary"
+      and Peers.bot_edits("Axe") == 0
+  })
+}
+
+test "saves keep to the wiki's pace, even across restarts" {
+  with_queue(() => {
+    for page in 0..9 { Peers.write("P{page}", "[[A]]") }
+    for run in 0..3 {
+      submit_all(List.filled_by(3, i => rename("", "P{run * 3 + i}", "A", "B")))
+      expect run_command("run q --until-idle --gather 0s --saves-per-minute 2").exit_code == 0
+    }
+
+    times = Peers.save_times
+    expect times.size == 9
+    for i in 1..9 { expect 30s <= times[i] - times[i - 1] <= 35s }
+  })
+}
+
+test "while a page waits for its turn, more requests join it, and other pages are answered" {
+  with_queue(() => {
+    Peers.write("Axe", "[[A]] [[C]]")
+    submit_all([rename("1", "Axe", "A", "B")])
+    running = start_command("run q --until-idle --saves-per-minute 1")
+    wait(20s)
+    submit_all([rename("2", "Axe", "C", "D"), rename("3", "Bow", "A", "B")])
+    wait(20s)
+    expect reported() == "1:waiting 2:waiting 3:refused"
+    expect running.wait_for_exit(1m) == 0
+    expect Peers.text("Axe") == "[[B]] [[D]]" and Peers.bot_edits("Axe") == 1
+  })
+}
+
+test "a busy wiki gets a rest, and a protected page's requests are refused" {
+  with_queue(() => {
+    Peers.write("Axe", "[[A]]")
+    Peers.save_errors = [each("ratelimited", "maxlag", "readonly"), "protectedpage"]
+    expect work_on([rename("1", "Axe", "A", "B"), rename("2", "Axe", "A", "B")])
+      == "1:refused 2:refused"
+    expect Peers.save_times[1] - Peers.save_times[0] >= 1m
+  })
+}

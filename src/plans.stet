@@ -9,6 +9,12 @@ pub data Plan { text: Text, verdicts: List<Verdict> }
 
 pub fn Plan.needs_save(self) -> Bool { @verdicts.has(:applied) }
 
+// Returns the verdicts for a save that made no revision. What would have been unnecessary may have
+// been so only because of what was applied, so that ends in the same way.
+pub fn Plan.verdicts_without_save(self, instead: Verdict) -> List<Verdict> {
+  @verdicts.map(verdict => if verdict.outcome() is :refused { verdict } else { instead })
+}
+
 // Makes the changes in the order that they were requested.
 pub fn combine(text: Str, requests: [Request]) -> Plan {
   var page = Outline.of(text), verdicts = List<Verdict>()

@@ -3,7 +3,7 @@ import json { Json }
 import ./requests { Request }
 import ./verdicts { Verdict }
 
-pub data Report { request: Request, verdict: Verdict }
+pub data Report { request: Request, verdict: Verdict, revision: Int? }
 
 data Line is Json {
   id: Text,
@@ -12,6 +12,7 @@ data Line is Json {
   page: Text,
   outcome: Text,
   reason: Text? = none,
+  revision: Int? = none,
 }
 
 fn line_for(request: Request, outcome: Str) -> Line {
@@ -20,7 +21,8 @@ fn line_for(request: Request, outcome: Str) -> Line {
 }
 
 pub fn Report.line(self) -> Text {
-  json.encode(Line { ..line_for(@request, @verdict.outcome().name), reason: @verdict.reason() })
+  line = line_for(@request, @verdict.outcome().name)
+  json.encode(Line { ..line, reason: @verdict.reason(), revision: @revision })
 }
 
 pub fn waiting_line(request: Request) -> Text { json.encode(line_for(request, "waiting")) }

@@ -1,15 +1,14 @@
-// The worker's tasks. One takes in new requests, a few check pages, and one prints the reports.
+// The worker's tasks. One takes in new requests, a few check pages, one saves at the wiki's pace,
+// and one prints the reports.
 import io
 import tasks
 import ./desk { Desk }
+import ./jobs { Next }
 import ./journal { Journal }
-import ./ledger { Batch }
-import ./plans
 import ./schedule { Job }
-import ./verdicts { Verdict }
-import ./wiki { Page, Trouble, Wiki }
+import ./wiki { Trouble, Wiki }
 
-pub data Options { gather: Duration, until_idle: Bool }
+pub data Options { time_between_saves: Duration, gather: Duration, until_idle: Bool }
 
 const checkers = 3
 const poll_interval = 1s
@@ -22,11 +21,12 @@ pub fn run(journal: Journal, wiki: Wiki, options: Options) {
   with Desk = desk.State.new(options.gather) {
     desk.catch_up(journal)
     Desk.start_reporting(Clock.monotonic())
-    _ = tasks.map_index(checkers + 2, index => {
+    _ = tasks.map_index(checkers + 3, index => {
       match index {
         0 => take_in(journal, options.until_idle)
         1 => while desk.next_reports() is some(lines) { print(lines) }
-        else => while desk.next_job(:checking) is some(job) { check(journal, wiki, job) }
+        2 => save_pages(journal, wiki, options.time_between_saves)
+        else => check_pages(journal, wiki)
       }
     })
 
@@ -45,28 +45,37 @@ fn take_in(journal: Journal, until_idle: Bool) {
 
 fn print(lines: Str) { tasks.uncanceled(forever, () => io.write_stdout(lines)) }
 
-// Settles the requests that need no edit, so that they don't wait for a turn to save.
-fn check(journal: Journal, wiki: Wiki, job: Job) {
-  {
-    requests = Desk.waiting_for(job.page)
-    verdicts: List<Verdict> = match wiki.read(job.page) {
-      :found(page) => plans.verdicts_before_any_change(page.text, requests)
-      :missing => List.filled(requests.size, :no_such_page)
-      :not_wikitext => List.filled(requests.size, :not_wikitext)
-      :forbidden(code) => List.filled(requests.size, :wiki_refused(code))
+fn check_pages(journal: Journal, wiki: Wiki) {
+  while desk.next_job(:checking) is some(job) {
+    move_on(job, jobs.check(journal, wiki, job.page)) catch Trouble(trouble) {
+      recover(job, trouble)
+    }
+  }
+}
+
+// The first save waits too, since an earlier run may have just made one.
+fn save_pages(journal: Journal, wiki: Wiki, time_between_saves: Duration) {
+  var last_save = Clock.monotonic()
+  while tasks.sleep(max(last_save + time_between_saves - Clock.monotonic(), 0s)) is :woke {
+    job = desk.next_job(:saving) else return
+    next = jobs.edit_page(
+      journal,
+      wiki,
+      job.page,
+      () => last_save = Clock.monotonic(),
+    ) catch Trouble(trouble) {
+      recover(job, trouble)
+      continue
     }
 
-    if not verdicts.is_empty() {
-      desk.commit(journal, :settled(Batch { page: job.page, verdicts }))
-    }
+    move_on(job, next)
+  }
+}
 
-    if verdicts.size < requests.size {
-      Desk.pass_on(job, Clock.monotonic())
-    } else {
-      Desk.finish(job, Clock.monotonic())
-    }
-  } catch Trouble(trouble) {
-    recover(job, trouble)
+fn move_on(job: Job, next: Next) {
+  match next {
+    :done => Desk.finish(job, Clock.monotonic())
+    :needs_save => Desk.pass_on(job, Clock.monotonic())
   }
 }
 

@@ -1,0 +1,23 @@
+import ./requests { Rule }
+
+fn request_for(change: Change) -> Request {
+  Request { id: "", rule: Rule { bot: "Ann", name: "tidy" }, page: "P", change }
+}
+
+test "a summary lists the changes that were applied" {
+  all = [
+    changes.rename_link("A", "B"),
+    changes.move_category("C", "D"),
+    changes.set_value("T", "a", "1"),
+  ]
+  expect describe(all.map(request_for), [:applied, :nothing_to_change, :applied])
+    == "link A → B (Ann/tidy); a in Template:T (Ann/tidy)"
+}
+
+test "a long summary counts what it leaves out" {
+  summary = describe(
+    List.filled(100, request_for(changes.move_category("C", "D"))),
+    List.filled(100, Verdict.applied),
+  )
+  expect summary.size < 450 and summary.ends_with("Category:C → D (Ann/tidy); 87 unlisted changes")
+}
