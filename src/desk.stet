@@ -2,7 +2,7 @@
 // as the one that a restart would build.
 import tasks
 import ./journal { Journal }
-import ./ledger { Event, Ledger }
+import ./ledger { Event, Ledger, Save }
 import ./requests { Request }
 import ./schedule { Job, Line, Schedule }
 
@@ -13,11 +13,14 @@ pub shared port Desk = State {
   take_reports,
   is_idle,
   waiting_for,
+  unconfirmed_save,
+  has_unconfirmed_save,
   next_due,
   take_due,
   pass_on,
   finish,
   retry,
+  look_again,
   pause,
 }
 
@@ -69,6 +72,12 @@ fn State.waiting_for(self, page: Str) -> List<Request> {
   @ledger.waiting.get(page) else panic("a page that has a job has requests")
 }
 
+fn State.unconfirmed_save(self, page: Str) -> Save? { @ledger.unconfirmed.get(page) }
+
+fn State.has_unconfirmed_save(self, page_id: Int) -> Bool {
+  @ledger.unconfirmed.any((_, save) => save.page_id == page_id)
+}
+
 fn State.next_due(self, line: Line) -> MonotonicTime { @schedule.next_due(line) }
 
 fn State.take_due(edit self, line: Line, now: MonotonicTime) -> Job? {
@@ -92,6 +101,11 @@ fn State.finish(edit self, job: Job, now: MonotonicTime) {
 
 fn State.retry(edit self, job: Job, now: MonotonicTime) {
   @schedule.retry(job, now)
+  changed.wake_all()
+}
+
+fn State.look_again(edit self, job: Job, now: MonotonicTime) {
+  @schedule.look_again(job, now)
   changed.wake_all()
 }
 

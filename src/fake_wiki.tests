@@ -17,6 +17,9 @@ pub shared type FakeWiki {
   pub interruptions: List<Text> = [],
   // Each save fails with one of these codes.
   pub save_errors: List<Text> = [],
+  pub saves_to_ignore: Int = 0,
+  pub answers_to_lose: Int = 0,
+  pub save_delay: Duration = 0s,
 }
 
 fn FakeWiki.id_of(self, title: Str) -> Int? { @pages.find_where(page => page.title == title) }
@@ -46,17 +49,32 @@ pub FakeWiki is Peers {
   fn respond(edit self, request: PeerRequest) -> FakeResponse {
     expect request.header("authorization") == "Bearer placeholder-token"
     expect request.query.get("assert") == "user" and request.query.get("maxlag") == "5"
-    body = if request.route[0] == "POST" {
-      @save_times.push(request.at)
-      @save(request.body)
-    } else if request.query.get("meta") == "tokens" {
+    if request.route[0] == "POST" { return @post(request) }
+
+    body = if request.query.get("meta") == "tokens" {
       `{"query":{"tokens":{"csrftoken":"t+\\"}}}`
+    } else if request.query.get("titles") is some(title) {
+      @latest(title)
     } else {
-      @latest(request.query.get("titles") else panic("an unknown call"))
+      id = request.query.get("pageids")?.to_int() else panic("an unknown call")
+      @older(id, request.query.get("rvcontinue")?.to_int() else @pages[id].revisions.size)
     }
 
     FakeResponse { body }
   }
+}
+
+fn FakeWiki.post(edit self, request: PeerRequest) -> FakeResponse {
+  @save_times.push(request.at)
+  if @saves_to_ignore > 0 {
+    @saves_to_ignore -= 1
+    return FakeResponse { status: 504 }
+  }
+
+  body = @save(request.body)
+  if @answers_to_lose == 0 { return FakeResponse { body, delay_ms: @save_delay.ms() } }
+  @answers_to_lose -= 1
+  FakeResponse { status: 0 }
 }
 
 fn field(form: Str, name: Str) -> Text {
@@ -94,6 +112,14 @@ fn FakeWiki.latest(self, title: Str) -> Text {
   "\{\"query\":{@page_json(id, revisions.last_items(1))}}"
 }
 
+// Lists the revisions before a position, newest first. Two at a time makes the program ask for
+// more.
+fn FakeWiki.older(self, id: Int, end: Int) -> Text {
+  start = max(end - 2, 0)
+  more = if start > 0 { "\"continue\":\{\"rvcontinue\":\"{start}\"}," } else { "" }
+  "\{{more}\"query\":{@page_json(id, @pages[id].revisions[start..end].reversed())}}"
+}
+
 fn FakeWiki.page_json(self, id: Int, revisions: [Revision]) -> Text {
   model = if @pages[id].title.starts_with("Module:") { "Scribunto" } else { "wikitext" }
   listed = revisions.map(revision => {
@@ -101,6 +127,7 @@ fn FakeWiki.page_json(self, id: Int, revisions: [Revision]) -> Text {
     json.object()
       .put("revid", revision.id)
       .put("user", revision.user)
+      .put("comment", revision.summary)
       .raw("slots", json.object().raw("main", slot.finish()).finish())
       .finish()
   })

@@ -1,15 +1,16 @@
 // The work on one page. Each job returns what should happen to the page next.
+import codec
 import tasks
 import ./desk { Desk }
 import ./journal { Journal }
-import ./ledger { Batch }
+import ./ledger { Batch, Save }
 import ./plans { Plan }
 import ./requests { Request }
 import ./summaries
 import ./verdicts { Verdict }
 import ./wiki { Page, Trouble, Wiki }
 
-pub type Next = done | needs_save
+pub type Next = done | needs_save | in_doubt | blocked
 
 // Settles the requests that need no edit, so that they don't wait for a turn to save.
 pub fn check(journal: Journal, wiki: Wiki, title: Str) -> Next {
@@ -26,32 +27,60 @@ pub fn edit_page(journal: Journal, wiki: Wiki, title: Str, on_save: fn()) -> Nex
   token = wiki.edit_token()
   requests = Desk.waiting_for(title)
   page = fetch(journal, wiki, title, requests) else return :done
+
+  // Two titles can lead to one page, as they do after a move.
+  if Desk.has_unconfirmed_save(page.id) { return :blocked }
+
   plan = plans.combine(page.text, requests)
   if not plan.needs_save() {
     settle(journal, title, plan.verdicts)
     return :done
   }
 
+  mark = "queue edit {codec.hex(Random.bytes(6))}"
+  summary = "{summaries.describe(requests, plan.verdicts)} ({mark})"
+  batch = Batch { page: title, verdicts: plan.verdicts }
+
   // A shutdown waits for the answer, and for it to be recorded.
-  summary = summaries.describe(requests, plan.verdicts)
   tasks.uncanceled(forever, () => {
+    desk.commit(journal, :saving(Save {
+      batch,
+      page_id: page.id,
+      base_revision: page.revision,
+      mark,
+    }))
+
     saved = wiki.save(page, plan.text, summary, token) catch trouble {
       on_save()
+      if trouble is not :no_answer(_) { desk.commit(journal, :not_saved(title)) }
       :refused(code) = trouble else fail trouble
       settle(journal, title, plan.verdicts_without_save(:wiki_refused(code)))
       return :done
     }
 
     on_save()
-    match saved {
-      :revision(revision) =>
-        desk.commit(journal, :saved(Batch { page: title, verdicts: plan.verdicts }, revision))
-      :no_change => settle(journal, title, plan.verdicts_without_save(:nothing_to_change))
-      :conflict => return Next.needs_save
+    desk.commit(journal, if saved is :revision(id) { :saved(title, id) } else { :not_saved(title) })
+    if saved is :no_change {
+      settle(journal, title, plan.verdicts_without_save(:nothing_to_change))
     }
 
-    :done
+    if saved is :conflict { Next.needs_save } else { :done }
   })
+}
+
+// Looks in the page's history for a save that got no answer. Sending it again wouldn't be safe: if
+// both arrived, the second could undo a person's revert of the first.
+pub fn confirm(journal: Journal, wiki: Wiki, save: Save, may_give_up: Bool) -> Next {
+  var found: Int? = none
+  wiki.history(save.page_id, save.base_revision, revision => {
+    // The earliest one is ours, and a later one may quote it.
+    if revision.summary is some(summary) and summary.contains(save.mark) { found = revision.id }
+  })
+
+  if found is none and not may_give_up { return :in_doubt }
+  title = save.batch.page
+  desk.commit(journal, if found is some(id) { :saved(title, id) } else { :given_up(title) })
+  :done
 }
 
 // If the page can't be edited, this refuses the requests and returns none.

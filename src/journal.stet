@@ -42,6 +42,11 @@ pub fn Journal.read<E>(self, from: Size, handle: fn([u8], Size) fails E | Damage
   end = end_of_records(file)
   file.unlock()
   if end < from { fail Damaged { at: end } }
+  if end == from { return }
+
+  // A writer that was killed may not have synced its record, and a power cut mustn't take back
+  // what we've acted on.
+  io.sync(@path)
 
   var line = List<u8>(), position = from
   file.read_with(at: from, max_bytes: end - from, piece => {

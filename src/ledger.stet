@@ -9,19 +9,30 @@ pub type Event =
   | submitted(List<Request>)
   // These requests ended with no edit.
   | settled(Batch)
-  | saved(Batch, revision: Int)
+  // This comes before a save is sent. The next event about its page says how it ended.
+  | saving(Save)
+  | saved(page: Text, revision: Int)
+  | not_saved(page: Text)
+  // The save got no answer, and never showed up in the page's history.
+  | given_up(page: Text)
 
 pub Event is Json { is_saved = true }
 
 // The verdicts on a page's oldest requests, in order.
 pub data Batch { page: Text, verdicts: List<Verdict> }
 
+// `mark` is in the edit's summary, so the edit can be found if the wiki's answer is lost.
+pub data Save { batch: Batch, page_id: Int, base_revision: Int, mark: Text }
+
 // An event that can't follow the ones before it.
 pub data Inconsistent {}
 
 // `waiting` has each page's requests in the order that they came, and no page that has none.
 // Requests that have ended are only in the journal.
-pub type Ledger { pub readonly waiting: Map<Text, List<Request>> = Map() }
+pub type Ledger {
+  pub readonly waiting: Map<Text, List<Request>> = Map(),
+  pub readonly unconfirmed: Map<Text, Save> = Map(),
+}
 
 pub fn Ledger.new() -> Ledger { Ledger {} }
 
@@ -32,10 +43,16 @@ pub fn Ledger.apply(edit self, take event: Event) -> List<Report> {
       @waiting.get_or_insert(request.page, []).push(request)
     }
     :settled(batch) => return @settle(batch, none)
-    :saved(batch, revision) => return @settle(batch, revision)
+    :saving(save) => @unconfirmed[save.batch.page] = save
+    :saved(page, revision) => return @settle(@end_save(page).batch, revision)
+    :not_saved(page) | :given_up(page) => _ = @end_save(page)
   }
 
   []
+}
+
+fn Ledger.end_save(edit self, page: Str) -> Save {
+  @unconfirmed.swap_remove(page) else fail Inconsistent {}
 }
 
 fn Ledger.settle(edit self, batch: Batch, revision: Int?) -> List<Report> {

@@ -4,7 +4,8 @@
 // Pages are checked first, and only those that need an edit wait for a turn to save.
 pub type Line = checking | saving
 
-pub data Job { page: Text, failures: Size = 0 }
+// `in_doubt_since` is when a save that got no answer was first looked for in vain.
+pub data Job { page: Text, failures: Size = 0, in_doubt_since: MonotonicTime? = none }
 
 // `number` keeps jobs that are due together in the order that they were added.
 data Entry { due: MonotonicTime, number: Int, job: Job }
@@ -56,4 +57,17 @@ table retry_delay(failures: Size) -> Duration {
 
 pub fn Schedule.retry(edit self, job: Job, now: MonotonicTime) {
   @put_back(Job { ..job, failures: job.failures + 1 }, :checking, now + retry_delay(job.failures))
+}
+
+// A save that got no answer may still be on its way. MediaWiki abandons a request well within this.
+const longest_save = 5m
+const time_between_looks = 30s
+
+pub fn Schedule.look_again(edit self, job: Job, now: MonotonicTime) {
+  in_doubt_since = job.in_doubt_since else now
+  @put_back(Job { ..job, in_doubt_since }, :checking, now + time_between_looks)
+}
+
+pub fn Job.may_give_up(self, now: MonotonicTime) -> Bool {
+  @in_doubt_since is some(since) and now - since >= longest_save
 }

@@ -4,7 +4,7 @@ import ./requests { Request }
 import ./verdicts { Verdict }
 
 // The wiki cuts a summary at 500 characters. This leaves room to say how many changes were left
-// out.
+// out, and for the mark that identifies the edit.
 const max_listed_bytes = 400
 
 pub fn describe(requests: [Request], verdicts: [Verdict]) -> Text {

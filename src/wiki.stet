@@ -82,6 +82,41 @@ fn is_absent(page: json.Node) -> Bool {
   page.at("missing").has_value() or page.at("invalid").has_value() or page.at("special").has_value()
 }
 
+// Administrators can hide a revision's author, summary or text.
+pub data Revision { id: Int, user: Text?, summary: Text?, text: Text? }
+
+// Passes a page's revisions to `handle`, newest first, down to `oldest`. If that one has been
+// deleted, it goes on to the one before. A page that's been deleted has none.
+pub fn Wiki.history(self, page_id: Int, oldest: Int, handle: fn(take Revision)) fails Trouble {
+  query: Url =
+    "/?action=query&prop=revisions&rvprop=ids%7Cuser%7Ccomment%7Ccontent&rvslots=main&rvlimit=10"
+  var answer = @get("{query}&pageids={page_id}")
+  loop {
+    revisions = revisions_in(answer.at("query").at("pages").item(0)) catch e {
+      fail Trouble.no_answer("{e}")
+    }
+
+    for revision in take revisions {
+      is_last = revision.id <= oldest
+      handle(revision)
+      if is_last { return }
+    }
+
+    next = copy (answer.at("continue").at("rvcontinue").as_text() else return)
+    answer = @get("{query}&pageids={page_id}&rvcontinue={next}")
+  }
+}
+
+fn revisions_in(page: json.Node) -> List<Revision> {
+  if is_absent(page) { return [] }
+  page.at("revisions").list(revision => Revision {
+    id: revision.at("revid").int(),
+    user: revision.at("user").opt_text(),
+    summary: revision.at("comment").opt_text(),
+    text: revision.at("slots").at("main").at("content").opt_text(),
+  })
+}
+
 pub fn Wiki.edit_token(self) -> Text fails Trouble {
   answer = @get("/?action=query&meta=tokens")
   answer.at("query").at("tokens").at("csrftoken").text() catch e { fail Trouble.no_answer("{e}") }

@@ -47,10 +47,13 @@ fn print(lines: Str) { tasks.uncanceled(forever, () => io.write_stdout(lines)) }
 
 fn check_pages(journal: Journal, wiki: Wiki) {
   while desk.next_job(:checking) is some(job) {
-    move_on(job, jobs.check(journal, wiki, job.page)) catch Trouble(trouble) {
-      recover(job, trouble)
-    }
+    move_on(job, check(journal, wiki, job)) catch Trouble(trouble) { recover(job, trouble) }
   }
+}
+
+fn check(journal: Journal, wiki: Wiki, job: Job) -> Next {
+  save = Desk.unconfirmed_save(job.page) else return jobs.check(journal, wiki, job.page)
+  jobs.confirm(journal, wiki, save, job.may_give_up(Clock.monotonic()))
 }
 
 // The first save waits too, since an earlier run may have just made one.
@@ -76,6 +79,8 @@ fn move_on(job: Job, next: Next) {
   match next {
     :done => Desk.finish(job, Clock.monotonic())
     :needs_save => Desk.pass_on(job, Clock.monotonic())
+    :in_doubt => Desk.look_again(job, Clock.monotonic())
+    :blocked => Desk.retry(job, Clock.monotonic())
   }
 }
 
