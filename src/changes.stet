@@ -57,6 +57,12 @@ fn as_stored(text: Str) -> Text {
 
 pub fn Change.is_value(self) -> Bool { @from is :parameter(_, _) }
 
+// Two renames to one title have the same result, so a revert can't be dodged by way of a third
+// title.
+pub fn Change.has_same_result(self, other: Change) -> Bool {
+  @to == other.to and (not @is_value() or @text == other.text)
+}
+
 // Returns the places that this change would rewrite.
 pub fn Change.pending(self, page: Outline) -> List<Span> {
   page.places_of(@from).filter(span => not @is_value() or span.of(page.text) != @text)

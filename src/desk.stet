@@ -4,6 +4,7 @@ import tasks
 import ./journal { Journal }
 import ./ledger { Event, Ledger, Save }
 import ./requests { Request }
+import ./reverts { Watch }
 import ./schedule { Job, Line, Schedule }
 
 pub shared port Desk = State {
@@ -15,6 +16,7 @@ pub shared port Desk = State {
   waiting_for,
   unconfirmed_save,
   has_unconfirmed_save,
+  watch,
   next_due,
   take_due,
   pass_on,
@@ -77,6 +79,8 @@ fn State.unconfirmed_save(self, page: Str) -> Save? { @ledger.unconfirmed.get(pa
 fn State.has_unconfirmed_save(self, page_id: Int) -> Bool {
   @ledger.unconfirmed.any((_, save) => save.page_id == page_id)
 }
+
+fn State.watch(self, page_id: Int) -> Watch { @ledger.watches.get(page_id) else Watch.new() }
 
 fn State.next_due(self, line: Line) -> MonotonicTime { @schedule.next_due(line) }
 

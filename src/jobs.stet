@@ -6,11 +6,12 @@ import ./journal { Journal }
 import ./ledger { Batch, Save }
 import ./plans { Plan }
 import ./requests { Request }
+import ./reverts { Review }
 import ./summaries
 import ./verdicts { Verdict }
 import ./wiki { Page, Trouble, Wiki }
 
-pub type Next = done | needs_save | in_doubt | blocked
+pub type Next = done | needs_save | in_doubt | try_later
 
 // Settles the requests that need no edit, so that they don't wait for a turn to save.
 pub fn check(journal: Journal, wiki: Wiki, title: Str) -> Next {
@@ -29,9 +30,10 @@ pub fn edit_page(journal: Journal, wiki: Wiki, title: Str, on_save: fn()) -> Nex
   page = fetch(journal, wiki, title, requests) else return :done
 
   // Two titles can lead to one page, as they do after a move.
-  if Desk.has_unconfirmed_save(page.id) { return :blocked }
+  if Desk.has_unconfirmed_save(page.id) { return :try_later }
+  if not review_history(journal, wiki, page) { return :try_later }
 
-  plan = plans.combine(page.text, requests)
+  plan = plans.combine(page.text, requests, Desk.watch(page.id).reverts)
   if not plan.needs_save() {
     settle(journal, title, plan.verdicts)
     return :done
@@ -66,6 +68,19 @@ pub fn edit_page(journal: Journal, wiki: Wiki, title: Str, on_save: fn()) -> Nex
 
     if saved is :conflict { Next.needs_save } else { :done }
   })
+}
+
+// Records the reverts that have been made since the last review. Returns false if the history
+// doesn't end at the revision that was read.
+fn review_history(journal: Journal, wiki: Wiki, page: Page) -> Bool {
+  watch = Desk.watch(page.id)
+  if not watch.needs_review(page.revision) { return true }
+
+  var review = Review.new(watch)
+  wiki.history(page.id, watch.reviewed, revision => review.add_older(revision))
+  if review.latest != page.revision { return false }
+  desk.commit(journal, :reviewed(page.id, page.revision, review.finish(page.text)))
+  true
 }
 
 // Looks in the page's history for a save that got no answer. Sending it again wouldn't be safe: if

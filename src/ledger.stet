@@ -3,6 +3,7 @@ import json { Json }
 import ./journal { Damaged, Journal }
 import ./reports { Report }
 import ./requests { Request }
+import ./reverts { Revert, Watch }
 import ./verdicts { Verdict }
 
 pub type Event =
@@ -15,6 +16,8 @@ pub type Event =
   | not_saved(page: Text)
   // The save got no answer, and never showed up in the page's history.
   | given_up(page: Text)
+  // The page's history has been searched up to this revision.
+  | reviewed(page_id: Int, latest: Int, found: List<Revert>)
 
 pub Event is Json { is_saved = true }
 
@@ -32,6 +35,8 @@ pub data Inconsistent {}
 pub type Ledger {
   pub readonly waiting: Map<Text, List<Request>> = Map(),
   pub readonly unconfirmed: Map<Text, Save> = Map(),
+  // These go by page id, so they follow a page that's moved.
+  pub readonly watches: Map<Int, Watch> = Map(),
 }
 
 pub fn Ledger.new() -> Ledger { Ledger {} }
@@ -44,8 +49,17 @@ pub fn Ledger.apply(edit self, take event: Event) -> List<Report> {
     }
     :settled(batch) => return @settle(batch, none)
     :saving(save) => @unconfirmed[save.batch.page] = save
-    :saved(page, revision) => return @settle(@end_save(page).batch, revision)
-    :not_saved(page) | :given_up(page) => _ = @end_save(page)
+    :saved(page, revision) => {
+      save = @end_save(page)
+      @watch_changes(save, revision)
+      return @settle(save.batch, revision)
+    }
+    :not_saved(page) => _ = @end_save(page)
+    :given_up(page) => @watch_changes(@end_save(page), none)
+    :reviewed(page_id, latest, found) => {
+      edit watch = @watches.get(page_id) else fail Inconsistent {}
+      watch.note_review(latest, found)
+    }
   }
 
   []
@@ -55,12 +69,24 @@ fn Ledger.end_save(edit self, page: Str) -> Save {
   @unconfirmed.swap_remove(page) else fail Inconsistent {}
 }
 
-fn Ledger.settle(edit self, batch: Batch, revision: Int?) -> List<Report> {
-  edit requests = @waiting.get(batch.page) else fail Inconsistent {}
-  count = batch.verdicts.size
-  if count > requests.size { fail Inconsistent {} }
+fn Ledger.watch_changes(edit self, save: Save, revision: Int?) {
+  applied = @reports_for(save.batch, revision).filter(report => report.verdict is :applied)
+  edit watch = @watches.get_or_insert(save.page_id, Watch.new())
+  watch.note_save(applied.map(report => report.request.change), save.base_revision, revision)
+}
 
-  reports = List.filled_by(count, i => {
+fn Ledger.settle(edit self, batch: Batch, revision: Int?) -> List<Report> {
+  reports = @reports_for(batch, revision)
+  edit requests = @waiting.get(batch.page) else fail Inconsistent {}
+  requests.remove_range(0, reports.size)
+  if requests.is_empty() { @waiting.swap_remove(batch.page) }
+  reports
+}
+
+fn Ledger.reports_for(self, batch: Batch, revision: Int?) -> List<Report> {
+  requests = @waiting.get(batch.page) else fail Inconsistent {}
+  if batch.verdicts.size > requests.size { fail Inconsistent {} }
+  List.filled_by(batch.verdicts.size, i => {
     verdict = batch.verdicts[i]
     Report {
       request: requests[i],
@@ -68,10 +94,6 @@ fn Ledger.settle(edit self, batch: Batch, revision: Int?) -> List<Report> {
       revision: if verdict is :applied { revision } else { none },
     }
   })
-
-  requests.remove_range(0, count)
-  if requests.is_empty() { @waiting.swap_remove(batch.page) }
-  reports
 }
 
 // Returns once the event is stored.

@@ -201,6 +201,51 @@ test "a busy wiki gets a rest, and a protected page's requests are refused" {
   })
 }
 
+// ## Reverts
+
+test "a change that a person reverted is never made again" {
+  with_queue(() => {
+    Peers.write("Axe", `[[A]] {{Item|damage=1}}`)
+    expect work_on([rename("1", "Axe", "A", "B"), set_damage("2", "Axe", "2")])
+      == "1:applied 2:applied"
+    for line in 0..4 { Peers.write("Axe", "[[B]] \{\{Item|damage=1}} {line}") }
+
+    // Not for another bot, not after another value, and not after the page is moved.
+    expect work_on([set_damage("3", "Axe", "2", bot: "Other"), rename("4", "Axe", "B", "C")])
+      == "3:refused 4:applied"
+    expect work_on([set_damage("5", "Axe", "5")]) == "5:applied"
+    Peers.pages[0].title = "Hatchet"
+    expect work_on([set_damage("6", "Hatchet", "2")]) == "6:refused"
+
+    expect Peers.text("Hatchet") == `[[C]] {{Item|damage=5}} 3`
+    expect run_command("report q").stdout.contains("Pat reverted this change in revision 3")
+  })
+}
+
+test "a revert is noticed even if the wiki merges our next save over it" {
+  with_queue(() => {
+    Peers.write("Axe", "[[A]]\n\n[[C]]")
+    expect work_on([rename("1", "Axe", "A", "B")]) == "1:applied"
+    Peers.interruptions = ["[[A]]\n\n[[C]]"]
+    expect work_on([rename("2", "Axe", "C", "D")]) == "2:applied"
+    expect work_on([rename("3", "Axe", "A", "B")]) == "3:refused"
+    expect Peers.text("Axe") == "[[A]]\n\n[[D]]"
+  })
+}
+
+test "whatever fails, a revert is respected" {
+  with_queue(() => {
+    Peers.write("Axe", "[[A]]")
+    submit_all([rename("1", "Axe", "A", "B")])
+    _ = simulate(() => run_command("run q --until-idle --gather 0s --saves-per-minute 60"))
+    if Peers.bot_edits("Axe") == 0 { _ = work_on([]) }
+
+    Peers.write("Axe", "[[A]]")
+    _ = work_on([rename("2", "Axe", "A", "B")])
+    expect reported() == "1:applied 2:refused" and Peers.text("Axe") == "[[A]]"
+  })
+}
+
 // ## Failures
 
 test "a save whose answer is lost is found in the history" {

@@ -1,6 +1,7 @@
 // Combines the requests for a page into one edit.
 import ./outline { Outline, Subject }
 import ./requests { Request }
+import ./reverts { Revert }
 import ./verdicts { Verdict }
 
 // There's a verdict for each request, which stands once `text` is the page's text. If none of them
@@ -16,9 +17,9 @@ pub fn Plan.verdicts_without_save(self, instead: Verdict) -> List<Verdict> {
 }
 
 // Makes the changes in the order that they were requested.
-pub fn combine(text: Str, requests: [Request]) -> Plan {
+pub fn combine(text: Str, requests: [Request], reverts: [Revert]) -> Plan {
   var page = Outline.of(text), verdicts = List<Verdict>()
-  for request in requests { verdicts.push(attempt(request, edit page)) }
+  for request in requests { verdicts.push(attempt(request, reverts, edit page)) }
 
   // Starting again without the superseded changes keeps the spelling of what they'd have touched.
   superseded = superseded_steps(requests, verdicts)
@@ -29,7 +30,7 @@ pub fn combine(text: Str, requests: [Request]) -> Plan {
       verdicts[index] = if superseded.has(index) {
         :superseded
       } else {
-        attempt(request, edit page)
+        attempt(request, reverts, edit page)
       }
     }
   }
@@ -47,7 +48,7 @@ pub fn combine(text: Str, requests: [Request]) -> Plan {
 pub fn verdicts_before_any_change(text: Str, requests: [Request]) -> List<Verdict> {
   var page = Outline.of(text), verdicts = List<Verdict>()
   for request in requests {
-    verdict = attempt(request, edit page)
+    verdict = attempt(request, [], edit page)
     if verdict is :applied { break }
     verdicts.push(verdict)
   }
@@ -55,9 +56,14 @@ pub fn verdicts_before_any_change(text: Str, requests: [Request]) -> List<Verdic
   verdicts
 }
 
-fn attempt(request: Request, edit page: Outline) -> Verdict {
+fn attempt(request: Request, reverts: [Revert], edit page: Outline) -> Verdict {
   match request.change.apply(page) {
     :changed(changed) => {
+      if reverts.first_where(revert => revert.change.has_same_result(request.change))
+          is some(revert) {
+        return :reverted(revert.revision, revert.user)
+      }
+
       page = changed
       :applied
     }

@@ -5,7 +5,7 @@ fn requests_for(changes: [Change]) -> List<Request> {
   changes.map(change => Request { id: "", rule: Rule { bot: "Ann", name: "r" }, page: "P", change })
 }
 
-fn plan_for(text: Str, changes: [Change]) -> Plan { combine(text, requests_for(changes)) }
+fn plan_for(text: Str, changes: [Change]) -> Plan { combine(text, requests_for(changes), []) }
 fn damage(value: Str) -> Change { set_value("Item", "damage", value) }
 
 test "each request sees what the earlier ones did" {
@@ -43,6 +43,22 @@ test "two titles can swap by way of a third" {
 test "a request isn't judged early if one before it may make it necessary" {
   changes = [rename_link("X", "Y"), rename_link("A", "B"), rename_link("B", "C")]
   expect verdicts_before_any_change("[[A]]", requests_for(changes)) == [:nothing_to_change]
+}
+
+test "a reverted change is refused however it's spelled or reached, and the rest go ahead" {
+  reverts =
+    [rename_link("A", "B"), damage("2")].map(change => Revert { change, revision: 9, user: "Pat" })
+  changes = [
+    rename_link("a", "b_"),
+    rename_link("A", "T"),
+    rename_link("T", "B"),
+    damage("3"),
+    damage(" 2"),
+  ]
+  plan = combine(`[[A]] {{Item|damage=1}}`, requests_for(changes), reverts)
+  refused: Verdict = :reverted(9, "Pat")
+  expect plan.verdicts == [refused, :applied, refused, :applied, refused]
+  expect plan.text == `[[T]] {{Item|damage=3}}`
 }
 
 type Title = a | b | c

@@ -10,14 +10,15 @@ pub type Verdict =
   | not_wikitext
   | no_such_parameter
   | breaks_markup
+  | reverted(revision: Int, user: Text?)
   | wiki_refused(code: Text)
 
 pub fn Verdict.outcome(self) -> Outcome {
   match self {
     :applied => :applied
     :nothing_to_change | :superseded => :unnecessary
-    :no_such_page | :not_wikitext | :no_such_parameter | :breaks_markup | :wiki_refused(_) =>
-      :refused
+    :no_such_page | :not_wikitext | :no_such_parameter | :breaks_markup => :refused
+    :reverted(_, _) | :wiki_refused(_) => :refused
   }
 }
 
@@ -30,6 +31,7 @@ pub fn Verdict.reason(self) -> Text? {
     :not_wikitext => "the page has no wikitext that can be read"
     :no_such_parameter => "no call of the template on this page has that parameter"
     :breaks_markup => "the new text would break the markup around it"
+    :reverted(revision, user) => "{user else "someone"} reverted this change in revision {revision}"
     :wiki_refused(code) => "the wiki refused: {code}"
   }
 }

@@ -80,7 +80,7 @@ fn move_on(job: Job, next: Next) {
     :done => Desk.finish(job, Clock.monotonic())
     :needs_save => Desk.pass_on(job, Clock.monotonic())
     :in_doubt => Desk.look_again(job, Clock.monotonic())
-    :blocked => Desk.retry(job, Clock.monotonic())
+    :try_later => Desk.retry(job, Clock.monotonic())
   }
 }
 
