@@ -65,8 +65,14 @@ pub fn Change.has_same_result(self, other: Change) -> Bool {
 
 // Returns the places that this change would rewrite.
 pub fn Change.pending(self, page: Outline) -> List<Span> {
-  page.places_of(@from).filter(span => not @is_value() or span.of(page.text) != @text)
+  page.places_of(@from).filter(span => @would_rewrite(span.of(page.text)))
 }
+
+pub fn Change.is_needed(self, page: Outline) -> Bool {
+  page.places_of(@from).any(span => @would_rewrite(span.of(page.text)))
+}
+
+fn Change.would_rewrite(self, written: Str) -> Bool { not @is_value() or written != @text }
 
 // Counts the places that have what this change asks for.
 pub fn Change.fulfilled(self, page: Outline) -> Size {
