@@ -1,9 +1,10 @@
 // What the worker's tasks share. Its ledger only changes by reading the journal, so it's the same
 // as the one that a restart would build.
 import tasks
+import ./disputes { Disputes }
 import ./journal { Journal }
 import ./ledger { Event, Ledger, Save }
-import ./requests { Request }
+import ./requests { Request, Rule }
 import ./reverts { Watch }
 import ./schedule { Job, Line, Schedule }
 
@@ -17,6 +18,7 @@ pub shared port Desk = State {
   unconfirmed_save,
   has_unconfirmed_save,
   watch,
+  disputes_for,
   next_due,
   take_due,
   pass_on,
@@ -42,20 +44,25 @@ pub fn State.new(gather: Duration) -> State { State { gather } }
 
 fn State.position(self) -> Size { @journal_position }
 
-// Two tasks may read the same event, and the second is ignored.
-fn State.apply(edit self, take event: Event, end: Size, now: MonotonicTime)
+// Returns the rules that the event suspends, each with its rival. Two tasks may read the same
+// event, and the second is ignored.
+fn State.apply(edit self, take event: Event, end: Size, now: MonotonicTime) -> Map<Rule, Rule>
     fails ledger.Inconsistent {
-  if end <= @journal_position { return }
-  if @is_reporting and event is :submitted(requests) {
+  if end <= @journal_position { return Map() }
+  @journal_position = end
+  if not @is_reporting {
+    _ = @ledger.apply(event)
+    return Map()
+  }
+
+  if event is :submitted(requests) {
     for request in requests { @schedule.add(request.page, now + @gather) }
   }
 
-  reports = @ledger.apply(event)
-  @journal_position = end
-  if @is_reporting {
-    for report in reports { @unprinted.add("{report.line()}\n") }
-    changed.wake_all()
-  }
+  suspended_before = copy @ledger.disputes.suspended
+  for report in @ledger.apply(event) { @unprinted.add("{report.line()}\n") }
+  changed.wake_all()
+  @ledger.disputes.suspended.filter((rule, _) => not suspended_before.has(rule))
 }
 
 // The events so far were an earlier run's, so what matters of them is what's still waiting.
@@ -81,6 +88,8 @@ fn State.has_unconfirmed_save(self, page_id: Int) -> Bool {
 }
 
 fn State.watch(self, page_id: Int) -> Watch { @ledger.watches.get(page_id) else Watch.new() }
+
+fn State.disputes_for(self, page: Str) -> Disputes { @ledger.disputes.for_page(page) }
 
 fn State.next_due(self, line: Line) -> MonotonicTime { @schedule.next_due(line) }
 
@@ -115,11 +124,13 @@ fn State.look_again(edit self, job: Job, now: MonotonicTime) {
 
 // Reads what this process and others have added to the journal.
 pub fn catch_up(journal: Journal) {
-  ledger.read_events(
-    journal,
-    Desk.position(),
-    (event, end) => Desk.apply(event, end, Clock.monotonic()),
-  )
+  ledger.read_events(journal, Desk.position(), (event, end) => {
+    for rule, rival in Desk.apply(event, end, Clock.monotonic()) {
+      Log.line(
+        "suspended {rule.describe()}, since it and {rival.describe()} kept reversing each other"
+      )
+    }
+  })
 }
 
 pub fn commit(journal: Journal, event: Event) {

@@ -17,8 +17,8 @@ pub type Next = done | needs_save | in_doubt | try_later
 pub fn check(journal: Journal, wiki: Wiki, title: Str) -> Next {
   requests = Desk.waiting_for(title)
   page = fetch(journal, wiki, title, requests) else return :done
-  verdicts = plans.verdicts_before_any_change(page.text, requests)
-  if not verdicts.is_empty() { settle(journal, title, verdicts) }
+  verdicts = plans.verdicts_before_any_change(page.text, requests, Desk.disputes_for(title))
+  if not verdicts.is_empty() { settle(journal, Batch { page: title, verdicts }) }
   if verdicts.size < requests.size { :needs_save } else { :done }
 }
 
@@ -33,15 +33,15 @@ pub fn edit_page(journal: Journal, wiki: Wiki, title: Str, on_save: fn()) -> Nex
   if Desk.has_unconfirmed_save(page.id) { return :try_later }
   if not review_history(journal, wiki, page) { return :try_later }
 
-  plan = plans.combine(page.text, requests, Desk.watch(page.id).reverts)
+  plan = plans.combine(page.text, requests, Desk.watch(page.id).reverts, Desk.disputes_for(title))
+  batch = Batch { page: title, verdicts: plan.verdicts, steps: plan.steps }
   if not plan.needs_save() {
-    settle(journal, title, plan.verdicts)
+    settle(journal, batch)
     return :done
   }
 
   mark = "queue edit {codec.hex(Random.bytes(6))}"
   summary = "{summaries.describe(requests, plan.verdicts)} ({mark})"
-  batch = Batch { page: title, verdicts: plan.verdicts }
 
   // A shutdown waits for the answer, and for it to be recorded.
   tasks.uncanceled(forever, () => {
@@ -56,14 +56,14 @@ pub fn edit_page(journal: Journal, wiki: Wiki, title: Str, on_save: fn()) -> Nex
       on_save()
       if trouble is not :no_answer(_) { desk.commit(journal, :not_saved(title)) }
       :refused(code) = trouble else fail trouble
-      settle(journal, title, plan.verdicts_without_save(:wiki_refused(code)))
+      settle(journal, Batch { ..batch, verdicts: plan.verdicts_without_save(:wiki_refused(code)) })
       return :done
     }
 
     on_save()
     desk.commit(journal, if saved is :revision(id) { :saved(title, id) } else { :not_saved(title) })
     if saved is :no_change {
-      settle(journal, title, plan.verdicts_without_save(:nothing_to_change))
+      settle(journal, Batch { ..batch, verdicts: plan.verdicts_without_save(:nothing_to_change) })
     }
 
     if saved is :conflict { Next.needs_save } else { :done }
@@ -107,10 +107,8 @@ fn fetch(journal: Journal, wiki: Wiki, title: Str, requests: [Request]) -> Page?
     :forbidden(code) => :wiki_refused(code)
   }
 
-  settle(journal, title, List.filled(requests.size, refusal))
+  settle(journal, Batch { page: title, verdicts: List.filled(requests.size, refusal) })
   none
 }
 
-fn settle(journal: Journal, title: Str, verdicts: [Verdict]) {
-  desk.commit(journal, :settled(Batch { page: title, verdicts }))
-}
+fn settle(journal: Journal, take batch: Batch) { desk.commit(journal, :settled(batch)) }

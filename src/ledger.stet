@@ -1,8 +1,9 @@
 // All that the queue knows, which is what the events in its journal add up to.
 import json { Json }
+import ./disputes { Disputes, Step }
 import ./journal { Damaged, Journal }
 import ./reports { Report }
-import ./requests { Request }
+import ./requests { Request, Rule }
 import ./reverts { Revert, Watch }
 import ./verdicts { Verdict }
 
@@ -18,11 +19,12 @@ pub type Event =
   | given_up(page: Text)
   // The page's history has been searched up to this revision.
   | reviewed(page_id: Int, latest: Int, found: List<Revert>)
+  | resumed(Rule)
 
 pub Event is Json { is_saved = true }
 
 // The verdicts on a page's oldest requests, in order.
-pub data Batch { page: Text, verdicts: List<Verdict> }
+pub data Batch { page: Text, verdicts: List<Verdict>, steps: List<Step> = [] }
 
 // `mark` is in the edit's summary, so the edit can be found if the wiki's answer is lost.
 pub data Save { batch: Batch, page_id: Int, base_revision: Int, mark: Text }
@@ -37,6 +39,7 @@ pub type Ledger {
   pub readonly unconfirmed: Map<Text, Save> = Map(),
   // These go by page id, so they follow a page that's moved.
   pub readonly watches: Map<Int, Watch> = Map(),
+  pub readonly disputes: Disputes = Disputes.new(),
 }
 
 pub fn Ledger.new() -> Ledger { Ledger {} }
@@ -60,6 +63,7 @@ pub fn Ledger.apply(edit self, take event: Event) -> List<Report> {
       edit watch = @watches.get(page_id) else fail Inconsistent {}
       watch.note_review(latest, found)
     }
+    :resumed(rule) => @disputes.resume(rule)
   }
 
   []
@@ -77,6 +81,8 @@ fn Ledger.watch_changes(edit self, save: Save, revision: Int?) {
 
 fn Ledger.settle(edit self, batch: Batch, revision: Int?) -> List<Report> {
   reports = @reports_for(batch, revision)
+  for step in batch.steps { @disputes.record(batch.page, step) }
+
   edit requests = @waiting.get(batch.page) else fail Inconsistent {}
   requests.remove_range(0, reports.size)
   if requests.is_empty() { @waiting.swap_remove(batch.page) }
@@ -104,4 +110,11 @@ pub fn read_events(journal: Journal, from: Size, handle: fn(take Event, Size) fa
   journal.read(from, (record, end) => {
     handle(json.decode_saved<Event>(record), end) catch _ { fail Damaged { at: end } }
   })
+}
+
+// Reads the whole journal, and passes on the report of each request that has ended.
+pub fn load(journal: Journal, on_report: fn(Report)) -> Ledger {
+  var ledger = Ledger.new()
+  read_events(journal, 0, (event, _) => for report in ledger.apply(event) { on_report(report) })
+  ledger
 }

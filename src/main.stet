@@ -4,17 +4,19 @@ import io
 import sockets
 import tasks
 import ./journal { Journal }
-import ./ledger { Ledger }
+import ./ledger
 import ./reports
-import ./requests { Request }
+import ./requests { Request, Rule }
 import ./wiki
 import ./worker
 
 // Combines bots' requested changes into one edit for each wiki page.
 type Command =
-  | submit(folder: cli.File)    // queue the requests on standard input
+  | submit(folder: cli.File)  // queue the requests on standard input
   | run(folder: cli.File, Run)  // edit the wiki at WIKI_URL, with the token in WIKI_TOKEN
-  | report(folder: cli.File)    // print what became of each request
+  | report(folder: cli.File)  // print what became of each request
+  | suspended(folder: cli.File)  // list the rules that are suspended
+  | resume(folder: cli.File, bot: Text, rule: Text)  // end a rule's suspension
 
 data Run {
   saves_per_minute: Rate = 4,  // the most that the wiki allows
@@ -81,15 +83,29 @@ fn run(folder: Path, flags: Run) -> u8 {
 }
 
 fn report(folder: Path) -> u8 {
-  var state = Ledger.new()
-  ledger.read_events(Journal.in_folder(folder), 0, (event, _) => {
-    for ended in state.apply(event) { Console.print(ended.line()) }
-  })
-
+  state = ledger.load(Journal.in_folder(folder), ended => Console.print(ended.line()))
   for _, waiting in state.waiting {
     for request in waiting { Console.print(reports.waiting_line(request)) }
   }
 
+  0
+}
+
+fn list_suspended(folder: Path) -> u8 {
+  for rule, rival in ledger.load(Journal.in_folder(folder), _ => {}).disputes.suspended {
+    Console.print(reports.suspension_line(rule, rival))
+  }
+
+  0
+}
+
+fn resume(folder: Path, rule: Rule) -> u8 {
+  journal = Journal.in_folder(folder)
+  if not ledger.load(journal, _ => {}).disputes.suspended.has(rule) {
+    return io.report(1, "wikiqueue: {rule.describe()} isn't suspended")
+  }
+
+  ledger.record(journal, :resumed(rule))
   0
 }
 
@@ -99,6 +115,8 @@ fn main() -> u8 {
     :submit(folder) => submit(folder.path())
     :run(folder, flags) => run(folder.path(), flags)
     :report(folder) => report(folder.path())
+    :suspended(folder) => list_suspended(folder.path())
+    :resume(folder, bot, name) => resume(folder.path(), Rule { bot, name })
   } catch e {
     io.report(3, "wikiqueue: {e}")
   }

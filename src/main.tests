@@ -246,6 +246,38 @@ test "whatever fails, a revert is respected" {
   })
 }
 
+// ## Disputes
+
+test "rules that keep reversing each other are suspended until they're resumed" {
+  with_queue(() => {
+    Peers.write("Axe", `[[A]] {{Item|damage=0}}`)
+    (one, two) = (set_damage("", "Axe", "1", bot: "Ann"), set_damage("", "Axe", "2", bot: "Bo"))
+    for request in [one, two, one, two] { expect work_on([request]) == ":applied" }
+
+    submit_all([one])
+    expect run_command("run q --until-idle").stderr.contains("kept reversing each other")
+    expect work_on([two, one, rename("3", "Axe", "A", "B")]) == "3:applied :refused :refused"
+
+    expect run_command("resume q Bo main").exit_code == 0
+    expect run_command("resume q Bo main").exit_code == 1
+    expect run_command("suspended q").stdout
+      == `{"bot":"Ann","rule":"main","rival_bot":"Bo","rival_rule":"main"}` + "\n"
+    expect work_on([two, one]) == ":applied :refused"
+    expect Peers.text("Axe") == `[[B]] {{Item|damage=2}}`
+  })
+}
+
+test "rules that cancel out within each edit are noticed, and cost no save" {
+  with_queue(() => {
+    Peers.write("Axe", "[[A]]")
+    both = [rename("1", "Axe", "A", "B", bot: "Ann"), rename("2", "Axe", "B", "A", bot: "Bo")]
+    expect work_on(both[..] + both) == "1:unnecessary 1:unnecessary 2:unnecessary 2:unnecessary"
+    expect Peers.save_times.is_empty()
+    expect work_on(both) == "1:applied 2:refused"
+    expect run_command("suspended q").stdout.lines().size == 2
+  })
+}
+
 // ## Failures
 
 test "a save whose answer is lost is found in the history" {

@@ -1,12 +1,14 @@
 // Combines the requests for a page into one edit.
+import ./disputes { Disputes, Step }
 import ./outline { Outline, Subject }
 import ./requests { Request }
 import ./reverts { Revert }
 import ./verdicts { Verdict }
 
 // There's a verdict for each request, which stands once `text` is the page's text. If none of them
-// is `applied`, it already is.
-pub data Plan { text: Text, verdicts: List<Verdict> }
+// is `applied`, it already is. `steps` includes the changes that were superseded, so rules that
+// cancel each other out are noticed too.
+pub data Plan { text: Text, verdicts: List<Verdict>, steps: List<Step> }
 
 pub fn Plan.needs_save(self) -> Bool { @verdicts.has(:applied) }
 
@@ -17,9 +19,18 @@ pub fn Plan.verdicts_without_save(self, instead: Verdict) -> List<Verdict> {
 }
 
 // Makes the changes in the order that they were requested.
-pub fn combine(text: Str, requests: [Request], reverts: [Revert]) -> Plan {
-  var page = Outline.of(text), verdicts = List<Verdict>()
-  for request in requests { verdicts.push(attempt(request, reverts, edit page)) }
+pub fn combine(text: Str, requests: [Request], reverts: [Revert], take disputes: Disputes) -> Plan {
+  var page = Outline.of(text), verdicts = List<Verdict>(), steps = List<Step>()
+  for request in requests {
+    (verdict, changed) = attempt(request, page, reverts, disputes)
+    verdicts.push(verdict)
+    if changed is some(after) {
+      step = disputes.step_for(request, page, after)
+      disputes.record(request.page, step)
+      steps.push(step)
+      page = after
+    }
+  }
 
   // Starting again without the superseded changes keeps the spelling of what they'd have touched.
   superseded = superseded_steps(requests, verdicts)
@@ -27,11 +38,15 @@ pub fn combine(text: Str, requests: [Request], reverts: [Revert]) -> Plan {
     page = Outline.of(text)
     for index, request in requests {
       if verdicts[index] is not :applied { continue }
-      verdicts[index] = if superseded.has(index) {
-        :superseded
-      } else {
-        attempt(request, reverts, edit page)
+      if superseded.has(index) {
+        verdicts[index] = :superseded
+        continue
       }
+
+      // This one got in before any suspension that the first pass led to.
+      (verdict, changed) = attempt(request, page, reverts, Disputes.new())
+      verdicts[index] = verdict
+      if changed is some(after) { page = after }
     }
   }
 
@@ -40,15 +55,20 @@ pub fn combine(text: Str, requests: [Request], reverts: [Revert]) -> Plan {
     verdicts = verdicts.map(verdict => if verdict is :applied { :superseded } else { verdict })
   }
 
-  Plan { text: page.text, verdicts }
+  Plan { text: page.text, verdicts, steps }
 }
 
 // Returns the verdicts of the requests that come before the first one that would change the page.
 // Those needn't wait for a turn to save.
-pub fn verdicts_before_any_change(text: Str, requests: [Request]) -> List<Verdict> {
-  var page = Outline.of(text), verdicts = List<Verdict>()
+pub fn verdicts_before_any_change(
+  text: Str,
+  requests: [Request],
+  disputes: Disputes,
+) -> List<Verdict> {
+  page = Outline.of(text)
+  var verdicts = List<Verdict>()
   for request in requests {
-    verdict = attempt(request, [], edit page)
+    (verdict, _) = attempt(request, page, [], disputes)
     if verdict is :applied { break }
     verdicts.push(verdict)
   }
@@ -56,20 +76,24 @@ pub fn verdicts_before_any_change(text: Str, requests: [Request]) -> List<Verdic
   verdicts
 }
 
-fn attempt(request: Request, reverts: [Revert], edit page: Outline) -> Verdict {
-  match request.change.apply(page) {
-    :changed(changed) => {
-      if reverts.first_where(revert => revert.change.has_same_result(request.change))
-          is some(revert) {
-        return :reverted(revert.revision, revert.user)
-      }
-
-      page = changed
-      :applied
+// Returns the request's verdict, and the new page if that's `applied`.
+fn attempt(
+  request: Request,
+  page: Outline,
+  reverts: [Revert],
+  disputes: Disputes,
+) -> (Verdict, Outline?) {
+  if disputes.suspended.get(request.rule) is some(rival) { return (:suspended(rival), none) }
+  change = request.change
+  match take change.apply(page) {
+    :changed(after) => {
+      revert = reverts.first_where(each => each.change.has_same_result(change))
+        else return (:applied, after)
+      (:reverted(revert.revision, revert.user), none)
     }
-    :nothing_to_change => :nothing_to_change
-    :no_such_parameter => :no_such_parameter
-    :breaks_markup => :breaks_markup
+    :nothing_to_change => (:nothing_to_change, none)
+    :no_such_parameter => (:no_such_parameter, none)
+    :breaks_markup => (:breaks_markup, none)
   }
 }
 

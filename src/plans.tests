@@ -5,7 +5,10 @@ fn requests_for(changes: [Change]) -> List<Request> {
   changes.map(change => Request { id: "", rule: Rule { bot: "Ann", name: "r" }, page: "P", change })
 }
 
-fn plan_for(text: Str, changes: [Change]) -> Plan { combine(text, requests_for(changes), []) }
+fn plan_for(text: Str, changes: [Change]) -> Plan {
+  combine(text, requests_for(changes), [], Disputes.new())
+}
+
 fn damage(value: Str) -> Change { set_value("Item", "damage", value) }
 
 test "each request sees what the earlier ones did" {
@@ -42,7 +45,8 @@ test "two titles can swap by way of a third" {
 
 test "a request isn't judged early if one before it may make it necessary" {
   changes = [rename_link("X", "Y"), rename_link("A", "B"), rename_link("B", "C")]
-  expect verdicts_before_any_change("[[A]]", requests_for(changes)) == [:nothing_to_change]
+  expect verdicts_before_any_change("[[A]]", requests_for(changes), Disputes.new())
+    == [:nothing_to_change]
 }
 
 test "a reverted change is refused however it's spelled or reached, and the rest go ahead" {
@@ -55,24 +59,27 @@ test "a reverted change is refused however it's spelled or reached, and the rest
     damage("3"),
     damage(" 2"),
   ]
-  plan = combine(`[[A]] {{Item|damage=1}}`, requests_for(changes), reverts)
+  plan = combine(`[[A]] {{Item|damage=1}}`, requests_for(changes), reverts, Disputes.new())
   refused: Verdict = :reverted(9, "Pat")
   expect plan.verdicts == [refused, :applied, refused, :applied, refused]
   expect plan.text == `[[T]] {{Item|damage=3}}`
 }
 
 type Title = a | b | c
-type Step = rename(Title, Title) | set(Title)
+type Action = rename(Title, Title) | set(Title)
 
 fn page_with(links: [Title]) -> Text {
   names = links.map(title => title.name.upper_ascii())
   "[[{names[0]}]] [[{names[1]}|x]] \{\{Item|damage=[[{names[2]}]]}}"
 }
 
-test "one combined edit ends where separate edits would" (start: [Title; 3], steps: List<Step>) {
+test "one combined edit ends where separate edits would" (
+  start: [Title; 3],
+  actions: List<Action>,
+) {
   var links = copy start, changes = List<Change>()
-  for step in steps {
-    match step {
+  for action in actions {
+    match action {
       :rename(from, to) => if from != to {
         changes.push(rename_link(from.name, to.name.upper_ascii()))
         for edit link in links {

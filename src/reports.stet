@@ -1,6 +1,6 @@
 // What bots are told: one JSON object on each line.
 import json { Json }
-import ./requests { Request }
+import ./requests { Request, Rule }
 import ./verdicts { Verdict }
 
 pub data Report { request: Request, verdict: Verdict, revision: Int? }
@@ -30,4 +30,15 @@ pub fn waiting_line(request: Request) -> Text { json.encode(line_for(request, "w
 // For a line of input that isn't a request.
 pub fn malformed_line(line_number: Int, reason: Str) -> Text {
   json.object().put("line", line_number).put("outcome", "refused").put("reason", reason).finish()
+}
+
+data Suspension is Json { bot: Text, rule: Text, rival_bot: Text, rival_rule: Text }
+
+pub fn suspension_line(rule: Rule, rival: Rule) -> Text {
+  json.encode(Suspension {
+    bot: rule.bot,
+    rule: rule.name,
+    rival_bot: rival.bot,
+    rival_rule: rival.name,
+  })
 }

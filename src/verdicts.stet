@@ -1,4 +1,5 @@
 // How a request can end.
+import ./requests { Rule }
 
 pub type Outcome = applied | unnecessary | refused
 
@@ -11,6 +12,7 @@ pub type Verdict =
   | no_such_parameter
   | breaks_markup
   | reverted(revision: Int, user: Text?)
+  | suspended(rival: Rule)
   | wiki_refused(code: Text)
 
 pub fn Verdict.outcome(self) -> Outcome {
@@ -18,7 +20,7 @@ pub fn Verdict.outcome(self) -> Outcome {
     :applied => :applied
     :nothing_to_change | :superseded => :unnecessary
     :no_such_page | :not_wikitext | :no_such_parameter | :breaks_markup => :refused
-    :reverted(_, _) | :wiki_refused(_) => :refused
+    :reverted(_, _) | :suspended(_) | :wiki_refused(_) => :refused
   }
 }
 
@@ -32,6 +34,8 @@ pub fn Verdict.reason(self) -> Text? {
     :no_such_parameter => "no call of the template on this page has that parameter"
     :breaks_markup => "the new text would break the markup around it"
     :reverted(revision, user) => "{user else "someone"} reverted this change in revision {revision}"
+    :suspended(rival) =>
+      "this rule is suspended, since it and {rival.describe()} kept reversing each other"
     :wiki_refused(code) => "the wiki refused: {code}"
   }
 }
