@@ -47,6 +47,7 @@ pub fn FakeWiki.bot_edits(self, title: Str) -> Int {
 
 pub FakeWiki is Peers {
   fn respond(edit self, request: PeerRequest) -> FakeResponse {
+    expect request.route[1..] == ["api.php"]
     expect request.header("authorization") == "Bearer placeholder-token"
     expect request.query.get("assert") == "user" and request.query.get("maxlag") == "5"
     if request.route[0] == "POST" { return @post(request) }

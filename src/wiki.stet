@@ -52,7 +52,7 @@ pub type Lookup = found(Page) | missing | not_wikitext | forbidden(code: Text)
 // Returns the latest revision. A redirect isn't followed.
 pub fn Wiki.read(self, title: Str) -> Lookup fails Trouble {
   answer = @get(
-    "/?action=query&prop=revisions&rvprop=ids%7Ccontent&rvslots=main&titles={title}"
+    "?action=query&prop=revisions&rvprop=ids%7Ccontent&rvslots=main&titles={title}"
   ) catch :refused(code) {
     return :forbidden(code)
   }
@@ -89,7 +89,7 @@ pub data Revision { id: Int, user: Text?, summary: Text?, text: Text? }
 // deleted, it goes on to the one before. A page that's been deleted has none.
 pub fn Wiki.history(self, page_id: Int, oldest: Int, handle: fn(take Revision)) fails Trouble {
   query: Url =
-    "/?action=query&prop=revisions&rvprop=ids%7Cuser%7Ccomment%7Ccontent&rvslots=main&rvlimit=10"
+    "?action=query&prop=revisions&rvprop=ids%7Cuser%7Ccomment%7Ccontent&rvslots=main&rvlimit=10"
   var answer = @get("{query}&pageids={page_id}")
   loop {
     revisions = revisions_in(answer.at("query").at("pages").item(0)) catch e {
@@ -118,7 +118,7 @@ fn revisions_in(page: json.Node) -> List<Revision> {
 }
 
 pub fn Wiki.edit_token(self) -> Text fails Trouble {
-  answer = @get("/?action=query&meta=tokens")
+  answer = @get("?action=query&meta=tokens")
   answer.at("query").at("tokens").at("csrftoken").text() catch e { fail Trouble.no_answer("{e}") }
 }
 

@@ -32,6 +32,14 @@ test "a page is read with its revision" {
   ) == :missing
 }
 
+test "calls go to the API's own path" {
+  var http = web.FakeHttp { replies: [web.reply(200, page_reply("wikitext"))] }
+  with Http = edit http { _ = test_wiki().read("A&B") }
+  expect http.sent[0].url
+    == "https://wiki.example/w/api.php?format=json&formatversion=2&assert=user&maxlag=5"
+      + "&action=query&prop=revisions&rvprop=ids%7Ccontent&rvslots=main&titles=A%26B"
+}
+
 test "a garbled reply isn't taken for a missing page" {
   expect read_with(each(`{}`, "<html>", `{"query":{"pages":[{"pageid":3}]}}`)) fails :no_answer(_)
 }
