@@ -43,7 +43,8 @@ data Place { subject: Subject, span: Span }
 
 type Reader { text: Str, comment_ends: Map<Size, Size>, comment_starts: Map<Size, Size> }
 
-const ends_title = ascii_set(`#{`)
+// Stopping at a bracket keeps the search short in links that are nested deeply.
+const ends_title = ascii_set(`#{[`)
 
 fn Reader.link(self, target: Span) -> Place? {
   var span = @trimmed(target)

@@ -1,0 +1,34 @@
+#!/usr/bin/env python3
+# Runs pages of MediaWiki's largest size, 2 MB, and long queues through the built program.
+import time
+
+import little_wiki as wiki
+
+largest = 2 << 20
+wiki.serve()
+
+
+def check(name, requests, outcome):
+    start = time.monotonic()
+    assert wiki.work_on(requests) == [outcome] * len(requests), name
+    print(f"{name}: {time.monotonic() - start:.1f} s")
+
+
+row = "{{{{Item|name=[[Item {0}]]|damage={0}|notes=Found in the old mine. <code>[[Item {0}]]</code>}}}}\n"
+rows = "".join(row.format(number) for number in range(20_000))
+wiki.write("List", rows)
+check("100 renames on a full page", [wiki.rename("List", f"Item {n}", f"Thing {n}") for n in range(100)], "applied")
+assert wiki.text_of("List").count("[[Thing") == 100 and len(wiki.histories["List"]) == 2
+
+wiki.write("Index", "".join(f"* [[Item {number}]]\n" for number in range(2000)))
+check("2,000 renames in one edit", [wiki.rename("Index", f"Item {n}", f"Thing {n}") for n in range(2000)], "applied")
+
+# A vandal's page mustn't hold up the queue.
+brackets = [("{{a|", "}}"), ("{{a", "}}"), ("{{a|b", "=}}"), ("[[a", "]]"), ("[[a#", "]]"), ("{", "}"), ("{{", "")]
+tags = [("<ref>", ""), ("<ref>", "</ref>"), ("<code>", "</code>"), ("<!---->", ""), ("<pre>", "</"), ("\n {{", "")]
+for number, (opening, closing) in enumerate(brackets + tags):
+    depth = largest // len(opening + closing) - 5
+    wiki.write(f"Mess {number}", "[[A]]\n" + opening * depth + closing * depth)
+check("deep nesting", [wiki.rename(f"Mess {n}", "A", "B") for n in range(len(brackets + tags))], "applied")
+
+check("100,000 requests", [wiki.rename(f"Gone {n % 2000}", f"A{n}", "B") for n in range(100_000)], "refused")
