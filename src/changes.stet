@@ -82,6 +82,11 @@ pub fn Change.fulfilled(self, page: Outline) -> Size {
 pub type Effect = changed(Outline) | nothing_to_change | no_such_parameter | breaks_markup
 
 pub fn Change.apply(self, page: Outline) -> Effect {
+  // The only difference is this change's text, in the places that it's about.
+  claim if result is :changed(after) {
+    after.text.bytes == spans.splice(page.text.bytes, @pending(page), @text.bytes)
+  }
+
   pending = @pending(page)
   if pending.is_empty() {
     return if @is_value() and @fulfilled(page) == 0 {

@@ -10,6 +10,8 @@ pub type Subject = link(Text) | category(Text) | parameter(template: Text, name:
 pub type Outline { pub readonly text: Text, places: Map<Subject, List<Span>> }
 
 pub fn Outline.of(take text: Text) -> Outline {
+  claim result.text == old text
+
   found = markup.scan(text)
   reader = Reader {
     text,
