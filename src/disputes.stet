@@ -42,6 +42,9 @@ pub fn Disputes.step_for(self, request: Request, before: Outline, after: Outline
 }
 
 pub fn Disputes.record(edit self, page: Str, step: Step) {
+  // Only an operator ends a suspension.
+  claim every rule, _ in old @suspended { @suspended.has(rule) }
+
   rule = step.move.rule
   if @moves.get(page)?.get(step.move) is some(some(rival)) { @count_redo(rule, rival) }
 

@@ -46,6 +46,11 @@ pub fn Ledger.new() -> Ledger { Ledger {} }
 
 // Returns the reports of the requests that the event ends.
 pub fn Ledger.apply(edit self, take event: Event) -> List<Report> {
+  // No event makes the queue forget a revert.
+  claim every page_id, watch in old @watches {
+    @watches.get(page_id) is some(now) and every revert in watch.reverts { now.reverts.has(revert) }
+  }
+
   match take event {
     :submitted(requests) => for request in take requests {
       @waiting.get_or_insert(request.page, []).push(request)
@@ -79,7 +84,19 @@ fn Ledger.watch_changes(edit self, save: Save, revision: Int?) {
   watch.note_save(applied.map(report => report.request.change), save.base_revision, revision)
 }
 
+// Returns the requests that are waiting for a page.
+spec fn Ledger.line_for(self, page: Str) -> [Request] { @waiting.get(page) else [] }
+
 fn Ledger.settle(edit self, batch: Batch, revision: Int?) -> List<Report> {
+  // A request stops waiting just when it's reported.
+  claim if succeeds {
+    (old self).line_for(batch.page) == result.map(report => report.request) + @line_for(batch.page)
+  }
+
+  claim every page: Text {
+    if page != batch.page { @line_for(page) == (old self).line_for(page) }
+  }
+
   reports = @reports_for(batch, revision)
   for step in batch.steps { @disputes.record(batch.page, step) }
 

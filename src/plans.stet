@@ -1,4 +1,5 @@
 // Combines the requests for a page into one edit.
+import ./changes { Change }
 import ./disputes { Disputes, Step }
 import ./outline { Outline, Subject }
 import ./requests { Request }
@@ -18,10 +19,40 @@ pub fn Plan.verdicts_without_save(self, instead: Verdict) -> List<Verdict> {
   @verdicts.map(verdict => if verdict.outcome() is :refused { verdict } else { instead })
 }
 
+// A person has reverted this very change, or another way of getting the same result.
+spec fn was_reverted(change: Change, reverts: [Revert]) -> Bool {
+  any revert in reverts {
+    revert.change == change or revert.change.has_same_result(change)
+  }
+}
+
+spec fn applies_only_allowed(
+  verdicts: [Verdict],
+  requests: [Request],
+  reverts: [Revert],
+  disputes: Disputes,
+) -> Bool {
+  verdicts.size <= requests.size and every i in 0..verdicts.size {
+    if verdicts[i] is :applied {
+      not was_reverted(requests[i].change, reverts) and not disputes.suspended.has(requests[i].rule)
+    }
+  }
+}
+
 // Makes the changes in the order that they were requested.
 pub fn combine(text: Str, requests: [Request], reverts: [Revert], take disputes: Disputes) -> Plan {
+  // Every request gets a verdict, and some are applied just when the text changes.
+  claim result.verdicts.size == requests.size
+  claim result.needs_save() == (result.text != text)
+
+  // Nothing is applied that a person has reverted, or that a suspended rule asks for.
+  claim applies_only_allowed(result.verdicts, requests, reverts, old disputes)
+
   var page = Outline.of(text), verdicts = List<Verdict>(), steps = List<Step>()
   for request in requests {
+    invariant applies_only_allowed(verdicts, requests, reverts, old disputes)
+    invariant every rule, _ in (old disputes).suspended { disputes.suspended.has(rule) }
+
     (verdict, changed) = attempt(request, page, reverts, disputes)
     verdicts.push(verdict)
     if changed is some(after) {
@@ -37,6 +68,8 @@ pub fn combine(text: Str, requests: [Request], reverts: [Revert], take disputes:
   if not superseded.is_empty() {
     page = Outline.of(text)
     for index, request in requests {
+      invariant applies_only_allowed(verdicts, requests, reverts, old disputes)
+
       if verdicts[index] is not :applied { continue }
       if superseded.has(index) {
         verdicts[index] = :superseded
@@ -83,6 +116,11 @@ fn attempt(
   reverts: [Revert],
   disputes: Disputes,
 ) -> (Verdict, Outline?) {
+  claim (result.0 is :applied) == (result.1 is not none)
+  claim if was_reverted(request.change, reverts) or disputes.suspended.has(request.rule) {
+    result.1 is none
+  }
+
   if disputes.suspended.get(request.rule) is some(rival) { return (:suspended(rival), none) }
   change = request.change
   match take change.apply(page) {

@@ -1,4 +1,4 @@
-import ./changes { Change, rename_link, set_value }
+import ./changes { rename_link, set_value }
 import ./requests { Rule }
 
 fn requests_for(changes: [Change]) -> List<Request> {

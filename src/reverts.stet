@@ -17,6 +17,10 @@ pub type Watch {
   // The queue's own revisions since `reviewed`.
   own: Set<Int> = Set(),
 }
+  // A revert is never forgotten.
+  claim every method {
+    every revert in (old self).reverts { @reverts.has(revert) }
+  }
 
 pub fn Watch.new() -> Watch { Watch {} }
 
@@ -29,6 +33,8 @@ pub fn Watch.note_save(edit self, changes: [Change], base: Int, revision: Int?) 
 }
 
 pub fn Watch.note_review(edit self, latest: Int, found: [Revert]) {
+  claim every revert in found { @reverts.has(revert) }
+
   @reviewed = latest
   @own.clear()
   @reverts.extend(found)
