@@ -25,6 +25,31 @@ pub fn check(journal: Journal, wiki: Wiki, title: Str) -> Next {
 // Makes one edit for all of a page's requests. It reads the page again, since a turn to save may
 // be a long time coming. `on_save` is called after a save was tried, however that ended.
 pub fn edit_page(journal: Journal, wiki: Wiki, title: Str, on_save: fn()) -> Next {
+  // What's saved was made from the text of the very revision that the save names as its base.
+  claim before Wiki.save(_, base, text, _, _) {
+    last plans.combine(original, _, _, _) returned made
+      and original == base.text
+      and made.text == text
+  }
+
+  // The history up to that revision has been reviewed, and the plan knew that page's reverts.
+  claim before Wiki.save(_, base, _, _, _) { review_history(page: base) returned true }
+  claim before plans.combine(_, _, reverts, _) {
+    last review_history(_, _, reviewed) returned true
+      and last Desk.watch(page_id) returned watch
+      and page_id == reviewed.id
+      and watch.reverts == reverts
+  }
+
+  // A save is in the journal before it's sent, and it's only sent once.
+  claim before Wiki.save(_, base, _, _, _) {
+    last desk.commit(_, event) returned _
+      and event is :saving(save)
+      and save.base_revision == base.revision
+  }
+
+  claim Wiki.save.calls.size <= 1
+
   token = wiki.edit_token()
   requests = Desk.waiting_for(title)
   page = fetch(journal, wiki, title, requests) else return :done

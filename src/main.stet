@@ -3,12 +3,16 @@ import cli
 import io
 import sockets
 import tasks
+import ./jobs
 import ./journal { Journal }
 import ./ledger
 import ./reports
 import ./requests { Request, Rule }
 import ./wiki
 import ./worker
+
+// So the claims on edit_page cover every save.
+claim never uses wiki.Wiki.save except [jobs.edit_page]
 
 // Combines bots' requested changes into one edit for each wiki page.
 type Command =
