@@ -158,8 +158,20 @@ fn Scanner.record(edit self, take closed: Open) {
   if closed.bracket is :square {
     @found.link_targets.push(first)
   } else {
+    if is_code_tag(@text[first.start..first.end]) {
+      @found.quoted.push(Span { start: first.start, end: @at })
+    }
+
     @found.calls.push(Call { name: first, arguments: take closed.fields })
   }
+}
+
+// {{#tag:pre|…}} is another way to write <pre>…</pre>.
+fn is_code_tag(call_name: [u8]) -> Bool {
+  name = call_name.trim()
+  if not name.first_items(5).equals_no_case_ascii("#tag:") { return false }
+  tag = name[5..].trim_start()
+  kind_of_tag(tag[..tag.skip(0, tag_letters)].lower_ascii().utf8_lossy()) is some(:verbatim | :code)
 }
 
 fn Open.end_field(edit self, end: Size) {

@@ -40,12 +40,13 @@ test calls {
 }
 
 test quoted {
-  "a <code>b <tt>c</tt></code> d" => "<code>b <tt>c</tt></code>"
-  "</code> <kbd>a"                => "<kbd>a"
-  " a\nb\n c"                     => " a, c"
-  "\{\{A\n |x=\n   y\n}}"         => ""
-  "\{\{A\n y"                     => " y"
-  "\{|\n | cell\n |}"             => ""
+  `{{#tag: Pre|[[A]]}} {{#tag:ref|[[A]]}}` => "#tag: Pre|[[A]]"
+  "a <code>b <tt>c</tt></code> d"          => "<code>b <tt>c</tt></code>"
+  "</code> <kbd>a"                         => "<kbd>a"
+  " a\nb\n c"                              => " a, c"
+  "\{\{A\n |x=\n   y\n}}"                  => ""
+  "\{\{A\n y"                              => " y"
+  "\{|\n | cell\n |}"                      => ""
 }
 
 test "an argument's name ends at its own first equals sign" {
