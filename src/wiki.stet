@@ -155,8 +155,11 @@ fn is_conflict(code: Str) -> Bool {
   code is "editconflict" | "pagedeleted" | "missingtitle" | "nosuchpageid" | "nosuchrevid"
 }
 
+// This fits ten revisions of the largest page, even if JSON has to escape every byte.
+const max_answer_bytes = 128 << 20
+
 fn Wiki.get(self, path: Url) -> json.Doc fails Trouble {
-  @call(path, web.Request { decompress: true })
+  @call(path, web.Request { decompress: true, max_body: max_answer_bytes })
 }
 
 // How long to wait if a busy wiki doesn't say.
@@ -178,6 +181,7 @@ fn Wiki.call(self, path: Url, request: web.Request) -> json.Doc fails Trouble {
     401 => fail Trouble.locked_out("401")
     413 => fail Trouble.refused("413")
     429 => fail Trouble.busy("status 429", pause)
+    503 if not request.is_write() => fail Trouble.busy("status 503", pause)
     300..=499 => fail Trouble.busy("status {response.status}", 0s)
     else => fail Trouble.no_answer("status {response.status}")
   }

@@ -44,6 +44,11 @@ test "a garbled reply isn't taken for a missing page" {
   expect read_with(each(`{}`, "<html>", `{"query":{"pages":[{"pageid":3}]}}`)) fails :no_answer(_)
 }
 
+test "a wiki that's down for a while is left alone for as long as it asks" {
+  reply = web.reply(503, headers: [("retry-after", "90")])
+  with Http = web.FakeHttp { replies: [reply] } { expect test_wiki().read("P") fails :busy(_, 90s) }
+}
+
 test "a save names the revision that it's based on" {
   var http = web.FakeHttp {
     replies: [web.reply(200, `{"edit":{"result":"Success","newrevid":41}}`)],
@@ -66,5 +71,5 @@ test "a save that may have happened is told from one that didn't" {
   expect save_with(200, `{"edit":{"result":"Failure","captcha":{}}}`) fails :refused("captcha")
   expect save_with(200, `{"error":{"code":"blocked"}}`) fails :locked_out("blocked")
   expect save_with(200, `{"error":{"code":"internal_api_error_DBError"}}`) fails :no_answer(_)
-  expect save_with(each(200, 500, 504), "<html>") fails :no_answer(_)
+  expect save_with(each(200, 500, 503, 504), "<html>") fails :no_answer(_)
 }

@@ -20,6 +20,11 @@ wiki.write("List", rows)
 check("100 renames on a full page", [wiki.rename("List", f"Item {n}", f"Thing {n}") for n in range(100)], "applied")
 assert wiki.text_of("List").count("[[Thing") == 100 and len(wiki.histories["List"]) == 2
 
+wiki.write("List", rows)
+for number in range(30):
+    wiki.write("List", f"{rows}{number}")
+check("a revert under 30 full revisions", [wiki.rename("List", "Item 0", "Thing 0")], "refused")
+
 wiki.write("Index", "".join(f"* [[Item {number}]]\n" for number in range(2000)))
 check("2,000 renames in one edit", [wiki.rename("Index", f"Item {n}", f"Thing {n}") for n in range(2000)], "applied")
 
