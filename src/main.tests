@@ -246,6 +246,50 @@ test "whatever fails, a revert is respected" {
   })
 }
 
+type Damage = low | medium | high
+type Action = ask(Damage) | ask_and_lose_answer(Damage) | person_sets(Damage) | person_adds_prose
+type Actions = List<Action> where it.size <= 10
+
+fn item(damage: Damage, prose: Str) -> Text { "\{\{Item|damage={damage.name}}}{prose}" }
+
+test "the queue agrees with a plain model of one value" (actions: Actions) {
+  with_queue(() => {
+    var damage = Damage.low, prose = "", made = Set<Damage>(), reverted = Set<Damage>()
+    Peers.write("Axe", item(damage, prose))
+    for action in actions {
+      match action {
+        :ask(wanted) | :ask_and_lose_answer(wanted) => {
+          Peers.answers_to_lose = if action is :ask(_) { 0 } else { 1 }
+          outcome = work_on([set_damage("", "Axe", wanted.name)])
+          if wanted == damage {
+            expect outcome == ":unnecessary"
+          } else if reverted.has(wanted) {
+            expect outcome == ":refused"
+          } else {
+            expect outcome == ":applied"
+            damage = wanted
+            made.add(wanted)
+          }
+        }
+        :person_sets(chosen) => if chosen != damage {
+          for earlier in made {
+            if earlier != chosen { reverted.add(earlier) }
+          }
+
+          damage = chosen
+          Peers.write("Axe", item(damage, prose))
+        }
+        :person_adds_prose => {
+          prose.add(" More.")
+          Peers.write("Axe", item(damage, prose))
+        }
+      }
+
+      expect Peers.text("Axe") == item(damage, prose)
+    }
+  })
+}
+
 // ## Disputes
 
 test "rules that keep reversing each other are suspended until they're resumed" {
@@ -346,5 +390,27 @@ test "whatever fails, each request is applied once, and reported so" {
 
     expect reported() == "1:applied 2:applied 3:refused"
     expect Peers.text("Axe") == `[[B]] {{Item|damage=2}} by Pat` and Peers.bot_edits("Axe") == 1
+  })
+}
+
+test "in any order of tasks, bots that submit during a run get one true report each" {
+  with_queue(() => {
+    for page in 0..3 { Peers.write("P{page}", "[[A0]] [[A1]]") }
+    running = start_command("run q --gather 0s --saves-per-minute 60")
+    simulate(only: [], () => {
+      tasks.each_index(
+        2,
+        bot => for page in 0..3 {
+          submit_all([rename("{page}{bot}", "P{page}", "A{bot}", "B")])
+          wait(700ms)
+        },
+      )
+      wait(15s)
+    })
+
+    wait(1m)  // A simulation can make each write to the disk take seconds.
+    expected = "00:applied 01:applied 10:applied 11:applied 20:applied 21:applied"
+    expect outcomes(running.stdout()) == expected and reported() == expected
+    for page in 0..3 { expect Peers.text("P{page}") == "[[B]] [[B]]" }
   })
 }
