@@ -88,7 +88,8 @@ fn Ledger.watch_changes(edit self, save: Save, revision: Int?) {
 spec fn Ledger.line_for(self, page: Str) -> [Request] { @waiting.get(page) else [] }
 
 fn Ledger.settle(edit self, batch: Batch, revision: Int?) -> List<Report> {
-  // A request stops waiting just when it's reported.
+  // A request stops waiting just when it's reported, with its own verdict.
+  claim if succeeds { result.map(report => report.verdict) == batch.verdicts }
   claim if succeeds {
     (old self).line_for(batch.page) == result.map(report => report.request) + @line_for(batch.page)
   }
