@@ -15,3 +15,31 @@ SPEC.md is a brief, so these are decisions that the owner may want to change.
 4. Every request gets exactly one outcome, applied, unnecessary or refused, and it's true, even after a crash or a lost reply.
 5. The requests that are waiting for a page go into one edit, and the wiki never gets more saves a minute than it allows.
 6. Rules that keep reversing each other are stopped until an operator resumes them.
+
+## Other rules
+### Changes
+- A rename replaces only a link's title, so a link with no label shows the new one. It keeps any section and label. It can't turn a link into a file or a category, or the reverse.
+- A category move keeps the sort key, and leaves links to the category alone. It doesn't remove a duplicate, or see a category that a template adds.
+- A value is set in every call of the template that has the parameter, at any depth. A parameter with no name goes by its number. A missing parameter is never added, and the request is refused if no call has it.
+- The spaces and comments around a value are kept. A value that would spill out of its place, such as one with a bare `|`, is refused, and so is one with `~~~` or `subst:`.
+- Quoted code is a comment, a tag such as nowiki, pre, syntaxhighlight, source, math, code, tt, kbd or samp (also by `#tag`), or an indented line outside a template or a table row. An unclosed one lasts to the end of the page. A wiki's own templates for quoting code aren't known.
+- Titles match regardless of underscores, extra spaces and the case of the first letter. Only the standard English namespaces are known. Redirects, relative links, and titles written with HTML entities or percent signs aren't resolved.
+- Pages are never created, and those that aren't wikitext, such as Lua modules, are never edited. A request for a redirect is about the redirect itself.
+
+### Outcomes
+- A page's requests take effect in the order that they came. One that a later request overwrites or renames back in the same edit is unnecessary.
+- A request is made on the latest text, so it replaces a value that a person set, unless that was a revert of the same change.
+- Ids aren't checked for repeats. A request that's sent twice gets two reports.
+- If the wiki refuses an edit, as it does for a protected page or a spam link, all the requests in that edit are refused.
+- While the wiki is down or busy, requests wait, however long that takes. If it rejects the account, the worker exits and they go on waiting.
+
+### Saves
+- Saves are evenly spaced, and failed ones count. The first waits for a full interval after the worker starts.
+- An edit's summary lists its changes and their rules, and ends with a mark that identifies it.
+- If a save gets no answer, its page waits until the mark shows up in the history, or for five minutes. Rules 3 and 4 assume that the wiki doesn't act on a save later than that.
+
+### Reverts and suspensions
+- A revert holds for that page, even after it's moved, and for every bot. It also bars any other rename or category move to the same title there. Nothing lifts it, but a person can make the change by hand.
+- If hidden or deleted revisions make it unclear what happened, a change that's needed again counts as reverted.
+- Both rules in a fight are suspended, on all pages. Their requests are refused, and have to be sent again after `resume`, which lifts one rule at a time.
+- Redos don't expire, so two rules that switch a value back and forth on purpose get suspended too. Give both jobs one rule name to avoid that.
