@@ -1,6 +1,7 @@
 // Combines the requests for a page into one edit.
 import ./changes { Change }
 import ./disputes { Disputes, Step }
+import ./footprints { Footprint }
 import ./outline { Outline, Subject }
 import ./requests { Request }
 import ./reverts { Revert }
@@ -48,47 +49,88 @@ pub fn combine(text: Str, requests: [Request], reverts: [Revert], take disputes:
   // Nothing is applied that a person has reverted, or that a suspended rule asks for.
   claim applies_only_allowed(result.verdicts, requests, reverts, old disputes)
 
-  var page = Outline.of(text), verdicts = List<Verdict>(), steps = List<Step>()
+  var draft = Draft.new(text, requests), steps = List<Step>()
   for request in requests {
-    invariant applies_only_allowed(verdicts, requests, reverts, old disputes)
-    invariant every rule, _ in (old disputes).suspended { disputes.suspended.has(rule) }
-
-    (verdict, changed) = attempt(request, page, reverts, disputes)
-    verdicts.push(verdict)
+    (verdict, changed) = attempt(request, draft.page, reverts, disputes)
     if changed is some(after) {
-      step = disputes.step_for(request, page, after)
+      step = disputes.step_for(request, draft.page, after)
       disputes.record(request.page, step)
       steps.push(step)
-      page = after
     }
+
+    draft.add(request, verdict, changed)
   }
 
-  // Starting again without the superseded changes keeps the spelling of what they'd have touched.
-  superseded = superseded_steps(requests, verdicts)
-  if not superseded.is_empty() {
-    page = Outline.of(text)
-    for index, request in requests {
-      invariant applies_only_allowed(verdicts, requests, reverts, old disputes)
-
-      if verdicts[index] is not :applied { continue }
-      if superseded.has(index) {
-        verdicts[index] = :superseded
-        continue
-      }
-
-      // This one got in before any suspension that the first pass led to.
-      (verdict, changed) = attempt(request, page, reverts, Disputes.new())
-      verdicts[index] = verdict
-      if changed is some(after) { page = after }
-    }
+  // Leaving out some changes can make others needless, as in a circle of renames.
+  loop {
+    superseded = footprints.superseded(draft.footprints)
+    if superseded.is_empty() { break }
+    draft = draft.without(superseded, text, requests, reverts)
   }
 
-  // Renames can also go round in a longer circle.
-  if page.text == text {
+  // An edit that changes nothing is never sent.
+  var verdicts = take draft.verdicts
+  if draft.page.text == text {
     verdicts = verdicts.map(verdict => if verdict is :applied { :superseded } else { verdict })
   }
 
-  Plan { text: page.text, verdicts, steps }
+  Plan { text: draft.page.text, verdicts, steps }
+}
+
+// An edit that has dealt with the first few requests. `parameters` are those that any of them sets.
+type Draft {
+  page: Outline,
+  parameters: Set<Subject>,
+  verdicts: List<Verdict> = [],
+  footprints: List<Footprint> = [],
+}
+
+fn Draft.new(text: Str, requests: [Request]) -> Draft {
+  var parameters = Set<Subject>()
+  for request in requests {
+    if request.change.is_value() { parameters.add(request.change.to) }
+  }
+
+  Draft { page: Outline.of(text), parameters }
+}
+
+fn Draft.add(edit self, request: Request, take verdict: Verdict, take changed: Outline?) {
+  if take changed is some(after) {
+    @footprints.push(Footprint.of(@verdicts.size, request.change, @page, @parameters))
+    @page = after
+  }
+
+  @verdicts.push(verdict)
+}
+
+// Starting again without the superseded changes keeps the spelling of what they'd have touched.
+fn Draft.without(
+  self,
+  superseded: Set<Int>,
+  text: Str,
+  requests: [Request],
+  reverts: [Revert],
+) -> Draft {
+  var draft = Draft.new(text, requests)
+  for index, request in requests {
+    if superseded.has(index) {
+      draft.add(request, :superseded, none)
+    } else if @has_to_redo(request.change, @verdicts[index]) {
+      // This one got in before any suspension that the edit leads to.
+      (verdict, changed) = attempt(request, draft.page, reverts, Disputes.new())
+      draft.add(request, verdict, changed)
+    } else {
+      draft.add(request, @verdicts[index], none)
+    }
+  }
+
+  draft
+}
+
+// A value that needed no change may owe its spelling to a rename that's now left out.
+fn Draft.has_to_redo(self, change: Change, verdict: Verdict) -> Bool {
+  verdict is :applied
+    or (verdict is :nothing_to_change and change.is_value() and not change.is_needed(@page))
 }
 
 // Returns the verdicts of the requests that come before the first one that would change the page.
@@ -133,24 +175,4 @@ fn attempt(
     :no_such_parameter => (:no_such_parameter, none)
     :breaks_markup => (:breaks_markup, none)
   }
-}
-
-// Finds each applied change that makes no difference in the end, because the next one that touches
-// the same things sets another value, or renames them back.
-fn superseded_steps(requests: [Request], verdicts: [Verdict]) -> Set<Int> {
-  var superseded = Set<Int>(), last_step = Map<Subject, Int>()
-  for index, request in requests {
-    if verdicts[index] is not :applied { continue }
-    change = request.change
-    if last_step.get(change.from) is some(earlier)
-        and last_step.get(change.to) == earlier
-        and requests[earlier].change.to == change.from {
-      superseded.add(earlier)
-    }
-
-    last_step[change.from] = index
-    last_step[change.to] = index
-  }
-
-  superseded
 }

@@ -1,4 +1,4 @@
-import ./changes { rename_link, set_value }
+import ./changes { move_category, rename_link, set_value }
 import ./requests { Rule }
 
 fn requests_for(changes: [Change]) -> List<Request> {
@@ -35,6 +35,34 @@ test "requests that cancel out leave the page as it was spelled" {
 
   circle = plan_for("[[A]]", [rename_link("A", "B"), rename_link("B", "C"), rename_link("C", "A")])
   expect not circle.needs_save()
+}
+
+test "a change that a later one wipes out is unnecessary, even if the page is saved" {
+  move = move_category("C", "D")
+  page = `[[a]] {{Item|damage=[[X]]}} [[Category:C]]`
+  wiped_out = each(
+    requests_for([rename_link("A", "B"), rename_link("B", "C"), rename_link("C", "A"), move]),
+    requests_for([damage("[[Y]]"), rename_link("Y", "X"), move]),
+    requests_for([rename_link("X", "Y"), damage("[[X]]"), move]),
+  )
+  plan = combine(page, wiped_out, [], Disputes.new())
+  expect plan.text == `[[a]] {{Item|damage=[[X]]}} [[Category:D]]`
+  expect plan.verdicts.count(verdict => verdict.outcome() is :unnecessary) == wiped_out.size - 1
+}
+
+test "a rename is applied only if some of it survives" {
+  changes = [rename_link("A", "B"), damage("5")]
+  expect plan_for(`{{Item|damage=[[A]]}}`, changes).verdicts == [:superseded, :applied]
+  expect plan_for(`[[A]] {{Item|damage=[[A]]}}`, changes).verdicts == [:applied, :applied]
+}
+
+test "a value gets its own spelling, though renames that cancel out had given it that" {
+  changes = [rename_link("A", "B"), rename_link("B", "A"), damage("[[A]]")]
+  plan = plan_for(`{{Item|damage=[[a]]}}`, changes)
+  expect plan.text == `{{Item|damage=[[A]]}}` and plan.verdicts[2] is :applied
+
+  crossed = [rename_link("A", "B"), damage("[[A]]"), rename_link("B", "A")]
+  expect plan_for(`[[B]] {{Item|damage=[[a]]}}`, crossed).text == `[[A]] {{Item|damage=[[A]]}}`
 }
 
 test "two titles can swap by way of a third" {
@@ -96,4 +124,149 @@ test "one combined edit ends where separate edits would" (
   plan = plan_for(page_with(start), changes)
   expect plan.text == page_with(links)
   expect plan.needs_save() == (links != start)
+}
+
+// ## Outcomes, against a plain model
+
+// A link's title, which a person may have written with a small letter.
+data Link { title: Title, is_small: Bool = false }
+
+// The last link is the damage, so renames and values can overwrite each other. So can the chance
+// and the drop that holds it.
+data Sheet { links: [Link; 3], category: Title, chance: Title }
+
+type Ask =
+  | rename(Title, Title)
+  | move(Title, Title)
+  | set_damage(Title)
+  | set_chance(Title)
+  | set_drop(Title)
+  | set_missing
+  | set_broken
+
+fn Title.capital(self) -> Text { @name.upper_ascii() }
+
+fn Link.text(self) -> Text {
+  if @is_small { @title.name } else { @title.capital() }
+}
+
+fn loot(chance: Title) -> Text { "\{\{Loot|chance={chance.name}}}" }
+
+fn Sheet.text(self) -> Text {
+  "[[{@links[0].text()}]] <code>[[A]]</code> [[{@links[1].text()}|x]] "
+    + "\{\{Item|damage=[[{@links[2].text()}]]|drop={loot(@chance)}}}"
+    + "[[Category:{@category.capital()}]]"
+}
+
+fn Ask.change(self) -> Change {
+  match self {
+    :rename(from, to) => rename_link(from.name, to.capital())
+    :move(from, to) => move_category(from.name, to.name)
+    :set_damage(title) => damage("[[{title.capital()}]]")
+    :set_chance(title) => set_value("Loot", "chance", title.name)
+    :set_drop(title) => set_value("Item", "drop", loot(title))
+    :set_missing => set_value("Item", "weight", "1")
+    :set_broken => damage("1|2")
+  }
+}
+
+fn Ask.is_valid(self) -> Bool {
+  not (self is :rename(from, to) | :move(from, to) and from == to)
+}
+
+fn Ask.is_impossible(self) -> Bool { self is :set_missing | :set_broken }
+
+fn Ask.is_barred_by(self, reverted: Ask) -> Bool {
+  match (self, reverted) {
+    (:rename(_, to), :rename(_, other)) | (:move(_, to), :move(_, other)) => to == other
+    else => self == reverted
+  }
+}
+
+fn Sheet.after(self, asks: [Ask]) -> Sheet {
+  var sheet = copy self
+  for ask in asks {
+    match ask {
+      :rename(from, to) => for edit link in sheet.links {
+        if link.title == from { link = Link { title: to } }
+      }
+      :move(from, to) => if sheet.category == from { sheet.category = to }
+      :set_damage(title) => sheet.links[2] = Link { title }
+      :set_chance(title) | :set_drop(title) => sheet.chance = title
+      :set_missing | :set_broken => {}
+    }
+  }
+
+  sheet
+}
+
+fn Sheet.reads_as(self, other: Sheet) -> Bool { @text().equals_no_case_ascii(other.text()) }
+
+fn check_outcomes(start: Sheet, asks: [Ask], reverted: [Ask]) {
+  reverts = reverted.map(ask => Revert { change: ask.change(), revision: 9, user: "Pat" })
+  plan = combine(start.text(), requests_for(asks.map(ask => ask.change())), reverts, Disputes.new())
+  allowed = asks.filter(ask => not reverted.any(other => ask.is_barred_by(other)))
+  var applied = List<Ask>()
+  for index, ask in asks {
+    if plan.verdicts[index] is :applied { applied.push(ask) }
+  }
+
+  // The text has the applied changes and no others, and ends where separate edits would.
+  end = start.after(applied)
+  separately = start.after(allowed)
+  expect plan.text == end.text() and end.reads_as(separately)
+
+  // Each of them changed the page at its turn. A rename still makes a difference at the end, beyond
+  // spelling, and so does a value unless it's there just as it was asked for.
+  for index, ask in applied {
+    expect start.after(applied[..=index]) != start.after(applied[..index])
+    without = start.after(applied[..index] + applied[index + 1..])
+    if ask is :rename(_, _) | :move(_, _) {
+      expect not without.reads_as(end)
+    } else {
+      expect without != end or end.after([ask]) == end
+    }
+  }
+
+  for index, ask in asks {
+    is_allowed = allowed.has(ask) and not ask.is_impossible()
+    match plan.verdicts[index].outcome() {
+      :applied => expect is_allowed
+      :refused => expect not is_allowed
+      :unnecessary => {
+        expect not ask.is_impossible()
+
+        // The page has what it asks for, unless it was brought back by a later request.
+        expect end.after([ask]) == end or asks[index + 1..].any(later => allowed.has(later))
+        if separately.after([ask]) == separately and is_allowed { expect end.after([ask]) == end }
+      }
+    }
+  }
+}
+
+test "each outcome is true of the edit's text" (start: Sheet, asks: List<Ask>, reverted: Ask?) {
+  reverts: List<Ask> = if reverted is some(ask) and ask.is_valid() { [ask] } else { [] }
+  check_outcomes(start, asks.filter(ask => ask.is_valid()), reverts)
+}
+
+// Draws seldom line up four requests that touch the same places.
+test "each outcome is true, for any four renames and values" {
+  var choices: List<Ask> = Title.all.map(title => Ask.set_damage(title))
+  for from in Title.all {
+    for to in Title.all {
+      if from != to { choices.push(:rename(from, to)) }
+    }
+  }
+
+  (first, second) =
+    each((Title.a, Title.a), (Title.a, Title.b), (Title.b, Title.b), (Title.b, Title.c))
+  links = [
+    Link { title: first },
+    Link { title: second },
+    Link { title: :a, is_small: each(false, true) },
+  ]
+  for number in 0..choices.size.pow(4) {
+    asks = List.filled_by(4, place => choices[number / choices.size.pow(place) % choices.size])
+    check_outcomes(Sheet { links, category: :a, chance: :a }, asks + [:move(:a, :b)], [])
+  }
 }

@@ -24,6 +24,12 @@ pub fn is_inside(spans: [Span], position: Size) -> Bool {
     and next.start < position
 }
 
+// Says whether one of the spans holds all of `inner`. They have to be in order and apart.
+pub fn covers(spans: [Span], inner: Span) -> Bool {
+  spans.get(spans.partition_point(span => span.end < inner.end)) is some(next)
+    and next.start <= inner.start
+}
+
 // Where the text after some spans begins.
 spec fn end_of(spans: [Span]) -> Int { spans.last()?.end else 0 }
 

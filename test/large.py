@@ -8,9 +8,9 @@ largest = 2 << 20
 wiki.serve()
 
 
-def check(name, requests, outcome):
+def check(name, requests, outcome, overwritten=0):
     start = time.monotonic()
-    assert wiki.work_on(requests) == [outcome] * len(requests), name
+    assert wiki.work_on(requests) == ["unnecessary"] * overwritten + [outcome] * (len(requests) - overwritten), name
     print(f"{name}: {time.monotonic() - start:.1f} s")
 
 
@@ -27,6 +27,11 @@ check("a revert under 30 full revisions", [wiki.rename("List", "Item 0", "Thing 
 
 wiki.write("Index", "".join(f"* [[Item {number}]]\n" for number in range(2000)))
 check("2,000 renames in one edit", [wiki.rename("Index", f"Item {n}", f"Thing {n}") for n in range(2000)], "applied")
+
+wiki.write("Box", "{{Item" + "".join(f"|p{number}=[[Item {number}]]" for number in range(500)) + "}}")
+renames = [wiki.rename("Box", f"Item {n}", f"Thing {n}") for n in range(500)]
+values = [wiki.set_value("Box", f"p{n}", f"[[Part {n}]]") for n in range(500)]
+check("500 renames that values overwrite", renames + values, "applied", overwritten=500)
 
 # A vandal's page mustn't hold up the queue.
 brackets = [("{{a|", "}}"), ("{{a", "}}"), ("{{a|b", "=}}"), ("[[a", "]]"), ("[[a#", "]]"), ("{", "}"), ("{{", "")]

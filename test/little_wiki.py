@@ -77,6 +77,11 @@ def rename(page, old, new, bot="Links"):
     return {"id": old, "bot": bot, "rule": "main", "page": page, "action": "rename_link", "from": old, "to": new}
 
 
+def set_value(page, parameter, value):
+    change = {"action": "set_value", "template": "Item", "parameter": parameter, "value": value}
+    return {"id": parameter, "bot": "Stats", "rule": "main", "page": page, **change}
+
+
 def command(*arguments, input=""):
     result = subprocess.run(
         [program, *arguments], input=input, env=environment, text=True, stdout=subprocess.PIPE, check=True, timeout=240
