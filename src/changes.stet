@@ -65,10 +65,21 @@ pub fn Change.has_same_result(self, other: Change) -> Bool {
 
 // Returns the places that this change would rewrite.
 pub fn Change.pending(self, page: Outline) -> List<Span> {
+  // Those are all the places that it's about, except where a value is already as it should be.
+  claim every span: Span {
+    result.has(span)
+      == (page.places_of(@from).has(span)
+        and not (@from is :parameter(_, _)
+          and span.end <= page.text.size
+          and page.text.bytes[span.start..span.end] == @text.bytes))
+  }
+
   page.places_of(@from).filter(span => @would_rewrite(span.of(page.text)))
 }
 
 pub fn Change.is_needed(self, page: Outline) -> Bool {
+  claim if @pending(page) returns places { result == not places.is_empty() }
+
   page.places_of(@from).any(span => @would_rewrite(span.of(page.text)))
 }
 
@@ -86,6 +97,10 @@ pub fn Change.apply(self, page: Outline) -> Effect {
   claim if result is :changed(after) {
     after.text.bytes == spans.splice(page.text.bytes, @pending(page), @text.bytes)
   }
+
+  // A change is made in full, and is only passed over if no place needs it.
+  claim if result is :changed(after) { @pending(after).is_empty() }
+  claim (result is :nothing_to_change | :no_such_parameter) == @pending(page).is_empty()
 
   pending = @pending(page)
   if pending.is_empty() {

@@ -15,6 +15,11 @@ pub type Next = done | needs_save | in_doubt | try_later
 
 // Settles the requests that need no edit, so that they don't wait for a turn to save.
 pub fn check(journal: Journal, wiki: Wiki, title: Str) -> Next {
+  // With no edit, nothing is reported as applied.
+  claim before desk.commit(_, event) {
+    event is :settled(batch) and not batch.verdicts.has(:applied)
+  }
+
   requests = Desk.waiting_for(title)
   page = fetch(journal, wiki, title, requests) else return :done
   verdicts = plans.verdicts_before_any_change(page.text, requests, Desk.disputes_for(title))
@@ -32,6 +37,13 @@ pub fn edit_page(journal: Journal, wiki: Wiki, title: Str, on_save: fn()) -> Nex
       and made.text == text
   }
 
+  // That's this page, and the plan has all the requests that were waiting for it.
+  claim before Wiki.save(_, base, _, _, _) {
+    last Wiki.read(_, title) returned :found(page) and page == base
+  }
+
+  claim before plans.combine(_, requests, _, _) { last Desk.waiting_for(title) returned requests }
+
   // The history up to that revision has been reviewed, and the plan knew that page's reverts.
   claim before Wiki.save(_, base, _, _, _) { review_history(page: base) returned true }
   claim before plans.combine(_, _, reverts, _) {
@@ -41,14 +53,28 @@ pub fn edit_page(journal: Journal, wiki: Wiki, title: Str, on_save: fn()) -> Nex
       and watch.reverts == reverts
   }
 
-  // A save is in the journal before it's sent, and it's only sent once.
+  // A save is in the journal, with its plan's verdicts, before it's sent. It's only sent once.
   claim before Wiki.save(_, base, _, _, _) {
     last desk.commit(_, event) returned _
       and event is :saving(save)
+      and save.page_id == base.id
       and save.base_revision == base.revision
+      and save.batch.page == title
+      and last plans.combine returned made
+      and save.batch.verdicts == made.verdicts
+      and save.batch.steps == made.steps
   }
 
   claim Wiki.save.calls.size <= 1
+
+  // A request is only reported as applied by way of a revision that the wiki says it made.
+  claim before desk.commit(_, event) {
+    match event {
+      :saved(_, id) => last Wiki.save returned :revision(id)
+      :settled(batch) => not batch.verdicts.has(:applied)
+      else => true
+    }
+  }
 
   token = wiki.edit_token()
   requests = Desk.waiting_for(title)

@@ -20,24 +20,44 @@ pub fn Plan.verdicts_without_save(self, instead: Verdict) -> List<Verdict> {
   @verdicts.map(verdict => if verdict.outcome() is :refused { verdict } else { instead })
 }
 
-// A person has reverted this very change, or another way of getting the same result.
+// A person has reverted this very change, or a rename or a move to the same title.
 spec fn was_reverted(change: Change, reverts: [Revert]) -> Bool {
   any revert in reverts {
-    revert.change == change or revert.change.has_same_result(change)
+    revert.change.to == change.to
+      and (revert.change.text == change.text or revert.change.from is not :parameter(_, _))
   }
 }
 
-spec fn applies_only_allowed(
+// A reverted change isn't applied, and no other is called reverted. A suspended rule is refused.
+spec fn is_fair(verdict: Verdict, request: Request, reverts: [Revert], disputes: Disputes) -> Bool {
+  (verdict is not :applied or not was_reverted(request.change, reverts))
+    and (verdict is not :reverted(_, _) or was_reverted(request.change, reverts))
+    and (verdict is :suspended(_) or not disputes.suspended.has(request.rule))
+}
+
+spec fn are_fair(
   verdicts: [Verdict],
   requests: [Request],
   reverts: [Revert],
   disputes: Disputes,
 ) -> Bool {
-  verdicts.size <= requests.size and every i in 0..verdicts.size {
-    if verdicts[i] is :applied {
-      not was_reverted(requests[i].change, reverts) and not disputes.suspended.has(requests[i].rule)
-    }
-  }
+  verdicts.size <= requests.size
+    and every i in 0..verdicts.size { is_fair(verdicts[i], requests[i], reverts, disputes) }
+}
+
+// The page that's left by making just the applied changes, one after another. It's none if one of
+// them would have changed nothing at its turn.
+spec fn replayed(start: Outline, requests: [Request], verdicts: [Verdict]) -> Outline? {
+  claim if not verdicts.has(:applied) { identical(result, start) }
+
+  last = verdicts.last() else return start
+  before = try replayed(start, requests, verdicts[..verdicts.size - 1])
+  if last is not :applied { return before }
+  page_after((try requests.get(verdicts.size - 1)).change, before)
+}
+
+fn page_after(change: Change, page: Outline) -> Outline? {
+  if change.apply(page) is :changed(after) { after } else { none }
 }
 
 // Makes the changes in the order that they were requested.
@@ -46,11 +66,20 @@ pub fn combine(text: Str, requests: [Request], reverts: [Revert], take disputes:
   claim result.verdicts.size == requests.size
   claim result.needs_save() == (result.text != text)
 
-  // Nothing is applied that a person has reverted, or that a suspended rule asks for.
-  claim applies_only_allowed(result.verdicts, requests, reverts, old disputes)
+  // The text has the applied changes, and no other difference.
+  claim replayed(Outline.of(text), requests, result.verdicts) is some(page)
+    and page.text == result.text
+
+  // None of those is one that a person has reverted, or that a suspended rule asks for.
+  claim are_fair(result.verdicts, requests, reverts, old disputes)
 
   var draft = Draft.new(text, requests), steps = List<Step>()
-  for request in requests {
+  for index, request in requests {
+    invariant draft.verdicts.size == index
+    invariant identical(replayed(Outline.of(text), requests, draft.verdicts), draft.page)
+    invariant are_fair(draft.verdicts, requests, reverts, old disputes)
+    invariant every rule, _ in (old disputes).suspended { disputes.suspended.has(rule) }
+
     (verdict, changed) = attempt(request, draft.page, reverts, disputes)
     if changed is some(after) {
       step = disputes.step_for(request, draft.page, after)
@@ -61,8 +90,12 @@ pub fn combine(text: Str, requests: [Request], reverts: [Revert], take disputes:
     draft.add(request, verdict, changed)
   }
 
-  // Leaving out some changes can make others needless, as in a circle of renames.
+  // Leaving out some changes can make others needless. This ends, since none is ever put back.
   loop {
+    invariant draft.verdicts.size == requests.size
+    invariant identical(replayed(Outline.of(text), requests, draft.verdicts), draft.page)
+    invariant are_fair(draft.verdicts, requests, reverts, old disputes)
+
     superseded = footprints.superseded(draft.footprints)
     if superseded.is_empty() { break }
     draft = draft.without(superseded, text, requests, reverts)
@@ -111,9 +144,26 @@ fn Draft.without(
   requests: [Request],
   reverts: [Revert],
 ) -> Draft {
+  proved require @verdicts.size == requests.size
+  claim result.verdicts.size == requests.size
+  claim identical(replayed(Outline.of(text), requests, result.verdicts), result.page)
+  claim every i in 0..requests.size {
+    result.verdicts[i] == @verdicts[i]
+      or (@verdicts[i] is :applied | :nothing_to_change
+        and is_fair(result.verdicts[i], requests[i], reverts, Disputes.new()))
+  }
+
   var draft = Draft.new(text, requests)
   for index, request in requests {
-    if superseded.has(index) {
+    invariant draft.verdicts.size == index
+    invariant identical(replayed(Outline.of(text), requests, draft.verdicts), draft.page)
+    invariant every i in 0..index {
+      draft.verdicts[i] == @verdicts[i]
+        or (@verdicts[i] is :applied | :nothing_to_change
+          and is_fair(draft.verdicts[i], requests[i], reverts, Disputes.new()))
+    }
+
+    if @verdicts[index] is :applied and superseded.has(index) {
       draft.add(request, :superseded, none)
     } else if @has_to_redo(request.change, @verdicts[index]) {
       // This one got in before any suspension that the edit leads to.
@@ -159,8 +209,13 @@ fn attempt(
   disputes: Disputes,
 ) -> (Verdict, Outline?) {
   claim (result.0 is :applied) == (result.1 is not none)
+  claim is_fair(result.0, request, reverts, disputes)
+
+  // Nothing else stands in a change's way.
   claim if was_reverted(request.change, reverts) or disputes.suspended.has(request.rule) {
     result.1 is none
+  } else {
+    identical(result.1, page_after(request.change, page))
   }
 
   if disputes.suspended.get(request.rule) is some(rival) { return (:suspended(rival), none) }
