@@ -5,7 +5,7 @@ SPEC.md is a brief, so these are decisions that the owner may want to change.
 
 - **Which wiki?** MediaWiki 1.35 or later, through its Action API, with an OAuth 2 token. Bot passwords aren't supported.
 - **Who is a person?** Anyone but this queue. A bot that edits the wiki directly is treated as a person, so the queue never fights it.
-- **What is a revert?** Any edit that brings back something that one of the queue's changes on that page would replace. Adding a fresh link to the old title counts, since it can't always be told from a revert.
+- **What is a revert?** Any edit that brings back something that one of the queue's changes on that page would replace. Adding a fresh link to the old title counts, since it can't always be told from a revert. For the same reason, once the queue has given one link the title that it took from another, as in a swap, removing or reordering links to those titles counts too.
 - **When do rules "keep reversing each other"?** When they have redone changes that the other one undid three times between them, on any pages.
 
 ## Rules that must always hold
@@ -40,6 +40,7 @@ SPEC.md is a brief, so these are decisions that the owner may want to change.
 
 ### Reverts and suspensions
 - A revert holds for that page, even after it's moved, and for every bot. It also bars any other rename or category move to the same title there. Nothing lifts it, but a person can make the change by hand.
+- An edit that reverts one change also reverts each other one whose result it takes away, as a rollback does. Undoing a swap reverts every rename among its titles.
 - If hidden or deleted revisions make it unclear what happened, a change that's needed again counts as reverted.
 - Both rules in a fight are suspended, on all pages. Their requests are refused, and have to be sent again after `resume`, which lifts one rule at a time.
 - Redos don't expire, so two rules that switch a value back and forth on purpose get suspended too. Give both jobs one rule name to avoid that.

@@ -1,5 +1,6 @@
 import ./changes { move_category, rename_link, set_value }
 import ./requests { Rule }
+import ./sheets { Ask, Link, Sheet, Title }
 
 fn requests_for(changes: [Change]) -> List<Request> {
   changes.map(change => Request { id: "", rule: Rule { bot: "Ann", name: "r" }, page: "P", change })
@@ -93,7 +94,6 @@ test "a reverted change is refused however it's spelled or reached, and the rest
   expect plan.text == `[[T]] {{Item|damage=3}}`
 }
 
-type Title = a | b | c
 type Action = rename(Title, Title) | set(Title)
 
 fn page_with(links: [Title]) -> Text {
@@ -127,80 +127,6 @@ test "one combined edit ends where separate edits would" (
 }
 
 // ## Outcomes, against a plain model
-
-// A link's title, which a person may have written with a small letter.
-data Link { title: Title, is_small: Bool = false }
-
-// The last link is the damage, so renames and values can overwrite each other. So can the chance
-// and the drop that holds it.
-data Sheet { links: [Link; 3], category: Title, chance: Title }
-
-type Ask =
-  | rename(Title, Title)
-  | move(Title, Title)
-  | set_damage(Title)
-  | set_chance(Title)
-  | set_drop(Title)
-  | set_missing
-  | set_broken
-
-fn Title.capital(self) -> Text { @name.upper_ascii() }
-
-fn Link.text(self) -> Text {
-  if @is_small { @title.name } else { @title.capital() }
-}
-
-fn loot(chance: Title) -> Text { "\{\{Loot|chance={chance.name}}}" }
-
-fn Sheet.text(self) -> Text {
-  "[[{@links[0].text()}]] <code>[[A]]</code> [[{@links[1].text()}|x]] "
-    + "\{\{Item|damage=[[{@links[2].text()}]]|drop={loot(@chance)}}}"
-    + "[[Category:{@category.capital()}]]"
-}
-
-fn Ask.change(self) -> Change {
-  match self {
-    :rename(from, to) => rename_link(from.name, to.capital())
-    :move(from, to) => move_category(from.name, to.name)
-    :set_damage(title) => damage("[[{title.capital()}]]")
-    :set_chance(title) => set_value("Loot", "chance", title.name)
-    :set_drop(title) => set_value("Item", "drop", loot(title))
-    :set_missing => set_value("Item", "weight", "1")
-    :set_broken => damage("1|2")
-  }
-}
-
-fn Ask.is_valid(self) -> Bool {
-  not (self is :rename(from, to) | :move(from, to) and from == to)
-}
-
-fn Ask.is_impossible(self) -> Bool { self is :set_missing | :set_broken }
-
-fn Ask.is_barred_by(self, reverted: Ask) -> Bool {
-  match (self, reverted) {
-    (:rename(_, to), :rename(_, other)) | (:move(_, to), :move(_, other)) => to == other
-    else => self == reverted
-  }
-}
-
-fn Sheet.after(self, asks: [Ask]) -> Sheet {
-  var sheet = copy self
-  for ask in asks {
-    match ask {
-      :rename(from, to) => for edit link in sheet.links {
-        if link.title == from { link = Link { title: to } }
-      }
-      :move(from, to) => if sheet.category == from { sheet.category = to }
-      :set_damage(title) => sheet.links[2] = Link { title }
-      :set_chance(title) | :set_drop(title) => sheet.chance = title
-      :set_missing | :set_broken => {}
-    }
-  }
-
-  sheet
-}
-
-fn Sheet.reads_as(self, other: Sheet) -> Bool { @text().equals_no_case_ascii(other.text()) }
 
 fn check_outcomes(start: Sheet, asks: [Ask], reverted: [Ask]) {
   reverts = reverted.map(ask => Revert { change: ask.change(), revision: 9, user: "Pat" })
@@ -251,13 +177,6 @@ test "each outcome is true of the edit's text" (start: Sheet, asks: List<Ask>, r
 
 // Draws seldom line up four requests that touch the same places.
 test "each outcome is true, for any four renames and values" {
-  var choices: List<Ask> = Title.all.map(title => Ask.set_damage(title))
-  for from in Title.all {
-    for to in Title.all {
-      if from != to { choices.push(:rename(from, to)) }
-    }
-  }
-
   (first, second) =
     each((Title.a, Title.a), (Title.a, Title.b), (Title.b, Title.b), (Title.b, Title.c))
   links = [
@@ -265,8 +184,6 @@ test "each outcome is true, for any four renames and values" {
     Link { title: second },
     Link { title: :a, is_small: each(false, true) },
   ]
-  for number in 0..choices.size.pow(4) {
-    asks = List.filled_by(4, place => choices[number / choices.size.pow(place) % choices.size])
-    check_outcomes(Sheet { links, category: :a, chance: :a }, asks + [:move(:a, :b)], [])
-  }
+  start = Sheet { links, category: :a, chance: :a }
+  sheets.for_each_list_of(4, asks => check_outcomes(start, asks + [:move(:a, :b)], []))
 }

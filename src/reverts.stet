@@ -2,6 +2,7 @@
 // summaries or tags, so a revert that's typed by hand counts too.
 import ./changes { Change }
 import ./outline { Outline }
+import ./shuffles
 import ./wiki { Revision }
 
 pub data Revert { change: Change, revision: Int, user: Text? }
@@ -48,11 +49,16 @@ pub fn Watch.needs_review(self, latest: Int) -> Bool {
 // Returns the changes that one revision reverts. `before` is none if the earlier text is unknown.
 fn Watch.reverted_by(self, revision: Int, before: Outline?, after: Outline) -> List<Change> {
   earlier = @made.filter_map((change, since) => if since < revision { copy change } else { none })
-  if not earlier.any(change => brings_back(change, before, after)) { return [] }
+
+  // A change that's already reverted can still show that this edit is a rollback.
+  all = earlier + @reverts.map(revert => revert.change)
+  shuffled = if before is some(page) { shuffles.shuffled_titles(all, page, after) } else { Set() }
+  if shuffled.is_empty() and not all.any(change => brings_back(change, before, after)) { return [] }
 
   // Rolling back A to B to C brings back no B, so the second rename shows only by what's gone.
   earlier.filter(
     change => brings_back(change, before, after)
+      or shuffled.has(change.from)
       or (before is some(page) and change.fulfilled(after) < change.fulfilled(page))
   )
 }

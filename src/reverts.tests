@@ -1,4 +1,9 @@
 import ./changes { rename_link, set_value }
+import ./disputes { Disputes }
+import ./plans
+import ./requests { Request, Rule }
+import ./revert_model { Model, Turn }
+import ./sheets { Title }
 
 type Edit = queue(Change, Str) | person(Str) | hidden | deleted(Change)
 
@@ -56,8 +61,113 @@ test "a rollback reverts all the edits that it spans" {
   expect reverts_after("[[A]]", renames + [:person("[[A]]")]) == "B@4 C@4"
 }
 
+test "a rollback shows by a change that was reverted earlier" {
+  var queue = Queue { history: ["[[A]]"] }
+  _ = queue.work_on([a_to_b()])
+  queue.history.push("[[B]] [[A]]")
+  _ = queue.work_on([rename_link("B", "C")])
+  queue.history.push("[[A]] [[A]]")
+  expect queue.work_on([rename_link("A", "C")]).verdicts == [:reverted(4, "Pat")]
+}
+
+test "undoing a swap reverts all of it, though each title has as many links as before" {
+  swap = [rename_link("A", "T"), rename_link("B", "A"), rename_link("T", "B")]
+  var queue = Queue { history: ["[[A]] [[B]] [[X]]"] }
+  expect queue.work_on(swap + [rename_link("X", "Y")]).text == "[[B]] [[A]] [[Y]]"
+
+  // The second one puts back only the first link, and points the other elsewhere.
+  undone = each("[[A]] [[B]] [[Y]]", "[[A]] [[Z]] [[Y]]")
+  queue.history.push(undone)
+  expect queue.work_on(swap).text == undone
+  expect queue.watch.reverts.map(revert => revert.change.text).sorted() == ["A", "B", "T"]
+}
+
+test "a page that has an old title again can still be edited" {
+  var swapped = Queue { history: ["[[A]] [[B]] [[X]]"] }
+  _ = swapped.work_on([
+    rename_link("A", "T"),
+    rename_link("B", "A"),
+    rename_link("T", "B"),
+    rename_link("X", "Y"),
+  ])
+  swapped.history.push("[[Y]] and [[B]] or [[Z]] [[A]]")
+  _ = swapped.work_on([])
+  expect swapped.watch.reverts.is_empty()
+
+  var corrected = Queue { history: ["[[A]] [[A]]"] }
+  for change in [a_to_b(), rename_link("B", "A")] { _ = corrected.work_on([change]) }
+  corrected.history.push("[[A]]")
+  _ = corrected.work_on([])
+  expect corrected.watch.reverts.is_empty()
+}
+
 test "hiding or deleting revisions doesn't hide a revert" {
   expect reverts_after("[[A]]", [:queue(a_to_b(), "[[B]]"), :hidden, :person("[[A]]")]) == "B@4"
   expect reverts_after("[[A]]", [:queue(a_to_b(), "[[B]]"), :hidden, :person("[[B]]")]) == ""
   expect reverts_after("[[A]]", [:deleted(a_to_b())]) == "B@1"
+}
+
+// Does for a page what the worker does. main.tests plays fewer turns on the real one.
+type Queue { watch: Watch = Watch.new(), history: List<Text> }
+
+fn Queue.text(self) -> Str { @history[@history.size - 1] }
+
+fn Queue.work_on(edit self, changes: [Change]) -> plans.Plan {
+  latest = @history.size - 1
+  if @watch.needs_review(latest) {
+    var review = Review.new(@watch)
+    for id in reverse @watch.reviewed..@history.size {
+      review.add_older(revision_with(id, @history[id]))
+    }
+
+    found = review.finish(@text())
+    @watch.note_review(latest, found)
+  }
+
+  rule = Rule { bot: "Ann", name: "r" }
+  waiting = changes.map(change => Request { id: "", rule, page: "P", change })
+  plan = plans.combine(@text(), waiting, @watch.reverts, Disputes.new())
+  if plan.needs_save() {
+    var applied = List<Change>()
+    for index, change in changes {
+      if plan.verdicts[index] is :applied { applied.push(change) }
+    }
+
+    @watch.note_save(applied, latest, latest + 1)
+    @history.push(plan.text)
+  }
+
+  plan
+}
+
+fn check_turns(links: [Title; 3], turns: [Turn]) {
+  var model = Model.new(links)
+  var queue = Queue { history: [model.text()] }
+  for turn in turns {
+    match turn {
+      :bots(bots) => {
+        asks = model.asks_for(bots)
+        plan = queue.work_on(asks.map(ask => ask.change()))
+        model.check_edit(asks, plan.verdicts.map(verdict => verdict.outcome()), plan.text)
+      }
+      :person(person) => {
+        model.edit_by_hand(person)
+        queue.history.push(model.text())
+      }
+    }
+  }
+}
+
+test "reverts agree with a plain model, and nothing that's taken back is redone" (
+  links: [Title; 3],
+  turns: List<Turn>,
+) {
+  check_turns(links, turns)
+}
+
+test "no edit of three requests is redone once it's undone" {
+  links = [each(Title.all), each(Title.all), each(Title.all)]
+  sheets.for_each_list_of(3, asks => {
+    check_turns(links, [:bots(:ask(asks)), :person(:roll_back(1)), :bots(:ask_again)])
+  })
 }

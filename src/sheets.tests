@@ -1,0 +1,92 @@
+// A plain model of one page, and of what each request does to it. It parses nothing.
+import ./changes { Change, move_category, rename_link, set_value }
+
+pub type Title = a | b | c
+
+// A link's title, which a person may have written with a small letter.
+pub data Link { title: Title, is_small: Bool = false }
+
+// The last link is the damage, so renames and values can overwrite each other. So can the chance
+// and the drop that holds it.
+pub data Sheet { links: [Link; 3], category: Title, chance: Title }
+
+pub type Ask =
+  | rename(Title, Title)
+  | move(Title, Title)
+  | set_damage(Title)
+  | set_chance(Title)
+  | set_drop(Title)
+  | set_missing
+  | set_broken
+
+pub fn Title.capital(self) -> Text { @name.upper_ascii() }
+
+fn Link.text(self) -> Text {
+  if @is_small { @title.name } else { @title.capital() }
+}
+
+fn loot(chance: Title) -> Text { "\{\{Loot|chance={chance.name}}}" }
+
+pub fn Sheet.text(self) -> Text {
+  "[[{@links[0].text()}]] <code>[[A]]</code> [[{@links[1].text()}|x]] "
+    + "\{\{Item|damage=[[{@links[2].text()}]]|drop={loot(@chance)}}}"
+    + "[[Category:{@category.capital()}]]"
+}
+
+pub fn Ask.change(self) -> Change {
+  match self {
+    :rename(from, to) => rename_link(from.name, to.capital())
+    :move(from, to) => move_category(from.name, to.name)
+    :set_damage(title) => set_value("Item", "damage", "[[{title.capital()}]]")
+    :set_chance(title) => set_value("Loot", "chance", title.name)
+    :set_drop(title) => set_value("Item", "drop", loot(title))
+    :set_missing => set_value("Item", "weight", "1")
+    :set_broken => set_value("Item", "damage", "1|2")
+  }
+}
+
+pub fn Ask.is_valid(self) -> Bool {
+  not (self is :rename(from, to) | :move(from, to) and from == to)
+}
+
+pub fn Ask.is_impossible(self) -> Bool { self is :set_missing | :set_broken }
+
+pub fn Ask.is_barred_by(self, reverted: Ask) -> Bool {
+  match (self, reverted) {
+    (:rename(_, to), :rename(_, other)) | (:move(_, to), :move(_, other)) => to == other
+    else => self == reverted
+  }
+}
+
+pub fn Sheet.after(self, asks: [Ask]) -> Sheet {
+  var sheet = copy self
+  for ask in asks {
+    match ask {
+      :rename(from, to) => for edit link in sheet.links {
+        if link.title == from { link = Link { title: to } }
+      }
+      :move(from, to) => if sheet.category == from { sheet.category = to }
+      :set_damage(title) => sheet.links[2] = Link { title }
+      :set_chance(title) | :set_drop(title) => sheet.chance = title
+      :set_missing | :set_broken => {}
+    }
+  }
+
+  sheet
+}
+
+pub fn Sheet.reads_as(self, other: Sheet) -> Bool { @text().equals_no_case_ascii(other.text()) }
+
+// Calls `check` with every list of this many requests about the links.
+pub fn for_each_list_of(size: Size, check: fn([Ask])) {
+  var choices: List<Ask> = Title.all.map(title => Ask.set_damage(title))
+  for from in Title.all {
+    for to in Title.all {
+      if from != to { choices.push(:rename(from, to)) }
+    }
+  }
+
+  for number in 0..choices.size.pow(size) {
+    check(List.filled_by(size, place => choices[number / choices.size.pow(place) % choices.size]))
+  }
+}
