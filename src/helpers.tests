@@ -1,7 +1,7 @@
 // Writes requests as a bot would. Each comes from the rule "main" of its bot.
 import json
 
-fn request(id: Str, bot: Str, page: Str, fields: [(Str, Str)]) -> Text {
+pub fn request(id: Str, bot: Str, page: Str, fields: [(Str, Str)]) -> Text {
   var line = json.object().put("id", id).put("bot", bot).put("rule", "main").put("page", page)
   for (name, value) in fields { line = line.put(name, value) }
   "{line.finish()}\n"

@@ -6,6 +6,9 @@ import server/scenarios {
 }
 import ./fake_wiki { FakeWiki }
 import ./helpers { move, outcomes, rename, set_damage }
+import ./revert_model { Model, Turn }
+import ./sheets { Title }
+import ./verdicts { Outcome }
 
 with scenarios, Peers = FakeWiki {}
 
@@ -288,6 +291,64 @@ test "the queue agrees with a plain model of one value" (actions: Actions) {
       expect Peers.text("Axe") == item(damage, prose)
     }
   })
+}
+
+// Submits each request for its bot, and returns their outcomes in the same order.
+fn outcomes_of(asks: [(Text, sheets.Ask)]) -> List<Outcome> {
+  printed = work_on(List.filled_by(asks.size, i => asks[i].1.line("{i.zero_pad(2)}", asks[i].0)))
+  found = printed.words().filter_map(word => Outcome.from_name(word[3..]))
+  expect found.size == asks.size
+  found
+}
+
+// The flag loses the answer to that turn's save.
+type Turns = List<(Turn, Bool)> where it.size <= 8
+
+fn play_turns(links: [Title; 3], turns: [(Turn, Bool)]) {
+  with_queue(() => {
+    var model = Model.new(links)
+    Peers.write("Axe", model.text())
+    for (turn, loses_answer) in turns {
+      match turn {
+        :bots(bots) => {
+          Peers.answers_to_lose = if loses_answer { 1 } else { 0 }
+          asks = model.asks_for(bots)
+          edits = Peers.bot_edits("Axe")
+          ended = outcomes_of(asks.map(ask => (copy "Ann", ask)))
+          model.check_edit(asks, ended, Peers.text("Axe"))
+          expect Peers.bot_edits("Axe") == edits + if ended.has(:applied) { 1 } else { 0 }
+        }
+        :person(person) => {
+          model.edit_by_hand(person)
+          Peers.write("Axe", model.text())
+        }
+      }
+    }
+  })
+}
+
+test "the queue agrees with a plain model of renames, moves and values" (
+  links: [Title; 3],
+  turns: Turns,
+) {
+  play_turns(links, turns)
+}
+
+test "an edit with several changes stays undone, whether or not its answer came" {
+  first: revert_model.BotTurn = each(
+    :swap(:a, :b),
+    :ask([:rename(:a, :b), :rename(:b, :c), :move(:a, :b), :set_chance(:c)]),
+    :ask([:move(:a, :b), :move(:b, :c), :set_damage(:c), :rename(:c, :b)]),
+  )
+  play_turns(
+    [:a, :b, :a],
+    [
+      (:bots(first), each(false, true)),
+      (:person(:roll_back(1)), false),
+      (:person(:add_prose), false),
+      (:bots(:ask_again), false),
+    ],
+  )
 }
 
 // ## Disputes

@@ -1,5 +1,6 @@
 // A plain model of one page, and of what each request does to it. It parses nothing.
 import ./changes { Change, move_category, rename_link, set_value }
+import ./helpers
 
 pub type Title = a | b | c
 
@@ -43,6 +44,23 @@ pub fn Ask.change(self) -> Change {
     :set_missing => set_value("Item", "weight", "1")
     :set_broken => set_value("Item", "damage", "1|2")
   }
+}
+
+// The line that a bot would send, for the page Axe.
+pub fn Ask.line(self, id: Str, bot: Str) -> Text {
+  change = @change()
+  fields: List<(Text, Text)> = match change.from {
+    :link(from) => [("action", "rename_link"), ("from", from), ("to", change.text)]
+    :category(from) => [("action", "move_category"), ("from", from), ("to", change.text)]
+    :parameter(template, name) => [
+      ("action", "set_value"),
+      ("template", template),
+      ("parameter", name),
+      ("value", change.text),
+    ]
+  }
+
+  helpers.request(id, bot, "Axe", fields.map(((name, value)) => (name[..], value[..])))
 }
 
 pub fn Ask.is_valid(self) -> Bool {
