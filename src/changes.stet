@@ -63,22 +63,29 @@ pub fn Change.has_same_result(self, other: Change) -> Bool {
   @to == other.to and (not @is_value() or @text == other.text)
 }
 
+// A place that's about this change is left alone only if it's a value that's already right.
+spec fn Change.is_met_at(self, page: Outline, span: Span) -> Bool {
+  @from is :parameter(_, _) and page.text.bytes.slice(span.start, span.end) == @text.bytes
+}
+
+// The page has a place that this change would rewrite.
+pub spec fn Change.applies_to(self, page: Outline) -> Bool {
+  any span in page.places_of(@from) { not @is_met_at(page, span) }
+}
+
 // Returns the places that this change would rewrite.
 pub fn Change.pending(self, page: Outline) -> List<Span> {
-  // Those are all the places that it's about, except where a value is already as it should be.
   claim every span: Span {
-    result.has(span)
-      == (page.places_of(@from).has(span)
-        and not (@from is :parameter(_, _)
-          and span.end <= page.text.size
-          and page.text.bytes[span.start..span.end] == @text.bytes))
+    result.has(span) == (page.places_of(@from).has(span) and not @is_met_at(page, span))
   }
+
+  claim result.is_empty() == not @applies_to(page)
 
   page.places_of(@from).filter(span => @would_rewrite(span.of(page.text)))
 }
 
 pub fn Change.is_needed(self, page: Outline) -> Bool {
-  claim if @pending(page) returns places { result == not places.is_empty() }
+  claim result == @applies_to(page)
 
   page.places_of(@from).any(span => @would_rewrite(span.of(page.text)))
 }
@@ -99,8 +106,8 @@ pub fn Change.apply(self, page: Outline) -> Effect {
   }
 
   // A change is made in full, and is only passed over if no place needs it.
-  claim if result is :changed(after) { @pending(after).is_empty() }
-  claim (result is :nothing_to_change | :no_such_parameter) == @pending(page).is_empty()
+  claim if result is :changed(after) { not @applies_to(after) }
+  claim (result is :nothing_to_change | :no_such_parameter) == not @applies_to(page)
 
   pending = @pending(page)
   if pending.is_empty() {

@@ -87,7 +87,11 @@ fn State.has_unconfirmed_save(self, page_id: Int) -> Bool {
   @ledger.unconfirmed.any((_, save) => save.page_id == page_id)
 }
 
-fn State.watch(self, page_id: Int) -> Watch { @ledger.watches.get(page_id) else Watch.new() }
+fn State.watch(self, page_id: Int) -> Watch {
+  claim if @ledger.watches.get(page_id) is some(watch) { identical(result, watch) }
+
+  @ledger.watches.get(page_id) else Watch.new()
+}
 
 fn State.disputes_for(self, page: Str) -> Disputes { @ledger.disputes.for_page(page) }
 

@@ -124,6 +124,22 @@ pub fn edit_page(journal: Journal, wiki: Wiki, title: Str, on_save: fn()) -> Nex
 // Records the reverts that have been made since the last review. Returns false if the history
 // doesn't end at the revision that was read.
 fn review_history(journal: Journal, wiki: Wiki, page: Page) -> Bool {
+  // It only passes if there was nothing to search, or once all that the search found is recorded.
+  claim if succeeds and result {
+    reverts.Watch.needs_review(_, page.revision) returned false
+      or (last Review.finish(_, page.text) returned found
+        and last desk.commit(_, event) returned _
+        and event is :reviewed(page_id, latest, recorded)
+        and page_id == page.id
+        and latest == page.revision
+        and recorded == found)
+  }
+
+  // The search goes back to where the last one for this page ended.
+  claim before Wiki.history(_, page_id, oldest, _) {
+    page_id == page.id and last Desk.watch(page.id) returned watch and oldest == watch.reviewed
+  }
+
   watch = Desk.watch(page.id)
   if not watch.needs_review(page.revision) { return true }
 

@@ -1,5 +1,6 @@
 // All that the queue knows, which is what the events in its journal add up to.
 import json { Json }
+import ./changes { Change }
 import ./disputes { Disputes, Step }
 import ./journal { Damaged, Journal }
 import ./reports { Report }
@@ -51,6 +52,24 @@ pub fn Ledger.apply(edit self, take event: Event) -> List<Report> {
     @watches.get(page_id) is some(now) and every revert in watch.reverts { now.reverts.has(revert) }
   }
 
+  // Nor does any make it stop watching a change, unless that's been found to be reverted.
+  claim every page_id, watch in old @watches {
+    @watches.get(page_id) is some(now) and every change: Change {
+      if watch.knows(change) { now.knows(change) }
+    }
+  }
+
+  // Every change that a save made is watched, even if the save was never found.
+  claim if succeeds and (old event) is :saved(page, _) | :given_up(page) {
+    (old @unconfirmed).get(page) is some(save)
+      and @is_watching(save, (old self).line_for(save.batch.page))
+  }
+
+  // Every revert that a review found is recorded.
+  claim if succeeds and (old event) is :reviewed(page_id, _, found) {
+    @watches.get(page_id) is some(watch) and every revert in found { watch.reverts.has(revert) }
+  }
+
   match take event {
     :submitted(requests) => for request in take requests {
       @waiting.get_or_insert(request.page, []).push(request)
@@ -76,6 +95,15 @@ pub fn Ledger.apply(edit self, take event: Event) -> List<Report> {
 
 fn Ledger.end_save(edit self, page: Str) -> Save {
   @unconfirmed.swap_remove(page) else fail Inconsistent {}
+}
+
+// `requests` are those that were waiting for the save's page.
+spec fn Ledger.is_watching(self, save: Save, requests: [Request]) -> Bool {
+  @watches.get(save.page_id) is some(watch) and every i, verdict in save.batch.verdicts {
+    if verdict is :applied {
+      requests.get(i) is some(request) and watch.knows(request.change)
+    }
+  }
 }
 
 fn Ledger.watch_changes(edit self, save: Save, revision: Int?) {

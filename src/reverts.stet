@@ -23,13 +23,48 @@ pub type Watch {
     every revert in (old self).reverts { @reverts.has(revert) }
   }
 
+  // A change is watched, from the same revision on, until it's found to be reverted.
+  claim every method {
+    every change, since in (old self).made { @made.get(change) == since or @has_revert_of(change) }
+  }
+
 pub fn Watch.new() -> Watch { Watch {} }
+
+spec fn Watch.has_revert_of(self, change: Change) -> Bool {
+  any revert in @reverts { revert.change == change }
+}
+
+// The change is being watched for a revert, or else one has been found.
+pub spec fn Watch.knows(self, change: Change) -> Bool {
+  @made.has(change) or @has_revert_of(change)
+}
 
 // `base` has to have been reviewed. `revision` is none for a save that was never found. Its changes
 // are watched all the same, in case it arrives after all.
 pub fn Watch.note_save(edit self, changes: [Change], base: Int, revision: Int?) {
+  // Each change is watched from this save on, unless it was already.
+  claim every change in changes {
+    @made.get(change) == ((old @made).get(change) else revision else base)
+  }
+
+  // The next search goes back to the save's base, and only passes over the save itself.
+  claim @reviewed == base
+  claim every id in @own { (old @own).has(id) or revision == id }
+
   @reviewed = base
-  for change in changes { _ = @made.get_or_insert(change, revision else base) }
+  for at, change in changes {
+    invariant every other: Change {
+      @made.get(other)
+        == if changes[..at].has(other) {
+          some((old @made).get(other) else revision else base)
+        } else {
+          (old @made).get(other)
+        }
+    }
+
+    _ = @made.get_or_insert(change, revision else base)
+  }
+
   if revision is some(id) { @own.add(id) }
 }
 
@@ -43,11 +78,38 @@ pub fn Watch.note_review(edit self, latest: Int, found: [Revert]) {
 }
 
 pub fn Watch.needs_review(self, latest: Int) -> Bool {
+  // A search is only skipped if nothing is watched, or if there's been no edit since the last one.
+  claim result or @made.is_empty() or latest == @reviewed
+
   not @made.is_empty() and (latest != @reviewed or not @own.is_empty())
 }
 
 // Returns the changes that one revision reverts. `before` is none if the earlier text is unknown.
 fn Watch.reverted_by(self, revision: Int, before: Outline?, after: Outline) -> List<Change> {
+  // A change is reverted by a later edit that brings back what it would replace.
+  claim every change, since in @made {
+    if since < revision and brings_back(change, before, after) { result.has(change) }
+  }
+
+  // That also reverts each change whose result it takes away.
+  claim if before is some(page) {
+    every trigger, trigger_since in @made {
+      if trigger_since < revision and brings_back(trigger, before, after) {
+        every change, since in @made {
+          if since < revision and change.fulfilled(after) < change.fulfilled(page) {
+            result.has(change)
+          }
+        }
+      }
+    }
+  }
+
+  // Nothing is reverted by an edit that came first, or that leaves nothing for the queue to redo.
+  claim every change in result { @made.get(change) is some(since) and since < revision }
+  claim result.is_empty()
+    or (any change, _ in @made { change.applies_to(after) })
+    or (any revert in @reverts { revert.change.applies_to(after) })
+
   earlier = @made.filter_map((change, since) => if since < revision { copy change } else { none })
 
   // A change that's already reverted can still show that this edit is a rollback.
@@ -65,13 +127,53 @@ fn Watch.reverted_by(self, revision: Int, before: Outline?, after: Outline) -> L
 
 // Says whether an edit adds anything that the change would replace.
 fn brings_back(change: Change, before: Outline?, after: Outline) -> Bool {
-  var added = Map<Text, Int>()
-  for span in change.pending(after) { added.increment(span.of(after.text)) }
-  if before is some(page) {
-    for span in change.pending(page) { added.get_or_insert(span.of(page.text), 0) -= 1 }
+  // It does if some spelling of the old title, or some other value, is there more often than
+  // before.
+  claim if to_replace(change, after) returns now and to_replace(change, before) returns had {
+    result == any text in now { now.count_of(text) > had.count_of(text) }
   }
 
-  added.any((_, count) => count > 0)
+  // So it does whenever the edit leaves the change to be made again, and it wasn't before.
+  claim if change.applies_to(after) and not (before is some(page) and change.applies_to(page)) {
+    result
+  }
+
+  claim if result { change.applies_to(after) }
+
+  has_more_of_any(to_replace(change, after), to_replace(change, before))
+}
+
+fn to_replace(change: Change, page: Outline?) -> List<Text> {
+  claim result.is_empty() == not (page is some(known) and change.applies_to(known))
+
+  known = page else return []
+  change.pending(known).map(span => copy span.of(known.text))
+}
+
+fn has_more_of_any(now: [Text], before: [Text]) -> Bool {
+  claim result == any text in now { now.count_of(text) > before.count_of(text) }
+
+  var unmatched = Map<Text, Int>()
+  for at, text in before {
+    invariant every other: Text {
+      (unmatched.get(other) else 0) == before[..at].count_of(other)
+    }
+
+    unmatched.increment(text)
+  }
+
+  for at, text in now {
+    invariant every other: Text {
+      (unmatched.get(other) else 0) == before.count_of(other) - now[..at].count_of(other)
+        and (unmatched.get(other) else 0) >= 0
+    }
+
+    edit count = unmatched.get(text) else return true
+    if count == 0 { return true }
+    count -= 1
+  }
+
+  false
 }
 
 data Version { id: Int, user: Text?, page: Outline? }
@@ -84,12 +186,29 @@ pub type Review {
   unseen: Set<Int>,
   found: Map<Change, Revert> = Map(),
 }
+  claim every change, revert in @found { revert.change == change }
 
 pub fn Review.new(watch: Watch) -> Review {
   Review { watch, unseen: watch.own.union(Set.of([watch.reviewed])) }
 }
 
 pub fn Review.add_older(edit self, take revision: Revision) {
+  // Each edit is compared with the revision before it, unless it's the queue's own or is hidden.
+  claim @newer is some(this)
+    and this.id == (old revision).id
+    and identical(this.page, (old revision).text.map(text => Outline.of(text)))
+  claim if (old @newer) is some(newer)
+      and newer.page is some(after)
+      and not @watch.own.has(newer.id)
+      and @newer is some(older) {
+    every change, since in @watch.made {
+      if since < newer.id and brings_back(change, older.page, after) { @found.has(change) }
+    }
+  }
+
+  // A revert counts even if a later edit took it back.
+  claim every change, _ in old @found { @found.has(change) }
+
   Revision { id, user, text, .. } = take revision
   older = Version { id, user, page: text.map(visible => Outline.of(visible)) }
   if @latest is none { @latest = id }
@@ -103,9 +222,15 @@ pub fn Review.add_older(edit self, take revision: Revision) {
 
 // If revisions have been deleted, any change that's needed again is taken to have been reverted.
 pub fn Review.finish(take self, current_text: Str) -> List<Revert> {
+  claim every change, _ in (old self).found {
+    any revert in result { revert.change == change }
+  }
+
   if not @unseen.is_empty() and @latest is some(id) {
     current = Outline.of(current_text)
     for change, _ in @watch.made {
+      invariant every known, _ in (old self).found { @found.has(known) }
+
       if brings_back(change, none, current) {
         _ = @found.get_or_insert(change, Revert { change, revision: id, user: none })
       }

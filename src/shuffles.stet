@@ -7,6 +7,8 @@ import ./outline { Outline, Subject }
 // a group of titles that the renames join, of which the page has several, and among them one that
 // the queue has renamed elsewhere. Then any change in the group's order counts.
 pub fn shuffled_titles(made: [Change], before: Outline, after: Outline) -> Set<Subject> {
+  claim result.is_empty() or any change in made { change.applies_to(after) }
+
   renames = made.filter(change => not change.is_value())
   reused = renames.filter(rename => rename.is_needed(before) and rename.is_needed(after))
   var shuffled = Set<Subject>(), seen = Set<Subject>()
