@@ -93,7 +93,11 @@ fn State.watch(self, page_id: Int) -> Watch {
   @ledger.watches.get(page_id) else Watch.new()
 }
 
-fn State.disputes_for(self, page: Str) -> Disputes { @ledger.disputes.for_page(page) }
+fn State.disputes_for(self, page: Str) -> Disputes {
+  claim identical(result.suspended, @ledger.disputes.suspended)
+
+  @ledger.disputes.for_page(page)
+}
 
 fn State.next_due(self, line: Line) -> MonotonicTime { @schedule.next_due(line) }
 

@@ -18,11 +18,38 @@ pub type Disputes {
   // The moves on each page, with the rule that has undone each one, if any has.
   moves: Map<Text, Map<Move, Rule?>> = Map(),
 }
+  // A pair of rules has one count, whichever of them redoes a change, and it never gets to three.
+  claim every (first, second), count in @redos {
+    not comes_before(second, first) and 1 <= count <= 2
+  }
+
+  // Only an operator ends a suspension.
+  claim every method except [resume] {
+    every rule, _ in (old self).suspended { @suspended.has(rule) }
+  }
 
 pub fn Disputes.new() -> Disputes { Disputes {} }
 
+fn comes_before(a: Rule, b: Rule) -> Bool { (a.bot, a.name) < (b.bot, b.name) }
+
+spec fn Disputes.redos_between(self, a: Rule, b: Rule) -> Int {
+  @redos.get((a, b)) else @redos.get((b, a)) else 0
+}
+
+spec fn Disputes.has_move(self, page: Str, move: Move) -> Bool {
+  @moves.get(page) is some(moves) and moves.has(move)
+}
+
+// The rule that has undone a move since it was last made, if any has.
+spec fn Disputes.undoer_of(self, page: Str, move: Move) -> Rule? {
+  try (try @moves.get(page)).get(move)
+}
+
 // Returns a copy that's enough for planning one page's edit.
 pub fn Disputes.for_page(self, page: Str) -> Disputes {
+  claim identical(result.suspended, @suspended) and identical(result.redos, @redos)
+  claim identical(result.moves.get(page), @moves.get(page))
+
   var part = Disputes { suspended: @suspended, redos: @redos }
   if @moves.get(page) is some(moves) { part.moves[page] = moves }
   part
@@ -31,6 +58,15 @@ pub fn Disputes.for_page(self, page: Str) -> Disputes {
 // Going by the text also catches a longer circle of renames, and a value with a link in it that
 // another rule renames.
 pub fn Disputes.step_for(self, request: Request, before: Outline, after: Outline) -> Step {
+  // A step undoes the earlier moves on its page that it leaves to be made again, and no others.
+  claim result.move.rule == request.rule and result.move.change == request.change
+  claim every move: Move {
+    result.undone.has(move)
+      == (@has_move(request.page, move)
+        and move.change.applies_to(after)
+        and not move.change.applies_to(before))
+  }
+
   var undone = List<Move>()
   if @moves.get(request.page) is some(moves) {
     for move, _ in moves {
@@ -42,8 +78,30 @@ pub fn Disputes.step_for(self, request: Request, before: Outline, after: Outline
 }
 
 pub fn Disputes.record(edit self, page: Str, step: Step) {
-  // Only an operator ends a suspension.
-  claim every rule, _ in old @suspended { @suspended.has(rule) }
+  // The third redo between two rules suspends both, and nothing else suspends any.
+  claim if (old self).undoer_of(page, step.move) is some(rival)
+      and not (old @suspended).has(rival) {
+    @has_counted_redo(old self, step.move.rule, rival)
+  } else {
+    identical(@suspended, old @suspended) and identical(@redos, old @redos)
+  }
+
+  // The move is remembered, and so is each move of another rule that it undid.
+  claim step.undone.has(step.move)
+    or (@has_move(page, step.move) and @undoer_of(page, step.move) is none)
+  claim every move in step.undone {
+    @undoer_of(page, move) == if move.rule == step.move.rule { none } else { some(step.move.rule) }
+  }
+
+  // Every other move is left as it was.
+  claim every title: Text {
+    every move: Move {
+      if title != page or not (move == step.move or step.undone.has(move)) {
+        @has_move(title, move) == (old self).has_move(title, move)
+          and @undoer_of(title, move) == (old self).undoer_of(title, move)
+      }
+    }
+  }
 
   rule = step.move.rule
   if @moves.get(page)?.get(step.move) is some(some(rival)) { @count_redo(rule, rival) }
@@ -55,10 +113,24 @@ pub fn Disputes.record(edit self, page: Str, step: Step) {
   }
 }
 
+// Compares the state after a redo with the one before it.
+spec fn Disputes.has_counted_redo(self, before: Disputes, rule: Rule, rival: Rule) -> Bool {
+  is_third = before.redos_between(rule, rival) == 2
+  @redos_between(rule, rival) == (if is_third { 0 } else { before.redos_between(rule, rival) + 1 })
+    and (not is_third or (@suspended.get(rule) == rival and @suspended.get(rival) == rule))
+    and every other: Rule {
+      (is_third and (other == rule or other == rival))
+        or @suspended.get(other) == before.suspended.get(other)
+    }
+    and every pair: (Rule, Rule) {
+      pair == (rule, rival) or pair == (rival, rule) or @redos.get(pair) == before.redos.get(pair)
+    }
+}
+
 // Cleaning up after a rule that's been suspended isn't a fight.
 fn Disputes.count_redo(edit self, rule: Rule, rival: Rule) {
   if @suspended.has(rival) { return }
-  pair = if (rule.bot, rule.name) < (rival.bot, rival.name) { (rule, rival) } else { (rival, rule) }
+  pair = if comes_before(rule, rival) { (rule, rival) } else { (rival, rule) }
   @redos.increment(pair)
   if @redos.get(pair) == max_redos {
     @redos.swap_remove(pair)
@@ -69,6 +141,12 @@ fn Disputes.count_redo(edit self, rule: Rule, rival: Rule) {
 
 // The rule's earlier moves are forgotten, so it can redo all that was undone.
 pub fn Disputes.resume(edit self, rule: Rule) {
+  // It lifts this rule's suspension, and no other's.
+  claim not @suspended.has(rule)
+  claim every other: Rule {
+    other == rule or @suspended.get(other) == (old @suspended).get(other)
+  }
+
   @suspended.swap_remove(rule)
   for _, edit moves in @moves { moves.retain((move, _) => move.rule != rule) }
 }

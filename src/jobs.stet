@@ -53,6 +53,11 @@ pub fn edit_page(journal: Journal, wiki: Wiki, title: Str, on_save: fn()) -> Nex
       and watch.reverts == reverts
   }
 
+  // The plan also knew which rules are suspended.
+  claim before plans.combine(_, _, _, disputes) {
+    last Desk.disputes_for(title) returned known and identical(known, disputes)
+  }
+
   // A save is in the journal, with its plan's verdicts, before it's sent. It's only sent once.
   claim before Wiki.save(_, base, _, _, _) {
     last desk.commit(_, event) returned _

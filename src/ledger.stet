@@ -70,6 +70,11 @@ pub fn Ledger.apply(edit self, take event: Event) -> List<Report> {
     @watches.get(page_id) is some(watch) and every revert in found { watch.reverts.has(revert) }
   }
 
+  // No event ends a rule's suspension but an operator's resuming that rule.
+  claim every rule, _ in (old @disputes).suspended {
+    @disputes.suspended.has(rule) == not ((old event) is :resumed(resumed) and resumed == rule)
+  }
+
   match take event {
     :submitted(requests) => for request in take requests {
       @waiting.get_or_insert(request.page, []).push(request)
@@ -124,6 +129,12 @@ fn Ledger.settle(edit self, batch: Batch, revision: Int?) -> List<Report> {
 
   claim every page: Text {
     if page != batch.page { @line_for(page) == (old self).line_for(page) }
+  }
+
+  // Each of the batch's steps counts toward a dispute, once.
+  claim if succeeds {
+    Disputes.record.calls.size == batch.steps.size
+      and every step in batch.steps { Disputes.record(_, batch.page, step) called }
   }
 
   reports = @reports_for(batch, revision)

@@ -14,6 +14,17 @@ import ./worker
 // So the claims on edit_page cover every save.
 claim never uses wiki.Wiki.save except [jobs.edit_page]
 
+// Only the resume command records that a rule is resumed, and only the rule that it was given.
+claim never uses Journal.append except [ledger.record]
+
+claim before ledger.record(_, event) {
+  if event is :resumed(rule) {
+    any cli.read<Command> returned command {
+      command is :resume(_, bot, name) and bot == rule.bot and name == rule.name
+    }
+  }
+}
+
 // Combines bots' requested changes into one edit for each wiki page.
 type Command =
   | submit(folder: cli.File)  // queue the requests on standard input
