@@ -4,10 +4,11 @@ import server/scenarios {
   Peers, becomes_true, peer_address, set_peer, wait, check_all_or_nothing, run_command,
   start_command, write_file,
 }
+import ./dispute_model { Bot, Fights, Wish }
 import ./fake_wiki { FakeWiki }
 import ./helpers { move, outcomes, rename, set_damage }
 import ./revert_model { Model, Turn }
-import ./sheets { Title }
+import ./sheets { Link, Sheet, Title }
 import ./verdicts { Outcome }
 
 with scenarios, Peers = FakeWiki {}
@@ -381,6 +382,62 @@ test "rules that cancel out within each edit are noticed, and cost no save" {
     expect work_on(both) == "1:applied 2:refused"
     expect run_command("suspended q").stdout.lines().size == 2
   })
+}
+
+// What goes wrong with a round's first save. None of these may count a redo twice, or lose one.
+type Mishap = nothing | conflict | lost_answer | lost_save | rate_limit
+type Wishes = List<(Bot, Wish)> where 1 <= it.size <= 6
+type Round = edit_with(Wishes, Mishap) | resume(Bot)
+type Rounds = List<Round> where it.size <= 10
+
+fn play_rounds(rounds: [Round]) {
+  with_queue(() => {
+    links = [Link { title: :a }, Link { title: :c }, Link { title: :c }]
+    var model = Fights.new(Sheet { links, category: :a, chance: :a })
+    Peers.write("Axe", model.sheet.text())
+    submit_all([])
+    for number, round in rounds {
+      match round {
+        :edit_with(wishes, mishap) => {
+          prose = " More.".repeat(number + 1)
+          Peers.interruptions = if mishap is :conflict { [model.sheet.text() + prose] } else { [] }
+          Peers.answers_to_lose = if mishap is :lost_answer { 1 } else { 0 }
+          Peers.saves_to_ignore = if mishap is :lost_save { 1 } else { 0 }
+          Peers.save_errors = if mishap is :rate_limit { ["ratelimited"] } else { [] }
+
+          ended = outcomes_of(wishes.map(((bot, wish)) => (copy bot.name, copy wish.ask)))
+          for index, (bot, wish) in wishes {
+            expect model.play(bot, wish) == (ended[index] is not :refused)
+          }
+
+          expect Peers.text("Axe").replace(" More.", "") == model.sheet.text()
+        }
+        :resume(bot) => {
+          expect run_command("resume q {bot.name} main").exit_code
+            == if model.resume(bot) { 0 } else { 1 }
+        }
+      }
+
+      listed = run_command("suspended q").stdout
+      expect listed.lines().size == model.suspended.size
+      for bot, rival in model.suspended {
+        expect listed.contains(
+          "\"bot\":\"{bot.name}\",\"rule\":\"main\",\"rival_bot\":\"{rival.name}\""
+        )
+      }
+    }
+  })
+}
+
+test "suspensions agree with a plain model, whatever happens to the saves" (rounds: Rounds) {
+  play_rounds(rounds)
+}
+
+test "the third redo suspends both rules, though every save goes wrong at first" {
+  mishap = each(Mishap.all)
+  ann: Round = :edit_with([(:ann, :a_to_b)], mishap)
+  bo: Round = :edit_with([(:bo, :b_to_a)], mishap)
+  play_rounds([ann, bo, ann, bo, ann, bo, :resume(:bo), bo, ann, :resume(:ann), ann])
 }
 
 // ## Failures
