@@ -34,7 +34,7 @@ SPEC.md is a brief, so these are decisions that the owner may want to change.
 - While the wiki is down or busy, requests wait, however long that takes. If it rejects the account, the worker exits and they go on waiting.
 
 ### Saves
-- Saves are evenly spaced, and failed ones count. The first waits for a full interval after the worker starts.
+- Saves are evenly spaced, and failed ones count. The first waits for a full interval after the worker starts. A save counts when it's sent, even if the wiki gets to it much later.
 - An edit's summary lists its changes and their rules, and ends with a mark that identifies it.
 - If a save gets no answer, its page waits until the mark shows up in the history, or for five minutes. Rules 3 and 4 assume that the wiki doesn't act on a save later than that.
 

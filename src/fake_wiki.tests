@@ -12,7 +12,7 @@ pub data Page { title: Text, revisions: List<Revision> = [] }
 pub shared type FakeWiki {
   pub pages: List<Page> = [],
   pub last_revision: Int = 0,
-  pub save_times: List<Moment> = [],
+  pub save_times: List<MonotonicTime> = [],
   // Each save is preceded by one of these texts, which a person writes just before it.
   pub interruptions: List<Text> = [],
   // Each save fails with one of these codes.
@@ -66,7 +66,7 @@ pub FakeWiki is Peers {
 }
 
 fn FakeWiki.post(edit self, request: PeerRequest) -> FakeResponse {
-  @save_times.push(request.at)
+  @save_times.push(Clock.monotonic())  // A simulation can set the wall clock back.
   if @saves_to_ignore > 0 {
     @saves_to_ignore -= 1
     return FakeResponse { status: 504 }

@@ -1,8 +1,8 @@
 // These tests run the real main on a simulated machine.
 import tasks
 import server/scenarios {
-  Peers, becomes_true, peer_address, set_peer, wait, check_all_or_nothing, run_command,
-  start_command, write_file,
+  Peers, becomes_true, peer_address, set_peer, set_peer_deadline, wait, check_all_or_nothing,
+  run_command, start_command, write_file,
 }
 import ./dispute_model { Bot, Fights, Wish }
 import ./fake_wiki { FakeWiki }
@@ -30,6 +30,21 @@ fn work_on(lines: [Text]) -> Text {
   result = run_command("run q --until-idle")
   expect result.exit_code == 0
   outcomes(result.stdout)
+}
+
+type Mishap = nothing | conflict | lost_answer | lost_save | rate_limit | refusal | slow_answer
+
+// Makes the next save go wrong. For a conflict, a person writes this text just before it.
+fn arrange(mishap: Mishap, interruption: Str) {
+  Peers.interruptions = if mishap is :conflict { [interruption] } else { [] }
+  Peers.answers_to_lose = if mishap is :lost_answer { 1 } else { 0 }
+  Peers.saves_to_ignore = if mishap is :lost_save { 1 } else { 0 }
+  Peers.save_delay = if mishap is :slow_answer { 20s } else { 0s }
+  Peers.save_errors = match mishap {
+    :rate_limit => ["ratelimited"]
+    :refusal => ["protectedpage"]
+    else => []
+  }
 }
 
 // ## Submitting
@@ -178,6 +193,61 @@ test "saves keep to the wiki's pace, even across restarts" {
     times = Peers.save_times
     expect times.size == 9
     for i in 1..9 { expect 30s <= times[i] - times[i - 1] <= 35s }
+  })
+}
+
+// Checks every save that the wiki got, however it ended.
+fn check_pace(saves_per_minute: Int) {
+  times = Peers.save_times
+  for i in 1..times.size { expect (times[i] - times[i - 1]) * saves_per_minute >= 1m }
+}
+
+fn submit_for_pages(count: Size) {
+  for page in 0..count { Peers.write("P{page}", "[[A]]") }
+  submit_all(List.filled_by(count, page => rename("", "P{page}", "A", "B")))
+}
+
+// A stretch of the worker's life begins with a mishap, and lasts for some tenths of an interval.
+data Stretch { mishap: Mishap, tenths: Tenths, ending: Ending }
+type Tenths = Int where 0 <= it <= 40
+type Ending = carries_on | killed | stopped
+type Stretches = List<Stretch> where it.size <= 8
+type Pace = Int where 1 <= it <= 70
+
+test "the pace holds through conflicts, failed saves, lost answers and restarts" (
+  saves_per_minute: Pace,
+  stretches: Stretches,
+) {
+  with_queue(() => {
+    submit_for_pages(12)
+    command = "run q --gather 0s --saves-per-minute {saves_per_minute}"
+    var running = start_command(command)
+    for number, stretch in stretches {
+      arrange(stretch.mishap, "[[A]] {number}")
+      wait(6s * stretch.tenths / saves_per_minute)
+      if stretch.ending is :carries_on { continue }
+      running.signal(if stretch.ending is :killed { :kill } else { :term })
+      expect running.wait_for_exit(1m) == if stretch.ending is :killed { 137 } else { 143 }
+      running = start_command(command)
+    }
+
+    // Keeping the pace mustn't mean that nothing gets done.
+    wait(30m)
+    check_pace(saves_per_minute)
+    expect Peers.save_times.size >= 12 and not reported().contains("waiting")
+  })
+}
+
+// The fake notes when it acts on a save, and the pace is of sending. So here it's never late.
+test "whatever fails, the pace holds" {
+  with_queue(() => {
+    set_peer_deadline("wiki", 0s)
+    submit_for_pages(2)
+    arrange(:conflict, "[[A]] by Pat")
+    _ = simulate(() => run_command("run q --until-idle --gather 0s --saves-per-minute 7"))
+    expect run_command("run q --until-idle --gather 0s --saves-per-minute 7").exit_code == 0
+    check_pace(7)
+    expect reported() == ":applied :applied"
   })
 }
 
@@ -384,12 +454,12 @@ test "rules that cancel out within each edit are noticed, and cost no save" {
   })
 }
 
-// What goes wrong with a round's first save. None of these may count a redo twice, or lose one.
-type Mishap = nothing | conflict | lost_answer | lost_save | rate_limit
 type Wishes = List<(Bot, Wish)> where 1 <= it.size <= 6
-type Round = edit_with(Wishes, Mishap) | resume(Bot)
+type Passing = Mishap where it is not :refusal
+type Round = edit_with(Wishes, Passing) | resume(Bot)
 type Rounds = List<Round> where it.size <= 10
 
+// No mishap may count a redo twice, or lose one.
 fn play_rounds(rounds: [Round]) {
   with_queue(() => {
     links = [Link { title: :a }, Link { title: :c }, Link { title: :c }]
@@ -399,12 +469,7 @@ fn play_rounds(rounds: [Round]) {
     for number, round in rounds {
       match round {
         :edit_with(wishes, mishap) => {
-          prose = " More.".repeat(number + 1)
-          Peers.interruptions = if mishap is :conflict { [model.sheet.text() + prose] } else { [] }
-          Peers.answers_to_lose = if mishap is :lost_answer { 1 } else { 0 }
-          Peers.saves_to_ignore = if mishap is :lost_save { 1 } else { 0 }
-          Peers.save_errors = if mishap is :rate_limit { ["ratelimited"] } else { [] }
-
+          arrange(mishap, model.sheet.text() + " More.".repeat(number + 1))
           ended = outcomes_of(wishes.map(((bot, wish)) => (copy bot.name, copy wish.ask)))
           for index, (bot, wish) in wishes {
             expect model.play(bot, wish) == (ended[index] is not :refused)
@@ -434,7 +499,7 @@ test "suspensions agree with a plain model, whatever happens to the saves" (roun
 }
 
 test "the third redo suspends both rules, though every save goes wrong at first" {
-  mishap = each(Mishap.all)
+  mishap = each(Mishap.all.filter(any_one => any_one is not :refusal))
   ann: Round = :edit_with([(:ann, :a_to_b)], mishap)
   bo: Round = :edit_with([(:bo, :b_to_a)], mishap)
   play_rounds([ann, bo, ann, bo, ann, bo, :resume(:bo), bo, ann, :resume(:ann), ann])
