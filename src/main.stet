@@ -6,6 +6,7 @@ import tasks
 import ./jobs
 import ./journal { Journal }
 import ./ledger
+import ./pace { Rate }
 import ./reports
 import ./requests { Request, Rule }
 import ./wiki
@@ -13,6 +14,7 @@ import ./worker
 
 // So the claims on edit_page cover every save.
 claim never uses wiki.Wiki.save except [jobs.edit_page]
+claim never uses jobs.edit_page except [worker.run]
 
 // Only the resume command records that a rule is resumed, and only the rule that it was given.
 claim never uses Journal.append except [ledger.record]
@@ -39,7 +41,6 @@ data Run {
   until_idle: Bool,            // exit once no request is waiting
 }
 
-type Rate = Int where it >= 1
 type Delay = Duration where it >= 0s
 
 Command is cli.Cli
@@ -76,6 +77,11 @@ fn submit(folder: Path) -> u8 {
 const grace = 1m
 
 fn run(folder: Path, flags: Run) -> u8 {
+  // The worker gets the pace that was asked for, and only starts once it has locked out any other.
+  claim before worker.run(_, _, options) {
+    options.time_between_saves == pace.interval(flags.saves_per_minute) and io.lock returned _
+  }
+
   site = wiki.from_settings() catch e { return io.report(2, "wikiqueue: {e}") }
   journal = Journal.create(folder)
 
@@ -85,7 +91,12 @@ fn run(folder: Path, flags: Run) -> u8 {
   }
 
   Run { saves_per_minute, gather, until_idle } = flags
-  options = worker.Options { time_between_saves: 1m / saves_per_minute, gather, until_idle }
+  options = worker.Options {
+    time_between_saves: pace.interval(saves_per_minute),
+    gather,
+    until_idle,
+  }
+
   (_, received) = sockets.until_signal([:int, :term, :hup], grace, () => {
     worker.run(journal, site, options) catch e {
       // A signal also makes file calls fail, which isn't worth reporting.

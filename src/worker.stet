@@ -5,6 +5,7 @@ import tasks
 import ./desk { Desk }
 import ./jobs { Next }
 import ./journal { Journal }
+import ./pace
 import ./schedule { Job }
 import ./wiki { Trouble, Wiki }
 
@@ -18,6 +19,11 @@ const shortest_pause = 2s
 
 // Works until it's canceled, or with `until_idle` until no request is waiting.
 pub fn run(journal: Journal, wiki: Wiki, options: Options) {
+  // One task makes all the saves, at the pace that it was given.
+  claim if succeeds { save_pages.calls.size <= 1 }
+  claim before save_pages(_, _, gap) { gap == options.time_between_saves }
+  claim never uses jobs.edit_page except [save_pages]
+
   with Desk = desk.State.new(options.gather) {
     desk.catch_up(journal)
     Desk.start_reporting(Clock.monotonic())
@@ -56,10 +62,33 @@ fn check(journal: Journal, wiki: Wiki, job: Job) -> Next {
   jobs.confirm(journal, wiki, save, job.may_give_up(Clock.monotonic()))
 }
 
+// The clock was read at or before this time, and that was after each save so far had ended.
+spec fn is_after_every_save(time: MonotonicTime) -> Bool {
+  (any Clock.monotonic returned started { started <= time })
+    and (after Wiki.save returned _ {
+      any Clock.monotonic returned ended { ended <= time }
+    })
+    and (after Wiki.save failed {
+      any Clock.monotonic returned ended { ended <= time }
+    })
+}
+
 // The first save waits too, since an earlier run may have just made one.
 fn save_pages(journal: Journal, wiki: Wiki, time_between_saves: Duration) {
+  // A save waits until a full interval has passed since this began, and since every earlier save
+  // ended, whether that was by a revision, a conflict, an error or no answer.
+  claim before Wiki.save {
+    any Clock.monotonic returned now {
+      any time: MonotonicTime {
+        now - time >= time_between_saves and is_after_every_save(time)
+      }
+    }
+  }
+
   var last_save = Clock.monotonic()
-  while tasks.sleep(max(last_save + time_between_saves - Clock.monotonic(), 0s)) is :woke {
+  while pace.wait_out(last_save, time_between_saves) {
+    invariant is_after_every_save(last_save)
+
     job = desk.next_job(:saving) else return
     next = jobs.edit_page(
       journal,
