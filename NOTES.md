@@ -36,7 +36,7 @@ SPEC.md is a brief, so these are decisions that the owner may want to change.
 ### Saves
 - Saves are evenly spaced, and failed ones count. The first waits for a full interval after the worker starts. A save counts when it's sent, even if the wiki gets to it much later.
 - An edit's summary lists its changes and their rules, and ends with a mark that identifies it.
-- If a save gets no answer, its page waits until the mark shows up in the history, or for five minutes. Rules 3 and 4 assume that the wiki doesn't act on a save later than that.
+- If a save gets no answer, its page waits until the mark shows up in the history, or for five minutes. Rules 3 and 4 assume that the wiki doesn't act on a save later than that. Its changes are watched even if it's never found, so an edit in that time can count as a revert.
 
 ### Reverts and suspensions
 - A revert holds for that page, even after it's moved, and for every bot. It also bars any other rename or category move to the same title there. Nothing lifts it, but a person can make the change by hand.

@@ -36,6 +36,44 @@ test "a value may have markup of its own, but can't spill out of its place" {
   expect after(set_value("T", "1", "x=y"), `{{T|z}}`) == "(breaks markup)"
 }
 
+test "no kind of change reaches into any kind of quoted code" {
+  tag = each(
+    "nowiki",
+    "pre",
+    "syntaxhighlight",
+    "source",
+    "templatedata",
+    "math",
+    "chem",
+    "ce",
+    "score",
+    "graph",
+    "timeline",
+    "html",
+    "code",
+    "tt",
+    "kbd",
+    "samp",
+  )
+  live = `[[A]] [[Category:A]] {{T|a=1}}`
+  quoted = each(
+    "<{tag}>{live}</{tag}>",
+    "<{tag.upper_ascii()} class=x>\n{live}\n</{tag} >",
+    "\{\{#tag:{tag}|{live}}}",
+    "<ref><{tag}>{live}</{tag}></ref>",
+    "<!-- {live} -->",
+    "\n {live}\n",
+  )
+
+  var page = "{live}{quoted}{live}"
+  for change in [rename_link("A", "B"), move_category("A", "B"), set_value("T", "a", "2")] {
+    page = after(change, page)
+  }
+
+  changed = `[[B]] [[Category:B]] {{T|a=2}}`
+  expect page == "{changed}{quoted}{changed}"
+}
+
 test "a change that makes no sense is turned down" {
   expect rename_link("A", "B|C") fails :not_a_title
   expect rename_link("A b", "a_b") fails :same_title

@@ -4,7 +4,7 @@ import json
 import url
 import server/scenarios { FakeResponse, PeerRequest, Peers }
 
-pub data Revision { id: Int, user: Text, text: Text, summary: Text = "" }
+pub data Revision { id: Int, user: Text, text: Text, summary: Text = "", is_hidden: Bool = false }
 
 // A page's id is its position in `pages`.
 pub data Page { title: Text, revisions: List<Revision> = [] }
@@ -18,6 +18,9 @@ pub shared type FakeWiki {
   // Each save fails with one of these codes.
   pub save_errors: List<Text> = [],
   pub saves_to_ignore: Int = 0,
+  pub last_ignored: Text = "",
+  // A person writes this text just before the next time that a history is read.
+  pub before_history: Text? = none,
   pub answers_to_lose: Int = 0,
   pub save_delay: Duration = 0s,
 }
@@ -58,6 +61,7 @@ pub FakeWiki is Peers {
       @latest(title)
     } else {
       id = request.query.get("pageids")?.to_int() else panic("an unknown call")
+      if @before_history.take() is some(text) { @add_revision(id, "Pat", text, "") }
       @older(id, request.query.get("rvcontinue")?.to_int() else @pages[id].revisions.size)
     }
 
@@ -69,6 +73,7 @@ fn FakeWiki.post(edit self, request: PeerRequest) -> FakeResponse {
   @save_times.push(Clock.monotonic())  // A simulation can set the wall clock back.
   if @saves_to_ignore > 0 {
     @saves_to_ignore -= 1
+    @last_ignored = request.body
     return FakeResponse { status: 504 }
   }
 
@@ -77,6 +82,8 @@ fn FakeWiki.post(edit self, request: PeerRequest) -> FakeResponse {
   @answers_to_lose -= 1
   FakeResponse { status: 0 }
 }
+
+pub fn FakeWiki.act_on_ignored_save(edit self) { _ = @save(@last_ignored) }
 
 fn field(form: Str, name: Str) -> Text {
   url.find_param(form, name) else panic("a field is missing")
@@ -124,6 +131,15 @@ fn FakeWiki.older(self, id: Int, end: Int) -> Text {
 fn FakeWiki.page_json(self, id: Int, revisions: [Revision]) -> Text {
   model = if @pages[id].title.starts_with("Module:") { "Scribunto" } else { "wikitext" }
   listed = revisions.map(revision => {
+    if revision.is_hidden {
+      return json.object()
+        .put("revid", revision.id)
+        .put("userhidden", true)
+        .put("commenthidden", true)
+        .raw("slots", `{"main":{"texthidden":true}}`)
+        .finish()
+    }
+
     slot = json.object().put("contentmodel", model).put("content", revision.text)
     json.object()
       .put("revid", revision.id)

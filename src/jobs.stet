@@ -158,6 +158,15 @@ fn review_history(journal: Journal, wiki: Wiki, page: Page) -> Bool {
 // Looks in the page's history for a save that got no answer. Sending it again wouldn't be safe: if
 // both arrived, the second could undo a person's revert of the first.
 pub fn confirm(journal: Journal, wiki: Wiki, save: Save, may_give_up: Bool) -> Next {
+  // A save's fate is only settled after a whole search, and it's not given up before its time.
+  claim before desk.commit(_, event) {
+    Wiki.history(_, save.page_id, save.base_revision) returned _ and match event {
+      :saved(title, _) => title == save.batch.page
+      :given_up(title) => title == save.batch.page and may_give_up
+      else => false
+    }
+  }
+
   var found: Int? = none
   wiki.history(save.page_id, save.base_revision, revision => {
     // The earliest one is ours, and a later one may quote it.

@@ -307,6 +307,27 @@ test "a revert is noticed even if the wiki merges our next save over it" {
   })
 }
 
+test "a revert that comes while the history is being read is respected" {
+  with_queue(() => {
+    Peers.write("Axe", "[[A]] [[C]]")
+    expect work_on([rename("1", "Axe", "A", "B")]) == "1:applied"
+    Peers.before_history = "[[A]] [[C]]"
+    expect work_on([rename("2", "Axe", "C", "D"), rename("3", "Axe", "A", "B")])
+      == "2:applied 3:refused"
+    expect Peers.text("Axe") == "[[A]] [[D]]" and Peers.save_times.size == 2
+  })
+}
+
+test "a revert is respected after its revision is hidden" {
+  with_queue(() => {
+    Peers.write("Axe", "[[A]]")
+    expect work_on([rename("1", "Axe", "A", "B")]) == "1:applied"
+    for text in ["[[A]] is rubbish", "[[A]]"] { Peers.write("Axe", text) }
+    Peers.pages[0].revisions[2].is_hidden = true
+    expect work_on([rename("2", "Axe", "A", "B")]) == "2:refused" and Peers.text("Axe") == "[[A]]"
+  })
+}
+
 test "whatever fails, a revert is respected" {
   with_queue(() => {
     Peers.write("Axe", "[[A]]")
@@ -528,6 +549,25 @@ test "a save that never arrived is made again, once it can't still be on its way
     Peers.saves_to_ignore = 1
     expect work_on([rename("1", "Axe", "A", "B")]) == "1:applied" and Peers.bot_edits("Axe") == 1
     expect 5m <= Peers.save_times[1] - Peers.save_times[0] <= 7m
+  })
+}
+
+test "a save that arrives minutes late is applied once, and can be reverted" {
+  with_queue(() => {
+    Peers.write("Axe", "[[A]]")
+    Peers.saves_to_ignore = 1
+    submit_all([rename("1", "Axe", "A", "B")])
+    running = start_command("run q --until-idle")
+    expect becomes_true(1m, () => Peers.save_times.size == 1)
+    wait(299s)
+    Peers.act_on_ignored_save()
+
+    // The revert quotes the edit's summary, mark and all.
+    Peers.write("Axe", "[[A]]")
+    Peers.pages[0].revisions[2].summary = "Undo: {Peers.history("Axe")[1].summary}"
+    expect running.wait_for_exit(2m) == 0
+    expect running.stdout().contains(`"outcome":"applied","revision":2`)
+    expect work_on([rename("2", "Axe", "A", "B")]) == "2:refused" and Peers.save_times.size == 1
   })
 }
 

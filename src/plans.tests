@@ -72,6 +72,17 @@ test "two titles can swap by way of a third" {
   expect plan.text == "[[B]] [[A]]" and plan.verdicts == [:applied, :applied, :applied]
 }
 
+test "swapping twice needs no save" {
+  swap = [rename_link("A", "T"), rename_link("B", "A"), rename_link("T", "B")]
+  expect plan_for("[[A]] [[B]]", swap[..] + swap).verdicts == List.filled(6, Verdict.superseded)
+}
+
+test "if an edit makes no revision, nothing in it is applied, and each refusal keeps its reason" {
+  plan = plan_for("[[A]]", [rename_link("A", "B"), rename_link("A", "B"), damage("1")])
+  spam: Verdict = :wiki_refused("spamblacklist")
+  expect plan.verdicts_without_save(spam) == [spam, spam, :no_such_parameter]
+}
+
 test "a request isn't judged early if one before it may make it necessary" {
   changes = [rename_link("X", "Y"), rename_link("A", "B"), rename_link("B", "C")]
   expect verdicts_before_any_change("[[A]]", requests_for(changes), Disputes.new())
@@ -131,6 +142,15 @@ test "one combined edit ends where separate edits would" (
 fn check_outcomes(start: Sheet, asks: [Ask], reverted: [Ask]) {
   reverts = reverted.map(ask => Revert { change: ask.change(), revision: 9, user: "Pat" })
   plan = combine(start.text(), requests_for(asks.map(ask => ask.change())), reverts, Disputes.new())
+
+  // What's settled without waiting for a turn to save is what the edit would have said.
+  early = verdicts_before_any_change(
+    start.text(),
+    requests_for(asks.map(ask => ask.change())),
+    Disputes.new(),
+  )
+  expect early == plan.verdicts[..early.size] and not early.has(:applied)
+
   allowed = asks.filter(ask => not reverted.any(other => ask.is_barred_by(other)))
   var applied = List<Ask>()
   for index, ask in asks {
