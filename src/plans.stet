@@ -77,7 +77,6 @@ pub fn combine(text: Str, requests: [Request], reverts: [Revert], take disputes:
   for index, request in requests {
     invariant draft.verdicts.size == index
     invariant identical(replayed(Outline.of(text), requests, draft.verdicts), draft.page)
-    invariant are_fair(draft.verdicts, requests, reverts, old disputes)
     invariant every rule, _ in (old disputes).suspended { disputes.suspended.has(rule) }
 
     (verdict, changed) = attempt(request, draft.page, reverts, disputes)
@@ -92,8 +91,6 @@ pub fn combine(text: Str, requests: [Request], reverts: [Revert], take disputes:
 
   // Leaving out some changes can make others needless. This ends, since none is ever put back.
   loop {
-    invariant draft.verdicts.size == requests.size
-    invariant identical(replayed(Outline.of(text), requests, draft.verdicts), draft.page)
     invariant are_fair(draft.verdicts, requests, reverts, old disputes)
 
     superseded = footprints.superseded(draft.footprints)
