@@ -1,6 +1,5 @@
 // A plain model of reverts on one page. A test plays the same turns on the queue, and shows the
 // model what came of each.
-import arrays
 import ./sheets { Ask, Link, Sheet, Title }
 import ./verdicts { Outcome }
 
@@ -46,10 +45,9 @@ pub type Model {
   taken_back: Set<(Cell, Ask)> = Set(),
 }
 
-pub fn Model.new(links: [Title; 3]) -> Model {
-  Model {
-    sheet: Sheet { links: arrays.map(links, title => Link { title }), category: :a, chance: :a },
-  }
+pub fn Model.new(titles: [Title; 3]) -> Model {
+  links = [Link { title: titles[0] }, Link { title: titles[1] }, Link { title: titles[2] }]
+  Model { sheet: Sheet { links, category: :a, chance: :a } }
 }
 
 pub fn Model.text(self) -> Text { @sheet.text() + @prose }
