@@ -27,7 +27,7 @@ SPEC.md is a brief, so these are decisions that the owner may want to change.
 - Pages are never created, and those that aren't wikitext, such as Lua modules, are never edited. A request for a redirect is about the redirect itself.
 
 ### Outcomes
-- A page's requests take effect in the order that they came. One is unnecessary if later requests in the same edit overwrite all that it wrote, or rename it back. That includes a rename inside a value that's then set, and a circle of any length.
+- A page's requests take effect in the order that they came. One is unnecessary if later requests in the same edit overwrite all that it wrote, or rename it back. That includes a rename inside a value that's then set, and a circle of any length. But a swap that's made twice counts as applied if the page is saved, since none of its renames can be left out alone.
 - A request is made on the latest text, so it replaces a value that a person set, unless that was a revert of the same change.
 - Ids aren't checked for repeats. A request that's sent twice gets two reports.
 - If the wiki refuses an edit, as it does for a protected page or a spam link, all the requests in that edit are refused.

@@ -78,6 +78,8 @@ fn State.take_reports(edit self) -> Text? {
 fn State.is_idle(self) -> Bool { @ledger.waiting.is_empty() }
 
 fn State.waiting_for(self, page: Str) -> List<Request> {
+  claim @ledger.waiting.get(page) is some(requests) and result == requests
+
   @ledger.waiting.get(page) else panic("a page that has a job has requests")
 }
 
