@@ -240,6 +240,7 @@ test "the pace holds through conflicts, failed saves, lost answers and restarts"
 
 // The fake notes when it acts on a save, and the pace is of sending. So here it's never late.
 test "whatever fails, the pace holds" {
+  set_time_limit(120s)
   with_queue(() => {
     set_peer_deadline("wiki", 0s)
     submit_for_pages(2)
