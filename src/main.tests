@@ -297,6 +297,18 @@ test "a change that a person reverted is never made again" {
   })
 }
 
+test "a reverted edit isn't made again by a request that was unnecessary the first time" {
+  with_queue(() => {
+    original = `{{Item|damage=[[A]]}}`
+    (link, value) = (rename("", "Axe", "A", "B"), set_damage("", "Axe", "[[B]]"))
+    both = each([link, value], [value, link])
+    Peers.write("Axe", original)
+    expect work_on(both) == ":applied :unnecessary"
+    Peers.write("Axe", original)
+    expect work_on(both) == ":refused :refused" and Peers.text("Axe") == original
+  })
+}
+
 test "a revert is noticed even if the wiki merges our next save over it" {
   with_queue(() => {
     Peers.write("Axe", "[[A]]\n\n[[C]]")
