@@ -28,6 +28,10 @@ spec fn was_reverted(change: Change, reverts: [Revert]) -> Bool {
   }
 }
 
+spec fn adds_nothing_reverted(reverts: [Revert], before: Outline, after: Outline) -> Bool {
+  every revert in reverts { revert.change.fulfilled(after) <= revert.change.fulfilled(before) }
+}
+
 // A reverted change isn't applied, and no other is called reverted. A suspended rule is refused.
 spec fn is_fair(verdict: Verdict, request: Request, reverts: [Revert], disputes: Disputes) -> Bool {
   (verdict is not :applied or not was_reverted(request.change, reverts))
@@ -72,6 +76,11 @@ pub fn combine(text: Str, requests: [Request], reverts: [Revert], take disputes:
 
   // None of those is one that a person has reverted, or that a suspended rule asks for.
   claim are_fair(result.verdicts, requests, reverts, old disputes)
+
+  // Whichever requests it's made of, the edit adds nothing that a reverted change wrote.
+  claim if replayed(Outline.of(text), requests, result.verdicts) is some(page) {
+    adds_nothing_reverted(reverts, Outline.of(text), page)
+  }
 
   var draft = Draft.new(text, requests), steps = List<Step>()
   for index, request in requests {

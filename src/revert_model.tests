@@ -31,7 +31,7 @@ fn with_title(take sheet: Sheet, cell: Cell, title: Title) -> Sheet {
 }
 
 // What one request did to one cell.
-data Write { cell: Cell, replaced: Title, ask: Ask }
+data Write { cell: Cell, replaced: Title, written: Title, ask: Ask }
 
 pub type Model {
   sheet: Sheet,
@@ -40,9 +40,10 @@ pub type Model {
   last_asks: List<Ask> = [],
   made: Set<Ask> = Set(),
   reverted: Set<Ask> = Set(),
-  // These two know nothing of how the queue recognizes a revert. They follow each cell.
+  // These three know nothing of how the queue recognizes a revert. They follow each cell.
   writes: List<Write> = [],
   taken_back: Set<(Cell, Ask)> = Set(),
+  unwanted: Set<(Cell, Title)> = Set(),
 }
 
 pub fn Model.new(titles: [Title; 3]) -> Model {
@@ -81,6 +82,11 @@ pub fn Model.check_edit(edit self, asks: [Ask], outcomes: [Outcome], text: Str) 
     if outcomes[index] is :applied { @apply(ask) }
   }
 
+  // What a person took out of a cell isn't put back, whichever requests would do it.
+  for (cell, title) in @unwanted {
+    expect title_in(@sheet, cell) != title or title_in(start, cell) == title
+  }
+
   expect text == @text() and @sheet == separately
   @last_asks = asks
   if @sheet != start { @earlier.push(start) }
@@ -94,7 +100,7 @@ fn Model.apply(edit self, ask: Ask) {
 
     // The harm that must never happen.
     expect not @taken_back.has((cell, ask))
-    @writes.push(Write { cell, replaced, ask })
+    @writes.push(Write { cell, replaced, written: title_in(after, cell), ask })
   }
 
   @made.add(ask)
@@ -120,7 +126,9 @@ fn Model.follow(edit self, cell: Cell, title: Title) {
   if @writes.find_last_where(write => write.cell == cell and write.replaced == title)
       is some(first) {
     for write in @writes[first..] {
-      if write.cell == cell { @taken_back.add((cell, write.ask)) }
+      if write.cell != cell { continue }
+      @taken_back.add((cell, write.ask))
+      @unwanted.add((cell, write.written))
     }
   }
 
