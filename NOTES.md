@@ -39,7 +39,7 @@ SPEC.md is a brief, so these are decisions that the owner may want to change.
 - If a save gets no answer, its page waits until the mark shows up in the history, or for five minutes. Rules 3 and 4 assume that the wiki doesn't act on a save later than that. Its changes are watched even if it's never found, so an edit in that time can count as a revert.
 
 ### Reverts and suspensions
-- A revert holds for that page, even after it's moved, and for every bot. It also bars any other rename or category move to the same title there. Nothing lifts it, but a person can make the change by hand.
+- A revert holds for that page, even after it's moved, and for every bot. It also bars any other request that would add what the change wrote: a link to that title, that category or that value. So a value can't bring back a reverted link, nor a rename a reverted value. Nothing lifts it, but a person can make the change by hand.
 - An edit that reverts one change also reverts each other one whose result it takes away, as a rollback does. Undoing a swap reverts every rename among its titles.
 - If hidden or deleted revisions make it unclear what happened, a change that's needed again counts as reverted.
 - Both rules in a fight are suspended, on all pages. Their requests are refused, and have to be sent again after `resume`, which lifts one rule at a time.

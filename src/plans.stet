@@ -29,13 +29,25 @@ spec fn was_reverted(change: Change, reverts: [Revert]) -> Bool {
 }
 
 spec fn adds_nothing_reverted(reverts: [Revert], before: Outline, after: Outline) -> Bool {
-  every revert in reverts { revert.change.fulfilled(after) <= revert.change.fulfilled(before) }
+  every revert in reverts {
+    revert.change.fulfilled(after) <= revert.change.fulfilled(before)
+  }
 }
 
-// A reverted change isn't applied, and no other is called reverted. A suspended rule is refused.
+// There's a page on which this change would add what a reverted one wrote.
+spec fn can_redo(change: Change, reverts: [Revert]) -> Bool {
+  any page: Outline {
+    page_after(change, page) is some(after) and not adds_nothing_reverted(reverts, page, after)
+  }
+}
+
+// A reverted change isn't applied, and none is called reverted unless it could do the same again.
+// A suspended rule is refused.
 spec fn is_fair(verdict: Verdict, request: Request, reverts: [Revert], disputes: Disputes) -> Bool {
   (verdict is not :applied or not was_reverted(request.change, reverts))
-    and (verdict is not :reverted(_, _) or was_reverted(request.change, reverts))
+    and (verdict is not :reverted(_, _)
+      or was_reverted(request.change, reverts)
+      or can_redo(request.change, reverts))
     and (verdict is :suspended(_) or not disputes.suspended.has(request.rule))
 }
 
@@ -82,14 +94,24 @@ pub fn combine(text: Str, requests: [Request], reverts: [Revert], take disputes:
     adds_nothing_reverted(reverts, Outline.of(text), page)
   }
 
-  var draft = Draft.new(text, requests), steps = List<Step>()
+  original = Outline.of(text)
+  var draft = Draft.new(original, requests), steps = List<Step>()
   for index, request in requests {
+    invariant adds_nothing_reverted(reverts, original, draft.page)
     invariant draft.verdicts.size == index
-    invariant identical(replayed(Outline.of(text), requests, draft.verdicts), draft.page)
+    invariant identical(replayed(original, requests, draft.verdicts), draft.page)
+    invariant are_fair(draft.verdicts, requests, reverts, old disputes)
     invariant every rule, _ in (old disputes).suspended { disputes.suspended.has(rule) }
 
     (verdict, changed) = attempt(request, draft.page, reverts, disputes)
     if changed is some(after) {
+      if first_redone(reverts, draft.page, after) is some(revert) {
+        prove identical(page_after(request.change, draft.page), after)
+        prove can_redo(request.change, reverts)
+        draft.add(request, :reverted(revert.revision, revert.user), none)
+        continue
+      }
+
       step = disputes.step_for(request, draft.page, after)
       disputes.record(request.page, step)
       steps.push(step)
@@ -101,10 +123,15 @@ pub fn combine(text: Str, requests: [Request], reverts: [Revert], take disputes:
   // Leaving out some changes can make others needless. This ends, since none is ever put back.
   loop {
     invariant are_fair(draft.verdicts, requests, reverts, old disputes)
+    invariant identical(replayed(original, requests, draft.verdicts), draft.page)
 
     superseded = footprints.superseded(draft.footprints)
     if superseded.is_empty() { break }
-    draft = draft.without(superseded, text, requests, reverts)
+    shorter = draft.without(superseded, original, requests, reverts)
+
+    // A link that keeps its spelling could complete a value that was reverted.
+    if first_redone(reverts, original, shorter.page) is not none { break }
+    draft = shorter
   }
 
   // An edit that changes nothing is never sent.
@@ -116,6 +143,14 @@ pub fn combine(text: Str, requests: [Request], reverts: [Revert], take disputes:
   Plan { text: draft.page.text, verdicts, steps }
 }
 
+// Finds a reverted change whose result is in more places after than before. A value can hold a link
+// or another value, so one kind of request can write just what another kind did.
+fn first_redone(reverts: [Revert], before: Outline, after: Outline) -> read Revert? {
+  claim (result is none) == adds_nothing_reverted(reverts, before, after)
+
+  reverts.first_where(revert => revert.change.fulfilled(after) > revert.change.fulfilled(before))
+}
+
 // An edit that has dealt with the first few requests. `parameters` are those that any of them sets.
 type Draft {
   page: Outline,
@@ -124,13 +159,13 @@ type Draft {
   footprints: List<Footprint> = [],
 }
 
-fn Draft.new(text: Str, requests: [Request]) -> Draft {
+fn Draft.new(take page: Outline, requests: [Request]) -> Draft {
   var parameters = Set<Subject>()
   for request in requests {
     if request.change.is_value() { parameters.add(request.change.to) }
   }
 
-  Draft { page: Outline.of(text), parameters }
+  Draft { page, parameters }
 }
 
 fn Draft.add(edit self, request: Request, take verdict: Verdict, take changed: Outline?) {
@@ -146,23 +181,23 @@ fn Draft.add(edit self, request: Request, take verdict: Verdict, take changed: O
 fn Draft.without(
   self,
   superseded: Set<Int>,
-  text: Str,
+  original: Outline,
   requests: [Request],
   reverts: [Revert],
 ) -> Draft {
   proved require @verdicts.size == requests.size
   claim result.verdicts.size == requests.size
-  claim identical(replayed(Outline.of(text), requests, result.verdicts), result.page)
+  claim identical(replayed(original, requests, result.verdicts), result.page)
   claim every i in 0..requests.size {
     result.verdicts[i] == @verdicts[i]
       or (@verdicts[i] is :applied | :nothing_to_change
         and is_fair(result.verdicts[i], requests[i], reverts, Disputes.new()))
   }
 
-  var draft = Draft.new(text, requests)
+  var draft = Draft.new(original, requests)
   for index, request in requests {
     invariant draft.verdicts.size == index
-    invariant identical(replayed(Outline.of(text), requests, draft.verdicts), draft.page)
+    invariant identical(replayed(original, requests, draft.verdicts), draft.page)
     invariant every i in 0..index {
       draft.verdicts[i] == @verdicts[i]
         or (@verdicts[i] is :applied | :nothing_to_change
@@ -217,7 +252,7 @@ fn attempt(
   claim (result.0 is :applied) == (result.1 is not none)
   claim is_fair(result.0, request, reverts, disputes)
 
-  // Nothing else stands in a change's way.
+  // Nothing else stands in a change's way here.
   claim if was_reverted(request.change, reverts) or disputes.suspended.has(request.rule) {
     result.1 is none
   } else {

@@ -105,6 +105,31 @@ test "a reverted change is refused however it's spelled or reached, and the rest
   expect plan.text == `[[T]] {{Item|damage=3}}`
 }
 
+fn plan_after_revert(text: Str, reverted: Change, changes: [Change]) -> Plan {
+  reverts = [Revert { change: reverted, revision: 9, user: "Pat" }]
+  combine(text, requests_for(changes), reverts, Disputes.new())
+}
+
+test "a value may keep a link that was reverted elsewhere, but may not add one" {
+  changes = [damage("2 [[B]]"), damage("[[B]] [[b]]")]
+  plan = plan_after_revert(`[[A]] {{Item|damage=1 [[B]]}}`, rename_link("A", "B"), changes)
+  expect plan.verdicts == [:applied, :reverted(9, "Pat")]
+}
+
+test "a reverted value isn't set again as a part of another, or a part at a time" {
+  inner = set_value("Loot", "chance", "2")
+  outer = damage(`{{Loot|chance=2}}`)
+  (reverted, other) = each((inner, outer), (outer, inner))
+  expect plan_after_revert(`{{Item|damage={{Loot|chance=1}}}}`, reverted, [other]).verdicts
+    == [:reverted(9, "Pat")]
+}
+
+test "leaving out renames that cancel out doesn't bring back a reverted value" {
+  changes = [rename_link("A", "B"), rename_link("B", "A"), rename_link("C", "D")]
+  plan = plan_after_revert(`{{Item|damage=[[a]] [[C]]}}`, damage("[[a]] [[D]]"), changes)
+  expect plan.text == `{{Item|damage=[[A]] [[D]]}}`
+}
+
 type Action = rename(Title, Title) | set(Title)
 
 fn page_with(links: [Title]) -> Text {
@@ -151,15 +176,15 @@ fn check_outcomes(start: Sheet, asks: [Ask], reverted: [Ask]) {
   )
   expect early == plan.verdicts[..early.size] and not early.has(:applied)
 
-  allowed = asks.filter(ask => not reverted.any(other => ask.is_barred_by(other)))
-  var applied = List<Ask>()
+  var separately = copy start, allowed = List<Bool>(), applied = List<Ask>()
   for index, ask in asks {
+    allowed.push(not reverted.any(other => ask.is_barred_by(other, separately)))
+    if allowed[index] { separately = separately.after([ask]) }
     if plan.verdicts[index] is :applied { applied.push(ask) }
   }
 
   // The text has the applied changes and no others, and ends where separate edits would.
   end = start.after(applied)
-  separately = start.after(allowed)
   expect plan.text == end.text() and end.reads_as(separately)
 
   // Each of them changed the page at its turn. A rename still makes a difference at the end, beyond
@@ -175,7 +200,7 @@ fn check_outcomes(start: Sheet, asks: [Ask], reverted: [Ask]) {
   }
 
   for index, ask in asks {
-    is_allowed = allowed.has(ask) and not ask.is_impossible()
+    is_allowed = allowed[index] and not ask.is_impossible()
     match plan.verdicts[index].outcome() {
       :applied => expect is_allowed
       :refused => expect not is_allowed
@@ -183,7 +208,7 @@ fn check_outcomes(start: Sheet, asks: [Ask], reverted: [Ask]) {
         expect not ask.is_impossible()
 
         // The page has what it asks for, unless it was brought back by a later request.
-        expect end.after([ask]) == end or asks[index + 1..].any(later => allowed.has(later))
+        expect end.after([ask]) == end or allowed[index + 1..].has(true)
         if separately.after([ask]) == separately and is_allowed { expect end.after([ask]) == end }
       }
     }

@@ -31,7 +31,7 @@ fn with_title(take sheet: Sheet, cell: Cell, title: Title) -> Sheet {
 }
 
 // What one request did to one cell.
-data Write { cell: Cell, replaced: Title, written: Title, ask: Ask }
+data Write { cell: Cell, replaced: Title, ask: Ask }
 
 pub type Model {
   sheet: Sheet,
@@ -71,7 +71,7 @@ pub fn Model.check_edit(edit self, asks: [Ask], outcomes: [Outcome], text: Str) 
   start = copy @sheet
   var separately = copy @sheet
   for index, ask in asks {
-    is_barred = @reverted.any(reverted => ask.is_barred_by(reverted))
+    is_barred = @reverted.any(reverted => ask.is_barred_by(reverted, separately))
     if not is_barred {
       expect outcomes[index] is not :refused
       separately = separately.after([ask])
@@ -100,7 +100,7 @@ fn Model.apply(edit self, ask: Ask) {
 
     // The harm that must never happen.
     expect not @taken_back.has((cell, ask))
-    @writes.push(Write { cell, replaced, written: title_in(after, cell), ask })
+    @writes.push(Write { cell, replaced, ask })
   }
 
   @made.add(ask)
@@ -126,10 +126,10 @@ fn Model.follow(edit self, cell: Cell, title: Title) {
   if @writes.find_last_where(write => write.cell == cell and write.replaced == title)
       is some(first) {
     for write in @writes[first..] {
-      if write.cell != cell { continue }
-      @taken_back.add((cell, write.ask))
-      @unwanted.add((cell, write.written))
+      if write.cell == cell { @taken_back.add((cell, write.ask)) }
     }
+
+    @unwanted.add((cell, title_in(@sheet, cell)))
   }
 
   @writes.retain(write => write.cell != cell)
@@ -142,7 +142,7 @@ fn Model.reverted_by(self, before: Sheet, after: Sheet) -> List<Ask> {
   undone =
     made.filter(ask => brings_back(ask, before, after) or is_shuffled(ask, made, before, after))
   if undone.is_empty() { return [] }
-  undone + made.filter(ask => results(ask, after) < results(ask, before))
+  undone + made.filter(ask => after.results_of(ask) < before.results_of(ask))
 }
 
 // With three titles, any two renames share one, so they all make one group.
@@ -156,23 +156,12 @@ fn is_shuffled(ask: Ask, made: [Ask], before: Sheet, after: Sheet) -> Bool {
   ask is :rename(_, _) and is_reused and Set.of(was).size > 1 and was != now
 }
 
-fn links_to(title: Title, sheet: Sheet) -> Int { sheet.links.count(link => link.title == title) }
-
 fn brings_back(ask: Ask, before: Sheet, after: Sheet) -> Bool {
   match ask {
-    :rename(from, _) => links_to(from, after) > links_to(from, before)
+    :rename(from, _) => after.links_to(from) > before.links_to(from)
     :move(from, _) => after.category == from and before.category != from
     :set_damage(title) => after.links[2] != before.links[2] and after.links[2].title != title
     :set_chance(title) | :set_drop(title) => after.chance != before.chance and after.chance != title
     :set_missing | :set_broken => false
-  }
-}
-
-// Counts the places that have what a request asks for.
-fn results(ask: Ask, sheet: Sheet) -> Int {
-  match ask {
-    :rename(_, to) => links_to(to, sheet)
-    :move(_, to) => if sheet.category == to { 1 } else { 0 }
-    else => if sheet.after([ask]) == sheet { 1 } else { 0 }
   }
 }

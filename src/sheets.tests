@@ -69,10 +69,22 @@ pub fn Ask.is_valid(self) -> Bool {
 
 pub fn Ask.is_impossible(self) -> Bool { self is :set_missing | :set_broken }
 
-pub fn Ask.is_barred_by(self, reverted: Ask) -> Bool {
+pub fn Ask.is_barred_by(self, reverted: Ask, sheet: Sheet) -> Bool {
+  if sheet.after([self]).results_of(reverted) > sheet.results_of(reverted) { return true }
   match (self, reverted) {
     (:rename(_, to), :rename(_, other)) | (:move(_, to), :move(_, other)) => to == other
     else => self == reverted
+  }
+}
+
+pub fn Sheet.links_to(self, title: Title) -> Int { @links.count(link => link.title == title) }
+
+// Counts the places that have what a request asks for.
+pub fn Sheet.results_of(self, ask: Ask) -> Int {
+  match ask {
+    :rename(_, to) => @links_to(to)
+    :move(_, to) => if @category == to { 1 } else { 0 }
+    else => if @after([ask]) == self { 1 } else { 0 }
   }
 }
 
