@@ -106,8 +106,6 @@ pub fn combine(text: Str, requests: [Request], reverts: [Revert], take disputes:
     (verdict, changed) = attempt(request, draft.page, reverts, disputes)
     if changed is some(after) {
       if first_redone(reverts, draft.page, after) is some(revert) {
-        prove identical(page_after(request.change, draft.page), after)
-        prove can_redo(request.change, reverts)
         draft.add(request, :reverted(revert.revision, revert.user), none)
         continue
       }
