@@ -41,6 +41,19 @@ test "quoted code has no places" {
   )
 }
 
+test "quoted code stays quoted, though parts of it look like markup" {
+  code = each(
+    " !give [[A]]",
+    " found = is_new\n   || name == [[A]]",
+    " drops = \{\{id=1, link=[[A]]},\n   \{id=2, link=[[A]]}}",
+    " name = [[\n A\n ]]",
+    "<code>\{\{</code>\n s = [[A]]\n<code>}}</code>",
+    "<code>x</tt> [[A]]</code>",
+    `{{<!-- Lua -->#tag:pre|[[A]]}}`,
+  )
+  check_places(:link("A"), "[[«A»]]\n{code}\n[[«A»]]")
+}
+
 test "a parameter's place is its value, without the space and comments around it" {
   check_places(
     :parameter("Template:T", "a"),
