@@ -156,3 +156,69 @@ test "in broken markup, a second try has nothing left to change" (choices: List<
     }
   }
 }
+
+// Bits of Lua, JSON, shell, HTML and wikitext. A line that starts with a pipe is drawn apart.
+const code_words: List<Text> = [
+  "[[A]]",
+  "[[Category:A]]",
+  `{{T|a=1}}`,
+  `{{`,
+  "}}",
+  `{`,
+  "}",
+  "[[",
+  "]]",
+  "A",
+  "x |",
+  "a=",
+  "!",
+  "</tt>",
+  "\n",
+  "\n",
+]
+
+type Quoting = indented | in_code | in_pre | in_tag_call
+data CodeLine { starts_with_pipe: Bool, words: List<u8> }
+
+fn quote(lines: [CodeLine], quoting: Quoting) -> Text {
+  var code = ""
+  for line in lines {
+    // Inside two braces, a line that starts with a pipe is a template's parameter.
+    code.add(if line.starts_with_pipe and not code.contains(`{{ `) { "\n | " } else { "\n " })
+    for choice in line.words {
+      word = code_words[Int(choice) % code_words.size]
+
+      // A call can only hold brackets that are paired.
+      if quoting is :in_tag_call and word.size <= 2 and word.find_in(brackets) is not none {
+        continue
+      }
+
+      code.add("{word} ")
+    }
+  }
+
+  match quoting {
+    :indented => code
+    :in_code => "<code>{code.replace("\n ", "\n")}</code>"
+    :in_pre => "<pre>{code}</pre>"
+    :in_tag_call => "\{\{ <!-- x --> #tag: <!-- y --> pre|{code}}}"
+  }
+}
+
+const brackets = ascii_set(`{}[]`)
+
+test "whatever code is quoted, it's kept, and the text on both sides is changed" (
+  lines: List<CodeLine>,
+  quoting: Quoting,
+) {
+  table_above = "\{|\n | [[A]]\n |}\n"
+  live = "\n[[A]] [[Category:A]] \{\{T\n |a=1\n}}\n"
+  code = quote(lines, quoting)
+  var page = table_above + live + code + live
+  for change in [rename_link("A", "B"), move_category("A", "B"), set_value("T", "a", "2")] {
+    page = after(change, page)
+  }
+
+  changed = live.replace("A", "B").replace("1", "2")
+  expect page == table_above.replace("A", "B") + changed + code + changed
+}
