@@ -31,25 +31,29 @@ table kind_of_tag(name: Str) -> TagKind? {
 
 type Bracket = brace | square | heading
 
-// A run of brackets that hasn't been closed yet. `count` of them start at `start`.
+// A run of brackets that hasn't been closed yet. `count` of them start at `start`. `is_code` says
+// that they seem to belong to quoted code, as those of a table in Lua do.
 data Open {
   bracket: Bracket,
   start: Size,
   count: Int,
+  is_code: Bool = false,
   fields: List<Field> = [],
   field_start: Size,
   equals: Size? = none,
 }
 
 // `text` ends where the container that's being scanned does. `unclosed` has the containers that are
-// known to have no closing tag, which saves searching again.
+// known to have no closing tag, which saves searching again. `open_code_tags` counts the code tags
+// that are open, by name.
 type Scanner {
   text: [u8],
   at: Size,
   found: Markup,
   stack: List<Open> = [],
   indented_lines: List<Span> = [],
-  code_depth: Int = 0,
+  open_tables: Int = 0,
+  open_code_tags: Map<Text, Int> = Map(),
   code_start: Size = 0,
   unclosed: Set<Text> = Set(),
 }
@@ -66,7 +70,7 @@ fn scan_from(text: [u8], start: Size, take found: Markup) -> Markup {
   if start == 0 { scanner.start_line() }
   while scanner.at < text.size { scanner.step() }
 
-  if scanner.code_depth > 0 {
+  if not scanner.open_code_tags.is_empty() {
     scanner.found.quoted.push(Span { start: scanner.code_start, end: text.size })
   }
 
@@ -101,14 +105,39 @@ fn Scanner.step(edit self) {
 fn Scanner.start_line(edit self) {
   rest = @text[@at..]
   if rest.starts_with("==") {
-    @stack.push(Open { bracket: :heading, start: @at, count: 0, field_start: @at })
-  } else if rest.starts_with(" ") and not is_table_row(rest[rest.skip(0, indent)..]) {
+    return @stack.push(Open { bracket: :heading, start: @at, count: 0, field_start: @at })
+  }
+
+  line = rest[rest.skip(0, indent)..]
+  if @read_table_row(line) { return }
+
+  // Braces whose parameters begin lines are a template call, even if they're indented.
+  if line.starts_with("|") and edit @stack.last() is some(top) and top.bracket is :brace {
+    top.is_code = false
+  }
+
+  if rest.starts_with(" ") {
     @indented_lines.push(Span { start: @at, end: @at + rest.find_or_end('\n') })
   }
 }
 
-fn is_table_row(line: [u8]) -> Bool {
-  line.starts_with("|") or line.starts_with("!") or line.starts_with("\{|")
+const before_table = ascii_set(": \t")
+
+// Returns false if the line is no table's own markup. Outside a table, a line of code can start
+// with `|` or `!` too.
+fn Scanner.read_table_row(edit self, line: [u8]) -> Bool {
+  if line[line.skip(0, before_table)..].starts_with(`{|`) {
+    @open_tables += 1
+    return true
+  }
+
+  if @open_tables == 0 { return false }
+  if line.starts_with("|}") and not line.starts_with("|}}") { @open_tables -= 1 }
+  line.starts_with("|") or line.starts_with("!")
+}
+
+fn Scanner.is_in_code(self) -> Bool {
+  not @open_code_tags.is_empty() or (@indented_lines.last() is some(line) and @at < line.end)
 }
 
 // Counts the copies of the current byte that start here, up to `limit`.
@@ -121,7 +150,13 @@ fn Scanner.run_length(self, limit: Int) -> Size {
 fn Scanner.open(edit self, bracket: Bracket) {
   count = @run_length(@text.size)
   if count >= 2 {
-    @stack.push(Open { bracket, start: @at, count, field_start: @at + count })
+    @stack.push(Open {
+      bracket,
+      start: @at,
+      count,
+      is_code: @is_in_code(),
+      field_start: @at + count,
+    })
   }
 
   @at += count
@@ -137,15 +172,17 @@ fn Scanner.close(edit self, bracket: Bracket) {
   }
 
   if count >= 2 and @stack.pop() is some(closed) {
-    Open { start, count: opened, .. } = closed
+    Open { start, count: opened, is_code, .. } = closed
     if count == 2 { @record(closed) }
 
     // People indent the lines of a template call for layout, and not to quote them.
-    while @indented_lines.last() is some(line) and line.start > start { _ = @indented_lines.pop() }
+    while not is_code and @indented_lines.last() is some(line) and line.start > start {
+      _ = @indented_lines.pop()
+    }
 
     left = opened - count
     if left >= 2 {
-      @stack.push(Open { bracket, start, count: left, field_start: start + left })
+      @stack.push(Open { bracket, start, count: left, is_code, field_start: start + left })
     }
   }
 
@@ -168,10 +205,20 @@ fn Scanner.record(edit self, take closed: Open) {
 
 // {{#tag:pre|…}} is another way to write <pre>…</pre>.
 fn is_code_tag(call_name: [u8]) -> Bool {
-  name = call_name.trim()
+  name = skip_blanks(call_name)
   if not name.first_items(5).equals_no_case_ascii("#tag:") { return false }
-  tag = name[5..].trim_start()
+  tag = skip_blanks(name[5..])
   kind_of_tag(tag[..tag.skip(0, tag_letters)].lower_ascii().utf8_lossy()) is some(:verbatim | :code)
+}
+
+// Leaves out the white space and comments at the start.
+fn skip_blanks(text: [u8]) -> [u8] {
+  var rest = text.trim_start()
+  while rest.strip_prefix("<!--") is some(comment) and comment.cut_bytes("-->").1 is some(after) {
+    rest = after.trim_start()
+  }
+
+  rest
 }
 
 fn Open.end_field(edit self, end: Size) {
@@ -198,21 +245,22 @@ fn Scanner.read_tag(edit self) {
   @at = @end_of(">", @at)
   if @text[..@at].ends_with("/>") { return }
   match kind {
-    :code => if is_closing { @close_code() } else { @open_code(start) }
+    :code => if is_closing { @close_code(name) } else { @open_code(name, start) }
     :verbatim => if not is_closing { @at = @closing_tag(name)?.end else @text.size }
     :container => if not is_closing { @read_container(name) }
   }
 }
 
-fn Scanner.open_code(edit self, start: Size) {
-  if @code_depth == 0 { @code_start = start }
-  @code_depth += 1
+fn Scanner.open_code(edit self, name: Str, start: Size) {
+  if @open_code_tags.is_empty() { @code_start = start }
+  @open_code_tags.increment(name)
 }
 
-fn Scanner.close_code(edit self) {
-  if @code_depth == 0 { return }
-  @code_depth -= 1
-  if @code_depth == 0 { @found.quoted.push(Span { start: @code_start, end: @at }) }
+fn Scanner.close_code(edit self, name: Str) {
+  edit count = @open_code_tags.get(name) else return
+  count -= 1
+  if count == 0 { @open_code_tags.swap_remove(name) }
+  if @open_code_tags.is_empty() { @found.quoted.push(Span { start: @code_start, end: @at }) }
 }
 
 // A container ends at its first closing tag, so it can't hold another of its own name. That bounds

@@ -40,13 +40,15 @@ test calls {
 }
 
 test quoted {
-  `{{#tag: Pre|[[A]]}} {{#tag:ref|[[A]]}}` => "#tag: Pre|[[A]]"
-  "a <code>b <tt>c</tt></code> d"          => "<code>b <tt>c</tt></code>"
-  "</code> <kbd>a"                         => "<kbd>a"
-  " a\nb\n c"                              => " a, c"
-  "\{\{A\n |x=\n   y\n}}"                  => ""
-  "\{\{A\n y"                              => " y"
-  "\{|\n | cell\n |}"                      => ""
+  `{{#tag: Pre|[[A]]}} {{#tag:ref|[[A]]}}`           => "#tag: Pre|[[A]]"
+  "a <code>b <tt>c</tt></code> d"                    => "<code>b <tt>c</tt></code>"
+  "</code> <kbd>a"                                   => "<kbd>a"
+  " a\nb\n c"                                        => " a, c"
+  "\{\{A\n |x=\n   y\n}}"                            => ""
+  "\{\{A\n y"                                        => " y"
+  "\{|\n | cell\n |}"                                => ""
+  ":\{|\n\{|\n|}\n|\{\{A\n|}}\n ! cell\n|}\n ! code" => " ! code"
+  "  \{\{A\n  |x=\n    y\n  }}"                      => "  \{\{A"
 }
 
 test "an argument's name ends at its own first equals sign" {
