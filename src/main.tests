@@ -309,6 +309,16 @@ test "a reverted edit isn't made again by a request that was unnecessary the fir
   })
 }
 
+test "an invisible mark in a title hides no link, and dodges no revert" {
+  with_queue(() => {
+    Peers.write("Axe", "[[A]] [[Category:Tools\u{200e}]]")
+    expect work_on([rename("1", "Axe", "A", "B"), move("2", "Axe", "Tools", "Weapons")])
+      == "1:applied 2:applied"
+    Peers.write("Axe", "[[A]] [[Category:Weapons]]")
+    expect work_on([rename("3", "Axe", "A", "B\u{200e}")]) == "3:refused"
+  })
+}
+
 test "a revert is noticed even if the wiki merges our next save over it" {
   with_queue(() => {
     Peers.write("Axe", "[[A]]\n\n[[C]]")
