@@ -14,9 +14,9 @@ const forbidden =
 
 // Returns the one spelling that all spellings of this title share, or none if it isn't a title.
 pub fn canonical(written: Str) -> Text? {
-  if written.find_in(forbidden) is not none or written.contains("~~~") { return none }
-  title = with_single_spaces(written)
-  if title.is_empty() or title.starts_with(":") { return none }
+  if written.find_in(forbidden) is not none { return none }
+  title = with_single_spaces(without_direction_marks(written))
+  if title.is_empty() or title.starts_with(":") or title.contains("~~~") { return none }
 
   (prefix, rest) = title.cut(':')
   if rest is some(name) and namespace_named(prefix.trim()) is some(namespace) {
@@ -47,8 +47,13 @@ fn namespace_named(prefix: Str) -> Str? {
   none
 }
 
+// These are invisible, and often come along when a title is copied.
+fn without_direction_marks(written: Str) -> Text {
+  unicode.split_where(written, c => c is '\u{200e}' | '\u{200f}' | '\u{202a}'..='\u{202e}').join("")
+}
+
 fn with_single_spaces(written: Str) -> Text {
-  words = unicode.split_where(written, c => c == '_' or c.is_space())
+  words = unicode.split_where(written, c => c is '_' | '\u{180e}' or c.is_space())
   words.filter(word => not word.is_empty()).join(" ")
 }
 
