@@ -62,6 +62,15 @@ test "a malformed line is refused, and the others wait" {
   })
 }
 
+test "a title that's too long for the wiki is refused at once" {
+  with_queue(() => {
+    long = "L".repeat(each(256, 70_000))
+    line = each(rename("1", long, "A", "B"), rename("1", "Axe", "A", long))
+    result = run_command("submit q", input: line)
+    expect result.exit_code == 1 and result.stdout.contains("isn't a valid title")
+  })
+}
+
 test "a bot can keep its pipe open" {
   with_queue(() => {
     bot = start_command("submit q")
