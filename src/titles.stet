@@ -14,6 +14,11 @@ const forbidden =
 
 // Returns the one spelling that all spellings of this title share, or none if it isn't a title.
 pub fn canonical(written: Str) -> Text? {
+  // The wiki has room for 255 bytes, after any namespace. Every title in a request comes from here.
+  claim if result is some(title) {
+    title.size <= if title.has(':') { 511 } else { 255 }
+  }
+
   if written.find_in(forbidden) is not none { return none }
   title = with_single_spaces(without_direction_marks(written))
   if title.is_empty() or title.starts_with(":") or title.contains("~~~") { return none }
