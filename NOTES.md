@@ -24,6 +24,7 @@ SPEC.md is a brief, so these are decisions that the owner may want to change.
 - The spaces and comments around a value are kept. A value that would spill out of its place, such as one with a bare `|`, is refused, and so is one with `~~~` or `subst:`.
 - Quoted code is a comment, a tag such as nowiki, pre, syntaxhighlight, source, math, code, tt, kbd or samp (also by `#tag`), or an indented line outside a template or a table row. Braces that open in code count as a template only if a line in them starts with `|`, and a row only counts after a `{|`, so not in a table that a template opens. An unclosed one lasts to the end of the page. A wiki's own templates for quoting code aren't known.
 - Titles match regardless of underscores, extra spaces, invisible direction marks and the case of the first letter. Only the standard English namespaces are known. Redirects, relative links, and titles written with HTML entities or percent signs aren't resolved.
+- A request with a title of over 255 bytes, not counting its namespace, is malformed.
 - Pages are never created, and those that aren't wikitext, such as Lua modules, are never edited. A request for a redirect is about the redirect itself.
 
 ### Outcomes

@@ -12,6 +12,8 @@ const namespaces: List<Text> = [
 const forbidden =
   ascii_set_where(c => c < ' ' or c == 0x7f or c is '#' | '<' | '>' | '[' | ']' | '{' | '|' | '}')
 
+const max_name_bytes = 255
+
 // Returns the one spelling that all spellings of this title share, or none if it isn't a title.
 pub fn canonical(written: Str) -> Text? {
   // The wiki has room for 255 bytes, after any namespace. Every title in a request comes from here.
@@ -19,6 +21,15 @@ pub fn canonical(written: Str) -> Text? {
     title.size <= if title.has(':') { 511 } else { 255 }
   }
 
+  title = try spelled_as_wiki_does(written)
+
+  // A wiki has namespaces of its own, so whatever is before a colon may be one.
+  (prefix, rest) = title.cut(':')
+  if prefix.size > max_name_bytes or (rest?.size else 0) > max_name_bytes { return none }
+  title
+}
+
+fn spelled_as_wiki_does(written: Str) -> Text? {
   if written.find_in(forbidden) is not none { return none }
   title = with_single_spaces(without_direction_marks(written))
   if title.is_empty() or title.starts_with(":") or title.contains("~~~") { return none }

@@ -12,6 +12,11 @@ test "some texts aren't titles" {
   expect canonical(each("", " _ ", ":A", "A|B", "A#B", "A]]", "A\nB", "A~~~", "Category: ")) is none
 }
 
+test "a title's name has at most 255 bytes, after any namespace" {
+  longest = each("", "Category:", "Guide:") + "É".repeat(127) + "x"
+  expect canonical(longest + " _") == longest and canonical(longest + "x") is none
+}
+
 test "a name may leave out its namespace" {
   expect canonical_in("Template", each("infobox", "template:Infobox")) == "Template:Infobox"
 }
