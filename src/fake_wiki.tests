@@ -17,6 +17,8 @@ pub shared type FakeWiki {
   pub interruptions: List<Text> = [],
   // Each save fails with one of these codes.
   pub save_errors: List<Text> = [],
+  // Every save of one of these pages gets this answer.
+  pub refusals: Map<Text, Text> = Map(),
   pub saves_to_ignore: Int = 0,
   pub last_ignored: Text = "",
   // A person writes this text just before the next time that a history is read.
@@ -100,6 +102,7 @@ fn FakeWiki.save(edit self, form: Str) -> Text {
   expect field(form, "token") == `t+\` and field(form, "bot") == "1"
   id = number(form, "pageid")
   if not @interruptions.is_empty() { @add_revision(id, "Pat", @interruptions.remove(0), "") }
+  if @refusals.get(@pages[id].title) is some(answer) { return answer }
   if not @save_errors.is_empty() { return error(@save_errors.remove(0)) }
 
   revisions = copy @pages[id].revisions

@@ -285,6 +285,16 @@ test "a busy wiki gets a rest, and a protected page's requests are refused" {
   })
 }
 
+const partial_block = `{"error":{"code":"blocked","blockinfo":{"blockid":7,"blockpartial":true}}}`
+
+test "a block from one page doesn't stop the work on the others" {
+  with_queue(() => {
+    submit_for_pages(2)
+    Peers.refusals["P0"] = partial_block
+    expect work_on([]) == ":applied :refused" and Peers.text("P1") == "[[B]]"
+  })
+}
+
 // ## Reverts
 
 test "a change that a person reverted is never made again" {
