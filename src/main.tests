@@ -295,6 +295,48 @@ test "a block from one page doesn't stop the work on the others" {
   })
 }
 
+// The ways in which a wiki turns down an edit of one page.
+table Obstacle | answer: Str {
+  protected    | `{"error":{"code":"protectedpage"}}`
+  spam         | `{"error":{"code":"spamblacklist"}}`
+  filter       | `{"error":{"code":"abusefilter-disallowed"}}`
+  too_big      | `{"error":{"code":"contenttoobig"}}`
+  captcha      | `{"edit":{"result":"Failure","captcha":{}}}`
+  block        | partial_block
+  autoblock    | `{"error":{"code":"autoblocked","blockinfo":{"blockpartial":true}}}`
+}
+
+type Obstacles = List<Obstacle?> where it.size <= 6
+
+test "whatever keeps the bot from some pages, just their requests are refused" (
+  obstacles: Obstacles,
+) {
+  with_queue(() => {
+    for page, obstacle in obstacles {
+      Peers.write("P{page}", "[[A]]")
+      if obstacle is some(known) { Peers.refusals["P{page}"] = known.answer }
+    }
+
+    pages = obstacles.size
+    expected = List.filled_by(pages, page => if obstacles[page] is none {
+      "{page}:applied"
+    } else {
+      "{page}:refused"
+    })
+
+    expect work_on(List.filled_by(pages, page => rename("{page}", "P{page}", "A", "B")))
+      == expected.join(" ")
+  })
+}
+
+test "a block from the whole wiki stops the worker, and refuses no request" {
+  with_queue(() => {
+    submit_for_pages(2)
+    Peers.refusals["P0"] = partial_block.replace("true", "false")
+    expect run_command("run q --until-idle").exit_code == 3 and reported() == ":waiting :waiting"
+  })
+}
+
 // ## Reverts
 
 test "a change that a person reverted is never made again" {
