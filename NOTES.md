@@ -31,7 +31,7 @@ SPEC.md is a brief, so these are decisions that the owner may want to change.
 - A page's requests take effect in the order that they came. One is unnecessary if later requests in the same edit overwrite all that it wrote, or rename it back. That includes a rename inside a value that's then set, and a circle of any length. But a swap that's made twice counts as applied if the page is saved, since none of its renames can be left out alone.
 - A request is made on the latest text, so it replaces a value that a person set, unless that was a revert of the same change.
 - Ids aren't checked for repeats. A request that's sent twice gets two reports.
-- If the wiki refuses an edit, as it does for a protected page or a spam link, all the requests in that edit are refused.
+- If the wiki refuses an edit, as it does for a protected page, a block from that page or a spam link, all the requests in that edit are refused.
 - While the wiki is down or busy, requests wait, however long that takes. If it rejects the account, the worker exits and they go on waiting.
 
 ### Saves

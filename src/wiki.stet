@@ -187,8 +187,11 @@ fn Wiki.call(self, path: Url, request: web.Request) -> json.Doc fails Trouble {
   }
 
   answer = response.json() catch e { fail Trouble.no_answer("{e}") }
-  if answer.at("error").at("code").as_text() is some(code) { fail trouble_with(code, pause) }
-  answer
+  code = answer.at("error").at("code").as_text() else return answer
+
+  // A block from some pages has the same code as a block from the whole wiki.
+  is_partial_block = answer.at("error").at("blockinfo").at("blockpartial").as_bool() == true
+  fail if is_partial_block { Trouble.refused(code) } else { trouble_with(code, pause) }
 }
 
 fn trouble_with(code: Str, pause: Duration) -> Trouble {
