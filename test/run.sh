@@ -11,3 +11,8 @@ for bot in 1 2 3 4 5 6 7 8; do
 done
 wait
 [ "$("$PROGRAM" report queue | sort -u | grep -c '"outcome":"waiting"')" = 16000 ]
+
+# A report that can't be written ends with the exit code that README.md gives.
+status=0
+"$PROGRAM" report queue > /dev/full 2> /dev/null || status=$?
+[ "$status" = 3 ]
