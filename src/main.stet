@@ -109,18 +109,24 @@ fn run(folder: Path, flags: Run) -> u8 {
 }
 
 fn report(folder: Path) -> u8 {
-  state = ledger.load(Journal.in_folder(folder), ended => Console.print(ended.line()))
-  for _, waiting in state.waiting {
-    for request in waiting { Console.print(reports.waiting_line(request)) }
-  }
+  io.with_stdout(add => {
+    // If one of these lines is lost, with_stdout fails at the end.
+    state = ledger.load(Journal.in_folder(folder), ended => add("{ended.line()}\n") catch _ {})
+    for _, waiting in state.waiting {
+      for request in waiting { add("{reports.waiting_line(request)}\n") }
+    }
+  })
 
   0
 }
 
 fn list_suspended(folder: Path) -> u8 {
-  for rule, rival in ledger.load(Journal.in_folder(folder), _ => {}).disputes.suspended {
-    Console.print(reports.suspension_line(rule, rival))
-  }
+  state = ledger.load(Journal.in_folder(folder), _ => {})
+  io.with_stdout(
+    add => for rule, rival in state.disputes.suspended {
+      add("{reports.suspension_line(rule, rival)}\n")
+    }
+  )
 
   0
 }
