@@ -6,7 +6,14 @@ SPEC.md is a brief, so these are decisions that the owner may want to change.
 - **Which wiki?** MediaWiki 1.35 or later, through its Action API, with an OAuth 2 token. Bot passwords aren't supported.
 - **Who is a person?** Anyone but this queue. A bot that edits the wiki directly is treated as a person, so the queue never fights it.
 - **What is a revert?** Any edit that brings back something that one of the queue's changes on that page would replace. Adding a fresh link to the old title counts, since it can't always be told from a revert. For the same reason, once the queue has given one link the title that it took from another, as in a swap, removing or reordering links to those titles counts too.
-- **When do rules "keep reversing each other"?** When they have redone changes that the other one undid three times between them, on any pages.
+- **When do rules "keep reversing each other"?** When they have redone changes that the other one undid three times between them, on any pages. So a rule that repairs another's one bad run on three pages is suspended with it. The count could be kept for each page instead.
+- **How much does a revert bar?** Any request that would add the reverted link, category or value anywhere on that page, for good. One correction of a value also bars every other value that the queue has ever set there. A narrower bar would refuse less, but some reverted edits would come back.
+- **Should a revert outlive its page?** It doesn't: a page that's deleted and made anew gets the change again.
+- **Is a merge a conflict?** Not if the wiki can merge it. A person's edit is kept, but if it wraps a passage in `<pre>` just as the queue saves, the change lands in their quoted code.
+- **Which templates quote code, and which namespaces does the wiki have?** None of its own is known, so a link in `{{code|…}}` is renamed. "Guide:axe" and "Guide:Axe" get separate edits, and a fight between rules that spell the page differently isn't noticed. Both need a list from the owner, or from the wiki.
+- **Is every indented line code?** Yes, so an indented category, or a link in an indented `<references>` list or HTML table, is left alone and its request is called unnecessary.
+- **Should one bad request sink its edit?** It does, as with a spam link. Trying the others apart would cost more saves.
+- **Which refusals are about the account?** `permissiondenied` is taken to be about the page, so a token that may not edit gets every request refused. Status 403 is taken for a wiki that's down, so an edit that a firewall always rejects waits for ever. No command withdraws a request.
 
 ## Rules that must always hold
 1. My edit is never overwritten by a save that's based on older text.
@@ -21,7 +28,7 @@ SPEC.md is a brief, so these are decisions that the owner may want to change.
 - A rename replaces only a link's title, so a link with no label shows the new one. It keeps any section and label. It can't turn a link into a file or a category, or the reverse.
 - A category move keeps the sort key, and leaves links to the category alone. It doesn't remove a duplicate, or see a category that a template adds.
 - A value is set in every call of the template that has the parameter, at any depth. A parameter with no name goes by its number. A missing parameter is never added, and the request is refused if no call has it.
-- The spaces and comments around a value are kept. A value that would spill out of its place, such as one with a bare `|`, is refused, and so is one with `~~~` or `subst:`.
+- The spaces and comments around a value are kept. A value that would spill out of its place, such as one with a bare `|`, is refused, and so is one with `~~~` or `subst:`, or one that starts or ends with a comment.
 - Quoted code is a comment, a tag such as nowiki, pre, syntaxhighlight, source, math, code, tt, kbd or samp (also by `#tag`), or an indented line outside a template or a table row. Braces that open in code count as a template only if a line in them starts with `|`, and a row only counts after a `{|`, so not in a table that a template opens. An unclosed one lasts to the end of the page. A wiki's own templates for quoting code aren't known.
 - Titles match regardless of underscores, extra spaces, invisible direction marks and the case of the first letter. Only the standard English namespaces are known. Redirects, relative links, and titles written with HTML entities or percent signs aren't resolved.
 - A request with a title of over 255 bytes, not counting its namespace, is malformed.
@@ -29,7 +36,8 @@ SPEC.md is a brief, so these are decisions that the owner may want to change.
 
 ### Outcomes
 - A page's requests take effect in the order that they came. One is unnecessary if later requests in the same edit overwrite all that it wrote, or rename it back. That includes a rename inside a value that's then set, and a circle of any length. But a swap that's made twice counts as applied if the page is saved, since none of its renames can be left out alone.
-- A request is made on the latest text, so it replaces a value that a person set, unless that was a revert of the same change.
+- A request is made on the latest text, so it replaces a value that a person set, unless a revert bars it.
+- Damage to the journal's last record can't be told from a crash during its writing, so that record is dropped without a warning.
 - Ids aren't checked for repeats. A request that's sent twice gets two reports.
 - If the wiki refuses an edit, as it does for a protected page, a block from that page or a spam link, all the requests in that edit are refused.
 - While the wiki is down or busy, requests wait, however long that takes. If it rejects the account, the worker exits and they go on waiting.
