@@ -16,10 +16,14 @@ pub fn move(id: Str, page: Str, from: Str, to: Str) -> Text {
 }
 
 pub fn set_damage(id: Str, page: Str, value: Str, bot: Str = "Stats") -> Text {
+  set_in_item(id, page, "damage", value, bot)
+}
+
+pub fn set_in_item(id: Str, page: Str, parameter: Str, value: Str, bot: Str = "Stats") -> Text {
   request(id, bot, page, [
     ("action", "set_value"),
     ("template", "Item"),
-    ("parameter", "damage"),
+    ("parameter", parameter),
     ("value", value),
   ])
 }

@@ -6,7 +6,7 @@ import server/scenarios {
 }
 import ./dispute_model { Bot, Fights, Wish }
 import ./fake_wiki { FakeWiki }
-import ./helpers { move, outcomes, rename, set_damage }
+import ./helpers { move, outcomes, rename, set_damage, set_in_item }
 import ./revert_model { Model, Turn }
 import ./sheets { Link, Sheet, Title }
 import ./verdicts { Outcome }
@@ -367,6 +367,18 @@ test "a reverted edit isn't made again by a request that was unnecessary the fir
     expect work_on(both) == ":applied :unnecessary"
     Peers.write("Axe", original)
     expect work_on(both) == ":refused :refused" and Peers.text("Axe") == original
+  })
+}
+
+test "a rename goes ahead if an earlier request took away the value that it would have redone" {
+  with_queue(() => {
+    original = `{{Item|drop=[[X]]}} [[X]]`
+    Peers.write("Axe", original)
+    expect work_on([set_in_item("1", "Axe", "drop", "[[Y]]")]) == "1:applied"
+    Peers.write("Axe", original)
+    expect work_on([set_in_item("2", "Axe", "drop", "none"), rename("3", "Axe", "X", "Y")])
+      == "2:applied 3:applied"
+    expect Peers.text("Axe") == `{{Item|drop=none}} [[Y]]` and Peers.bot_edits("Axe") == 2
   })
 }
 

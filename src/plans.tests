@@ -130,6 +130,14 @@ test "leaving out renames that cancel out doesn't bring back a reverted value" {
   expect plan.text == `{{Item|damage=[[A]] [[D]]}}`
 }
 
+test "a value that's right at its turn isn't called reverted when an earlier change is left out" {
+  page = `{{Item|damage=7}} {{Box|x={{Item|damage=5}}}}`
+  changes = [set_value("Box", "x", "1"), damage("7"), set_value("Box", "x", "2")]
+  plan = plan_after_revert(page, damage("7"), changes)
+  expect plan.verdicts == [:superseded, :nothing_to_change, :applied]
+  expect plan.text == `{{Item|damage=7}} {{Box|x=2}}`
+}
+
 type Action = rename(Title, Title) | set(Title)
 
 fn page_with(links: [Title]) -> Text {
