@@ -34,20 +34,15 @@ spec fn adds_nothing_reverted(reverts: [Revert], before: Outline, after: Outline
   }
 }
 
-// There's a page on which this change would add what a reverted one wrote.
-spec fn can_redo(change: Change, reverts: [Revert]) -> Bool {
-  any page: Outline {
-    page_after(change, page) is some(after) and not adds_nothing_reverted(reverts, page, after)
-  }
+// On this page, the change would write a result that a person has reverted.
+spec fn would_redo(change: Change, page: Outline, reverts: [Revert]) -> Bool {
+  page_after(change, page) is some(after)
+    and (was_reverted(change, reverts) or not adds_nothing_reverted(reverts, page, after))
 }
 
-// A reverted change isn't applied, and none is called reverted unless it could do the same again.
-// A suspended rule is refused.
+// A reverted change isn't applied, and a suspended rule is refused.
 spec fn is_fair(verdict: Verdict, request: Request, reverts: [Revert], disputes: Disputes) -> Bool {
   (verdict is not :applied or not was_reverted(request.change, reverts))
-    and (verdict is not :reverted(_, _)
-      or was_reverted(request.change, reverts)
-      or can_redo(request.change, reverts))
     and (verdict is :suspended(_) or not disputes.suspended.has(request.rule))
 }
 
@@ -72,6 +67,38 @@ spec fn replayed(start: Outline, requests: [Request], verdicts: [Verdict]) -> Ou
   page_after((try requests.get(verdicts.size - 1)).change, before)
 }
 
+spec fn is_barred(verdict: Verdict) -> Bool { verdict is :reverted(_, _) | :suspended(_) }
+
+// The page that a request finds at its turn. Each earlier change that isn't barred has been made,
+// even if it's superseded in the end.
+spec fn page_at_turn(
+  turn: Int,
+  start: Outline,
+  requests: [Request],
+  verdicts: [Verdict],
+) -> Outline {
+  if turn <= 0 or turn > requests.size or turn > verdicts.size { return start }
+  before = page_at_turn(turn - 1, start, requests, verdicts)
+  if is_barred(verdicts[turn - 1]) { return before }
+  page_after(requests[turn - 1].change, before) else before
+}
+
+// Unless its rule is suspended, a request is refused as reverted just when it would redo a revert.
+spec fn is_true_of(page: Outline, verdict: Verdict, change: Change, reverts: [Revert]) -> Bool {
+  verdict is :suspended(_) or (verdict is :reverted(_, _)) == would_redo(change, page, reverts)
+}
+
+spec fn are_true(
+  start: Outline,
+  requests: [Request],
+  verdicts: [Verdict],
+  reverts: [Revert],
+) -> Bool {
+  verdicts.size <= requests.size and every i in 0..verdicts.size {
+    is_true_of(page_at_turn(i, start, requests, verdicts), verdicts[i], requests[i].change, reverts)
+  }
+}
+
 fn page_after(change: Change, page: Outline) -> Outline? {
   if change.apply(page) is :changed(after) { after } else { none }
 }
@@ -88,6 +115,9 @@ pub fn combine(text: Str, requests: [Request], reverts: [Revert], take disputes:
 
   // None of those is one that a person has reverted, or that a suspended rule asks for.
   claim are_fair(result.verdicts, requests, reverts, old disputes)
+
+  // Each verdict is true of the page at that request's turn.
+  claim are_true(Outline.of(text), requests, result.verdicts, reverts)
 
   // Whichever requests it's made of, the edit adds nothing that a reverted change wrote.
   claim if replayed(Outline.of(text), requests, result.verdicts) is some(page) {
