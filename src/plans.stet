@@ -99,6 +99,23 @@ spec fn are_true(
   }
 }
 
+// The pages at the turns depend only on which of the earlier requests were barred.
+proof fn same_turns(
+  count: Int,
+  start: Outline,
+  requests: [Request],
+  one: [Verdict],
+  other: [Verdict],
+) {
+  require 0 <= count <= min(one.size, other.size)
+  require every i in 0..count { is_barred(one[i]) == is_barred(other[i]) }
+  claim every turn in 0..=count {
+    identical(page_at_turn(turn, start, requests, one), page_at_turn(turn, start, requests, other))
+  }
+
+  if count > 0 { same_turns(count - 1, start, requests, one, other) }
+}
+
 fn page_after(change: Change, page: Outline) -> Outline? {
   if change.apply(page) is :changed(after) { after } else { none }
 }
@@ -132,11 +149,15 @@ pub fn combine(text: Str, requests: [Request], reverts: [Revert], take disputes:
     invariant identical(replayed(original, requests, draft.verdicts), draft.page)
     invariant are_fair(draft.verdicts, requests, reverts, old disputes)
     invariant every rule, _ in (old disputes).suspended { disputes.suspended.has(rule) }
+    invariant identical(page_at_turn(index, original, requests, draft.verdicts), draft.page)
+    invariant are_true(original, requests, draft.verdicts, reverts)
 
+    spec earlier = draft.verdicts
     (verdict, changed) = attempt(request, draft.page, reverts, disputes)
     if changed is some(after) {
       if first_redone(reverts, draft.page, after) is some(revert) {
         draft.add(request, :reverted(revert.revision, revert.user), none)
+        proof same_turns(index, original, requests, earlier, draft.verdicts)
         continue
       }
 
@@ -146,12 +167,20 @@ pub fn combine(text: Str, requests: [Request], reverts: [Revert], take disputes:
     }
 
     draft.add(request, verdict, changed)
+    proof same_turns(index, original, requests, earlier, draft.verdicts)
   }
+
+  spec at_turns = draft.verdicts
 
   // Leaving out some changes can make others needless. This ends, since none is ever put back.
   loop {
     invariant are_fair(draft.verdicts, requests, reverts, old disputes)
     invariant identical(replayed(original, requests, draft.verdicts), draft.page)
+    invariant draft.verdicts.size == requests.size
+    invariant every i in 0..requests.size {
+      draft.verdicts[i] == at_turns[i]
+        or (at_turns[i] is :applied | :nothing_to_change and not is_barred(draft.verdicts[i]))
+    }
 
     superseded = footprints.superseded(draft.footprints)
     if superseded.is_empty() { break }
@@ -168,6 +197,7 @@ pub fn combine(text: Str, requests: [Request], reverts: [Revert], take disputes:
     verdicts = verdicts.map(verdict => if verdict is :applied { :superseded } else { verdict })
   }
 
+  proof same_turns(requests.size, original, requests, at_turns, verdicts)
   Plan { text: draft.page.text, verdicts, steps }
 }
 
@@ -219,6 +249,7 @@ fn Draft.without(
   claim every i in 0..requests.size {
     result.verdicts[i] == @verdicts[i]
       or (@verdicts[i] is :applied | :nothing_to_change
+        and not is_barred(result.verdicts[i])
         and is_fair(result.verdicts[i], requests[i], reverts, Disputes.new()))
   }
 
@@ -229,6 +260,7 @@ fn Draft.without(
     invariant every i in 0..index {
       draft.verdicts[i] == @verdicts[i]
         or (@verdicts[i] is :applied | :nothing_to_change
+          and not is_barred(draft.verdicts[i])
           and is_fair(draft.verdicts[i], requests[i], reverts, Disputes.new()))
     }
 
@@ -237,7 +269,13 @@ fn Draft.without(
     } else if @has_to_redo(request.change, @verdicts[index]) {
       // This one got in before any suspension that the edit leads to.
       (verdict, changed) = attempt(request, draft.page, reverts, Disputes.new())
-      draft.add(request, verdict, changed)
+
+      // This isn't the page that it found at its turn, where no revert stood in its way.
+      draft.add(
+        request,
+        if verdict is :reverted(_, _) { :nothing_to_change } else { verdict },
+        changed,
+      )
     } else {
       draft.add(request, @verdicts[index], none)
     }
@@ -279,6 +317,10 @@ fn attempt(
 ) -> (Verdict, Outline?) {
   claim (result.0 is :applied) == (result.1 is not none)
   claim is_fair(result.0, request, reverts, disputes)
+  claim (result.0 is :suspended(_)) == disputes.suspended.has(request.rule)
+  claim result.0 is :suspended(_)
+    or (result.0 is :reverted(_, _))
+      == (was_reverted(request.change, reverts) and page_after(request.change, page) is not none)
 
   // Nothing else stands in a change's way here.
   claim if was_reverted(request.change, reverts) or disputes.suspended.has(request.rule) {
