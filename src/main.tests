@@ -173,6 +173,15 @@ test "three bots' requests make one edit" {
   })
 }
 
+test "a link in a template that quotes code is left alone" {
+  with_queue(() => {
+    Peers.write("Axe", `{{code|s = [[Old mine]]}} [[Old mine]]`)
+    submit_all([rename("1", "Axe", "Old mine", "Deep mine")])
+    expect run_command("run q --until-idle").stdout.ends_with("\"applied\",\"revision\":2}\n")
+    expect Peers.text("Axe") == `{{code|s = [[Old mine]]}} [[Deep mine]]`
+  })
+}
+
 test "after a person's edit, the changes are made again on their text" {
   with_queue(() => {
     Peers.write("Axe", "[[A]]")
