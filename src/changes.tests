@@ -74,6 +74,19 @@ test "no kind of change reaches into any kind of quoted code" {
   expect page == "{changed}{quoted}{changed}"
 }
 
+test "a quoting template's own parameters are quoted, but a value that holds it can be replaced" {
+  name = each(QuotingTemplate.all).name
+  call = "\{\{{name}|a={each("1", "")}}}"
+  expect after(set_value(name, "a", "2"), call) == "(no such parameter)"
+  expect after(set_value("T", "a", "2"), "\{\{T|a={call}}}") == `{{T|a=2}}`
+  expect after(set_value("T", "a", call), `{{T|a=2}}`) == "\{\{T|a={call}}}"
+}
+
+test "no other template quotes code" {
+  name = each("Codex", "CODE", "Source", "Tt", "Code/doc", ":Code", "User:Code")
+  expect after(rename_link("A", "B"), "\{\{{name}|[[A]]}}") == "\{\{{name}|[[B]]}}"
+}
+
 test "a change that makes no sense is turned down" {
   expect rename_link("A", "B|C") fails :not_a_title
   expect rename_link("A b", "a_b") fails :same_title
@@ -93,6 +106,19 @@ type Piece =
   | in_caption(List<Piece>)
   | in_code(List<Piece>)
   | in_nowiki(List<Piece>)
+  | in_quoting_template(QuotingTemplate, Spelling, List<Piece>)
+
+type QuotingTemplate = code | pre | nowiki | syntaxhighlight
+type Spelling = small | capital | with_namespace | padded
+
+fn spelled(name: Str, spelling: Spelling) -> Text {
+  match spelling {
+    :small => name
+    :capital => "{name[..1].upper_ascii()}{name[1..]}"
+    :with_namespace => "template:{name}"
+    :padded => " <!-- x --> {name}_ <!-- y -->\n"
+  }
+}
 
 fn render(pieces: [Piece], title: Str, damage: Str) -> Text {
   var text = ""
@@ -106,6 +132,8 @@ fn render(pieces: [Piece], title: Str, damage: Str) -> Text {
       :in_caption(inner) => "[[File:A.png|{render(inner, title, damage)}]]"
       :in_code(inner) => "<code>{render(inner, "Old", "10")}</code>"
       :in_nowiki(inner) => "<nowiki>{render(inner, "Old", "10").replace("<", "&lt;")}</nowiki>"
+      :in_quoting_template(template, spelling, inner) =>
+        "\{\{{spelled(template.name, spelling)}|{render(inner, "Old", "10")}}}"
     })
   }
 
