@@ -5,7 +5,8 @@ import ./spans { Span }
 // The text between two pipes of a template call. `equals` is where the first `=` of its own is.
 pub data Field { span: Span, equals: Size? = none }
 
-pub data Call { name: Span, arguments: List<Field> }
+// `span` includes the braces.
+pub data Call { span: Span, name: Span, arguments: List<Field> }
 
 pub data Markup {
   // What each link has before its first pipe.
@@ -199,7 +200,8 @@ fn Scanner.record(edit self, take closed: Open) {
       @found.quoted.push(Span { start: first.start, end: @at })
     }
 
-    @found.calls.push(Call { name: first, arguments: take closed.fields })
+    span = Span { start: first.start - 2, end: @at + 2 }
+    @found.calls.push(Call { span, name: first, arguments: take closed.fields })
   }
 }
 

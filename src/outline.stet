@@ -20,10 +20,18 @@ pub fn Outline.of(take text: Text) -> Outline {
   }
 
   var all = found.link_targets.filter_map(target => reader.link(target))
-  for call in found.calls { all.append(reader.parameters(call)) }
-  all.sort_by_int(place => place.span.start)
+  var code = copy found.quoted
+  for call in found.calls {
+    template = reader.template(call) else continue
+    if quotes_code(template) {
+      code.push(call.span)
+    } else {
+      all.append(reader.parameters(template, call))
+    }
+  }
 
-  quoted = spans.outermost(found.quoted)
+  all.sort_by_int(place => place.span.start)
+  quoted = spans.outermost(code)
   var places = Map<Subject, List<Span>>()
   for place in take all {
     Place { subject, span } = take place
@@ -39,6 +47,10 @@ pub fn Outline.of(take text: Text) -> Outline {
 // order. If one of them holds another, only the outer one is listed.
 pub fn Outline.places_of(self, subject: Subject) -> [Span] {
   if @places.get(subject) is some(places) { places } else { [] }
+}
+
+fn quotes_code(template: Str) -> Bool {
+  template is "Template:Code" | "Template:Pre" | "Template:Nowiki" | "Template:Syntaxhighlight"
 }
 
 data Place { subject: Subject, span: Span }
@@ -74,8 +86,11 @@ fn Reader.after_colon(self, span: Span) -> Span {
   @trimmed(Span { start: span.start + colon + 1, end: span.end })
 }
 
-fn Reader.parameters(self, call: Call) -> List<Place> {
-  template = titles.canonical_in("Template", @trimmed(call.name).of(@text)) else return []
+fn Reader.template(self, call: Call) -> Text? {
+  titles.canonical_in("Template", @trimmed(call.name).of(@text))
+}
+
+fn Reader.parameters(self, template: Str, call: Call) -> List<Place> {
   var places = List<Place>(), position = 0
   for argument in call.arguments {
     Field { span, equals } = argument
