@@ -32,6 +32,18 @@ fn work_on(lines: [Text]) -> Text {
   outcomes(result.stdout)
 }
 
+// The same for one request. Returns its report from the outcome on, which `report` has to repeat.
+fn answer_to(line: Text) -> Text {
+  submit_all([line])
+  result = run_command("run q --until-idle")
+  expect result.exit_code == 0 and run_command("report q").stdout.ends_with(result.stdout)
+  result.stdout.cut_text(`"outcome":`).1?.trim_suffix("}\n") else panic("there's no report")
+}
+
+const unnecessary = `"unnecessary","reason":"nothing outside quoted code needs this change"`
+
+fn rename_mine() -> Text { rename("", "Axe", "Old mine", "Deep mine") }
+
 type Mishap = nothing | conflict | lost_answer | lost_save | rate_limit | refusal | slow_answer
 
 // Makes the next save go wrong. For a conflict, a person writes this text just before it.
@@ -176,8 +188,7 @@ test "three bots' requests make one edit" {
 test "a link in a template that quotes code is left alone" {
   with_queue(() => {
     Peers.write("Axe", `{{code|s = [[Old mine]]}} [[Old mine]]`)
-    submit_all([rename("1", "Axe", "Old mine", "Deep mine")])
-    expect run_command("run q --until-idle").stdout.ends_with("\"applied\",\"revision\":2}\n")
+    expect answer_to(rename_mine()) == `"applied","revision":2`
     expect Peers.text("Axe") == `{{code|s = [[Old mine]]}} [[Deep mine]]`
   })
 }
@@ -343,6 +354,59 @@ test "a block from the whole wiki stops the worker, and refuses no request" {
     submit_for_pages(2)
     Peers.refusals["P0"] = partial_block.replace("true", "false")
     expect run_command("run q --until-idle").exit_code == 3 and reported() == ":waiting :waiting"
+  })
+}
+
+// ## Doubtful places
+
+const doubtful = `"refused","reason":"only text that may be quoted code needs this change"`
+
+test "a request that only doubtful places need is refused" {
+  with_queue(() => {
+    (text, line) = each(
+      ("An axe.\n [[Category:Tools]]", move("", "Axe", "Tools", "Weapons")),
+      ("Use <nowiki> here. [[Old mine]]", rename_mine()),
+      ("\{\{Item|damage=7}}\n<div>\n  \{\{Item|damage=5}}\n</div>", set_damage("", "Axe", "7")),
+      ("<references>\n <ref name=a>[[Old mine]]</ref>\n</references>", rename_mine()),
+      (`{{Item|damage=5|notes=Use <nowiki> here.}}`, set_damage("", "Axe", "7")),
+    )
+    Peers.write("Axe", text)
+    expect answer_to(line) == doubtful and Peers.save_times.is_empty()
+  })
+}
+
+test "what's surely quoted isn't doubtful, even if it's indented" {
+  with_queue(() => {
+    Peers.write("Axe", "<pre>\n [[Old mine]]\n</pre>\n <!-- [[Old mine]] -->")
+    expect answer_to(rename_mine()) == unnecessary
+  })
+}
+
+const indented_table = "\n<table>\n  <tr><td>[[Old mine]]</td><td>[[old_mine]]</td></tr>\n</table>"
+
+test "an applied request says how many doubtful places it left" {
+  with_queue(() => {
+    Peers.write("Axe", "[[Old mine]]{indented_table}")
+    expect answer_to(rename_mine()) == `"applied","revision":2,"left":2`
+    expect Peers.text("Axe") == "[[Deep mine]]{indented_table}"
+  })
+}
+
+test "whatever fails, the report says how many places were left" {
+  with_queue(() => {
+    Peers.write("Axe", "[[Old mine]]{indented_table}")
+    submit_all([rename_mine()])
+    _ = simulate(() => run_command("run q --until-idle --gather 0s --saves-per-minute 60"))
+    _ = work_on([])
+    expect run_command("report q").stdout.ends_with(`"applied","revision":2,"left":2}` + "\n")
+  })
+}
+
+test "if a person makes the sure part of a change first, the doubtful part is still reported" {
+  with_queue(() => {
+    Peers.write("Axe", "[[Old mine]]{indented_table}")
+    Peers.interruptions = ["[[Deep mine]]{indented_table}"]
+    expect answer_to(rename_mine()) == doubtful
   })
 }
 
