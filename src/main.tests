@@ -7,6 +7,7 @@ import server/scenarios {
 import ./dispute_model { Bot, Fights, Wish }
 import ./fake_wiki { FakeWiki }
 import ./helpers { move, outcomes, rename, set_damage, set_in_item }
+import ./passages { Passage }
 import ./revert_model { Model, Turn }
 import ./sheets { Link, Sheet, Title }
 import ./verdicts { Outcome }
@@ -389,6 +390,32 @@ test "an applied request says how many doubtful places it left" {
     Peers.write("Axe", "[[Old mine]]{indented_table}")
     expect answer_to(rename_mine()) == `"applied","revision":2,"left":2`
     expect Peers.text("Axe") == "[[Deep mine]]{indented_table}"
+  })
+}
+
+type Kind = link | category | value
+
+test "whatever a page is made of, each place is changed, reported or surely quoted" (
+  page: List<Passage>,
+  kind: Kind,
+) {
+  (outdated, up_to_date, line) = match kind {
+    :link => ("[[Old mine]]", "[[Deep mine]]", rename_mine())
+    :category => ("[[Category:A]]", "[[Category:B]]", move("", "Axe", "A", "B"))
+    :value => (`{{Item|damage=5}}`, `{{Item|damage=7}}`, set_damage("", "Axe", "7"))
+  }
+
+  (sure, left) = (passages.count(page, :sure), passages.count(page, :doubtful))
+  with_queue(() => {
+    Peers.write("Axe", "{up_to_date}\n{passages.render(page, outdated, up_to_date, false)}")
+    expect answer_to(line) == match (sure, left) {
+      (0, 0) => unnecessary
+      (0, _) => doubtful
+      (_, 0) => `"applied","revision":2`
+      else => `"applied","revision":2,"left":` + "{left}"
+    }
+
+    expect Peers.text("Axe") == "{up_to_date}\n{passages.render(page, outdated, up_to_date, true)}"
   })
 }
 
