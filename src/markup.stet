@@ -5,16 +5,21 @@ import ./spans { Span }
 // The text between two pipes of a template call. `equals` is where the first `=` of its own is.
 pub data Field { span: Span, equals: Size? = none }
 
+// `target` is what the link has before its first pipe. A link or a call is doubtful if it only ends
+// after a stray tag.
+pub data Link { target: Span, is_doubtful: Bool }
+
 // `span` includes the braces.
-pub data Call { span: Span, name: Span, arguments: List<Field> }
+pub data Call { span: Span, name: Span, arguments: List<Field>, is_doubtful: Bool }
 
 pub data Markup {
-  // What each link has before its first pipe.
-  link_targets: List<Span> = [],
+  links: List<Link> = [],
   calls: List<Call> = [],
   comments: List<Span> = [],
   // Code that's shown to the reader, though the wiki still pairs the brackets in it.
   quoted: List<Span> = [],
+  // What may be code: indented lines, and all that follows a quoting tag that's never closed.
+  doubtful: List<Span> = [],
 }
 
 // A `verbatim` tag's content isn't wikitext. A `container`'s is, but its brackets and pipes don't
@@ -44,9 +49,9 @@ data Open {
   equals: Size? = none,
 }
 
-// `text` ends where the container that's being scanned does. `unclosed` has the containers that are
-// known to have no closing tag, which saves searching again. `open_code_tags` counts the code tags
-// that are open, by name.
+// `text` ends where the container that's being scanned does. `unclosed` has the tags that are known
+// to have no end, which saves searching again. `open_code_tags` has the start of each code tag
+// that's open, by name.
 type Scanner {
   text: [u8],
   at: Size,
@@ -54,9 +59,9 @@ type Scanner {
   stack: List<Open> = [],
   indented_lines: List<Span> = [],
   open_tables: Int = 0,
-  open_code_tags: Map<Text, Int> = Map(),
-  code_start: Size = 0,
+  open_code_tags: Map<Text, List<Size>> = Map(),
   unclosed: Set<Text> = Set(),
+  is_past_stray_tag: Bool = false,
 }
 
 const plain = ascii_set_where(c => c is not '{' | '}' | '[' | ']' | '|' | '=' | '<' | '\n')
@@ -71,11 +76,11 @@ fn scan_from(text: [u8], start: Size, take found: Markup) -> Markup {
   if start == 0 { scanner.start_line() }
   while scanner.at < text.size { scanner.step() }
 
-  if not scanner.open_code_tags.is_empty() {
-    scanner.found.quoted.push(Span { start: scanner.code_start, end: text.size })
+  for _, starts in scanner.open_code_tags {
+    scanner.found.doubtful.push(Span { start: starts[0], end: text.size })
   }
 
-  scanner.found.quoted.extend(scanner.indented_lines)
+  scanner.found.doubtful.extend(scanner.indented_lines)
   take scanner.found
 }
 
@@ -177,7 +182,8 @@ fn Scanner.close(edit self, bracket: Bracket) {
     if count == 2 { @record(closed) }
 
     // People indent the lines of a template call for layout, and not to quote them.
-    while not is_code and @indented_lines.last() is some(line) and line.start > start {
+    is_layout = not is_code and not @is_past_stray_tag
+    while is_layout and @indented_lines.last() is some(line) and line.start > start {
       _ = @indented_lines.pop()
     }
 
@@ -194,14 +200,19 @@ fn Scanner.record(edit self, take closed: Open) {
   closed.end_field(@at)
   first = closed.fields.remove(0).span
   if closed.bracket is :square {
-    @found.link_targets.push(first)
+    @found.links.push(Link { target: first, is_doubtful: @is_past_stray_tag })
   } else {
     if is_code_tag(@text[first.start..first.end]) {
       @found.quoted.push(Span { start: first.start, end: @at })
     }
 
     span = Span { start: first.start - 2, end: @at + 2 }
-    @found.calls.push(Call { span, name: first, arguments: take closed.fields })
+    @found.calls.push(Call {
+      span,
+      name: first,
+      arguments: take closed.fields,
+      is_doubtful: @is_past_stray_tag,
+    })
   }
 }
 
@@ -228,8 +239,7 @@ fn Open.end_field(edit self, end: Size) {
   @field_start = end + 1
 }
 
-// A comment, a known tag or a verbatim tag's content that never ends hides the rest of the text.
-// That errs on the side of leaving it alone.
+// A comment that never ends hides the rest of the text, as it does on the wiki.
 fn Scanner.read_tag(edit self) {
   start = @at
   if @text[start..].starts_with("<!--") {
@@ -244,25 +254,40 @@ fn Scanner.read_tag(edit self) {
   kind = kind_of_tag(name) else return
   if not (@text.get(@at) is some(next) and (next is '>' | '/' or spaces.has(next))) { return }
 
-  @at = @end_of(">", @at)
+  if @is_past_stray_tag and @unclosed.has(name) { return }
+
+  name_end = @at
+  rest_size = @text[@at..].find('>') else return @pass_stray_tag(name, start, name_end)
+  @at += rest_size + 1
   if @text[..@at].ends_with("/>") { return }
   match kind {
     :code => if is_closing { @close_code(name) } else { @open_code(name, start) }
-    :verbatim => if not is_closing { @at = @closing_tag(name)?.end else @text.size }
+    :verbatim => if not is_closing {
+      closing = @closing_tag(name) else return @pass_stray_tag(name, start, name_end)
+      @at = closing.end
+    }
     :container => if not is_closing { @read_container(name) }
   }
 }
 
+// A stray tag has no `>`, or is verbatim and has no closing tag. What follows it may have been
+// meant as code or as wikitext, so it's read as wikitext that's in doubt.
+fn Scanner.pass_stray_tag(edit self, name: Str, start: Size, name_end: Size) {
+  @found.doubtful.push(Span { start, end: @text.size })
+  @unclosed.add(name)
+  @is_past_stray_tag = true
+  @at = name_end
+}
+
 fn Scanner.open_code(edit self, name: Str, start: Size) {
-  if @open_code_tags.is_empty() { @code_start = start }
-  @open_code_tags.increment(name)
+  @open_code_tags.get_or_insert(name, []).push(start)
 }
 
 fn Scanner.close_code(edit self, name: Str) {
-  edit count = @open_code_tags.get(name) else return
-  count -= 1
-  if count == 0 { @open_code_tags.swap_remove(name) }
-  if @open_code_tags.is_empty() { @found.quoted.push(Span { start: @code_start, end: @at }) }
+  edit starts = @open_code_tags.get(name) else return
+  start = starts.pop() else panic("a name is only listed while it has an open tag")
+  if starts.is_empty() { @open_code_tags.swap_remove(name) }
+  @found.quoted.push(Span { start, end: @at })
 }
 
 // A container ends at its first closing tag, so it can't hold another of its own name. That bounds

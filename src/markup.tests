@@ -1,8 +1,13 @@
 fn links(text: Str) -> Text {
-  scan(text).link_targets.map(target => target.of(text)).join(",")
+  scan(text).links.filter(link => not link.is_doubtful).map(link => link.target.of(text)).join(",")
 }
 
-fn quoted(text: Str) -> Text { scan(text).quoted.map(span => span.of(text)).join(",") }
+fn listed(stretches: [Span], text: Str) -> Text {
+  spans.outermost(stretches).map(span => span.of(text)).join(",")
+}
+
+fn quoted(text: Str) -> Text { listed(scan(text).quoted, text) }
+fn doubtful(text: Str) -> Text { listed(scan(text).doubtful, text) }
 
 // Writes each call as name(argument;argument), in the order that they close.
 fn calls(text: Str) -> Text {
@@ -40,8 +45,16 @@ test calls {
 }
 
 test quoted {
-  `{{#tag: Pre|[[A]]}} {{#tag:ref|[[A]]}}`           => "#tag: Pre|[[A]]"
-  "a <code>b <tt>c</tt></code> d"                    => "<code>b <tt>c</tt></code>"
+  `{{#tag: Pre|[[A]]}} {{#tag:ref|[[A]]}}`  => "#tag: Pre|[[A]]"
+  "a <code>b <tt>c</tt></code> d"           => "<code>b <tt>c</tt></code>"
+  "<code>a <code>b</code> <pre> <tt>c</tt>" => "<code>b</code>,<tt>c</tt>"
+  "</code> <kbd>a\n b"                      => ""
+}
+
+test doubtful {
+  "<code>a</code> <pre>b</pre> <!-- <pre>"           => ""
+  "<ref>a <pre>b</ref> c <ref d"                     => "<pre>b,<ref d"
+  "\{\{A\n |x=<pre>}}"                               => " |x=<pre>}}"
   "</code> <kbd>a"                                   => "<kbd>a"
   " a\nb\n c"                                        => " a, c"
   "\{\{A\n |x=\n   y\n}}"                            => ""

@@ -1,13 +1,17 @@
 // The places in a page that a change may rewrite, by what each one is about. None of them is in
-// quoted code.
-import ./markup { Call, Field }
+// quoted code, and those in text that may be code are kept apart.
+import ./markup { Call, Field, Link }
 import ./spans { Span }
 import ./titles
 
 // Titles are canonical, and include their namespace. A parameter with no name has its number.
 pub type Subject = link(Text) | category(Text) | parameter(template: Text, name: Text)
 
-pub type Outline { pub readonly text: Text, places: Map<Subject, List<Span>> }
+pub type Outline {
+  pub readonly text: Text,
+  places: Map<Subject, List<Span>>,
+  doubtful_places: Map<Subject, List<Span>>,
+}
 
 pub fn Outline.of(take text: Text) -> Outline {
   claim result.text == old text
@@ -19,7 +23,7 @@ pub fn Outline.of(take text: Text) -> Outline {
     comment_starts: Map.of(found.comments, comment => (comment.end, comment.start)),
   }
 
-  var all = found.link_targets.filter_map(target => reader.link(target))
+  var all = found.links.filter_map(link => reader.link(link))
   var code = copy found.quoted
   for call in found.calls {
     template = reader.template(call) else continue
@@ -32,15 +36,26 @@ pub fn Outline.of(take text: Text) -> Outline {
 
   all.sort_by_int(place => place.span.start)
   quoted = spans.outermost(code)
-  var places = Map<Subject, List<Span>>()
+  doubtful = spans.outermost(found.doubtful)
+  var places = Map<Subject, List<Span>>(), doubtful_places = Map<Subject, List<Span>>()
   for place in take all {
-    Place { subject, span } = take place
-    if spans.is_inside(quoted, span.start) or spans.is_inside(quoted, span.end) { continue }
-    edit known = places.get_or_insert(subject, [])
-    if not (known.last() is some(outer) and span.start <= outer.end) { known.push(span) }
+    Place { subject, span, is_doubtful } = take place
+    if cuts(quoted, span) { continue }
+    if is_in_last(places, subject, span) or is_in_last(doubtful_places, subject, span) { continue }
+    edit kind = if is_doubtful or cuts(doubtful, span) { doubtful_places } else { places }
+    kind.get_or_insert(subject, []).push(span)
   }
 
-  Outline { text, places }
+  Outline { text, places, doubtful_places }
+}
+
+// Says whether the place begins or ends inside one of the stretches.
+fn cuts(stretches: [Span], place: Span) -> Bool {
+  spans.is_inside(stretches, place.start) or spans.is_inside(stretches, place.end)
+}
+
+fn is_in_last(places: Map<Subject, List<Span>>, subject: Subject, place: Span) -> Bool {
+  places.get(subject)?.last() is some(outer) and place.start <= outer.end
 }
 
 // Returns a link's title, a category's name or a parameter's value, wherever the page has one, in
@@ -49,18 +64,25 @@ pub fn Outline.places_of(self, subject: Subject) -> [Span] {
   if @places.get(subject) is some(places) { places } else { [] }
 }
 
+// Returns the places that would be listed too, but for an indented line or a tag that's never
+// closed.
+pub fn Outline.doubtful_places_of(self, subject: Subject) -> [Span] {
+  if @doubtful_places.get(subject) is some(places) { places } else { [] }
+}
+
 fn quotes_code(template: Str) -> Bool {
   template is "Template:Code" | "Template:Pre" | "Template:Nowiki" | "Template:Syntaxhighlight"
 }
 
-data Place { subject: Subject, span: Span }
+data Place { subject: Subject, span: Span, is_doubtful: Bool }
 
 type Reader { text: Str, comment_ends: Map<Size, Size>, comment_starts: Map<Size, Size> }
 
 // Stopping at a bracket keeps the search short in links that are nested deeply.
 const ends_title = ascii_set(`#{[`)
 
-fn Reader.link(self, target: Span) -> Place? {
+fn Reader.link(self, link: Link) -> Place? {
+  Link { target, is_doubtful } = link
   var span = @trimmed(target)
   if span.of(@text).find_in(ends_title) is some(size) {
     rest = span.of(@text)[size..]
@@ -75,9 +97,9 @@ fn Reader.link(self, target: Span) -> Place? {
   if has_colon { span = @after_colon(span) }
   title = try titles.canonical(span.of(@text))
   if titles.is_in("Category", title) and not has_colon {
-    Place { subject: :category(title), span: @after_colon(span) }
+    Place { subject: :category(title), span: @after_colon(span), is_doubtful }
   } else {
-    Place { subject: :link(title), span }
+    Place { subject: :link(title), span, is_doubtful }
   }
 }
 
@@ -91,6 +113,7 @@ fn Reader.template(self, call: Call) -> Text? {
 }
 
 fn Reader.parameters(self, template: Str, call: Call) -> List<Place> {
+  is_doubtful = call.is_doubtful
   var places = List<Place>(), position = 0
   for argument in call.arguments {
     Field { span, equals } = argument
@@ -98,10 +121,14 @@ fn Reader.parameters(self, template: Str, call: Call) -> List<Place> {
       name = @trimmed(Span { start: span.start, end: at }).of(@text)
       if name.has('{') { continue }  // It's worked out by another template.
       value = @trimmed(Span { start: at + 1, end: span.end })
-      places.push(Place { subject: :parameter(template, name), span: value })
+      places.push(Place { subject: :parameter(template, name), span: value, is_doubtful })
     } else {
       position += 1
-      places.push(Place { subject: :parameter(template, "{position}"), span: @trimmed(span) })
+      places.push(Place {
+        subject: :parameter(template, "{position}"),
+        span: @trimmed(span),
+        is_doubtful,
+      })
     }
   }
 

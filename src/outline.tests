@@ -54,6 +54,33 @@ test "quoted code stays quoted, though parts of it look like markup" {
   check_places(:link("A"), "[[«A»]]\n{code}\n[[«A»]]")
 }
 
+fn doubtful(text: Str, subject: Subject) -> Text {
+  Outline.of(text).doubtful_places_of(subject).map(span => span.of(text)).join(",")
+}
+
+test "a link is doubtful if only an indent or a stray tag hides it" {
+  text = each(
+    "[[«A»]]\n [[a]] <tt>[[A]]</tt>\n[[«A»]]",
+    "[[«A»]] <nowiki> [[a]] <!-- [[A]] --> <pre>[[A]]</pre> \{\{pre|[[A]]}}",
+    "[[«A»]] <code> [[a]] <code>[[A]]</code>",
+    "[[«A»]] <pre [[a]] <br>",
+    "[[«A»]] [[a|<nowiki>]]",
+    "\{\{T|[[«A»]]\n |[[a]]|<nowiki>}}",
+    "\{\{code|[[A]] <nowiki>}} [[a]]",
+  )
+  check_places(:link("A"), text)
+  expect doubtful(text.replace("«", "").replace("»", ""), :link("A")) == "a"
+}
+
+test "of two values where one holds the other, only the outer one is listed, doubtful or not" {
+  subject: Subject = :parameter("Template:T", "a")
+  expect doubtful("\{\{T|a=<ref>\n \{\{T|a=2}}\n</ref>}}", subject) == ""
+
+  holder = " \{\{T|a=1\n\{\{T|a=2}}}}"
+  check_places(subject, holder)
+  expect doubtful(holder, subject) == "1\n\{\{T|a=2}}"
+}
+
 test "a parameter's place is its value, without the space and comments around it" {
   check_places(
     :parameter("Template:T", "a"),
