@@ -11,7 +11,6 @@ SPEC.md is a brief, so these are decisions that the owner may want to change.
 - **Should a revert outlive its page?** It doesn't: a page that's deleted and made anew gets the change again.
 - **Is a merge a conflict?** Not if the wiki can merge it. A person's edit is kept, but if it wraps a passage in `<pre>` just as the queue saves, the change lands in their quoted code.
 - **Which namespaces does the wiki have?** None of its own is known. "Guide:axe" and "Guide:Axe" get separate edits, and a fight between rules that spell the page differently isn't noticed. That needs a list from the owner, or from the wiki.
-- **Is every indented line code?** Yes, so an indented category, or a link in an indented `<references>` list or HTML table, is left alone and its request is called unnecessary.
 - **Should one bad request sink its edit?** It does, as with a spam link. Trying the others apart would cost more saves.
 - **Which refusals are about the account?** `permissiondenied` is taken to be about the page, so a token that may not edit gets every request refused. Status 403 is taken for a wiki that's down, so an edit that a firewall always rejects waits for ever. No command withdraws a request.
 
@@ -29,13 +28,16 @@ SPEC.md is a brief, so these are decisions that the owner may want to change.
 - A category move keeps the sort key, and leaves links to the category alone. It doesn't remove a duplicate, or see a category that a template adds.
 - A value is set in every call of the template that has the parameter, at any depth. A parameter with no name goes by its number. A missing parameter is never added, and the request is refused if no call has it.
 - The spaces and comments around a value are kept. A value that would spill out of its place, such as one with a bare `|`, is refused, and so is one with `~~~` or `subst:`, or one that starts or ends with a comment.
-- Quoted code is a comment, a tag such as nowiki, pre, syntaxhighlight, source, math, code, tt, kbd or samp (also by `#tag`), one of the four templates that README.md names, or an indented line outside a template or a table row. Braces that open in code count as a template only if a line in them starts with `|`, and a row only counts after a `{|`, so not in a table that a template opens. An unclosed one lasts to the end of the page. A template's name matches as any title does, so `{{code}}` quotes and `{{CODE}}` doesn't.
+- Quoted code is a comment, a closed tag such as nowiki, pre, syntaxhighlight, source, math, code, tt, kbd or samp (also by `#tag`), or a call of one of the four templates that README.md names. A template's name matches as any title does, so `{{code}}` quotes and `{{CODE}}` doesn't. An unclosed comment lasts to the end of the page.
+- A place that isn't in quoted code is doubtful if it's on an indented line, outside a template or a table row. Braces that open in code count as a template only if a line in them starts with `|`, and a row only counts after a `{|`, so not in a table that a template opens.
+- It's also doubtful after a quoting tag that's never closed, or a known tag with no `>`, to the end of the page or of the `<ref>` or such that holds the tag. So are the values of a call, and the title of a link, with such a tag inside, unless that's code, tt, kbd or samp.
 - Titles match regardless of underscores, extra spaces, invisible direction marks and the case of the first letter. Only the standard English namespaces are known. Redirects, relative links, and titles written with HTML entities or percent signs aren't resolved.
 - A request with a title of over 255 bytes, not counting its namespace, is malformed.
 - Pages are never created, and those that aren't wikitext, such as Lua modules, are never edited. A request for a redirect is about the redirect itself.
 
 ### Outcomes
 - A page's requests take effect in the order that they came. One is unnecessary if later requests in the same edit overwrite all that it wrote, or rename it back. That includes a rename inside a value that's then set, and a circle of any length. But a swap that's made twice counts as applied if the page is saved, since none of its renames can be left out alone.
+- Doubtful places are counted at a request's turn. One that has the requested value already doesn't count, and nor does one inside a value that the request replaces.
 - A request is made on the latest text, so it replaces a value that a person set, unless a revert bars it.
 - Damage to the journal's last record can't be told from a crash during its writing, so that record is dropped without a warning.
 - Ids aren't checked for repeats. A request that's sent twice gets two reports.

@@ -90,6 +90,13 @@ pub fn Change.is_needed(self, page: Outline) -> Bool {
   page.places_of(@from).any(span => @would_rewrite(span.of(page.text)))
 }
 
+// Counts the places that this change would rewrite too, if they weren't in doubt.
+pub fn Change.left_in_doubt(self, page: Outline) -> Size {
+  claim (result > 0) == any span in page.doubtful_places_of(@from) { not @is_met_at(page, span) }
+
+  page.doubtful_places_of(@from).count(span => @would_rewrite(span.of(page.text)))
+}
+
 fn Change.would_rewrite(self, written: Str) -> Bool { not @is_value() or written != @text }
 
 // Counts the places that have what this change asks for.

@@ -68,6 +68,7 @@ pub fn edit_page(journal: Journal, wiki: Wiki, title: Str, on_save: fn()) -> Nex
       and last plans.combine returned made
       and save.batch.verdicts == made.verdicts
       and save.batch.steps == made.steps
+      and save.batch.left == made.left
   }
 
   claim Wiki.save.calls.size <= 1
@@ -90,7 +91,7 @@ pub fn edit_page(journal: Journal, wiki: Wiki, title: Str, on_save: fn()) -> Nex
   if not review_history(journal, wiki, page) { return :try_later }
 
   plan = plans.combine(page.text, requests, Desk.watch(page.id).reverts, Desk.disputes_for(title))
-  batch = Batch { page: title, verdicts: plan.verdicts, steps: plan.steps }
+  batch = Batch { page: title, verdicts: plan.verdicts, steps: plan.steps, left: plan.left }
   if not plan.needs_save() {
     settle(journal, batch)
     return :done

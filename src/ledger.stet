@@ -24,8 +24,14 @@ pub type Event =
 
 pub Event is Json { is_saved = true }
 
-// The verdicts on a page's oldest requests, in order.
-pub data Batch { page: Text, verdicts: List<Verdict>, steps: List<Step> = [] }
+// The verdicts on a page's oldest requests, in order. `left` is as in their plan. It's empty if
+// there was no plan, and in journals from before doubtful places were counted.
+pub data Batch {
+  page: Text,
+  verdicts: List<Verdict>,
+  steps: List<Step> = [],
+  left: List<Size> = [],
+}
 
 // `mark` is in the edit's summary, so the edit can be found if the wiki's answer is lost.
 pub data Save { batch: Batch, page_id: Int, base_revision: Int, mark: Text }
@@ -149,12 +155,14 @@ fn Ledger.settle(edit self, batch: Batch, revision: Int?) -> List<Report> {
 fn Ledger.reports_for(self, batch: Batch, revision: Int?) -> List<Report> {
   requests = @waiting.get(batch.page) else fail Inconsistent {}
   if batch.verdicts.size > requests.size { fail Inconsistent {} }
+  if not batch.left.is_empty() and batch.left.size != batch.verdicts.size { fail Inconsistent {} }
   List.filled_by(batch.verdicts.size, i => {
     verdict = batch.verdicts[i]
     Report {
       request: requests[i],
       verdict,
       revision: if verdict is :applied { revision } else { none },
+      left: if verdict is :applied and not batch.left.is_empty() { batch.left[i] } else { 0 },
     }
   })
 }

@@ -9,15 +9,33 @@ import ./verdicts { Verdict }
 
 // There's a verdict for each request, which stands once `text` is the page's text. If none of them
 // is `applied`, it already is. `steps` includes the changes that were superseded, so rules that
-// cancel each other out are noticed too.
-pub data Plan { text: Text, verdicts: List<Verdict>, steps: List<Step> }
+// cancel each other out are noticed too. `left` counts the doubtful places that needed each request
+// at its turn.
+pub data Plan { text: Text, verdicts: List<Verdict>, steps: List<Step>, left: List<Size> }
 
 pub fn Plan.needs_save(self) -> Bool { @verdicts.has(:applied) }
 
 // Returns the verdicts for a save that made no revision. What would have been unnecessary may have
 // been so only because of what was applied, so that ends in the same way.
 pub fn Plan.verdicts_without_save(self, instead: Verdict) -> List<Verdict> {
-  @verdicts.map(verdict => if verdict.outcome() is :refused { verdict } else { instead })
+  claim every i, verdict in result { verdict is not :nothing_to_change or @left[i] == 0 }
+
+  List.filled_by(@verdicts.size, i => {
+    if @verdicts[i].outcome() is :refused {
+      @verdicts[i]
+    } else {
+      unless_doubtful(instead, @left[i])
+    }
+  })
+}
+
+// Having nothing to change isn't the whole truth while doubtful places still need the change.
+fn unless_doubtful(verdict: Verdict, left: Size) -> Verdict {
+  if left > 0 and verdict is :nothing_to_change | :no_such_parameter {
+    :only_doubtful
+  } else {
+    verdict
+  }
 }
 
 // A person has reverted this very change, or a rename or a move to the same title.
@@ -142,7 +160,7 @@ pub fn combine(text: Str, requests: [Request], reverts: [Revert], take disputes:
   }
 
   original = Outline.of(text)
-  var draft = Draft.new(original, requests), steps = List<Step>()
+  var draft = Draft.new(original, requests), steps = List<Step>(), left = List<Size>()
   for index, request in requests {
     invariant adds_nothing_reverted(reverts, original, draft.page)
     invariant draft.verdicts.size == index
@@ -153,6 +171,7 @@ pub fn combine(text: Str, requests: [Request], reverts: [Revert], take disputes:
     invariant are_true(original, requests, draft.verdicts, reverts)
 
     spec earlier = draft.verdicts
+    left.push(request.change.left_in_doubt(draft.page))
     (verdict, changed) = attempt(request, draft.page, reverts, disputes)
     if changed is some(after) {
       if first_redone(reverts, draft.page, after) is some(revert) {
@@ -184,7 +203,7 @@ pub fn combine(text: Str, requests: [Request], reverts: [Revert], take disputes:
 
     superseded = footprints.superseded(draft.footprints)
     if superseded.is_empty() { break }
-    shorter = draft.without(superseded, original, requests, reverts)
+    shorter = draft.without(superseded, original, requests, reverts, left)
 
     // A link that keeps its spelling could complete a value that was reverted.
     if first_redone(reverts, original, shorter.page) is not none { break }
@@ -198,7 +217,7 @@ pub fn combine(text: Str, requests: [Request], reverts: [Revert], take disputes:
   }
 
   proof same_turns(requests.size, original, requests, at_turns, verdicts)
-  Plan { text: draft.page.text, verdicts, steps }
+  Plan { text: draft.page.text, verdicts, steps, left }
 }
 
 // Finds a reverted change whose result is in more places after than before. A value can hold a link
@@ -242,6 +261,7 @@ fn Draft.without(
   original: Outline,
   requests: [Request],
   reverts: [Revert],
+  left: [Size],
 ) -> Draft {
   proved require @verdicts.size == requests.size
   claim result.verdicts.size == requests.size
@@ -270,12 +290,13 @@ fn Draft.without(
       // This one got in before any suspension that the edit leads to.
       (verdict, changed) = attempt(request, draft.page, reverts, Disputes.new())
 
-      // This isn't the page that it found at its turn, where no revert stood in its way.
-      draft.add(
-        request,
-        if verdict is :reverted(_, _) { :nothing_to_change } else { verdict },
-        changed,
-      )
+      // This isn't the page that it found at its turn, which is the one that reverts and doubtful
+      // places are judged by.
+      if verdict is :applied | :no_such_parameter | :breaks_markup {
+        draft.add(request, verdict, changed)
+      } else {
+        draft.add(request, unless_doubtful(:nothing_to_change, left[index]), none)
+      }
     } else {
       draft.add(request, @verdicts[index], none)
     }
@@ -337,8 +358,8 @@ fn attempt(
         else return (:applied, after)
       (:reverted(revert.revision, revert.user), none)
     }
-    :nothing_to_change => (:nothing_to_change, none)
-    :no_such_parameter => (:no_such_parameter, none)
+    :nothing_to_change => (unless_doubtful(:nothing_to_change, change.left_in_doubt(page)), none)
+    :no_such_parameter => (unless_doubtful(:no_such_parameter, change.left_in_doubt(page)), none)
     :breaks_markup => (:breaks_markup, none)
   }
 }

@@ -89,6 +89,28 @@ test "a request isn't judged early if one before it may make it necessary" {
     == [:nothing_to_change]
 }
 
+test "doubtful places are counted at each request's turn" {
+  page = "[[A]] \{\{Item|damage=<ref>\n [[A]]\n</ref>}}"
+  rename = rename_link("A", "B")
+  twice = plan_for(page, [rename, rename])
+  expect twice.verdicts == [:applied, :only_doubtful] and twice.left == [1, 1]
+
+  // The first value takes the doubtful link away, though that value is left out in the end.
+  replaced = plan_for(page, [damage("1"), rename, rename, damage("2")])
+  expect replaced.verdicts == [:superseded, :applied, :nothing_to_change, :applied]
+  expect replaced.left == [0, 0, 0, 0] and replaced.text == `[[B]] {{Item|damage=2}}`
+}
+
+test "a rename that only undoes another is refused if a doubtful place needs it" {
+  plan = plan_for("[[A]]\n [[B]]", [rename_link("A", "B"), rename_link("B", "A")])
+  expect plan.verdicts == [:superseded, :only_doubtful]
+}
+
+test "a doubtful value that's already right needs no change" {
+  page = "\{\{Item|damage=7}}\n \{\{Item|damage=7}}"
+  expect plan_for(page, [damage("7")]).verdicts == [:nothing_to_change]
+}
+
 test "a reverted change is refused however it's spelled or reached, and the rest go ahead" {
   reverts =
     [rename_link("A", "B"), damage("2")].map(change => Revert { change, revision: 9, user: "Pat" })

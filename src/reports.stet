@@ -3,7 +3,8 @@ import json { Json }
 import ./requests { Request, Rule }
 import ./verdicts { Verdict }
 
-pub data Report { request: Request, verdict: Verdict, revision: Int? }
+// `left` counts the doubtful places that an applied request passed over.
+pub data Report { request: Request, verdict: Verdict, revision: Int?, left: Size }
 
 data Line is Json {
   id: Text,
@@ -13,6 +14,7 @@ data Line is Json {
   outcome: Text,
   reason: Text? = none,
   revision: Int? = none,
+  left: Size? = none,
 }
 
 fn line_for(request: Request, outcome: Str) -> Line {
@@ -22,7 +24,8 @@ fn line_for(request: Request, outcome: Str) -> Line {
 
 pub fn Report.line(self) -> Text {
   line = line_for(@request, @verdict.outcome().name)
-  json.encode(Line { ..line, reason: @verdict.reason(), revision: @revision })
+  left: Size? = if @left > 0 { @left } else { none }
+  json.encode(Line { ..line, reason: @verdict.reason(), revision: @revision, left })
 }
 
 pub fn waiting_line(request: Request) -> Text { json.encode(line_for(request, "waiting")) }

@@ -14,13 +14,14 @@ pub type Verdict =
   | reverted(revision: Int, user: Text?)
   | suspended(rival: Rule)
   | wiki_refused(code: Text)
+  | only_doubtful
 
 pub fn Verdict.outcome(self) -> Outcome {
   match self {
     :applied => :applied
     :nothing_to_change | :superseded => :unnecessary
     :no_such_page | :not_wikitext | :no_such_parameter | :breaks_markup => :refused
-    :reverted(_, _) | :suspended(_) | :wiki_refused(_) => :refused
+    :reverted(_, _) | :suspended(_) | :wiki_refused(_) | :only_doubtful => :refused
   }
 }
 
@@ -37,5 +38,6 @@ pub fn Verdict.reason(self) -> Text? {
     :suspended(rival) =>
       "this rule is suspended, since it and {rival.describe()} kept reversing each other"
     :wiki_refused(code) => "the wiki refused: {code}"
+    :only_doubtful => "only text that may be quoted code needs this change"
   }
 }

@@ -36,6 +36,7 @@ check("500 renames that values overwrite", renames + values, "applied", overwrit
 # A vandal's page mustn't hold up the queue.
 brackets = [("{{a|", "}}"), ("{{a", "}}"), ("{{a|b", "=}}"), ("[[a", "]]"), ("[[a#", "]]"), ("{", "}"), ("{{", "")]
 tags = [("<ref>", ""), ("<ref>", "</ref>"), ("<code>", "</code>"), ("<!---->", ""), ("<pre>", "</"), ("\n {{", ""), ("{{<!---->", "}}")]
+tags += [("<pre>", ""), ("<pre ", ""), ("<ref ", ""), ("<code>", ""), ("{{code|", "}}"), ("\n [[A]]", "")]
 for number, (opening, closing) in enumerate(brackets + tags):
     depth = largest // len(opening + closing) - 5
     wiki.write(f"Mess {number}", "[[A]]\n" + opening * depth + closing * depth)
