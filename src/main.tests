@@ -437,6 +437,34 @@ test "if a person makes the sure part of a change first, the doubtful part is st
   })
 }
 
+// ## Redirects
+
+fn redirect_to(title: Str) -> Text {
+  "\"refused\",\"reason\":\"the page is a redirect to {title}\""
+}
+
+test "a request whose page is moved while it waits is refused" {
+  with_queue(() => {
+    Peers.write("Axe", `[[Old mine]] {{Item|damage=5}}`)
+    submit_all([each(rename_mine(), set_damage("", "Axe", "7"))])
+    running = start_command("run q --until-idle --saves-per-minute 1")
+    wait(each(0s, 30s))  // It's moved before the page is checked, or before its turn to be saved.
+    Peers.pages[0].title = "Axe (tool)"
+    Peers.write("Axe", "#REDIRECT [[Axe (tool)]]")
+    expect running.wait_for_exit(2m) == 0 and Peers.save_times.is_empty()
+    expect running.stdout().ends_with("{redirect_to("Axe (tool)")}}\n")
+  })
+}
+
+test "a redirect can be edited" {
+  with_queue(() => {
+    Peers.write("Axe", "#REDIRECT [[Old mine]]")
+    expect answer_to(rename_mine()) == `"applied","revision":2`
+    expect answer_to(rename_mine()) == unnecessary
+      and Peers.text("Axe") == "#REDIRECT [[Deep mine]]"
+  })
+}
+
 // ## Reverts
 
 test "a change that a person reverted is never made again" {
