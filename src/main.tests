@@ -43,6 +43,9 @@ fn answer_to(line: Text) -> Text {
 
 const unnecessary = `"unnecessary","reason":"nothing outside quoted code needs this change"`
 
+const no_such_parameter =
+  `"refused","reason":"no call of the template on this page has that parameter"`
+
 fn rename_mine() -> Text { rename("", "Axe", "Old mine", "Deep mine") }
 
 type Mishap = nothing | conflict | lost_answer | lost_save | rate_limit | refusal | slow_answer
@@ -395,16 +398,20 @@ test "an applied request says how many doubtful places it left" {
 
 type Kind = link | category | value
 
-test "whatever a page is made of, each place is changed, reported or surely quoted" (
-  page: List<Passage>,
-  kind: Kind,
-) {
-  (outdated, up_to_date, line) = match kind {
+// Returns a text, what it should become, and the request for that.
+fn work_of(kind: Kind) -> (Text, Text, Text) {
+  match kind {
     :link => ("[[Old mine]]", "[[Deep mine]]", rename_mine())
     :category => ("[[Category:A]]", "[[Category:B]]", move("", "Axe", "A", "B"))
     :value => (`{{Item|damage=5}}`, `{{Item|damage=7}}`, set_damage("", "Axe", "7"))
   }
+}
 
+test "whatever a page is made of, each place is changed, reported or surely quoted" (
+  page: List<Passage>,
+  kind: Kind,
+) {
+  (outdated, up_to_date, line) = work_of(kind)
   (sure, left) = (passages.count(page, :sure), passages.count(page, :doubtful))
   with_queue(() => {
     Peers.write("Axe", "{up_to_date}\n{passages.render(page, outdated, up_to_date, false)}")
@@ -453,6 +460,39 @@ test "a request whose page is moved while it waits is refused" {
     Peers.write("Axe", "#REDIRECT [[Axe (tool)]]")
     expect running.wait_for_exit(2m) == 0 and Peers.save_times.is_empty()
     expect running.stdout().ends_with("{redirect_to("Axe (tool)")}}\n")
+  })
+}
+
+// The ways to begin a page with a link to Axe (tool), and whether the wiki takes each for a
+// redirect.
+table Opening | text: Str                              | is_redirect: Bool {
+  usual       | "#REDIRECT [[Axe (tool)]]"             | true
+  small       | "#redirect[[axe_(tool)]]"              | true
+  spaced      | "\n\n#Redirect :\n[[ :Axe (tool) ]]"   | true
+  section     | "#REDIRECT [[Axe (tool)#Stats|stats]]" | true
+  late        | "See #REDIRECT [[Axe (tool)]]"         | false
+  in_words    | "#Redirect readers to [[Axe (tool)]]"  | false
+  commented   | "<!-- x -->#REDIRECT [[Axe (tool)]]"   | false
+  untitled    | "#REDIRECT [[]] [[Axe (tool)]]"        | false
+  unclosed    | "#REDIRECT [[Axe (tool)\n]]"           | false
+}
+
+type Holds = nothing | outdated | doubtful | result
+
+test "on a redirect, a request is only unnecessary if its result is there" {
+  (opening, kind, holds) = (each(Opening.all), each(Kind.all), each(Holds.all))
+  (outdated, up_to_date, line) = work_of(kind)
+  (rest, expected): (Text, Text) = match holds {
+    :outdated => (outdated, `"applied","revision":2`)
+    :doubtful => (" {outdated}", doubtful)
+    :result => (up_to_date, unnecessary)
+    :nothing if opening.is_redirect => ("", redirect_to("Axe (tool)"))
+    :nothing => ("", if kind is :value { no_such_parameter } else { unnecessary })
+  }
+
+  with_queue(() => {
+    Peers.write("Axe", "{opening.text}\n{rest}")
+    expect answer_to(line) == expected
   })
 }
 
