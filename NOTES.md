@@ -33,7 +33,8 @@ SPEC.md is a brief, so these are decisions that the owner may want to change.
 - It's also doubtful after a quoting tag that's never closed, or a known tag with no `>`, to the end of the page or of the `<ref>` or such that holds the tag. So are the values of a call, and the title of a link, with such a tag inside, unless that's code, tt, kbd or samp.
 - Titles match regardless of underscores, extra spaces, invisible direction marks and the case of the first letter. Only the standard English namespaces are known. Redirects, relative links, and titles written with HTML entities or percent signs aren't resolved.
 - A request with a title of over 255 bytes, not counting its namespace, is malformed.
-- Pages are never created, and those that aren't wikitext, such as Lua modules, are never edited. A request for a redirect is about the redirect itself.
+- Pages are never created, and those that aren't wikitext, such as Lua modules, are never edited.
+- A redirect is a page that starts with `#REDIRECT`, in any case, and a link. The word in other languages isn't known. The reason gives the link's title without any section. If a doubtful place on a redirect needs a request, that's the reason instead.
 
 ### Outcomes
 - A page's requests take effect in the order that they came. One is unnecessary if later requests in the same edit overwrite all that it wrote, or rename it back. That includes a rename inside a value that's then set, and a circle of any length. But a swap that's made twice counts as applied if the page is saved, since none of its renames can be left out alone.

@@ -3,6 +3,7 @@ import ./changes { Change }
 import ./disputes { Disputes, Step }
 import ./footprints { Footprint }
 import ./outline { Outline, Subject }
+import ./redirects
 import ./requests { Request }
 import ./reverts { Revert }
 import ./verdicts { Verdict }
@@ -31,11 +32,7 @@ pub fn Plan.verdicts_without_save(self, instead: Verdict) -> List<Verdict> {
 
 // Having nothing to change isn't the whole truth while doubtful places still need the change.
 fn unless_doubtful(verdict: Verdict, left: Size) -> Verdict {
-  if left > 0 and verdict is :nothing_to_change | :no_such_parameter {
-    :only_doubtful
-  } else {
-    verdict
-  }
+  if left > 0 and verdict is :nothing_to_change { :only_doubtful } else { verdict }
 }
 
 // A person has reverted this very change, or a rename or a move to the same title.
@@ -290,8 +287,8 @@ fn Draft.without(
       // This one got in before any suspension that the edit leads to.
       (verdict, changed) = attempt(request, draft.page, reverts, Disputes.new())
 
-      // This isn't the page that it found at its turn, which is the one that reverts and doubtful
-      // places are judged by.
+      // This isn't the page that it found at its turn, which is the one that reverts, doubtful
+      // places and redirects are judged by.
       if verdict is :applied | :no_such_parameter | :breaks_markup {
         draft.add(request, verdict, changed)
       } else {
@@ -358,8 +355,19 @@ fn attempt(
         else return (:applied, after)
       (:reverted(revert.revision, revert.user), none)
     }
-    :nothing_to_change => (unless_doubtful(:nothing_to_change, change.left_in_doubt(page)), none)
-    :no_such_parameter => (unless_doubtful(:no_such_parameter, change.left_in_doubt(page)), none)
+    :nothing_to_change => (explained(:nothing_to_change, change, page), none)
+    :no_such_parameter => (explained(:no_such_parameter, change, page), none)
     :breaks_markup => (:breaks_markup, none)
   }
+}
+
+// Returns the verdict for a change that finds nothing to rewrite. That's `plain` unless the work
+// may still be there to do, in a doubtful place or on the page that a redirect leads to.
+fn explained(take plain: Verdict, change: Change, page: Outline) -> Verdict {
+  if change.left_in_doubt(page) > 0 { return :only_doubtful }
+  if change.fulfilled(page) == 0 and redirects.target(page.text) is some(target) {
+    return :redirect(target)
+  }
+
+  plain
 }

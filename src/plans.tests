@@ -111,6 +111,14 @@ test "a doubtful value that's already right needs no change" {
   expect plan_for(page, [damage("7")]).verdicts == [:nothing_to_change]
 }
 
+test "a redirect is judged at each request's turn" {
+  circle = [rename_link("A", "B"), rename_link("B", "C"), rename_link("C", "A")]
+  expect plan_for("#REDIRECT [[A]]", circle).verdicts
+    == [:superseded, :nothing_to_change, :nothing_to_change]
+  expect plan_for("#REDIRECT [[A]]", [circle[0], circle[0], damage("7")]).verdicts
+    == [:applied, :nothing_to_change, :redirect("B")]
+}
+
 test "a reverted change is refused however it's spelled or reached, and the rest go ahead" {
   reverts =
     [rename_link("A", "B"), damage("2")].map(change => Revert { change, revision: 9, user: "Pat" })

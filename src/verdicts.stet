@@ -15,13 +15,15 @@ pub type Verdict =
   | suspended(rival: Rule)
   | wiki_refused(code: Text)
   | only_doubtful
+  | redirect(target: Text)
 
 pub fn Verdict.outcome(self) -> Outcome {
   match self {
     :applied => :applied
     :nothing_to_change | :superseded => :unnecessary
     :no_such_page | :not_wikitext | :no_such_parameter | :breaks_markup => :refused
-    :reverted(_, _) | :suspended(_) | :wiki_refused(_) | :only_doubtful => :refused
+    :reverted(_, _) | :suspended(_) | :wiki_refused(_) => :refused
+    :only_doubtful | :redirect(_) => :refused
   }
 }
 
@@ -39,5 +41,6 @@ pub fn Verdict.reason(self) -> Text? {
       "this rule is suspended, since it and {rival.describe()} kept reversing each other"
     :wiki_refused(code) => "the wiki refused: {code}"
     :only_doubtful => "only text that may be quoted code needs this change"
+    :redirect(target) => "the page is a redirect to {target}"
   }
 }
