@@ -19,6 +19,8 @@ pub shared type FakeWiki {
   pub save_errors: List<Text> = [],
   // Every save of one of these pages gets this answer.
   pub refusals: Map<Text, Text> = Map(),
+  // Without this right, all the remaining saves get permissiondenied.
+  pub may_edit: Bool = true,
   pub saves_to_ignore: Int = 0,
   pub last_ignored: Text = "",
   // A person writes this text just before the next time that a history is read.
@@ -59,6 +61,9 @@ pub FakeWiki is Peers {
 
     body = if request.query.get("meta") == "tokens" {
       `{"query":{"tokens":{"csrftoken":"t+\\"}}}`
+    } else if request.query.get("meta") == "userinfo" {
+      expect request.query.get("uiprop") == "rights"
+      @rights()
     } else if request.query.get("titles") is some(title) {
       @latest(title)
     } else {
@@ -69,6 +74,11 @@ pub FakeWiki is Peers {
 
     FakeResponse { body }
   }
+}
+
+fn FakeWiki.rights(self) -> Text {
+  more = if @may_edit { `,"edit"` } else { "" }
+  `{"query":{"userinfo":{"id":7,"name":"Queue","rights":["read","editmyoptions"` + more + "]}}}"
 }
 
 fn FakeWiki.post(edit self, request: PeerRequest) -> FakeResponse {
@@ -103,6 +113,7 @@ fn FakeWiki.save(edit self, form: Str) -> Text {
   id = number(form, "pageid")
   if not @interruptions.is_empty() { @add_revision(id, "Pat", @interruptions.remove(0), "") }
   if @refusals.get(@pages[id].title) is some(answer) { return answer }
+  if not @may_edit { return error("permissiondenied") }
   if not @save_errors.is_empty() { return error(@save_errors.remove(0)) }
 
   revisions = copy @pages[id].revisions

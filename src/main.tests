@@ -361,6 +361,32 @@ test "a block from the whole wiki stops the worker, and refuses no request" {
   })
 }
 
+const denied = `{"error":{"code":"permissiondenied"}}`
+
+test "a token that may not edit stops the worker, and a good one finishes the work" {
+  with_queue(() => {
+    submit_for_pages(3)
+    Peers.may_edit = false
+    result = run_command("run q --until-idle")
+    expect result.exit_code == 3 and result.stderr.contains("doesn't accept this account")
+    expect reported() == ":waiting :waiting :waiting"
+
+    // No save is left in doubt, which would hold its page up for minutes.
+    Peers.may_edit = true
+    expect start_command("run q --until-idle").wait_for_exit(1m) == 0
+    expect reported() == ":applied :applied :applied"
+  })
+}
+
+test "an account that may edit is only denied that one page" {
+  with_queue(() => {
+    for page in 0..3 { Peers.write("P{page}", "[[A]]") }
+    Peers.refusals["P1"] = denied
+    expect work_on(List.filled_by(3, page => rename("{page}", "P{page}", "A", "B")))
+      == "0:applied 1:refused 2:applied"
+  })
+}
+
 // ## Doubtful places
 
 const doubtful = `"refused","reason":"only text that may be quoted code needs this change"`
