@@ -21,6 +21,10 @@ pub shared type FakeWiki {
   pub refusals: Map<Text, Text> = Map(),
   // Without this right, all the remaining saves get permissiondenied.
   pub may_edit: Bool = true,
+  // Each question about the account's rights gets one of these answers instead.
+  pub wrong_rights: List<Text> = [],
+  // Every read of one of these pages gets permissiondenied.
+  pub unreadable: Set<Text> = Set(),
   pub saves_to_ignore: Int = 0,
   pub last_ignored: Text = "",
   // A person writes this text just before the next time that a history is read.
@@ -76,7 +80,8 @@ pub FakeWiki is Peers {
   }
 }
 
-fn FakeWiki.rights(self) -> Text {
+fn FakeWiki.rights(edit self) -> Text {
+  if not @wrong_rights.is_empty() { return @wrong_rights.remove(0) }
   more = if @may_edit { `,"edit"` } else { "" }
   `{"query":{"userinfo":{"id":7,"name":"Queue","rights":["read","editmyoptions"` + more + "]}}}"
 }
@@ -129,6 +134,7 @@ fn FakeWiki.save(edit self, form: Str) -> Text {
 }
 
 fn FakeWiki.latest(self, title: Str) -> Text {
+  if @unreadable.has(title) { return error("permissiondenied") }
   id = @id_of(title) else return `{"query":{"pages":[{"missing":true}]}}`
   revisions = @pages[id].revisions
   "\{\"query\":{@page_json(id, revisions.last_items(1))}}"

@@ -327,6 +327,7 @@ table Obstacle | answer: Str {
   too_big      | `{"error":{"code":"contenttoobig"}}`
   captcha      | `{"edit":{"result":"Failure","captcha":{}}}`
   block        | partial_block
+  no_access    | denied
   autoblock    | `{"error":{"code":"autoblocked","blockinfo":{"blockpartial":true}}}`
 }
 
@@ -375,6 +376,52 @@ test "a token that may not edit stops the worker, and a good one finishes the wo
     Peers.may_edit = true
     expect start_command("run q --until-idle").wait_for_exit(1m) == 0
     expect reported() == ":applied :applied :applied"
+  })
+}
+
+// The ways in which a wiki keeps an account from editing any page.
+type Lockout = saves_denied | reads_denied | blocked | email_unconfirmed
+
+// What it may answer, instead of the account's rights.
+table Evasion | answer: Str {
+  lagging     | `{"error":{"code":"maxlag"}}`
+  refusing    | denied
+  no_rights   | `{"query":{"userinfo":{"id":7}}}`
+  garbled     | "<html>"
+}
+
+type Evasions = List<Evasion> where it.size <= 3
+
+test "whatever keeps the account from editing, no request is lost" (
+  lockout: Lockout,
+  evasions: Evasions,
+) {
+  with_queue(() => {
+    submit_for_pages(2)
+    Peers.wrong_rights = evasions.map(evasion => copy evasion.answer)
+    Peers.may_edit = lockout is not :saves_denied | :reads_denied
+    for page in ["P0", "P1"] {
+      match lockout {
+        :saves_denied => {}
+        :reads_denied => _ = Peers.unreadable.add(page)
+        :blocked => Peers.refusals[page] = `{"error":{"code":"blocked"}}`
+        :email_unconfirmed => Peers.refusals[page] = `{"error":{"code":"confirmemail"}}`
+      }
+    }
+
+    expect run_command("run q --until-idle").exit_code == 3 and reported() == ":waiting :waiting"
+  })
+}
+
+test "a page that's denied is refused once the wiki says that the account may edit" (
+  is_readable: Bool,
+  evasions: Evasions,
+) {
+  with_queue(() => {
+    submit_for_pages(2)
+    Peers.wrong_rights = evasions.map(evasion => copy evasion.answer)
+    if is_readable { Peers.refusals["P0"] = denied } else { Peers.unreadable.add("P0") }
+    expect work_on([]) == ":applied :refused" and Peers.wrong_rights.is_empty()
   })
 }
 
