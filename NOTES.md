@@ -12,7 +12,7 @@ SPEC.md is a brief, so these are decisions that the owner may want to change.
 - **Is a merge a conflict?** Not if the wiki can merge it. A person's edit is kept, but if it wraps a passage in `<pre>` just as the queue saves, the change lands in their quoted code.
 - **Which namespaces does the wiki have?** None of its own is known. "Guide:axe" and "Guide:Axe" get separate edits, and a fight between rules that spell the page differently isn't noticed. That needs a list from the owner, or from the wiki.
 - **Should one bad request sink its edit?** It does, as with a spam link. Trying the others apart would cost more saves.
-- **Which refusals are about the account?** `permissiondenied` is taken to be about the page, so a token that may not edit gets every request refused. Status 403 is taken for a wiki that's down, so an edit that a firewall always rejects waits for ever. No command withdraws a request.
+- **Which refusals are about the account?** Status 403 is taken for a wiki that's down, so an edit that a firewall always rejects waits for ever. No command withdraws a request.
 
 ## Rules that must always hold
 1. My edit is never overwritten by a save that's based on older text.
@@ -43,7 +43,8 @@ SPEC.md is a brief, so these are decisions that the owner may want to change.
 - Damage to the journal's last record can't be told from a crash during its writing, so that record is dropped without a warning.
 - Ids aren't checked for repeats. A request that's sent twice gets two reports.
 - If the wiki refuses an edit, as it does for a protected page, a block from that page or a spam link, all the requests in that edit are refused.
-- While the wiki is down or busy, requests wait, however long that takes. If it rejects the account, the worker exits and they go on waiting.
+- While the wiki is down or busy, requests wait, however long that takes. If it rejects the account, as it does one whose e-mail address has to be confirmed, the worker exits with 3 and they go on waiting.
+- After `permissiondenied`, on a read or a save, the wiki is asked for the account's rights. With `edit`, only that page's requests are refused, and without it the account is rejected. Until the wiki says which, they wait.
 
 ### Saves
 - Saves are evenly spaced, and failed ones count. The first waits for a full interval after the worker starts. A save counts when it's sent, even if the wiki gets to it much later.

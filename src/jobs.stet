@@ -113,6 +113,7 @@ pub fn edit_page(journal: Journal, wiki: Wiki, title: Str, on_save: fn()) -> Nex
       on_save()
       if trouble is not :no_answer(_) { desk.commit(journal, :not_saved(title)) }
       :refused(code) = trouble else fail trouble
+      wiki.check_refusal(code)
       settle(journal, Batch { ..batch, verdicts: plan.verdicts_without_save(:wiki_refused(code)) })
       return :done
     }
@@ -186,7 +187,10 @@ fn fetch(journal: Journal, wiki: Wiki, title: Str, requests: [Request]) -> Page?
     :found(page) => return page
     :missing => :no_such_page
     :not_wikitext => :not_wikitext
-    :forbidden(code) => :wiki_refused(code)
+    :forbidden(code) => {
+      wiki.check_refusal(code)
+      :wiki_refused(code)
+    }
   }
 
   settle(journal, Batch { page: title, verdicts: List.filled(requests.size, refusal) })

@@ -122,6 +122,19 @@ pub fn Wiki.edit_token(self) -> Text fails Trouble {
   answer.at("query").at("tokens").at("csrftoken").text() catch e { fail Trouble.no_answer("{e}") }
 }
 
+// Fails unless a refusal is just about its page. The wiki has one code for a page that's denied to
+// the account and for an account that may edit nothing, so that takes a look at the account's
+// rights.
+pub fn Wiki.check_refusal(self, code: Str) fails Trouble {
+  if code != "permissiondenied" { return }
+  answer = @get("?action=query&meta=userinfo&uiprop=rights")
+  rights = answer.at("query").at("userinfo").at("rights").list(right => copy right.text()) catch e {
+    fail Trouble.no_answer("{e}")
+  }
+
+  if not rights.has("edit") { fail Trouble.locked_out(code) }
+}
+
 // `no_change` means that someone else had already made the same edit.
 pub type Saved = revision(Int) | no_change | conflict
 
@@ -199,8 +212,8 @@ fn trouble_with(code: Str, pause: Duration) -> Trouble {
   if code.starts_with("mwoauth-") { return :locked_out(code) }
   match code {
     "maxlag" | "ratelimited" | "readonly" | "badtoken" => :busy("{code}", pause)
-    "assertuserfailed" | "blocked" | "autoblocked" | "readapidenied" | "writeapidenied" =>
-      :locked_out(code)
+    "assertuserfailed" | "blocked" | "autoblocked" | "readapidenied" | "writeapidenied"
+      | "confirmemail" => :locked_out(code)
     else => :refused(code)
   }
 }
