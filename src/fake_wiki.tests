@@ -33,7 +33,17 @@ pub shared type FakeWiki {
   pub save_delay: Duration = 0s,
 }
 
-fn FakeWiki.id_of(self, title: Str) -> Int? { @pages.find_where(page => page.title == title) }
+// It has a namespace of its own, Guide, whose name ignores case, as does the letter after it.
+fn FakeWiki.id_of(self, written: Str) -> Int? {
+  (prefix, rest) = written.cut(':')
+  title = if prefix.equals_no_case_ascii("Guide") and rest is some(name) {
+    "Guide:{name[..1].upper_ascii()}{name[1..]}"
+  } else {
+    copy written
+  }
+
+  @pages.find_where(page => page.title == title)
+}
 
 // A person's edit, which creates the page if need be.
 pub fn FakeWiki.write(edit self, title: Str, text: Str) {

@@ -812,6 +812,22 @@ test "rules that cancel out within each edit are noticed, and cost no save" {
   })
 }
 
+test "rules that fight over a page are suspended, though each spells it differently" {
+  with_queue(() => {
+    Peers.write("Guide:Axe", "[[X]]")
+    both = [
+      rename("", "Guide:axe", "X", "Y", bot: "P"),
+      rename("", "Guide:Axe", "Y", "X", bot: "Q"),
+    ]
+    for turn in 0..5 { expect work_on([both[turn % 2]]) == ":applied" }
+    for turn in 5..7 {
+      expect answer_to(both[turn % 2]).contains("this rule is suspended")
+    }
+
+    expect run_command("suspended q").stdout.lines().size == 2 and Peers.save_times.size == 5
+  })
+}
+
 type Wishes = List<(Bot, Wish)> where 1 <= it.size <= 6
 type Passing = Mishap where it is not :refusal
 type Round = edit_with(Wishes, Passing) | resume(Bot)
