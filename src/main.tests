@@ -723,8 +723,9 @@ test "the queue agrees with a plain model of one value" (actions: Actions) {
 }
 
 // Submits each request for its bot, and returns their outcomes in the same order.
-fn outcomes_of(asks: [(Text, sheets.Ask)]) -> List<Outcome> {
-  printed = work_on(List.filled_by(asks.size, i => asks[i].1.line("{i.zero_pad(2)}", asks[i].0)))
+fn outcomes_of(page: Str, asks: [(Text, sheets.Ask)]) -> List<Outcome> {
+  printed =
+    work_on(List.filled_by(asks.size, i => asks[i].1.line("{i.zero_pad(2)}", asks[i].0, page)))
   found = printed.words().filter_map(word => Outcome.from_name(word[3..]))
   expect found.size == asks.size
   found
@@ -743,7 +744,7 @@ fn play_turns(links: [Title; 3], turns: [(Turn, Bool)]) {
           Peers.answers_to_lose = if loses_answer { 1 } else { 0 }
           asks = model.asks_for(bots)
           edits = Peers.bot_edits("Axe")
-          ended = outcomes_of(asks.map(ask => (copy "Ann", ask)))
+          ended = outcomes_of("Axe", asks.map(ask => (copy "Ann", ask)))
           model.check_edit(asks, ended, Peers.text("Axe"))
           expect Peers.bot_edits("Axe") == edits + if ended.has(:applied) { 1 } else { 0 }
         }
@@ -830,26 +831,36 @@ test "rules that fight over a page are suspended, though each spells it differen
 
 type Wishes = List<(Bot, Wish)> where 1 <= it.size <= 6
 type Passing = Mishap where it is not :refusal
-type Round = edit_with(Wishes, Passing) | resume(Bot)
+type Round = edit_with(Wishes, Passing, Name) | resume(Bot)
 type Rounds = List<Round> where it.size <= 10
+
+// What a round's requests call the page. It's moved first, if that's what it takes.
+table Name | title: Str  | stored: Str {
+  exact    | "Guide:Axe" | "Guide:Axe"
+  small    | "Guide:axe" | "Guide:Axe"
+  shouted  | "GUIDE:Axe" | "Guide:Axe"
+  moved    | "Hatchet"   | "Hatchet"
+}
 
 // No mishap may count a redo twice, or lose one.
 fn play_rounds(rounds: [Round]) {
   with_queue(() => {
     links = [Link { title: :a }, Link { title: :c }, Link { title: :c }]
     var model = Fights.new(Sheet { links, category: :a, chance: :a })
-    Peers.write("Axe", model.sheet.text())
+    Peers.write("Guide:Axe", model.sheet.text())
     submit_all([])
     for number, round in rounds {
       match round {
-        :edit_with(wishes, mishap) => {
+        :edit_with(wishes, mishap, name) => {
+          Peers.pages[0].title = name.stored
           arrange(mishap, model.sheet.text() + " More.".repeat(number + 1))
-          ended = outcomes_of(wishes.map(((bot, wish)) => (copy bot.name, copy wish.ask)))
+          ended =
+            outcomes_of(name.title, wishes.map(((bot, wish)) => (copy bot.name, copy wish.ask)))
           for index, (bot, wish) in wishes {
             expect model.play(bot, wish) == (ended[index] is not :refused)
           }
 
-          expect Peers.text("Axe").replace(" More.", "") == model.sheet.text()
+          expect Peers.text(name.title).replace(" More.", "") == model.sheet.text()
         }
         :resume(bot) => {
           expect run_command("resume q {bot.name} main").exit_code
@@ -874,9 +885,18 @@ test "suspensions agree with a plain model, whatever happens to the saves" (roun
 
 test "the third redo suspends both rules, though every save goes wrong at first" {
   mishap = each(Mishap.all.filter(any_one => any_one is not :refusal))
-  ann: Round = :edit_with([(:ann, :a_to_b)], mishap)
-  bo: Round = :edit_with([(:bo, :b_to_a)], mishap)
+  ann: Round = :edit_with([(:ann, :a_to_b)], mishap, :exact)
+  bo: Round = :edit_with([(:bo, :b_to_a)], mishap, :exact)
   play_rounds([ann, bo, ann, bo, ann, bo, :resume(:bo), bo, ann, :resume(:ann), ann])
+}
+
+test "the third redo suspends both rules, whatever each calls the page, with or without saves" {
+  (one, other) = (each(Name.all), each(Name.all))
+  ann: Round = :edit_with([(:ann, :a_to_b)], :nothing, one)
+  bo: Round = :edit_with([(:bo, :b_to_a)], :nothing, other)
+  both: Wishes = [(:ann, :a_to_b), (:bo, :b_to_a)]
+  canceled = [one, other, one].map(name => Round.edit_with(both, :nothing, name))
+  if each(true, false) { play_rounds([ann, bo, ann, bo, ann, bo]) } else { play_rounds(canceled) }
 }
 
 // ## Failures

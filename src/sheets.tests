@@ -46,8 +46,8 @@ pub fn Ask.change(self) -> Change {
   }
 }
 
-// The line that a bot would send, for the page Axe.
-pub fn Ask.line(self, id: Str, bot: Str) -> Text {
+// The line that a bot would send.
+pub fn Ask.line(self, id: Str, bot: Str, page: Str) -> Text {
   change = @change()
   fields: List<(Text, Text)> = match change.from {
     :link(from) => [("action", "rename_link"), ("from", from), ("to", change.text)]
@@ -60,7 +60,7 @@ pub fn Ask.line(self, id: Str, bot: Str) -> Text {
     ]
   }
 
-  helpers.request(id, bot, "Axe", fields.map(((name, value)) => (name[..], value[..])))
+  helpers.request(id, bot, page, fields.map(((name, value)) => (name[..], value[..])))
 }
 
 pub fn Ask.is_valid(self) -> Bool {
