@@ -10,7 +10,6 @@ SPEC.md is a brief, so these are decisions that the owner may want to change.
 - **How much does a revert bar?** Any request that would add the reverted link, category or value anywhere on that page, for good. One correction of a value also bars every other value that the queue has ever set there. A narrower bar would refuse less, but some reverted edits would come back.
 - **Should a revert outlive its page?** It doesn't: a page that's deleted and made anew gets the change again.
 - **Is a merge a conflict?** Not if the wiki can merge it. A person's edit is kept, but if it wraps a passage in `<pre>` just as the queue saves, the change lands in their quoted code.
-- **Which namespaces does the wiki have?** None of its own is known. "Guide:axe" and "Guide:Axe" get separate edits, and a fight between rules that spell the page differently isn't noticed. That needs a list from the owner, or from the wiki.
 - **Should one bad request sink its edit?** It does, as with a spam link. Trying the others apart would cost more saves.
 - **Which refusals are about the account?** Status 403 is taken for a wiki that's down, so an edit that a firewall always rejects waits for ever. No command withdraws a request.
 
@@ -55,6 +54,7 @@ SPEC.md is a brief, so these are decisions that the owner may want to change.
 - A revert holds for that page, even after it's moved, and for every bot. It also bars any other request that would add what the change wrote: a link to that title, that category or that value. So a value can't bring back a reverted link, nor a rename a reverted value. Nothing lifts it, but a person can make the change by hand.
 - An edit that reverts one change also reverts each other one whose result it takes away, as a rollback does. Undoing a swap reverts every rename among its titles.
 - If hidden or deleted revisions make it unclear what happened, a change that's needed again counts as reverted.
+- A fight follows the wiki's page, however its title is spelled, and after it's moved. But spellings that only the wiki knows to be the same, such as "Guide:axe" and "Guide:Axe", may get separate edits.
 - Both rules in a fight are suspended, on all pages. Their requests are refused, and have to be sent again after `resume`, which lifts one rule at a time.
 - A change that its own rule undid is forgotten, so making it again isn't a redo. Changes that cancel out within an edit count, and so do those in an edit that the wiki refuses.
 - Redos don't expire, so two rules that switch a value back and forth on purpose get suspended too. Give both jobs one rule name to avoid that.

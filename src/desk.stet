@@ -95,10 +95,10 @@ fn State.watch(self, page_id: Int) -> Watch {
   @ledger.watches.get(page_id) else Watch.new()
 }
 
-fn State.disputes_for(self, page: Str) -> Disputes {
+fn State.disputes_for(self, title: Str, page_id: Int) -> Disputes {
   claim identical(result.suspended, @ledger.disputes.suspended)
 
-  @ledger.disputes.for_page(page)
+  @ledger.disputes.for_page(title, page_id)
 }
 
 fn State.next_due(self, line: Line) -> MonotonicTime { @schedule.next_due(line) }

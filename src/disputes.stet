@@ -11,12 +11,15 @@ pub data Move { rule: Rule, change: Change }
 // A move that was made on a page, and the earlier ones there that it undid.
 pub data Step { move: Move, undone: List<Move> }
 
+// A page goes by its id, since it can have several titles. Older journals only give a title.
+pub type PageKey = id(Int) | title(Text)
+
 pub type Disputes {
   // Each suspended rule, with the one that it was fighting.
   pub readonly suspended: Map<Rule, Rule> = Map(),
   redos: Map<(Rule, Rule), Int> = Map(),
   // The moves on each page, with the rule that has undone each one, if any has.
-  moves: Map<Text, Map<Move, Rule?>> = Map(),
+  moves: Map<PageKey, Map<Move, Rule?>> = Map(),
 }
   // A pair of rules has one count, whichever of them redoes a change, and it never gets to three.
   claim every (first, second), count in @redos {
@@ -36,39 +39,74 @@ spec fn Disputes.redos_between(self, a: Rule, b: Rule) -> Int {
   @redos.get((a, b)) else @redos.get((b, a)) else 0
 }
 
-spec fn Disputes.has_move(self, page: Str, move: Move) -> Bool {
+spec fn Disputes.has_move(self, page: PageKey, move: Move) -> Bool {
   @moves.get(page) is some(moves) and moves.has(move)
 }
 
 // The rule that has undone a move since it was last made, if any has.
-spec fn Disputes.undoer_of(self, page: Str, move: Move) -> Rule? {
+spec fn Disputes.undoer_of(self, page: PageKey, move: Move) -> Rule? {
   try (try @moves.get(page)).get(move)
 }
 
 // Returns a copy that's enough for planning one page's edit.
-pub fn Disputes.for_page(self, page: Str) -> Disputes {
+pub fn Disputes.for_page(self, title: Str, id: Int) -> Disputes {
   claim identical(result.suspended, @suspended) and identical(result.redos, @redos)
-  claim identical(result.moves.get(page), @moves.get(page))
+  claim result.has_joined(self, title, id)
 
   var part = Disputes { suspended: @suspended, redos: @redos }
-  if @moves.get(page) is some(moves) { part.moves[page] = moves }
+  if @moves.get(:id(id)) is some(moves) { part.moves[:id(id)] = moves }
+  if @moves.get(:title(title)) is some(moves) { part.moves[:title(title)] = moves }
+  part.identify(title, id)
   part
+}
+
+// The page has the moves that it had, and any others that were known by this title.
+spec fn Disputes.has_joined(self, before: Disputes, title: Str, id: Int) -> Bool {
+  every move: Move {
+    @has_move(:id(id), move)
+        == (before.has_move(:id(id), move) or before.has_move(:title(title), move))
+      and @undoer_of(:id(id), move)
+        == if before.has_move(:id(id), move) {
+          before.undoer_of(:id(id), move)
+        } else {
+          before.undoer_of(:title(title), move)
+        }
+  }
+}
+
+// Gives a page the moves that an older journal has under its title, so a fight there goes on.
+pub fn Disputes.identify(edit self, title: Str, id: Int) {
+  claim identical(@suspended, old @suspended) and identical(@redos, old @redos)
+  claim @has_joined(old self, title, id)
+
+  var moves = @moves.swap_remove(:title(title)) else return
+  if @moves.get(:id(id)) is some(newer) {
+    for move, undoer in newer { moves[move] = undoer }
+  }
+
+  @moves[:id(id)] = moves
 }
 
 // Going by the text also catches a longer circle of renames, and a value with a link in it that
 // another rule renames.
-pub fn Disputes.step_for(self, request: Request, before: Outline, after: Outline) -> Step {
+pub fn Disputes.step_for(
+  self,
+  page: PageKey,
+  request: Request,
+  before: Outline,
+  after: Outline,
+) -> Step {
   // A step undoes the earlier moves on its page that it leaves to be made again, and no others.
   claim result.move.rule == request.rule and result.move.change == request.change
   claim every move: Move {
     result.undone.has(move)
-      == (@has_move(request.page, move)
+      == (@has_move(page, move)
         and move.change.applies_to(after)
         and not move.change.applies_to(before))
   }
 
   var undone = List<Move>()
-  if @moves.get(request.page) is some(moves) {
+  if @moves.get(page) is some(moves) {
     for move, _ in moves {
       if move.change.is_needed(after) and not move.change.is_needed(before) { undone.push(move) }
     }
@@ -77,7 +115,7 @@ pub fn Disputes.step_for(self, request: Request, before: Outline, after: Outline
   Step { move: Move { rule: request.rule, change: request.change }, undone }
 }
 
-pub fn Disputes.record(edit self, page: Str, step: Step) {
+pub fn Disputes.record(edit self, page: PageKey, step: Step) {
   // The third redo between two rules suspends both, and nothing else suspends any.
   claim if (old self).undoer_of(page, step.move) is some(rival)
       and not (old @suspended).has(rival) {
@@ -94,11 +132,11 @@ pub fn Disputes.record(edit self, page: Str, step: Step) {
   }
 
   // Every other move is left as it was.
-  claim every title: Text {
+  claim every key: PageKey {
     every move: Move {
-      if title != page or not (move == step.move or step.undone.has(move)) {
-        @has_move(title, move) == (old self).has_move(title, move)
-          and @undoer_of(title, move) == (old self).undoer_of(title, move)
+      if key != page or not (move == step.move or step.undone.has(move)) {
+        @has_move(key, move) == (old self).has_move(key, move)
+          and @undoer_of(key, move) == (old self).undoer_of(key, move)
       }
     }
   }

@@ -9,8 +9,9 @@ fn World.play(edit self, bot: Str, change: Change, page: Str = "P") {
   before = Outline.of(@texts.get(page) else `[[A]] {{T|0}}`)
   :changed(after) = change.apply(before) else return
   request = Request { id: "", rule: rule_of(bot), page, change }
-  @disputes.record(page, @disputes.for_page(page).step_for(request, before, after))
   @texts[page] = after.text
+  id = @texts.keys().find(page) else panic("it was just added")
+  @disputes.record(:id(id), @disputes.for_page(page, id).step_for(:id(id), request, before, after))
 }
 
 fn World.suspended(self) -> Text {

@@ -22,7 +22,8 @@ pub fn check(journal: Journal, wiki: Wiki, title: Str) -> Next {
 
   requests = Desk.waiting_for(title)
   page = fetch(journal, wiki, title, requests) else return :done
-  verdicts = plans.verdicts_before_any_change(page.text, requests, Desk.disputes_for(title))
+  verdicts =
+    plans.verdicts_before_any_change(page.text, requests, Desk.disputes_for(title, page.id))
   if not verdicts.is_empty() { settle(journal, Batch { page: title, verdicts }) }
   if verdicts.size < requests.size { :needs_save } else { :done }
 }
@@ -32,7 +33,7 @@ pub fn check(journal: Journal, wiki: Wiki, title: Str) -> Next {
 pub fn edit_page(journal: Journal, wiki: Wiki, title: Str, on_save: fn()) -> Next {
   // What's saved was made from the text of the very revision that the save names as its base.
   claim before Wiki.save(_, base, text, _, _) {
-    last plans.combine(original, _, _, _) returned made
+    last plans.combine(original, _, _, _, _) returned made
       and original == base.text
       and made.text == text
   }
@@ -42,20 +43,25 @@ pub fn edit_page(journal: Journal, wiki: Wiki, title: Str, on_save: fn()) -> Nex
     last Wiki.read(_, title) returned :found(page) and page == base
   }
 
-  claim before plans.combine(_, requests, _, _) { last Desk.waiting_for(title) returned requests }
+  claim before plans.combine(_, requests, _, _, _) {
+    last Desk.waiting_for(title) returned requests
+  }
 
   // The history up to that revision has been reviewed, and the plan knew that page's reverts.
   claim before Wiki.save(_, base, _, _, _) { review_history(page: base) returned true }
-  claim before plans.combine(_, _, reverts, _) {
+  claim before plans.combine(_, _, reverts, _, _) {
     last review_history(_, _, reviewed) returned true
       and last Desk.watch(page_id) returned watch
       and page_id == reviewed.id
       and watch.reverts == reverts
   }
 
-  // The plan also knew which rules are suspended.
-  claim before plans.combine(_, _, _, disputes) {
-    last Desk.disputes_for(title) returned known and identical(known, disputes)
+  // The plan also knew which rules are suspended, and the moves on the page that the wiki gave.
+  claim before plans.combine(_, _, _, disputes, page_id) {
+    last Wiki.read(_, title) returned :found(page)
+      and page.id == page_id
+      and last Desk.disputes_for(title, page_id) returned known
+      and identical(known, disputes)
   }
 
   // A save is in the journal, with its plan's verdicts, before it's sent. It's only sent once.
@@ -65,6 +71,7 @@ pub fn edit_page(journal: Journal, wiki: Wiki, title: Str, on_save: fn()) -> Nex
       and save.page_id == base.id
       and save.base_revision == base.revision
       and save.batch.page == title
+      and save.batch.page_id == base.id
       and last plans.combine returned made
       and save.batch.verdicts == made.verdicts
       and save.batch.steps == made.steps
@@ -90,8 +97,16 @@ pub fn edit_page(journal: Journal, wiki: Wiki, title: Str, on_save: fn()) -> Nex
   if Desk.has_unconfirmed_save(page.id) { return :try_later }
   if not review_history(journal, wiki, page) { return :try_later }
 
-  plan = plans.combine(page.text, requests, Desk.watch(page.id).reverts, Desk.disputes_for(title))
-  batch = Batch { page: title, verdicts: plan.verdicts, steps: plan.steps, left: plan.left }
+  disputes = Desk.disputes_for(title, page.id)
+  plan = plans.combine(page.text, requests, Desk.watch(page.id).reverts, disputes, page.id)
+  batch = Batch {
+    page: title,
+    verdicts: plan.verdicts,
+    steps: plan.steps,
+    left: plan.left,
+    page_id: page.id,
+  }
+
   if not plan.needs_save() {
     settle(journal, batch)
     return :done

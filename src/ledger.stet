@@ -1,7 +1,7 @@
 // All that the queue knows, which is what the events in its journal add up to.
 import json { Json }
 import ./changes { Change }
-import ./disputes { Disputes, Step }
+import ./disputes { Disputes, PageKey, Step }
 import ./journal { Damaged, Journal }
 import ./reports { Report }
 import ./requests { Request, Rule }
@@ -24,13 +24,18 @@ pub type Event =
 
 pub Event is Json { is_saved = true }
 
-// The verdicts on a page's oldest requests, in order. `left` is as in their plan. It's empty if
-// there was no plan, and in journals from before doubtful places were counted.
+// The verdicts on a page's oldest requests, in order. The other fields come with a plan, and older
+// journals lack `left` and `page_id`.
 pub data Batch {
   page: Text,
   verdicts: List<Verdict>,
   steps: List<Step> = [],
   left: List<Size> = [],
+  page_id: Int? = none,
+}
+
+fn Batch.page_key(self) -> PageKey {
+  if @page_id is some(id) { :id(id) } else { :title(@page) }
 }
 
 // `mark` is in the edit's summary, so the edit can be found if the wiki's answer is lost.
@@ -140,11 +145,12 @@ fn Ledger.settle(edit self, batch: Batch, revision: Int?) -> List<Report> {
   // Each of the batch's steps counts toward a dispute, once.
   claim if succeeds {
     Disputes.record.calls.size == batch.steps.size
-      and every step in batch.steps { Disputes.record(_, batch.page, step) called }
+      and every step in batch.steps { Disputes.record(_, batch.page_key(), step) called }
   }
 
   reports = @reports_for(batch, revision)
-  for step in batch.steps { @disputes.record(batch.page, step) }
+  if batch.page_id is some(id) { @disputes.identify(batch.page, id) }
+  for step in batch.steps { @disputes.record(batch.page_key(), step) }
 
   edit requests = @waiting.get(batch.page) else fail Inconsistent {}
   requests.remove_range(0, reports.size)

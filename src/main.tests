@@ -829,6 +829,26 @@ test "rules that fight over a page are suspended, though each spells it differen
   })
 }
 
+// An earlier release wrote this. P and Q took three turns on Axe, and P's fourth was unnecessary.
+const old_fight: [u8] = embed "samples/old_fight.journal"
+
+test "an old journal has the same reports, and its fight goes on from where it was" {
+  with_queue(() => {
+    for title in ["X", "Y", "X", "Y"] { Peers.write("Axe", "[[{title}]]\n [[X]]") }
+    write_file("q/wikiqueue.journal", old_fight)
+    expect run_command("report q").stdout.lines() == [
+      `{"id":"X","bot":"P","rule":"main","page":"Axe","outcome":"applied","revision":2}`,
+      `{"id":"Y","bot":"Q","rule":"main","page":"Axe","outcome":"applied","revision":3}`,
+      `{"id":"X","bot":"P","rule":"main","page":"Axe","outcome":"applied","revision":4}`,
+      `{"id":"X","bot":"P","rule":"main","page":"Axe","outcome":` + unnecessary + "}",
+    ]
+
+    (p, q) = (rename("", "Axe", "X", "Y", bot: "P"), rename("", "Axe", "Y", "X", bot: "Q"))
+    expect work_on([q]) == ":applied" and run_command("suspended q").stdout == ""
+    expect work_on([p]) == ":applied" and run_command("suspended q").stdout.lines().size == 2
+  })
+}
+
 type Wishes = List<(Bot, Wish)> where 1 <= it.size <= 6
 type Passing = Mishap where it is not :refusal
 type Round = edit_with(Wishes, Passing, Name) | resume(Bot)

@@ -136,7 +136,13 @@ fn page_after(change: Change, page: Outline) -> Outline? {
 }
 
 // Makes the changes in the order that they were requested.
-pub fn combine(text: Str, requests: [Request], reverts: [Revert], take disputes: Disputes) -> Plan {
+pub fn combine(
+  text: Str,
+  requests: [Request],
+  reverts: [Revert],
+  take disputes: Disputes,
+  page_id: Int,
+) -> Plan {
   // Every request gets a verdict, and some are applied just when the text changes.
   claim result.verdicts.size == requests.size
   claim result.needs_save() == (result.text != text)
@@ -177,8 +183,8 @@ pub fn combine(text: Str, requests: [Request], reverts: [Revert], take disputes:
         continue
       }
 
-      step = disputes.step_for(request, draft.page, after)
-      disputes.record(request.page, step)
+      step = disputes.step_for(:id(page_id), request, draft.page, after)
+      disputes.record(:id(page_id), step)
       steps.push(step)
     }
 

@@ -7,7 +7,7 @@ fn requests_for(changes: [Change]) -> List<Request> {
 }
 
 fn plan_for(text: Str, changes: [Change]) -> Plan {
-  combine(text, requests_for(changes), [], Disputes.new())
+  combine(text, requests_for(changes), [], Disputes.new(), 1)
 }
 
 fn damage(value: Str) -> Change { set_value("Item", "damage", value) }
@@ -46,7 +46,7 @@ test "a change that a later one wipes out is unnecessary, even if the page is sa
     requests_for([damage("[[Y]]"), rename_link("Y", "X"), move]),
     requests_for([rename_link("X", "Y"), damage("[[X]]"), move]),
   )
-  plan = combine(page, wiped_out, [], Disputes.new())
+  plan = combine(page, wiped_out, [], Disputes.new(), 1)
   expect plan.text == `[[a]] {{Item|damage=[[X]]}} [[Category:D]]`
   expect plan.verdicts.count(verdict => verdict.outcome() is :unnecessary) == wiped_out.size - 1
 }
@@ -129,7 +129,7 @@ test "a reverted change is refused however it's spelled or reached, and the rest
     damage("3"),
     damage(" 2"),
   ]
-  plan = combine(`[[A]] {{Item|damage=1}}`, requests_for(changes), reverts, Disputes.new())
+  plan = combine(`[[A]] {{Item|damage=1}}`, requests_for(changes), reverts, Disputes.new(), 1)
   refused: Verdict = :reverted(9, "Pat")
   expect plan.verdicts == [refused, :applied, refused, :applied, refused]
   expect plan.text == `[[T]] {{Item|damage=3}}`
@@ -137,7 +137,7 @@ test "a reverted change is refused however it's spelled or reached, and the rest
 
 fn plan_after_revert(text: Str, reverted: Change, changes: [Change]) -> Plan {
   reverts = [Revert { change: reverted, revision: 9, user: "Pat" }]
-  combine(text, requests_for(changes), reverts, Disputes.new())
+  combine(text, requests_for(changes), reverts, Disputes.new(), 1)
 }
 
 test "a value may keep a link that was reverted elsewhere, but may not add one" {
@@ -204,7 +204,8 @@ test "one combined edit ends where separate edits would" (
 
 fn check_outcomes(start: Sheet, asks: [Ask], reverted: [Ask]) {
   reverts = reverted.map(ask => Revert { change: ask.change(), revision: 9, user: "Pat" })
-  plan = combine(start.text(), requests_for(asks.map(ask => ask.change())), reverts, Disputes.new())
+  plan =
+    combine(start.text(), requests_for(asks.map(ask => ask.change())), reverts, Disputes.new(), 1)
 
   // What's settled without waiting for a turn to save is what the edit would have said.
   early = verdicts_before_any_change(

@@ -126,7 +126,7 @@ fn Queue.work_on(edit self, changes: [Change]) -> plans.Plan {
 
   rule = Rule { bot: "Ann", name: "r" }
   waiting = changes.map(change => Request { id: "", rule, page: "P", change })
-  plan = plans.combine(@text(), waiting, @watch.reverts, Disputes.new())
+  plan = plans.combine(@text(), waiting, @watch.reverts, Disputes.new(), 1)
   if plan.needs_save() {
     var applied = List<Change>()
     for index, change in changes {
