@@ -80,8 +80,20 @@ pub fn Disputes.identify(edit self, title: Str, id: Int) {
   claim @has_joined(old self, title, id)
 
   var moves = @moves.swap_remove(:title(title)) else return
+  spec older = moves
   if @moves.get(:id(id)) is some(newer) {
-    for move, undoer in newer { moves[move] = undoer }
+    for move, undoer in newer {
+      invariant every other: Move {
+        moves.get(other)
+          == if newer.has(other) and not _rest.has(other) {
+            newer.get(other)
+          } else {
+            older.get(other)
+          }
+      }
+
+      moves[move] = undoer
+    }
   }
 
   @moves[:id(id)] = moves

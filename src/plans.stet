@@ -98,20 +98,54 @@ spec fn page_at_turn(
   page_after(requests[turn - 1].change, before) else before
 }
 
-// Unless its rule is suspended, a request is refused as reverted just when it would redo a revert.
-spec fn is_true_of(page: Outline, verdict: Verdict, change: Change, reverts: [Revert]) -> Bool {
-  verdict is :suspended(_) or (verdict is :reverted(_, _)) == would_redo(change, page, reverts)
+// What a verdict says of the page that the request found. `left` doubtful places there need it.
+spec fn is_true_of(
+  page: Outline,
+  verdict: Verdict,
+  left: Int,
+  change: Change,
+  reverts: [Revert],
+) -> Bool {
+  is_idle = not change.applies_to(page)
+  is_misdirected = is_idle and left == 0 and change.fulfilled(page) == 0
+  left == change.left_in_doubt(page) and match verdict {
+    :suspended(_) => true
+    :reverted(_, _) => would_redo(change, page, reverts)
+    :only_doubtful => left > 0 and not would_redo(change, page, reverts)
+    :redirect(target) => is_misdirected and redirects.target(page.text) == target
+    else => not would_redo(change, page, reverts)
+      and not (left > 0 and (is_idle or verdict is :nothing_to_change))
+      and not (is_misdirected and redirects.target(page.text) is not none)
+  }
 }
 
 spec fn are_true(
   start: Outline,
   requests: [Request],
   verdicts: [Verdict],
+  left: [Size],
   reverts: [Revert],
 ) -> Bool {
-  verdicts.size <= requests.size and every i in 0..verdicts.size {
-    is_true_of(page_at_turn(i, start, requests, verdicts), verdicts[i], requests[i].change, reverts)
+  verdicts.size <= requests.size and left.size == verdicts.size and every i in 0..verdicts.size {
+    is_true_of(
+      page_at_turn(i, start, requests, verdicts),
+      verdicts[i],
+      left[i],
+      requests[i].change,
+      reverts,
+    )
   }
+}
+
+// Leaving out superseded changes may only alter the verdict of a request that was allowed.
+spec fn may_become(at_turn: Verdict, final: Verdict, left: Int) -> Bool {
+  final == at_turn
+    or (at_turn is :applied | :nothing_to_change and match final {
+      :applied | :superseded | :no_such_parameter | :breaks_markup => true
+      :nothing_to_change => left == 0
+      :only_doubtful => left > 0
+      else => false
+    })
 }
 
 // The pages at the turns depend only on which of the earlier requests were barred.
@@ -155,7 +189,7 @@ pub fn combine(
   claim are_fair(result.verdicts, requests, reverts, old disputes)
 
   // Each verdict is true of the page at that request's turn.
-  claim are_true(Outline.of(text), requests, result.verdicts, reverts)
+  claim are_true(Outline.of(text), requests, result.verdicts, result.left, reverts)
 
   // Whichever requests it's made of, the edit adds nothing that a reverted change wrote.
   claim if replayed(Outline.of(text), requests, result.verdicts) is some(page) {
@@ -171,7 +205,7 @@ pub fn combine(
     invariant are_fair(draft.verdicts, requests, reverts, old disputes)
     invariant every rule, _ in (old disputes).suspended { disputes.suspended.has(rule) }
     invariant identical(page_at_turn(index, original, requests, draft.verdicts), draft.page)
-    invariant are_true(original, requests, draft.verdicts, reverts)
+    invariant are_true(original, requests, draft.verdicts, left, reverts)
 
     spec earlier = draft.verdicts
     left.push(request.change.left_in_doubt(draft.page))
@@ -198,11 +232,9 @@ pub fn combine(
   loop {
     invariant are_fair(draft.verdicts, requests, reverts, old disputes)
     invariant identical(replayed(original, requests, draft.verdicts), draft.page)
+    invariant adds_nothing_reverted(reverts, original, draft.page)
     invariant draft.verdicts.size == requests.size
-    invariant every i in 0..requests.size {
-      draft.verdicts[i] == at_turns[i]
-        or (at_turns[i] is :applied | :nothing_to_change and not is_barred(draft.verdicts[i]))
-    }
+    invariant every i in 0..requests.size { may_become(at_turns[i], draft.verdicts[i], left[i]) }
 
     superseded = footprints.superseded(draft.footprints)
     if superseded.is_empty() { break }
@@ -266,14 +298,13 @@ fn Draft.without(
   reverts: [Revert],
   left: [Size],
 ) -> Draft {
-  proved require @verdicts.size == requests.size
+  proved require @verdicts.size == requests.size == left.size
   claim result.verdicts.size == requests.size
   claim identical(replayed(original, requests, result.verdicts), result.page)
   claim every i in 0..requests.size {
-    result.verdicts[i] == @verdicts[i]
-      or (@verdicts[i] is :applied | :nothing_to_change
-        and not is_barred(result.verdicts[i])
-        and is_fair(result.verdicts[i], requests[i], reverts, Disputes.new()))
+    may_become(@verdicts[i], result.verdicts[i], left[i])
+      and (result.verdicts[i] == @verdicts[i]
+        or is_fair(result.verdicts[i], requests[i], reverts, Disputes.new()))
   }
 
   var draft = Draft.new(original, requests)
@@ -281,10 +312,9 @@ fn Draft.without(
     invariant draft.verdicts.size == index
     invariant identical(replayed(original, requests, draft.verdicts), draft.page)
     invariant every i in 0..index {
-      draft.verdicts[i] == @verdicts[i]
-        or (@verdicts[i] is :applied | :nothing_to_change
-          and not is_barred(draft.verdicts[i])
-          and is_fair(draft.verdicts[i], requests[i], reverts, Disputes.new()))
+      may_become(@verdicts[i], draft.verdicts[i], left[i])
+        and (draft.verdicts[i] == @verdicts[i]
+          or is_fair(draft.verdicts[i], requests[i], reverts, Disputes.new()))
     }
 
     if @verdicts[index] is :applied and superseded.has(index) {
@@ -321,9 +351,20 @@ pub fn verdicts_before_any_change(
   requests: [Request],
   disputes: Disputes,
 ) -> List<Verdict> {
+  // None of them changes the page, so each is true of the page as it was read.
+  claim result.size <= requests.size and every i, verdict in result {
+    page = Outline.of(text)
+    change = requests[i].change
+    is_true_of(page, verdict, change.left_in_doubt(page), change, [])
+  }
+
   page = Outline.of(text)
   var verdicts = List<Verdict>()
-  for request in requests {
+  for index, request in requests {
+    invariant verdicts.size == index and every i, verdict in verdicts {
+      is_true_of(page, verdict, requests[i].change.left_in_doubt(page), requests[i].change, [])
+    }
+
     (verdict, _) = attempt(request, page, [], disputes)
     if verdict is :applied { break }
     verdicts.push(verdict)
@@ -342,9 +383,9 @@ fn attempt(
   claim (result.0 is :applied) == (result.1 is not none)
   claim is_fair(result.0, request, reverts, disputes)
   claim (result.0 is :suspended(_)) == disputes.suspended.has(request.rule)
-  claim result.0 is :suspended(_)
-    or (result.0 is :reverted(_, _))
-      == (was_reverted(request.change, reverts) and page_after(request.change, page) is not none)
+  claim result.0 is :applied
+    or is_true_of(page, result.0, request.change.left_in_doubt(page), request.change, reverts)
+  claim if result.0 is :applied { request.change.applies_to(page) }
 
   // Nothing else stands in a change's way here.
   claim if was_reverted(request.change, reverts) or disputes.suspended.has(request.rule) {
