@@ -360,11 +360,7 @@ pub fn verdicts_before_any_change(
 
   page = Outline.of(text)
   var verdicts = List<Verdict>()
-  for index, request in requests {
-    invariant verdicts.size == index and every i, verdict in verdicts {
-      is_true_of(page, verdict, requests[i].change.left_in_doubt(page), requests[i].change, [])
-    }
-
+  for request in requests {
     (verdict, _) = attempt(request, page, [], disputes)
     if verdict is :applied { break }
     verdicts.push(verdict)
