@@ -7,11 +7,9 @@ import ./titles
 // Titles are canonical, and include their namespace. A parameter with no name has its number.
 pub type Subject = link(Text) | category(Text) | parameter(template: Text, name: Text)
 
-pub type Outline {
-  pub readonly text: Text,
-  places: Map<Subject, List<Span>>,
-  doubtful_places: Map<Subject, List<Span>>,
-}
+pub type Outline { pub readonly text: Text, places: Map<Subject, Places> }
+
+data Places { sure: List<Span> = [], doubtful: List<Span> = [] }
 
 pub fn Outline.of(take text: Text) -> Outline {
   claim result.text == old text
@@ -37,16 +35,20 @@ pub fn Outline.of(take text: Text) -> Outline {
   all.sort_by_int(place => place.span.start)
   quoted = spans.outermost(code)
   doubtful = spans.outermost(found.doubtful)
-  var places = Map<Subject, List<Span>>(), doubtful_places = Map<Subject, List<Span>>()
+  var places = Map<Subject, Places>()
   for place in take all {
     Place { subject, span, is_doubtful } = take place
     if cuts(quoted, span) { continue }
-    if is_in_last(places, subject, span) or is_in_last(doubtful_places, subject, span) { continue }
-    edit kind = if is_doubtful or cuts(doubtful, span) { doubtful_places } else { places }
-    kind.get_or_insert(subject, []).push(span)
+    edit known = places.get_or_insert(subject, Places {})
+    if is_in_last(known.sure, span) or is_in_last(known.doubtful, span) { continue }
+    if is_doubtful or cuts(doubtful, span) {
+      known.doubtful.push(span)
+    } else {
+      known.sure.push(span)
+    }
   }
 
-  Outline { text, places, doubtful_places }
+  Outline { text, places }
 }
 
 // Says whether the place begins or ends inside one of the stretches.
@@ -54,20 +56,20 @@ fn cuts(stretches: [Span], place: Span) -> Bool {
   spans.is_inside(stretches, place.start) or spans.is_inside(stretches, place.end)
 }
 
-fn is_in_last(places: Map<Subject, List<Span>>, subject: Subject, place: Span) -> Bool {
-  places.get(subject)?.last() is some(outer) and place.start <= outer.end
+fn is_in_last(places: [Span], place: Span) -> Bool {
+  places.last() is some(outer) and place.start <= outer.end
 }
 
 // Returns a link's title, a category's name or a parameter's value, wherever the page has one, in
 // order. If one of them holds another, only the outer one is listed.
 pub fn Outline.places_of(self, subject: Subject) -> [Span] {
-  if @places.get(subject) is some(places) { places } else { [] }
+  if @places.get(subject) is some(places) { places.sure } else { [] }
 }
 
 // Returns the places that would be listed too, but for an indented line or a tag that's never
 // closed.
 pub fn Outline.doubtful_places_of(self, subject: Subject) -> [Span] {
-  if @doubtful_places.get(subject) is some(places) { places } else { [] }
+  if @places.get(subject) is some(places) { places.doubtful } else { [] }
 }
 
 fn quotes_code(template: Str) -> Bool {
