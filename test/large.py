@@ -33,6 +33,12 @@ renames = [wiki.rename("Box", f"Item {n}", f"Thing {n}") for n in range(500)]
 values = [wiki.set_value("Box", f"p{n}", f"[[Part {n}]]") for n in range(500)]
 check("500 renames that values overwrite", renames + values, "applied", overwritten=500)
 
+cells = "".join(f"\n  <td>[[Item {number % 10}]]</td>" for number in range(90_000))
+wiki.write("Table", f"[[Item 0]]{cells}")
+check("a full page of doubtful places", [wiki.rename("Table", f"Item {n}", f"Thing {n}") for n in range(1, 10)], "refused")
+check("one sure place among them", [wiki.rename("Table", "Item 0", "Thing 0")], "applied")
+assert wiki.text_of("Table") == f"[[Thing 0]]{cells}" and wiki.command("report", "queue")[-1]["left"] == 9000
+
 # A vandal's page mustn't hold up the queue.
 brackets = [("{{a|", "}}"), ("{{a", "}}"), ("{{a|b", "=}}"), ("[[a", "]]"), ("[[a#", "]]"), ("{", "}"), ("{{", "")]
 tags = [("<ref>", ""), ("<ref>", "</ref>"), ("<code>", "</code>"), ("<!---->", ""), ("<pre>", "</"), ("\n {{", ""), ("{{<!---->", "}}")]
