@@ -1,17 +1,8 @@
 # Notes
 
 ## Open questions
-SPEC.md is a brief, so these are decisions that the owner may want to change.
-
-- **Which wiki?** MediaWiki 1.35 or later, through its Action API, with an OAuth 2 token. Bot passwords aren't supported.
-- **Who is a person?** Anyone but this queue. A bot that edits the wiki directly is treated as a person, so the queue never fights it.
-- **What is a revert?** Any edit that brings back something that one of the queue's changes on that page would replace. Adding a fresh link to the old title counts, since it can't always be told from a revert. For the same reason, once the queue has given one link the title that it took from another, as in a swap, removing or reordering links to those titles counts too.
-- **When do rules "keep reversing each other"?** When they have redone changes that the other one undid three times between them, on any pages. So a rule that repairs another's one bad run on three pages is suspended with it. The count could be kept for each page instead.
-- **How much does a revert bar?** Any request that would add the reverted link, category or value anywhere on that page, for good. One correction of a value also bars every other value that the queue has ever set there. A narrower bar would refuse less, but some reverted edits would come back.
-- **Should a revert outlive its page?** It doesn't: a page that's deleted and made anew gets the change again.
-- **Is a merge a conflict?** Not if the wiki can merge it. A person's edit is kept, but if it wraps a passage in `<pre>` just as the queue saves, the change lands in their quoted code.
-- **Should one bad request sink its edit?** It does, as with a spam link. Trying the others apart would cost more saves.
-- **Which refusals are about the account?** Status 403 is taken for a wiki that's down, so an edit that a firewall always rejects waits for ever. No command withdraws a request.
+- **Should a superseded request tell of its doubtful places?** It doesn't. If a later request in the same edit overwrites all that it wrote, it's unnecessary for that reason, even if a doubtful place still needs it. It could be refused as doubtful instead.
+- **Is a moved page's own rename done?** If Axe is moved to Axe (tool), a request to rename that very link on Axe finds its result in the redirect, and is unnecessary. The article may still need it, but that can't be told from a redirect that was already mended.
 
 ## Rules that must always hold
 1. My edit is never overwritten by a save that's based on older text.
@@ -20,8 +11,15 @@ SPEC.md is a brief, so these are decisions that the owner may want to change.
 4. Every request gets exactly one outcome, applied, unnecessary or refused, and it's true, even after a crash or a lost reply.
 5. The requests that are waiting for a page go into one edit, and the wiki never gets more saves a minute than it allows.
 6. Rules that keep reversing each other are stopped until an operator resumes them.
+7. A request is never called unnecessary for want of anything to change while a doubtful place still needs it.
+8. Quoted code and doubtful places stay the same byte for byte, unless a value that holds them is replaced.
+9. A request is refused as reverted only if a person reverted that result, and it would write it on this page at its turn.
 
 ## Other rules
+### The wiki
+- It's MediaWiki 1.35 or later, through its Action API, with an OAuth 2 token. Bot passwords aren't supported.
+- A person is anyone but this queue. That includes a bot that edits the wiki directly, so the queue never fights it.
+
 ### Changes
 - A rename replaces only a link's title, so a link with no label shows the new one. It keeps any section and label. It can't turn a link into a file or a category, or the reverse.
 - A category move keeps the sort key, and leaves links to the category alone. It doesn't remove a duplicate, or see a category that a template adds.
@@ -37,23 +35,29 @@ SPEC.md is a brief, so these are decisions that the owner may want to change.
 
 ### Outcomes
 - A page's requests take effect in the order that they came. One is unnecessary if later requests in the same edit overwrite all that it wrote, or rename it back. That includes a rename inside a value that's then set, and a circle of any length. But a swap that's made twice counts as applied if the page is saved, since none of its renames can be left out alone.
-- Doubtful places are counted at a request's turn. One that has the requested value already doesn't count, and nor does one inside a value that the request replaces.
+- Doubtful places are counted at a request's turn. One that has the requested value already doesn't count, and nor does one inside a value that the request replaces. If the wiki answers that a person has just made the same edit, a request that left some is refused as doubtful.
 - A request is made on the latest text, so it replaces a value that a person set, unless a revert bars it.
 - Damage to the journal's last record can't be told from a crash during its writing, so that record is dropped without a warning.
 - Ids aren't checked for repeats. A request that's sent twice gets two reports.
-- If the wiki refuses an edit, as it does for a protected page, a block from that page or a spam link, all the requests in that edit are refused.
+- If the wiki refuses an edit, as it does for a protected page, a block from that page or a spam link, all the requests in that edit are refused. They aren't tried apart.
 - While the wiki is down or busy, requests wait, however long that takes. If it rejects the account, as it does one whose e-mail address has to be confirmed, the worker exits with 3 and they go on waiting.
+- Status 403 is taken for a wiki that's down, so an edit that a firewall always rejects waits for ever. No command withdraws a request.
 - After `permissiondenied`, on a read or a save, the wiki is asked for the account's rights. With `edit`, only that page's requests are refused, and without it the account is rejected. Until the wiki says which, they wait.
 
 ### Saves
 - Saves are evenly spaced, and failed ones count. The first waits for a full interval after the worker starts. A save counts when it's sent, even if the wiki gets to it much later.
+- A save that the wiki can merge isn't a conflict. A person's edit is kept, but if it wraps a passage in `<pre>` just as the queue saves, the change lands in their quoted code.
 - An edit's summary lists its changes and their rules, and ends with a mark that identifies it.
 - If a save gets no answer, its page waits until the mark shows up in the history, or for five minutes. Rules 3 and 4 assume that the wiki doesn't act on a save later than that. Its changes are watched even if it's never found, so an edit in that time can count as a revert.
 
 ### Reverts and suspensions
-- A revert holds for that page, even after it's moved, and for every bot. It also bars any other request that would add what the change wrote: a link to that title, that category or that value. So a value can't bring back a reverted link, nor a rename a reverted value. Nothing lifts it, but a person can make the change by hand.
+- A revert is any edit that brings back something that one of the queue's changes on that page would replace. Adding a fresh link to the old title counts. Once the queue has given one link the title that it took from another, as in a swap, removing or reordering links to those titles counts too.
+- One correction of a value bars every other value that the queue has ever set there.
+- A revert holds for that page, even after it's moved, and for every bot. It also bars any other request that would add what the change wrote, anywhere on the page: a link to that title, that category or that value. So a value can't bring back a reverted link, nor a rename a reverted value. Nothing lifts it, but a person can make the change by hand.
 - An edit that reverts one change also reverts each other one whose result it takes away, as a rollback does. Undoing a swap reverts every rename among its titles.
 - If hidden or deleted revisions make it unclear what happened, a change that's needed again counts as reverted.
+- A page that's deleted and made anew forgets its reverts, and which rule undid what there.
+- Rules keep reversing each other when they have redone changes that the other one undid three times between them, on any pages. So a rule that repairs another's one bad run on three pages is suspended with it.
 - A fight follows the wiki's page, however its title is spelled, and after it's moved. But spellings that only the wiki knows to be the same, such as "Guide:axe" and "Guide:Axe", may get separate edits.
 - Both rules in a fight are suspended, on all pages. Their requests are refused, and have to be sent again after `resume`, which lifts one rule at a time.
 - A change that its own rule undid is forgotten, so making it again isn't a redo. Changes that cancel out within an edit count, and so do those in an edit that the wiki refuses.
