@@ -87,6 +87,24 @@ test "a title that's too long for the wiki is refused at once" {
   })
 }
 
+test "a value may quote code, and a request can't say how much is left" {
+  with_queue(() => {
+    start = `"bot":"Links","rule":"mines","page":"Guide:Axe"`
+    mines = `"action":"rename_link","from":"Old mine","to":"Deep mine"`
+    notes = `"action":"set_value","template":"Item","parameter":"notes","value":"{{code|s = [[Old mine]]}}"`
+    waiting = ["1", "2"].map(id => "\{\"id\":\"{id}\",{start},\"outcome\":\"waiting\"}\n").join("")
+    both = "\{\"id\":\"1\",{start},{mines}}\n\{\"id\":\"2\",{start},{notes}}\n"
+    accepted = run_command("submit q", input: both)
+    expect accepted.exit_code == 0 and accepted.stdout == waiting
+
+    refused = run_command("submit q", input: "\{\"id\":\"3\",{start},{mines},\"left\":\"1\"}\n")
+    expect refused.exit_code == 1
+    expect refused.stdout.lines()
+      == [`{"line":1,"outcome":"refused","reason":"this action has no field left"}`]
+    expect run_command("report q").stdout == waiting and run_command("suspended q").stdout == ""
+  })
+}
+
 test "a bot can keep its pipe open" {
   with_queue(() => {
     bot = start_command("submit q")
