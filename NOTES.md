@@ -1,8 +1,8 @@
 # Notes
 
 ## Open questions
-- **Should a superseded request tell of its doubtful places?** It doesn't. If a later request in the same edit overwrites all that it wrote, it's unnecessary for that reason, even if a doubtful place still needs it. It could be refused as doubtful instead.
-- **Is a moved page's own rename done?** If Axe is moved to Axe (tool), a request to rename that very link on Axe finds its result in the redirect, and is unnecessary. The article may still need it, but that can't be told from a redirect that was already mended.
+- **Should a new row that lacks an added parameter count as a revert?** It does, if the request with `add` picks that row, just as a new row with another value does. So once a stat has been added with no `where`, a person's new row without it bars that value on the page. It could be given the value instead.
+- **How much should taking out a parameter bar?** It's an ordinary revert of the values that were set there with `where` or `add`. A value that was set with neither is only barred from being added, so that old queues answer as before. That too becomes an ordinary revert once `add` is used there for another value of the parameter, or the value could come back in two steps.
 
 ## Rules that must always hold
 1. My edit is never overwritten by a save that's based on older text.
@@ -14,6 +14,9 @@
 7. A request is never called unnecessary for want of anything to change while a doubtful place still needs it.
 8. Quoted code and doubtful places stay the same byte for byte, unless a value that holds them is replaced.
 9. A request is refused as reverted only if a person reverted that result, and it would write it on this page at its turn.
+10. A request writes only in the calls that it picks, and with `expect`, only over that value.
+11. A value that I reverted in a call is never written there again, and that bars no call that the reverted request doesn't pick.
+12. A queue that's never given `where`, `expect` or `add` answers as it did before they existed, and old journals still open.
 
 ## Other rules
 ### The wiki
@@ -23,7 +26,10 @@
 ### Changes
 - A rename replaces only a link's title, so a link with no label shows the new one. It keeps any section and label. It can't turn a link into a file or a category, or the reverse.
 - A category move keeps the sort key, and leaves links to the category alone. It doesn't remove a duplicate, or see a category that a template adds.
-- A value is set in every call of the template that has the parameter, at any depth. A parameter with no name goes by its number. A missing parameter is never added, and the request is refused if no call has it.
+- A value is set in every picked call that has the parameter, at any depth, and in each repeat of it. A parameter with no name goes by its number. Without `add`, the request is refused if no picked call has it.
+- `where` and `expect` compare values exactly, less the spaces and comments around them, on the page and in the request. For `where`, the last of a repeated parameter counts, and a missing one never matches. `expect` has to hold of every repeat that would be replaced, and a parameter that would be added is empty.
+- A `where` has to name one or more parameters, other than the one that's set. A null for `where`, `expect` or `add` is malformed.
+- `add` writes `|name=value` just before the closing braces, or on a new line above them if only spaces or tabs precede them on theirs. That place is doubtful if the braces or the start of the call's last parameter are.
 - The spaces and comments around a value are kept. A value that would spill out of its place, such as one with a bare `|`, is refused, and so is one with `~~~` or `subst:`, or one that starts or ends with a comment.
 - Quoted code is a comment, a closed tag such as nowiki, pre, syntaxhighlight, source, math, code, tt, kbd or samp (also by `#tag`), or a call of one of the four templates that README.md names. A template's name matches as any title does, so `{{code}}` quotes and `{{CODE}}` doesn't. An unclosed comment lasts to the end of the page.
 - A place that isn't in quoted code is doubtful if it's on an indented line, outside a template or a table row. Braces that open in code count as a template only if a line in them starts with `|`, and a row only counts after a `{|`, so not in a table that a template opens.
@@ -35,8 +41,12 @@
 
 ### Outcomes
 - A page's requests take effect in the order that they came. One is unnecessary if later requests in the same edit overwrite all that it wrote, or rename it back. That includes a rename inside a value that's then set, and a circle of any length. But a swap that's made twice counts as applied if the page is saved, since none of its renames can be left out alone.
+- `where`, `expect` and `add` are judged at a request's turn, after the earlier requests, even those that end up superseded. If a later request overwrites an added value, the one that added it is unnecessary, and the parameter stays.
+- A superseded request is unnecessary even if a doubtful place still needs it.
+- A request to rename a moved page's own link, on the redirect that the move left, finds its result there. It's unnecessary, though the article may still need it.
+- A request that fails its `expect` is refused for that reason, even if its value was reverted too. Doubtful places are left and counted whatever `expect` says. The reasons for doubtful places and redirects come before those for finding no call or no parameter.
 - Doubtful places are counted at a request's turn. One that has the requested value already doesn't count, and nor does one inside a value that the request replaces. If the wiki answers that a person has just made the same edit, a request that left some is refused as doubtful.
-- A request is made on the latest text, so it replaces a value that a person set, unless a revert bars it.
+- A request is made on the latest text, so it replaces a value that a person set, unless `expect` or a revert bars it.
 - Damage to the journal's last record can't be told from a crash during its writing, so that record is dropped without a warning.
 - Ids aren't checked for repeats. A request that's sent twice gets two reports.
 - If the wiki refuses an edit, as it does for a protected page, a block from that page or a spam link, all the requests in that edit are refused. They aren't tried apart.
@@ -46,18 +56,21 @@
 
 ### Saves
 - Saves are evenly spaced, and failed ones count. The first waits for a full interval after the worker starts. A save counts when it's sent, even if the wiki gets to it much later.
-- A save that the wiki can merge isn't a conflict. A person's edit is kept, but if it wraps a passage in `<pre>` just as the queue saves, the change lands in their quoted code.
-- An edit's summary lists its changes and their rules, and ends with a mark that identifies it.
+- A save that the wiki can merge isn't a conflict. A person's edit is kept, but if it wraps a passage in `<pre>` just as the queue saves, the change lands in their quoted code. Likewise `where` and `add` go by the text that was read, even if the merged edit renames the row or adds the parameter on another line.
+- An edit's summary lists its changes, each with any `where` and its rule, and ends with a mark that identifies it.
 - If a save gets no answer, its page waits until the mark shows up in the history, or for five minutes. Rules 3 and 4 assume that the wiki doesn't act on a save later than that. Its changes are watched even if it's never found, so an edit in that time can count as a revert.
 
 ### Reverts and suspensions
 - A revert is any edit that brings back something that one of the queue's changes on that page would replace. Adding a fresh link to the old title counts. Once the queue has given one link the title that it took from another, as in a swap, removing or reordering links to those titles counts too.
 - One correction of a value bars every other value that the queue has ever set there.
 - A revert holds for that page, even after it's moved, and for every bot. It also bars any other request that would add what the change wrote, anywhere on the page: a link to that title, that category or that value. So a value can't bring back a reverted link, nor a rename a reverted value. Nothing lifts it, but a person can make the change by hand.
+- A value's revert holds only for the calls that its request picks, however a later request picks them, and `expect` makes no difference. It also bars giving that name to a row that has the value. Calls that one `where` picks aren't told apart, so an edit that only moves values among them reverts nothing.
+- A parameter counts as taken out by an edit that leaves more picked calls without it, and fewer or none with it. That reverts no other change, unless the queue had added the parameter. Edits that a release without `add` has already searched aren't searched again for this.
 - An edit that reverts one change also reverts each other one whose result it takes away, as a rollback does. Undoing a swap reverts every rename among its titles.
 - If hidden or deleted revisions make it unclear what happened, a change that's needed again counts as reverted.
 - A page that's deleted and made anew forgets its reverts, and which rule undid what there.
 - Rules keep reversing each other when they have redone changes that the other one undid three times between them, on any pages. So a rule that repairs another's one bad run on three pages is suspended with it.
+- Requests for the same call fight however they pick it, even if a rule picks it another way each time. Those for different calls don't.
 - A fight follows the wiki's page, however its title is spelled, and after it's moved. But spellings that only the wiki knows to be the same, such as "Guide:axe" and "Guide:Axe", may get separate edits.
 - Both rules in a fight are suspended, on all pages. Their requests are refused, and have to be sent again after `resume`, which lifts one rule at a time.
 - A change that its own rule undid is forgotten, so making it again isn't a redo. Changes that cancel out within an edit count, and so do those in an edit that the wiki refuses.
