@@ -1,5 +1,6 @@
 // The places in a page that a change may rewrite, by what each one is about. None of them is in
 // quoted code, and those in text that may be code are kept apart.
+import ./calls { Argument, Calls, Condition, Slot }
 import ./markup { Call, Field, Link }
 import ./spans { Span }
 import ./titles
@@ -7,7 +8,11 @@ import ./titles
 // Titles are canonical, and include their namespace. A parameter with no name has its number.
 pub type Subject = link(Text) | category(Text) | parameter(template: Text, name: Text)
 
-pub type Outline { pub readonly text: Text, places: Map<Subject, Places> }
+pub type Outline {
+  pub readonly text: Text,
+  places: Map<Subject, Places>,
+  templates: Map<Text, Calls>,
+}
 
 data Places { sure: List<Span> = [], doubtful: List<Span> = [] }
 
@@ -15,40 +20,54 @@ pub fn Outline.of(take text: Text) -> Outline {
   claim result.text == old text
 
   found = markup.scan(text)
-  reader = Reader {
-    text,
-    comment_ends: Map.of(found.comments, comment => (comment.start, comment.end)),
-    comment_starts: Map.of(found.comments, comment => (comment.end, comment.start)),
+  reader = Reader.new(text, found.comments)
+  var code = copy found.quoted, named = List<(Text, read Call)>()
+  var last_name: Str = "", last_template: Text? = none
+  for call in found.calls {
+    // A list calls one template over and over, and working out a title is slow.
+    name = reader.trimmed(call.name).of(text)
+    if name != last_name {
+      last_name = name
+      last_template = titles.canonical_in("Template", name)
+    }
+
+    template = last_template else continue
+    if quotes_code(template) { code.push(call.span) } else { named.push((template, call)) }
   }
 
+  quoted = spans.outermost(code)
+  doubtful = spans.outermost(found.doubtful)
   var all = found.links.filter_map(link => reader.link(link))
-  var code = copy found.quoted
-  for call in found.calls {
-    template = reader.template(call) else continue
-    if quotes_code(template) {
-      code.push(call.span)
-    } else {
-      all.append(reader.parameters(template, call))
+  all.retain(place => not cuts(quoted, place.span))
+  for edit place in all {
+    place.is_doubtful = place.is_doubtful or cuts(doubtful, place.span)
+  }
+
+  var unquoted = Map<Text, List<calls.Call>>()
+  for (template, call) in named {
+    var arguments = reader.arguments(call, doubtful)
+    arguments.retain(argument => not cuts(quoted, argument.value.span))
+    for argument in arguments {
+      Slot { span, is_doubtful } = argument.value
+      all.push(Place { subject: :parameter(template, argument.name), span, is_doubtful })
     }
+
+    if cuts(quoted, call.span) { continue }
+    unquoted.get_or_insert(template, []).push(calls.Call { span: call.span, arguments })
   }
 
   all.sort_by_int(place => place.span.start)
-  quoted = spans.outermost(code)
-  doubtful = spans.outermost(found.doubtful)
   var places = Map<Subject, Places>()
   for place in take all {
     Place { subject, span, is_doubtful } = take place
-    if cuts(quoted, span) { continue }
     edit known = places.get_or_insert(subject, Places {})
     if is_in_last(known.sure, span) or is_in_last(known.doubtful, span) { continue }
-    if is_doubtful or cuts(doubtful, span) {
-      known.doubtful.push(span)
-    } else {
-      known.sure.push(span)
-    }
+    if is_doubtful { known.doubtful.push(span) } else { known.sure.push(span) }
   }
 
-  Outline { text, places }
+  var templates = Map<Text, Calls>()
+  for template, list in take unquoted { templates[template] = Calls.of(text, list) }
+  Outline { text, places, templates }
 }
 
 // Says whether the place begins or ends inside one of the stretches.
@@ -72,6 +91,16 @@ pub fn Outline.doubtful_places_of(self, subject: Subject) -> [Span] {
   if @places.get(subject) is some(places) { places.doubtful } else { [] }
 }
 
+// Returns the calls that aren't in quoted code, whether or not they're doubtful.
+pub fn Outline.calls_of(self, template: Str) -> [calls.Call] {
+  if @templates.get(template) is some(known) { known.all } else { [] }
+}
+
+// Returns the positions in `calls_of` of those that meet all the conditions.
+pub fn Outline.matching(self, template: Str, conditions: [Condition]) -> List<Size> {
+  if @templates.get(template) is some(known) { known.matching(@text, conditions) } else { [] }
+}
+
 fn quotes_code(template: Str) -> Bool {
   template is "Template:Code" | "Template:Pre" | "Template:Nowiki" | "Template:Syntaxhighlight"
 }
@@ -79,6 +108,14 @@ fn quotes_code(template: Str) -> Bool {
 data Place { subject: Subject, span: Span, is_doubtful: Bool }
 
 type Reader { text: Str, comment_ends: Map<Size, Size>, comment_starts: Map<Size, Size> }
+
+fn Reader.new(text: Str, comments: [Span]) -> Reader {
+  Reader {
+    text,
+    comment_ends: Map.of(comments, comment => (comment.start, comment.end)),
+    comment_starts: Map.of(comments, comment => (comment.end, comment.start)),
+  }
+}
 
 // Stopping at a bracket keeps the search short in links that are nested deeply.
 const ends_title = ascii_set(`#{[`)
@@ -110,31 +147,27 @@ fn Reader.after_colon(self, span: Span) -> Span {
   @trimmed(Span { start: span.start + colon + 1, end: span.end })
 }
 
-fn Reader.template(self, call: Call) -> Text? {
-  titles.canonical_in("Template", @trimmed(call.name).of(@text))
-}
-
-fn Reader.parameters(self, template: Str, call: Call) -> List<Place> {
-  is_doubtful = call.is_doubtful
-  var places = List<Place>(), position = 0
+fn Reader.arguments(self, call: Call, doubtful: [Span]) -> List<Argument> {
+  var arguments = List<Argument>(), position = 0
   for argument in call.arguments {
     Field { span, equals } = argument
+    var name = "", start = span.start
     if equals is some(at) {
-      name = @trimmed(Span { start: span.start, end: at }).of(@text)
-      if name.has('{') { continue }  // It's worked out by another template.
-      value = @trimmed(Span { start: at + 1, end: span.end })
-      places.push(Place { subject: :parameter(template, name), span: value, is_doubtful })
+      written = @trimmed(Span { start, end: at }).of(@text)
+      if written.has('{') { continue }  // It's worked out by another template.
+      name.add(written)
+      start = at + 1
     } else {
       position += 1
-      places.push(Place {
-        subject: :parameter(template, "{position}"),
-        span: @trimmed(span),
-        is_doubtful,
-      })
+      name.add_int(position)
     }
+
+    value = @trimmed(Span { start, end: span.end })
+    is_doubtful = call.is_doubtful or cuts(doubtful, value)
+    arguments.push(Argument { name, value: Slot { span: value, is_doubtful } })
   }
 
-  places
+  arguments
 }
 
 const indent = ascii_set(" \t")

@@ -107,3 +107,52 @@ test "a parameter belongs to the innermost template" {
 test "parameters without names are counted" {
   check_places(:parameter("Template:T", "2"), `{{T|x|a=1| «y» |z}} {{T|2=«y»}} {{T|x}}`)
 }
+
+// Returns the calls of T that meet the conditions.
+fn picked(text: Str, conditions: [(Str, Str)]) -> Text {
+  page = Outline.of(text)
+  found = page.matching("Template:T", conditions.map(((name, value)) => Condition { name, value }))
+  found.map(at => page.calls_of("Template:T")[at].span.of(text)).join(" ")
+}
+
+test "a call is picked by its own values, less the spaces and comments around them" {
+  call = each(`{{T|a=x}}`, "\{\{ t\n | a = <!-- c --> x <!-- d -->\n}}", `{{T|a=y|a=x|a=x}}`)
+  other = each(
+    `{{T}}`,
+    `{{T|a=X}}`,
+    `{{T|A=x}}`,
+    `{{T|x}}`,
+    `{{T|a=x|a=y}}`,
+    `{{U|a=x}}`,
+    `{{T|b={{U|a=x}}}}`,
+    `{{T|b=<code>|a=x|</code>}}`,
+    `<code>{{T|a=x}}</code>`,
+    `{{code|{{T|a=x}}}}`,
+  )
+  expect picked("{other} {call} \{\{T|a=y|b={call}}}", [("a", "x")]) == "{call} {call}"
+}
+
+test "a missing parameter isn't an empty one, and one with no name goes by its number" {
+  expect picked(`{{T}} {{T|a=}}`, [("a", "")]) == `{{T|a=}}`
+  expect picked(`{{T|x|y}} {{T|a=1|y|x}} {{T|2=x}}`, [("2", "x")]) == `{{T|a=1|y|x}} {{T|2=x}}`
+}
+
+type Word = a | b | c
+
+// The long values share a key.
+test "the index finds the calls that a look at each would" (
+  rows: List<List<(Word, Word)>>,
+  wanted: List<(Word, Word)>,
+) {
+  start = each("", "x".repeat(300))
+  var text = "", expected = List<Size>()
+  for at, row in rows {
+    text.add(`{{T` + row.map(((name, value)) => "|{name}={start}{value}").join("") + "}}")
+    last = Map.of_pairs(row)
+    if wanted.first_items(2).all(((name, value)) => last.get(name) == value) { expected.push(at) }
+  }
+
+  conditions = wanted.first_items(2)
+    .map(((name, value)) => Condition { name: name.name, value: "{start}{value}" })
+  expect Outline.of(text).matching("Template:T", conditions) == expected
+}

@@ -1,0 +1,62 @@
+// A page's calls of one template, for the requests that pick among them.
+import crc
+import ./spans { Span }
+
+// A call meets this if its own parameter has just this value.
+pub data Condition { name: Text, value: Text }
+
+// Where a value is written.
+pub data Slot { span: Span, is_doubtful: Bool }
+
+pub data Argument { name: Text, value: Slot }
+
+// `span` includes the braces.
+pub data Call { span: Span, arguments: List<Argument> }
+
+// `text` is the page's.
+pub fn Call.meets(self, text: Str, condition: Condition) -> Bool {
+  @arguments.last_where(argument => argument.name == condition.name) is some(last)
+    and last.value.span.of(text) == condition.value
+}
+
+// A call goes by its position in `all`. `index` is sorted, so that finding a row of a long list
+// doesn't take a look at every other.
+pub type Calls { pub readonly all: List<Call>, index: List<Entry> }
+
+data Entry { key: Int, call: Size }
+
+pub fn Calls.of(text: Str, take all: List<Call>) -> Calls {
+  var index = List<Entry>()
+  for position, call in all {
+    for argument in call.arguments {
+      index.push(Entry { key: key_of(argument.name, argument.value.span.of(text)), call: position })
+    }
+  }
+
+  index.sort_by_int(entry => entry.key)
+  Calls { all, index }
+}
+
+// Different values may share a key. Reading only their start keeps deeply nested ones cheap.
+fn key_of(name: Str, value: Str) -> Int {
+  crc.crc32c(crc.crc32c(0, name.bytes), value.bytes.first_items(256))
+}
+
+// Returns the positions of the calls that meet all the conditions, in order.
+pub fn Calls.matching(self, text: Str, conditions: [Condition]) -> List<Size> {
+  @candidates(conditions).filter(at => conditions.all(each => @all[at].meets(text, each)))
+}
+
+fn Calls.candidates(self, conditions: [Condition]) -> List<Size> {
+  rarest = conditions.min_by(condition => @entries_for(condition).size)
+    else return List.filled_by(@all.size, at => at)
+  var found = @entries_for(rarest).map(entry => entry.call)
+  found.dedup()
+  found
+}
+
+fn Calls.entries_for(self, condition: Condition) -> [Entry] {
+  key = key_of(condition.name, condition.value)
+  rest = @index[@index.partition_point(entry => entry.key < key)..]
+  rest[..rest.partition_point(entry => entry.key == key)]
+}
