@@ -19,6 +19,22 @@ pub fn Call.meets(self, text: Str, condition: Condition) -> Bool {
     and last.value.span.of(text) == condition.value
 }
 
+// Returns each value that the call has for a parameter.
+pub fn Call.slots(self, name: Str) -> List<Slot> {
+  @arguments.filter_map(argument => if argument.name == name { argument.value } else { none })
+}
+
+// Puts slots in order, and leaves out those that are inside another.
+pub fn outermost(take slots: List<Slot>) -> List<Slot> {
+  slots.sort_by_int(slot => slot.span.start)
+  var outer = List<Slot>()
+  for slot in slots {
+    if not (outer.last() is some(last) and slot.span.start <= last.span.end) { outer.push(slot) }
+  }
+
+  outer
+}
+
 // A call goes by its position in `all`. `index` is sorted, so that finding a row of a long list
 // doesn't take a look at every other.
 pub type Calls { pub readonly all: List<Call>, index: List<Entry> }

@@ -1,12 +1,16 @@
 // The changes that a bot can ask for, and what each does to a page's text.
 import unicode
+import ./calls { Condition, Slot }
 import ./outline { Outline, Subject }
 import ./spans { Span }
 import ./titles
 
 // Writes `text` at each place of `from`, which makes it a place of `to`. For a template's value,
-// those are the same parameter.
-pub data Change { from: Subject, to: Subject, text: Text }
+// those are the same parameter, and an aim narrows them to some of its calls.
+pub data Change { from: Subject, to: Subject, text: Text, aim: Aim? = none }
+
+// The conditions are sorted, so their order makes no difference between two changes.
+pub data Aim { conditions: List<Condition> }
 
 pub table Invalid | message: Str {
   not_a_title     | "a name isn't a valid title"
@@ -14,6 +18,7 @@ pub table Invalid | message: Str {
   changes_kind    | "a link to a file or a category has to stay one, and other links can't become one"
   not_a_parameter | "the parameter's name isn't valid"
   expanded_value  | "the wiki would rewrite a value that has ~~~ or subst: in it"
+  bad_where       | "where must give text for one or more other parameters"
 }
 
 pub fn rename_link(from: Str, to: Str) -> Change {
@@ -39,16 +44,32 @@ pub fn move_category(from: Str, to: Str) -> Change {
 
 const not_in_name = ascii_set(`=|{}`)
 
+fn is_parameter(name: Str) -> Bool { not name.is_blank() and name.find_in(not_in_name) is none }
+
 pub fn set_value(template: Str, parameter: Str, value: Str) -> Change {
   title = titles.canonical_in("Template", template) else fail Invalid.not_a_title
-  if parameter.is_blank() or parameter.find_in(not_in_name) is not none {
-    fail Invalid.not_a_parameter
-  }
-
+  if not is_parameter(parameter) { fail Invalid.not_a_parameter }
   if value.contains("~~~") or value.lower_ascii().contains("subst:") { fail Invalid.expanded_value }
   subject: Subject = :parameter(title, as_stored(parameter))
   Change { from: subject, to: subject, text: as_stored(value) }
 }
+
+// Narrows a value's change to the calls whose other parameters have these values.
+pub fn Change.only_where(self, values: [(Text, Text)]) -> Change {
+  :parameter(_, own) = @from else fail Invalid.bad_where
+  if values.is_empty()
+      or values.any(((name, _)) => not is_parameter(name) or as_stored(name) == own) {
+    fail Invalid.bad_where
+  }
+
+  var conditions =
+    values.map(((name, value)) => Condition { name: as_stored(name), value: as_compared(value) })
+  conditions.sort_by(each => (each.name[..], each.value[..]))
+  Change { ..self, aim: Aim { conditions } }
+}
+
+// Returns the form in which a value is compared with those on a page.
+pub fn as_compared(value: Str) -> Text { outline.bare(as_stored(value)) }
 
 // The wiki stores text in this form. Any other would look like a change that's still to be made.
 fn as_stored(text: Str) -> Text {
@@ -57,81 +78,139 @@ fn as_stored(text: Str) -> Text {
 
 pub fn Change.is_value(self) -> Bool { @from is :parameter(_, _) }
 
+pub fn Change.conditions(self) -> [Condition] {
+  if @aim is some(aim) { aim.conditions } else { [] }
+}
+
 // Two renames to one title have the same result, so a revert can't be dodged by way of a third
 // title.
 pub fn Change.has_same_result(self, other: Change) -> Bool {
-  @to == other.to and (not @is_value() or @text == other.text)
+  @to == other.to
+    and (not @is_value() or (@text == other.text and @conditions() == other.conditions()))
+}
+
+// Returns the calls that an aim picks, by their positions among the template's.
+pub fn Change.picks(self, page: Outline) -> List<Size> {
+  (:parameter(template, _), some(aim)) = (@from, @aim) else return []
+  page.matching(template, aim.conditions)
+}
+
+// Returns all this parameter's slots in those calls.
+fn Change.slots_in(self, page: Outline, picked: [Size]) -> List<Slot> {
+  :parameter(template, name) = @from else return []
+  all = page.calls_of(template)
+  picked.flat_map(at => all[at].slots(name))
+}
+
+// Returns the sure or the doubtful places that this change is about, in order and apart. With no
+// aim it's about all of its subject's, and `picked` makes no difference.
+fn Change.places_in(self, page: Outline, picked: [Size], is_doubtful: Bool) -> List<Slot> {
+  if @aim is none {
+    found = if is_doubtful { page.doubtful_places_of(@from) } else { page.places_of(@from) }
+    return found.map(span => Slot { span, is_doubtful })
+  }
+
+  calls.outermost(@slots_in(page, picked)).filter(slot => slot.is_doubtful == is_doubtful)
+}
+
+fn Change.places(self, page: Outline, is_doubtful: Bool = false) -> List<Slot> {
+  @places_in(page, @picks(page), is_doubtful)
 }
 
 // A place that's about this change is left alone only if it's a value that's already right.
-spec fn Change.is_met_at(self, page: Outline, span: Span) -> Bool {
-  @from is :parameter(_, _) and page.text.bytes.slice(span.start, span.end) == @text.bytes
+spec fn Change.is_met_at(self, page: Outline, slot: Slot) -> Bool {
+  @from is :parameter(_, _) and page.text.bytes.slice(slot.span.start, slot.span.end) == @text.bytes
 }
 
 // The page has a place that this change would rewrite.
 pub spec fn Change.applies_to(self, page: Outline) -> Bool {
-  any span in page.places_of(@from) { not @is_met_at(page, span) }
+  any slot in @places(page) { not @is_met_at(page, slot) }
 }
 
 // Returns the places that this change would rewrite.
-pub fn Change.pending(self, page: Outline) -> List<Span> {
-  claim every span: Span {
-    result.has(span) == (page.places_of(@from).has(span) and not @is_met_at(page, span))
+pub fn Change.pending(self, page: Outline) -> List<Slot> {
+  claim every slot: Slot {
+    result.has(slot) == (@places(page).has(slot) and not @is_met_at(page, slot))
   }
 
   claim result.is_empty() == not @applies_to(page)
 
-  page.places_of(@from).filter(span => @would_rewrite(span.of(page.text)))
+  @pending_in(page, @picks(page))
+}
+
+// Returns those that it would rewrite if it picked these calls.
+pub fn Change.pending_in(self, page: Outline, picked: [Size]) -> List<Slot> {
+  @places_in(page, picked, false).filter(slot => @would_rewrite(slot.span.of(page.text)))
 }
 
 pub fn Change.is_needed(self, page: Outline) -> Bool {
   claim result == @applies_to(page)
 
+  if @aim is not none { return not @pending(page).is_empty() }
   page.places_of(@from).any(span => @would_rewrite(span.of(page.text)))
 }
 
 // Counts the places that this change would rewrite too, if they weren't in doubt.
 pub fn Change.left_in_doubt(self, page: Outline) -> Size {
-  claim (result > 0) == any span in page.doubtful_places_of(@from) { not @is_met_at(page, span) }
+  claim (result > 0) == any slot in @places(page, is_doubtful: true) { not @is_met_at(page, slot) }
 
-  page.doubtful_places_of(@from).count(span => @would_rewrite(span.of(page.text)))
+  @places(page, is_doubtful: true).count(slot => @would_rewrite(slot.span.of(page.text)))
 }
 
 fn Change.would_rewrite(self, written: Str) -> Bool { not @is_value() or written != @text }
 
 // Counts the places that have what this change asks for.
 pub fn Change.fulfilled(self, page: Outline) -> Size {
+  if @aim is not none {
+    return @places(page).count(slot => slot.span.of(page.text) == @text)
+  }
+
   page.places_of(@to).count(span => not @is_value() or span.of(page.text) == @text)
 }
 
-pub type Effect = changed(Outline) | nothing_to_change | no_such_parameter | breaks_markup
+pub type Effect =
+  | changed(Outline)
+  | nothing_to_change
+  | no_such_parameter
+  | no_matching_call
+  | no_matching_parameter
+  | breaks_markup
 
 pub fn Change.apply(self, page: Outline) -> Effect {
   // The only difference is this change's text, in the places that it's about.
   claim if result is :changed(after) {
-    after.text.bytes == spans.splice(page.text.bytes, @pending(page), @text.bytes)
+    after.text.bytes
+      == spans.splice(page.text.bytes, @pending(page).map(slot => slot.span), @text.bytes)
   }
 
   // A change is made in full, and is only passed over if no place needs it.
   claim if result is :changed(after) { not @applies_to(after) }
-  claim (result is :nothing_to_change | :no_such_parameter) == not @applies_to(page)
+  claim (result is :changed(_) | :breaks_markup) == @applies_to(page)
 
   pending = @pending(page)
-  if pending.is_empty() {
-    return if @is_value() and @fulfilled(page) == 0 {
-      :no_such_parameter
-    } else {
-      :nothing_to_change
-    }
-  }
-
-  bytes = spans.splice(page.text.bytes, pending, @text.bytes)
-  changed = Outline.of(bytes.into_text() else panic("places begin and end between characters"))
+  if pending.is_empty() { return @why_idle(page) }
+  changed = @written_at(page, pending)
 
   // A value with a stray pipe or bracket would spill out of its place, and so not read back.
   if @fulfilled(changed) == @fulfilled(page) + pending.size and @pending(changed).is_empty() {
     :changed(changed)
   } else {
     :breaks_markup
+  }
+}
+
+pub fn Change.written_at(self, page: Outline, places: [Slot]) -> Outline {
+  bytes = spans.splice(page.text.bytes, places.map(slot => slot.span), @text.bytes)
+  Outline.of(bytes.into_text() else panic("places begin and end between characters"))
+}
+
+fn Change.why_idle(self, page: Outline) -> Effect {
+  if not @is_value() or @fulfilled(page) > 0 { return :nothing_to_change }
+  if @aim is none { return :no_such_parameter }
+  if @picks(page).is_empty() { return :no_matching_call }
+  if @places(page, is_doubtful: true).is_empty() {
+    :no_matching_parameter
+  } else {
+    :nothing_to_change
   }
 }

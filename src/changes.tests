@@ -3,6 +3,8 @@ fn after(change: Change, text: Str) -> Text {
     :changed(page) => page.text
     :nothing_to_change => "(nothing to change)"
     :no_such_parameter => "(no such parameter)"
+    :no_matching_call => "(no matching call)"
+    :no_matching_parameter => "(no matching parameter)"
     :breaks_markup => "(breaks markup)"
   }
 }
@@ -94,6 +96,38 @@ test "a change that makes no sense is turned down" {
   expect move_category("A", "Category:A") fails :same_title
   expect set_value("T", each(" ", "a=b"), "1") fails :not_a_parameter
   expect set_value("T", "a", each("~~~~", `{{SUBST:U}}`)) fails :expanded_value
+}
+
+fn set_in_axe(value: Str) -> Change { set_value("T", "a", value).only_where([("name", "Axe")]) }
+
+test "a value with an aim is only set in the calls that it picks" {
+  set = set_in_axe("2")
+  expect after(set, `{{T|name=Axe|a=1|a= 3 }}{{T|name=Pick|a=1}}{{T|name=Axe}}`)
+    == `{{T|name=Axe|a=2|a= 2 }}{{T|name=Pick|a=1}}{{T|name=Axe}}`
+  expect after(set, `{{T|name=Axe|a=2}}{{T|name=Pick|a=1}}`) == "(nothing to change)"
+  expect after(set, `{{T|name=axe|a=1}}`) == "(no matching call)"
+  expect after(set, `{{T|name=Axe}}{{T|name=Pick|a=1}}`) == "(no matching parameter)"
+  expect after(set_in_axe("2|name=Pick"), `{{T|name=Axe|a=1}}`) == "(breaks markup)"
+}
+
+test "a call is picked inside the same parameter of another, unless that's replaced" {
+  set = set_in_axe("2")
+  expect after(set, `{{T|a={{T|name=Axe|a=1}}}}`) == `{{T|a={{T|name=Axe|a=2}}}}`
+  expect after(set, `{{T|name=Axe|a={{T|name=Axe|a=1}}}}`) == `{{T|name=Axe|a=2}}`
+}
+
+test "only the doubtful places of picked calls are left" {
+  page = Outline.of(` {{T|name=Axe|a=1}} {{T|name=Axe|a=2}} {{T|name=Pick|a=1}}`)
+  expect set_in_axe("2").left_in_doubt(page) == 1 and not set_in_axe("2").is_needed(page)
+  expect after(set_in_axe("2"), ` {{T|name=Axe|a=2}}`) == "(nothing to change)"
+}
+
+test "an aim is the same however it's written" {
+  set = set_value("T", "a", "1")
+  expect set.only_where([(" b ", " x <!-- c -->"), ("1", "e\u{301}")])
+    == set.only_where([("1", "é"), ("b", "x")])
+  expect set.only_where([]) fails :bad_where
+  expect set.only_where([("b", "x"), (each(" a ", " ", "b|c"), "x")]) fails :bad_where
 }
 
 // A generated page is a tree, so the test knows what's live in it without parsing.

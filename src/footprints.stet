@@ -1,5 +1,6 @@
 // Finds the changes in a combined edit that make no difference in the end, because later ones
 // overwrite them or rename them back.
+import ./calls { Slot }
 import ./changes { Change }
 import ./outline { Outline, Subject }
 import ./spans
@@ -18,7 +19,7 @@ pub fn Footprint.of(
   parameters: Set<Subject>,
 ) -> Footprint {
   var places = Set<Place>()
-  for span in change.pending(page) {
+  for Slot { span, .. } in change.pending(page) {
     var holders = List<Subject>()
     for parameter in parameters {
       if spans.covers(page.places_of(parameter), span) { holders.push(parameter) }

@@ -101,6 +101,13 @@ pub fn Outline.matching(self, template: Str, conditions: [Condition]) -> List<Si
   if @templates.get(template) is some(known) { known.matching(@text, conditions) } else { [] }
 }
 
+// Returns a value without the white space and comments around it, as it would be read from a page.
+pub fn bare(value: Str) -> Str {
+  Reader.new(value, markup.scan(value).comments)
+    .trimmed(Span { start: 0, end: value.size })
+    .of(value)
+}
+
 fn quotes_code(template: Str) -> Bool {
   template is "Template:Code" | "Template:Pre" | "Template:Nowiki" | "Template:Syntaxhighlight"
 }

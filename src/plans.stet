@@ -400,6 +400,8 @@ fn attempt(
     }
     :nothing_to_change => (explained(:nothing_to_change, change, page), none)
     :no_such_parameter => (explained(:no_such_parameter, change, page), none)
+    :no_matching_call => (explained(:no_matching_call, change, page), none)
+    :no_matching_parameter => (explained(:no_matching_parameter, change, page), none)
     :breaks_markup => (:breaks_markup, none)
   }
 }

@@ -147,7 +147,7 @@ fn to_replace(change: Change, page: Outline?) -> List<Text> {
   claim result.is_empty() == not (page is some(known) and change.applies_to(known))
 
   known = page else return []
-  change.pending(known).map(span => copy span.of(known.text))
+  change.pending(known).map(slot => copy slot.span.of(known.text))
 }
 
 fn has_more_of_any(now: [Text], before: [Text]) -> Bool {

@@ -16,6 +16,8 @@ pub type Verdict =
   | wiki_refused(code: Text)
   | only_doubtful
   | redirect(target: Text)
+  | no_matching_call
+  | no_matching_parameter
 
 pub fn Verdict.outcome(self) -> Outcome {
   match self {
@@ -23,7 +25,7 @@ pub fn Verdict.outcome(self) -> Outcome {
     :nothing_to_change | :superseded => :unnecessary
     :no_such_page | :not_wikitext | :no_such_parameter | :breaks_markup => :refused
     :reverted(_, _) | :suspended(_) | :wiki_refused(_) => :refused
-    :only_doubtful | :redirect(_) => :refused
+    :only_doubtful | :redirect(_) | :no_matching_call | :no_matching_parameter => :refused
   }
 }
 
@@ -42,5 +44,7 @@ pub fn Verdict.reason(self) -> Text? {
     :wiki_refused(code) => "the wiki refused: {code}"
     :only_doubtful => "only text that may be quoted code needs this change"
     :redirect(target) => "the page is a redirect to {target}"
+    :no_matching_call => "no call of the template on this page matches"
+    :no_matching_parameter => "no matching call has that parameter"
   }
 }
