@@ -3,57 +3,144 @@
 import ./calls { Slot }
 import ./changes { Change }
 import ./outline { Outline, Subject }
-import ./spans
+import ./spans { Span }
 
-// What a change rewrote. `index` is the position of its request.
-pub type Footprint { index: Int, change: Change, places: Set<Place> }
+// What an edit may set: the parameters that it sets in every call, and the templates among whose
+// calls it picks.
+pub type Scope { parameters: Set<Subject> = Set(), aimed_at: Set<Text> = Set() }
 
-// What was written in a place, and the parameters whose values it's part of.
-data Place { written: Text, holders: List<Subject> }
+pub fn Scope.of(all: [Change]) -> Scope {
+  var scope = Scope {}
+  for change in all {
+    :parameter(template, _) = change.to else continue
+    if change.aim is none { scope.parameters.add(change.to) } else { scope.aimed_at.add(template) }
+  }
 
-// `page` is as it was before the change. `parameters` are those that the edit may set.
+  scope
+}
+
+// What a change rewrote. `index` is the position of its request. Only an edit that picks calls
+// needs `writes`. A change that `shapes_calls` may make or remove some that others may pick.
+pub type Footprint {
+  index: Int,
+  change: Change,
+  places: Set<Place>,
+  writes: List<Write>,
+  shapes_calls: Bool,
+}
+
+// What was written in a place, and the parameters whose values it's part of. If the edit picks
+// calls, `new_span` is where the change's text went.
+data Place { written: Text, holders: List<Subject>, new_span: Span? }
+
+// A stretch of the page before a change, and what took its place. `room` is the first with any
+// white space in which an earlier, empty value could have been written.
+data Write { before: Span, room: Span, after: Span }
+
 pub fn Footprint.of(
   index: Int,
   change: Change,
+  rewritten: [Slot],
   page: Outline,
-  parameters: Set<Subject>,
+  after: Outline,
+  scope: Scope,
 ) -> Footprint {
-  var places = Set<Place>()
-  for Slot { span, .. } in change.pending(page) {
-    var holders = List<Subject>()
-    for parameter in parameters {
-      if spans.covers(page.places_of(parameter), span) { holders.push(parameter) }
+  var places = Set<Place>(), writes = List<Write>(), growth = 0
+  for Slot { span, .. } in rewritten {
+    var holders = List<Subject>(), new_span: Span? = none
+    for parameter in scope.parameters {
+      if change.aim is none and spans.covers(page.places_of(parameter), span) {
+        holders.push(parameter)
+      }
     }
 
-    places.add(Place { written: span.of(page.text), holders })
+    if not scope.aimed_at.is_empty() {
+      written = Span { start: span.start + growth, end: span.start + growth + change.text.size }
+      writes.push(Write { before: span, room: room_of(span, page.text), after: written })
+      growth = written.end - span.end
+      new_span = written
+    }
+
+    places.add(Place { written: span.of(page.text), holders, new_span })
   }
 
-  Footprint { index, change, places }
+  // A stray tag could pair with one in another value, and hide the calls between them.
+  replaced = writes.map(write => write.before)
+  moves_tags = replaced.any(span => span.of(page.text).has('<') or change.text.has('<'))
+  shapes_calls = moves_tags or scope.aimed_at.any(template => {
+    had = page.calls_of(template)
+    had.size != after.calls_of(template).size or had.any(call => spans.covers(replaced, call.span))
+  })
+
+  Footprint { index, change, places, writes, shapes_calls }
 }
 
-// Returns the positions of requests that can all be left out, with no effect on the page but that
-// some links keep their spelling.
-pub fn superseded(footprints: [Footprint]) -> Set<Int> {
-  var found = Set<Int>(), later = Later {}
-  for footprint in reverse footprints {
-    if footprint.places.all(place => later.erases(footprint.change, place)) {
-      found.add(footprint.index)
+fn room_of(value: Span, text: Str) -> Span {
+  if value.start < value.end { return value }
+  Span {
+    start: text[..value.start].trim_end().size,
+    end: text.size - text[value.end..].trim_start().size,
+  }
+}
+
+// Returns where a value was before this change, or none if it's only a part of what that wrote.
+fn Footprint.trace_back(self, value: Span) -> Span? {
+  var start = value.start, end = value.end
+  if @writes[..@writes.partition_point(write => write.after.start < start)].last() is some(write) {
+    if start <= write.after.end { return none }
+    start = write.before.end + (start - write.after.end)
+  }
+
+  if @writes[..@writes.partition_point(write => write.after.start <= end)].last() is some(write) {
+    end = if end < write.after.end {
+      write.before.start
     } else {
-      later.add_earlier(footprint.change)
+      write.before.end + (end - write.after.end)
+    }
+  }
+
+  Span { start, end }
+}
+
+// Positions of requests. Those `to_leave_out` can all be left out, with no effect on the page but
+// that some links keep their spelling. Those `to_keep` leave no value on it either, but other
+// requests count on the calls that they shape.
+pub data Superseded { to_leave_out: Set<Int> = Set(), to_keep: Set<Int> = Set() }
+
+pub fn superseded(footprints: [Footprint]) -> Superseded {
+  var found = Superseded {}, later = Later {}
+  for footprint in reverse footprints {
+    is_erased = footprint.places.all(place => later.erases(footprint.change, place))
+    later.overwritten = later.overwritten.filter_map(value => footprint.trace_back(value))
+    if not is_erased {
+      later.add_earlier(footprint)
+    } else if footprint.shapes_calls {
+      found.to_keep.add(footprint.index)
+    } else {
+      found.to_leave_out.add(footprint.index)
     }
   }
 
   found
 }
 
-// The changes that come after some point in the edit.
+// The changes that come after some point in the edit. `overwritten` has the values that they
+// replace, on the page at that point. It's all that's known of those with an aim, since what they
+// pick depends on their turn.
 type Later {
   last_first: List<Change> = [],
   parameters: Set<Subject> = Set(),
   final_titles: Map<Subject, Subject> = Map(),
+  overwritten: List<Span> = [],
 }
 
-fn Later.add_earlier(edit self, change: Change) {
+fn Later.add_earlier(edit self, footprint: Footprint) {
+  change = footprint.change
+  if change.is_value() {
+    @overwritten = spans.outermost(@overwritten + footprint.writes.map(write => write.room))
+  }
+
+  if change.aim is not none { return }
   @last_first.push(change)
   if change.is_value() {
     @parameters.add(change.to)
@@ -65,6 +152,7 @@ fn Later.add_earlier(edit self, change: Change) {
 // Says whether the place ends up the same with the change as without it. A value that reaches the
 // wiki just as it was asked for is kept, even if a rename would have led to it too.
 fn Later.erases(self, change: Change, place: Place) -> Bool {
+  if place.new_span is some(span) and spans.covers(@overwritten, span) { return true }
   if place.holders.any(holder => @parameters.has(holder)) { return true }
   if not change.is_value() { return @final_title(change.from) == @final_title(change.to) }
 

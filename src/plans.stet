@@ -1,8 +1,8 @@
 // Combines the requests for a page into one edit.
 import ./changes { Change }
 import ./disputes { Disputes, Step }
-import ./footprints { Footprint }
-import ./outline { Outline, Subject }
+import ./footprints { Footprint, Scope }
+import ./outline { Outline }
 import ./redirects
 import ./requests { Request }
 import ./reverts { Revert }
@@ -198,6 +198,7 @@ pub fn combine(
 
   original = Outline.of(text)
   var draft = Draft.new(original, requests), steps = List<Step>(), left = List<Size>()
+  var picks = List<List<Size>>()
   for index, request in requests {
     invariant adds_nothing_reverted(reverts, original, draft.page)
     invariant draft.verdicts.size == index
@@ -209,10 +210,11 @@ pub fn combine(
 
     spec earlier = draft.verdicts
     left.push(request.change.left_in_doubt(draft.page))
+    picks.push(request.change.picks(draft.page))
     (verdict, changed) = attempt(request, draft.page, reverts, disputes)
     if changed is some(after) {
       if first_redone(reverts, draft.page, after) is some(revert) {
-        draft.add(request, :reverted(revert.revision, revert.user), none)
+        draft.pass_over(:reverted(revert.revision, revert.user))
         proof same_turns(index, original, requests, earlier, draft.verdicts)
         continue
       }
@@ -222,7 +224,7 @@ pub fn combine(
       steps.push(step)
     }
 
-    draft.add(request, verdict, changed)
+    draft.add(request.change, picks[index], verdict, changed)
     proof same_turns(index, original, requests, earlier, draft.verdicts)
   }
 
@@ -236,9 +238,9 @@ pub fn combine(
     invariant draft.verdicts.size == requests.size
     invariant every i in 0..requests.size { may_become(at_turns[i], draft.verdicts[i], left[i]) }
 
-    superseded = footprints.superseded(draft.footprints)
+    superseded = footprints.superseded(draft.footprints).to_leave_out
     if superseded.is_empty() { break }
-    shorter = draft.without(superseded, original, requests, reverts, left)
+    shorter = draft.without(superseded, original, requests, reverts, left, picks)
 
     // A link that keeps its spelling could complete a value that was reverted.
     if first_redone(reverts, original, shorter.page) is not none { break }
@@ -246,10 +248,12 @@ pub fn combine(
   }
 
   // An edit that changes nothing is never sent.
-  var verdicts = take draft.verdicts
-  if draft.page.text == text {
-    verdicts = verdicts.map(verdict => if verdict is :applied { :superseded } else { verdict })
-  }
+  kept = footprints.superseded(draft.footprints).to_keep
+  is_idle = draft.page.text == text
+  verdicts = List.filled_by(requests.size, i => {
+    verdict = draft.verdicts[i]
+    if verdict is :applied and (is_idle or kept.has(i)) { Verdict.superseded } else { verdict }
+  })
 
   proof same_turns(requests.size, original, requests, at_turns, verdicts)
   Plan { text: draft.page.text, verdicts, steps, left }
@@ -263,33 +267,39 @@ fn first_redone(reverts: [Revert], before: Outline, after: Outline) -> read Reve
   reverts.first_where(revert => revert.change.fulfilled(after) > revert.change.fulfilled(before))
 }
 
-// An edit that has dealt with the first few requests. `parameters` are those that any of them sets.
+// An edit that has dealt with the first few requests.
 type Draft {
   page: Outline,
-  parameters: Set<Subject>,
+  scope: Scope,
   verdicts: List<Verdict> = [],
   footprints: List<Footprint> = [],
 }
 
 fn Draft.new(take page: Outline, requests: [Request]) -> Draft {
-  var parameters = Set<Subject>()
-  for request in requests {
-    if request.change.is_value() { parameters.add(request.change.to) }
-  }
-
-  Draft { page, parameters }
+  Draft { page, scope: Scope.of(requests.map(request => request.change)) }
 }
 
-fn Draft.add(edit self, request: Request, take verdict: Verdict, take changed: Outline?) {
+fn Draft.add(
+  edit self,
+  change: Change,
+  picked: [Size],
+  take verdict: Verdict,
+  take changed: Outline?,
+) {
   if take changed is some(after) {
-    @footprints.push(Footprint.of(@verdicts.size, request.change, @page, @parameters))
+    rewritten = change.pending_in(@page, picked)
+    @footprints.push(Footprint.of(@verdicts.size, change, rewritten, @page, after, @scope))
     @page = after
   }
 
   @verdicts.push(verdict)
 }
 
+fn Draft.pass_over(edit self, take verdict: Verdict) { @verdicts.push(verdict) }
+
 // Starting again without the superseded changes keeps the spelling of what they'd have touched.
+// `picks` has the calls that each request picked at its turn, which may have been by what one of
+// those wrote.
 fn Draft.without(
   self,
   superseded: Set<Int>,
@@ -297,6 +307,7 @@ fn Draft.without(
   requests: [Request],
   reverts: [Revert],
   left: [Size],
+  picks: [List<Size>],
 ) -> Draft {
   proved require @verdicts.size == requests.size == left.size
   claim result.verdicts.size == requests.size
@@ -318,20 +329,19 @@ fn Draft.without(
     }
 
     if @verdicts[index] is :applied and superseded.has(index) {
-      draft.add(request, :superseded, none)
+      draft.pass_over(:superseded)
     } else if @has_to_redo(request.change, @verdicts[index]) {
-      // This one got in before any suspension that the edit leads to.
-      (verdict, changed) = attempt(request, draft.page, reverts, Disputes.new())
+      (verdict, changed) = attempt_again(request, picks[index], draft.page, reverts)
 
       // This isn't the page that it found at its turn, which is the one that reverts, doubtful
       // places and redirects are judged by.
       if verdict is :applied | :no_such_parameter | :breaks_markup {
-        draft.add(request, verdict, changed)
+        draft.add(request.change, picks[index], verdict, changed)
       } else {
-        draft.add(request, unless_doubtful(:nothing_to_change, left[index]), none)
+        draft.pass_over(unless_doubtful(:nothing_to_change, left[index]))
       }
     } else {
-      draft.add(request, @verdicts[index], none)
+      draft.pass_over(@verdicts[index])
     }
   }
 
@@ -404,6 +414,24 @@ fn attempt(
     :no_matching_parameter => (explained(:no_matching_parameter, change, page), none)
     :breaks_markup => (:breaks_markup, none)
   }
+}
+
+// The same for a request that was allowed at its turn, where it picked these calls. So it got in
+// before any suspension that the edit leads to.
+fn attempt_again(
+  request: Request,
+  picked: [Size],
+  page: Outline,
+  reverts: [Revert],
+) -> (Verdict, Outline?) {
+  change = request.change
+  if change.aim is none { return attempt(request, page, reverts, Disputes.new()) }
+  pending = change.pending_in(page, picked)
+  if pending.is_empty() or reverts.any(each => each.change.has_same_result(change)) {
+    return (:nothing_to_change, none)
+  }
+
+  (:applied, change.written_at(page, pending))
 }
 
 // Returns the verdict for a change that finds nothing to rewrite. That's `plain` unless the work

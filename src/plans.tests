@@ -168,6 +168,98 @@ test "a value that's right at its turn isn't called reverted when an earlier cha
   expect plan.text == `{{Item|damage=7}} {{Box|x=2}}`
 }
 
+// ## Picking calls
+
+const two_rows = `{{Item|id=1|name=Axe|damage=5}} {{Item|id=2|name=Pick|damage=3}}`
+
+fn damage_of(name: Str, value: Str) -> Change { damage(value).only_where([("name", name)]) }
+
+fn in_row(id: Int, parameter: Str, value: Str) -> Change {
+  set_value("Item", parameter, value).only_where([("id", "{id}")])
+}
+
+test "a value is only superseded by one for the same call, however that's picked" {
+  apart = plan_for(two_rows, [damage_of("Axe", "7"), damage_of("Pick", "9")])
+  expect apart.verdicts == [:applied, :applied]
+  expect apart.text == two_rows.replace("5", "7").replace("3", "9")
+
+  first = damage_of("Axe", each("77", ""))
+  same =
+    plan_for(two_rows.replace("5", " 5 "), [first, each(in_row(1, "damage", "9"), damage("9"))])
+  expect same.verdicts == [:superseded, :applied] and same.text.contains("damage= 9 }")
+}
+
+test "a value for every call is superseded once each call has another" {
+  changes = [damage("77"), damage_of("Axe", "8"), damage_of("Pick", "999")]
+  expect plan_for(two_rows, changes[..2]).verdicts == [:applied, :applied]
+  expect plan_for(two_rows, changes).verdicts == [:superseded, :applied, :applied]
+}
+
+test "a value isn't superseded by a later request that finds it right" {
+  expect plan_for(two_rows, [damage_of("Axe", "7"), damage("7")]).verdicts == [:applied, :applied]
+}
+
+test "a rename inside a value is only superseded if that call is picked" {
+  page = two_rows.replace("5", "[[A]]")
+  expect plan_for(page, [rename_link("A", "B"), damage_of("Axe", "1")]).verdicts[0] is :superseded
+  expect plan_for(page, [rename_link("A", "B"), damage_of("Pick", "1")]).verdicts[0] is :applied
+}
+
+test "a call is picked by the name that it has at the request's turn" {
+  (last, verdict) = each(("Cleaver", Verdict.applied), ("Axe", Verdict.nothing_to_change))
+  plan = plan_for(two_rows, [
+    in_row(1, "name", "Hatchet"),
+    damage_of("Axe", "6"),
+    damage_of("Hatchet", "7"),
+    in_row(1, "name", last),
+  ])
+  expect plan.verdicts == [:superseded, :no_matching_call, :applied, verdict]
+  expect plan.text == two_rows.replace("Axe", last).replace("5", "7")
+}
+
+test "two requests with the same where may be for different calls" {
+  plan = plan_for(two_rows, [
+    damage_of("Axe", "7"),
+    in_row(1, "name", "Hatchet"),
+    in_row(2, "name", "Axe"),
+    damage_of("Axe", "9"),
+  ])
+  expect plan.verdicts == List.filled(4, Verdict.applied)
+  expect plan.text == `{{Item|id=1|name=Hatchet|damage=7}} {{Item|id=2|name=Axe|damage=9}}`
+}
+
+test "renames that cancel out keep their spelling, though a call was picked by one" {
+  plan = plan_for(`{{Item|name=[[a]]|damage=5}}`, [
+    rename_link("A", "B"),
+    damage_of("[[B]]", "7"),
+    rename_link("B", "A"),
+  ])
+  expect plan.verdicts == [:superseded, :applied, :nothing_to_change]
+  expect plan.text == `{{Item|name=[[a]]|damage=7}}`
+}
+
+test "a superseded value that holds calls doesn't put a later request in the wrong row" {
+  (inner, outer) = each((`{{Item}}`, "1"), ("1", `{{Item}}`))
+  plan = plan_for("\{\{Box|x={inner}}} {two_rows}", [
+    set_value("Box", "x", outer),
+    damage_of("Axe", "7"),
+    set_value("Box", "x", "2"),
+  ])
+  expect plan.verdicts == [:superseded, :applied, :applied]
+  expect plan.text == `{{Box|x=2}} ` + two_rows.replace("5", "7")
+}
+
+test "a stray tag that a superseded value took away doesn't pair with a later one" {
+  plan = plan_for(two_rows.replace("5", "<ref>"), [
+    damage_of("Axe", "1"),
+    damage_of("Pick", "</ref>"),
+    in_row(2, "name", "Saw"),
+    damage_of("Axe", "2"),
+  ])
+  expect plan.verdicts == [:superseded, :applied, :applied, :applied]
+  expect plan.text == `{{Item|id=1|name=Axe|damage=2}} {{Item|id=2|name=Saw|damage=</ref>}}`
+}
+
 type Action = rename(Title, Title) | set(Title)
 
 fn page_with(links: [Title]) -> Text {
