@@ -159,6 +159,14 @@ pub fn Change.left_in_doubt(self, page: Outline) -> Size {
 
 fn Change.would_rewrite(self, written: Str) -> Bool { not @is_value() or written != @text }
 
+// Says whether this would write the other change's value in a call that the other picks.
+pub fn Change.repeats(self, other: Change, page: Outline) -> Bool {
+  if not @is_value() or @to != other.to or @text != other.text { return false }
+  if other.aim is none { return @is_needed(page) }
+  theirs = Set.of(other.slots_in(page, other.picks(page)).map(slot => slot.span))
+  @pending(page).any(slot => theirs.has(slot.span))
+}
+
 // Counts the places that have what this change asks for.
 pub fn Change.fulfilled(self, page: Outline) -> Size {
   if @aim is not none {

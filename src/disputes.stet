@@ -8,8 +8,9 @@ const max_redos = 3
 
 pub data Move { rule: Rule, change: Change }
 
-// A move that was made on a page, and the earlier ones there that it undid.
-pub data Step { move: Move, undone: List<Move> }
+// A move that was made on a page, and the earlier ones there that it undid. `remade` is an earlier
+// one of its rule that it makes again, though it picks the calls in another way.
+pub data Step { move: Move, undone: List<Move>, remade: Move? = none }
 
 // A page goes by its id, since it can have several titles. Older journals only give a title.
 pub type PageKey = id(Int) | title(Text)
@@ -46,6 +47,11 @@ spec fn Disputes.has_move(self, page: PageKey, move: Move) -> Bool {
 // The rule that has undone a move since it was last made, if any has.
 spec fn Disputes.undoer_of(self, page: PageKey, move: Move) -> Rule? {
   try (try @moves.get(page)).get(move)
+}
+
+// The rule whose undoing this step answers, if it's a redo.
+spec fn Disputes.rival_in(self, page: PageKey, step: Step) -> Rule? {
+  @undoer_of(page, step.move) else @undoer_of(page, try step.remade)
 }
 
 // Returns a copy that's enough for planning one page's edit.
@@ -117,20 +123,40 @@ pub fn Disputes.step_for(
         and not move.change.applies_to(before))
   }
 
-  var undone = List<Move>()
-  if @moves.get(page) is some(moves) {
-    for move, _ in moves {
-      if move.change.is_needed(after) and not move.change.is_needed(before) { undone.push(move) }
+  // It remakes a move if its rule had set the same value, another undid that, and now it's whole
+  // again.
+  claim if result.remade is some(move) {
+    @undoer_of(page, move) is not none and result.move.remakes(move, before, after)
+  } else {
+    every move: Move {
+      @undoer_of(page, move) is none or not result.move.remakes(move, before, after)
     }
   }
 
-  Step { move: Move { rule: request.rule, change: request.change }, undone }
+  own = Move { rule: request.rule, change: request.change }
+  var undone = List<Move>(), remade: Move? = none
+  if @moves.get(page) is some(moves) {
+    for move, undoer in moves {
+      if move.change.is_needed(after) and not move.change.is_needed(before) { undone.push(move) }
+      if undoer is not none and own.remakes(move, before, after) { remade = move }
+    }
+  }
+
+  Step { move: own, undone, remade }
+}
+
+fn Move.remakes(self, earlier: Move, before: Outline, after: Outline) -> Bool {
+  @rule == earlier.rule
+    and @change.aim != earlier.change.aim
+    and @change.to == earlier.change.to
+    and @change.text == earlier.change.text
+    and earlier.change.is_needed(before)
+    and not earlier.change.is_needed(after)
 }
 
 pub fn Disputes.record(edit self, page: PageKey, step: Step) {
   // The third redo between two rules suspends both, and nothing else suspends any.
-  claim if (old self).undoer_of(page, step.move) is some(rival)
-      and not (old @suspended).has(rival) {
+  claim if (old self).rival_in(page, step) is some(rival) and not (old @suspended).has(rival) {
     @has_counted_redo(old self, step.move.rule, rival)
   } else {
     identical(@suspended, old @suspended) and identical(@redos, old @redos)
@@ -154,7 +180,11 @@ pub fn Disputes.record(edit self, page: PageKey, step: Step) {
   }
 
   rule = step.move.rule
-  if @moves.get(page)?.get(step.move) is some(some(rival)) { @count_redo(rule, rival) }
+  if @moves.get(page)?.get(step.move) is some(some(rival)) {
+    @count_redo(rule, rival)
+  } else if step.remade is some(earlier) and @moves.get(page)?.get(earlier) is some(some(rival)) {
+    @count_redo(rule, rival)
+  }
 
   edit moves = @moves.get_or_insert(page, Map())
   moves[step.move] = none

@@ -80,3 +80,35 @@ test "redos add up across pages, and a resumed rule starts afresh" {
   for page in 3..9 { world.play("Ann", set("1"), page: "P{page}") }
   expect world.suspended() == ""
 }
+
+fn two_rows() -> World {
+  World { texts: Map.of_pairs([("P", `{{T|0|id=1|name=Axe}} {{T|0|id=2|name=Pick}}`)]) }
+}
+
+fn set_where(name: Str, wanted: Str, value: Str) -> Change {
+  set(value).only_where([(name, wanted)])
+}
+
+test "rules fight over one call, though each picks it in a new way every time" {
+  ways = [set_where("name", "Axe", "1"), set_where("id", "1", "1"), set("1")]
+  var world = two_rows()
+  for turn in 0..2 {
+    world.play("Ann", ways[turn])
+    world.play("Bo", Change { ..ways[1 - turn], text: "2" })
+  }
+
+  expect world.suspended() == ""
+  world.play("Ann", ways[2])
+  expect world.suspended() == "Ann Bo"
+}
+
+test "a rule's work on one call isn't a redo of what another undid in a different one" {
+  var world = two_rows()
+  world.play("Ann", set("1"))
+  for round in 0..10 {
+    world.play("Bo", set_where("name", "Axe", "{2 + round % 2}"))
+    world.play("Ann", set_where("name", "Pick", "{round % 2}"))
+  }
+
+  expect world.suspended() == ""
+}

@@ -39,7 +39,9 @@ fn unless_doubtful(verdict: Verdict, left: Size) -> Verdict {
 spec fn was_reverted(change: Change, reverts: [Revert]) -> Bool {
   any revert in reverts {
     revert.change.to == change.to
-      and (revert.change.text == change.text or revert.change.from is not :parameter(_, _))
+      and (revert.change.from is not :parameter(_, _)
+        or (revert.change.text == change.text
+          and revert.change.conditions() == change.conditions()))
   }
 }
 
@@ -52,7 +54,9 @@ spec fn adds_nothing_reverted(reverts: [Revert], before: Outline, after: Outline
 // On this page, the change would write a result that a person has reverted.
 spec fn would_redo(change: Change, page: Outline, reverts: [Revert]) -> Bool {
   page_after(change, page) is some(after)
-    and (was_reverted(change, reverts) or not adds_nothing_reverted(reverts, page, after))
+    and (was_reverted(change, reverts)
+      or (any revert in reverts { change.repeats(revert.change, page) })
+      or not adds_nothing_reverted(reverts, page, after))
 }
 
 // A reverted change isn't applied, and a suspended rule is refused.
@@ -213,7 +217,7 @@ pub fn combine(
     picks.push(request.change.picks(draft.page))
     (verdict, changed) = attempt(request, draft.page, reverts, disputes)
     if changed is some(after) {
-      if first_redone(reverts, draft.page, after) is some(revert) {
+      if first_barring(reverts, request.change, draft.page, after) is some(revert) {
         draft.pass_over(:reverted(revert.revision, revert.user))
         proof same_turns(index, original, requests, earlier, draft.verdicts)
         continue
@@ -257,6 +261,20 @@ pub fn combine(
 
   proof same_turns(requests.size, original, requests, at_turns, verdicts)
   Plan { text: draft.page.text, verdicts, steps, left }
+}
+
+// Finds a revert whose result a change would write, however it picks the calls.
+fn first_barring(
+  reverts: [Revert],
+  change: Change,
+  before: Outline,
+  after: Outline,
+) -> read Revert? {
+  if reverts.first_where(revert => change.repeats(revert.change, before)) is some(revert) {
+    return revert
+  }
+
+  first_redone(reverts, before, after)
 }
 
 // Finds a reverted change whose result is in more places after than before. A value can hold a link

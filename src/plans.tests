@@ -260,6 +260,23 @@ test "a stray tag that a superseded value took away doesn't pair with a later on
   expect plan.text == `{{Item|id=1|name=Axe|damage=2}} {{Item|id=2|name=Saw|damage=</ref>}}`
 }
 
+test "a revert holds for the calls that its request picks, however they're picked later" {
+  changes = [damage_of("Axe", "7"), in_row(1, "damage", "7"), damage("7"), damage_of("Pick", "7")]
+  refused: Verdict = :reverted(9, "Pat")
+  expect plan_after_revert(two_rows, changes[0], changes).verdicts
+    == [refused, refused, refused, :applied]
+  expect plan_after_revert(two_rows, damage("7"), changes).verdicts == List.filled(4, refused)
+}
+
+test "a reverted value doesn't get in by way of another name, or of a call inside that parameter" {
+  detour = [in_row(1, "name", "X"), damage_of("X", "7"), in_row(1, "name", "Axe")]
+  expect plan_after_revert(two_rows, damage_of("Axe", "7"), detour).verdicts[2] is :reverted(_, _)
+
+  nested = `{{Item|damage={{Item|name=Axe|damage=5}}}}`
+  expect plan_after_revert(nested, damage("7"), [damage_of("Axe", "7")]).verdicts
+    == [:reverted(9, "Pat")]
+}
+
 type Action = rename(Title, Title) | set(Title)
 
 fn page_with(links: [Title]) -> Text {

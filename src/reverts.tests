@@ -101,6 +101,19 @@ test "a page that has an old title again can still be edited" {
   expect corrected.watch.reverts.is_empty()
 }
 
+fn set_in(row: Str, value: Str) -> Change { set(value).only_where([("row", row)]) }
+
+test "an edit to another row, or a new one, isn't a revert" {
+  edits: [Edit] = [
+    :queue(set_in("a", "2"), `{{T|2|row=a}} {{T|1|row=b}}`),
+    :queue(set_in("b", "3"), `{{T|2|row=a}} {{T|3|row=b}}`),
+  ]
+  first = `{{T|1|row=a}} {{T|1|row=b}}`
+  expect reverts_after(first, edits + [:person(`{{T|1|row=c}} {{T|3|row=b}} {{T|1|row=a}}`)])
+    == "2@4"
+  expect reverts_after(first, edits + [:person(`{{T|1|row=c}} {{T|3|row=b}}`)]) == ""
+}
+
 test "hiding or deleting revisions doesn't hide a revert" {
   expect reverts_after("[[A]]", [:queue(a_to_b(), "[[B]]"), :hidden, :person("[[A]]")]) == "B@4"
   expect reverts_after("[[A]]", [:queue(a_to_b(), "[[B]]"), :hidden, :person("[[B]]")]) == ""
