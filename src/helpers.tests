@@ -28,6 +28,11 @@ pub fn set_in_item(id: Str, page: Str, parameter: Str, value: Str, bot: Str = "S
   ])
 }
 
+// Adds members, such as `"add":true`, to a request's line.
+pub fn with_fields(line: Str, members: Str) -> Text {
+  if members.is_empty() { line } else { "{line.trim_suffix("}\n")},{members}}\n" }
+}
+
 // Shortens report lines to "id:outcome id:outcome", sorted.
 pub fn outcomes(lines: Str) -> Text {
   var pairs = List<Text>()

@@ -6,7 +6,7 @@ import server/scenarios {
 }
 import ./dispute_model { Bot, Fights, Wish }
 import ./fake_wiki { FakeWiki }
-import ./helpers { move, outcomes, rename, set_damage, set_in_item }
+import ./helpers { move, outcomes, rename, set_damage, set_in_item, with_fields }
 import ./passages { Passage }
 import ./revert_model { Model, Turn }
 import ./sheets { Link, Sheet, Title }
@@ -935,6 +935,106 @@ test "the third redo suspends both rules, whatever each calls the page, with or 
   both: Wishes = [(:ann, :a_to_b), (:bo, :b_to_a)]
   canceled = [one, other, one].map(name => Round.edit_with(both, :nothing, name))
   if each(true, false) { play_rounds([ann, bo, ann, bo, ann, bo]) } else { play_rounds(canceled) }
+}
+
+// ## Aiming a value
+
+const list = "\{\{Item|id=1|name=Axe|damage=5}}\n\{\{Item|id=2|name=Pick|damage=3}}"
+const axe = `"where":{"name":"Axe"}`
+const pick = `"where":{"name":"Pick"}`
+const first_row = `"where":{"id":"1"}`
+const applied = `"applied","revision":2`
+const no_match = `"refused","reason":"no call of the template on this page matches"`
+
+fn aim(value: Str, members: Str, bot: Str = "Stats") -> Text {
+  with_fields(set_damage("", "List", value, bot), members)
+}
+
+fn list_with(axe_damage: Str, pick_damage: Str) -> Text {
+  "\{\{Item|id=1|name=Axe|damage={axe_damage}}}\n\{\{Item|id=2|name=Pick|damage={pick_damage}}}"
+}
+
+// Asks for a damage of 12 on a new page. `saved` is none if there mustn't be a save.
+fn check_aim(page: Str, members: Str, answer: Str, saved: Str? = none) {
+  with_queue(() => {
+    Peers.write("List", page)
+    expect answer_to(aim("12", members)) == answer
+    expect Peers.text("List") == (saved else page)
+    expect Peers.save_times.size == if saved is none { 0 } else { 1 }
+  })
+}
+
+test "where picks the calls that have all its values" {
+  named = `{{Item| name = Axe <!-- x -->|damage=5}}`
+  unnamed = `{{Item|Axe|damage=5}}`
+  kit = `{{Item|name=Kit|damage=1|part={{Item|name=Axe|damage=5}}}}`
+  (page, members, saved) = each(
+    (copy list, axe, list_with("12", "3")),
+    ("{named} {unnamed}", axe, "{named.replace("5", "12")} {unnamed}"),
+    ("{named} {unnamed}", `"where":{"1":"Axe"}`, "{named} {unnamed.replace("5", "12")}"),
+    (copy kit, axe, kit.replace("5", "12")),
+  )
+  check_aim(page, members, applied, saved)
+}
+
+test "a request whose where finds nothing to set says why" {
+  (page, members, answer) = each(
+    (list, `"where":{"name":"axe"}`, no_match),
+    (list, `"where":{"name":"Axe","id":"2"}`, no_match),
+    (
+      `{{Item|name=Axe}} {{Item|name=Pick|damage=3}}`,
+      axe,
+      `"refused","reason":"no matching call has that parameter"`,
+    ),
+    ("#REDIRECT [[Weapons]]", axe, `"refused","reason":"the page is a redirect to Weapons"`),
+    (
+      ` {{Item|name=Axe|damage=5}}`,
+      axe,
+      `"refused","reason":"only text that may be quoted code needs this change"`,
+    ),
+  )
+  check_aim(page, members, answer)
+}
+
+test "a revert holds for its row, however that's picked, and for no other" {
+  with_queue(() => {
+    Peers.write("List", list)
+    expect work_on([aim("12", axe), aim("4", pick)]) == ":applied :applied"
+    expect Peers.history("List")[1].summary.contains("damage in Template:Item where name=Pick")
+    saw = "\n\{\{Item|id=3|name=Saw|damage=1}}"
+    Peers.write("List", list_with("5", "4") + saw)
+
+    for members in [axe, first_row, ""] {
+      expect answer_to(aim("12", members)).contains("Pat reverted this change in revision 3")
+    }
+
+    for request in [aim("12", pick), aim("4", pick), aim("13", axe)] {
+      expect work_on([request]) == ":applied"
+    }
+
+    expect Peers.text("List") == list_with("13", "4") + saw
+  })
+}
+
+test "rules that fight over a row are suspended, though each picks it differently" {
+  with_queue(() => {
+    Peers.write("List", list)
+    both = [aim("12", axe, bot: "P"), aim("5", first_row, bot: "Q")]
+    for turn in 0..5 { expect work_on([both[turn % 2]]) == ":applied" }
+    expect answer_to(both[1]).contains("this rule is suspended")
+  })
+}
+
+test "rules that set different rows don't fight" {
+  with_queue(() => {
+    Peers.write("List", list)
+    both = [aim("12", axe, bot: "P"), aim("5", `"where":{"id":"2"}`, bot: "Q")]
+    for turn in 0..8 {
+      expect work_on([both[turn % 2]]) == if turn < 2 { ":applied" } else { ":unnecessary" }
+    }
+
+    expect run_command("suspended q").stdout == ""
+  })
 }
 
 // ## Failures

@@ -46,12 +46,26 @@ fn read_change(fields: json.Node) -> Change {
       changes.move_category(fields.at("from").text(), fields.at("to").text())
     }
     "set_value" => {
-      allow_only(fields, ["template", "parameter", "value"])
+      allow_only(fields, ["template", "parameter", "value", "where"])
       template = fields.at("template").text()
-      changes.set_value(template, fields.at("parameter").text(), fields.at("value").text())
+      change = changes.set_value(template, fields.at("parameter").text(), fields.at("value").text())
+      if fields.get("where") is some(values) {
+        change.only_where(read_where(values))
+      } else {
+        change
+      }
     }
     else => fail Malformed { reason: "action must be rename_link, move_category or set_value" }
   }
+}
+
+fn read_where(values: json.Node) -> List<(Text, Text)> {
+  var pairs = List<(Text, Text)>()
+  for member in values.as_object() else fail changes.Invalid.bad_where {
+    pairs.push((member.name, member.value.as_text() else fail changes.Invalid.bad_where))
+  }
+
+  pairs
 }
 
 // A field that we don't know may be a condition that the bot relies on, so it isn't ignored.

@@ -29,3 +29,16 @@ test "a malformed request says what's wrong" {
   expect complaint(line(`"action":"rename_link","from":"A","to":"a"`)).contains("same title")
   expect complaint("rename A to B") != "none"
 }
+
+fn set_a(more: Str) -> Text {
+  line(`"action":"set_value","template":"T","parameter":"a","value":"1",` + more)
+}
+
+test "where is an object of one or more strings, under other parameters' names" {
+  expect parse(set_a(`"where":{"b":"x","1":""}`)).change
+    == changes.set_value("T", "a", "1").only_where([("1", ""), ("b", "x")])
+
+  wrong = each("null", `["b"]`, `{"b":null}`, `{"b":"x","c":true}`, `{"":"x"}`, `{"a":"x"}`)
+  expect complaint(set_a("\"where\":{wrong}"))
+    == "where must give text for one or more other parameters"
+}

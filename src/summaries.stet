@@ -31,6 +31,11 @@ fn describe_change(change: Change) -> Text {
   match change.from {
     :link(title) => "link {title} → {change.text}"
     :category(title) => "{title} → {change.text}"
-    :parameter(template, name) => "{name} in {template}"
+    :parameter(template, name) => "{name} in {template}{describe_where(change)}"
   }
+}
+
+fn describe_where(change: Change) -> Text {
+  listed = change.conditions().map(condition => "{condition.name}={condition.value}")
+  if listed.is_empty() { "" } else { " where {listed.join(" and ")}" }
 }

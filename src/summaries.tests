@@ -14,6 +14,12 @@ test "a summary lists the changes that were applied" {
     == "link A → B (Ann/tidy); a in Template:T (Ann/tidy)"
 }
 
+test "a summary says which calls were picked" {
+  change = changes.set_value("T", "a", "1").only_where([("name", "Axe"), ("tier", "2")])
+  expect describe([request_for(change)], [:applied])
+    == "a in Template:T where name=Axe and tier=2 (Ann/tidy)"
+}
+
 test "a long summary counts what it leaves out" {
   summary = describe(
     List.filled(100, request_for(changes.move_category("C", "D"))),
