@@ -159,6 +159,11 @@ pub fn Change.left_in_doubt(self, page: Outline) -> Size {
 
 fn Change.would_rewrite(self, written: Str) -> Bool { not @is_value() or written != @text }
 
+// Returns the first value that this change would replace, of those that aren't the expected one.
+pub fn Change.first_unexpected(self, page: Outline, expected: Str) -> Str? {
+  (try @pending(page).first_where(slot => slot.span.of(page.text) != expected)).span.of(page.text)
+}
+
 // Says whether this would write the other change's value in a call that the other picks.
 pub fn Change.repeats(self, other: Change, page: Outline) -> Bool {
   if not @is_value() or @to != other.to or @text != other.text { return false }

@@ -996,6 +996,70 @@ test "a request whose where finds nothing to set says why" {
   check_aim(page, members, answer)
 }
 
+fn expected_5_but(found: Str) -> Text {
+  `"refused","reason":"expected \"5\" but found \"` + found + `\""`
+}
+
+const expect_5 = `"expect":"5"`
+
+test "a request changes nothing unless each value that it would replace is the expected one" {
+  (page, answer) = each(
+    (list, expected_5_but("3")),
+    (`{{Item|damage=5|x={{Item|damage=6}}|damage=7}}`, expected_5_but("6")),
+    (`{{Item|damage=6|damage=5}}`, expected_5_but("6")),
+    (`{{Item|damage=12}}`, copy unnecessary),
+    (`{{Item}}`, copy no_such_parameter),
+  )
+  check_aim(page, expect_5, answer)
+}
+
+test "a value that's already right is no obstacle" {
+  page = `{{Item|damage=12}} {{Item|damage= 5 }}`
+  check_aim(page, expect_5, applied, `{{Item|damage=12}} {{Item|damage= 12 }}`)
+}
+
+test "picked calls in doubtful places are left and counted, whatever is expected" {
+  indented = "\n \{\{Item|name=Axe|damage=9}} \{\{Item|name=Pick|damage=9}}"
+  saved = list_with("12", "3") + indented
+  check_aim(list + indented, "{axe},{expect_5}", applied + `,"left":1`, saved)
+}
+
+test "a request may expect what a superseded one wrote" {
+  with_queue(() => {
+    Peers.write("List", list)
+    first = each(axe, `"where":{"id":"1"}`)
+    lines = [
+      with_fields(set_damage("1", "List", "7"), "{first},{expect_5}"),
+      with_fields(set_damage("2", "List", "9"), axe + `,"expect":"7"`),
+      with_fields(set_damage("3", "List", "9"), pick + `,"expect":"3"`),
+    ]
+    expect work_on(lines) == "1:unnecessary 2:applied 3:applied"
+    expect Peers.text("List") == list_with("9", "9") and Peers.save_times.size == 1
+
+    expect work_on([aim("1", `"expect":"9"`), aim("2", `"expect":"1"`)]) == ":applied :unnecessary"
+    expect Peers.text("List") == list_with("2", "2")
+  })
+}
+
+test "a person's newer figure stands, even if it comes just before the save" {
+  with_queue(() => {
+    Peers.write("List", list)
+    Peers.interruptions = [list_with("14", "3")]
+    expect answer_to(aim("12", "{axe},{expect_5}")) == expected_5_but("14")
+    expect Peers.text("List") == list_with("14", "3") and Peers.bot_edits("List") == 0
+  })
+}
+
+test "expect makes no difference to what counts as a revert" {
+  with_queue(() => {
+    Peers.write("List", list)
+    expect work_on([aim("12", "{axe},{expect_5}")]) == ":applied"
+    Peers.write("List", list_with("6", "3"))
+    expect answer_to(aim("12", each(copy axe, axe + `,"expect":"6"`))).contains("Pat reverted")
+    expect answer_to(aim("12", "{axe},{expect_5}")) == expected_5_but("6")
+  })
+}
+
 test "a revert holds for its row, however that's picked, and for no other" {
   with_queue(() => {
     Peers.write("List", list)

@@ -86,7 +86,9 @@ spec fn replayed(start: Outline, requests: [Request], verdicts: [Verdict]) -> Ou
   page_after((try requests.get(verdicts.size - 1)).change, before)
 }
 
-spec fn is_barred(verdict: Verdict) -> Bool { verdict is :reverted(_, _) | :suspended(_) }
+spec fn is_barred(verdict: Verdict) -> Bool {
+  verdict is :reverted(_, _) | :suspended(_) | :unexpected(_, _)
+}
 
 // The page that a request finds at its turn. Each earlier change that isn't barred has been made,
 // even if it's superseded in the end.
@@ -102,18 +104,31 @@ spec fn page_at_turn(
   page_after(requests[turn - 1].change, before) else before
 }
 
+// The request has no `expect`, or that's the value in every place that it would rewrite.
+spec fn finds_expected(request: Request, page: Outline) -> Bool {
+  expected = request.expected else return true
+  every slot in request.change.pending(page) {
+    page.text.bytes.slice(slot.span.start, slot.span.end) == expected.bytes
+  }
+}
+
 // What a verdict says of the page that the request found. `left` doubtful places there need it.
 spec fn is_true_of(
   page: Outline,
   verdict: Verdict,
   left: Int,
-  change: Change,
+  request: Request,
   reverts: [Revert],
 ) -> Bool {
+  change = request.change
   is_idle = not change.applies_to(page)
   is_misdirected = is_idle and left == 0 and change.fulfilled(page) == 0
   left == change.left_in_doubt(page) and match verdict {
     :suspended(_) => true
+    :unexpected(expected, found) => not finds_expected(request, page)
+      and request.expected == expected
+      and change.first_unexpected(page, expected) == found
+    _ if not finds_expected(request, page) => false
     :reverted(_, _) => would_redo(change, page, reverts)
     :only_doubtful => left > 0 and not would_redo(change, page, reverts)
     :redirect(target) => is_misdirected and redirects.target(page.text) == target
@@ -135,7 +150,7 @@ spec fn are_true(
       page_at_turn(i, start, requests, verdicts),
       verdicts[i],
       left[i],
-      requests[i].change,
+      requests[i],
       reverts,
     )
   }
@@ -382,8 +397,7 @@ pub fn verdicts_before_any_change(
   // None of them changes the page, so each is true of the page as it was read.
   claim result.size <= requests.size and every i, verdict in result {
     page = Outline.of(text)
-    change = requests[i].change
-    is_true_of(page, verdict, change.left_in_doubt(page), change, [])
+    is_true_of(page, verdict, requests[i].change.left_in_doubt(page), requests[i], [])
   }
 
   page = Outline.of(text)
@@ -408,11 +422,15 @@ fn attempt(
   claim is_fair(result.0, request, reverts, disputes)
   claim (result.0 is :suspended(_)) == disputes.suspended.has(request.rule)
   claim result.0 is :applied
-    or is_true_of(page, result.0, request.change.left_in_doubt(page), request.change, reverts)
-  claim if result.0 is :applied { request.change.applies_to(page) }
+    or is_true_of(page, result.0, request.change.left_in_doubt(page), request, reverts)
+  claim if result.0 is :applied {
+    request.change.applies_to(page) and finds_expected(request, page)
+  }
 
   // Nothing else stands in a change's way here.
-  claim if was_reverted(request.change, reverts) or disputes.suspended.has(request.rule) {
+  claim if was_reverted(request.change, reverts)
+      or disputes.suspended.has(request.rule)
+      or not finds_expected(request, page) {
     result.1 is none
   } else {
     identical(result.1, page_after(request.change, page))
@@ -420,6 +438,10 @@ fn attempt(
 
   if disputes.suspended.get(request.rule) is some(rival) { return (:suspended(rival), none) }
   change = request.change
+  if request.expected is some(expected) and change.first_unexpected(page, expected) is some(found) {
+    return (:unexpected(expected, found), none)
+  }
+
   match take change.apply(page) {
     :changed(after) => {
       revert = reverts.first_where(each => each.change.has_same_result(change))
@@ -434,8 +456,8 @@ fn attempt(
   }
 }
 
-// The same for a request that was allowed at its turn, where it picked these calls. So it got in
-// before any suspension that the edit leads to.
+// The same for a request that was allowed at its turn, where it picked these calls. So it found
+// what it expected, and got in before any suspension that the edit leads to.
 fn attempt_again(
   request: Request,
   picked: [Size],
@@ -443,7 +465,10 @@ fn attempt_again(
   reverts: [Revert],
 ) -> (Verdict, Outline?) {
   change = request.change
-  if change.aim is none { return attempt(request, page, reverts, Disputes.new()) }
+  if change.aim is none {
+    return attempt(Request { ..request, expected: none }, page, reverts, Disputes.new())
+  }
+
   pending = change.pending_in(page, picked)
   if pending.is_empty() or reverts.any(each => each.change.has_same_result(change)) {
     return (:nothing_to_change, none)

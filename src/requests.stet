@@ -9,7 +9,9 @@ pub data Rule { bot: Text, name: Text }
 pub fn Rule.describe(self) -> Text { "{@bot}/{@name}" }
 
 // `id` is the bot's own label, which comes back in the report. `page` is a canonical title.
-pub data Request { id: Text, rule: Rule, page: Text, change: Change }
+// `expected` is the only value that the change may replace. It's no part of the change, so it makes
+// no difference to what counts as a revert or a redo.
+pub data Request { id: Text, rule: Rule, page: Text, change: Change, expected: Text? = none }
 
 pub data Malformed { reason: Text }
 
@@ -32,6 +34,7 @@ fn read_request(fields: json.Node) -> Request {
     rule: Rule { bot: fields.at("bot").text(min: 1), name: fields.at("rule").text(min: 1) },
     page: titles.canonical(fields.at("page").text()) else fail changes.Invalid.not_a_title,
     change,
+    expected: read_expect(fields),
   }
 }
 
@@ -46,7 +49,7 @@ fn read_change(fields: json.Node) -> Change {
       changes.move_category(fields.at("from").text(), fields.at("to").text())
     }
     "set_value" => {
-      allow_only(fields, ["template", "parameter", "value", "where"])
+      allow_only(fields, ["template", "parameter", "value", "where", "expect"])
       template = fields.at("template").text()
       change = changes.set_value(template, fields.at("parameter").text(), fields.at("value").text())
       if fields.get("where") is some(values) {
@@ -57,6 +60,11 @@ fn read_change(fields: json.Node) -> Change {
     }
     else => fail Malformed { reason: "action must be rename_link, move_category or set_value" }
   }
+}
+
+fn read_expect(fields: json.Node) -> Text? {
+  value = try fields.get("expect")
+  changes.as_compared(value.as_text() else fail value.error("must be a string"))
 }
 
 fn read_where(values: json.Node) -> List<(Text, Text)> {

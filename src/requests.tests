@@ -42,3 +42,9 @@ test "where is an object of one or more strings, under other parameters' names" 
   expect complaint(set_a("\"where\":{wrong}"))
     == "where must give text for one or more other parameters"
 }
+
+test "expect is a string, less the spaces and comments around it" {
+  expect parse(set_a(`"expect":" 5 <!-- 1.6 -->"`)).expected == "5"
+  expect parse(set_a(`"expect":""`)).expected == ""
+  expect complaint(set_a("\"expect\":{each("5", "null")}")) == `"expect": must be a string`
+}

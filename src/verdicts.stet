@@ -18,13 +18,14 @@ pub type Verdict =
   | redirect(target: Text)
   | no_matching_call
   | no_matching_parameter
+  | unexpected(expected: Text, found: Text)
 
 pub fn Verdict.outcome(self) -> Outcome {
   match self {
     :applied => :applied
     :nothing_to_change | :superseded => :unnecessary
     :no_such_page | :not_wikitext | :no_such_parameter | :breaks_markup => :refused
-    :reverted(_, _) | :suspended(_) | :wiki_refused(_) => :refused
+    :reverted(_, _) | :suspended(_) | :wiki_refused(_) | :unexpected(_, _) => :refused
     :only_doubtful | :redirect(_) | :no_matching_call | :no_matching_parameter => :refused
   }
 }
@@ -46,5 +47,6 @@ pub fn Verdict.reason(self) -> Text? {
     :redirect(target) => "the page is a redirect to {target}"
     :no_matching_call => "no call of the template on this page matches"
     :no_matching_parameter => "no matching call has that parameter"
+    :unexpected(expected, found) => "expected \"{expected}\" but found \"{found}\""
   }
 }
