@@ -5,13 +5,17 @@ import ./spans { Span }
 // A call meets this if its own parameter has just this value.
 pub data Condition { name: Text, value: Text }
 
-// Where a value is written.
-pub data Slot { span: Span, is_doubtful: Bool }
+// Where a value is written. A gap is an empty span where its parameter would be added.
+pub data Slot { span: Span, is_doubtful: Bool, kind: SlotKind = :value }
+
+pub type SlotKind = value | gap | gap_at_line_start
+
+pub fn Slot.is_gap(self) -> Bool { @kind is not :value }
 
 pub data Argument { name: Text, value: Slot }
 
 // `span` includes the braces.
-pub data Call { span: Span, arguments: List<Argument> }
+pub data Call { span: Span, arguments: List<Argument>, gap: Slot }
 
 // `text` is the page's.
 pub fn Call.meets(self, text: Str, condition: Condition) -> Bool {
@@ -19,9 +23,11 @@ pub fn Call.meets(self, text: Str, condition: Condition) -> Bool {
     and last.value.span.of(text) == condition.value
 }
 
-// Returns each value that the call has for a parameter.
+// Returns each value that the call has for a parameter, or else its gap.
 pub fn Call.slots(self, name: Str) -> List<Slot> {
-  @arguments.filter_map(argument => if argument.name == name { argument.value } else { none })
+  values =
+    @arguments.filter_map(argument => if argument.name == name { argument.value } else { none })
+  if values.is_empty() { [@gap] } else { values }
 }
 
 // Puts slots in order, and leaves out those that are inside another.

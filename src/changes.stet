@@ -2,15 +2,16 @@
 import unicode
 import ./calls { Condition, Slot }
 import ./outline { Outline, Subject }
-import ./spans { Span }
+import ./spans { Patch }
 import ./titles
 
 // Writes `text` at each place of `from`, which makes it a place of `to`. For a template's value,
 // those are the same parameter, and an aim narrows them to some of its calls.
 pub data Change { from: Subject, to: Subject, text: Text, aim: Aim? = none }
 
-// The conditions are sorted, so their order makes no difference between two changes.
-pub data Aim { conditions: List<Condition> }
+// The conditions are sorted, so their order makes no difference between two changes. With
+// `adds`, a call that meets them and lacks the parameter gets it.
+pub data Aim { conditions: List<Condition>, adds: Bool = false }
 
 pub table Invalid | message: Str {
   not_a_title     | "a name isn't a valid title"
@@ -65,7 +66,17 @@ pub fn Change.only_where(self, values: [(Text, Text)]) -> Change {
   var conditions =
     values.map(((name, value)) => Condition { name: as_stored(name), value: as_compared(value) })
   conditions.sort_by(each => (each.name[..], each.value[..]))
-  Change { ..self, aim: Aim { conditions } }
+  Change { ..self, aim: Aim { conditions, adds: @adds() } }
+}
+
+// Makes a value's change add its parameter to the calls that lack it.
+pub fn Change.or_add(self) -> Change {
+  // The name is written too, and the wiki would turn these into a signature.
+  if not (@from is :parameter(_, name) and not name.contains("~~~")) {
+    fail Invalid.not_a_parameter
+  }
+
+  Change { ..self, aim: Aim { conditions: @conditions(), adds: true } }
 }
 
 // Returns the form in which a value is compared with those on a page.
@@ -82,6 +93,8 @@ pub fn Change.conditions(self) -> [Condition] {
   if @aim is some(aim) { aim.conditions } else { [] }
 }
 
+pub fn Change.adds(self) -> Bool { @aim is some(aim) and aim.adds }
+
 // Two renames to one title have the same result, so a revert can't be dodged by way of a third
 // title.
 pub fn Change.has_same_result(self, other: Change) -> Bool {
@@ -95,7 +108,7 @@ pub fn Change.picks(self, page: Outline) -> List<Size> {
   page.matching(template, aim.conditions)
 }
 
-// Returns all this parameter's slots in those calls.
+// Returns all this parameter's slots in those calls, including their gaps.
 fn Change.slots_in(self, page: Outline, picked: [Size]) -> List<Slot> {
   :parameter(template, name) = @from else return []
   all = page.calls_of(template)
@@ -110,7 +123,8 @@ fn Change.places_in(self, page: Outline, picked: [Size], is_doubtful: Bool) -> L
     return found.map(span => Slot { span, is_doubtful })
   }
 
-  calls.outermost(@slots_in(page, picked)).filter(slot => slot.is_doubtful == is_doubtful)
+  slots = @slots_in(page, picked).filter(slot => @adds() or not slot.is_gap())
+  calls.outermost(slots).filter(slot => slot.is_doubtful == is_doubtful)
 }
 
 fn Change.places(self, page: Outline, is_doubtful: Bool = false) -> List<Slot> {
@@ -119,7 +133,9 @@ fn Change.places(self, page: Outline, is_doubtful: Bool = false) -> List<Slot> {
 
 // A place that's about this change is left alone only if it's a value that's already right.
 spec fn Change.is_met_at(self, page: Outline, slot: Slot) -> Bool {
-  @from is :parameter(_, _) and page.text.bytes.slice(slot.span.start, slot.span.end) == @text.bytes
+  @from is :parameter(_, _)
+    and not slot.is_gap()
+    and page.text.bytes.slice(slot.span.start, slot.span.end) == @text.bytes
 }
 
 // The page has a place that this change would rewrite.
@@ -140,24 +156,26 @@ pub fn Change.pending(self, page: Outline) -> List<Slot> {
 
 // Returns those that it would rewrite if it picked these calls.
 pub fn Change.pending_in(self, page: Outline, picked: [Size]) -> List<Slot> {
-  @places_in(page, picked, false).filter(slot => @would_rewrite(slot.span.of(page.text)))
+  @places_in(page, picked, false).filter(slot => @would_rewrite(slot, page))
 }
 
 pub fn Change.is_needed(self, page: Outline) -> Bool {
   claim result == @applies_to(page)
 
   if @aim is not none { return not @pending(page).is_empty() }
-  page.places_of(@from).any(span => @would_rewrite(span.of(page.text)))
+  page.places_of(@from).any(span => not @is_value() or span.of(page.text) != @text)
 }
 
 // Counts the places that this change would rewrite too, if they weren't in doubt.
 pub fn Change.left_in_doubt(self, page: Outline) -> Size {
   claim (result > 0) == any slot in @places(page, is_doubtful: true) { not @is_met_at(page, slot) }
 
-  @places(page, is_doubtful: true).count(slot => @would_rewrite(slot.span.of(page.text)))
+  @places(page, is_doubtful: true).count(slot => @would_rewrite(slot, page))
 }
 
-fn Change.would_rewrite(self, written: Str) -> Bool { not @is_value() or written != @text }
+fn Change.would_rewrite(self, slot: Slot, page: Outline) -> Bool {
+  not @is_value() or slot.is_gap() or slot.span.of(page.text) != @text
+}
 
 // Returns the first value that this change would replace, of those that aren't the expected one.
 pub fn Change.first_unexpected(self, page: Outline, expected: Str) -> Str? {
@@ -175,7 +193,7 @@ pub fn Change.repeats(self, other: Change, page: Outline) -> Bool {
 // Counts the places that have what this change asks for.
 pub fn Change.fulfilled(self, page: Outline) -> Size {
   if @aim is not none {
-    return @places(page).count(slot => slot.span.of(page.text) == @text)
+    return @places(page).count(slot => not @would_rewrite(slot, page))
   }
 
   page.places_of(@to).count(span => not @is_value() or span.of(page.text) == @text)
@@ -192,8 +210,7 @@ pub type Effect =
 pub fn Change.apply(self, page: Outline) -> Effect {
   // The only difference is this change's text, in the places that it's about.
   claim if result is :changed(after) {
-    after.text.bytes
-      == spans.splice(page.text.bytes, @pending(page).map(slot => slot.span), @text.bytes)
+    after.text.bytes == spans.splice(page.text.bytes, @patches(@pending(page)))
   }
 
   // A change is made in full, and is only passed over if no place needs it.
@@ -213,8 +230,25 @@ pub fn Change.apply(self, page: Outline) -> Effect {
 }
 
 pub fn Change.written_at(self, page: Outline, places: [Slot]) -> Outline {
-  bytes = spans.splice(page.text.bytes, places.map(slot => slot.span), @text.bytes)
+  bytes = spans.splice(page.text.bytes, @patches(places))
   Outline.of(bytes.into_text() else panic("places begin and end between characters"))
+}
+
+fn Change.patches(self, places: [Slot]) -> List<Patch> {
+  places.map(slot => {
+    (before, after) = @around_text(slot)
+    Patch { span: slot.span, text: "{before}{@text}{after}" }
+  })
+}
+
+// Returns what's written before this change's text, and after it.
+pub fn Change.around_text(self, slot: Slot) -> (Text, Text) {
+  :parameter(_, name) = @to else return ("", "")
+  match slot.kind {
+    :value => ("", "")
+    :gap => ("|{name}=", "")
+    :gap_at_line_start => ("|{name}=", "\n")
+  }
 }
 
 fn Change.why_idle(self, page: Outline) -> Effect {

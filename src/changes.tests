@@ -122,6 +122,31 @@ test "only the doubtful places of picked calls are left" {
   expect after(set_in_axe("2"), ` {{T|name=Axe|a=2}}`) == "(nothing to change)"
 }
 
+test "a missing parameter is added before the closing braces, or above them" {
+  (before, added) = each(
+    (`{{T}}`, `{{T|a=2}}`),
+    (`{{T|x <!-- c --> }}`, `{{T|x <!-- c --> |a=2}}`),
+    ("\{\{T\n|b=\n}}", "\{\{T\n|b=\n|a=2\n}}"),
+    ("\{\{T\n | b = 1\n \t}}", "\{\{T\n | b = 1\n|a=2\n \t}}"),
+    ("\{\{T\n<!-- c -->}}", "\{\{T\n<!-- c -->|a=2}}"),
+    (`{{T|b={{T}}}} {{T|a={{T}}}} {{T|a=}}`, `{{T|b={{T|a=2}}|a=2}} {{T|a=2}} {{T|a=2}}`),
+  )
+  expect after(set_value("T", "a", "2").or_add(), before) == added
+}
+
+test "an empty value can be added, and one that would spill can't" {
+  expect after(set_value("T", "a", "").or_add(), `{{T}}`) == `{{T|a=}}`
+  expect after(set_value("T", "a", each("1|b=2", "1}")).or_add(), `{{T}}`) == "(breaks markup)"
+  expect after(set_value("T", "a<!--", "1").or_add(), `{{T}}`) == "(breaks markup)"
+  expect set_value("T", "~~~~", "1").or_add() fails :not_a_parameter
+}
+
+test "nothing is added to a call that may be quoted code" {
+  page = Outline.of(each(` {{T}}`, " \{\{T|\n b=1\n }}", " \{\{T|b=1\n}}", `<pre>{{T}}`))
+  add = set_value("T", "a", "2").or_add()
+  expect not add.is_needed(page) and add.left_in_doubt(page) == 1
+}
+
 test "an aim is the same however it's written" {
   set = set_value("T", "a", "1")
   expect set.only_where([(" b ", " x <!-- c -->"), ("1", "e\u{301}")])
@@ -212,7 +237,12 @@ const tokens: List<Text> = [
 
 test "in broken markup, a second try has nothing left to change" (choices: List<u8>) {
   page = Outline.of(choices.map(choice => tokens[Int(choice) % tokens.size]).join(""))
-  for change in [rename_link("A", "B"), set_value("T", "a", "1"), set_value("T", "1", "")] {
+  for change in [
+    rename_link("A", "B"),
+    set_value("T", "a", "1"),
+    set_value("T", "1", ""),
+    set_value("T", "a", "").or_add(),
+  ] {
     if change.apply(page) is :changed(changed) {
       expect change.apply(changed) is :nothing_to_change
     }
@@ -277,10 +307,11 @@ test "whatever code is quoted, it's kept, and the text on both sides is changed"
   live = "\n[[A]] [[Category:A]] \{\{T\n |a=1\n}}\n"
   code = quote(lines, quoting)
   var page = table_above + live + code + live
-  for change in [rename_link("A", "B"), move_category("A", "B"), set_value("T", "a", "2")] {
+  add = set_value("T", "b", "3").or_add()
+  for change in [rename_link("A", "B"), move_category("A", "B"), set_value("T", "a", "2"), add] {
     page = after(change, page)
   }
 
-  changed = live.replace("A", "B").replace("1", "2")
+  changed = live.replace("A", "B").replace("1", "2\n|b=3")
   expect page == table_above.replace("A", "B") + changed + code + changed
 }

@@ -35,7 +35,7 @@ data Place { written: Text, holders: List<Subject>, new_span: Span? }
 
 // A stretch of the page before a change, and what took its place. `room` is the first with any
 // white space in which an earlier, empty value could have been written.
-data Write { before: Span, room: Span, after: Span }
+data Write { before: Span, room: Span?, after: Span }
 
 pub fn Footprint.of(
   index: Int,
@@ -46,7 +46,8 @@ pub fn Footprint.of(
   scope: Scope,
 ) -> Footprint {
   var places = Set<Place>(), writes = List<Write>(), growth = 0
-  for Slot { span, .. } in rewritten {
+  for slot in rewritten {
+    span = slot.span
     var holders = List<Subject>(), new_span: Span? = none
     for parameter in scope.parameters {
       if change.aim is none and spans.covers(page.places_of(parameter), span) {
@@ -55,10 +56,18 @@ pub fn Footprint.of(
     }
 
     if not scope.aimed_at.is_empty() {
-      written = Span { start: span.start + growth, end: span.start + growth + change.text.size }
-      writes.push(Write { before: span, room: room_of(span, page.text), after: written })
-      growth = written.end - span.end
-      new_span = written
+      (opening, closing) = change.around_text(slot)
+      start = span.start + growth
+      value = Span { start: start + opening.size, end: start + opening.size + change.text.size }
+      end = value.end + closing.size
+      writes.push(Write {
+        before: span,
+        room: room_of(slot, page.text),
+        after: Span { start, end },
+      })
+
+      growth = end - span.end
+      new_span = value
     }
 
     places.add(Place { written: span.of(page.text), holders, new_span })
@@ -67,15 +76,20 @@ pub fn Footprint.of(
   // A stray tag could pair with one in another value, and hide the calls between them.
   replaced = writes.map(write => write.before)
   moves_tags = replaced.any(span => span.of(page.text).has('<') or change.text.has('<'))
-  shapes_calls = moves_tags or scope.aimed_at.any(template => {
-    had = page.calls_of(template)
-    had.size != after.calls_of(template).size or had.any(call => spans.covers(replaced, call.span))
-  })
+  shapes_calls = moves_tags
+    or rewritten.any(slot => slot.is_gap())
+    or scope.aimed_at.any(template => {
+      had = page.calls_of(template)
+      had.size != after.calls_of(template).size
+        or had.any(call => spans.covers(replaced, call.span))
+    })
 
   Footprint { index, change, places, writes, shapes_calls }
 }
 
-fn room_of(value: Span, text: Str) -> Span {
+fn room_of(slot: Slot, text: Str) -> Span? {
+  if slot.is_gap() { return none }
+  value = slot.span
   if value.start < value.end { return value }
   Span {
     start: text[..value.start].trim_end().size,
@@ -137,7 +151,7 @@ type Later {
 fn Later.add_earlier(edit self, footprint: Footprint) {
   change = footprint.change
   if change.is_value() {
-    @overwritten = spans.outermost(@overwritten + footprint.writes.map(write => write.room))
+    @overwritten = spans.outermost(@overwritten + footprint.writes.filter_map(write => write.room))
   }
 
   if change.aim is not none { return }

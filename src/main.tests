@@ -1060,6 +1060,47 @@ test "expect makes no difference to what counts as a revert" {
   })
 }
 
+const add = `"add":true`
+
+test "add supplies a missing parameter" {
+  (page, members, saved) = each(
+    (
+      `{{Item|name=Axe}} {{Item|name=Pick|damage=3}}`,
+      add,
+      `{{Item|name=Axe|damage=12}} {{Item|name=Pick|damage=12}}`,
+    ),
+    (
+      "\{\{Item\n | name = Axe\n }}",
+      `"add":true,"expect":""`,
+      "\{\{Item\n | name = Axe\n|damage=12\n }}",
+    ),
+  )
+  check_aim(page, members, applied, saved)
+}
+
+test "a missing value is empty, and no call is created" {
+  (page, members, answer) = each(
+    (`{{Item|name=Axe}}`, `"add":true,"expect":"5"`, expected_5_but("")),
+    (`<pre>{{Item}}</pre>`, add, copy no_match),
+  )
+  check_aim(page, members, answer)
+}
+
+fn add_speed(members: Str) -> Text {
+  with_fields(set_in_item("", "List", "speed", "2"), "{members},{add}")
+}
+
+test "a parameter that was added and taken out isn't added again in that row" {
+  with_queue(() => {
+    Peers.write("List", list)
+    expect work_on([add_speed(axe)]) == ":applied"
+    Peers.write("List", list)
+    expect answer_to(add_speed(each(axe, first_row))).contains("Pat reverted this change")
+    expect work_on([add_speed(pick)]) == ":applied"
+    expect Peers.text("List") == list_with("5", "3|speed=2")
+  })
+}
+
 test "a revert holds for its row, however that's picked, and for no other" {
   with_queue(() => {
     Peers.write("List", list)

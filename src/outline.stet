@@ -48,12 +48,13 @@ pub fn Outline.of(take text: Text) -> Outline {
     var arguments = reader.arguments(call, doubtful)
     arguments.retain(argument => not cuts(quoted, argument.value.span))
     for argument in arguments {
-      Slot { span, is_doubtful } = argument.value
+      Slot { span, is_doubtful, .. } = argument.value
       all.push(Place { subject: :parameter(template, argument.name), span, is_doubtful })
     }
 
     if cuts(quoted, call.span) { continue }
-    unquoted.get_or_insert(template, []).push(calls.Call { span: call.span, arguments })
+    gap = reader.gap(call, doubtful)
+    unquoted.get_or_insert(template, []).push(calls.Call { span: call.span, arguments, gap })
   }
 
   all.sort_by_int(place => place.span.start)
@@ -178,6 +179,20 @@ fn Reader.arguments(self, call: Call, doubtful: [Span]) -> List<Argument> {
 }
 
 const indent = ascii_set(" \t")
+
+// Returns where another parameter would go. That may be at the very start of an indented line, or
+// just after one, so its doubt goes by what's on either side of it.
+fn Reader.gap(self, call: Call, doubtful: [Span]) -> Slot {
+  last = call.arguments.last()?.span else call.name
+  is_doubtful = call.is_doubtful or cuts(doubtful, last)
+  var start = last.end
+  while indent.has(@text[start - 1]) { start -= 1 }
+  if @text[start - 1] == '\n' {
+    Slot { span: Span { start, end: start }, is_doubtful, kind: :gap_at_line_start }
+  } else {
+    Slot { span: Span { start: last.end, end: last.end }, is_doubtful, kind: :gap }
+  }
+}
 
 // Leaves out the white space and comments at both ends. If that's all there is, the result is the
 // empty span where a value would go, which is on the first line.

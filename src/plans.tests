@@ -260,6 +260,17 @@ test "a stray tag that a superseded value took away doesn't pair with a later on
   expect plan.text == `{{Item|id=1|name=Axe|damage=2}} {{Item|id=2|name=Saw|damage=</ref>}}`
 }
 
+test "an added parameter stays where it was put, though its value is superseded" {
+  speed = in_row(1, "speed", "2")
+  plan = plan_for(two_rows, [
+    in_row(1, "speed", each("1", "")).or_add(),
+    in_row(1, "tier", "").or_add(),
+    each(copy speed, speed.or_add(), set_value("Item", "speed", "2")),
+  ])
+  expect plan.verdicts == [:superseded, :applied, :applied]
+  expect plan.text == two_rows.replace("5", "5|speed=2|tier=")
+}
+
 test "a revert holds for the calls that its request picks, however they're picked later" {
   changes = [damage_of("Axe", "7"), in_row(1, "damage", "7"), damage("7"), damage_of("Pick", "7")]
   refused: Verdict = :reverted(9, "Pat")

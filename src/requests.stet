@@ -49,17 +49,20 @@ fn read_change(fields: json.Node) -> Change {
       changes.move_category(fields.at("from").text(), fields.at("to").text())
     }
     "set_value" => {
-      allow_only(fields, ["template", "parameter", "value", "where", "expect"])
-      template = fields.at("template").text()
-      change = changes.set_value(template, fields.at("parameter").text(), fields.at("value").text())
-      if fields.get("where") is some(values) {
-        change.only_where(read_where(values))
-      } else {
-        change
-      }
+      allow_only(fields, ["template", "parameter", "value", "where", "expect", "add"])
+      read_set_value(fields)
     }
     else => fail Malformed { reason: "action must be rename_link, move_category or set_value" }
   }
+}
+
+fn read_set_value(fields: json.Node) -> Change {
+  template = fields.at("template").text()
+  var change = changes.set_value(template, fields.at("parameter").text(), fields.at("value").text())
+  if fields.get("where") is some(values) { change = change.only_where(read_where(values)) }
+  flag = fields.get("add") else return change
+  adds = flag.as_bool() else fail flag.error("must be true or false")
+  if adds { change.or_add() } else { change }
 }
 
 fn read_expect(fields: json.Node) -> Text? {

@@ -48,3 +48,11 @@ test "expect is a string, less the spaces and comments around it" {
   expect parse(set_a(`"expect":""`)).expected == ""
   expect complaint(set_a("\"expect\":{each("5", "null")}")) == `"expect": must be a string`
 }
+
+test "add is true or false, and false is the same as leaving it out" {
+  plain = changes.set_value("T", "a", "1")
+  expect parse(set_a(`"add":false`)).change == plain
+  expect parse(set_a(`"add":true,"where":{"b":"x"}`)).change
+    == plain.or_add().only_where([("b", "x")])
+  expect complaint(set_a("\"add\":{each("1", "null")}")) == `"add": must be true or false`
+}

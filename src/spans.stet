@@ -30,43 +30,45 @@ pub fn covers(spans: [Span], inner: Span) -> Bool {
     and next.start <= inner.start
 }
 
-// Where the text after some spans begins.
-spec fn end_of(spans: [Span]) -> Int { spans.last()?.end else 0 }
+// New text for a span.
+pub data Patch { span: Span, text: Text }
 
-// Where that text begins once each of the spans has been replaced by `size` bytes.
-spec fn moved_end_of(spans: [Span], size: Int) -> Int {
-  end_of(spans) + spans.sum(span => size - (span.end - span.start))
+// Where the text after some patches begins.
+spec fn end_of(patches: [Patch]) -> Int { patches.last()?.span.end else 0 }
+
+// Where that text begins once they have been made.
+spec fn moved_end_of(patches: [Patch]) -> Int {
+  end_of(patches) + patches.sum(patch => patch.text.size - (patch.span.end - patch.span.start))
 }
 
-// Returns the text with `replacement` in place of each span. They have to be in order and apart.
-pub fn splice(text: [u8], spans: [Span], replacement: [u8]) -> List<u8> {
-  // The bytes before each span are kept, and are followed by the replacement.
-  claim every i in 0..spans.size {
+// Returns the text with the patches made. They have to be in order and apart.
+pub fn splice(text: [u8], patches: [Patch]) -> List<u8> {
+  // The bytes before each span are kept, and are followed by its new text.
+  claim every i in 0..patches.size {
     appears_at(
       result,
-      text[end_of(spans[..i])..spans[i].start] + replacement,
-      moved_end_of(spans[..i], replacement.size),
+      text[end_of(patches[..i])..patches[i].span.start] + patches[i].text.bytes,
+      moved_end_of(patches[..i]),
     )
   }
 
   // The bytes after the last span are kept, and nothing follows them.
-  claim result[moved_end_of(spans, replacement.size)..] == text[end_of(spans)..]
+  claim result[moved_end_of(patches)..] == text[end_of(patches)..]
 
   var spliced = List<u8>(), done: Size = 0
-  for at, span in spans {
-    invariant done == end_of(spans[..at])
-      and spliced.size == moved_end_of(spans[..at], replacement.size)
+  for at, patch in patches {
+    invariant done == end_of(patches[..at]) and spliced.size == moved_end_of(patches[..at])
     invariant every i in 0..at {
       appears_at(
         spliced,
-        text[end_of(spans[..i])..spans[i].start] + replacement,
-        moved_end_of(spans[..i], replacement.size),
+        text[end_of(patches[..i])..patches[i].span.start] + patches[i].text.bytes,
+        moved_end_of(patches[..i]),
       )
     }
 
-    spliced.extend(text[done..span.start])
-    spliced.extend(replacement)
-    done = span.end
+    spliced.extend(text[done..patch.span.start])
+    spliced.extend(patch.text)
+    done = patch.span.end
   }
 
   spliced.extend(text[done..])
