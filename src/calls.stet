@@ -23,6 +23,17 @@ pub fn Call.meets(self, text: Str, condition: Condition) -> Bool {
     and last.value.span.of(text) == condition.value
 }
 
+pub fn Call.has(self, name: Str) -> Bool { @arguments.any(argument => argument.name == name) }
+
+// Returns a number that's the same for calls whose other parameters are.
+pub fn Call.key_without(self, name: Str, text: Str) -> Int {
+  @arguments.sum(each => if each.name == name {
+    0
+  } else {
+    key_of(each.name, each.value.span.of(text))
+  })
+}
+
 // Returns each value that the call has for a parameter, or else its gap.
 pub fn Call.slots(self, name: Str) -> List<Slot> {
   values =

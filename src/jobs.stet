@@ -49,11 +49,11 @@ pub fn edit_page(journal: Journal, wiki: Wiki, title: Str, on_save: fn()) -> Nex
 
   // The history up to that revision has been reviewed, and the plan knew that page's reverts.
   claim before Wiki.save(_, base, _, _, _) { review_history(page: base) returned true }
-  claim before plans.combine(_, _, reverts, _, _) {
+  claim before plans.combine(_, requests, known, _, _) {
     last review_history(_, _, reviewed) returned true
       and last Desk.watch(page_id) returned watch
       and page_id == reviewed.id
-      and watch.reverts == reverts
+      and known == watch.reverts_for(requests.map(request => request.change))
   }
 
   // The plan also knew which rules are suspended, and the moves on the page that the wiki gave.
@@ -98,7 +98,8 @@ pub fn edit_page(journal: Journal, wiki: Wiki, title: Str, on_save: fn()) -> Nex
   if not review_history(journal, wiki, page) { return :try_later }
 
   disputes = Desk.disputes_for(title, page.id)
-  plan = plans.combine(page.text, requests, Desk.watch(page.id).reverts, disputes, page.id)
+  barring = Desk.watch(page.id).reverts_for(requests.map(request => request.change))
+  plan = plans.combine(page.text, requests, barring, disputes, page.id)
   batch = Batch {
     page: title,
     verdicts: plan.verdicts,

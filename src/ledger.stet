@@ -126,6 +126,7 @@ fn Ledger.watch_changes(edit self, save: Save, revision: Int?) {
   applied = @reports_for(save.batch, revision).filter(report => report.verdict is :applied)
   edit watch = @watches.get_or_insert(save.page_id, Watch.new())
   watch.note_save(applied.map(report => report.request.change), save.base_revision, revision)
+  watch.note_additions(save.batch.steps.map(step => step.move.change))
 }
 
 // Returns the requests that are waiting for a page.

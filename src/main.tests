@@ -1101,6 +1101,19 @@ test "a parameter that was added and taken out isn't added again in that row" {
   })
 }
 
+test "a parameter that was set and taken out isn't added back" {
+  with_queue(() => {
+    Peers.write("List", list)
+    expect work_on([aim("12", each(axe, ""))]) == ":applied"
+    Peers.write("List", Peers.text("List").replace("Axe|damage=12", "Axe"))
+    expect answer_to(aim("12", "{axe},{add}")).contains("Pat reverted this change in revision 3")
+
+    // Nor is it in two steps.
+    expect work_on([aim("13", "{axe},{add}")]) == ":applied"
+    expect answer_to(aim("12", "")).contains("Pat reverted this change in revision 3")
+  })
+}
+
 test "a revert holds for its row, however that's picked, and for no other" {
   with_queue(() => {
     Peers.write("List", list)

@@ -38,7 +38,8 @@ fn unless_doubtful(verdict: Verdict, left: Size) -> Verdict {
 // A person has reverted this very change, or a rename or a move to the same title.
 spec fn was_reverted(change: Change, reverts: [Revert]) -> Bool {
   any revert in reverts {
-    revert.change.to == change.to
+    not revert.only_bars_adding
+      and revert.change.to == change.to
       and (revert.change.from is not :parameter(_, _)
         or (revert.change.text == change.text
           and revert.change.conditions() == change.conditions()))
@@ -47,7 +48,7 @@ spec fn was_reverted(change: Change, reverts: [Revert]) -> Bool {
 
 spec fn adds_nothing_reverted(reverts: [Revert], before: Outline, after: Outline) -> Bool {
   every revert in reverts {
-    revert.change.fulfilled(after) <= revert.change.fulfilled(before)
+    revert.only_bars_adding or revert.change.fulfilled(after) <= revert.change.fulfilled(before)
   }
 }
 
@@ -55,7 +56,7 @@ spec fn adds_nothing_reverted(reverts: [Revert], before: Outline, after: Outline
 spec fn would_redo(change: Change, page: Outline, reverts: [Revert]) -> Bool {
   page_after(change, page) is some(after)
     and (was_reverted(change, reverts)
-      or (any revert in reverts { change.repeats(revert.change, page) })
+      or (any revert in reverts { revert.is_repeated_by(change, page) })
       or not adds_nothing_reverted(reverts, page, after))
 }
 
@@ -285,7 +286,7 @@ fn first_barring(
   before: Outline,
   after: Outline,
 ) -> read Revert? {
-  if reverts.first_where(revert => change.repeats(revert.change, before)) is some(revert) {
+  if reverts.first_where(revert => revert.is_repeated_by(change, before)) is some(revert) {
     return revert
   }
 
@@ -297,7 +298,10 @@ fn first_barring(
 fn first_redone(reverts: [Revert], before: Outline, after: Outline) -> read Revert? {
   claim (result is none) == adds_nothing_reverted(reverts, before, after)
 
-  reverts.first_where(revert => revert.change.fulfilled(after) > revert.change.fulfilled(before))
+  reverts.first_where(
+    revert => not revert.only_bars_adding
+      and revert.change.fulfilled(after) > revert.change.fulfilled(before)
+  )
 }
 
 // An edit that has dealt with the first few requests.
@@ -444,8 +448,7 @@ fn attempt(
 
   match take change.apply(page) {
     :changed(after) => {
-      revert = reverts.first_where(each => each.change.has_same_result(change))
-        else return (:applied, after)
+      revert = reverts.first_where(each => each.bars_outright(change)) else return (:applied, after)
       (:reverted(revert.revision, revert.user), none)
     }
     :nothing_to_change => (explained(:nothing_to_change, change, page), none)
@@ -470,7 +473,7 @@ fn attempt_again(
   }
 
   pending = change.pending_in(page, picked)
-  if pending.is_empty() or reverts.any(each => each.change.has_same_result(change)) {
+  if pending.is_empty() or reverts.any(each => each.bars_outright(change)) {
     return (:nothing_to_change, none)
   }
 

@@ -2,10 +2,23 @@
 // summaries or tags, so a revert that's typed by hand counts too.
 import ./changes { Change }
 import ./outline { Outline }
+import ./row_edits
 import ./shuffles
 import ./wiki { Revision }
 
-pub data Revert { change: Change, revision: Int, user: Text? }
+// If a person takes out a parameter that a change with no aim had set, that `only_bars_adding`. So
+// it makes no difference to a queue that never adds.
+pub data Revert { change: Change, revision: Int, user: Text?, only_bars_adding: Bool = false }
+
+pub fn Revert.bars_outright(self, change: Change) -> Bool {
+  not @only_bars_adding and @change.has_same_result(change)
+}
+
+// Says whether a change would write the reverted value in a call that the revert holds for.
+pub fn Revert.is_repeated_by(self, change: Change, page: Outline) -> Bool {
+  change.repeats(@change, page)
+    and (not @only_bars_adding or change.pending(page).any(slot => slot.is_gap()))
+}
 
 // What the queue remembers of a page that it has edited.
 pub type Watch {
@@ -17,6 +30,8 @@ pub type Watch {
   made: Map<Change, Int> = Map(),
   // The queue's own revisions since `reviewed`.
   own: Set<Int> = Set(),
+  // The changes with `add` in its saves, including those whose values were superseded.
+  additions: Set<Change> = Set(),
 }
   // A revert is never forgotten.
   claim every method {
@@ -31,7 +46,7 @@ pub type Watch {
 pub fn Watch.new() -> Watch { Watch {} }
 
 spec fn Watch.has_revert_of(self, change: Change) -> Bool {
-  any revert in @reverts { revert.change == change }
+  any revert in @reverts { revert.change == change and not revert.only_bars_adding }
 }
 
 // The change is being watched for a revert, or else one has been found.
@@ -74,7 +89,30 @@ pub fn Watch.note_review(edit self, latest: Int, found: [Revert]) {
   @reviewed = latest
   @own.clear()
   @reverts.extend(found)
-  for revert in found { @made.swap_remove(revert.change) }
+  for revert in found {
+    if not revert.only_bars_adding { @made.swap_remove(revert.change) }
+  }
+}
+
+pub fn Watch.note_additions(edit self, changes: [Change]) {
+  @additions.extend(changes.filter(change => change.adds()))
+}
+
+// Returns the reverts that bar an edit of these changes. Where another value is added, the one that
+// was taken out could be set over it, so that's barred too.
+pub fn Watch.reverts_for(self, changes: [Change]) -> List<Revert> {
+  // It has every recorded revert, and none bars less than it was recorded to.
+  claim result.size == @reverts.size and every i, revert in @reverts {
+    result[i] == revert or result[i] == Revert { ..revert, only_bars_adding: false }
+  }
+
+  additions = @additions.keys() + changes.filter(change => change.adds())
+  @reverts.map(revert => {
+    taken_out = revert.change
+    only_bars_adding = revert.only_bars_adding
+      and not additions.any(other => other.to == taken_out.to and other.text != taken_out.text)
+    Revert { ..revert, only_bars_adding }
+  })
 }
 
 pub fn Watch.needs_review(self, latest: Int) -> Bool {
@@ -185,8 +223,9 @@ pub type Review {
   newer: Version? = none,
   unseen: Set<Int>,
   found: Map<Change, Revert> = Map(),
+  taken_out: Map<Change, Revert> = Map(),
 }
-  claim every change, revert in @found { revert.change == change }
+  claim every change, revert in @found { revert.change == change and not revert.only_bars_adding }
 
 pub fn Review.new(watch: Watch) -> Review {
   Review { watch, unseen: watch.own.union(Set.of([watch.reviewed])) }
@@ -223,7 +262,7 @@ pub fn Review.add_older(edit self, take revision: Revision) {
 // If revisions have been deleted, any change that's needed again is taken to have been reverted.
 pub fn Review.finish(take self, current_text: Str) -> List<Revert> {
   claim every change, _ in (old self).found {
-    any revert in result { revert.change == change }
+    any revert in result { revert.change == change and not revert.only_bars_adding }
   }
 
   if not @unseen.is_empty() and @latest is some(id) {
@@ -233,11 +272,13 @@ pub fn Review.finish(take self, current_text: Str) -> List<Revert> {
 
       if brings_back(change, none, current) {
         _ = @found.get_or_insert(change, Revert { change, revision: id, user: none })
+      } else if row_edits.takes_out(change, none, current) {
+        _ = @taken_out.get_or_insert(change, removal_of(change, id, none))
       }
     }
   }
 
-  @found.values()
+  @found.values() + @taken_out.filter((change, _) => not @found.has(change)).values()
 }
 
 fn Review.compare(edit self, before: Outline?, newer: Version) {
@@ -245,4 +286,14 @@ fn Review.compare(edit self, before: Outline?, newer: Version) {
   for change in @watch.reverted_by(newer.id, before, after) {
     @found[change] = Revert { change, revision: newer.id, user: newer.user }
   }
+
+  for change, since in @watch.made {
+    if since < newer.id and row_edits.takes_out(change, before, after) {
+      @taken_out[change] = removal_of(change, newer.id, newer.user)
+    }
+  }
+}
+
+fn removal_of(change: Change, revision: Int, user: Text?) -> Revert {
+  Revert { change, revision, user, only_bars_adding: change.aim is none }
 }

@@ -114,6 +114,34 @@ test "an edit to another row, or a new one, isn't a revert" {
   expect reverts_after(first, edits + [:person(`{{T|1|row=c}} {{T|3|row=b}}`)]) == ""
 }
 
+test "taking out a parameter that was set with no aim only bars adding that value" {
+  var queue = Queue { history: [`{{T|1|row=a}} {{T|1|row=b}}`] }
+  _ = queue.work_on([set("2")])
+  queue.history.push(`{{T|row=a}} {{T|2|row=b}}`)
+  expect queue.work_on([set("3")]).verdicts == [:applied]
+  back = each(set("2"), set_in("b", "2").or_add())
+  expect queue.work_on([set("2").or_add(), back]).verdicts == [:reverted(2, "Pat"), :applied]
+
+  // It's still watched for an ordinary revert.
+  queue.history.push(`{{T|row=a}} {{T|4|row=b}}`)
+  expect queue.work_on([set("2")]).verdicts == [:reverted(5, "Pat")]
+}
+
+test "a value that was taken out can't be set over another that's added" {
+  first = each(set("2"), set_in("a", "2"))
+  var queue = Queue { history: [`{{T|1|row=a}}`] }
+  _ = queue.work_on([first])
+  queue.history.push(`{{T|row=a}}`)
+  expect queue.work_on([set("3").or_add(), set("2"), set("4")]).verdicts
+    == [:superseded, :reverted(2, "Pat"), :applied]
+  expect queue.work_on([set("2")]).verdicts == [:reverted(2, "Pat")]
+}
+
+test "hiding or deleting revisions doesn't hide that a parameter was taken out" {
+  expect reverts_after(`{{T|1}}`, [:queue(set("2"), `{{T|2}}`), :hidden, :person(`{{T}}`)]) == "2@4"
+  expect reverts_after(`{{T}}`, [:deleted(set("2"))]) == "2@1"
+}
+
 test "hiding or deleting revisions doesn't hide a revert" {
   expect reverts_after("[[A]]", [:queue(a_to_b(), "[[B]]"), :hidden, :person("[[A]]")]) == "B@4"
   expect reverts_after("[[A]]", [:queue(a_to_b(), "[[B]]"), :hidden, :person("[[B]]")]) == ""
@@ -139,7 +167,7 @@ fn Queue.work_on(edit self, changes: [Change]) -> plans.Plan {
 
   rule = Rule { bot: "Ann", name: "r" }
   waiting = changes.map(change => Request { id: "", rule, page: "P", change })
-  plan = plans.combine(@text(), waiting, @watch.reverts, Disputes.new(), 1)
+  plan = plans.combine(@text(), waiting, @watch.reverts_for(changes), Disputes.new(), 1)
   if plan.needs_save() {
     var applied = List<Change>()
     for index, change in changes {
@@ -147,6 +175,7 @@ fn Queue.work_on(edit self, changes: [Change]) -> plans.Plan {
     }
 
     @watch.note_save(applied, latest, latest + 1)
+    @watch.note_additions(plan.steps.map(step => step.move.change))
     @history.push(plan.text)
   }
 

@@ -1,0 +1,41 @@
+import ./changes { set_value }
+
+fn is_removal(before: Str, after: Str) -> Bool {
+  takes_out(set_value("T", "a", "1"), Outline.of(before), Outline.of(after))
+}
+
+const rows = `{{T|x|a=1}} {{T|y|a=1}} {{T|z}}`
+
+test "a parameter is taken out, whatever else the edit does" {
+  after = each(
+    `{{T|x}} {{T|y|a=1}} {{T|z}}`,
+    `{{T|x2}} {{T|y|a=1}} {{T|z}}`,
+    `{{T|x}} {{T|y|a=1}} {{T|z}} {{T|w|a=1}}`,
+    `{{T|x}} {{T|y|a=1}}`,
+    `{{T|x}} {{T|y|a=1}} {{T|z|a=1}}`,
+    `{{T|x<!--|a=1-->}} {{T|y|a=1}} {{T|z}}`,
+  )
+  expect is_removal(rows, after)
+}
+
+test "adding, deleting, renaming or moving a row takes out no parameter" {
+  after = each(
+    rows + `{{T|w}}`,
+    `{{T|y|a=1}} {{T|z}}`,
+    `{{T|x|a=1}} {{T|y|a=1}} {{T|z2}}`,
+    `{{T|z}} {{T|y|a=1}} {{T|x|a=}}`,
+    "",
+  )
+  expect not is_removal(rows, after)
+}
+
+test "a call that comes back without the parameter has lost it" {
+  expect is_removal("", `{{T|x}}`)
+  expect takes_out(set_value("T", "a", "1"), none, Outline.of(rows))
+}
+
+test "only the picked calls count" {
+  (before, after) = (Outline.of(rows), Outline.of(rows.replace("x|a=1", "x")))
+  row = each("x", "y")
+  expect takes_out(set_value("T", "a", "1").only_where([("1", row)]), before, after) == (row == "x")
+}
