@@ -1,5 +1,6 @@
 import ./changes { move_category, rename_link, set_value }
 import ./requests { Rule }
+import ./rows_model { Field, Order, Word }
 import ./sheets { Ask, Link, Sheet, Title }
 
 fn requests_for(changes: [Change]) -> List<Request> {
@@ -390,4 +391,91 @@ test "each outcome is true, for any four renames and values" {
   ]
   start = Sheet { links, category: :a, chance: :a }
   sheets.for_each_list_of(4, asks => check_outcomes(start, asks + [:move(:a, :b)], []))
+}
+
+// ## Aimed values, against a plain model
+
+fn check_orders(start: [(Word, Word?)], orders: [Order]) {
+  original = rows_model.rows_of(start)
+  waiting = orders.map(order => order.request())
+  plan = combine(rows_model.text_of(original), waiting, [], Disputes.new(), 1)
+
+  // The edit ends where separate edits would, and refuses what they would.
+  var rows = copy original, last_writers = Map<(Int, Field), Int>()
+  for index, order in orders {
+    alone = order.verdict(rows)
+    if alone.outcome() is :refused {
+      expect plan.verdicts[index] == alone
+      continue
+    }
+
+    expect plan.verdicts[index].outcome() is not :refused
+    for id in order.targets(rows) { last_writers[(id, order.field)] = index }
+    order.write(edit rows)
+  }
+
+  expect plan.text == rows_model.text_of(rows) and plan.needs_save() == (rows != original)
+
+  // Each value that differs in the end is owed to an applied request, and each of those has one of
+  // its values there.
+  for (id, field), _ in last_writers {
+    value = rows[id].value_of(field)
+    if value == original[id].value_of(field) { continue }
+    expect List
+      .filled_by(orders.size, i => i)
+      .any(
+        i => plan.verdicts[i] is :applied and orders[i].field == field and orders[i].value == value
+      )
+  }
+
+  for index, order in orders {
+    if plan.verdicts[index] is :applied {
+      expect rows.any(row => row.value_of(order.field) == order.value)
+    }
+
+    // A request with an aim is superseded only if none of what it changed is left.
+    if plan.verdicts[index] is :superseded and order.pick is not :all {
+      expect last_writers.all(
+        ((id, field), writer) => writer != index
+          or rows[id].value_of(field) == original[id].value_of(field)
+      )
+    }
+  }
+}
+
+test "aimed values in one edit agree with a plain model" (
+  start: [(Word, Word?); 3],
+  orders: List<Order>,
+) {
+  valid = orders.filter(order => order.is_valid())
+  check_orders(start, valid)
+
+  // Most drawn expectations fail, which would leave few requests to overwrite each other.
+  check_orders(start, valid.map(order => Order { ..order, expected: none }))
+}
+
+test "aimed values agree with the model, for any four of those that meet in a row" {
+  order = Order {
+    field: :damage,
+    value: :long,
+    pick: :by_name(:short),
+    expected: none,
+    adds: false,
+  }
+
+  choices = [
+    copy order,
+    Order { ..order, pick: :by_name(:long), value: :empty, adds: true },
+    Order { ..order, pick: :by_id(1), value: :short, adds: true },
+    Order { ..order, pick: :by_id(0), value: :short, expected: :long },
+    Order { ..order, pick: :all },
+    Order { ..order, pick: :all, value: :empty, adds: true },
+    Order { ..order, field: :speed, pick: :all, value: :empty, adds: true },
+    Order { ..order, field: :name, pick: :by_id(0) },
+    Order { ..order, field: :name, pick: :all, value: :short },
+  ]
+  for number in 0..choices.size.pow(4) {
+    orders = List.filled_by(4, at => copy choices[number / choices.size.pow(at) % choices.size])
+    check_orders([(:short, :short), (:long, none), (:short, :empty)], orders)
+  }
 }
