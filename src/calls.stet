@@ -23,8 +23,6 @@ pub fn Call.meets(self, text: Str, condition: Condition) -> Bool {
     and last.value.span.of(text) == condition.value
 }
 
-pub fn Call.has(self, name: Str) -> Bool { @arguments.any(argument => argument.name == name) }
-
 // Returns a number that's the same for calls whose other parameters are.
 pub fn Call.key_without(self, name: Str, text: Str) -> Int {
   @arguments.sum(each => if each.name == name {

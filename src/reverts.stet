@@ -1,7 +1,7 @@
 // Finds the queue's changes that people have reverted. It compares texts, and doesn't trust edit
 // summaries or tags, so a revert that's typed by hand counts too.
 import ./changes { Change }
-import ./outline { Outline }
+import ./outline { Outline, Subject }
 import ./row_edits
 import ./shuffles
 import ./wiki { Revision }
@@ -120,6 +120,21 @@ pub fn Watch.needs_review(self, latest: Int) -> Bool {
   claim result or @made.is_empty() or latest == @reviewed
 
   not @made.is_empty() and (latest != @reviewed or not @own.is_empty())
+}
+
+// Returns the parameters that the queue has set in just some calls. It may have left several values
+// in each, which a rollback can put back in other rows, as many of each as there were.
+fn Watch.aimed_at(self) -> Set<Subject> {
+  var subjects = Set<Subject>()
+  for change, _ in @made {
+    if change.aim is not none { subjects.add(change.to) }
+  }
+
+  for revert in @reverts {
+    if revert.change.aim is not none { subjects.add(revert.change.to) }
+  }
+
+  subjects
 }
 
 // Returns the changes that one revision reverts. `before` is none if the earlier text is unknown.
@@ -287,8 +302,14 @@ fn Review.compare(edit self, before: Outline?, newer: Version) {
     @found[change] = Revert { change, revision: newer.id, user: newer.user }
   }
 
+  aimed_at = @watch.aimed_at()
   for change, since in @watch.made {
-    if since < newer.id and row_edits.takes_out(change, before, after) {
+    if since >= newer.id { continue }
+    if aimed_at.has(change.to)
+        and before is some(page)
+        and row_edits.replaces(change, page, after) {
+      @found[change] = Revert { change, revision: newer.id, user: newer.user }
+    } else if row_edits.takes_out(change, before, after) {
       @taken_out[change] = removal_of(change, newer.id, newer.user)
     }
   }

@@ -3,6 +3,7 @@ import ./disputes { Disputes }
 import ./plans
 import ./requests { Request, Rule }
 import ./revert_model { Model, Turn }
+import ./rows_model { Field, Id, Order, Row, Word }
 import ./sheets { Title }
 
 type Edit = queue(Change, Str) | person(Str) | hidden | deleted(Change)
@@ -137,6 +138,14 @@ test "a value that was taken out can't be set over another that's added" {
   expect queue.work_on([set("2")]).verdicts == [:reverted(2, "Pat")]
 }
 
+test "a rollback is noticed in each row, though it leaves as many of each value" {
+  original = `{{T|2|row=a}} {{T|1|row=b}}`
+  var queue = Queue { history: [original] }
+  expect queue.work_on([set("2"), set_in("a", "1")]).text == `{{T|1|row=a}} {{T|2|row=b}}`
+  queue.history.push(original)
+  expect queue.work_on([set_in("b", "2")]).verdicts == [:reverted(2, "Pat")]
+}
+
 test "hiding or deleting revisions doesn't hide that a parameter was taken out" {
   expect reverts_after(`{{T|1}}`, [:queue(set("2"), `{{T|2}}`), :hidden, :person(`{{T}}`)]) == "2@4"
   expect reverts_after(`{{T}}`, [:deleted(set("2"))]) == "2@1"
@@ -212,4 +221,124 @@ test "no edit of three requests is redone once it's undone" {
   sheets.for_each_list_of(3, asks => {
     check_turns(links, [:bots(:ask(asks)), :person(:roll_back(1)), :bots(:ask_again)])
   })
+}
+
+// ## Reverts in the rows of a list
+
+// Here a row keeps its name, since one with another name is a new row.
+type Stat = Field where it is not :name
+type RowTurn = bots(List<Order>) | person(List<(Id, Stat, Word?)>) | roll_back(Size)
+
+// Follows each cell, and knows nothing of how the queue recognizes a revert.
+type Cells {
+  rows: List<Row>,
+  earlier: List<List<Row>> = [],
+  from_queue: Set<(Int, Field)> = Set(),
+  unwanted: Set<(Int, Field, Word?)> = Set(),
+  made: List<Order> = [],
+  // The orders that a person has since edited a cell of.
+  touched: List<Order> = [],
+}
+
+fn Cells.differences(self, after: [Row]) -> List<(Int, Field)> {
+  var found = List<(Int, Field)>()
+  for id, row in @rows {
+    for field in Field.all {
+      if row.value_of(field) != after[id].value_of(field) { found.push((id, field)) }
+    }
+  }
+
+  found
+}
+
+fn Cells.edit_by_hand(edit self, take after: List<Row>) {
+  for (id, field) in @differences(after) {
+    if @from_queue.swap_remove((id, field)) {
+      @unwanted.add((id, field, @rows[id].value_of(field)))
+    }
+
+    @unwanted.swap_remove((id, field, after[id].value_of(field)))
+    @touched.extend(@made.filter(order => order.field == field and order.picks(@rows, id)))
+  }
+
+  @earlier.push(replace(edit @rows, after))
+}
+
+fn Cells.check_edit(edit self, orders: [Order], plan: plans.Plan) {
+  var after = copy @rows
+  for index, order in orders {
+    if plan.verdicts[index] is :reverted(_, _) {
+      // A revert bars no row that the reverted request doesn't pick.
+      expect @touched.any(
+        other => other.field == order.field
+          and other.value == order.value
+          and order.targets(after).any(id => other.picks(after, id))
+      )
+    } else if order.verdict(after) is :applied {
+      order.write(edit after)
+    }
+
+    if plan.verdicts[index] is :applied { @made.push(order) }
+  }
+
+  // A value that a person reverted in a row is never written there again.
+  expect plan.text == rows_model.text_of(after)
+  for (id, field) in @differences(after) {
+    expect not @unwanted.has((id, field, after[id].value_of(field)))
+    @from_queue.add((id, field))
+  }
+
+  @earlier.push(replace(edit @rows, after))
+}
+
+fn check_row_turns(start: [(Word, Word?)], turns: [RowTurn]) {
+  var cells = Cells { rows: rows_model.rows_of(start) }
+  var queue = Queue { history: [rows_model.text_of(cells.rows)] }
+  for turn in turns {
+    var after = copy cells.rows
+    match turn {
+      :bots(drawn) => {
+        orders = drawn
+          .filter(order => order.field is not :name)
+          .map(order => Order { ..order, expected: none })
+        cells.check_edit(orders, queue.work_on(orders.map(order => order.request().change)))
+        continue
+      }
+      :person(edits) => for (id, field, value) in edits { after[id].set(field, value) }
+      :roll_back(depth) => after = cells.earlier.last_items(depth % 3 + 1).first() else continue
+    }
+
+    queue.history.push(rows_model.text_of(after))
+    cells.edit_by_hand(after)
+  }
+}
+
+test "a value that's reverted in a row stays out of it, and bars no other" (
+  start: [(Word, Word?); 3],
+  turns: List<RowTurn>,
+) {
+  check_row_turns(start, turns)
+}
+
+test "no two edits of aimed values are redone once they're rolled back" {
+  var choices = List<Order>()
+  for value in [Word.short, Word.long] {
+    for pick in [rows_model.Pick.all, :by_id(0), :by_name(:short)] {
+      for adds in [false, true] {
+        choices.push(Order { field: :damage, value, pick, expected: none, adds })
+      }
+    }
+  }
+
+  start: [(Word, Word?)] = [
+    (:short, each(:long, none)),
+    (:short, :short),
+    (:long, each(:long, none)),
+  ]
+  for first in choices {
+    for second in choices {
+      undone = [RowTurn.bots([first]), :bots([second]), :roll_back(1)]
+      for again in choices { check_row_turns(start, undone[..] + [:bots([again])]) }
+    }
+  }
 }

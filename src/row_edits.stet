@@ -1,53 +1,92 @@
-// Finds the edits that take a parameter out of a call. A new call that never had it is no such
-// edit.
+// Finds what an edit did to a parameter in the calls that a change picks, where counting its values
+// wouldn't show it.
 import ./calls { Call }
 import ./changes { Change }
 import ./outline { Outline }
 
-// How many calls have a parameter, and how many lack it.
-data Tally { having: Int = 0, lacking: Int = 0 }
+// What a call has for the change's parameter.
+type State = its_value | other_value | doubtful_value | nothing
 
-fn Tally.count(edit self, has_it: Bool) {
-  if has_it { @having += 1 } else { @lacking += 1 }
+// `rest` stands for the call's other parameters.
+data Row { rest: Int, state: State }
+
+// Calls that may be the same ones, before an edit and after it.
+data Group { before: List<State> = [], after: List<State> = [] }
+
+// Says how many more of the calls are in a state than before.
+fn Group.gain(self, state: State) -> Int {
+  @after.count(each => each == state) - @before.count(each => each == state)
 }
 
-fn Tally.has_lost_since(self, before: Tally) -> Bool {
-  @lacking > before.lacking and @having < before.having
-}
-
-// The calls that a change picks, in all and by what else they hold.
-data Census { all: Tally = Tally {}, by_rest: Map<Int, Tally> = Map() }
-
-// Says whether an edit takes the change's parameter out of a call that it picks. `before` is none
-// if the earlier text is unknown.
+// Says whether an edit takes the parameter out of a call. A new call that never had it is no such
+// edit. `before` is none if the earlier text is unknown.
 pub fn takes_out(change: Change, before: Outline?, after: Outline) -> Bool {
-  :parameter(template, name) = change.from else return false
-  left = picked(change, template, after)
-  if left.all(call => call.has(name)) { return false }
+  if not any_has(:nothing, change, after) { return false }
   page = before else return true
+  (had, now) = (rows_of(change, page), rows_of(change, after))
 
-  had = census(picked(change, template, page), name, page.text)
-  now = census(left, name, after.text)
-
-  // If none has it now, the call may have been deleted first and put back without it. The totals
-  // would also miss an edit that adds or deletes other rows to match.
-  now.all.has_lost_since(had.all)
-    or (now.all.having == 0 and now.all.lacking > had.all.lacking)
-    or had.by_rest.any((rest, tally) => now.by_rest.get(rest)?.has_lost_since(tally) == true)
-}
-
-fn picked(change: Change, template: Str, page: Outline) -> List<read Call> {
-  all = page.calls_of(template)
-  page.matching(template, change.conditions()).map(at => all[at])
-}
-
-fn census(found: [read Call], name: Str, text: Str) -> Census {
-  var counted = Census {}
-  for call in found {
-    has_it = call.has(name)
-    counted.all.count(has_it)
-    counted.by_rest.get_or_insert(call.key_without(name, text), Tally {}).count(has_it)
+  // The call may have been deleted first, and then put back without it.
+  if now.all(row => row.state is :nothing) and now.size > had.count(row => row.state is :nothing) {
+    return true
   }
 
-  counted
+  // New calls can only account for so many of those that lack it.
+  groups_of(had, now)
+    .any(group => group.gain(:nothing) > max(group.after.size - group.before.size, 0))
+}
+
+// Says whether an edit puts another value in a call that had the change's, even if it does the
+// reverse in another call.
+pub fn replaces(change: Change, before: Outline, after: Outline) -> Bool {
+  if not any_has(:other_value, change, after) { return false }
+  groups = groups_of(rows_of(change, before), rows_of(change, after))
+  groups.any(group => group.gain(:other_value) > 0 and group.gain(:its_value) < 0)
+}
+
+fn any_has(state: State, change: Change, page: Outline) -> Bool {
+  :parameter(template, name) = change.from else return false
+  all = page.calls_of(template)
+  page.matching(template, change.conditions())
+    .any(at => state_of(all[at], name, change.text, page) == state)
+}
+
+fn rows_of(change: Change, page: Outline) -> List<Row> {
+  :parameter(template, name) = change.from else return []
+  all = page.calls_of(template)
+  page.matching(template, change.conditions()).map(at => Row {
+    rest: all[at].key_without(name, page.text),
+    state: state_of(all[at], name, change.text, page),
+  })
+}
+
+fn state_of(call: Call, name: Str, value: Str, page: Outline) -> State {
+  last = call.arguments.last_where(argument => argument.name == name) else return :nothing
+  if last.value.is_doubtful { return :doubtful_value }
+  if last.value.span.of(page.text) == value { :its_value } else { :other_value }
+}
+
+// Calls go together if the rest of them is the same. Those that are left over go by their order, if
+// there are as many as before. The last group has all of them.
+fn groups_of(had: [Row], now: [Row]) -> List<Group> {
+  var by_rest = Map<Int, Group>()
+  for row in had {
+    by_rest.get_or_insert(row.rest, Group {}).before.push(row.state)
+  }
+
+  for row in now {
+    by_rest.get_or_insert(row.rest, Group {}).after.push(row.state)
+  }
+
+  gone = had.filter(row => by_rest[row.rest].after.is_empty()).map(row => row.state)
+  new = now.filter(row => by_rest[row.rest].before.is_empty()).map(row => row.state)
+
+  var groups = by_rest.values()
+  if gone.size == new.size {
+    for at, state in gone { groups.push(Group { before: [state], after: [new[at]] }) }
+  } else {
+    groups.push(Group { before: gone, after: new })
+  }
+
+  groups.push(Group { before: had.map(row => row.state), after: now.map(row => row.state) })
+  groups
 }

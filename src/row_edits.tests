@@ -13,6 +13,7 @@ test "a parameter is taken out, whatever else the edit does" {
     `{{T|x}} {{T|y|a=1}} {{T|z}} {{T|w|a=1}}`,
     `{{T|x}} {{T|y|a=1}}`,
     `{{T|x}} {{T|y|a=1}} {{T|z|a=1}}`,
+    `{{T|x2}} {{T|y|a=1}} {{T|z2|a=1}}`,
     `{{T|x<!--|a=1-->}} {{T|y|a=1}} {{T|z}}`,
   )
   expect is_removal(rows, after)
@@ -38,4 +39,17 @@ test "only the picked calls count" {
   (before, after) = (Outline.of(rows), Outline.of(rows.replace("x|a=1", "x")))
   row = each("x", "y")
   expect takes_out(set_value("T", "a", "1").only_where([("1", row)]), before, after) == (row == "x")
+}
+
+test "a value that changes rows is replaced, but not one whose row is moved" {
+  before = Outline.of(`{{T|x|a=1}} {{T|y|a=2}}`)
+  (after, is_replaced) = each(
+    (`{{T|x|a=2}} {{T|y|a=1}}`, true),
+    (`{{T|x2|a=2}} {{T|y2|a=1}}`, true),
+    (`{{T|x|a=2}}`, true),
+    (`{{T|y|a=2}} {{T|x|a=1}}`, false),
+    (`{{T|y|a=2}} {{T|x2|a=1}}`, false),
+    (`{{T|y|a=2}}`, false),
+  )
+  expect replaces(set_value("T", "a", "1"), before, Outline.of(after)) == is_replaced
 }

@@ -6,15 +6,15 @@ import ./verdicts { Verdict }
 
 // Their sizes differ, so a change moves what comes after it.
 pub table Word | text: Str {
-  empty | ""
-  short | "1"
-  long  | "222"
+  empty        | ""
+  short        | "1"
+  long         | "222"
 }
 
 pub type Field = name | damage | speed
 
 // The fields are in the order that they're written.
-pub data Row { fields: List<(Field, Word)> } 
+pub data Row { fields: List<(Field, Word)> }
 
 pub type Id = Int where 0 <= it <= 2
 pub type Pick = all | by_id(Id) | by_name(Word)
