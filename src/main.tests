@@ -105,6 +105,66 @@ test "a value may quote code, and a request can't say how much is left" {
   })
 }
 
+test "only set_value takes where, expect and add, and each has to be well formed" {
+  with_queue(() => {
+    start = `"bot":"Stats","rule":"patch 1.7","page":"Weapons"`
+    set = `"action":"set_value","template":"Item","parameter":"damage","value":"12"`
+    link = `"action":"rename_link","from":"Old mine","to":"Deep mine"`
+    category = `"action":"move_category","from":"Tools","to":"Weapons"`
+    bad_where = "where must give text for one or more other parameters"
+
+    // Each submit's lines, with the reason that each is refused for.
+    submits: [[(Str, Str, Str?)]] = [
+      [
+        (set, `"where":{"name":"Axe","tier":"2"}`, none),
+        (set, `"expect":"5"`, none),
+        (set, `"add":true`, none),
+        (set, `"where":{"1":"Pick"},"expect":"","add":true`, none),
+        (set, `"add":false`, none),
+      ],
+      [
+        (set, `"where":{}`, bad_where),
+        (set, `"where":"Axe"`, bad_where),
+        (set, `"where":{"tier":2}`, bad_where),
+        (set, `"where":{"name":"Axe"," damage ":"5"}`, bad_where),
+        (set, `"where":{"a|b":"Axe"}`, bad_where),
+        (set, `"where":{"name":""}`, none),
+      ],
+      [
+        (set, `"expect":5`, `\"expect\": must be a string`),
+        (set, `"add":"yes"`, `\"add\": must be true or false`),
+      ],
+      [
+        (link, `"where":{"name":"Axe"}`, "this action has no field where"),
+        (link, `"expect":"Old mine"`, "this action has no field expect"),
+        (category, `"add":true`, "this action has no field add"),
+      ],
+    ]
+
+    var id = 0, waiting = ""
+    for lines in submits {
+      var input = "", output = ""
+      for index, (action, members, refusal) in lines {
+        id += 1
+        input.add("\{\"id\":\"{id}\",{start},{action},{members}}\n")
+        if refusal is some(reason) {
+          output.add("\{\"line\":{index + 1},\"outcome\":\"refused\",\"reason\":\"{reason}\"}\n")
+        } else {
+          receipt = "\{\"id\":\"{id}\",{start},\"outcome\":\"waiting\"}\n"
+          output.add(receipt)
+          waiting.add(receipt)
+        }
+      }
+
+      result = run_command("submit q", input: input)
+      expect result.stdout == output
+      expect result.exit_code == if output.contains("refused") { 1 } else { 0 }
+    }
+
+    expect run_command("report q").stdout == waiting
+  })
+}
+
 test "a bot can keep its pipe open" {
   with_queue(() => {
     bot = start_command("submit q")
@@ -1131,6 +1191,39 @@ test "a revert holds for its row, however that's picked, and for no other" {
     }
 
     expect Peers.text("List") == list_with("13", "4") + saw
+  })
+}
+
+// A release without the three fields wrote this. It set the damage and the speed, Pat reverted the
+// speed, and a request for a new name is still waiting.
+const old_values: [u8] = embed "samples/old_values.journal"
+
+test "an old journal's requests, reverts and watched values hold for aimed requests too" {
+  with_queue(() => {
+    for stats in ["damage=5|speed=1", "damage=12|speed=2", "damage=12|speed=1", "speed=1"] {
+      Peers.write("List", "\{\{Item|name=Axe|{stats}}}")
+    }
+
+    write_file("q/wikiqueue.journal", old_values)
+    expect reported() == "damage:applied name:waiting speed:applied speed:refused"
+    expect work_on([]) == "name:applied"
+    hatchet = `"where":{"name":"Hatchet"}`
+    expect answer_to(add_speed(hatchet)).contains("Pat reverted this change in revision 3")
+    expect answer_to(aim("12", "{hatchet},{add}"))
+      .contains("Pat reverted this change in revision 4")
+  })
+}
+
+test "whatever fails, an aimed value is written once, and stays out once it's taken out" {
+  with_queue(() => {
+    Peers.write("List", list)
+    submit_all([with_fields(set_in_item("1", "List", "speed", "2"), "{axe},{add},\"expect\":\"\"")])
+    _ = simulate(() => run_command("run q --until-idle --gather 0s --saves-per-minute 60"))
+    _ = work_on([])
+    expect reported() == "1:applied" and Peers.text("List") == list_with("5|speed=2", "3")
+
+    Peers.write("List", list)
+    expect work_on([add_speed(first_row)]) == ":refused" and Peers.bot_edits("List") == 1
   })
 }
 

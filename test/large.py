@@ -33,6 +33,37 @@ renames = [wiki.rename("Box", f"Item {n}", f"Thing {n}") for n in range(500)]
 values = [wiki.set_value("Box", f"p{n}", f"[[Part {n}]]") for n in range(500)]
 check("500 renames that values overwrite", renames + values, "applied", overwritten=500)
 
+
+
+def arsenal(size, damages):
+    return "".join(f"{{{{Item|id={n}|name=Blade {n}|tier={n % 2}|damage={damages.get(n, 5)}}}}}\n" for n in range(size))
+
+
+def aim_at(page, rows, parameter, value, **more):
+    return [wiki.set_value(page, parameter, value, where={"name": f"Blade {n}", "tier": str(n % 2)}, **more) for n in rows]
+
+
+wiki.write("Arsenal", arsenal(2000, {}))
+check("500 of 2,000 rows", aim_at("Arsenal", range(500), "damage", "12", expect="5"), "applied")
+damages = dict.fromkeys(range(500), 12)
+assert wiki.text_of("Arsenal") == arsenal(2000, damages) and len(wiki.histories["Arsenal"]) == 2
+for number in range(1000, 1050):
+    damages[number] = 6
+    wiki.write("Arsenal", arsenal(2000, damages))
+check("the same rows, 50 edits later", aim_at("Arsenal", range(500), "damage", "13", expect="12"), "applied")
+assert wiki.text_of("Arsenal") == arsenal(2000, damages | dict.fromkeys(range(500), 13))
+
+wiki.write("Armory", arsenal(33_000, {}))
+everywhere = [wiki.set_value("Armory", "speed", "1", add=True)]
+overwritten = aim_at("Armory", range(20), "damage", "7")
+check("a new stat on a full page", overwritten + everywhere + aim_at("Armory", range(20), "damage", "9"), "applied", 20)
+assert wiki.text_of("Armory") == arsenal(33_000, dict.fromkeys(range(20), 9)).replace("}}", "|speed=1}}")
+
+wiki.write("Nest", "{{Item|x=" * 100_000 + "}}" * 100_000)
+check("a new stat in deep nesting", [wiki.set_value("Nest", "speed", "1", add=True)], "applied")
+wiki.write("Nest", wiki.text_of("Nest").replace("|speed=1", "", 1))
+check("and its revert", [wiki.set_value("Nest", "speed", "1", add=True)], "refused")
+
 cells = "".join(f"\n  <td>[[Item {number % 10}]]</td>" for number in range(90_000))
 wiki.write("Table", f"[[Item 0]]{cells}")
 check("a full page of doubtful places", [wiki.rename("Table", f"Item {n}", f"Thing {n}") for n in range(1, 10)], "refused")

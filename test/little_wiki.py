@@ -77,9 +77,9 @@ def rename(page, old, new, bot="Links"):
     return {"id": old, "bot": bot, "rule": "main", "page": page, "action": "rename_link", "from": old, "to": new}
 
 
-def set_value(page, parameter, value):
+def set_value(page, parameter, value, **aim):
     change = {"action": "set_value", "template": "Item", "parameter": parameter, "value": value}
-    return {"id": parameter, "bot": "Stats", "rule": "main", "page": page, **change}
+    return {"id": parameter, "bot": "Stats", "rule": "main", "page": page, **change, **aim}
 
 
 def command(*arguments, input=""):
