@@ -18,7 +18,18 @@ pub data Argument { name: Text, value: Slot }
 pub data Call { span: Span, arguments: List<Argument>, gap: Slot }
 
 // `text` is the page's.
-pub fn Call.meets(self, text: Str, condition: Condition) -> Bool {
+pub spec fn Call.gives(self, text: Str, condition: Condition) -> Bool {
+  any i, argument in @arguments {
+    argument.name == condition.name
+      and text.bytes.slice(argument.value.span.start, argument.value.span.end)
+        == condition.value.bytes
+      and every j in i + 1..@arguments.size { @arguments[j].name != condition.name }
+  }
+}
+
+fn Call.meets(self, text: Str, condition: Condition) -> Bool {
+  claim result == @gives(text, condition)
+
   @arguments.last_where(argument => argument.name == condition.name) is some(last)
     and last.value.span.of(text) == condition.value
 }
@@ -32,8 +43,16 @@ pub fn Call.key_without(self, name: Str, text: Str) -> Int {
   })
 }
 
+// The slot is one of the call's values for the parameter, or it has none and that's its gap.
+pub spec fn Call.has_slot(self, name: Str, slot: Slot) -> Bool {
+  (any argument in @arguments { argument.name == name and argument.value == slot })
+    or (slot == @gap and every argument in @arguments { argument.name != name })
+}
+
 // Returns each value that the call has for a parameter, or else its gap.
 pub fn Call.slots(self, name: Str) -> List<Slot> {
+  claim every slot: Slot { result.has(slot) == @has_slot(name, slot) }
+
   values =
     @arguments.filter_map(argument => if argument.name == name { argument.value } else { none })
   if values.is_empty() { [@gap] } else { values }
@@ -41,6 +60,8 @@ pub fn Call.slots(self, name: Str) -> List<Slot> {
 
 // Puts slots in order, and leaves out those that are inside another.
 pub fn outermost(take slots: List<Slot>) -> List<Slot> {
+  claim every slot in result { (old slots).has(slot) }
+
   slots.sort_by_int(slot => slot.span.start)
   var outer = List<Slot>()
   for slot in slots {
@@ -75,6 +96,11 @@ fn key_of(name: Str, value: Str) -> Int {
 
 // Returns the positions of the calls that meet all the conditions, in order.
 pub fn Calls.matching(self, text: Str, conditions: [Condition]) -> List<Size> {
+  // In each, the last parameter of each condition's name has just that value.
+  claim every at in result {
+    at < @all.size and every condition in conditions { @all[at].gives(text, condition) }
+  }
+
   @candidates(conditions).filter(at => conditions.all(each => @all[at].meets(text, each)))
 }
 

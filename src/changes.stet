@@ -104,12 +104,28 @@ pub fn Change.has_same_result(self, other: Change) -> Bool {
 
 // Returns the calls that an aim picks, by their positions among the template's.
 pub fn Change.picks(self, page: Outline) -> List<Size> {
+  // Each of them has every value that the aim asks for.
+  claim every at in result {
+    @from is :parameter(template, _)
+      and page.calls_of(template).get(at) is some(call)
+      and every condition in @conditions() { call.gives(page.text, condition) }
+  }
+
   (:parameter(template, _), some(aim)) = (@from, @aim) else return []
   page.matching(template, aim.conditions)
 }
 
+// The slot is for this change's parameter, in one of those calls.
+spec fn Change.is_slot_in(self, page: Outline, picked: [Size], slot: Slot) -> Bool {
+  @from is :parameter(template, name) and any at in picked {
+    page.calls_of(template).get(at) is some(call) and call.has_slot(name, slot)
+  }
+}
+
 // Returns all this parameter's slots in those calls, including their gaps.
 fn Change.slots_in(self, page: Outline, picked: [Size]) -> List<Slot> {
+  claim every slot: Slot { result.has(slot) == @is_slot_in(page, picked, slot) }
+
   :parameter(template, name) = @from else return []
   all = page.calls_of(template)
   picked.flat_map(at => all[at].slots(name))
@@ -156,6 +172,14 @@ pub fn Change.pending(self, page: Outline) -> List<Slot> {
 
 // Returns those that it would rewrite if it picked these calls.
 pub fn Change.pending_in(self, page: Outline, picked: [Size]) -> List<Slot> {
+  // With an aim, it writes only its own parameter in those calls, and nowhere that's in doubt.
+  claim if @aim is not none {
+    every slot in result { @is_slot_in(page, picked, slot) and not slot.is_doubtful }
+  }
+
+  // Only `add` adds a parameter.
+  claim @adds() or every slot in result { not slot.is_gap() }
+
   @places_in(page, picked, false).filter(slot => @would_rewrite(slot, page))
 }
 
@@ -184,10 +208,17 @@ pub fn Change.first_unexpected(self, page: Outline, expected: Str) -> Str? {
 
 // Says whether this would write the other change's value in a call that the other picks.
 pub fn Change.repeats(self, other: Change, page: Outline) -> Bool {
+  claim result
+    == (@is_value() and @to == other.to and @text == other.text and any slot in @pending(page) {
+      other.aim is none
+        or any theirs in other.slots_in(page, other.picks(page)) { theirs.span == slot.span }
+    })
+
   if not @is_value() or @to != other.to or @text != other.text { return false }
-  if other.aim is none { return @is_needed(page) }
+  pending = @pending(page)
+  if other.aim is none { return not pending.is_empty() }
   theirs = Set.of(other.slots_in(page, other.picks(page)).map(slot => slot.span))
-  @pending(page).any(slot => theirs.has(slot.span))
+  pending.any(slot => theirs.has(slot.span))
 }
 
 // Counts the places that have what this change asks for.

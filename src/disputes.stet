@@ -136,10 +136,17 @@ pub fn Disputes.step_for(
   own = Move { rule: request.rule, change: request.change }
   var undone = List<Move>(), remade: Move? = none
   if @moves.get(page) is some(moves) {
-    for move, undoer in moves {
+    for move, _ in moves {
       if move.change.is_needed(after) and not move.change.is_needed(before) { undone.push(move) }
-      if undoer is not none and own.remakes(move, before, after) { remade = move }
     }
+
+    remade = moves
+      .filter_map((move, undoer) => if undoer is not none and own.remakes(move, before, after) {
+        copy move
+      } else {
+        none
+      })
+      .first()
   }
 
   Step { move: own, undone, remade }

@@ -11,8 +11,16 @@ import ./verdicts { Verdict }
 // There's a verdict for each request, which stands once `text` is the page's text. If none of them
 // is `applied`, it already is. `steps` includes the changes that were superseded, so rules that
 // cancel each other out are noticed too. `left` counts the doubtful places that needed each request
-// at its turn.
-pub data Plan { text: Text, verdicts: List<Verdict>, steps: List<Step>, left: List<Size> }
+// at its turn. For the claims, `picks` has the calls that each one picked, and `made` says
+// `applied` of each whose change went into the text.
+pub data Plan {
+  text: Text,
+  verdicts: List<Verdict>,
+  steps: List<Step>,
+  left: List<Size>,
+  picks: List<List<Size>>,
+  made: List<Verdict>,
+}
 
 pub fn Plan.needs_save(self) -> Bool { @verdicts.has(:applied) }
 
@@ -76,15 +84,38 @@ spec fn are_fair(
     and every i in 0..verdicts.size { is_fair(verdicts[i], requests[i], reverts, disputes) }
 }
 
-// The page that's left by making just the applied changes, one after another. It's none if one of
-// them would have changed nothing at its turn.
-spec fn replayed(start: Outline, requests: [Request], verdicts: [Verdict]) -> Outline? {
-  claim if not verdicts.has(:applied) { identical(result, start) }
+// The page that's left by making just the applied changes, one after another, each in the calls
+// that it picked. It's none if one of them would have changed nothing at its turn.
+spec fn replayed(
+  start: Outline,
+  requests: [Request],
+  picks: [List<Size>],
+  verdicts: [Verdict],
+) -> Outline? {
+  claim if not verdicts.has(:applied) and picks.size == verdicts.size { identical(result, start) }
 
   last = verdicts.last() else return start
-  before = try replayed(start, requests, verdicts[..verdicts.size - 1])
+  picked = try picks.last()
+  before = try replayed(start, requests, picks[..picks.size - 1], verdicts[..verdicts.size - 1])
   if last is not :applied { return before }
-  page_after((try requests.get(verdicts.size - 1)).change, before)
+  made_in((try requests.get(verdicts.size - 1)).change, picked, before)
+}
+
+spec fn made_in(change: Change, picked: [Size], page: Outline) -> Outline? {
+  if change.aim is none { return page_after(change, page) }
+  pending = change.pending_in(page, picked)
+  if pending.is_empty() { none } else { change.written_at(page, pending) }
+}
+
+spec fn are_picks_at_turns(
+  picks: [List<Size>],
+  start: Outline,
+  requests: [Request],
+  verdicts: [Verdict],
+) -> Bool {
+  picks.size <= requests.size and every i in 0..picks.size {
+    picks[i] == requests[i].change.picks(page_at_turn(i, start, requests, verdicts))
+  }
 }
 
 spec fn is_barred(verdict: Verdict) -> Bool {
@@ -201,28 +232,39 @@ pub fn combine(
   claim result.verdicts.size == requests.size
   claim result.needs_save() == (result.text != text)
 
-  // The text has the applied changes, and no other difference.
-  claim replayed(Outline.of(text), requests, result.verdicts) is some(page)
+  // The text has the changes that were made, in the calls that they picked at their turns, and no
+  // other difference.
+  claim replayed(Outline.of(text), requests, result.picks, result.made) is some(page)
     and page.text == result.text
+  claim result.picks.size == requests.size
+    and are_picks_at_turns(result.picks, Outline.of(text), requests, result.verdicts)
+
+  // Those are the applied ones. Only in an edit that picks calls may superseded ones be among them.
+  claim result.made.size == requests.size and every i in 0..requests.size {
+    result.made[i] == result.verdicts[i]
+      or (result.verdicts[i] is :superseded
+        and any request in requests { request.change.aim is not none })
+  }
 
   // None of those is one that a person has reverted, or that a suspended rule asks for.
   claim are_fair(result.verdicts, requests, reverts, old disputes)
+  claim are_fair(result.made, requests, reverts, old disputes)
 
   // Each verdict is true of the page at that request's turn.
   claim are_true(Outline.of(text), requests, result.verdicts, result.left, reverts)
 
   // Whichever requests it's made of, the edit adds nothing that a reverted change wrote.
-  claim if replayed(Outline.of(text), requests, result.verdicts) is some(page) {
+  claim if replayed(Outline.of(text), requests, result.picks, result.made) is some(page) {
     adds_nothing_reverted(reverts, Outline.of(text), page)
   }
 
   original = Outline.of(text)
   var draft = Draft.new(original, requests), steps = List<Step>(), left = List<Size>()
-  var picks = List<List<Size>>()
   for index, request in requests {
     invariant adds_nothing_reverted(reverts, original, draft.page)
-    invariant draft.verdicts.size == index
-    invariant identical(replayed(original, requests, draft.verdicts), draft.page)
+    invariant draft.verdicts.size == index and draft.picks.size == index
+    invariant are_picks_at_turns(draft.picks, original, requests, draft.verdicts)
+    invariant identical(replayed(original, requests, draft.picks, draft.verdicts), draft.page)
     invariant are_fair(draft.verdicts, requests, reverts, old disputes)
     invariant every rule, _ in (old disputes).suspended { disputes.suspended.has(rule) }
     invariant identical(page_at_turn(index, original, requests, draft.verdicts), draft.page)
@@ -230,11 +272,11 @@ pub fn combine(
 
     spec earlier = draft.verdicts
     left.push(request.change.left_in_doubt(draft.page))
-    picks.push(request.change.picks(draft.page))
+    picked = request.change.picks(draft.page)
     (verdict, changed) = attempt(request, draft.page, reverts, disputes)
     if changed is some(after) {
       if first_barring(reverts, request.change, draft.page, after) is some(revert) {
-        draft.pass_over(:reverted(revert.revision, revert.user))
+        draft.pass_over(picked, :reverted(revert.revision, revert.user))
         proof same_turns(index, original, requests, earlier, draft.verdicts)
         continue
       }
@@ -244,23 +286,24 @@ pub fn combine(
       steps.push(step)
     }
 
-    draft.add(request.change, picks[index], verdict, changed)
+    draft.add(request.change, picked, verdict, changed)
     proof same_turns(index, original, requests, earlier, draft.verdicts)
   }
 
   spec at_turns = draft.verdicts
+  spec picks = draft.picks
 
   // Leaving out some changes can make others needless. This ends, since none is ever put back.
   loop {
     invariant are_fair(draft.verdicts, requests, reverts, old disputes)
-    invariant identical(replayed(original, requests, draft.verdicts), draft.page)
+    invariant identical(replayed(original, requests, draft.picks, draft.verdicts), draft.page)
     invariant adds_nothing_reverted(reverts, original, draft.page)
-    invariant draft.verdicts.size == requests.size
+    invariant draft.verdicts.size == requests.size and draft.picks == picks
     invariant every i in 0..requests.size { may_become(at_turns[i], draft.verdicts[i], left[i]) }
 
     superseded = footprints.superseded(draft.footprints).to_leave_out
     if superseded.is_empty() { break }
-    shorter = draft.without(superseded, original, requests, reverts, left, picks)
+    shorter = draft.without(superseded, original, requests, reverts, left)
 
     // A link that keeps its spelling could complete a value that was reverted.
     if first_redone(reverts, original, shorter.page) is not none { break }
@@ -268,15 +311,30 @@ pub fn combine(
   }
 
   // An edit that changes nothing is never sent.
-  kept = footprints.superseded(draft.footprints).to_keep
-  is_idle = draft.page.text == text
-  verdicts = List.filled_by(requests.size, i => {
-    verdict = draft.verdicts[i]
-    if verdict is :applied and (is_idle or kept.has(i)) { Verdict.superseded } else { verdict }
-  })
+  var made = copy draft.verdicts
+  if draft.page.text == text {
+    made = made.map(verdict => if verdict is :applied { :superseded } else { verdict })
+  }
 
+  is_aimed = requests.any(request => request.change.aim is not none)
+  kept = if is_aimed { footprints.superseded(draft.footprints).to_keep } else { Set() }
+  verdicts = with_superseded(made, kept)
   proof same_turns(requests.size, original, requests, at_turns, verdicts)
-  Plan { text: draft.page.text, verdicts, steps, left }
+  Plan { text: draft.page.text, verdicts, steps, left, picks: draft.picks, made }
+}
+
+// Marks the changes that were only made for the calls that they shape. The last is never one, since
+// nothing comes after to overwrite it.
+fn with_superseded(made: [Verdict], kept: Set<Int>) -> List<Verdict> {
+  claim result.has(:applied) == made.has(:applied)
+  claim result.size == made.size and every i in 0..made.size {
+    result[i] == made[i] or (kept.has(i) and made[i] is :applied and result[i] is :superseded)
+  }
+
+  last = made.find_last_where(verdict => verdict is :applied) else return made
+  List.filled_by(made.size, i => {
+    if i < last and kept.has(i) and made[i] is :applied { Verdict.superseded } else { made[i] }
+  })
 }
 
 // Finds a revert whose result a change would write, however it picks the calls.
@@ -304,10 +362,12 @@ fn first_redone(reverts: [Revert], before: Outline, after: Outline) -> read Reve
   )
 }
 
-// An edit that has dealt with the first few requests.
+// An edit that has dealt with the first few requests. `picks` has the calls that each picked at its
+// turn.
 type Draft {
   page: Outline,
   scope: Scope,
+  picks: List<List<Size>> = [],
   verdicts: List<Verdict> = [],
   footprints: List<Footprint> = [],
 }
@@ -329,14 +389,16 @@ fn Draft.add(
     @page = after
   }
 
+  @pass_over(picked, verdict)
+}
+
+fn Draft.pass_over(edit self, picked: [Size], take verdict: Verdict) {
+  @picks.push(picked)
   @verdicts.push(verdict)
 }
 
-fn Draft.pass_over(edit self, take verdict: Verdict) { @verdicts.push(verdict) }
-
 // Starting again without the superseded changes keeps the spelling of what they'd have touched.
-// `picks` has the calls that each request picked at its turn, which may have been by what one of
-// those wrote.
+// No request picks its calls anew, since it may have picked them by what one of those wrote.
 fn Draft.without(
   self,
   superseded: Set<Int>,
@@ -344,11 +406,10 @@ fn Draft.without(
   requests: [Request],
   reverts: [Revert],
   left: [Size],
-  picks: [List<Size>],
 ) -> Draft {
-  proved require @verdicts.size == requests.size == left.size
-  claim result.verdicts.size == requests.size
-  claim identical(replayed(original, requests, result.verdicts), result.page)
+  proved require @verdicts.size == @picks.size == requests.size == left.size
+  claim result.verdicts.size == requests.size and result.picks == @picks
+  claim identical(replayed(original, requests, result.picks, result.verdicts), result.page)
   claim every i in 0..requests.size {
     may_become(@verdicts[i], result.verdicts[i], left[i])
       and (result.verdicts[i] == @verdicts[i]
@@ -357,28 +418,29 @@ fn Draft.without(
 
   var draft = Draft.new(original, requests)
   for index, request in requests {
-    invariant draft.verdicts.size == index
-    invariant identical(replayed(original, requests, draft.verdicts), draft.page)
+    invariant draft.verdicts.size == index and draft.picks == @picks[..index]
+    invariant identical(replayed(original, requests, draft.picks, draft.verdicts), draft.page)
     invariant every i in 0..index {
       may_become(@verdicts[i], draft.verdicts[i], left[i])
         and (draft.verdicts[i] == @verdicts[i]
           or is_fair(draft.verdicts[i], requests[i], reverts, Disputes.new()))
     }
 
+    picked = @picks[index]
     if @verdicts[index] is :applied and superseded.has(index) {
-      draft.pass_over(:superseded)
+      draft.pass_over(picked, :superseded)
     } else if @has_to_redo(request.change, @verdicts[index]) {
-      (verdict, changed) = attempt_again(request, picks[index], draft.page, reverts)
+      (verdict, changed) = attempt_again(request, picked, draft.page, reverts)
 
       // This isn't the page that it found at its turn, which is the one that reverts, doubtful
       // places and redirects are judged by.
       if verdict is :applied | :no_such_parameter | :breaks_markup {
-        draft.add(request.change, picks[index], verdict, changed)
+        draft.add(request.change, picked, verdict, changed)
       } else {
-        draft.pass_over(unless_doubtful(:nothing_to_change, left[index]))
+        draft.pass_over(picked, unless_doubtful(:nothing_to_change, left[index]))
       }
     } else {
-      draft.pass_over(@verdicts[index])
+      draft.pass_over(picked, @verdicts[index])
     }
   }
 
@@ -467,6 +529,12 @@ fn attempt_again(
   page: Outline,
   reverts: [Revert],
 ) -> (Verdict, Outline?) {
+  claim (result.0 is :applied) == (result.1 is not none)
+  claim if result.0 is :applied {
+    identical(result.1, made_in(request.change, picked, page))
+      and not was_reverted(request.change, reverts)
+  }
+
   change = request.change
   if change.aim is none {
     return attempt(Request { ..request, expected: none }, page, reverts, Disputes.new())

@@ -297,9 +297,29 @@ pub fn Review.finish(take self, current_text: Str) -> List<Revert> {
 }
 
 fn Review.compare(edit self, before: Outline?, newer: Version) {
+  claim every change, _ in old @found { @found.has(change) }
+  claim if newer.page is some(after) {
+    every change, since in @watch.made {
+      if since < newer.id and brings_back(change, before, after) { @found.has(change) }
+    }
+  }
+
   after = newer.page else return
   for change in @watch.reverted_by(newer.id, before, after) {
     @found[change] = Revert { change, revision: newer.id, user: newer.user }
+  }
+
+  @compare_rows(before, after, newer)
+}
+
+fn Review.compare_rows(edit self, before: Outline?, after: Outline, newer: Version) {
+  claim every change, _ in old @found { @found.has(change) }
+
+  // A parameter that's taken out bars at least adding each value that was set before.
+  claim every change, since in @watch.made {
+    if since < newer.id and row_edits.takes_out(change, before, after) {
+      @found.has(change) or @taken_out.has(change)
+    }
   }
 
   aimed_at = @watch.aimed_at()
