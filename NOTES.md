@@ -70,7 +70,7 @@
 - If hidden or deleted revisions make it unclear what happened, a change that's needed again counts as reverted.
 - A page that's deleted and made anew forgets its reverts, and which rule undid what there.
 - Rules keep reversing each other when they have redone changes that the other one undid three times between them, on any pages. So a rule that repairs another's one bad run on three pages is suspended with it.
-- Requests for the same call fight however they pick it, even if a rule picks it another way each time. Those for different calls don't.
+- Requests for the same call fight however they pick it, even if a rule picks it another way each time. Those for different calls don't, and giving another rule's `where` one more call to pick undoes nothing.
 - A fight follows the wiki's page, however its title is spelled, and after it's moved. But spellings that only the wiki knows to be the same, such as "Guide:axe" and "Guide:Axe", may get separate edits.
 - Both rules in a fight are suspended, on all pages. Their requests are refused, and have to be sent again after `resume`, which lifts one rule at a time.
 - A change that its own rule undid is forgotten, so making it again isn't a redo. Changes that cancel out within an edit count, and so do those in an edit that the wiki refuses.

@@ -115,12 +115,15 @@ pub fn Disputes.step_for(
   after: Outline,
 ) -> Step {
   // A step undoes the earlier moves on its page that it leaves to be made again, and no others.
+  // One with an aim also has to lose a value, so it isn't undone by gaining a call to pick.
   claim result.move.rule == request.rule and result.move.change == request.change
   claim every move: Move {
     result.undone.has(move)
       == (@has_move(page, move)
         and move.change.applies_to(after)
-        and not move.change.applies_to(before))
+        and not move.change.applies_to(before)
+        and (move.change.aim is none
+          or move.change.fulfilled(after) < move.change.fulfilled(before)))
   }
 
   // It remakes a move if its rule had set the same value, another undid that, and now it's whole
@@ -137,7 +140,7 @@ pub fn Disputes.step_for(
   var undone = List<Move>(), remade: Move? = none
   if @moves.get(page) is some(moves) {
     for move, _ in moves {
-      if move.change.is_needed(after) and not move.change.is_needed(before) { undone.push(move) }
+      if is_undone(move.change, before, after) { undone.push(move) }
     }
 
     remade = moves
@@ -150,6 +153,12 @@ pub fn Disputes.step_for(
   }
 
   Step { move: own, undone, remade }
+}
+
+fn is_undone(change: Change, before: Outline, after: Outline) -> Bool {
+  change.is_needed(after)
+    and not change.is_needed(before)
+    and (change.aim is none or change.fulfilled(after) < change.fulfilled(before))
 }
 
 fn Move.remakes(self, earlier: Move, before: Outline, after: Outline) -> Bool {

@@ -112,3 +112,14 @@ test "a rule's work on one call isn't a redo of what another undid in a differen
 
   expect world.suspended() == ""
 }
+
+test "a rule that hands rows to another doesn't undo its work" {
+  rows = List.filled_by(9, id => "\{\{T|0|id={id}|tier=1}}").join("")
+  var world = World { texts: Map.of_pairs([("P", rows)]) }
+  for id in 0..9 {
+    world.play("Ann", set_value("T", "tier", "2").only_where([("id", "{id}")]))
+    world.play("Bo", set_where("tier", "2", "1"))
+  }
+
+  expect world.suspended() == ""
+}
