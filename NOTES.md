@@ -1,7 +1,7 @@
 # Notes
 
 ## Open questions
-- **Should a new row that lacks an added parameter count as a revert?** It does, if the request with `add` picks that row, just as a new row with another value does. So once a stat has been added with no `where`, a person's new row without it bars that value on the page. It could be given the value instead.
+- **Should a new row count as a revert of a request that picks it?** It does if the request would write in it, just as a fresh link to an old title does. So once a stat has been added with no `where`, a person's new row without it bars that value on the page. So does giving a row with another value the tier that a `where` picks. Such a row could be given the value instead.
 - **How much should taking out a parameter bar?** It's an ordinary revert of the values that were set there with `where` or `add`. A value that was set with neither is only barred from being added, so that old queues answer as before. That too becomes an ordinary revert once `add` is used there for another value of the parameter, or the value could come back in two steps.
 
 ## Rules that must always hold
@@ -28,7 +28,7 @@
 - A category move keeps the sort key, and leaves links to the category alone. It doesn't remove a duplicate, or see a category that a template adds.
 - A value is set in every picked call that has the parameter, at any depth, and in each repeat of it. A parameter with no name goes by its number. Without `add`, the request is refused if no picked call has it.
 - `where` and `expect` compare values exactly, less the spaces and comments around them, on the page and in the request. For `where`, the last of a repeated parameter counts, and a missing one never matches. `expect` has to hold of every repeat that would be replaced, and a parameter that would be added is empty.
-- A `where` has to name one or more parameters, other than the one that's set. A null for `where`, `expect` or `add` is malformed.
+- A `where` has to name one or more parameters, other than the one that's set. A null for `where`, `expect` or `add` is malformed, and so is `add` with `~~~` in the parameter's name.
 - `add` writes `|name=value` just before the closing braces, or on a new line above them if only spaces or tabs precede them on theirs. That place is doubtful if the braces or the start of the call's last parameter are.
 - The spaces and comments around a value are kept. A value that would spill out of its place, such as one with a bare `|`, is refused, and so is one with `~~~` or `subst:`, or one that starts or ends with a comment.
 - Quoted code is a comment, a closed tag such as nowiki, pre, syntaxhighlight, source, math, code, tt, kbd or samp (also by `#tag`), or a call of one of the four templates that README.md names. A template's name matches as any title does, so `{{code}}` quotes and `{{CODE}}` doesn't. An unclosed comment lasts to the end of the page.
@@ -41,7 +41,7 @@
 
 ### Outcomes
 - A page's requests take effect in the order that they came. One is unnecessary if later requests in the same edit overwrite all that it wrote, or rename it back. That includes a rename inside a value that's then set, and a circle of any length. But a swap that's made twice counts as applied if the page is saved, since none of its renames can be left out alone.
-- `where`, `expect` and `add` are judged at a request's turn, after the earlier requests, even those that end up superseded. If a later request overwrites an added value, the one that added it is unnecessary, and the parameter stays.
+- `where`, `expect` and `add` are judged at a request's turn, after the earlier requests, even those that end up superseded. If a later request overwrites an added value, the one that added it is unnecessary, and the parameter stays. In an edit with `where` or `add`, a request that puts the old value back may count as applied, if the one that it supersedes added a parameter, or changed a tag or a call of that template.
 - A superseded request is unnecessary even if a doubtful place still needs it.
 - A request to rename a moved page's own link, on the redirect that the move left, finds its result there. It's unnecessary, though the article may still need it.
 - A request that fails its `expect` is refused for that reason, even if its value was reverted too. Doubtful places are left and counted whatever `expect` says. The reasons for doubtful places and redirects come before those for finding no call or no parameter.
@@ -67,7 +67,7 @@
 - A value's revert holds only for the calls that its request picks, however a later request picks them, and `expect` makes no difference. It also bars a request that would make a call with that value one of them, as renaming a row can. Once the queue has set a parameter with `where` or `add`, putting another value in a picked call that had the queue's is a revert, even if the edit does the reverse in another call.
 - To tell whether an edit did that, or took a parameter out of a call, the picked calls are matched by their other parameters, and else by their order or just counted. Taking one out reverts no other change, unless the queue had added the parameter. Edits that a release without `add` has already searched aren't searched again for this.
 - An edit that reverts one change also reverts each other one whose result it takes away, as a rollback does. Undoing a swap reverts every rename among its titles.
-- If hidden or deleted revisions make it unclear what happened, a change that's needed again counts as reverted.
+- If hidden or deleted revisions make it unclear what happened, a change that's needed again counts as reverted, and a parameter that a picked call lacks counts as taken out.
 - A page that's deleted and made anew forgets its reverts, and which rule undid what there.
 - Rules keep reversing each other when they have redone changes that the other one undid three times between them, on any pages. So a rule that repairs another's one bad run on three pages is suspended with it.
 - Requests for the same call fight however they pick it, even if a rule picks it another way each time. Those for different calls don't, and giving another rule's `where` one more call to pick undoes nothing.
