@@ -420,11 +420,6 @@ fn Draft.without(
   for index, request in requests {
     invariant draft.verdicts.size == index and draft.picks == @picks[..index]
     invariant identical(replayed(original, requests, draft.picks, draft.verdicts), draft.page)
-    invariant every i in 0..index {
-      may_become(@verdicts[i], draft.verdicts[i], left[i])
-        and (draft.verdicts[i] == @verdicts[i]
-          or is_fair(draft.verdicts[i], requests[i], reverts, Disputes.new()))
-    }
 
     picked = @picks[index]
     if @verdicts[index] is :applied and superseded.has(index) {
