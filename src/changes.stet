@@ -134,6 +134,11 @@ fn Change.slots_in(self, page: Outline, picked: [Size]) -> List<Slot> {
 // Returns the sure or the doubtful places that this change is about, in order and apart. With no
 // aim it's about all of its subject's, and `picked` makes no difference.
 fn Change.places_in(self, page: Outline, picked: [Size], is_doubtful: Bool) -> List<Slot> {
+  claim if @aim is none {
+    result.map(slot => slot.span)
+      == if is_doubtful { page.doubtful_places_of(@from) } else { page.places_of(@from) }
+  }
+
   if @aim is none {
     found = if is_doubtful { page.doubtful_places_of(@from) } else { page.places_of(@from) }
     return found.map(span => Slot { span, is_doubtful })
@@ -266,6 +271,11 @@ pub fn Change.written_at(self, page: Outline, places: [Slot]) -> Outline {
 }
 
 fn Change.patches(self, places: [Slot]) -> List<Patch> {
+  // Each place gets one. Unless it's a gap, that's just this change's text.
+  claim result.size == places.size and every i, slot in places {
+    result[i].span == slot.span and (slot.is_gap() or result[i].text == @text)
+  }
+
   places.map(slot => {
     (before, after) = @around_text(slot)
     Patch { span: slot.span, text: "{before}{@text}{after}" }
