@@ -165,6 +165,11 @@ fn Watch.reverted_by(self, revision: Int, before: Outline?, after: Outline) -> L
 
   earlier = @made.filter_map((change, since) => if since < revision { copy change } else { none })
 
+  // This spares the prover a long search.
+  prove every change, since in @made {
+    if since < revision { earlier.has(change) }
+  }
+
   // A change that's already reverted can still show that this edit is a rollback.
   all = earlier + @reverts.map(revert => revert.change)
   shuffled = if before is some(page) { shuffles.shuffled_titles(all, page, after) } else { Set() }
