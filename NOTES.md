@@ -41,7 +41,7 @@
 
 ### Outcomes
 - A page's requests take effect in the order that they came. One is unnecessary if later requests in the same edit overwrite all that it wrote, or rename it back. That includes a rename inside a value that's then set, and a circle of any length. But a swap that's made twice counts as applied if the page is saved, since none of its renames can be left out alone.
-- `where`, `expect` and `add` are judged at a request's turn, after the earlier requests, even those that end up superseded. If a later request overwrites an added value, the one that added it is unnecessary, and the parameter stays. In an edit with `where` or `add`, a request that puts the old value back may count as applied, if the one that it supersedes added a parameter, or changed a tag or a call of that template.
+- `where`, `expect` and `add` are judged at a request's turn, after the earlier requests, even those that end up superseded. If a later request overwrites an added value, the one that added it is unnecessary, and the parameter stays. In an edit with `where` or `add`, a request that puts the old value back may count as applied, if a superseded request for that parameter added it, or changed a tag or a call of a template that the edit picks among.
 - A superseded request is unnecessary even if a doubtful place still needs it.
 - A request to rename a moved page's own link, on the redirect that the move left, finds its result there. It's unnecessary, though the article may still need it.
 - A request that fails its `expect` is refused for that reason, even if its value was reverted too. Doubtful places are left and counted whatever `expect` says. The reasons for doubtful places and redirects come before those for finding no call or no parameter.

@@ -30,7 +30,7 @@ pub type Footprint {
 }
 
 // What was written in a place, and the parameters whose values it's part of. If the edit picks
-// calls, `new_span` is where the change's text went.
+// calls, it goes by `new_span` instead, which is where the change's text went.
 data Place { written: Text, holders: List<Subject>, new_span: Span? }
 
 // A stretch of the page before a change, and what took its place. `room` is the first with any
@@ -49,13 +49,11 @@ pub fn Footprint.of(
   for slot in rewritten {
     span = slot.span
     var holders = List<Subject>(), new_span: Span? = none
-    for parameter in scope.parameters {
-      if change.aim is none and spans.covers(page.places_of(parameter), span) {
-        holders.push(parameter)
+    if scope.aimed_at.is_empty() {
+      for parameter in scope.parameters {
+        if spans.covers(page.places_of(parameter), span) { holders.push(parameter) }
       }
-    }
-
-    if not scope.aimed_at.is_empty() {
+    } else {
       (opening, closing) = change.around_text(slot)
       start = span.start + growth
       value = Span { start: start + opening.size, end: start + opening.size + change.text.size }
@@ -122,16 +120,22 @@ fn Footprint.trace_back(self, value: Span) -> Span? {
 pub data Superseded { to_leave_out: Set<Int> = Set(), to_keep: Set<Int> = Set() }
 
 pub fn superseded(footprints: [Footprint]) -> Superseded {
-  var found = Superseded {}, later = Later {}
-  for footprint in reverse footprints {
+  var erased = List<Size>(), later = Later {}
+  for at, footprint in reverse footprints {
     is_erased = footprint.places.all(place => later.erases(footprint.change, place))
     later.overwritten = later.overwritten.filter_map(value => footprint.trace_back(value))
-    if not is_erased {
-      later.add_earlier(footprint)
-    } else if footprint.shapes_calls {
-      found.to_keep.add(footprint.index)
+    if is_erased { erased.push(at) } else { later.add_earlier(footprint) }
+  }
+
+  // Leaving out what overwrites a kept value would bring that value back.
+  var found = Superseded {}, kept_subjects = Set<Subject>()
+  for at in reverse erased {
+    Footprint { index, change, shapes_calls, .. } = footprints[at]
+    if shapes_calls { kept_subjects.add(change.to) }
+    if kept_subjects.has(change.to) {
+      found.to_keep.add(index)
     } else {
-      found.to_leave_out.add(footprint.index)
+      found.to_leave_out.add(index)
     }
   }
 

@@ -442,10 +442,12 @@ fn Draft.without(
   draft
 }
 
-// A value that needed no change may owe its spelling to a rename that's now left out.
+// A value that needed no change may owe its spelling to a rename that's now left out. With an aim,
+// the page's end doesn't show whether it was overwritten, so it's only redone if it has a link.
 fn Draft.has_to_redo(self, change: Change, verdict: Verdict) -> Bool {
+  may_owe_spelling = change.is_value() and (change.aim is none or change.text.contains("[["))
   verdict is :applied
-    or (verdict is :nothing_to_change and change.is_value() and not change.is_needed(@page))
+    or (verdict is :nothing_to_change and may_owe_spelling and not change.is_needed(@page))
 }
 
 // Returns the verdicts of the requests that come before the first one that would change the page.

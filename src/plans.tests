@@ -272,6 +272,38 @@ test "an added parameter stays where it was put, though its value is superseded"
   expect plan.text == two_rows.replace("5", "5|speed=2|tier=")
 }
 
+test "an added value is superseded, though the last request writes it again" {
+  changes = [in_row(1, "speed", "1").or_add(), in_row(1, "speed", "2"), in_row(1, "speed", "1")]
+  expect plan_for(two_rows, changes).verdicts == [:superseded, :superseded, :applied]
+}
+
+test "a value for every call isn't superseded by the same one, if that only rewrites some" {
+  speed = set_value("Item", "speed", "1")
+  plan = plan_for(two_rows, [
+    Change { ..speed, text: "2" }.or_add(),
+    speed,
+    in_row(1, "speed", "2"),
+    speed,
+  ])
+  expect plan.verdicts == [:superseded, :applied, :superseded, :applied]
+}
+
+test "a value that was right at its turn only takes over from a rename that's left out" {
+  changes = [
+    damage("7"),
+    damage_of("Axe", "7"),
+    damage("1"),
+    in_row(1, "name", "Hatchet"),
+    damage_of("Hatchet", "7"),
+  ]
+  expect plan_for(two_rows, changes).verdicts
+    == [:superseded, :nothing_to_change, :applied, :applied, :applied]
+
+  circle = [rename_link("A", "B"), rename_link("B", "A"), damage_of("Axe", "[[A]]")]
+  plan = plan_for(two_rows.replace("5", "[[a]]"), circle)
+  expect plan.text == two_rows.replace("5", "[[A]]") and plan.verdicts[2] is :applied
+}
+
 test "a revert holds for the calls that its request picks, however they're picked later" {
   changes = [damage_of("Axe", "7"), in_row(1, "damage", "7"), damage("7"), damage_of("Pick", "7")]
   refused: Verdict = :reverted(9, "Pat")
@@ -401,8 +433,10 @@ fn check_orders(start: [(Word, Word?)], orders: [Order]) {
   plan = combine(rows_model.text_of(original), waiting, [], Disputes.new(), 1)
 
   // The edit ends where separate edits would, and refuses what they would.
-  var rows = copy original, last_writers = Map<(Int, Field), Int>()
+  var rows = copy original, writers = Map<(Int, Field), List<Int>>()
+  var at_turns = List<List<rows_model.Row>>()
   for index, order in orders {
+    at_turns.push(rows)
     alone = order.verdict(rows)
     if alone.outcome() is :refused {
       expect plan.verdicts[index] == alone
@@ -410,21 +444,24 @@ fn check_orders(start: [(Word, Word?)], orders: [Order]) {
     }
 
     expect plan.verdicts[index].outcome() is not :refused
-    for id in order.targets(rows) { last_writers[(id, order.field)] = index }
+    for id in order.targets(rows) { writers.get_or_insert((id, order.field), []).push(index) }
     order.write(edit rows)
   }
 
   expect plan.text == rows_model.text_of(rows) and plan.needs_save() == (rows != original)
 
-  // Each value that differs in the end is owed to an applied request, and each of those has one of
-  // its values there.
-  for (id, field), _ in last_writers {
+  // Each value that differs in the end is owed to an applied request that picked its row. Each of
+  // those has one of its values there.
+  for (id, field), _ in writers {
     value = rows[id].value_of(field)
     if value == original[id].value_of(field) { continue }
     expect List
       .filled_by(orders.size, i => i)
       .any(
-        i => plan.verdicts[i] is :applied and orders[i].field == field and orders[i].value == value
+        i => plan.verdicts[i] is :applied
+          and orders[i].field == field
+          and orders[i].value == value
+          and orders[i].picks(at_turns[i], id)
       )
   }
 
@@ -433,12 +470,10 @@ fn check_orders(start: [(Word, Word?)], orders: [Order]) {
       expect rows.any(row => row.value_of(order.field) == order.value)
     }
 
-    // A request with an aim is superseded only if none of what it changed is left.
-    if plan.verdicts[index] is :superseded and order.pick is not :all {
-      expect last_writers.all(
-        ((id, field), writer) => writer != index
-          or rows[id].value_of(field) == original[id].value_of(field)
-      )
+    // One isn't applied if later ones overwrote all that it wrote.
+    written = writers.filter((_, all) => all.has(index))
+    if not written.is_empty() and written.all((_, all) => all.last() != index) {
+      expect plan.verdicts[index] is not :applied
     }
   }
 }
@@ -478,4 +513,32 @@ test "aimed values agree with the model, for any four of those that meet in a ro
     orders = List.filled_by(4, at => copy choices[number / choices.size.pow(at) % choices.size])
     check_orders([(:short, :short), (:long, none), (:short, :empty)], orders)
   }
+}
+
+test "aimed values agree with the model where leaving out one changes what the others write" {
+  order = Order { field: :damage, value: :empty, pick: :all, expected: none, adds: false }
+  check_orders(List.filled(3, (Word.empty, each(some(Word.short), none))), [
+    Order { ..order, adds: true },
+    Order { ..order, field: :name, value: :long },
+    Order { ..order, value: :long },
+    Order { ..order, value: :long, pick: :by_id(0) },
+    Order { ..order, pick: :by_name(:long) },
+    Order { ..order, value: :long, pick: :by_id(0) },
+  ])
+}
+
+test "aimed values agree with the model where an applied one takes over a row from a later one" {
+  order = Order { field: :damage, value: :long, pick: :by_name(:long), expected: none, adds: false }
+  check_orders(
+    [(:empty, none), (:empty, :short), (:empty, :short)],
+    [
+      Order { ..order, field: :name, pick: :by_id(1) },
+      copy order,
+      Order { ..order, pick: :all },
+      Order { ..order, value: :empty, pick: :by_id(1) },
+      Order { ..order, field: :name, pick: :all },
+      Order { ..order, adds: true },
+      Order { ..order, value: :empty, pick: :by_id(0) },
+    ],
+  )
 }
