@@ -542,3 +542,46 @@ test "aimed values agree with the model where an applied one takes over a row fr
     ],
   )
 }
+
+// ## Aimed values among renames and nested calls
+
+table Content | text: Str {
+  empty       | ""
+  link_a      | "[[A]]"
+  link_b      | "[[B]]"
+  bare_call   | `{{Item|name=[[B]]}}`
+  full_call   | `{{Item|name=[[A]]|damage=[[B]]}}`
+}
+
+type Mixed = a_to_b | b_to_a | set(Field, Content, name: Content?, adds: Bool)
+
+fn change_for(mixed: Mixed) -> Change {
+  :set(field, value, name, adds) = mixed else {
+    return if mixed is :a_to_b { rename_link("A", "B") } else { rename_link("B", "A") }
+  }
+
+  var change = set_value("Item", field.name, value.text)
+  if name is some(wanted) and field is not :name {
+    change = change.only_where([("name", wanted.text)])
+  }
+
+  if adds { change.or_add() } else { change }
+}
+
+test "an edit that mixes them ends where separate edits would" (
+  start: [(Content, Content); 3],
+  mixed: List<Mixed>,
+) {
+  original =
+    start[..].map(((name, value)) => "\{\{Item|name={name.text}|damage={value.text}\n}}").join("")
+  changes = mixed.map(change_for)
+  plan = plan_for(original, changes)
+  var text = copy original
+  for index, change in changes {
+    alone = plan_for(text, [change])
+    expect (plan.verdicts[index].outcome() is :refused) == (alone.verdicts[0].outcome() is :refused)
+    text = alone.text
+  }
+
+  expect plan.text == text
+}
