@@ -64,7 +64,7 @@
 - A revert is any edit that brings back something that one of the queue's changes on that page would replace. Adding a fresh link to the old title counts. Once the queue has given one link the title that it took from another, as in a swap, removing or reordering links to those titles counts too.
 - One correction of a value bars every other value that the queue has ever set there.
 - A revert holds for that page, even after it's moved, and for every bot. It also bars any other request that would add what the change wrote, anywhere on the page: a link to that title, that category or that value. So a value can't bring back a reverted link, nor a rename a reverted value. Nothing lifts it, but a person can make the change by hand.
-- A value's revert holds only for the calls that its request picks, however a later request picks them, and `expect` makes no difference. It also bars a request that would make a call with that value one of them, as renaming a row can. Once the queue has set a parameter with `where` or `add`, putting another value in a picked call that had the queue's is a revert, even if the edit does the reverse in another call.
+- A value's revert holds only for the calls that its request picks, however a later request picks them, and `expect` makes no difference. It also bars a request that would make a call with that value one of them, as renaming a row can. Once the queue has set a parameter with `where` or `add`, putting another value in a picked call that had the queue's or none is a revert, even if the edit takes that value out of another call.
 - To tell whether an edit did that, or took a parameter out of a call, the picked calls are matched by their other parameters, and else by their order or just counted. Taking one out reverts no other change, unless the queue had added the parameter. Edits that a release without `add` has already searched aren't searched again for this.
 - An edit that reverts one change also reverts each other one whose result it takes away, as a rollback does. Undoing a swap reverts every rename among its titles.
 - If hidden or deleted revisions make it unclear what happened, a change that's needed again counts as reverted, and a parameter that a picked call lacks counts as taken out.

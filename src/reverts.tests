@@ -138,6 +138,22 @@ test "a value that was taken out can't be set over another that's added" {
   expect queue.work_on([set("2")]).verdicts == [:reverted(2, "Pat")]
 }
 
+test "another value in the place of one that was taken out is a revert, though it left a second row" {
+  var queue = Queue { history: [`{{T|1|row=a}} {{T|1|row=b}}`] }
+  _ = queue.work_on([set("2"), set_in("b", "3")])
+  queue.history.extend([`{{T|row=a}} {{T|3|row=b}}`, `{{T|3|row=a}} {{T|row=b}}`])
+  expect queue.work_on([set("2")]).verdicts == [:reverted(3, "Pat")]
+}
+
+test "a queue with no aims still goes by its counts alone" {
+  var queue = Queue { history: [`{{T|1|row=a}} {{T|2|row=b}}`] }
+  _ = queue.work_on([set("2")])
+  queue.history.push(`{{T|row=a}} {{T|2|row=b}}`)
+  _ = queue.work_on([set("1")])
+  queue.history.push(`{{T|1|row=a}} {{T|2|row=b}}`)
+  expect queue.work_on([set("2")]).verdicts == [:applied]
+}
+
 test "a rollback is noticed in each row, though it leaves as many of each value" {
   original = `{{T|2|row=a}} {{T|1|row=b}}`
   var queue = Queue { history: [original] }
@@ -235,6 +251,9 @@ type Cells {
   earlier: List<List<Row>> = [],
   from_queue: Set<(Int, Field)> = Set(),
   unwanted: Set<(Int, Field, Word?)> = Set(),
+  // What was taken out before any order had an aim. Only adding that is barred, as setting it never
+  // was.
+  not_to_add: Set<(Int, Field, Word?)> = Set(),
   made: List<Order> = [],
   // The orders that a person has since edited a cell of.
   touched: List<Order> = [],
@@ -254,7 +273,14 @@ fn Cells.differences(self, after: [Row]) -> List<(Int, Field)> {
 fn Cells.edit_by_hand(edit self, take after: List<Row>) {
   for (id, field) in @differences(after) {
     if @from_queue.swap_remove((id, field)) {
-      @unwanted.add((id, field, @rows[id].value_of(field)))
+      had_aim = @made.any(order => order.field == field and (order.adds or order.pick is not :all))
+      edit barred = if had_aim or after[id].value_of(field) is not none {
+        @unwanted
+      } else {
+        @not_to_add
+      }
+
+      barred.add((id, field, @rows[id].value_of(field)))
     }
 
     @unwanted.swap_remove((id, field, after[id].value_of(field)))
@@ -284,7 +310,9 @@ fn Cells.check_edit(edit self, orders: [Order], plan: plans.Plan) {
   // A value that a person reverted in a row is never written there again.
   expect plan.text == rows_model.text_of(after)
   for (id, field) in @differences(after) {
-    expect not @unwanted.has((id, field, after[id].value_of(field)))
+    written = (id, field, after[id].value_of(field))
+    expect not @unwanted.has(written)
+    expect @rows[id].value_of(field) is not none or not @not_to_add.has(written)
     @from_queue.add((id, field))
   }
 

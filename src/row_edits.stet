@@ -13,9 +13,10 @@ data Row { rest: Int, state: State }
 // Calls that may be the same ones, before an edit and after it.
 data Group { before: List<State> = [], after: List<State> = [] }
 
-// Says how many more of the calls are in a state than before.
-fn Group.gain(self, state: State) -> Int {
-  @after.count(each => each == state) - @before.count(each => each == state)
+// Says whether more of the calls are in a state than new ones can account for.
+fn Group.gains(self, state: State) -> Bool {
+  gain = @after.count(each => each == state) - @before.count(each => each == state)
+  gain > max(@after.size - @before.size, 0)
 }
 
 // Says whether an edit takes the parameter out of a call. A new call that never had it is no such
@@ -30,17 +31,14 @@ pub fn takes_out(change: Change, before: Outline?, after: Outline) -> Bool {
     return true
   }
 
-  // New calls can only account for so many of those that lack it.
-  groups_of(had, now)
-    .any(group => group.gain(:nothing) > max(group.after.size - group.before.size, 0))
+  groups_of(had, now).any(group => group.gains(:nothing))
 }
 
-// Says whether an edit puts another value in a call that had the change's, even if it does the
-// reverse in another call.
+// Says whether an edit puts another value in a call that had the change's or none, even if it takes
+// that out of a different call.
 pub fn replaces(change: Change, before: Outline, after: Outline) -> Bool {
   if not any_has(:other_value, change, after) { return false }
-  groups = groups_of(rows_of(change, before), rows_of(change, after))
-  groups.any(group => group.gain(:other_value) > 0 and group.gain(:its_value) < 0)
+  groups_of(rows_of(change, before), rows_of(change, after)).any(group => group.gains(:other_value))
 }
 
 fn any_has(state: State, change: Change, page: Outline) -> Bool {
