@@ -1,8 +1,7 @@
 # Notes
 
 ## Open questions
-- **Should a new row count as a revert of a request that picks it?** It does if the request would write in it, just as a fresh link to an old title does. So once a stat has been added with no `where`, a person's new row without it bars that value on the page. So does giving a row with another value the tier that a `where` picks. Such a row could be given the value instead.
-- **How much should taking out a parameter bar?** It's an ordinary revert of the values that were set there with `where` or `add`. A value that was set with neither is only barred from being added, so that old queues answer as before. That too becomes an ordinary revert once `add` is used there for another value of the parameter, or the value could come back in two steps.
+- **Should a request be withdrawn later, if the save that it's in fails?** A save that's been sent can't be called back, so `withdraw` leaves its requests waiting, and says on standard error how many. If the save fails, they're tried again as usual, unless the command is run again first. They could be withdrawn by themselves at that point, but then the command wouldn't have printed them, and could have an effect though it exited with 1.
 
 ## Rules that must always hold
 1. My edit is never overwritten by a save that's based on older text.
@@ -17,6 +16,8 @@
 10. A request writes only in the calls that it picks, and with `expect`, only over that value.
 11. A value that I reverted in a call is never written there again, and that bars no call that the reverted request doesn't pick.
 12. A queue that's never given `where`, `expect` or `add` answers as it did before they existed, and old journals still open.
+13. A withdrawn request stays withdrawn, even after a restart, and never reaches the wiki.
+14. Withdrawing takes no other rule's request, and none that's submitted after the command has finished.
 
 ## Other rules
 ### The wiki
@@ -51,8 +52,14 @@
 - Ids aren't checked for repeats. A request that's sent twice gets two reports.
 - If the wiki refuses an edit, as it does for a protected page, a block from that page or a spam link, all the requests in that edit are refused. They aren't tried apart.
 - While the wiki is down or busy, requests wait, however long that takes. If it rejects the account, as it does one whose e-mail address has to be confirmed, the worker exits with 3 and they go on waiting.
-- Status 403 is taken for a wiki that's down, so an edit that a firewall always rejects waits for ever. No command withdraws a request.
+- Status 403 is taken for a wiki that's down, so an edit that a firewall always rejects waits until its requests are withdrawn.
 - After `permissiondenied`, on a read or a save, the wiki is asked for the account's rights. With `edit`, only that page's requests are refused, and without it the account is rejected. Until the wiki says which, they wait.
+
+### Withdrawing
+- `withdraw` ends a rule's waiting requests, on all pages, as refused. It neither suspends nor resumes the rule, and is no revert and no move in a fight.
+- It leaves every request that a save was planned for, from just before that's sent until its fate is known, since rule 4 outranks it. After a lost answer or a crash, only a worker can find that out. Later requests for the same page are withdrawn as usual.
+- The page's other requests keep their order, and are judged as if the withdrawn ones had never been sent. If the worker was partway through judging them, it starts over, and they may have to wait for another turn.
+- A page that's left with no requests loses its place in line, so the next one gets the whole time for gathering.
 
 ### Saves
 - Saves are evenly spaced, and failed ones count. The first waits for a full interval after the worker starts. A save counts when it's sent, even if the wiki gets to it much later.
@@ -62,6 +69,8 @@
 
 ### Reverts and suspensions
 - A revert is any edit that brings back something that one of the queue's changes on that page would replace. Adding a fresh link to the old title counts. Once the queue has given one link the title that it took from another, as in a swap, removing or reordering links to those titles counts too.
+- A new row counts as a revert of a request that picks it and would write in it. So once a stat has been added with no `where`, a person's new row without it bars that value on the page. So does giving a row with another value the tier that a `where` picks.
+- Taking out a parameter is an ordinary revert of the values that were set there with `where` or `add`. A value that was set with neither is only barred from being added, so that old queues answer as before. That too becomes an ordinary revert once `add` is used there for another value of the parameter.
 - One correction of a value bars every other value that the queue has ever set there.
 - A revert holds for that page, even after it's moved, and for every bot. It also bars any other request that would add what the change wrote, anywhere on the page: a link to that title, that category or that value. So a value can't bring back a reverted link, nor a rename a reverted value. Nothing lifts it, but a person can make the change by hand.
 - A value's revert holds only for the calls that its request picks, however a later request picks them, and `expect` makes no difference. It also bars a request that would make a call with that value one of them, as renaming a row can. Once the queue has set a parameter with `where` or `add`, putting another value in a picked call that had the queue's or none is a revert, even if the edit takes that value out of another call.
