@@ -78,9 +78,10 @@ fn State.take_reports(edit self) -> Text? {
 fn State.is_idle(self) -> Bool { @ledger.waiting.is_empty() }
 
 fn State.waiting_for(self, page: Str) -> List<Request> {
-  claim @ledger.waiting.get(page) is some(requests) and result == requests
+  claim result == @ledger.line_for(page)
 
-  @ledger.waiting.get(page) else panic("a page that has a job has requests")
+  line = @ledger.waiting.get(page) else return []
+  line.map(queued => copy queued.request)
 }
 
 fn State.unconfirmed_save(self, page: Str) -> Save? { @ledger.unconfirmed.get(page) }

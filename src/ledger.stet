@@ -21,6 +21,8 @@ pub type Event =
   // The page's history has been searched up to this revision.
   | reviewed(page_id: Int, latest: Int, found: List<Revert>)
   | resumed(Rule)
+  // This ends the rule's waiting requests, apart from those in a save that may have been sent.
+  | withdrawn(Rule)
 
 pub Event is Json { is_saved = true }
 
@@ -44,10 +46,14 @@ pub data Save { batch: Batch, page_id: Int, base_revision: Int, mark: Text }
 // An event that can't follow the ones before it.
 pub data Inconsistent {}
 
+// `number` counts up in the order that requests came, over all pages.
+pub data Queued { number: Int, request: Request }
+
 // `waiting` has each page's requests in the order that they came, and no page that has none.
 // Requests that have ended are only in the journal.
 pub type Ledger {
-  pub readonly waiting: Map<Text, List<Request>> = Map(),
+  pub readonly waiting: Map<Text, List<Queued>> = Map(),
+  next_number: Int = 0,
   pub readonly unconfirmed: Map<Text, Save> = Map(),
   // These go by page id, so they follow a page that's moved.
   pub readonly watches: Map<Int, Watch> = Map(),
@@ -88,7 +94,8 @@ pub fn Ledger.apply(edit self, take event: Event) -> List<Report> {
 
   match take event {
     :submitted(requests) => for request in take requests {
-      @waiting.get_or_insert(request.page, []).push(request)
+      @waiting.get_or_insert(request.page, []).push(Queued { number: @next_number, request })
+      @next_number += 1
     }
     :settled(batch) => return @settle(batch, none)
     :saving(save) => @unconfirmed[save.batch.page] = save
@@ -104,6 +111,7 @@ pub fn Ledger.apply(edit self, take event: Event) -> List<Report> {
       watch.note_review(latest, found)
     }
     :resumed(rule) => @disputes.resume(rule)
+    :withdrawn(rule) => return @withdraw(rule)
   }
 
   []
@@ -130,7 +138,9 @@ fn Ledger.watch_changes(edit self, save: Save, revision: Int?) {
 }
 
 // Returns the requests that are waiting for a page.
-spec fn Ledger.line_for(self, page: Str) -> [Request] { @waiting.get(page) else [] }
+pub spec fn Ledger.line_for(self, page: Str) -> [Request] {
+  (@waiting.get(page) else []).map(queued => queued.request)
+}
 
 fn Ledger.settle(edit self, batch: Batch, revision: Int?) -> List<Report> {
   // A request stops waiting just when it's reported, with its own verdict.
@@ -166,11 +176,35 @@ fn Ledger.reports_for(self, batch: Batch, revision: Int?) -> List<Report> {
   List.filled_by(batch.verdicts.size, i => {
     verdict = batch.verdicts[i]
     Report {
-      request: requests[i],
+      request: requests[i].request,
       verdict,
       revision: if verdict is :applied { revision } else { none },
       left: if verdict is :applied and not batch.left.is_empty() { batch.left[i] } else { 0 },
     }
+  })
+}
+
+// Counts a page's oldest requests that are in a save whose fate isn't known. The wiki may have made
+// their changes already, so only that fate can say how they end.
+fn Ledger.in_save(self, page: Str) -> Size {
+  if @unconfirmed.get(page) is some(save) { save.batch.verdicts.size } else { 0 }
+}
+
+fn Ledger.withdraw(edit self, rule: Rule) -> List<Report> {
+  var taken = List<Queued>()
+  for page in @waiting.keys() {
+    in_save = @in_save(page)
+    edit line = @waiting.get(page) else panic("it's one of the keys")
+    if in_save > line.size { fail Inconsistent {} }
+    for queued in line.split_off(in_save) {
+      if queued.request.rule == rule { taken.push(queued) } else { line.push(queued) }
+    }
+  }
+
+  @waiting.retain((_, line) => not line.is_empty())
+  taken.sort_by_int(queued => queued.number)
+  taken.map(queued => {
+    Report { request: queued.request, verdict: :withdrawn, revision: none, left: 0 }
   })
 }
 

@@ -113,7 +113,7 @@ fn report(folder: Path) -> u8 {
     // If one of these lines is lost, with_stdout fails at the end.
     state = ledger.load(Journal.in_folder(folder), ended => add("{ended.line()}\n") catch _ {})
     for _, waiting in state.waiting {
-      for request in waiting { add("{reports.waiting_line(request)}\n") }
+      for queued in waiting { add("{reports.waiting_line(queued.request)}\n") }
     }
   })
 

@@ -19,6 +19,7 @@ pub type Verdict =
   | no_matching_call
   | no_matching_parameter
   | unexpected(expected: Text, found: Text)
+  | withdrawn
 
 pub fn Verdict.outcome(self) -> Outcome {
   match self {
@@ -27,6 +28,7 @@ pub fn Verdict.outcome(self) -> Outcome {
     :no_such_page | :not_wikitext | :no_such_parameter | :breaks_markup => :refused
     :reverted(_, _) | :suspended(_) | :wiki_refused(_) | :unexpected(_, _) => :refused
     :only_doubtful | :redirect(_) | :no_matching_call | :no_matching_parameter => :refused
+    :withdrawn => :refused
   }
 }
 
@@ -48,5 +50,6 @@ pub fn Verdict.reason(self) -> Text? {
     :no_matching_call => "no call of the template on this page matches"
     :no_matching_parameter => "no matching call has that parameter"
     :unexpected(expected, found) => "expected \"{expected}\" but found \"{found}\""
+    :withdrawn => "an operator withdrew this request"
   }
 }
