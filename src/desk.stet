@@ -30,6 +30,10 @@ pub shared port Desk = State {
 
 const changed = tasks.Notify.new()
 
+// A page's requests as a job read them, which is none if they've all been withdrawn. Its batch has
+// to give this count of withdrawals, so the ledger can tell if there's been another since.
+pub data Waiting { requests: List<Request>, withdrawals: Int }
+
 // `gather` is how long a page's first request waits for others to join it.
 pub type State {
   gather: Duration,
@@ -77,11 +81,14 @@ fn State.take_reports(edit self) -> Text? {
 
 fn State.is_idle(self) -> Bool { @ledger.waiting.is_empty() }
 
-fn State.waiting_for(self, page: Str) -> List<Request> {
-  claim result == @ledger.line_for(page)
+fn State.waiting_for(self, page: Str) -> Waiting {
+  claim result.requests == @ledger.line_for(page)
+  claim result.withdrawals == @ledger.withdrawals_from(page)
 
-  line = @ledger.waiting.get(page) else return []
-  line.map(queued => copy queued.request)
+  Waiting {
+    requests: (@ledger.waiting.get(page) else []).map(queued => copy queued.request),
+    withdrawals: @ledger.withdrawals_from(page),
+  }
 }
 
 fn State.unconfirmed_save(self, page: Str) -> Save? { @ledger.unconfirmed.get(page) }

@@ -1,11 +1,10 @@
 // The work on one page. Each job returns what should happen to the page next.
 import codec
 import tasks
-import ./desk { Desk }
+import ./desk { Desk, Waiting }
 import ./journal { Journal }
 import ./ledger { Batch, Save }
 import ./plans { Plan }
-import ./requests { Request }
 import ./reverts { Review }
 import ./summaries
 import ./verdicts { Verdict }
@@ -20,11 +19,15 @@ pub fn check(journal: Journal, wiki: Wiki, title: Str) -> Next {
     event is :settled(batch) and not batch.verdicts.has(:applied)
   }
 
-  requests = Desk.waiting_for(title)
-  page = fetch(journal, wiki, title, requests) else return :done
+  waiting = Desk.waiting_for(title)
+  Waiting { requests, withdrawals } = waiting
+  page = fetch(journal, wiki, title, waiting) else return :done
   verdicts =
     plans.verdicts_before_any_change(page.text, requests, Desk.disputes_for(title, page.id))
-  if not verdicts.is_empty() { settle(journal, Batch { page: title, verdicts }) }
+  if not verdicts.is_empty() {
+    settle(journal, Batch { page: title, withdrawals, verdicts })
+  }
+
   if verdicts.size < requests.size { :needs_save } else { :done }
 }
 
@@ -44,7 +47,7 @@ pub fn edit_page(journal: Journal, wiki: Wiki, title: Str, on_save: fn()) -> Nex
   }
 
   claim before plans.combine(_, requests, _, _, _) {
-    last Desk.waiting_for(title) returned requests
+    last Desk.waiting_for(title) returned read_line and read_line.requests == requests
   }
 
   // The history up to that revision has been reviewed, and the plan knew that page's reverts.
@@ -90,8 +93,9 @@ pub fn edit_page(journal: Journal, wiki: Wiki, title: Str, on_save: fn()) -> Nex
   }
 
   token = wiki.edit_token()
-  requests = Desk.waiting_for(title)
-  page = fetch(journal, wiki, title, requests) else return :done
+  waiting = Desk.waiting_for(title)
+  Waiting { requests, withdrawals } = waiting
+  page = fetch(journal, wiki, title, waiting) else return :done
 
   // Two titles can lead to one page, as they do after a move.
   if Desk.has_unconfirmed_save(page.id) { return :try_later }
@@ -102,6 +106,7 @@ pub fn edit_page(journal: Journal, wiki: Wiki, title: Str, on_save: fn()) -> Nex
   plan = plans.combine(page.text, requests, barring, disputes, page.id)
   batch = Batch {
     page: title,
+    withdrawals,
     verdicts: plan.verdicts,
     steps: plan.steps,
     left: plan.left,
@@ -124,6 +129,9 @@ pub fn edit_page(journal: Journal, wiki: Wiki, title: Str, on_save: fn()) -> Nex
       base_revision: page.revision,
       mark,
     }))
+
+    // The ledger doesn't take the save if a withdrawal got into the journal first.
+    if Desk.unconfirmed_save(title)?.mark != mark { return :needs_save }
 
     saved = wiki.save(page, plan.text, summary, token) catch trouble {
       on_save()
@@ -197,8 +205,11 @@ pub fn confirm(journal: Journal, wiki: Wiki, save: Save, may_give_up: Bool) -> N
   :done
 }
 
-// If the page can't be edited, this refuses the requests and returns none.
-fn fetch(journal: Journal, wiki: Wiki, title: Str, requests: [Request]) -> Page? {
+// Returns none if there are no requests, or if the page can't be edited, which refuses them.
+fn fetch(journal: Journal, wiki: Wiki, title: Str, waiting: Waiting) -> Page? {
+  Waiting { requests, withdrawals } = waiting
+  if requests.is_empty() { return none }
+
   refusal: Verdict = match wiki.read(title) {
     :found(page) => return page
     :missing => :no_such_page
@@ -209,7 +220,7 @@ fn fetch(journal: Journal, wiki: Wiki, title: Str, requests: [Request]) -> Page?
     }
   }
 
-  settle(journal, Batch { page: title, verdicts: List.filled(requests.size, refusal) })
+  settle(journal, Batch { page: title, withdrawals, verdicts: List.filled(requests.size, refusal) })
   none
 }
 

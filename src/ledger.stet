@@ -12,7 +12,7 @@ pub type Event =
   | submitted(List<Request>)
   // These requests ended with no edit.
   | settled(Batch)
-  // This comes before a save is sent. The next event about its page says how it ended.
+  // This comes before a save is sent. One of the next three says how it ended, unless it's stale.
   | saving(Save)
   | saved(page: Text, revision: Int)
   | not_saved(page: Text)
@@ -26,10 +26,11 @@ pub type Event =
 
 pub Event is Json { is_saved = true }
 
-// The verdicts on a page's oldest requests, in order. The other fields come with a plan, and older
-// journals lack `left` and `page_id`.
+// The verdicts on a page's oldest requests, in order. `withdrawals` is the page's count from when
+// those were read. The other fields come with a plan, and older journals lack some.
 pub data Batch {
   page: Text,
+  withdrawals: Int = 0,
   verdicts: List<Verdict>,
   steps: List<Step> = [],
   left: List<Size> = [],
@@ -54,6 +55,8 @@ pub data Queued { number: Int, request: Request }
 pub type Ledger {
   pub readonly waiting: Map<Text, List<Queued>> = Map(),
   next_number: Int = 0,
+  // How many withdrawals have taken requests from each page.
+  withdrawals: Map<Text, Int> = Map(),
   pub readonly unconfirmed: Map<Text, Save> = Map(),
   // These go by page id, so they follow a page that's moved.
   pub readonly watches: Map<Int, Watch> = Map(),
@@ -61,6 +64,14 @@ pub type Ledger {
 }
 
 pub fn Ledger.new() -> Ledger { Ledger {} }
+
+pub fn Ledger.withdrawals_from(self, page: Str) -> Int { @withdrawals.get(page) else 0 }
+
+// A withdrawal can get into the journal while the worker is judging a page's requests. Then the
+// verdicts are for a line that's gone, so they count for nothing, and their save mustn't be sent.
+fn Ledger.is_stale(self, batch: Batch) -> Bool {
+  batch.withdrawals != @withdrawals_from(batch.page)
+}
 
 // Returns the reports of the requests that the event ends.
 pub fn Ledger.apply(edit self, take event: Event) -> List<Report> {
@@ -97,8 +108,8 @@ pub fn Ledger.apply(edit self, take event: Event) -> List<Report> {
       @waiting.get_or_insert(request.page, []).push(Queued { number: @next_number, request })
       @next_number += 1
     }
-    :settled(batch) => return @settle(batch, none)
-    :saving(save) => @unconfirmed[save.batch.page] = save
+    :settled(batch) => if not @is_stale(batch) { return @settle(batch, none) }
+    :saving(save) => if not @is_stale(save.batch) { @unconfirmed[save.batch.page] = save }
     :saved(page, revision) => {
       save = @end_save(page)
       @watch_changes(save, revision)
@@ -196,9 +207,12 @@ fn Ledger.withdraw(edit self, rule: Rule) -> List<Report> {
     in_save = @in_save(page)
     edit line = @waiting.get(page) else panic("it's one of the keys")
     if in_save > line.size { fail Inconsistent {} }
+    taken_before = taken.size
     for queued in line.split_off(in_save) {
       if queued.request.rule == rule { taken.push(queued) } else { line.push(queued) }
     }
+
+    if taken.size > taken_before { @withdrawals.increment(page) }
   }
 
   @waiting.retain((_, line) => not line.is_empty())

@@ -21,18 +21,26 @@ type Fate = saved | not_saved | given_up
 type Action =
   | submit(rule: Name, page: Name)
   | withdraw(rule: Name)
+  | look_at(page: Name)
+  | settle(page: Name)
   | send(page: Name)
   | learn(page: Name, fate: Fate)
 
 // The model is one list of all the waiting requests, in the order that they came.
 data Row { request: Request, is_sent: Bool = false }
 
+// What a worker made of a page's requests. It's spoiled once any request there is withdrawn.
+data Look { batch: Batch, rows: List<Row>, is_spoiled: Bool = false }
+
+// Each request gets a verdict of its own, so it shows if one goes to another.
+fn verdict_for(row: Row) -> Verdict { :wiki_refused(row.request.id) }
+
 fn ended(reports: [Report]) -> List<(Request, Verdict)> {
   reports.map(report => (copy report.request, copy report.verdict))
 }
 
 fn play(actions: [Action]) {
-  var ledger = Ledger.new(), rows = List<Row>()
+  var ledger = Ledger.new(), rows = List<Row>(), looks = Map<Name, Look>()
   for id, action in actions {
     match action {
       :submit(rule, page) => {
@@ -43,18 +51,36 @@ fn play(actions: [Action]) {
       :withdraw(rule) => {
         taken = rows.filter(row => row.request.rule == rule_of(rule) and not row.is_sent)
         rows.retain(row => not taken.has(row))
+        for page, edit look in looks {
+          if taken.any(row => row.request.page == page.name) { look.is_spoiled = true }
+        }
+
         expect ended(ledger.apply(:withdrawn(rule_of(rule))))
           == taken.map(row => (copy row.request, Verdict.withdrawn))
       }
-      :send(page) => {
+      :look_at(page) => {
         line = rows.filter(row => row.request.page == page.name)
         if line.is_empty() or line[0].is_sent { continue }
+        verdicts = line.map(row => verdict_for(row))
+        batch = Batch { page: page.name, withdrawals: ledger.withdrawals_from(page.name), verdicts }
+        looks[page] = Look { batch, rows: line }
+      }
+      :settle(page) => {
+        look = looks.swap_remove(page) else continue
+        judged = look.rows.filter(_ => not look.is_spoiled)
+        rows.retain(row => not judged.has(row))
+        expect ended(ledger.apply(:settled(look.batch)))
+          == judged.map(row => (copy row.request, verdict_for(row)))
+      }
+      :send(page) => {
+        look = looks.swap_remove(page) else continue
         for edit row in rows {
-          if row.request.page == page.name { row.is_sent = true }
+          if look.rows.has(row) and not look.is_spoiled { row.is_sent = true }
         }
 
-        batch = Batch { page: page.name, verdicts: List.filled(line.size, Verdict.applied) }
-        _ = ledger.apply(:saving(Save { batch, page_id: Int(page), base_revision: 1, mark: "" }))
+        save = Save { batch: look.batch, page_id: Int(page), base_revision: 1, mark: "" }
+        expect ledger.apply(:saving(save)).is_empty()
+        expect ledger.unconfirmed.has(page.name) == not look.is_spoiled
       }
       :learn(page, fate) => {
         sent = rows.filter(row => row.request.page == page.name and row.is_sent)
@@ -62,7 +88,7 @@ fn play(actions: [Action]) {
         if fate is :saved {
           rows.retain(row => not sent.has(row))
           expect ended(ledger.apply(:saved(page.name, 2)))
-            == sent.map(row => (copy row.request, Verdict.applied))
+            == sent.map(row => (copy row.request, verdict_for(row)))
         } else {
           for edit row in rows {
             if row.request.page == page.name { row.is_sent = false }
@@ -93,6 +119,7 @@ test "a request in a save can only be withdrawn once that has failed" {
   play([
     :submit(:a, :a),
     :submit(:b, :a),
+    :look_at(:a),
     :send(:a),
     :submit(:a, :b),
     :submit(:a, :a),
@@ -100,5 +127,21 @@ test "a request in a save can only be withdrawn once that has failed" {
     :withdraw(:a),
     :learn(:a, each(Fate.all)),
     :withdraw(:a),
+  ])
+}
+
+test "verdicts count for nothing if a withdrawal from their page got in first" {
+  ending = each(Action.settle(:a), Action.send(:a))
+  play([
+    :submit(:a, :a),
+    :submit(:b, :a),
+    :submit(:c, :b),
+    :look_at(:a),
+    :withdraw(each(Name.all)),
+    :submit(:a, :a),
+    ending,
+    :look_at(:a),
+    ending,
+    :learn(:a, :saved),
   ])
 }
