@@ -152,7 +152,7 @@ pub fn catch_up(journal: Journal) {
 }
 
 pub fn commit(journal: Journal, event: Event) {
-  ledger.record(journal, event)
+  _ = ledger.record(journal, event)
   catch_up(journal)
 }
 

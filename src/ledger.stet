@@ -201,6 +201,16 @@ fn Ledger.in_save(self, page: Str) -> Size {
   if @unconfirmed.get(page) is some(save) { save.batch.verdicts.size } else { 0 }
 }
 
+fn Ledger.can_withdraw(self, rule: Rule) -> Bool {
+  @waiting.any((page, line) => {
+    line.find_last_where(queued => queued.request.rule == rule) is some(at) and at >= @in_save(page)
+  })
+}
+
+fn Ledger.count_waiting(self, rule: Rule) -> Int {
+  @waiting.map((_, line) => line.count(queued => queued.request.rule == rule)).sum()
+}
+
 fn Ledger.withdraw(edit self, rule: Rule) -> List<Report> {
   var taken = List<Queued>()
   for page in @waiting.keys() {
@@ -222,8 +232,8 @@ fn Ledger.withdraw(edit self, rule: Rule) -> List<Report> {
   })
 }
 
-// Returns once the event is stored.
-pub fn record(journal: Journal, event: Event) { _ = journal.append(json.encode(event)) }
+// Returns the position after the event, once it's stored.
+pub fn record(journal: Journal, event: Event) -> Size { journal.append(json.encode(event)) }
 
 // Calls `handle` with each event from a position on, and with the position after it.
 pub fn read_events(journal: Journal, from: Size, handle: fn(take Event, Size) fails Inconsistent) {
@@ -237,4 +247,26 @@ pub fn load(journal: Journal, on_report: fn(Report)) -> Ledger {
   var ledger = Ledger.new()
   read_events(journal, 0, (event, _) => for report in ledger.apply(event) { on_report(report) })
   ledger
+}
+
+// `in_saves` counts the rule's requests that it was too late for.
+pub data Withdrawal { reports: List<Report>, in_saves: Int }
+
+// Withdraws a rule's requests. With none to withdraw, it leaves the journal alone.
+pub fn withdraw(journal: Journal, rule: Rule) -> Withdrawal {
+  var ledger = Ledger.new(), position: Size = 0, reports = List<Report>()
+  read_events(journal, 0, (event, end) => {
+    _ = ledger.apply(event)
+    position = end
+  })
+
+  // Others may add events meanwhile, so what's withdrawn depends on where this one lands.
+  if ledger.can_withdraw(rule) {
+    own_end = record(journal, :withdrawn(rule))
+    read_events(journal, position, (event, end) => {
+      if end <= own_end { reports = ledger.apply(event) }
+    })
+  }
+
+  Withdrawal { reports, in_saves: ledger.count_waiting(rule) }
 }

@@ -50,6 +50,7 @@ fn play(actions: [Action]) {
       }
       :withdraw(rule) => {
         taken = rows.filter(row => row.request.rule == rule_of(rule) and not row.is_sent)
+        expect ledger.can_withdraw(rule_of(rule)) == not taken.is_empty()
         rows.retain(row => not taken.has(row))
         for page, edit look in looks {
           if taken.any(row => row.request.page == page.name) { look.is_spoiled = true }

@@ -34,6 +34,7 @@ type Command =
   | report(folder: cli.File)  // print what became of each request
   | suspended(folder: cli.File)  // list the rules that are suspended
   | resume(folder: cli.File, bot: Text, rule: Text)  // end a rule's suspension
+  | withdraw(folder: cli.File, bot: Text, rule: Text)  // refuse a rule's waiting requests
 
 data Run {
   saves_per_minute: Rate = 4,  // the most that the wiki allows
@@ -65,7 +66,9 @@ fn submit(folder: Path) -> u8 {
 
     // The lines that have already come share one write to the disk.
     if input.buffered().has('\n') { continue }
-    if not batch.is_empty() { ledger.record(journal, :submitted(replace(edit batch, []))) }
+    if not batch.is_empty() {
+      _ = ledger.record(journal, :submitted(replace(edit batch, [])))
+    }
 
     io.write_stdout(replace(edit receipts, ""))
   }
@@ -137,8 +140,20 @@ fn resume(folder: Path, rule: Rule) -> u8 {
     return io.report(1, "wikiqueue: {rule.describe()} isn't suspended")
   }
 
-  ledger.record(journal, :resumed(rule))
+  _ = ledger.record(journal, :resumed(rule))
   0
+}
+
+fn withdraw(folder: Path, rule: Rule) -> u8 {
+  ledger.Withdrawal { reports: ended, in_saves } = ledger.withdraw(Journal.in_folder(folder), rule)
+  io.with_stdout(add => for withdrawn in ended { add("{withdrawn.line()}\n") })
+  if in_saves > 0 {
+    Log.line(
+      "wikiqueue: too late for {in_saves} of this rule's requests, whose saves may have been sent. Run this again in case a save fails"
+    )
+  }
+
+  if ended.is_empty() { io.report(1, "wikiqueue: no requests to withdraw") } else { 0 }
 }
 
 fn main() -> u8 {
@@ -149,6 +164,7 @@ fn main() -> u8 {
     :report(folder) => report(folder.path())
     :suspended(folder) => list_suspended(folder.path())
     :resume(folder, bot, name) => resume(folder.path(), Rule { bot, name })
+    :withdraw(folder, bot, name) => withdraw(folder.path(), Rule { bot, name })
   } catch e {
     io.report(3, "wikiqueue: {e}")
   }

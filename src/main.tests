@@ -2,7 +2,7 @@
 import tasks
 import server/scenarios {
   Peers, becomes_true, peer_address, set_peer, set_peer_deadline, wait, check_all_or_nothing,
-  run_command, start_command, write_file,
+  run_command, start_command, write_file, read_file, CommandResult,
 }
 import ./dispute_model { Bot, Fights, Wish }
 import ./fake_wiki { FakeWiki }
@@ -1245,6 +1245,117 @@ test "rules that set different rows don't fight" {
     }
 
     expect run_command("suspended q").stdout == ""
+  })
+}
+
+// ## Withdrawing
+
+const withdraw_patch = `withdraw q Stats "patch 1.7"`
+const withdrawn = `"refused","reason":"an operator withdrew this request"`
+
+fn from_rule(rule: Str, line: Str) -> Text { line.replace(`"rule":"main"`, "\"rule\":\"{rule}\"") }
+
+// The wrong figure, from the rule that gets withdrawn.
+fn patch(id: Str, page: Str = "Axe") -> Text { from_rule("patch 1.7", set_damage(id, page, "99")) }
+
+// The report line for a request, given from its outcome on.
+fn report_of(request: Str, ending: Str) -> Text {
+  "{request.cut_text(`"action":`).0}\"outcome\":{ending}}\n"
+}
+
+fn reports_of(lines: [Text], ending: Str) -> Text {
+  lines.map(line => report_of(line, ending)).join("")
+}
+
+test "withdraw takes one rule's requests on all pages, in the order that they came" {
+  with_queue(() => {
+    lines = [
+      patch("1"),
+      from_rule("mines", rename("2", "Axe", "Old mine", "Deep mine")),
+      with_fields(patch("3", "Weapons"), pick),
+      from_rule("Patch 1.7", set_damage("4", "Axe", "6")),
+      from_rule("patch 1.7", move("5", "Axe", "Tools", "Weapons")).replace("Categories", "Stats"),
+      from_rule("patch 1.7", set_damage("6", "Axe", "7", bot: "Sorter")),
+    ]
+    expect run_command("submit q", input: lines.join(""))
+      == CommandResult { exit_code: 0, stdout: reports_of(lines, `"waiting"`) }
+
+    ended = reports_of([lines[0], lines[2], lines[4]], withdrawn)
+    expect run_command(withdraw_patch) == CommandResult { exit_code: 0, stdout: ended }
+    expect run_command(withdraw_patch)
+      == CommandResult { exit_code: 1, stderr: "wikiqueue: no requests to withdraw\n" }
+
+    expect run_command("submit q", input: patch("7"))
+      == CommandResult { exit_code: 0, stdout: report_of(patch("7"), `"waiting"`) }
+    incomplete = run_command("withdraw q Stats")
+    expect incomplete.exit_code == 2 and incomplete.stdout == ""
+
+    waiting = reports_of([lines[1], lines[3], lines[5], patch("7")], `"waiting"`)
+    expect run_command("report q") == CommandResult { exit_code: 0, stdout: ended + waiting }
+  })
+}
+
+test "withdraw needs a queue but no wiki settings, and writes nothing if it has nothing to do" {
+  scenarios.run(main, autostart: false, () => {
+    expect run_command(withdraw_patch).exit_code == 3
+    submit_all([patch("1")])
+    before = read_file("q/wikiqueue.journal")
+    expect run_command("withdraw q Stats patch").exit_code == 1
+    expect read_file("q/wikiqueue.journal") == before
+    expect run_command(withdraw_patch).exit_code == 0
+  })
+}
+
+const old_axe = `{{Item|damage=5}} [[Old mine]]`
+
+// The last of these is refused if the first is made.
+fn submit_patch_and_others() {
+  Peers.write("Axe", old_axe)
+  submit_all([
+    patch("1"),
+    from_rule("mines", rename("2", "Axe", "Old mine", "Deep mine")),
+    from_rule("fix", with_fields(set_damage("3", "Axe", "6"), expect_5)),
+  ])
+}
+
+const fixed_axe = `{{Item|damage=6}} [[Deep mine]]`
+
+test "the other requests are judged without the withdrawn one, which can be sent again" {
+  with_queue(() => {
+    submit_patch_and_others()
+    expect outcomes(run_command(withdraw_patch).stdout) == "1:refused"
+    expect work_on([]) == "2:applied 3:applied"
+    expect Peers.text("Axe") == fixed_axe and Peers.save_times.size == 1
+    expect work_on([patch("1")]) == "1:applied"
+    expect Peers.text("Axe") == `{{Item|damage=99}} [[Deep mine]]`
+  })
+}
+
+test "a running worker prints the withdrawn requests, and has nothing left to wait for" {
+  with_queue(() => {
+    lines = List.filled_by(1000, page => patch("{page}", "P{page}"))
+    submit_all(lines)
+    running = start_command("run q --gather 10m --until-idle")
+    wait(5s)
+    expect run_command(withdraw_patch).stdout == reports_of(lines, withdrawn)
+    expect running.wait_for_exit(2s) == 0 and running.stdout() == reports_of(lines, withdrawn)
+    expect Peers.save_times.is_empty()
+  })
+}
+
+test "withdrawing neither suspends a rule nor resumes it" {
+  with_queue(() => {
+    Peers.write("Axe", old_axe)
+    both = [patch(""), set_damage("", "Axe", "6", bot: "Bo")]
+    for turn in 0..5 {
+      submit_all([patch("")])
+      expect run_command(withdraw_patch).exit_code == 0 and run_command("suspended q").stdout == ""
+      expect work_on([both[turn % 2]]) == ":applied"
+    }
+
+    submit_all([patch("")])
+    expect run_command(withdraw_patch).stdout == report_of(patch(""), withdrawn)
+    expect run_command("suspended q").stdout.lines().size == 2
   })
 }
 
