@@ -63,8 +63,10 @@ fn State.apply(edit self, take event: Event, end: Size, now: MonotonicTime) -> M
     for request in requests { @schedule.add(request.page, now + @gather) }
   }
 
+  is_withdrawal = event is :withdrawn(_)
   suspended_before = copy @ledger.disputes.suspended
   for report in @ledger.apply(event) { @unprinted.add("{report.line()}\n") }
+  if is_withdrawal { @schedule.retain(page => @ledger.waiting.has(page)) }
   changed.wake_all()
   @ledger.disputes.suspended.filter((rule, _) => not suspended_before.has(rule))
 }

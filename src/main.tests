@@ -1343,6 +1343,21 @@ test "a running worker prints the withdrawn requests, and has nothing left to wa
   })
 }
 
+test "a request that comes after a withdrawal gets the whole time for gathering" {
+  with_queue(() => {
+    Peers.write("Axe", old_axe)
+    submit_all([patch("1")])
+    running = start_command("run q --gather 10m")
+    wait(9m)
+    expect run_command(withdraw_patch).exit_code == 0
+    submit_all([patch("2")])
+    wait(9m)
+    expect outcomes(running.stdout()) == "1:refused"
+    wait(2m)
+    expect outcomes(running.stdout()) == "1:refused 2:applied"
+  })
+}
+
 test "withdrawing neither suspends a rule nor resumes it" {
   with_queue(() => {
     Peers.write("Axe", old_axe)

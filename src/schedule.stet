@@ -33,6 +33,17 @@ pub fn Schedule.put_back(edit self, take job: Job, line: Line, due: MonotonicTim
 
 pub fn Schedule.finish(edit self, job: Job) { @pages.swap_remove(job.page) }
 
+// Ends the jobs that are in line for the other pages. One that a task has is left to that task.
+pub fn Schedule.retain(edit self, has_requests: fn(Str) -> Bool) {
+  for edit line in @lines {
+    for entry in line.unordered() {
+      if not has_requests(entry.job.page) { @pages.swap_remove(entry.job.page) }
+    }
+
+    line.retain(entry => has_requests(entry.job.page), is_earlier)
+  }
+}
+
 // Holds up every job, for a wiki that has asked for some rest.
 pub fn Schedule.pause(edit self, until: MonotonicTime) { @paused_until = max(@paused_until, until) }
 

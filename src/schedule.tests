@@ -24,6 +24,18 @@ test "a page gets no second job until its first is finished" {
   expect schedule.pages_due(:checking, now) == "a"
 }
 
+test "a page with no requests leaves its line, unless a task has its job" {
+  now = Clock.monotonic()
+  var schedule = Schedule.new()
+  for page in ["a", "b", "c", "d"] { schedule.add(page, now) }
+  _held = schedule.take_due(:checking, now)
+  schedule.put_back(schedule.take_due(:checking, now) else panic("it's due"), :saving, now)
+  schedule.retain(page => page == "d")
+  for page in ["a", "b", "c", "d"] { schedule.add(page, now + 5s) }
+  expect schedule.pages_due(:checking, now) == "d" and schedule.pages_due(:saving, now) == ""
+  expect schedule.pages_due(:checking, now + 5s) == "bc"
+}
+
 test "a pause holds up everything, and a shorter one doesn't end it" {
   now = Clock.monotonic()
   var schedule = Schedule.new()
