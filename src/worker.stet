@@ -33,6 +33,8 @@ pub fn run(journal: Journal, wiki: Wiki, options: Options) {
         1 => while desk.next_reports() is some(lines) { print(lines) }
         2 => save_pages(journal, wiki, options.time_between_saves)
         else => check_pages(journal, wiki)
+      } catch io.Error { reason: :canceled, .. } {
+        // A withdrawal can leave the queue idle, and so end the run, in the middle of a job.
       }
     })
 
