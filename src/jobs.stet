@@ -83,6 +83,17 @@ pub fn edit_page(journal: Journal, wiki: Wiki, title: Str, on_save: fn()) -> Nex
 
   claim Wiki.save.calls.size <= 1
 
+  // It's only sent if the ledger took it, knowing how many withdrawals its requests had been
+  // through.
+  claim before Wiki.save {
+    last desk.commit(_, event) returned _
+      and event is :saving(save)
+      and last Desk.unconfirmed_save(title) returned some(taken)
+      and taken.mark == save.mark
+      and last Desk.waiting_for(title) returned read_line
+      and save.batch.withdrawals == read_line.withdrawals
+  }
+
   // A request is only reported as applied by way of a revision that the wiki says it made.
   claim before desk.commit(_, event) {
     match event {

@@ -103,6 +103,20 @@ pub fn Ledger.apply(edit self, take event: Event) -> List<Report> {
     @disputes.suspended.has(rule) == not ((old event) is :resumed(resumed) and resumed == rule)
   }
 
+  // A withdrawal takes just that rule's requests, and leaves suspensions and reverts as they were.
+  claim if succeeds and (old event) is :withdrawn(rule) {
+    (every page: Text { @has_withdrawn(old self, page, rule) })
+      and identical(@unconfirmed, old @unconfirmed)
+      and identical(@disputes, old @disputes)
+      and identical(@watches, old @watches)
+  }
+
+  // A batch from before a withdrawal on its page ends no request, and starts no save.
+  claim if ((old event) is :settled(batch) and (old self).is_stale(batch))
+      or ((old event) is :saving(save) and (old self).is_stale(save.batch)) {
+    succeeds and result.is_empty() and identical(self, old self)
+  }
+
   match take event {
     :submitted(requests) => for request in take requests {
       @waiting.get_or_insert(request.page, []).push(Queued { number: @next_number, request })
@@ -150,8 +164,10 @@ fn Ledger.watch_changes(edit self, save: Save, revision: Int?) {
 
 // Returns the requests that are waiting for a page.
 pub spec fn Ledger.line_for(self, page: Str) -> [Request] {
-  (@waiting.get(page) else []).map(queued => queued.request)
+  @queued_for(page).map(queued => queued.request)
 }
+
+spec fn Ledger.queued_for(self, page: Str) -> [Queued] { @waiting.get(page) else [] }
 
 fn Ledger.settle(edit self, batch: Batch, revision: Int?) -> List<Report> {
   // A request stops waiting just when it's reported, with its own verdict.
@@ -211,25 +227,96 @@ fn Ledger.count_waiting(self, rule: Rule) -> Int {
   @waiting.map((_, line) => line.count(queued => queued.request.rule == rule)).sum()
 }
 
+// The page has kept the requests that are in a save, and then those of the other rules, in order.
+// If it lost any, its count of withdrawals has gone up, which makes the earlier batches stale.
+spec fn Ledger.has_withdrawn(self, before: Ledger, page: Str, rule: Rule) -> Bool {
+  had = before.queued_for(page)
+  sent = min(before.in_save(page), had.size)
+  @queued_for(page) == had[..sent] + had[sent..].filter(queued => queued.request.rule != rule)
+    and @withdrawals_from(page)
+      == before.withdrawals_from(page) + if @queued_for(page).size < had.size { 1 } else { 0 }
+}
+
+// The rule's requests for a page that aren't in a save.
+spec fn Ledger.unsent(self, page: Str, rule: Rule) -> [Queued] {
+  line = @queued_for(page)
+  line[min(@in_save(page), line.size)..].filter(queued => queued.request.rule == rule)
+}
+
+spec fn Ledger.agrees_on(self, other: Ledger, page: Str) -> Bool {
+  @queued_for(page) == other.queued_for(page)
+    and @withdrawals_from(page) == other.withdrawals_from(page)
+}
+
 fn Ledger.withdraw(edit self, rule: Rule) -> List<Report> {
+  claim if succeeds {
+    every page: Text { @has_withdrawn(old self, page, rule) }
+  }
+
+  // It reports each request that it takes, as withdrawn, and no other.
+  claim if succeeds {
+    every page: Text {
+      every queued in (old self).unsent(page, rule) {
+        any report in result { report.request == queued.request }
+      }
+    }
+  }
+
+  claim if succeeds {
+    every report in result {
+      report.verdict is :withdrawn and any page: Text {
+        any queued in (old self).unsent(page, rule) { report.request == queued.request }
+      }
+    }
+  }
+
   var taken = List<Queued>()
-  for page in @waiting.keys() {
-    in_save = @in_save(page)
-    edit line = @waiting.get(page) else panic("it's one of the keys")
-    if in_save > line.size { fail Inconsistent {} }
-    taken_before = taken.size
-    for queued in line.split_off(in_save) {
-      if queued.request.rule == rule { taken.push(queued) } else { line.push(queued) }
+  pages = @waiting.keys()
+  for at, page in pages {
+    invariant every other: Text {
+      if pages[..at].has(other) {
+        @has_withdrawn(old self, other, rule)
+      } else {
+        @agrees_on(old self, other)
+      }
     }
 
-    if taken.size > taken_before { @withdrawals.increment(page) }
+    invariant every queued: Queued {
+      taken.has(queued) == any other in pages[..at] { (old self).unsent(other, rule).has(queued) }
+    }
+
+    taken.append(@withdraw_from(page, rule))
   }
 
   @waiting.retain((_, line) => not line.is_empty())
   taken.sort_by_int(queued => queued.number)
+
+  // This spares the prover a long search.
+  prove every queued in taken {
+    any page in pages { (old self).unsent(page, rule).has(queued) }
+  }
+
   taken.map(queued => {
     Report { request: queued.request, verdict: :withdrawn, revision: none, left: 0 }
   })
+}
+
+fn Ledger.withdraw_from(edit self, page: Str, rule: Rule) -> List<Queued> {
+  claim if succeeds {
+    @has_withdrawn(old self, page, rule) and result == (old self).unsent(page, rule)
+  }
+
+  claim every other: Text { other == page or @agrees_on(old self, other) }
+
+  in_save = @in_save(page)
+  edit line = @waiting.get(page) else panic("the page has requests")
+  if in_save > line.size { fail Inconsistent {} }
+  taken = line[in_save..].filter(queued => queued.request.rule == rule)
+  if taken.is_empty() { return [] }
+
+  line = line[..in_save] + line[in_save..].filter(queued => queued.request.rule != rule)
+  @withdrawals[page] = @withdrawals_from(page) + 1
+  taken
 }
 
 // Returns the position after the event, once it's stored.

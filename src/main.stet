@@ -27,6 +27,15 @@ claim before ledger.record(_, event) {
   }
 }
 
+// The same goes for the withdraw command, and a rule's withdrawal.
+claim before ledger.record(_, event) {
+  if event is :withdrawn(rule) {
+    any cli.read<Command> returned command {
+      command is :withdraw(_, bot, name) and bot == rule.bot and name == rule.name
+    }
+  }
+}
+
 // Combines bots' requested changes into one edit for each wiki page.
 type Command =
   | submit(folder: cli.File)  // queue the requests on standard input

@@ -1295,6 +1295,15 @@ test "withdraw takes one rule's requests on all pages, in the order that they ca
   })
 }
 
+test "the pages that are left are listed in the same order" {
+  with_queue(() => {
+    others = ["Bow", "Cart", "Drill"].map(page => rename("", page, "A", "B"))
+    submit_all([patch("1")] + others)
+    ended = run_command(withdraw_patch).stdout
+    expect run_command("report q").stdout == ended + reports_of(others, `"waiting"`)
+  })
+}
+
 test "withdraw needs a queue but no wiki settings, and writes nothing if it has nothing to do" {
   scenarios.run(main, autostart: false, () => {
     expect run_command(withdraw_patch).exit_code == 3
