@@ -65,7 +65,7 @@
 - Saves are evenly spaced, and failed ones count. The first waits for a full interval after the worker starts. A save counts when it's sent, even if the wiki gets to it much later.
 - A save that the wiki can merge isn't a conflict. A person's edit is kept, but if it wraps a passage in `<pre>` just as the queue saves, the change lands in their quoted code. Likewise `where` and `add` go by the text that was read, even if the merged edit renames the row or adds the parameter on another line.
 - An edit's summary lists its changes, each with any `where` and its rule, and ends with a mark that identifies it.
-- If a save gets no answer, its page waits until the mark shows up in the history, or for five minutes. Rules 3 and 4 assume that the wiki doesn't act on a save later than that. Its changes are watched even if it's never found, so an edit in that time can count as a revert.
+- If a save gets no answer, its page waits until the mark shows up in the history, or for five minutes. Rules 3, 4 and 13 assume that the wiki doesn't act on a save later than that. Its changes are watched even if it's never found, so an edit in that time can count as a revert.
 
 ### Reverts and suspensions
 - A revert is any edit that brings back something that one of the queue's changes on that page would replace. Adding a fresh link to the old title counts. Once the queue has given one link the title that it took from another, as in a swap, removing or reordering links to those titles counts too.
