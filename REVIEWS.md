@@ -78,3 +78,58 @@ The report misleads:
 Titles, which need a look on a real wiki:
 - A title with a colon may have 255 bytes on each side of it, even if no such namespace exists.
 - A Georgian title gets a capital, so the category `ყვავილი` is written as `Ყვავილი`, and pages are asked for in that way too.
+
+## 2027-01-09, second review, of 92dd2a6
+The code is the same as in the review above, so its bugs are still open, and I don't repeat them. I too ran the built program against a stand-in wiki. I tried fights between rules that send several requests, harmless edits by people, two spellings of one title, months of updates to a list, a long history, extension tags, odd titles and settings, HTTP redirects, odd `Retry-After` times and a stalled output.
+
+Sixteen bots sent 37,591 requests to a running worker, and each got one outcome. On 24,000 random pages with nested calls and broken markup, I compared seven requests in one edit with the same seven in separate edits. Nothing panicked, and the texts differed at most in white space or a link's first letter.
+
+### Bugs, worst first
+**1. An older value wins if a page's title is spelled in two ways.**
+- Input: the wiki has a namespace Guide, so `Guide:axe` is the page `Guide:Axe`, which is `{{Item|damage=5}}`. The requests are damage `6` on `Guide:Axe`, `7` on `Guide:axe`, and `8` on `Guide:Axe`.
+- Right: the page ends with 8. NOTES.md allows the spellings separate edits, but says that a page's requests take effect in the order that they came.
+- Seen: it ends with 7, at the default pace too, and both 7 and 8 are `applied`. With just `6` on `Guide:Axe` and then `5` on `Guide:axe`, the later one is `unnecessary`, and the page ends with 6.
+
+**2. Two rules that each set a default and an exception fight forever.**
+- Input: the page is below. Rule A sends damage `5` where kind is axe, and `9` where id is 1. Once that's saved, rule B sends damage `6` where tier is 1, and `8` where id is 3. They go on taking turns.
+
+      {{Item|id=1|kind=axe|tier=2|damage=1}}
+      {{Item|id=2|kind=axe|tier=1|damage=1}}
+      {{Item|id=3|kind=bow|tier=1|damage=1}}
+
+- Right: both are suspended at the fifth save (rule 6), as they are without the exceptions. NOTES.md forgets a change that its own rule undid, but only the rival ever undoes it in row 2.
+- Seen: row 2 goes 5, 6, 5, 6 for all the 12 saves that I tried. Every request is `applied`, and `suspended` prints nothing.
+
+**3. So do two rules that rename a row back and forth.**
+- Input: the page is `{{Item|id=axe|name=Axe}}`. Rule A sends id `iron_axe` where name is `Axe`, and name `Iron axe` where id is `iron_axe`. Once that's saved, rule B sends id `axe` where name is `Iron axe`, and name `Axe` where id is `axe`. They go on taking turns.
+- Right: both are suspended. Each edit exactly reverses the one before (rule 6), and NOTES.md says that requests for the same call fight however they pick it.
+- Seen: 12 saves, with every request `applied` and no suspension.
+
+**4. A person who clears up a doubtful place is taken to have reverted the change, which bars it for good.**
+- Input: rename Old mine to Deep mine on `[[Old mine]] Type <code>go. See [[Old mine]].` It's applied with `"left":1`. A person checks that place, as README.md asks, and adds the missing `</code>` after `go`. The request is sent again.
+- Right: `applied`. The person touched no link and brought nothing back (rule 9).
+- Seen: `refused`, with `Pat reverted this change in revision 3`. It's the same if they take out a stray space at the start of a line, and for a value. Renaming any other title to Deep mine is then refused there too.
+
+**5. Once a title has been reused, adding a link to the new title counts as a revert.**
+- Input: the page is `[[Mine]] [[New mine]] [[Pit]]`. The queue renames Mine to Old mine, and New mine to Mine. A person adds `[[Old mine]]` at the end. A request then renames Pit to Old mine.
+- Right: `applied` (rule 9), as it is without the second rename. NOTES.md counts a fresh link to the old title, and removing or reordering links, and this is none of those.
+- Seen: `refused`, with `Pat reverted this change in revision 3`.
+
+**6. After one undo, every later update of a long-lived list takes minutes.**
+- Input: a 40 KB page of 1,000 rows like `{{Item|id=7|name=Blade 7|price=1}}`. Each row gets a new price, picked by id, 150 times, as in five months of daily updates. A person undoes the last edit. Then each row gets another new price.
+- Right: a few seconds, as the earlier updates took 1 to 3 s each.
+- Seen: 103 s, and 104 s for the update after that. With 300 rows and 180 updates, it went from 1 s to 10 s. Unlike bug 6 above, this comes with the page's past, and not with the size of the edit.
+
+### For the owner to decide
+I saw each of these too.
+
+The page is damaged, or work is left without a word:
+- An extension's tag that the queue doesn't know is read as wikitext, and isn't even doubtful. With `add`, damage 6 turns `{{Item|map=<mapframe>{"a":{"b":1}}</mapframe>|damage=5}}` into `…{"b":1|damage=6}}</mapframe>|damage=5}}`. Setting `video=<youtube>abc|300</youtube>` leaves `|300</youtube>` behind. Both are `applied`. Check which tags your wiki has.
+- After a table that a template closes, as with `{{End}}`, an indented line of code that starts with `||` is rewritten.
+- Renaming `File:Old.png` leaves `[[Media:Old.png]]`, and is `applied` with no `left`.
+
+Good requests are refused or stuck:
+- If a person leaves a `<code>` open above a call and then closes it, the values that the queue had set there before the present one are barred for good.
+- If the wiki is restored from a backup, a change that it lost is refused when it's sent again, with `someone reverted this change in revision 1`.
+- The search of a page's history holds up every other page's save, and starts over after one failed call. With 3,000 new revisions, at 0.2 s a call, another page waited 43 s. With `maxlag` on every 200th call, the search was begun four times and never finished.
+- If the journal is damaged before its last record, `submit` still answers `waiting`, though the worker exits with 3. README.md gives no way to repair it.
