@@ -1,8 +1,5 @@
 # Notes
 
-## Open questions
-- **Should a request be withdrawn later, if the save that it's in fails?** A save that's been sent can't be called back, so `withdraw` leaves its requests waiting, and says on standard error how many. If the save fails, they're tried again as usual, unless the command is run again first. They could be withdrawn by themselves at that point, but then the command wouldn't have printed them, and could have an effect though it exited with 1.
-
 ## Rules that must always hold
 1. My edit is never overwritten by a save that's based on older text.
 2. Everything outside the requested changes stays the same byte for byte, including quoted code.
@@ -15,7 +12,7 @@
 9. A request is refused as reverted only if a person reverted that result, and it would write it on this page at its turn.
 10. A request writes only in the calls that it picks, and with `expect`, only over that value.
 11. A value that I reverted in a call is never written there again, and that bars no call that the reverted request doesn't pick.
-12. A queue that's never given `where`, `expect` or `add` answers as it did before they existed, and old journals still open.
+12. A queue that's never given `where`, `expect` or `add` answers as it did before they existed, apart from fixes that are for every queue. Old journals still open, and keep their recorded reverts.
 13. A withdrawn request stays withdrawn, even after a restart, and never reaches the wiki.
 14. Withdrawing takes no other rule's request, and none that's submitted after the command has finished.
 
@@ -58,6 +55,7 @@
 ### Withdrawing
 - `withdraw` ends a rule's waiting requests, on all pages, as refused. It neither suspends nor resumes the rule, and is no revert and no move in a fight.
 - It leaves every request that a save was planned for, from just before that's sent until its fate is known, since rule 4 outranks it. After a lost answer or a crash, only a worker can find that out. Later requests for the same page are withdrawn as usual.
+- If that save fails, its requests aren't withdrawn by themselves. They're tried again as usual, unless the command is run again first.
 - The page's other requests keep their order, and are judged as if the withdrawn ones had never been sent. If the worker was partway through judging them, it starts over, and they may have to wait for another turn.
 - A page that's left with no requests loses its place in line, so the next one gets the whole time for gathering.
 
