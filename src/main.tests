@@ -46,6 +46,10 @@ const unnecessary = `"unnecessary","reason":"nothing outside quoted code needs t
 const no_such_parameter =
   `"refused","reason":"no call of the template on this page has that parameter"`
 
+fn reverted_in(revision: Int) -> Text {
+  "\"refused\",\"reason\":\"Pat reverted this change in revision {revision}\""
+}
+
 fn rename_mine() -> Text { rename("", "Axe", "Old mine", "Deep mine") }
 
 type Mishap = nothing | conflict | lost_answer | lost_save | rate_limit | refusal | slow_answer
@@ -1191,6 +1195,48 @@ test "a revert holds for its row, however that's picked, and for no other" {
     }
 
     expect Peers.text("List") == list_with("13", "4") + saw
+  })
+}
+
+fn set_where(id: Str, parameter: Str, value: Str, name: Str, wanted: Str) -> Text {
+  with_fields(set_in_item(id, "List", parameter, value), "\"where\":\{\"{name}\":\"{wanted}\"}")
+}
+
+test "a reverted value stays out, though its row only matched partway through the edit" {
+  with_queue(() => {
+    original = `{{Item|id=1|status=live|damage=5}}`
+    lines = [
+      set_where("1", "status", "review", "id", "1"),
+      set_where("2", "damage", "9", "status", "review"),
+      set_where("3", "status", "live", "id", "1"),
+    ]
+    Peers.write("List", original)
+    Peers.answers_to_lose = each(0, 1)
+    expect work_on(lines) == "1:unnecessary 2:applied 3:unnecessary"
+    Peers.write("List", original)
+    for _ in 0..2 {
+      expect work_on(lines) == "1:unnecessary 2:refused 3:unnecessary"
+      expect run_command("report q").stdout.last_bytes(300).contains("Pat reverted this change")
+    }
+
+    expect Peers.text("List") == original
+  })
+}
+
+test "a value that was reverted in a row on its way through a tier is barred there by id" {
+  with_queue(() => {
+    original = `{{Item|id=1|tier=1|damage=5}}`
+    lines = [
+      set_where("1", "tier", "2", "id", "1"),
+      set_where("2", "damage", "9", "tier", "2"),
+      set_where("3", "tier", "3", "id", "1"),
+    ]
+    Peers.write("List", original)
+    expect work_on(lines) == "1:unnecessary 2:applied 3:applied"
+    Peers.write("List", original)
+    expect work_on(lines).contains("2:refused") and Peers.text("List").contains("damage=5")
+    expect answer_to(aim("9", first_row)) == reverted_in(3)
+    expect work_on([aim("8", first_row)]) == ":applied"
   })
 }
 
