@@ -370,3 +370,116 @@ test "no two edits of aimed values are redone once they're rolled back" {
     }
   }
 }
+
+// ## Reverts in rows that the queue renames
+
+// Returns the rows after an edit, and those that each of its applied orders picked at its turn.
+fn Queue.play(edit self, take rows: List<Row>, orders: [Order]) -> (List<Row>, Set<(Int, Word)>) {
+  plan = @work_on(orders.map(order => order.request().change))
+  var picked = Set<(Int, Word)>()
+  for index, order in orders {
+    if plan.verdicts[index] is :applied and order.field is :damage {
+      for id in 0..rows.size {
+        if order.picks(rows, id) { picked.add((id, order.value)) }
+      }
+    }
+
+    if plan.verdicts[index].outcome() is not :refused { order.write(edit rows) }
+  }
+
+  expect plan.text == rows_model.text_of(rows)
+  (rows, picked)
+}
+
+fn Queue.rows_after(self, rows: [Row], orders: [Order]) -> List<Row> {
+  var trial = copy self
+  trial.play(rows, orders).0
+}
+
+// A person takes back the first edit, or just its damage in one row, and then comes the second.
+fn check_renamed_rows(start: [(Word, Word?)], first: [Order], only: Id?, second: [Order]) {
+  original = rows_model.rows_of(start)
+  var queue = Queue { history: [rows_model.text_of(original)] }
+  (saved, picked) = queue.play(original, first)
+  var corrected = copy saved
+  if only is some(id) {
+    corrected[id].set(:damage, original[id].value_of(:damage))
+  } else {
+    corrected = original
+  }
+
+  queue.history.push(rows_model.text_of(corrected))
+  last = queue.rows_after(corrected, second)
+  for id, row in saved {
+    damage = row.value_of(:damage) else continue
+    if corrected[id].value_of(:damage) == damage { continue }
+
+    // The value that was taken back stays out of its row, however either edit picked that.
+    expect last[id].value_of(:damage) != damage
+    expect queue.rows_after(corrected, [by_id(id, damage)]) == corrected
+  }
+
+  // No other row is barred, unless a reverted order's `where` picks it now.
+  for id, row in corrected {
+    for value in Word.all {
+      is_picked = first.any(order => order.value == value and order.picks(corrected, id))
+      if is_picked or picked.has((id, value)) { continue }
+      expect queue.rows_after(corrected, [by_id(id, value)])[id].value_of(:damage) == value
+    }
+  }
+}
+
+fn by_id(id: Int, value: Word) -> Order {
+  Order { field: :damage, value, pick: :by_id(id), expected: none, adds: true }
+}
+
+type RowOrder = rename(Id?, Word) | set_by_name(Word, Word, adds: Bool)
+
+fn order_for(drawn: RowOrder) -> Order {
+  match drawn {
+    :rename(row, value) => {
+      pick = if row is some(id) { rows_model.Pick.by_id(id) } else { :all }
+      Order { field: :name, value, pick, expected: none, adds: false }
+    }
+    :set_by_name(name, value, adds) => Order {
+      field: :damage,
+      value,
+      pick: :by_name(name),
+      expected: none,
+      adds,
+    }
+  }
+}
+
+test "a reverted value stays out of its row, whatever names the queue gives that in an edit" (
+  start: [(Word, Word?); 3],
+  first: List<RowOrder>,
+  only: Id?,
+  second: List<RowOrder>,
+) {
+  orders = first.map(order_for)
+  check_renamed_rows(start, orders, only, orders)
+  check_renamed_rows(start, orders, only, second.map(order_for))
+}
+
+// Draws seldom line up a rename and a value for the same row.
+test "a reverted value stays out of its row, for any three renames and values" {
+  choices: List<RowOrder> = [
+    :rename(0, :long),
+    :rename(0, :short),
+    :rename(1, :short),
+    :rename(none, :empty),
+    :set_by_name(:short, :long, true),
+    :set_by_name(:long, :long, true),
+    :set_by_name(:empty, :long, false),
+  ]
+  start: [(Word, Word?)] = [(:short, each(:short, none)), (:empty, :short), (:long, :empty)]
+  only: Id? = each(none, 0, 1)
+  detour = [RowOrder.rename(0, :empty), :set_by_name(:empty, :long, true)].map(order_for)
+  for number in 0..choices.size.pow(3) {
+    orders =
+      List.filled_by(3, at => order_for(choices[number / choices.size.pow(at) % choices.size]))
+    check_renamed_rows(start, orders, only, orders)
+    check_renamed_rows(start, orders, only, detour)
+  }
+}
