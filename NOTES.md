@@ -11,7 +11,7 @@
 8. Quoted code and doubtful places stay the same byte for byte, unless a value that holds them is replaced.
 9. A request is refused as reverted only if a person reverted that result, and it would write it on this page at its turn.
 10. A request writes only in the calls that it picks, and with `expect`, only over that value.
-11. A value that I reverted in a call is never written there again, and that bars no call that the reverted request doesn't pick.
+11. A value that I reverted in a call is never written there again, whatever the queue itself did to pick that call in that edit. That bars no call that the reverted request doesn't pick.
 12. A queue that's never given `where`, `expect` or `add` answers as it did before they existed, apart from fixes that are for every queue. Old journals still open, and keep their recorded reverts.
 13. A withdrawn request stays withdrawn, even after a restart, and never reaches the wiki.
 14. Withdrawing takes no other rule's request, and none that's submitted after the command has finished.
@@ -72,7 +72,9 @@
 - One correction of a value bars every other value that the queue has ever set there.
 - A revert holds for that page, even after it's moved, and for every bot. It also bars any other request that would add what the change wrote, anywhere on the page: a link to that title, that category or that value. So a value can't bring back a reverted link, nor a rename a reverted value. Nothing lifts it, but a person can make the change by hand.
 - A value's revert holds only for the calls that its request picks, however a later request picks them, and `expect` makes no difference. It also bars a request that would make a call with that value one of them, as renaming a row can. Once the queue has set a parameter with `where` or `add`, putting another value in a picked call that had the queue's or none is a revert, even if the edit takes that value out of another call.
-- To tell whether an edit did that, or took a parameter out of a call, the picked calls are matched by their other parameters, and else by their order or just counted. Taking one out reverts no other change, unless the queue had added the parameter. Edits that a release without `add` has already searched aren't searched again for this.
+- If a request's `where` only picks a call partway through the edit, or at one end of it, the value is also watched there by a `where` that lasts. That's the one by which the queue changed the call, or else the first of its values that sets it apart from the calls that weren't picked, or else all that it kept. If those won't do, it's known both as it was and as it was saved. Saves that an earlier release made are only watched by their requests' `where`.
+- A call that a revert holds for at the start of an edit stays barred to the end of it, whatever the queue renames.
+- To tell whether an edit put another value in a call, or took a parameter out of one, the picked calls are matched by their other parameters, and else by their order or just counted. Taking one out reverts no other change, unless the queue had added the parameter. Edits that a release without `add` has already searched aren't searched again for this.
 - An edit that reverts one change also reverts each other one whose result it takes away, as a rollback does. Undoing a swap reverts every rename among its titles.
 - If hidden or deleted revisions make it unclear what happened, a change that's needed again counts as reverted, and a parameter that a picked call lacks counts as taken out.
 - A page that's deleted and made anew forgets its reverts, and which rule undid what there.

@@ -1,6 +1,6 @@
 // A page's calls of one template, for the requests that pick among them.
 import crc
-import ./spans { Span }
+import ./spans { Patch, Span }
 
 // A call meets this if its own parameter has just this value.
 pub data Condition { name: Text, value: Text }
@@ -14,8 +14,12 @@ pub fn Slot.is_gap(self) -> Bool { @kind is not :value }
 
 pub data Argument { name: Text, value: Slot }
 
+// A call keeps its id through an edit's changes. On the page as it was read, that's its position
+// among its template's calls.
+pub type CallId = Size
+
 // `span` includes the braces.
-pub data Call { span: Span, arguments: List<Argument>, gap: Slot }
+pub data Call { id: CallId, span: Span, arguments: List<Argument>, gap: Slot }
 
 // `text` is the page's.
 pub spec fn Call.gives(self, text: Str, condition: Condition) -> Bool {
@@ -27,7 +31,7 @@ pub spec fn Call.gives(self, text: Str, condition: Condition) -> Bool {
   }
 }
 
-fn Call.meets(self, text: Str, condition: Condition) -> Bool {
+pub fn Call.meets(self, text: Str, condition: Condition) -> Bool {
   claim result == @gives(text, condition)
 
   @arguments.last_where(argument => argument.name == condition.name) is some(last)
@@ -87,6 +91,29 @@ pub fn Calls.of(text: Str, take all: List<Call>) -> Calls {
 
   index.sort_by_int(entry => entry.key)
   Calls { all, index }
+}
+
+// Gives each call the id that it had before the patches, or the next free one if they wrote it.
+// Calls are listed in the order that they end.
+pub fn Calls.take_ids(edit self, earlier: [Call], patches: [Patch], edit next_id: CallId) {
+  var rest = earlier, unmade = patches, growth = 0
+  for edit call in @all {
+    var kept: CallId? = none
+    while rest.first() is some(next) {
+      while unmade.first() is some(patch) and patch.span.end < next.span.end {
+        growth += patch.text.size - (patch.span.end - patch.span.start)
+        unmade = unmade[1..]
+      }
+
+      is_replaced = unmade.first() is some(patch) and patch.span.start < next.span.end
+      if not is_replaced and next.span.end + growth > call.span.end { break }
+      if not is_replaced and next.span.end + growth == call.span.end { kept = next.id }
+      rest = rest[1..]
+    }
+
+    call.id = kept else next_id
+    if kept is none { next_id += 1 }
+  }
 }
 
 // Different values may share a key. Reading only their start keeps deeply nested ones cheap.

@@ -211,18 +211,27 @@ pub fn Change.first_unexpected(self, page: Outline, expected: Str) -> Str? {
   (try @pending(page).first_where(slot => slot.span.of(page.text) != expected)).span.of(page.text)
 }
 
-// Says whether this would write the other change's value in a call that the other picks.
-pub fn Change.repeats(self, other: Change, page: Outline) -> Bool {
+// Returns the calls that it picks on this page, and those that it picked at the start of the edit.
+fn Change.picks_since(self, start: Outline, page: Outline) -> List<Size> {
+  :parameter(template, _) = @from else return []
+  @picks(page)
+    + start.ids_of(template, @picks(start)).filter_map(id => page.position_of(template, id))
+}
+
+// Says whether this would write the other change's value in a call that the other picks, or did at
+// the start of the edit.
+pub fn Change.repeats(self, other: Change, start: Outline, page: Outline) -> Bool {
   claim result
     == (@is_value() and @to == other.to and @text == other.text and any slot in @pending(page) {
-      other.aim is none
-        or any theirs in other.slots_in(page, other.picks(page)) { theirs.span == slot.span }
+      other.aim is none or any theirs in other.slots_in(page, other.picks_since(start, page)) {
+        theirs.span == slot.span
+      }
     })
 
   if not @is_value() or @to != other.to or @text != other.text { return false }
   pending = @pending(page)
   if other.aim is none { return not pending.is_empty() }
-  theirs = Set.of(other.slots_in(page, other.picks(page)).map(slot => slot.span))
+  theirs = Set.of(other.slots_in(page, other.picks_since(start, page)).map(slot => slot.span))
   pending.any(slot => theirs.has(slot.span))
 }
 
@@ -266,8 +275,7 @@ pub fn Change.apply(self, page: Outline) -> Effect {
 }
 
 pub fn Change.written_at(self, page: Outline, places: [Slot]) -> Outline {
-  bytes = spans.splice(page.text.bytes, @patches(places))
-  Outline.of(bytes.into_text() else panic("places begin and end between characters"))
+  page.patched(@patches(places))
 }
 
 fn Change.patches(self, places: [Slot]) -> List<Patch> {

@@ -79,6 +79,7 @@ pub fn edit_page(journal: Journal, wiki: Wiki, title: Str, on_save: fn()) -> Nex
       and save.batch.verdicts == made.verdicts
       and save.batch.steps == made.steps
       and save.batch.left == made.left
+      and save.batch.stand_ins == made.stand_ins
   }
 
   claim Wiki.save.calls.size <= 1
@@ -122,6 +123,7 @@ pub fn edit_page(journal: Journal, wiki: Wiki, title: Str, on_save: fn()) -> Nex
     steps: plan.steps,
     left: plan.left,
     page_id: page.id,
+    stand_ins: plan.stand_ins,
   }
 
   if not plan.needs_save() {

@@ -35,6 +35,7 @@ pub data Batch {
   steps: List<Step> = [],
   left: List<Size> = [],
   page_id: Int? = none,
+  stand_ins: List<Change> = [],
 }
 
 fn Batch.page_key(self) -> PageKey {
@@ -148,17 +149,20 @@ fn Ledger.end_save(edit self, page: Str) -> Save {
 
 // `requests` are those that were waiting for the save's page.
 spec fn Ledger.is_watching(self, save: Save, requests: [Request]) -> Bool {
-  @watches.get(save.page_id) is some(watch) and every i, verdict in save.batch.verdicts {
-    if verdict is :applied {
-      requests.get(i) is some(request) and watch.knows(request.change)
+  @watches.get(save.page_id) is some(watch)
+    and (every change in save.batch.stand_ins { watch.knows(change) })
+    and every i, verdict in save.batch.verdicts {
+      if verdict is :applied {
+        requests.get(i) is some(request) and watch.knows(request.change)
+      }
     }
-  }
 }
 
 fn Ledger.watch_changes(edit self, save: Save, revision: Int?) {
   applied = @reports_for(save.batch, revision).filter(report => report.verdict is :applied)
   edit watch = @watches.get_or_insert(save.page_id, Watch.new())
-  watch.note_save(applied.map(report => report.request.change), save.base_revision, revision)
+  changes = applied.map(report => report.request.change) + save.batch.stand_ins
+  watch.note_save(changes, save.base_revision, revision)
   watch.note_additions(save.batch.steps.map(step => step.move.change))
 }
 

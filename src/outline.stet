@@ -1,8 +1,8 @@
 // The places in a page that a change may rewrite, by what each one is about. None of them is in
 // quoted code, and those in text that may be code are kept apart.
-import ./calls { Argument, Calls, Condition, Slot }
+import ./calls { Argument, CallId, Calls, Condition, Slot }
 import ./markup { Call, Field, Link }
-import ./spans { Span }
+import ./spans { Patch, Span }
 import ./titles
 
 // Titles are canonical, and include their namespace. A parameter with no name has its number.
@@ -12,6 +12,7 @@ pub type Outline {
   pub readonly text: Text,
   places: Map<Subject, Places>,
   templates: Map<Text, Calls>,
+  next_id: CallId,
 }
 
 data Places { sure: List<Span> = [], doubtful: List<Span> = [] }
@@ -54,7 +55,8 @@ pub fn Outline.of(take text: Text) -> Outline {
 
     if cuts(quoted, call.span) { continue }
     gap = reader.gap(call, doubtful)
-    unquoted.get_or_insert(template, []).push(calls.Call { span: call.span, arguments, gap })
+    edit list = unquoted.get_or_insert(template, [])
+    list.push(calls.Call { id: list.size, span: call.span, arguments, gap })
   }
 
   all.sort_by_int(place => place.span.start)
@@ -68,7 +70,22 @@ pub fn Outline.of(take text: Text) -> Outline {
 
   var templates = Map<Text, Calls>()
   for template, list in take unquoted { templates[template] = Calls.of(text, list) }
-  Outline { text, places, templates }
+  next_id = found.calls.size
+  Outline { text, places, templates, next_id }
+}
+
+// Returns the page with the patches made. They have to be in order and apart.
+pub fn Outline.patched(self, patches: [Patch]) -> Outline {
+  claim result.text.bytes == spans.splice(@text.bytes, patches)
+
+  bytes = spans.splice(@text.bytes, patches)
+  var after = Outline.of(bytes.into_text() else panic("places begin and end between characters"))
+  after.next_id = @next_id
+  for template, edit known in after.templates {
+    known.take_ids(@calls_of(template), patches, edit after.next_id)
+  }
+
+  after
 }
 
 // Says whether the place begins or ends inside one of the stretches.
@@ -100,6 +117,16 @@ pub fn Outline.calls_of(self, template: Str) -> [calls.Call] {
 // Returns the positions in `calls_of` of those that meet all the conditions.
 pub fn Outline.matching(self, template: Str, conditions: [Condition]) -> List<Size> {
   if @templates.get(template) is some(known) { known.matching(@text, conditions) } else { [] }
+}
+
+pub fn Outline.ids_of(self, template: Str, positions: [Size]) -> List<CallId> {
+  positions.map(at => @calls_of(template)[at].id)
+}
+
+// A call only leaves its first position if a value that holds calls is written or replaced.
+pub fn Outline.position_of(self, template: Str, id: CallId) -> Size? {
+  all = @calls_of(template)
+  if all.get(id)?.id == id { id } else { all.find_where(call => call.id == id) }
 }
 
 // Returns a value without the white space and comments around it, as it would be read from a page.

@@ -6,18 +6,21 @@ import ./outline { Outline }
 import ./redirects
 import ./requests { Request }
 import ./reverts { Revert }
+import ./stand_ins { Turn }
 import ./verdicts { Verdict }
 
 // There's a verdict for each request, which stands once `text` is the page's text. If none of them
 // is `applied`, it already is. `steps` includes the changes that were superseded, so rules that
 // cancel each other out are noticed too. `left` counts the doubtful places that needed each request
-// at its turn. For the claims, `picks` has the calls that each one picked, and `made` says
-// `applied` of each whose change went into the text.
+// at its turn. `stand_ins` have to be watched along with the applied changes. For the claims,
+// `picks` has the calls that each one picked, and `made` says `applied` of each whose change went
+// into the text.
 pub data Plan {
   text: Text,
   verdicts: List<Verdict>,
   steps: List<Step>,
   left: List<Size>,
+  stand_ins: List<Change>,
   picks: List<List<Size>>,
   made: List<Verdict>,
 }
@@ -60,11 +63,11 @@ spec fn adds_nothing_reverted(reverts: [Revert], before: Outline, after: Outline
   }
 }
 
-// On this page, the change would write a result that a person has reverted.
-spec fn would_redo(change: Change, page: Outline, reverts: [Revert]) -> Bool {
+// On this page, in an edit of `start`, the change would write a result that a person has reverted.
+spec fn would_redo(change: Change, start: Outline, page: Outline, reverts: [Revert]) -> Bool {
   page_after(change, page) is some(after)
     and (was_reverted(change, reverts)
-      or (any revert in reverts { revert.is_repeated_by(change, page) })
+      or (any revert in reverts { revert.is_repeated_by(change, start, page) })
       or not adds_nothing_reverted(reverts, page, after))
 }
 
@@ -146,6 +149,7 @@ spec fn finds_expected(request: Request, page: Outline) -> Bool {
 
 // What a verdict says of the page that the request found. `left` doubtful places there need it.
 spec fn is_true_of(
+  start: Outline,
   page: Outline,
   verdict: Verdict,
   left: Int,
@@ -161,10 +165,10 @@ spec fn is_true_of(
       and request.expected == expected
       and change.first_unexpected(page, expected) == found
     _ if not finds_expected(request, page) => false
-    :reverted(_, _) => would_redo(change, page, reverts)
-    :only_doubtful => left > 0 and not would_redo(change, page, reverts)
+    :reverted(_, _) => would_redo(change, start, page, reverts)
+    :only_doubtful => left > 0 and not would_redo(change, start, page, reverts)
     :redirect(target) => is_misdirected and redirects.target(page.text) == target
-    else => not would_redo(change, page, reverts)
+    else => not would_redo(change, start, page, reverts)
       and not (left > 0 and (is_idle or verdict is :nothing_to_change))
       and not (is_misdirected and redirects.target(page.text) is not none)
   }
@@ -179,6 +183,7 @@ spec fn are_true(
 ) -> Bool {
   verdicts.size <= requests.size and left.size == verdicts.size and every i in 0..verdicts.size {
     is_true_of(
+      start,
       page_at_turn(i, start, requests, verdicts),
       verdicts[i],
       left[i],
@@ -275,7 +280,7 @@ pub fn combine(
     picked = request.change.picks(draft.page)
     (verdict, changed) = attempt(request, draft.page, reverts, disputes)
     if changed is some(after) {
-      if first_barring(reverts, request.change, draft.page, after) is some(revert) {
+      if first_barring(reverts, request.change, original, draft.page, after) is some(revert) {
         draft.pass_over(picked, :reverted(revert.revision, revert.user))
         proof same_turns(index, original, requests, earlier, draft.verdicts)
         continue
@@ -320,7 +325,15 @@ pub fn combine(
   kept = if is_aimed { footprints.superseded(draft.footprints).to_keep } else { Set() }
   verdicts = with_superseded(made, kept)
   proof same_turns(requests.size, original, requests, at_turns, verdicts)
-  Plan { text: draft.page.text, verdicts, steps, left, picks: draft.picks, made }
+  Plan {
+    text: draft.page.text,
+    verdicts,
+    steps,
+    left,
+    stand_ins: stand_ins.for_edit(draft.turns, verdicts, original, draft.page),
+    picks: draft.picks,
+    made,
+  }
 }
 
 // Marks the changes that were only made for the calls that they shape. The last is never one, since
@@ -341,10 +354,11 @@ fn with_superseded(made: [Verdict], kept: Set<Int>) -> List<Verdict> {
 fn first_barring(
   reverts: [Revert],
   change: Change,
+  start: Outline,
   before: Outline,
   after: Outline,
 ) -> read Revert? {
-  if reverts.first_where(revert => revert.is_repeated_by(change, before)) is some(revert) {
+  if reverts.first_where(revert => revert.is_repeated_by(change, start, before)) is some(revert) {
     return revert
   }
 
@@ -370,6 +384,7 @@ type Draft {
   picks: List<List<Size>> = [],
   verdicts: List<Verdict> = [],
   footprints: List<Footprint> = [],
+  turns: List<Turn> = [],
 }
 
 fn Draft.new(take page: Outline, requests: [Request]) -> Draft {
@@ -386,6 +401,7 @@ fn Draft.add(
   if take changed is some(after) {
     rewritten = change.pending_in(@page, picked)
     @footprints.push(Footprint.of(@verdicts.size, change, rewritten, @page, after, @scope))
+    @turns.push(Turn.of(@verdicts.size, change, picked, @page))
     @page = after
   }
 
@@ -460,7 +476,7 @@ pub fn verdicts_before_any_change(
   // None of them changes the page, so each is true of the page as it was read.
   claim result.size <= requests.size and every i, verdict in result {
     page = Outline.of(text)
-    is_true_of(page, verdict, requests[i].change.left_in_doubt(page), requests[i], [])
+    is_true_of(page, page, verdict, requests[i].change.left_in_doubt(page), requests[i], [])
   }
 
   page = Outline.of(text)
@@ -484,8 +500,10 @@ fn attempt(
   claim (result.0 is :applied) == (result.1 is not none)
   claim is_fair(result.0, request, reverts, disputes)
   claim (result.0 is :suspended(_)) == disputes.suspended.has(request.rule)
-  claim result.0 is :applied
-    or is_true_of(page, result.0, request.change.left_in_doubt(page), request, reverts)
+  claim result.0 is :applied or every start: Outline {
+    is_true_of(start, page, result.0, request.change.left_in_doubt(page), request, reverts)
+  }
+
   claim if result.0 is :applied {
     request.change.applies_to(page) and finds_expected(request, page)
   }

@@ -314,11 +314,63 @@ test "a revert holds for the calls that its request picks, however they're picke
 
 test "a reverted value doesn't get in by way of another name, or of a call inside that parameter" {
   detour = [in_row(1, "name", "X"), damage_of("X", "7"), in_row(1, "name", "Axe")]
-  expect plan_after_revert(two_rows, damage_of("Axe", "7"), detour).verdicts[2] is :reverted(_, _)
+  plan = plan_after_revert(two_rows, damage_of("Axe", "7"), detour)
+  expect plan.verdicts[1] is :reverted(_, _) and plan.text == two_rows
+
+  other_row = [damage_of("Pick", "7"), in_row(2, "name", "Axe")]
+  expect plan_after_revert(two_rows, damage_of("Axe", "7"), other_row).verdicts
+    == [:applied, :reverted(9, "Pat")]
 
   nested = `{{Item|damage={{Item|name=Axe|damage=5}}}}`
   expect plan_after_revert(nested, damage("7"), [damage_of("Axe", "7")]).verdicts
     == [:reverted(9, "Pat")]
+}
+
+test "a revert follows its row through an edit that adds or removes calls above it" {
+  (inner, outer) = each((`{{Item}}`, "1"), ("1", `{{Item}}`))
+  plan = plan_after_revert("\{\{Box|x={inner}}} {two_rows}", damage_of("Axe", "7"), [
+    set_value("Box", "x", outer),
+    in_row(1, "name", "X"),
+    damage_of("X", "7"),
+    damage_of("Pick", "7"),
+  ])
+  expect plan.verdicts == [:applied, :applied, :reverted(9, "Pat"), :applied]
+}
+
+// Lists the `where` of each stand-in.
+fn stand_ins_of(text: Str, changes: [Change]) -> Text {
+  plan_for(text, changes).stand_ins
+    .map(change => change.conditions().map(each => "{each.name}={each.value}").join("&"))
+    .join(" ")
+}
+
+test "a value needs no stand-in if its where outlasts the edit" {
+  expect stand_ins_of(two_rows, [damage_of("Axe", "7"), in_row(2, "name", "Saw")]) == ""
+}
+
+test "a stand-in picks a row as its bot did, or else by what sets it apart" {
+  review = set_value("Item", "status", "review")
+  set = damage("9").only_where([("status", "review")])
+  (rows, picking, expected) = each(
+    ("kind=axe|id=1|status=live", review.only_where([("id", "1")]), "id=1"),
+    ("status=live|id=1 status=live|id=2", copy review, "id=1 id=2"),
+    ("a=1|b=1|status=x a=1|b=2 a=2|b=1", copy review, "a=1&b=1"),
+    ("a=1|status=x a=1", copy review, "status=x status=review"),
+  )
+  page = rows.words().map(row => "\{\{Item|{row}|damage=5}}").join("")
+  expect stand_ins_of(page, [picking, set]) == expected
+}
+
+test "a row that's picked by a renamed link, or was written in the same edit, has a stand-in" {
+  linked = [rename_link("A", "B"), damage_of("[[B]]", "7"), rename_link("B", "A")]
+  expect stand_ins_of(two_rows.replace("Axe", "[[A]]"), linked) == "id=1"
+
+  written = [
+    set_value("Box", "x", `{{Item|id=3|name=Saw|damage=1}}`),
+    damage_of("Saw", "7"),
+    in_row(3, "name", "Rasp"),
+  ]
+  expect stand_ins_of(`{{Box|x=}}` + two_rows, written) == "id=3"
 }
 
 type Action = rename(Title, Title) | set(Title)

@@ -14,9 +14,10 @@ pub fn Revert.bars_outright(self, change: Change) -> Bool {
   not @only_bars_adding and @change.has_same_result(change)
 }
 
-// Says whether a change would write the reverted value in a call that the revert holds for.
-pub fn Revert.is_repeated_by(self, change: Change, page: Outline) -> Bool {
-  change.repeats(@change, page)
+// Says whether a change would write the reverted value in a call that the revert holds for. `start`
+// is the page before the edit's earlier changes, which can't free a call.
+pub fn Revert.is_repeated_by(self, change: Change, start: Outline, page: Outline) -> Bool {
+  change.repeats(@change, start, page)
     and (not @only_bars_adding or change.pending(page).any(slot => slot.is_gap()))
 }
 

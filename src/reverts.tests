@@ -199,7 +199,7 @@ fn Queue.work_on(edit self, changes: [Change]) -> plans.Plan {
       if plan.verdicts[index] is :applied { applied.push(change) }
     }
 
-    @watch.note_save(applied, latest, latest + 1)
+    @watch.note_save(applied + plan.stand_ins, latest, latest + 1)
     @watch.note_additions(plan.steps.map(step => step.move.change))
     @history.push(plan.text)
   }
