@@ -1294,6 +1294,50 @@ test "rules that set different rows don't fight" {
   })
 }
 
+// ## Tags in a call
+
+const breaks_markup = `"refused","reason":"the new text would break the markup around it"`
+
+test "a value or a gap that's partly inside a tag is doubtful" {
+  (page, parameter, members) = each(
+    (`{{Item|map=<mapframe>{"a":{"b":1}}</mapframe>|damage=5}}`, "damage", add),
+    (`{{Item|video=<youtube>abc|300</youtube>|damage=5}}`, "video", ""),
+    (`{{Item|damage=5<noinclude>|x=1</noinclude>}}`, "damage", ""),
+  )
+  with_queue(() => {
+    Peers.write("List", page)
+    expect answer_to(with_fields(set_in_item("", "List", parameter, "6"), members)) == doubtful
+    expect Peers.save_times.is_empty()
+  })
+}
+
+test "a value beside a tag, around one, or in a call inside one is set" {
+  page = each(
+    `{{Item|video=<youtube>abc|300</youtube>|damage=5}}`,
+    `{{Box|text=<div>{{Item|damage=5}}</div>}}`,
+    `{{Item|damage=<b>5</b>}}`,
+  )
+  check_aim(page, "", applied, page.replace("<b>5</b>", "5").replace("=5", "=12"))
+}
+
+test "a value with an unpaired inclusion tag waits, and is refused at its turn" {
+  (value, answer) = each(
+    ("5<noinclude>x</noinclude>", applied),
+    ("5<br>6", applied),
+    ("<nowiki><includeonly></nowiki>", applied),
+    ("<youtube>abc</youtube>", applied),
+    ("<includeonly>x", breaks_markup),
+    ("x</noinclude>", breaks_markup),
+  )
+  with_queue(() => {
+    Peers.write("List", `{{Item|damage=5}}`)
+    line = aim(value, each("", add))
+    expect run_command("submit q", input: line).stdout == report_of(line, `"waiting"`)
+    expect run_command("run q --until-idle").stdout == report_of(line, answer)
+    expect Peers.text("List") == "\{\{Item|damage={if answer == applied { value } else { "5" }}}}"
+  })
+}
+
 // ## Withdrawing
 
 const withdraw_patch = `withdraw q Stats "patch 1.7"`
