@@ -315,3 +315,103 @@ test "whatever code is quoted, it's kept, and the text on both sides is changed"
   changed = live.replace("A", "B").replace("1", "2\n|b=3")
   expect page == table_above.replace("A", "B") + changed + code + changed
 }
+
+// ## Tags of any name
+
+table AnyTag | opening: Str                   | closing: Str {
+  video      | "<youtube>"                    | "</youtube>"
+  map        | `<MapFrame text="a|b" zoom=5>` | "</mapframe >"
+  heading    | "<h2>"                         | "</h2>"
+  prefixed   | "<x:page-list_2\n>"            | "</X:page-list_2>"
+  hidden     | "<noinclude>"                  | "</noinclude>"
+}
+
+// The test builds values from these, so it knows where each really ends.
+type Filling =
+  | word
+  | pipe
+  | parameter
+  | json
+  | line_break
+  | quoted_end
+  | tagged(AnyTag, List<Filling>)
+
+type Tagged = List<(AnyTag, List<Filling>)> where it.size <= 2
+
+fn in_tag(tag: AnyTag, fillings: [Filling]) -> Text {
+  content = fillings.map(filling => match filling {
+    :word => copy "x"
+    :pipe => "|"
+    :parameter => "|b=1"
+    :json => `{"a":{"b":1}}`
+    :line_break => "<br>"
+    :quoted_end => "<!-- {tag.closing} --><code>{tag.closing}</code>"
+    :tagged(inner, rest) => in_tag(inner, rest)
+  })
+
+  "{tag.opening}{content.join("")}{tag.closing}"
+}
+
+fn call_with(values: Map<Text, Text>) -> Text {
+  "<div>\{\{T{values.map((name, value) => "|{name}={value}").join("")}}}</div>"
+}
+
+test "whatever a tag is called or holds, a value replaces all of it or none" (drawn: [Tagged; 2]) {
+  var values = Map<Text, Text>()
+  for at, tags in drawn {
+    values[["a", "c"][at]] = tags.map(((tag, fillings)) => in_tag(tag, fillings)).join("5")
+  }
+
+  page = call_with(values)
+  is_plain = not page.contains(`{"a"`)
+  for name in ["a", "b", "c", "d"] {
+    change = set_value("T", name, "7").or_add()
+    var wanted = copy values
+    wanted[name] = "7"
+    if change.apply(Outline.of(page)) is :changed(changed) {
+      expect changed.text == call_with(wanted)
+    } else {
+      // It's only left if a tag's content could be taken for the call's own.
+      expect change.left_in_doubt(Outline.of(page)) > 0
+      expect not is_plain
+        or (values.get(name) is some(value) and value.has('|'))
+        or (name == "b" and page.contains("|b="))
+    }
+  }
+}
+
+type Inclusion = includeonly | noinclude | onlyinclude
+type ValuePart = opens(Inclusion) | closes(Inclusion) | empty(Inclusion) | other_tag
+type Cover = bare | shouted | in_nowiki | in_comment | in_code | in_template
+
+test "a value is written just when its inclusion tags are paired, outside quoted code" (
+  parts: List<(ValuePart, Cover)>,
+) {
+  var value = "x", open = List<Inclusion>(), is_paired = true
+  for (part, cover) in parts {
+    tag = match part {
+      :opens(name) => "<{name}>"
+      :closes(name) => "</{name}>"
+      :empty(name) => "<{name} />"
+      :other_tag => "<noincludes>"
+    }
+
+    value.add(match cover {
+      :bare => tag
+      :shouted => tag.upper_ascii()
+      :in_nowiki => "<nowiki>{tag}</nowiki>"
+      :in_comment => "<!--{tag}-->x"
+      :in_code => "<code>{tag}</code>"
+      :in_template => "\{\{code|{tag}}}"
+    })
+
+    if cover is not :bare | :shouted { continue }
+    if part is :opens(name) { open.push(name) }
+    if part is :closes(name) {
+      if open.find(name) is some(at) { open.remove(at) } else { is_paired = false }
+    }
+  }
+
+  expect after(set_value("T", "a", value), `{{T|a=1}}`)
+    == if is_paired and open.is_empty() { "\{\{T|a={value}}}" } else { "(breaks markup)" }
+}
