@@ -8,7 +8,7 @@
 5. The requests that are waiting for a page go into one edit, and the wiki never gets more saves a minute than it allows.
 6. Rules that keep reversing each other are stopped until an operator resumes them.
 7. A request is never called unnecessary for want of anything to change while a doubtful place still needs it.
-8. Quoted code and doubtful places stay the same byte for byte, unless a value that holds them is replaced.
+8. Quoted code and doubtful places stay the same byte for byte, unless a value that holds them is replaced. So does a tag's content, apart from the requested changes.
 9. A request is refused as reverted only if a person reverted that result, and it would write it on this page at its turn.
 10. A request writes only in the calls that it picks, and with `expect`, only over that value.
 11. A value that I reverted in a call is never written there again, whatever the queue itself did to pick that call in that edit. That bars no call that the reverted request doesn't pick.
@@ -29,9 +29,11 @@
 - A `where` has to name one or more parameters, other than the one that's set. A null for `where`, `expect` or `add` is malformed, and so is `add` with `~~~` in the parameter's name.
 - `add` writes `|name=value` just before the closing braces, or on a new line above them if only spaces or tabs precede them on theirs. That place is doubtful if the braces or the start of the call's last parameter are.
 - The spaces and comments around a value are kept. A value that would spill out of its place, such as one with a bare `|`, is refused, and so is one with `~~~` or `subst:`, or one that starts or ends with a comment.
+- So is a value, or an added parameter's name, with an includeonly, noinclude or onlyinclude tag that has no partner in it, outside quoted code. So is a value that would be doubtful once it's written. Like one that would spill, it's only refused if some place needs it.
 - Quoted code is a comment, a closed tag such as nowiki, pre, syntaxhighlight, source, math, code, tt, kbd or samp (also by `#tag`), or a call of one of the four templates that README.md names. A template's name matches as any title does, so `{{code}}` quotes and `{{CODE}}` doesn't. An unclosed comment lasts to the end of the page.
 - A place that isn't in quoted code is doubtful if it's on an indented line, outside a template or a table row. Braces that open in code count as a template only if a line in them starts with `|`, and a row only counts after a `{|`, so not in a table that a template opens.
 - It's also doubtful after a quoting tag that's never closed, or a known tag with no `>`, to the end of the page or of the `<ref>` or such that holds the tag. So are the values of a call, and the title of a link, with such a tag inside, unless that's code, tt, kbd or samp.
+- A closing tag goes with the latest tag of its name, in any case, that's still open. A tag that ends with `/>` is its own closing tag, a tag's attributes count as inside it, and tags in quoted code don't count.
 - Titles match regardless of underscores, extra spaces, invisible direction marks and the case of the first letter. Only the standard English namespaces are known. Redirects, relative links, and titles written with HTML entities or percent signs aren't resolved.
 - A request with a title of over 255 bytes, not counting its namespace, is malformed.
 - Pages are never created, and those that aren't wikitext, such as Lua modules, are never edited.

@@ -264,6 +264,7 @@ pub fn Change.apply(self, page: Outline) -> Effect {
 
   pending = @pending(page)
   if pending.is_empty() { return @why_idle(page) }
+  if @has_loose_inclusion() { return :breaks_markup }
   changed = @written_at(page, pending)
 
   // A value with a stray pipe or bracket would spill out of its place, and so not read back.
@@ -273,6 +274,16 @@ pub fn Change.apply(self, page: Outline) -> Effect {
     :breaks_markup
   }
 }
+
+// One of these tags acts on all the rest of the page, unless its partner is beside it.
+fn Change.has_loose_inclusion(self) -> Bool {
+  name: Str = if @adds() and @to is :parameter(_, added) { added } else { "" }
+  [name, @text[..]].any(
+    written => written.has('<') and Outline.of(written).unpaired_tags.any(is_inclusion)
+  )
+}
+
+fn is_inclusion(tag: Text) -> Bool { tag is "includeonly" | "noinclude" | "onlyinclude" }
 
 pub fn Change.written_at(self, page: Outline, places: [Slot]) -> Outline {
   page.patched(@patches(places))

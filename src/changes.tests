@@ -138,6 +138,7 @@ test "an empty value can be added, and one that would spill can't" {
   expect after(set_value("T", "a", "").or_add(), `{{T}}`) == `{{T|a=}}`
   expect after(set_value("T", "a", each("1|b=2", "1}")).or_add(), `{{T}}`) == "(breaks markup)"
   expect after(set_value("T", "a<!--", "1").or_add(), `{{T}}`) == "(breaks markup)"
+  expect after(set_value("T", "<noinclude>", "1").or_add(), `{{T}}`) == "(breaks markup)"
   expect set_value("T", "~~~~", "1").or_add() fails :not_a_parameter
 }
 

@@ -1,6 +1,7 @@
 // Finds the links, template calls and quoted code in wikitext. It pairs brackets as MediaWiki's
 // preprocessor does, in one pass, so a `|` belongs to the innermost link or template around it.
 import ./spans { Span }
+import ./tags { Tag }
 
 // The text between two pipes of a template call. `equals` is where the first `=` of its own is.
 pub data Field { span: Span, equals: Size? = none }
@@ -20,6 +21,7 @@ pub data Markup {
   quoted: List<Span> = [],
   // What may be code: indented lines, and all that follows a quoting tag that's never closed.
   doubtful: List<Span> = [],
+  other_tags: List<Tag> = [],
 }
 
 // A `verbatim` tag's content isn't wikitext. A `container`'s is, but its brackets and pipes don't
@@ -251,8 +253,11 @@ fn Scanner.read_tag(edit self) {
   name_start = start + if is_closing { 2 } else { 1 }
   @at = @text.skip(name_start, tag_letters)
   name = @text[name_start..@at].lower_ascii().utf8_lossy()
-  kind = kind_of_tag(name) else return
-  if not (@text.get(@at) is some(next) and (next is '>' | '/' or spaces.has(next))) { return }
+  ends_name = @text.get(@at) is some(next) and (next is '>' | '/' or spaces.has(next))
+  (some(kind), true) = (kind_of_tag(name), ends_name) else {
+    if tags.tag_at(@text, start) is some(tag) { @found.other_tags.push(tag) }
+    return
+  }
 
   if @is_past_stray_tag and @unclosed.has(name) { return }
 

@@ -3,6 +3,7 @@
 import ./calls { Argument, CallId, Calls, Condition, Slot }
 import ./markup { Call, Field, Link }
 import ./spans { Patch, Span }
+import ./tags { Pairs }
 import ./titles
 
 // Titles are canonical, and include their namespace. A parameter with no name has its number.
@@ -13,6 +14,9 @@ pub type Outline {
   places: Map<Subject, Places>,
   templates: Map<Text, Calls>,
   next_id: CallId,
+  // The names of the tags outside quoted code that lack a partner, if the scanner doesn't know
+  // them.
+  pub readonly unpaired_tags: Set<Text>,
 }
 
 data Places { sure: List<Span> = [], doubtful: List<Span> = [] }
@@ -38,6 +42,7 @@ pub fn Outline.of(take text: Text) -> Outline {
 
   quoted = spans.outermost(code)
   doubtful = spans.outermost(found.doubtful)
+  pairs = Pairs.of(found.other_tags.filter(tag => not spans.is_inside(quoted, tag.span.start)))
   var all = found.links.filter_map(link => reader.link(link))
   all.retain(place => not cuts(quoted, place.span))
   for edit place in all {
@@ -46,7 +51,7 @@ pub fn Outline.of(take text: Text) -> Outline {
 
   var unquoted = Map<Text, List<calls.Call>>()
   for (template, call) in named {
-    var arguments = reader.arguments(call, doubtful)
+    var arguments = reader.arguments(call, doubtful, pairs)
     arguments.retain(argument => not cuts(quoted, argument.value.span))
     for argument in arguments {
       Slot { span, is_doubtful, .. } = argument.value
@@ -54,7 +59,7 @@ pub fn Outline.of(take text: Text) -> Outline {
     }
 
     if cuts(quoted, call.span) { continue }
-    gap = reader.gap(call, doubtful)
+    gap = reader.gap(call, doubtful, pairs)
     edit list = unquoted.get_or_insert(template, [])
     list.push(calls.Call { id: list.size, span: call.span, arguments, gap })
   }
@@ -71,7 +76,7 @@ pub fn Outline.of(take text: Text) -> Outline {
   var templates = Map<Text, Calls>()
   for template, list in take unquoted { templates[template] = Calls.of(text, list) }
   next_id = found.calls.size
-  Outline { text, places, templates, next_id }
+  Outline { text, places, templates, next_id, unpaired_tags: pairs.unpaired }
 }
 
 // Returns the page with the patches made. They have to be in order and apart.
@@ -103,8 +108,8 @@ pub fn Outline.places_of(self, subject: Subject) -> [Span] {
   if @places.get(subject) is some(places) { places.sure } else { [] }
 }
 
-// Returns the places that would be listed too, but for an indented line or a tag that's never
-// closed.
+// Returns the places that would be listed too, but for an indented line, a tag that's never closed
+// or one that they'd cut in two.
 pub fn Outline.doubtful_places_of(self, subject: Subject) -> [Span] {
   if @places.get(subject) is some(places) { places.doubtful } else { [] }
 }
@@ -182,7 +187,7 @@ fn Reader.after_colon(self, span: Span) -> Span {
   @trimmed(Span { start: span.start + colon + 1, end: span.end })
 }
 
-fn Reader.arguments(self, call: Call, doubtful: [Span]) -> List<Argument> {
+fn Reader.arguments(self, call: Call, doubtful: [Span], pairs: Pairs) -> List<Argument> {
   var arguments = List<Argument>(), position = 0
   for argument in call.arguments {
     Field { span, equals } = argument
@@ -198,7 +203,7 @@ fn Reader.arguments(self, call: Call, doubtful: [Span]) -> List<Argument> {
     }
 
     value = @trimmed(Span { start, end: span.end })
-    is_doubtful = call.is_doubtful or cuts(doubtful, value)
+    is_doubtful = call.is_doubtful or cuts(doubtful, value) or pairs.cut(value, call.span)
     arguments.push(Argument { name, value: Slot { span: value, is_doubtful } })
   }
 
@@ -209,15 +214,16 @@ const indent = ascii_set(" \t")
 
 // Returns where another parameter would go. That may be at the very start of an indented line, or
 // just after one, so its doubt goes by what's on either side of it.
-fn Reader.gap(self, call: Call, doubtful: [Span]) -> Slot {
+fn Reader.gap(self, call: Call, doubtful: [Span], pairs: Pairs) -> Slot {
   last = call.arguments.last()?.span else call.name
-  is_doubtful = call.is_doubtful or cuts(doubtful, last)
+  at_end = Span { start: last.end, end: last.end }
+  is_doubtful = call.is_doubtful or cuts(doubtful, last) or pairs.cut(at_end, call.span)
   var start = last.end
   while indent.has(@text[start - 1]) { start -= 1 }
   if @text[start - 1] == '\n' {
     Slot { span: Span { start, end: start }, is_doubtful, kind: :gap_at_line_start }
   } else {
-    Slot { span: Span { start: last.end, end: last.end }, is_doubtful, kind: :gap }
+    Slot { span: at_end, is_doubtful, kind: :gap }
   }
 }
 

@@ -156,3 +156,21 @@ test "the index finds the calls that a look at each would" (
     .map(((name, value)) => Condition { name: name.name, value: "{start}{value}" })
   expect Outline.of(text).matching("Template:T", conditions) == expected
 }
+
+test "a value is doubtful if it starts or ends in a tag that opens in its call" {
+  (text, in_doubt) = each(
+    (`{{T|b=<x>|a=1|</x>|a=«2»}}`, "1"),
+    (`{{T|a=<x>1<x>2</x>|3</x>}}`, "<x>1<x>2</x>"),
+    (`{{T|b=<x><y></x>|a=1|</y>|a=«2»}}`, "1"),
+    (`{{T|b={{U|<карта>}}|a=1}} </карта>`, "1"),
+    (`{{T|a=<x y="1|2"/>}}`, `<x y="1`),
+    (`{{T|a=<x y="<b>">1|2</x>}}`, `<x y="<b>">1`),
+    (`<x>{{T|a=«1»|b=<y>{{T|a=«2»}}</y>}}</x>`, ""),
+    (`{{T|b=<x>|a=«1 < 2»}} <x>3</x> </y>`, ""),
+    (`{{T|b=<x/>|a=«1»}} </x>`, ""),
+    (`{{T|b=<code><x></code>|a=«1»|c=</x>}}`, ""),
+  )
+  subject: Subject = :parameter("Template:T", "a")
+  check_places(subject, text)
+  expect doubtful(text.replace("«", "").replace("»", ""), subject) == in_doubt
+}

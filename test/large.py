@@ -74,6 +74,7 @@ assert wiki.text_of("Table") == f"[[Thing 0]]{cells}" and wiki.command("report",
 brackets = [("{{a|", "}}"), ("{{a", "}}"), ("{{a|b", "=}}"), ("[[a", "]]"), ("[[a#", "]]"), ("{", "}"), ("{{", "")]
 tags = [("<ref>", ""), ("<ref>", "</ref>"), ("<code>", "</code>"), ("<!---->", ""), ("<pre>", "</"), ("\n {{", ""), ("{{<!---->", "}}")]
 tags += [("<pre>", ""), ("<pre ", ""), ("<ref ", ""), ("<code>", ""), ("{{code|", "}}"), ("\n [[A]]", "")]
+tags += [("<x ", ""), ("<x>", "</x>"), ("{{a|<x>", "</x>}}"), ("{{a|<x>|}}", "</x>")]
 for number, (opening, closing) in enumerate(brackets + tags):
     depth = largest // len(opening + closing) - 5
     wiki.write(f"Mess {number}", "[[A]]\n" + opening * depth + closing * depth)
