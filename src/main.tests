@@ -534,6 +534,14 @@ test "a request that only doubtful places need is refused" {
   })
 }
 
+test "a typo further up doesn't let the queue into indented code" {
+  with_queue(() => {
+    (typo, code) = each(("[[Axe]", "print(t[ids[1]])"), (`{{Stub}`, `t = {a={1}}`))
+    Peers.write("Axe", "See {typo} for more.\n\n local s = \"[[Old mine]]\"\n {code}")
+    expect answer_to(rename_mine()) == doubtful and Peers.save_times.is_empty()
+  })
+}
+
 test "what's surely quoted isn't doubtful, even if it's indented" {
   with_queue(() => {
     Peers.write("Axe", "<pre>\n [[Old mine]]\n</pre>\n <!-- [[Old mine]] -->")
