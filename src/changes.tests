@@ -317,6 +317,49 @@ test "whatever code is quoted, it's kept, and the text on both sides is changed"
   expect page == table_above.replace("A", "B") + changed + code + changed
 }
 
+// ## Typos above code
+
+// Each is written without one of its closing brackets, or without both.
+table Typo | text: Str              | closing: Str {
+  link     | "[[Axe"                | "]]"
+  labeled  | "[[Axe|the axe"        | "]]"
+  picture  | "[[File:Axe.png|[[Z]]" | " ]]"
+  call     | `{{Stub`               | "}}"
+  dated    | `{{Stub|date=May`      | "}}"
+  function | `{{DEFAULTSORT:Axe`    | "}}"
+}
+
+type Code = link | call | line_break | index(List<Code>) | lua_table(List<Code>)
+
+fn code_of(parts: [Code]) -> Text {
+  parts
+    .map(part => match part {
+      :link => copy `"[[A]]"`
+      :call => `"{{T|a=1}}"`
+      :line_break => "\n "
+      :index(inner) => "t[i{code_of(inner)}]"
+      :lua_table(inner) => "\{a={code_of(inner)}}"
+    })
+    .join("")
+}
+
+test "whatever lacks a bracket above it, indented code is kept, and real calls are still edited" (
+  typos: List<(Typo, Bool)>,
+  parts: List<Code>,
+) {
+  prose = typos.map(((typo, lacks_both)) => {
+    "{typo.text}{if lacks_both { "" } else { typo.closing[..typo.closing.size - 1] }} and more.\n"
+  })
+
+  live = "\{\{T\n | a = 1\n | b = :} [[File:Z.png|\n [[A]]]]\n}}\n"
+  code = "\n {code_of([:link, :call, :index([:index(parts)]), :lua_table([:lua_table(parts)])])}\n"
+  var page = prose.join("") + live + code + live
+  for change in [rename_link("A", "B"), set_value("T", "a", "2")] { page = after(change, page) }
+
+  changed = live.replace("A", "B").replace("1", "2")
+  expect page == prose.join("") + changed + code + changed
+}
+
 // ## Tags of any name
 
 table AnyTag | opening: Str                   | closing: Str {
