@@ -32,6 +32,7 @@
 - So is a value, or an added parameter's name, with an includeonly, noinclude or onlyinclude tag that has no partner in it, outside quoted code. So is a value that would be doubtful once it's written. Like one that would spill, it's only refused if some place needs it.
 - Quoted code is a comment, a closed tag such as nowiki, pre, syntaxhighlight, source, math, code, tt, kbd or samp (also by `#tag`), or a call of one of the four templates that README.md names. A template's name matches as any title does, so `{{code}}` quotes and `{{CODE}}` doesn't. An unclosed comment lasts to the end of the page.
 - A place that isn't in quoted code is doubtful if it's on an indented line, outside a template or a table row. Braces that open in code count as a template only if a line in them starts with `|`, and a row only counts after a `{|`, so not in a table that a template opens.
+- A link's lines count as a template's do. But neither count if it seems to lack a bracket: its name has a stray closing bracket or runs over several lines, or it shows two of the three signs that README.md lists.
 - It's also doubtful after a quoting tag that's never closed, or a known tag with no `>`, to the end of the page or of the `<ref>` or such that holds the tag. So are the values of a call, and the title of a link, with such a tag inside, unless that's code, tt, kbd or samp.
 - A closing tag goes with the latest tag of its name, in any case, that's still open. A tag that ends with `/>` is its own closing tag, a tag's attributes count as inside it, and tags in quoted code don't count.
 - Titles match regardless of underscores, extra spaces, invisible direction marks and the case of the first letter. Only the standard English namespaces are known. Redirects, relative links, and titles written with HTML entities or percent signs aren't resolved.

@@ -329,6 +329,12 @@ table Typo | text: Str              | closing: Str {
   function | `{{DEFAULTSORT:Axe`    | "}}"
 }
 
+test "a call that lacks a brace doesn't take in the code below as its value" {
+  page = Outline.of("\{\{T|a=1}\n\n t = \{b=\{\n   2\n {each("", "|| 3")}}}")
+  change = set_value("T", each("a", "c"), "2").or_add()
+  expect not change.is_needed(page) and change.left_in_doubt(page) == 1
+}
+
 type Code = link | call | line_break | index(List<Code>) | lua_table(List<Code>)
 
 fn code_of(parts: [Code]) -> Text {

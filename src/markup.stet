@@ -10,7 +10,7 @@ pub data Field { span: Span, equals: Size? = none }
 // after a stray tag.
 pub data Link { target: Span, is_doubtful: Bool }
 
-// `span` includes the braces.
+// `span` includes the braces. A call is also doubtful if a typo makes it take in indented lines.
 pub data Call { span: Span, name: Span, arguments: List<Field>, is_doubtful: Bool }
 
 pub data Markup {
@@ -40,7 +40,8 @@ table kind_of_tag(name: Str) -> TagKind? {
 type Bracket = brace | square | heading
 
 // A run of brackets that hasn't been closed yet. `count` of them start at `start`. `is_code` says
-// that they seem to belong to quoted code, as those of a table in Lua do.
+// that they seem to belong to quoted code, as those of a table in Lua do. `first_stray` is where a
+// single bracket of their kind closed nothing.
 data Open {
   bracket: Bracket,
   start: Size,
@@ -49,11 +50,13 @@ data Open {
   fields: List<Field> = [],
   field_start: Size,
   equals: Size? = none,
+  first_stray: Size? = none,
+  has_parameter_line: Bool = false,
 }
 
 // `text` ends where the container that's being scanned does. `unclosed` has the tags that are known
 // to have no end, which saves searching again. `open_code_tags` has the start of each code tag
-// that's open, by name.
+// that's open, by name, and `open_singles` that of each single bracket, by kind.
 type Scanner {
   text: [u8],
   at: Size,
@@ -62,6 +65,7 @@ type Scanner {
   indented_lines: List<Span> = [],
   open_tables: Int = 0,
   open_code_tags: Map<Text, List<Size>> = Map(),
+  open_singles: [List<Size>; 2] = [[], []],
   unclosed: Set<Text> = Set(),
   is_past_stray_tag: Bool = false,
 }
@@ -122,6 +126,7 @@ fn Scanner.start_line(edit self) {
   // Braces whose parameters begin lines are a template call, even if they're indented.
   if line.starts_with("|") and edit @stack.last() is some(top) and top.bracket is :brace {
     top.is_code = false
+    top.has_parameter_line = true
   }
 
   if rest.starts_with(" ") {
@@ -165,9 +170,24 @@ fn Scanner.open(edit self, bracket: Bracket) {
       is_code: @is_in_code(),
       field_start: @at + count,
     })
+  } else {
+    @open_singles[Int(bracket)].push(@at)
   }
 
   @at += count
+}
+
+fn Scanner.singles_in(self, open: Open) -> Size {
+  starts = @open_singles[Int(open.bracket)]
+  starts.size - starts.partition_point(start => start < open.start)
+}
+
+fn Scanner.close_single(edit self, bracket: Bracket) {
+  if @stack.last() is some(top) and top.bracket == bracket and @singles_in(top) == 0 {
+    @stack[@stack.size - 1].first_stray = top.first_stray else @at
+  } else {
+    _ = @open_singles[Int(bracket)].pop()
+  }
 }
 
 // Three braces enclose a template's own parameter, which isn't a call. Opening brackets that are
@@ -181,10 +201,12 @@ fn Scanner.close(edit self, bracket: Bracket) {
 
   if count >= 2 and @stack.pop() is some(closed) {
     Open { start, count: opened, is_code, .. } = closed
-    if count == 2 { @record(closed) }
+    holds_code =
+      @indented_lines.last() is some(last) and last.start > start and @seems_mistyped(closed)
+    if count == 2 { @record(closed, holds_code) }
 
     // People indent the lines of a template call for layout, and not to quote them.
-    is_layout = not is_code and not @is_past_stray_tag
+    is_layout = not is_code and not @is_past_stray_tag and not holds_code
     while is_layout and @indented_lines.last() is some(line) and line.start > start {
       _ = @indented_lines.pop()
     }
@@ -192,13 +214,41 @@ fn Scanner.close(edit self, bracket: Bracket) {
     left = opened - count
     if left >= 2 {
       @stack.push(Open { bracket, start, count: left, is_code, field_start: start + left })
+    } else if left == 1 {
+      @open_singles[Int(bracket)].push(@at)
     }
+  } else {
+    @close_single(bracket)
   }
 
   @at += count
 }
 
-fn Scanner.record(edit self, take closed: Open) {
+// Says whether a link or a call seems to lack a bracket, so that those which close it here aren't
+// its own. A real one can show any one of the three signs.
+fn Scanner.seems_mistyped(self, closed: Open) -> Bool {
+  name = closed.fields.first()?.span else Span { start: closed.field_start, end: @at }
+  if closed.first_stray is some(stray) and stray < name.end { return true }
+  if runs_over_lines(@text[name.start..name.end], closed.bracket) { return true }
+
+  has_stray = closed.first_stray is not none
+  takes_others = @singles_in(closed) >= 2
+  ends_in_code = @is_in_code() and not closed.has_parameter_line
+  [has_stray, takes_others, ends_in_code].count(sign => sign) >= 2
+}
+
+const ends_plain_name = ascii_set("\n\{[<")
+
+// A name that's worked out by other markup may take several lines, and so may what follows a parser
+// function's colon.
+fn runs_over_lines(written: [u8], bracket: Bracket) -> Bool {
+  name = skip_blanks(written)
+  size = name.find_in(ends_plain_name) else return false
+  if bracket is :brace and name[..size].has(':') { return false }
+  skip_blanks(name[size..]).first() is some(next) and not ends_plain_name.has(next)
+}
+
+fn Scanner.record(edit self, take closed: Open, holds_code: Bool) {
   closed.end_field(@at)
   first = closed.fields.remove(0).span
   if closed.bracket is :square {
@@ -213,7 +263,7 @@ fn Scanner.record(edit self, take closed: Open) {
       span,
       name: first,
       arguments: take closed.fields,
-      is_doubtful: @is_past_stray_tag,
+      is_doubtful: @is_past_stray_tag or holds_code,
     })
   }
 }

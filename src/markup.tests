@@ -64,6 +64,35 @@ test doubtful {
   "  \{\{A\n  |x=\n    y\n  }}"                      => "  \{\{A"
 }
 
+test "indented lines are code if the brackets around them seem to be a typo's" {
+  (opening, closing) = each(
+    (`{{A}`, `{B}}`),
+    (`[[A:b]`, "[B]]"),
+    ("[[A or", "]]"),
+    ("\{\{A\nor\n|x", "}}"),
+    (`{{A|x}`, "<tt>}}</tt>"),
+    (`{{A|x`, `<tt>{a={1}}</tt>`),
+    ("\{\{A\n|x\n}", `{a={b={1}}}`),
+  )
+  expect doubtful("{opening}\n code\n{closing}") == " code"
+}
+
+test "a real call's lines aren't, though it has odd brackets" {
+  text = each(
+    "\{\{A\n |x=:}\n }}",
+    "\{\{A|:}\n y\n}}",
+    "\{\{A|:\{\n y}}",
+    "\{\{A|\n \{a=\{1} }}}",
+    "\{\{A\n |x=1\n |y=<m>\{a=\{1}}</m>\n}}",
+    "\{\{A|\n \{\{\{!}}\n \{\{!}}}\n }}",
+    "\{\{\n A\n <!-- x -->\n |y\n }}",
+    "\{\{#if:a\n b|c}}",
+    "\{\{A\n \{\{B}}|c}}",
+    "[[File:A.png|\n [//b c]]]",
+  )
+  expect doubtful(text) == ""
+}
+
 test "an argument's name ends at its own first equals sign" {
   arguments = scan(`{{A|x=y=z|[[B|=]]|<ref name=a/>}}`).calls[0].arguments
   expect arguments.map(field => field.equals) == [some(5), none, none]

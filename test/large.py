@@ -72,6 +72,7 @@ assert wiki.text_of("Table") == f"[[Thing 0]]{cells}" and wiki.command("report",
 
 # A vandal's page mustn't hold up the queue.
 brackets = [("{{a|", "}}"), ("{{a", "}}"), ("{{a|b", "=}}"), ("[[a", "]]"), ("[[a#", "]]"), ("{", "}"), ("{{", "")]
+brackets += [("{{a|{\n ", "}}"), ("[[a]\n ", "]]"), ("{{a\n<!---->", "}}")]
 tags = [("<ref>", ""), ("<ref>", "</ref>"), ("<code>", "</code>"), ("<!---->", ""), ("<pre>", "</"), ("\n {{", ""), ("{{<!---->", "}}")]
 tags += [("<pre>", ""), ("<pre ", ""), ("<ref ", ""), ("<code>", ""), ("{{code|", "}}"), ("\n [[A]]", "")]
 tags += [("<x ", ""), ("<x>", "</x>"), ("{{a|<x>", "</x>}}"), ("{{a|<x>|}}", "</x>")]
