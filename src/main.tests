@@ -723,6 +723,33 @@ test "an invisible mark in a title hides no link, and dodges no revert" {
   })
 }
 
+test "closing a tag lets a change be finished" {
+  with_queue(() => {
+    Peers.write("Axe", "[[Old mine]] Type <code>go. See [[Old mine]].")
+    expect answer_to(rename_mine()) == `"applied","revision":2,"left":1`
+    Peers.write("Axe", "[[Deep mine]] Type <code>go</code>. See [[Old mine]].")
+    expect answer_to(rename_mine()) == `"applied","revision":4`
+  })
+}
+
+test "taking out a stray space is no revert, unless the edit also brings something back" {
+  (outdated, up_to_date, line) = work_of(each(Kind.all))
+  (edited, answer) = each(
+    ("{up_to_date}\n{outdated}", copy `"applied","revision":4`),
+    ("Checked.\n{up_to_date}\n{outdated} Also checked.", `"applied","revision":4`),
+    ("{outdated}\n{outdated}", reverted_in(3)),
+    ("{up_to_date}\n{outdated} {outdated}", reverted_in(3)),
+    ("{up_to_date}\n<code>{outdated}</code> {outdated}", reverted_in(3)),
+    (copy outdated, reverted_in(3)),
+  )
+  with_queue(() => {
+    Peers.write("Axe", "{outdated}\n {outdated}")
+    expect answer_to(line) == `"applied","revision":2,"left":1`
+    Peers.write("Axe", edited)
+    expect answer_to(line) == answer
+  })
+}
+
 test "a revert is noticed even if the wiki merges our next save over it" {
   with_queue(() => {
     Peers.write("Axe", "[[A]]\n\n[[C]]")
