@@ -1,4 +1,4 @@
-import ./changes { rename_link, set_value }
+import ./changes { move_category, rename_link, set_value }
 import ./disputes { Disputes }
 import ./plans
 import ./requests { Request, Rule }
@@ -481,5 +481,118 @@ test "a reverted value stays out of its row, for any three renames and values" {
       List.filled_by(3, at => order_for(choices[number / choices.size.pow(at) % choices.size]))
     check_renamed_rows(start, orders, only, orders)
     check_renamed_rows(start, orders, only, detour)
+  }
+}
+
+// ## Edits that clear up doubt
+
+table Thing | text: Str {
+  link_a    | "[[A]]"
+  link_b    | "[[B]]"
+  category  | "[[Category:A]]"
+  first_row | `{{T|1|row=a}}`
+  other_row | `{{T|3|row=b|x=}}`
+}
+
+// What puts a thing in doubt, and how a person shows that it's wikitext or that it's code.
+table Doubt | doubtful: (Str, Str)         | sure: (Str, Str)                    | quoted: (Str, Str) {
+  indent    | (" ", "")                    | ("", "")                            | (" <tt>", "</tt>")
+  open_code | ("<ref><code>go ", "</ref>") | ("<ref><code>go</code> ", "</ref>") | ("<ref><code>go ", "</code></ref>")
+  stray_tag | ("<ref><nowiki>", "</ref>")  | ("<ref>", "</ref>")                 | ("<ref><nowiki>", "</nowiki></ref>")
+  typo      | ("\{\{Box}\n ", "\{\{x}}}}") | ("\{\{Box|\n ", "\{\{x}}}}")        | ("\{\{Box}}<pre>\n ", "</pre>")
+}
+
+type Standing = sure | doubtful | quoted
+data Line { thing: Text, doubt: Doubt, standing: Standing }
+
+fn page_of(lines: [Line]) -> Text {
+  lines
+    .map(line => {
+      (opening, closing) = match line.standing {
+        :sure => line.doubt.sure
+        :doubtful => line.doubt.doubtful
+        :quoted => line.doubt.quoted
+      }
+
+      "{opening};{line.thing};{closing}\n"
+    })
+    .join("")
+}
+
+type Job = rename | swap | move | set | set_in_row | add
+
+fn changes_for(job: Job) -> List<Change> {
+  match job {
+    :rename => [a_to_b()]
+    :swap => [rename_link("A", "T"), rename_link("B", "A"), rename_link("T", "B")]
+    :move => [move_category("A", "B")]
+    :set => [set("2")]
+    :set_in_row => [set_in("a", "3")]
+    :add => [set_value("T", "x", "4").or_add()]
+  }
+}
+
+fn Queue.work_on_lines(edit self, edit lines: List<Line>, job: Job) {
+  parts = @work_on(changes_for(job)).text.split(';').map(part => copy part)
+  for at, edit line in lines { line.thing = parts[2 * at + 1] }
+  expect @text() == page_of(lines)
+}
+
+test "an edit that only clears up doubt is never a revert" (
+  drawn: List<(Thing, Doubt, Standing, Standing)>,
+  jobs: List<Job>,
+) {
+  var lines =
+    drawn.map(((thing, doubt, standing, _)) => Line { thing: thing.text, doubt, standing })
+  var queue = Queue { history: [page_of(lines)] }
+  for job in jobs { queue.work_on_lines(edit lines, job) }
+  for half in 0..2 {
+    for at, edit line in lines {
+      if at % 2 == half and line.standing is :doubtful { line.standing = drawn[at].3 }
+    }
+
+    queue.history.push(page_of(lines))
+  }
+
+  _ = queue.work_on([])
+  expect queue.watch.reverts.is_empty()
+}
+
+test "an edit that undoes a change is a revert, whatever it does to doubt" (
+  thing: Thing,
+  doubt: Doubt,
+  is_undone_in_doubt: Bool,
+  others: List<(Thing, Doubt, Standing?)>,
+) {
+  for job in Job.all {
+    var lines = [Line { thing: thing.text, doubt, standing: :sure }]
+      + others.map(((other, its_doubt, _)) => Line {
+        thing: other.text,
+        doubt: its_doubt,
+        standing: :doubtful,
+      })
+
+    var queue = Queue { history: [page_of(lines)] }
+    queue.work_on_lines(edit lines, job)
+    if lines[0].thing == thing.text { continue }
+
+    // The other lines are cleared up, left, or deleted if they don't hold what's brought back in
+    // doubt.
+    lines[0] = Line {
+      thing: thing.text,
+      doubt,
+      standing: if is_undone_in_doubt { :doubtful } else { :sure },
+    }
+
+    for at, (_, _, standing) in reverse others {
+      if is_undone_in_doubt and standing != :sure { continue }
+      if standing is some(next) { lines[at + 1].standing = next } else { lines.remove(at + 1) }
+    }
+
+    queue.history.push(page_of(lines))
+    lines[0].standing = :sure
+    queue.history.push(page_of(lines))
+    queue.work_on_lines(edit lines, job)
+    expect lines[0].thing == thing.text
   }
 }
