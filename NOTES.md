@@ -15,6 +15,7 @@
 12. A queue that's never given `where`, `expect` or `add` answers as it did before they existed, apart from fixes that are for every queue. Old journals still open, and keep their recorded reverts.
 13. A withdrawn request stays withdrawn, even after a restart, and never reaches the wiki.
 14. Withdrawing takes no other rule's request, and none that's submitted after the command has finished.
+15. An edit that only clears up doubt is never a revert.
 
 ## Other rules
 ### The wiki
@@ -70,6 +71,8 @@
 
 ### Reverts and suspensions
 - A revert is any edit that brings back something that one of the queue's changes on that page would replace. Adding a fresh link to the old title counts. Once the queue has given one link the title that it took from another, as in a swap, removing or reordering links to those titles counts too.
+- A place that an edit only takes out of doubt isn't brought back. It's told from a fresh one by comparing the words of the two revisions, so a doubtful place that's moved can count as fresh. Clearing one up does count if the edit also takes away that change's result.
+- Undoing a change is a revert even if the place ends up doubtful, so long as more places need the change and fewer have its result. So a whole swap that's undone in doubtful places isn't noticed.
 - A new row counts as a revert of a request that picks it and would write in it. So once a stat has been added with no `where`, a person's new row without it bars that value on the page. So does giving a row with another value the tier that a `where` picks.
 - Taking out a parameter is an ordinary revert of the values that were set there with `where` or `add`. A value that was set with neither is only barred from being added, so that old queues answer as before. That too becomes an ordinary revert once `add` is used there for another value of the parameter.
 - One correction of a value bars every other value that the queue has ever set there.

@@ -62,6 +62,8 @@ pub fn Call.slots(self, name: Str) -> List<Slot> {
   if values.is_empty() { [@gap] } else { values }
 }
 
+pub fn Call.all_slots(self) -> List<Slot> { @arguments.map(argument => argument.value) + [@gap] }
+
 // Puts slots in order, and leaves out those that are inside another.
 pub fn outermost(take slots: List<Slot>) -> List<Slot> {
   claim every slot in result { (old slots).has(slot) }

@@ -2,7 +2,7 @@
 import unicode
 import ./calls { Condition, Slot }
 import ./outline { Outline, Subject }
-import ./spans { Patch }
+import ./spans { Patch, Span }
 import ./titles
 
 // Writes `text` at each place of `from`, which makes it a place of `to`. For a template's value,
@@ -242,6 +242,15 @@ pub fn Change.fulfilled(self, page: Outline) -> Size {
   }
 
   page.places_of(@to).count(span => not @is_value() or span.of(page.text) == @text)
+}
+
+// Returns those places, or the doubtful ones that have it.
+pub fn Change.results(self, page: Outline, is_doubtful: Bool) -> List<Span> {
+  if not @is_value() {
+    return if is_doubtful { page.doubtful_places_of(@to) } else { page.places_of(@to) }
+  }
+
+  @places(page, is_doubtful).filter(slot => not @would_rewrite(slot, page)).map(slot => slot.span)
 }
 
 pub type Effect =

@@ -14,10 +14,14 @@ pub type Outline {
   places: Map<Subject, Places>,
   templates: Map<Text, Calls>,
   next_id: CallId,
+  pub readonly doubt: Doubt,
   // The names of the tags outside quoted code that lack a partner, if the scanner doesn't know
   // them.
   pub readonly unpaired_tags: Set<Text>,
 }
+
+// How much of a page is in doubt. Its places include gaps.
+pub data Doubt { places: Int, bytes: Int }
 
 data Places { sure: List<Span> = [], doubtful: List<Span> = [] }
 
@@ -64,6 +68,12 @@ pub fn Outline.of(take text: Text) -> Outline {
     list.push(calls.Call { id: list.size, span: call.span, arguments, gap })
   }
 
+  doubt = Doubt {
+    places: all.count(place => place.is_doubtful)
+      + unquoted.map((_, list) => list.count(call => call.gap.is_doubtful)).sum(),
+    bytes: doubtful.sum(span => span.end - span.start),
+  }
+
   all.sort_by_int(place => place.span.start)
   var places = Map<Subject, Places>()
   for place in take all {
@@ -76,7 +86,7 @@ pub fn Outline.of(take text: Text) -> Outline {
   var templates = Map<Text, Calls>()
   for template, list in take unquoted { templates[template] = Calls.of(text, list) }
   next_id = found.calls.size
-  Outline { text, places, templates, next_id, unpaired_tags: pairs.unpaired }
+  Outline { text, places, templates, next_id, doubt, unpaired_tags: pairs.unpaired }
 }
 
 // Returns the page with the patches made. They have to be in order and apart.
@@ -112,6 +122,28 @@ pub fn Outline.places_of(self, subject: Subject) -> [Span] {
 // or one that they'd cut in two.
 pub fn Outline.doubtful_places_of(self, subject: Subject) -> [Span] {
   if @places.get(subject) is some(places) { places.doubtful } else { [] }
+}
+
+// Returns the places of all links and categories, in no order.
+pub fn Outline.links(self) -> List<Slot> {
+  var links = List<Slot>()
+  for subject, places in @places {
+    if subject is :parameter(_, _) { continue }
+    links.extend(places.sure.map(span => Slot { span, is_doubtful: false }))
+    links.extend(places.doubtful.map(span => Slot { span, is_doubtful: true }))
+  }
+
+  links
+}
+
+// Returns the calls of all templates, in no order.
+pub fn Outline.all_calls(self) -> List<read calls.Call> {
+  var all = List<read calls.Call>()
+  for _, known in @templates {
+    for call in known.all { all.push(call) }
+  }
+
+  all
 }
 
 // Returns the calls that aren't in quoted code, whether or not they're doubtful.

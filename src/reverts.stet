@@ -1,9 +1,11 @@
 // Finds the queue's changes that people have reverted. It compares texts, and doesn't trust edit
 // summaries or tags, so a revert that's typed by hand counts too.
 import ./changes { Change }
+import ./clearings { Cleared }
 import ./outline { Outline, Subject }
 import ./row_edits
 import ./shuffles
+import ./spans { Span }
 import ./wiki { Revision }
 
 // If a person takes out a parameter that a change with no aim had set, that `only_bars_adding`. So
@@ -139,16 +141,22 @@ fn Watch.aimed_at(self) -> Set<Subject> {
 }
 
 // Returns the changes that one revision reverts. `before` is none if the earlier text is unknown.
-fn Watch.reverted_by(self, revision: Int, before: Outline?, after: Outline) -> List<Change> {
+fn Watch.reverted_by(
+  self,
+  revision: Int,
+  before: Outline?,
+  after: Outline,
+  cleared: Set<Span>,
+) -> List<Change> {
   // A change is reverted by a later edit that brings back what it would replace.
   claim every change, since in @made {
-    if since < revision and brings_back(change, before, after) { result.has(change) }
+    if since < revision and brings_back(change, before, after, cleared) { result.has(change) }
   }
 
   // That also reverts each change whose result it takes away.
   claim if before is some(page) {
     every trigger, trigger_since in @made {
-      if trigger_since < revision and brings_back(trigger, before, after) {
+      if trigger_since < revision and brings_back(trigger, before, after, cleared) {
         every change, since in @made {
           if since < revision and change.fulfilled(after) < change.fulfilled(page) {
             result.has(change)
@@ -173,40 +181,111 @@ fn Watch.reverted_by(self, revision: Int, before: Outline?, after: Outline) -> L
 
   // A change that's already reverted can still show that this edit is a rollback.
   all = earlier + @reverts.map(revert => revert.change)
-  shuffled = if before is some(page) { shuffles.shuffled_titles(all, page, after) } else { Set() }
-  if shuffled.is_empty() and not all.any(change => brings_back(change, before, after)) { return [] }
+  shuffled = if before is some(page) {
+    shuffles.shuffled_titles(all, page, after, cleared)
+  } else {
+    Set()
+  }
+
+  if shuffled.is_empty() and not all.any(change => brings_back(change, before, after, cleared)) {
+    return []
+  }
 
   // Rolling back A to B to C brings back no B, so the second rename shows only by what's gone.
   earlier.filter(
-    change => brings_back(change, before, after)
+    change => brings_back(change, before, after, cleared)
       or shuffled.has(change.from)
       or (before is some(page) and change.fulfilled(after) < change.fulfilled(page))
   )
 }
 
-// Says whether an edit adds anything that the change would replace.
-fn brings_back(change: Change, before: Outline?, after: Outline) -> Bool {
+// Returns the changes that one revision undoes, where doubt keeps that from showing by itself.
+fn Watch.undone_amid_doubt(
+  self,
+  revision: Int,
+  before: Outline,
+  after: Outline,
+  cleared: Cleared,
+) -> List<Change> {
+  if after.doubt.places == 0 and cleared.places.is_empty() { return [] }
+  earlier = @made.filter_map((change, since) => if since < revision { copy change } else { none })
+  unclear =
+    earlier.filter(change => not cleared.places.is_empty() or change.left_in_doubt(after) > 0)
+
+  // Clearing up a place won't be a revert, so undoing a change there has to be.
+  in_doubt = undone(
+    unclear.filter(change => needing(change, after) > needing(change, before)),
+    earlier,
+    change => having(change, after) < having(change, before),
+  )
+
+  // Undoing a change and deleting a doubtful place can look just like the reverse.
+  disguised = undone(
+    unclear.filter(change => brings_back(change, before, after, Set())),
+    earlier,
+    change => change.fulfilled(after) < change.fulfilled(before)
+      or (having(change, after) < having(change, before)
+        and change.results(before, false).any(place => cleared.rewrote(place))),
+  )
+
+  in_doubt + disguised
+}
+
+// A change that's needed in more places is undone if it has also lost a result, or a rename that
+// it's joined to has. Then so is each one that lost any, as in a rollback.
+fn undone(needed: [Change], made: [Change], has_lost: fn(Change) -> Bool) -> List<Change> {
+  if needed.is_empty() { return [] }
+  lost = made.filter(has_lost)
+  titles = shuffles.joined_titles(lost, made)
+  found = needed.filter(change => has_lost(change) or titles.has(change.to))
+  if found.is_empty() { [] } else { found + lost }
+}
+
+// These two count the places that have a change's result, and those that need it, sure or not.
+fn having(change: Change, page: Outline) -> Int {
+  change.fulfilled(page) + change.results(page, true).size
+}
+
+fn needing(change: Change, page: Outline) -> Int {
+  change.pending(page).size + change.left_in_doubt(page)
+}
+
+// Says whether an edit adds anything that the change would replace, apart from the places that it
+// only `cleared` of doubt.
+fn brings_back(change: Change, before: Outline?, after: Outline, cleared: Set<Span>) -> Bool {
   // It does if some spelling of the old title, or some other value, is there more often than
   // before.
-  claim if to_replace(change, after) returns now and to_replace(change, before) returns had {
+  claim if to_replace(change, after, cleared) returns now
+      and to_replace(change, before, Set()) returns had {
     result == any text in now { now.count_of(text) > had.count_of(text) }
   }
 
-  // So it does whenever the edit leaves the change to be made again, and it wasn't before.
-  claim if change.applies_to(after) and not (before is some(page) and change.applies_to(page)) {
+  // So it does whenever the edit leaves the change to be made in another place, and it wasn't
+  // needed before. It never does if only the cleared places need it.
+  claim if is_needed_beyond(change, after, cleared)
+      and not (before is some(page) and change.applies_to(page)) {
     result
   }
 
-  claim if result { change.applies_to(after) }
+  claim if result {
+    change.applies_to(after) and is_needed_beyond(change, after, cleared)
+  }
 
-  has_more_of_any(to_replace(change, after), to_replace(change, before))
+  has_more_of_any(to_replace(change, after, cleared), to_replace(change, before, Set()))
 }
 
-fn to_replace(change: Change, page: Outline?) -> List<Text> {
-  claim result.is_empty() == not (page is some(known) and change.applies_to(known))
+spec fn is_needed_beyond(change: Change, page: Outline, except: Set<Span>) -> Bool {
+  any slot in change.pending(page) { not except.has(slot.span) }
+}
+
+fn to_replace(change: Change, page: Outline?, except: Set<Span>) -> List<Text> {
+  claim result.is_empty()
+    == not (page is some(known) and any slot in change.pending(known) { not except.has(slot.span) })
 
   known = page else return []
-  change.pending(known).map(slot => copy slot.span.of(known.text))
+  change.pending(known)
+    .filter(slot => not except.has(slot.span))
+    .map(slot => copy slot.span.of(known.text))
 }
 
 fn has_more_of_any(now: [Text], before: [Text]) -> Bool {
@@ -262,7 +341,10 @@ pub fn Review.add_older(edit self, take revision: Revision) {
       and not @watch.own.has(newer.id)
       and @newer is some(older) {
     every change, since in @watch.made {
-      if since < newer.id and brings_back(change, older.page, after) { @found.has(change) }
+      if since < newer.id
+          and brings_back(change, older.page, after, Cleared.by_edit(older.page, after).places) {
+        @found.has(change)
+      }
     }
   }
 
@@ -291,7 +373,7 @@ pub fn Review.finish(take self, current_text: Str) -> List<Revert> {
     for change, _ in @watch.made {
       invariant every known, _ in (old self).found { @found.has(known) }
 
-      if brings_back(change, none, current) {
+      if brings_back(change, none, current, Set()) {
         _ = @found.get_or_insert(change, Revert { change, revision: id, user: none })
       } else if row_edits.takes_out(change, none, current) {
         _ = @taken_out.get_or_insert(change, removal_of(change, id, none))
@@ -306,19 +388,34 @@ fn Review.compare(edit self, before: Outline?, newer: Version) {
   claim every change, _ in old @found { @found.has(change) }
   claim if newer.page is some(after) {
     every change, since in @watch.made {
-      if since < newer.id and brings_back(change, before, after) { @found.has(change) }
+      if since < newer.id
+          and brings_back(change, before, after, Cleared.by_edit(before, after).places) {
+        @found.has(change)
+      }
     }
   }
 
   after = newer.page else return
-  for change in @watch.reverted_by(newer.id, before, after) {
+  cleared = Cleared.by_edit(before, after)
+  var reverted = @watch.reverted_by(newer.id, before, after, cleared.places)
+  if before is some(page) {
+    reverted.append(@watch.undone_amid_doubt(newer.id, page, after, cleared))
+  }
+
+  for change in reverted {
     @found[change] = Revert { change, revision: newer.id, user: newer.user }
   }
 
-  @compare_rows(before, after, newer)
+  @compare_rows(before, after, cleared, newer)
 }
 
-fn Review.compare_rows(edit self, before: Outline?, after: Outline, newer: Version) {
+fn Review.compare_rows(
+  edit self,
+  before: Outline?,
+  after: Outline,
+  cleared: Cleared,
+  newer: Version,
+) {
   claim every change, _ in old @found { @found.has(change) }
 
   // A parameter that's taken out bars at least adding each value that was set before.
@@ -333,7 +430,7 @@ fn Review.compare_rows(edit self, before: Outline?, after: Outline, newer: Versi
     if since >= newer.id { continue }
     if aimed_at.has(change.to)
         and before is some(page)
-        and row_edits.replaces(change, page, after) {
+        and row_edits.replaces(change, page, after, cleared.places) {
       @found[change] = Revert { change, revision: newer.id, user: newer.user }
     } else if row_edits.takes_out(change, before, after) {
       @taken_out[change] = removal_of(change, newer.id, newer.user)

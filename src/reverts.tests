@@ -596,3 +596,39 @@ test "an edit that undoes a change is a revert, whatever it does to doubt" (
     expect lines[0].thing == thing.text
   }
 }
+
+test "clearing up doubt inside a call is no revert, though it changes what the call seems to have" {
+  (before, after) = each(
+    (`row=a|x=5 <code>y}}`, `row=a|x=5 <code>y</code>}}`),
+    (`row=a|y=<code>a|x=5}}`, `row=a|y=<code>a|x=5</code>}}`),
+    (`row=a|y=<nowiki>[[|x=5}}`, `row=a|y=<nowiki>[[</nowiki>|x=5}}`),
+    (`row=a|x=<youtube>abc|300</youtube>}}`, `row=a|x={{#tag:youtube|abc|300}}}}`),
+    (`row=a|y=<map>{"a":{"b":1}}</map>|x=5}}`, `row=a|y=<map>{"a":{"b":1} }</map>|x=5}}`),
+    (`x=5|row=a<noinclude>|y</noinclude>}}`, `x=5|row=a|y}}`),
+  )
+  plain = set_value("T", "x", "6")
+  change = each(copy plain, plain.or_add(), plain.only_where([("row", "a")]))
+  (first, changed) = (`{{T|row=a|x=1}} {{T|`, `{{T|row=a|x=6}} {{T|`)
+  expect reverts_after(first + before, [:queue(change, changed + before), :person(changed + after)])
+    == ""
+}
+
+test "a chain of renames is undone, though the edit deletes a doubtful link that looks the same" {
+  renames: [Edit] = [
+    :queue(a_to_b(), "[[B]]\n [[A]]"),
+    :queue(rename_link("B", "C"), "[[C]]\n [[A]]"),
+  ]
+  expect reverts_after("[[A]]\n [[A]]", renames + [:person("[[A]]")]) == "B@4 C@4"
+}
+
+test "a tag that's left open and then closed reverts nothing, but a rollback under it does" {
+  values: [Edit] = [:queue(set("2"), `{{T|2}}`), :queue(set("3"), `{{T|3}}`)]
+  expect reverts_after(
+    `{{T|1}}`,
+    values + [:person(`<code>{{T|3}}`), :person(`<code></code>{{T|3}}`)],
+  ) == ""
+
+  renames: [Edit] = [:queue(a_to_b(), "[[B]]"), :queue(rename_link("B", "C"), "[[C]]")]
+  expect reverts_after("[[A]]", renames + [:person("<code>[[A]]"), :person("[[A]]")]) == "B@4 C@4"
+  expect reverts_after("[[A]]", renames + [:person("[[C]]\n [[A]]"), :person("[[C]]\n[[A]]")]) == ""
+}

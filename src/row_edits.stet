@@ -1,10 +1,11 @@
 // Finds what an edit did to a parameter in the calls that a change picks, where counting its values
 // wouldn't show it.
-import ./calls { Call }
+import ./calls { Call, Slot }
 import ./changes { Change }
 import ./outline { Outline }
+import ./spans { Span }
 
-// What a call has for the change's parameter.
+// What a call has for the change's parameter. Only another value counts as doubtful.
 type State = its_value | other_value | doubtful_value | nothing
 
 // `rest` stands for the call's other parameters.
@@ -13,10 +14,15 @@ data Row { rest: Int, state: State }
 // Calls that may be the same ones, before an edit and after it.
 data Group { before: List<State> = [], after: List<State> = [] }
 
-// Says whether more of the calls are in a state than new ones can account for.
+// Says whether more of the calls are in a state than new ones can account for, and those whose
+// doubtful value turned out to be quoted.
 fn Group.gains(self, state: State) -> Bool {
-  gain = @after.count(each => each == state) - @before.count(each => each == state)
-  gain > max(@after.size - @before.size, 0)
+  quoted = if state is :nothing { max(-@gain_in(:doubtful_value), 0) } else { 0 }
+  @gain_in(state) > max(@after.size - @before.size, 0) + quoted
+}
+
+fn Group.gain_in(self, state: State) -> Int {
+  @after.count(each => each == state) - @before.count(each => each == state)
 }
 
 // Says whether an edit takes the parameter out of a call. A new call that never had it is no such
@@ -24,10 +30,11 @@ fn Group.gains(self, state: State) -> Bool {
 pub fn takes_out(change: Change, before: Outline?, after: Outline) -> Bool {
   if not any_has(:nothing, change, after) { return false }
   page = before else return true
-  (had, now) = (rows_of(change, page), rows_of(change, after))
+  (had, now) = (rows_of(change, page, Set()), rows_of(change, after, Set()))
 
   // The call may have been deleted first, and then put back without it.
-  if now.all(row => row.state is :nothing) and now.size > had.count(row => row.state is :nothing) {
+  if now.all(row => row.state is :nothing)
+      and now.size > had.count(row => row.state is :nothing | :doubtful_value) {
     return true
   }
 
@@ -35,32 +42,34 @@ pub fn takes_out(change: Change, before: Outline?, after: Outline) -> Bool {
 }
 
 // Says whether an edit puts another value in a call that had the change's or none, even if it takes
-// that out of a different call.
-pub fn replaces(change: Change, before: Outline, after: Outline) -> Bool {
+// that out of a different call. A value that it `cleared` of doubt was there already.
+pub fn replaces(change: Change, before: Outline, after: Outline, cleared: Set<Span>) -> Bool {
   if not any_has(:other_value, change, after) { return false }
-  groups_of(rows_of(change, before), rows_of(change, after)).any(group => group.gains(:other_value))
+  groups_of(rows_of(change, before, Set()), rows_of(change, after, cleared))
+    .any(group => group.gains(:other_value))
 }
 
 fn any_has(state: State, change: Change, page: Outline) -> Bool {
   :parameter(template, name) = change.from else return false
   all = page.calls_of(template)
   page.matching(template, change.conditions())
-    .any(at => state_of(all[at], name, change.text, page) == state)
+    .any(at => state_of(all[at], name, change.text, page, Set()) == state)
 }
 
-fn rows_of(change: Change, page: Outline) -> List<Row> {
+fn rows_of(change: Change, page: Outline, cleared: Set<Span>) -> List<Row> {
   :parameter(template, name) = change.from else return []
   all = page.calls_of(template)
   page.matching(template, change.conditions()).map(at => Row {
     rest: all[at].key_without(name, page.text),
-    state: state_of(all[at], name, change.text, page),
+    state: state_of(all[at], name, change.text, page, cleared),
   })
 }
 
-fn state_of(call: Call, name: Str, value: Str, page: Outline) -> State {
+fn state_of(call: Call, name: Str, value: Str, page: Outline, cleared: Set<Span>) -> State {
   last = call.arguments.last_where(argument => argument.name == name) else return :nothing
-  if last.value.is_doubtful { return :doubtful_value }
-  if last.value.span.of(page.text) == value { :its_value } else { :other_value }
+  Slot { span, is_doubtful, .. } = last.value
+  if span.of(page.text) == value { return :its_value }
+  if is_doubtful or cleared.has(span) { :doubtful_value } else { :other_value }
 }
 
 // Calls go together if the rest of them is the same. Those that are left over go by their order, if

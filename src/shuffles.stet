@@ -2,11 +2,18 @@
 // swaps them back leaves as many links to each as there were.
 import ./changes { Change }
 import ./outline { Outline, Subject }
+import ./spans { Span }
 
 // Returns the titles that an edit may have put back where the queue had renamed them. That takes
 // a group of titles that the renames join, of which the page has several, and among them one that
-// the queue has renamed elsewhere. Then any change in the group's order counts.
-pub fn shuffled_titles(made: [Change], before: Outline, after: Outline) -> Set<Subject> {
+// the queue has renamed elsewhere. Then any change in the group's order counts, apart from
+// the places that the edit `cleared` of doubt.
+pub fn shuffled_titles(
+  made: [Change],
+  before: Outline,
+  after: Outline,
+  cleared: Set<Span>,
+) -> Set<Subject> {
   claim result.is_empty() or any change in made { change.applies_to(after) }
 
   renames = made.filter(change => not change.is_value())
@@ -17,15 +24,21 @@ pub fn shuffled_titles(made: [Change], before: Outline, after: Outline) -> Set<S
   neighbors = neighbors_by_title(renames)
   for rename in reused {
     if seen.has(rename.from) { continue }
-    group = group_of(rename.from, neighbors)
+    group = group_of([rename.from], neighbors)
     seen.add_all(group)
-    order = in_page_order(group, before)
-    if order.any(title => title != order[0]) and order != in_page_order(group, after) {
+    order = in_page_order(group, before, Set())
+    if order.any(title => title != order[0]) and order != in_page_order(group, after, cleared) {
       shuffled.add_all(group)
     }
   }
 
   shuffled
+}
+
+// Returns the titles that renames join to those of the chosen changes, which have to be in `made`.
+pub fn joined_titles(chosen: [Change], made: [Change]) -> Set<Subject> {
+  titles = chosen.filter(change => not change.is_value()).map(rename => copy rename.to)
+  group_of(titles, neighbors_by_title(made))
 }
 
 fn neighbors_by_title(renames: [Change]) -> Map<Subject, List<Subject>> {
@@ -38,8 +51,8 @@ fn neighbors_by_title(renames: [Change]) -> Map<Subject, List<Subject>> {
   neighbors
 }
 
-fn group_of(first: Subject, neighbors: Map<Subject, List<Subject>>) -> Set<Subject> {
-  var group = Set<Subject>(), to_visit: List<Subject> = [first]
+fn group_of(first: [Subject], neighbors: Map<Subject, List<Subject>>) -> Set<Subject> {
+  var group = Set<Subject>(), to_visit: List<Subject> = first
   while to_visit.pop() is some(title) {
     if group.add(title) { to_visit.extend(neighbors[title]) }
   }
@@ -48,10 +61,12 @@ fn group_of(first: Subject, neighbors: Map<Subject, List<Subject>>) -> Set<Subje
 }
 
 // Lists a title once for each place that it has.
-fn in_page_order(titles: Set<Subject>, page: Outline) -> List<Subject> {
+fn in_page_order(titles: Set<Subject>, page: Outline, except: Set<Span>) -> List<Subject> {
   var places = List<(Size, Subject)>()
   for title in titles {
-    for span in page.places_of(title) { places.push((span.start, title)) }
+    for span in page.places_of(title) {
+      if not except.has(span) { places.push((span.start, title)) }
+    }
   }
 
   places.sort_by_int(((start, _)) => start)

@@ -59,6 +59,12 @@ overwritten = aim_at("Armory", range(20), "damage", "7")
 check("a new stat on a full page", overwritten + everywhere + aim_at("Armory", range(20), "damage", "9"), "applied", 20)
 assert wiki.text_of("Armory") == arsenal(33_000, dict.fromkeys(range(20), 9)).replace("}}", "|speed=1}}")
 
+wiki.write("Forge", arsenal(33_000, {}))
+by_new_tier = [wiki.set_value("Forge", "tier", "2"), wiki.set_value("Forge", "damage", "9", where={"tier": "2"})]
+check("a full page that's picked by a new tier", by_new_tier, "applied")
+wiki.write("Forge", arsenal(33_000, {}))
+check("and its rollback", [wiki.set_value("Forge", "damage", "9", where={"id": "32999"})], "refused")
+
 wiki.write("Nest", "{{Item|x=" * 100_000 + "}}" * 100_000)
 check("a new stat in deep nesting", [wiki.set_value("Nest", "speed", "1", add=True)], "applied")
 wiki.write("Nest", wiki.text_of("Nest").replace("|speed=1", "", 1))
@@ -69,6 +75,9 @@ wiki.write("Table", f"[[Item 0]]{cells}")
 check("a full page of doubtful places", [wiki.rename("Table", f"Item {n}", f"Thing {n}") for n in range(1, 10)], "refused")
 check("one sure place among them", [wiki.rename("Table", "Item 0", "Thing 0")], "applied")
 assert wiki.text_of("Table") == f"[[Thing 0]]{cells}" and wiki.command("report", "queue")[-1]["left"] == 9000
+wiki.write("Table", wiki.text_of("Table").replace("\n  ", "\n").replace("td>", "th>"))
+check("all of them cleared up", [wiki.rename("Table", "Item 0", "Thing 0")], "applied")
+assert wiki.text_of("Table").count("[[Thing 0]]") == 9001
 
 # A vandal's page mustn't hold up the queue.
 brackets = [("{{a|", "}}"), ("{{a", "}}"), ("{{a|b", "=}}"), ("[[a", "]]"), ("[[a#", "]]"), ("{", "}"), ("{{", "")]
