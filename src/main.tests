@@ -1329,6 +1329,39 @@ test "rules that set different rows don't fight" {
   })
 }
 
+const tiered_rows = """
+  \{\{Item|id=1|kind=axe|tier=2|damage=1}}
+  \{\{Item|id=2|kind=axe|tier=1|damage=1}}
+  \{\{Item|id=3|kind=bow|tier=1|damage=1}}
+  """
+
+fn axes_and_exception() -> List<Text> {
+  [aim("5", `"where":{"kind":"axe"}`, bot: "A"), aim("9", first_row, bot: "A")]
+}
+
+test "rules that each set a default and an exception are suspended at the fifth save" {
+  with_queue(() => {
+    Peers.write("List", tiered_rows)
+    rival = [aim("6", `"where":{"tier":"1"}`, bot: "B"), aim("8", `"where":{"id":"3"}`, bot: "B")]
+    for turn in 0..5 {
+      Peers.answers_to_lose = turn % 2
+      _ = work_on(if turn % 2 == 0 { axes_and_exception() } else { rival })
+      expect run_command("suspended q").stdout.lines().size == if turn < 4 { 0 } else { 2 }
+    }
+
+    expect work_on(rival) == ":refused :refused" and Peers.bot_edits("List") == 5
+  })
+}
+
+test "a rule's exception to its own default is no fight" {
+  with_queue(() => {
+    Peers.write("List", tiered_rows)
+    for _ in 0..12 { expect not work_on(axes_and_exception()).contains("refused") }
+    expect run_command("suspended q").stdout == ""
+    expect Peers.text("List").lines().map(row => copy row.last_bytes(4)) == ["=9}}", "=5}}", "=1}}"]
+  })
+}
+
 // ## Tags in a call
 
 const breaks_markup = `"refused","reason":"the new text would break the markup around it"`
