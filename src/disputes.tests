@@ -123,3 +123,80 @@ test "a rule that hands rows to another doesn't undo its work" {
 
   expect world.suspended() == ""
 }
+
+// ## Rules that send several requests
+
+type Rows = all | axes | first_tier | one(Id)
+type Id = Int where 0 <= it <= 2
+type Damage = Int where 1 <= it <= 3
+type Program = List<(Rows, Damage)> where it.size <= 4
+
+fn three_rows() -> World {
+  rows = `{{T|0|id=0|kind=axe|tier=2}} {{T|0|id=1|kind=axe|tier=1}} {{T|0|id=2|kind=bow|tier=1}}`
+  World { texts: Map.of_pairs([("P", rows)]) }
+}
+
+fn World.run(edit self, bot: Str, program: [(Rows, Damage)]) {
+  for (rows, damage) in program {
+    @play(bot, match rows {
+      :all => set("{damage}")
+      :axes => set_where("kind", "axe", "{damage}")
+      :first_tier => set_where("tier", "1", "{damage}")
+      :one(id) => set_where("id", "{id}", "{damage}")
+    })
+  }
+}
+
+// Returns the damage that a program leaves in a row, if it picks that row at all.
+fn wish_of(program: [(Rows, Damage)], id: Int) -> Damage? {
+  program.last_where(((rows, _)) => match rows {
+    :all => true
+    :axes => id < 2
+    :first_tier => id > 0
+    :one(picked) => id == picked
+  })?.1
+}
+
+test "rules that disagree on a row are suspended by the fifth turn, and those that share none never" (
+  programs: [Program; 2],
+) {
+  shared_rows = [0, 1, 2].filter(id => programs.all(program => wish_of(program, id) is not none))
+  var world = three_rows()
+  for turn in 0..5 { world.run(["Ann", "Bo"][turn % 2], programs[turn % 2]) }
+  if shared_rows.any(id => wish_of(programs[0], id) != wish_of(programs[1], id)) {
+    expect world.suspended() == "Ann Bo"
+  } else if shared_rows.is_empty() {
+    for turn in 5..12 { world.run(["Ann", "Bo"][turn % 2], programs[turn % 2]) }
+    expect world.suspended() == ""
+  }
+}
+
+test "renames fight too, though each rule puts the old title back in one place" {
+  var world = World { texts: Map.of_pairs([("P", `[[A]] {{T|0}} {{U|0}}`)]) }
+  for _ in 0..3 {
+    for change in [set("[[A]]"), rename_link("A", "B"), set("[[A]]")] { world.play("Ann", change) }
+    for change in [rename_link("B", "A"), set_value("U", "1", "[[B]]")] { world.play("Bo", change) }
+  }
+
+  expect world.suspended() == "Ann Bo"
+}
+
+test "a default that only goes over its own exception again is no redo" {
+  var world = three_rows()
+  for round in 0..10 {
+    world.run("Ann", [(:axes, 1), (:one(0), 2)])
+
+    // Bo moves a row out of Ann's reach and back, or has a change taken back by a person.
+    if each(true, false) {
+      for kind in ["bow", "axe"] {
+        world.play("Bo", set_value("T", "kind", kind).only_where([("id", "1")]))
+      }
+    } else {
+      before = copy world.texts["P"]
+      world.play("Bo", set_where("id", "1", "{10 + round}"))
+      world.texts["P"] = before
+    }
+  }
+
+  expect world.suspended() == ""
+}
