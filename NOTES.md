@@ -88,5 +88,6 @@
 - Requests for the same call fight however they pick it, even if a rule picks it another way each time. Those for different calls don't, and giving another rule's `where` one more call to pick undoes nothing.
 - A fight follows the wiki's page, however its title is spelled, and after it's moved. But spellings that only the wiki knows to be the same, such as "Guide:axe" and "Guide:Axe", may get separate edits.
 - Both rules in a fight are suspended, on all pages. Their requests are refused, and have to be sent again after `resume`, which lifts one rule at a time.
-- A change that its own rule undid is forgotten, so making it again isn't a redo. Changes that cancel out within an edit count, and so do those in an edit that the wiki refuses.
+- A change that its own rule undid is forgotten, so making it again isn't a redo. But if some of its result is left, the rule has only made an exception. Another rule can still undo the rest, and making it again is then a redo if more places need it than the exceptions account for.
+- Changes that cancel out within an edit count, and so do those in an edit that the wiki refuses.
 - Redos don't expire, so two rules that switch a value back and forth on purpose get suspended too. Give both jobs one rule name to avoid that.

@@ -12,8 +12,9 @@ pub table Wish | ask: Ask {
   b_to_a       | :rename(:b, :a)
 }
 
-// A change that was made, and whose change last undid it.
-data Made { bot: Bot, wish: Wish, undone_by: Bot? = none }
+// A change that was made, whose change last undid it, and in how many places its own bot has made
+// an exception to it.
+data Made { bot: Bot, wish: Wish, undone_by: Bot? = none, exceptions: Int = 0 }
 
 pub type Fights {
   pub readonly sheet: Sheet,
@@ -24,24 +25,39 @@ pub type Fights {
 
 pub fn Fights.new(sheet: Sheet) -> Fights { Fights { sheet } }
 
-fn is_needed(wish: Wish, sheet: Sheet) -> Bool { sheet.after([wish.ask]) != sheet }
+// Counts the links that a wish would change.
+fn needs(wish: Wish, sheet: Sheet) -> Int {
+  after = sheet.after([wish.ask])
+  [0, 1, 2].count(at => after.links[at] != sheet.links[at])
+}
 
 // Returns false if the request has to be refused.
 pub fn Fights.play(edit self, bot: Bot, wish: Wish) -> Bool {
   if @suspended.has(bot) { return false }
-  if not is_needed(wish, @sheet) { return true }
+  if needs(wish, @sheet) == 0 { return true }
 
-  last_time = @made.last_where(each => each.bot == bot and each.wish == wish)?.undone_by
-  if last_time is some(rival) and not @suspended.has(rival) { @redo(bot, rival) }
+  if @made.find_where(each => each.bot == bot and each.wish == wish) is some(at) {
+    last_time = @made.remove(at)
+    if last_time.undone_by is some(rival)
+        and not @suspended.has(rival)
+        and needs(wish, @sheet) > last_time.exceptions {
+      @redo(bot, rival)
+    }
+  }
 
   after = @sheet.after([wish.ask])
   for edit earlier in @made {
-    if is_needed(earlier.wish, after) and not is_needed(earlier.wish, @sheet) {
+    (had, now) = (needs(earlier.wish, @sheet), needs(earlier.wish, after))
+    if now < earlier.exceptions and now <= had { earlier.exceptions = now }
+    if had > earlier.exceptions or now <= had { continue }
+    if earlier.bot == bot and after.results_of(earlier.wish.ask) > 0 {
+      earlier.exceptions = now
+    } else {
       earlier.undone_by = bot
     }
   }
 
-  // A rule that undoes its own change has given that one up.
+  // A rule that undoes all of its own change has given that one up.
   @made.retain(each => each.undone_by != each.bot)
   @made.push(Made { bot, wish })
   @sheet = after

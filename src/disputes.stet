@@ -9,8 +9,23 @@ const max_redos = 3
 pub data Move { rule: Rule, change: Change }
 
 // A move that was made on a page, and the earlier ones there that it undid. `remade` is an earlier
-// one of its rule that it makes again, though it picks the calls in another way.
-pub data Step { move: Move, undone: List<Move>, remade: Move? = none }
+// one of its rule that it makes again, though it picks the calls in another way. `excepted` has the
+// exceptions that it made or shrank. If it `only_lifts_exceptions`, no other rule's
+// work was in its way.
+pub data Step {
+  move: Move,
+  undone: List<Move>,
+  remade: Move? = none,
+  excepted: List<Exception> = [],
+  only_lifts_exceptions: Bool = false,
+}
+
+// A move's own rule has left this many places needing it.
+pub data Exception { move: Move, places: Size }
+
+// What has happened to a move since it was last made. It's whole while no more places need it than
+// its own rule has `excepted`.
+data Standing { undoer: Rule? = none, excepted: Size = 0 }
 
 // A page goes by its id, since it can have several titles. Older journals only give a title.
 pub type PageKey = id(Int) | title(Text)
@@ -19,8 +34,7 @@ pub type Disputes {
   // Each suspended rule, with the one that it was fighting.
   pub readonly suspended: Map<Rule, Rule> = Map(),
   redos: Map<(Rule, Rule), Int> = Map(),
-  // The moves on each page, with the rule that has undone each one, if any has.
-  moves: Map<PageKey, Map<Move, Rule?>> = Map(),
+  moves: Map<PageKey, Map<Move, Standing>> = Map(),
 }
   // A pair of rules has one count, whichever of them redoes a change, and it never gets to three.
   claim every (first, second), count in @redos {
@@ -40,18 +54,23 @@ spec fn Disputes.redos_between(self, a: Rule, b: Rule) -> Int {
   @redos.get((a, b)) else @redos.get((b, a)) else 0
 }
 
+fn Disputes.standing_of(self, page: PageKey, move: Move) -> read Standing? {
+  (try @moves.get(page)).get(move)
+}
+
 spec fn Disputes.has_move(self, page: PageKey, move: Move) -> Bool {
-  @moves.get(page) is some(moves) and moves.has(move)
+  @standing_of(page, move) is not none
 }
 
 // The rule that has undone a move since it was last made, if any has.
 spec fn Disputes.undoer_of(self, page: PageKey, move: Move) -> Rule? {
-  try (try @moves.get(page)).get(move)
+  (try @standing_of(page, move)).undoer
 }
 
 // The rule whose undoing this step answers, if it's a redo.
 spec fn Disputes.rival_in(self, page: PageKey, step: Step) -> Rule? {
-  @undoer_of(page, step.move) else @undoer_of(page, try step.remade)
+  own = if step.only_lifts_exceptions { none } else { @undoer_of(page, step.move) }
+  own else @undoer_of(page, try step.remade)
 }
 
 // Returns a copy that's enough for planning one page's edit.
@@ -69,14 +88,8 @@ pub fn Disputes.for_page(self, title: Str, id: Int) -> Disputes {
 // The page has the moves that it had, and any others that were known by this title.
 spec fn Disputes.has_joined(self, before: Disputes, title: Str, id: Int) -> Bool {
   every move: Move {
-    @has_move(:id(id), move)
-        == (before.has_move(:id(id), move) or before.has_move(:title(title), move))
-      and @undoer_of(:id(id), move)
-        == if before.has_move(:id(id), move) {
-          before.undoer_of(:id(id), move)
-        } else {
-          before.undoer_of(:title(title), move)
-        }
+    @standing_of(:id(id), move)
+      == (before.standing_of(:id(id), move) else before.standing_of(:title(title), move))
   }
 }
 
@@ -88,7 +101,7 @@ pub fn Disputes.identify(edit self, title: Str, id: Int) {
   var moves = @moves.swap_remove(:title(title)) else return
   spec older = moves
   if @moves.get(:id(id)) is some(newer) {
-    for move, undoer in newer {
+    for move, standing in newer {
       invariant every other: Move {
         moves.get(other)
           == if newer.has(other) and not _rest.has(other) {
@@ -98,7 +111,7 @@ pub fn Disputes.identify(edit self, title: Str, id: Int) {
           }
       }
 
-      moves[move] = undoer
+      moves[move] = standing
     }
   }
 
@@ -114,60 +127,99 @@ pub fn Disputes.step_for(
   before: Outline,
   after: Outline,
 ) -> Step {
-  // A step undoes the earlier moves on its page that it leaves to be made again, and no others.
-  // One with an aim also has to lose a value, so it isn't undone by gaining a call to pick.
+  // A step undoes the earlier moves on its page that were whole and that it leaves to be made in
+  // more places, and no others. But one of its own rule that still has a result only gets an
+  // exception.
   claim result.move.rule == request.rule and result.move.change == request.change
   claim every move: Move {
     result.undone.has(move)
-      == (@has_move(page, move)
-        and move.change.applies_to(after)
-        and not move.change.applies_to(before)
-        and (move.change.aim is none
-          or move.change.fulfilled(after) < move.change.fulfilled(before)))
+      == (@is_set_back(page, move, before, after)
+        and (move.rule != request.rule or move.change.fulfilled(after) == 0))
   }
+
+  claim every move: Move {
+    if @is_set_back(page, move, before, after) and not result.undone.has(move) {
+      result.excepted.has(Exception { move, places: move.change.pending(after).size })
+    }
+  }
+
+  claim result.only_lifts_exceptions
+    == (@standing_of(page, result.move) is some(standing)
+      and request.change.pending(before).size <= standing.excepted)
 
   // It remakes a move if its rule had set the same value, another undid that, and now it's whole
   // again.
   claim if result.remade is some(move) {
-    @undoer_of(page, move) is not none and result.move.remakes(move, before, after)
+    @standing_of(page, move) is some(standing)
+      and result.move.remakes(move, standing, before, after)
   } else {
     every move: Move {
-      @undoer_of(page, move) is none or not result.move.remakes(move, before, after)
+      not (@standing_of(page, move) is some(standing)
+        and result.move.remakes(move, standing, before, after))
     }
   }
 
   own = Move { rule: request.rule, change: request.change }
-  var undone = List<Move>(), remade: Move? = none
-  if @moves.get(page) is some(moves) {
-    for move, _ in moves {
-      if is_undone(move.change, before, after) { undone.push(move) }
-    }
+  moves = @moves.get(page) else return Step { move: own, undone: [] }
+  var undone = List<Move>(), excepted = List<Exception>()
+  for move, standing in moves {
+    change = move.change
+    is_set_back = standing.is_set_back(change, before, after)
 
-    remade = moves
-      .filter_map((move, undoer) => if undoer is not none and own.remakes(move, before, after) {
-        copy move
-      } else {
-        none
-      })
-      .first()
+    // An exception also shrinks, if the move's result is put back there.
+    has_shrunk = standing.excepted > 0 and change.pending(after).size < standing.excepted
+    if is_set_back and (move.rule != own.rule or change.fulfilled(after) == 0) {
+      undone.push(move)
+    } else if is_set_back or has_shrunk {
+      excepted.push(Exception { move, places: change.pending(after).size })
+    }
   }
 
-  Step { move: own, undone, remade }
+  remade = copy moves
+    .filter_map((move, standing) => if own.remakes(move, standing, before, after) {
+      copy move
+    } else {
+      none
+    })
+    .first()
+  only_lifts_exceptions = moves.get(own) is some(standing) and standing.is_whole(own.change, before)
+  Step { move: own, undone, remade, excepted, only_lifts_exceptions }
 }
 
-fn is_undone(change: Change, before: Outline, after: Outline) -> Bool {
-  change.is_needed(after)
-    and not change.is_needed(before)
+// One with an aim also has to lose a value, so it isn't undone by gaining a call to pick.
+spec fn Disputes.is_set_back(
+  self,
+  page: PageKey,
+  move: Move,
+  before: Outline,
+  after: Outline,
+) -> Bool {
+  change = move.change
+  @standing_of(page, move) is some(standing)
+    and change.pending(before).size <= standing.excepted
+    and change.pending(before).size < change.pending(after).size
     and (change.aim is none or change.fulfilled(after) < change.fulfilled(before))
 }
 
-fn Move.remakes(self, earlier: Move, before: Outline, after: Outline) -> Bool {
-  @rule == earlier.rule
+fn Standing.is_whole(self, change: Change, page: Outline) -> Bool {
+  change.pending(page).size <= @excepted
+}
+
+fn Standing.is_set_back(self, change: Change, before: Outline, after: Outline) -> Bool {
+  change.is_needed(after)
+    and @is_whole(change, before)
+    and change.pending(before).size < change.pending(after).size
+    and (change.aim is none or change.fulfilled(after) < change.fulfilled(before))
+}
+
+fn Move.remakes(self, earlier: Move, standing: Standing, before: Outline, after: Outline) -> Bool {
+  standing.undoer is not none
+    and @rule == earlier.rule
     and @change.aim != earlier.change.aim
     and @change.to == earlier.change.to
     and @change.text == earlier.change.text
-    and earlier.change.is_needed(before)
-    and not earlier.change.is_needed(after)
+    and not standing.is_whole(earlier.change, before)
+    and standing.is_whole(earlier.change, after)
 }
 
 pub fn Disputes.record(edit self, page: PageKey, step: Step) {
@@ -185,7 +237,7 @@ pub fn Disputes.record(edit self, page: PageKey, step: Step) {
     @undoer_of(page, move) == if move.rule == step.move.rule { none } else { some(step.move.rule) }
   }
 
-  // Every other move is left as it was.
+  // Every other move is left as it was, but for the size of an exception.
   claim every key: PageKey {
     every move: Move {
       if key != page or not (move == step.move or step.undone.has(move)) {
@@ -196,16 +248,24 @@ pub fn Disputes.record(edit self, page: PageKey, step: Step) {
   }
 
   rule = step.move.rule
-  if @moves.get(page)?.get(step.move) is some(some(rival)) {
+  if not step.only_lifts_exceptions and @standing_of(page, step.move)?.undoer is some(rival) {
     @count_redo(rule, rival)
-  } else if step.remade is some(earlier) and @moves.get(page)?.get(earlier) is some(some(rival)) {
+  } else if step.remade is some(earlier) and @standing_of(page, earlier)?.undoer is some(rival) {
     @count_redo(rule, rival)
   }
 
   edit moves = @moves.get_or_insert(page, Map())
-  moves[step.move] = none
+  moves[step.move] = Standing {}
+  for exception in step.excepted {
+    if edit moves.get(exception.move) is some(standing) { standing.excepted = exception.places }
+  }
+
   for move in step.undone {
-    if move.rule == rule { moves.swap_remove(move) } else { moves[move] = rule }
+    if move.rule == rule {
+      moves.swap_remove(move)
+    } else {
+      moves.get_or_insert(move, Standing {}).undoer = rule
+    }
   }
 }
 

@@ -171,6 +171,13 @@ test "rules that disagree on a row are suspended by the fifth turn, and those th
   }
 }
 
+test "an exception that its rule takes back doesn't excuse a later redo" {
+  var world = three_rows()
+  programs: [Program] = [[(:all, 2), (:axes, 1)], [(:first_tier, 1), (:axes, 2), (:axes, 1)]]
+  for turn in 0..5 { world.run(["Ann", "Bo"][turn % 2], programs[turn % 2]) }
+  expect world.suspended() == "Ann Bo"
+}
+
 test "renames fight too, though each rule puts the old title back in one place" {
   var world = World { texts: Map.of_pairs([("P", `[[A]] {{T|0}} {{U|0}}`)]) }
   for _ in 0..3 {
