@@ -218,21 +218,33 @@ fn Change.picks_since(self, start: Outline, page: Outline) -> List<Size> {
     + start.ids_of(template, @picks(start)).filter_map(id => page.position_of(template, id))
 }
 
+pub fn Change.pending_spans(self, page: Outline) -> Set<Span> {
+  claim every span: Span {
+    result.has(span) == any slot in @pending(page) { slot.span == span }
+  }
+
+  Set.of(@pending(page).map(slot => slot.span))
+}
+
 // Says whether this would write the other change's value in a call that the other picks, or did at
-// the start of the edit.
-pub fn Change.repeats(self, other: Change, start: Outline, page: Outline) -> Bool {
+// the start of the edit. `pending` is passed in, since there can be thousands of others.
+pub fn Change.repeats(
+  self,
+  pending: Set<Span>,
+  other: Change,
+  start: Outline,
+  page: Outline,
+) -> Bool {
   claim result
-    == (@is_value() and @to == other.to and @text == other.text and any slot in @pending(page) {
+    == (@is_value() and @to == other.to and @text == other.text and any span in pending {
       other.aim is none or any theirs in other.slots_in(page, other.picks_since(start, page)) {
-        theirs.span == slot.span
+        theirs.span == span
       }
     })
 
   if not @is_value() or @to != other.to or @text != other.text { return false }
-  pending = @pending(page)
   if other.aim is none { return not pending.is_empty() }
-  theirs = Set.of(other.slots_in(page, other.picks_since(start, page)).map(slot => slot.span))
-  pending.any(slot => theirs.has(slot.span))
+  other.slots_in(page, other.picks_since(start, page)).any(slot => pending.has(slot.span))
 }
 
 // Counts the places that have what this change asks for.

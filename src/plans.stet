@@ -67,7 +67,9 @@ spec fn adds_nothing_reverted(reverts: [Revert], before: Outline, after: Outline
 spec fn would_redo(change: Change, start: Outline, page: Outline, reverts: [Revert]) -> Bool {
   page_after(change, page) is some(after)
     and (was_reverted(change, reverts)
-      or (any revert in reverts { revert.is_repeated_by(change, start, page) })
+      or (any revert in reverts {
+        revert.is_repeated_by(change, change.pending_spans(page), start, page)
+      })
       or not adds_nothing_reverted(reverts, page, after))
 }
 
@@ -358,7 +360,9 @@ fn first_barring(
   before: Outline,
   after: Outline,
 ) -> read Revert? {
-  if reverts.first_where(revert => revert.is_repeated_by(change, start, before)) is some(revert) {
+  pending = change.pending_spans(before)
+  if reverts.first_where(revert => revert.is_repeated_by(change, pending, start, before))
+      is some(revert) {
     return revert
   }
 

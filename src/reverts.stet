@@ -18,8 +18,14 @@ pub fn Revert.bars_outright(self, change: Change) -> Bool {
 
 // Says whether a change would write the reverted value in a call that the revert holds for. `start`
 // is the page before the edit's earlier changes, which can't free a call.
-pub fn Revert.is_repeated_by(self, change: Change, start: Outline, page: Outline) -> Bool {
-  change.repeats(@change, start, page)
+pub fn Revert.is_repeated_by(
+  self,
+  change: Change,
+  pending: Set<Span>,
+  start: Outline,
+  page: Outline,
+) -> Bool {
+  change.repeats(pending, @change, start, page)
     and (not @only_bars_adding or change.pending(page).any(slot => slot.is_gap()))
 }
 

@@ -60,10 +60,11 @@ check("a new stat on a full page", overwritten + everywhere + aim_at("Armory", r
 assert wiki.text_of("Armory") == arsenal(33_000, dict.fromkeys(range(20), 9)).replace("}}", "|speed=1}}")
 
 wiki.write("Forge", arsenal(33_000, {}))
-by_new_tier = [wiki.set_value("Forge", "tier", "2"), wiki.set_value("Forge", "damage", "9", where={"tier": "2"})]
-check("a full page that's picked by a new tier", by_new_tier, "applied")
+odd_rows = [wiki.set_value("Forge", "damage", "9", where={"tier": "1"}), wiki.set_value("Forge", "tier", "2")]
+check("half a full page, picked by a tier that then changes", odd_rows, "applied")
 wiki.write("Forge", arsenal(33_000, {}))
 check("and its rollback", [wiki.set_value("Forge", "damage", "9", where={"id": "32999"})], "refused")
+check("and the other half", [wiki.set_value("Forge", "damage", "9", where={"tier": "0"})], "applied")
 
 wiki.write("Nest", "{{Item|x=" * 100_000 + "}}" * 100_000)
 check("a new stat in deep nesting", [wiki.set_value("Nest", "speed", "1", add=True)], "applied")
