@@ -1,5 +1,7 @@
 # Reviews
 
+Fixed since: the first review's bugs 1 and 2, and the second's bugs 2 and 4. So are two of the second's gaps: a value that cuts an unknown tag in two, and a `<code>` that's left open and then closed. The other bugs and gaps are open.
+
 ## 2027-01-09, of 1a417ea
 I ran the built program against a stand-in wiki, and not a real MediaWiki. I tried about 60 odd pages, odd and huge input lines, long lists, 60 rounds of updates to one page, failed, late and merged saves, a lagging wiki, restarts and three withdrawals at once while busy, and journals that were cut, replaced or linked. On 7,500 random pages, with withdrawn requests among the others, each edit matched a separate model. I then rolled back each edit and sent its requests again.
 

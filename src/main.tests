@@ -169,6 +169,30 @@ test "only set_value takes where, expect and add, and each has to be well formed
   })
 }
 
+test "values with tags, defaults and exceptions all wait, and suspend nothing until they're judged" {
+  with_queue(() => {
+    notes = [
+      set_damage("1", "Axe", "<includeonly>x"),
+      set_damage("2", "Axe", "5<noinclude>x</noinclude>"),
+      with_fields(set_in_item("3", "Axe", "video", "<youtube>abc</youtube>"), add),
+    ].map(line => from_rule("notes", line))
+    rivals = [
+      from_rule("A", with_fields(set_damage("4", "Weapons", "5"), `"where":{"kind":"axe"}`)),
+      from_rule("A", with_fields(set_damage("5", "Weapons", "9"), `"where":{"id":"1"}`)),
+      from_rule("B", with_fields(set_damage("6", "Weapons", "6"), `"where":{"tier":"1"}`)),
+      from_rule("B", with_fields(set_damage("7", "Weapons", "8"), `"where":{"id":"3"}`)),
+    ]
+    for lines in [notes[..], rivals[..]] {
+      expect run_command("submit q", input: lines.join(""))
+        == CommandResult { exit_code: 0, stdout: reports_of(lines, `"waiting"`) }
+    }
+
+    expect run_command("suspended q") == CommandResult { exit_code: 0 }
+    expect run_command("report q")
+      == CommandResult { exit_code: 0, stdout: reports_of(notes + rivals, `"waiting"`) }
+  })
+}
+
 test "a bot can keep its pipe open" {
   with_queue(() => {
     bot = start_command("submit q")
