@@ -72,7 +72,7 @@
 ### Reverts and suspensions
 - A revert is any edit that brings back something that one of the queue's changes on that page would replace. Adding a fresh link to the old title counts. Once the queue has given one link the title that it took from another, as in a swap, removing or reordering links to those titles counts too.
 - A place that an edit only takes out of doubt isn't brought back. It's told from a fresh one by comparing the words of the two revisions, so a doubtful place that's moved can count as fresh. Clearing one up does count if the edit also takes away that change's result.
-- Undoing a change is a revert even if the place ends up doubtful, so long as more places need the change and fewer have its result. So a whole swap that's undone in doubtful places isn't noticed.
+- Undoing a change is a revert even if the place ends up doubtful, so long as more places need the change and fewer have its result, or swapped titles are reordered. But losing a doubtful parameter that has another value isn't taking one out, since it may just have been quoted.
 - A new row counts as a revert of a request that picks it and would write in it. So once a stat has been added with no `where`, a person's new row without it bars that value on the page. So does giving a row with another value the tier that a `where` picks.
 - Taking out a parameter is an ordinary revert of the values that were set there with `where` or `add`. A value that was set with neither is only barred from being added, so that old queues answer as before. That too becomes an ordinary revert once `add` is used there for another value of the parameter.
 - One correction of a value bars every other value that the queue has ever set there.

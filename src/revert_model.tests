@@ -152,7 +152,12 @@ fn is_shuffled(ask: Ask, made: [Ask], before: Sheet, after: Sheet) -> Bool {
   )
   was = before.links.map(link => link.title).filter(title => group.has(title))
   now = after.links.map(link => link.title).filter(title => group.has(title))
-  is_reused = made.any(other => other is :rename(from, _) and was.has(from) and now.has(from))
+  is_reused = made.any(
+    other => other is :rename(from, _)
+      and was.has(from)
+      and now.has(from)
+      and made.any(writer => writer is :rename(_, title) | :set_damage(title) and title == from)
+  )
   ask is :rename(_, _) and is_reused and Set.of(was).size > 1 and was != now
 }
 

@@ -234,7 +234,8 @@ fn Watch.undone_amid_doubt(
         and change.results(before, false).any(place => cleared.rewrote(place))),
   )
 
-  in_doubt + disguised
+  shuffled = shuffles.shuffled_in_doubt(earlier, before, after)
+  in_doubt + disguised + earlier.filter(change => shuffled.has(change.from))
 }
 
 // A change that's needed in more places is undone if it has also lost a result, or a rename that

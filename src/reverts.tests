@@ -632,3 +632,16 @@ test "a tag that's left open and then closed reverts nothing, but a rollback und
   expect reverts_after("[[A]]", renames + [:person("<code>[[A]]"), :person("[[A]]")]) == "B@4 C@4"
   expect reverts_after("[[A]]", renames + [:person("[[C]]\n [[A]]"), :person("[[C]]\n[[A]]")]) == ""
 }
+
+test "once a link is cleared up, the page can be edited as usual until the rename is sent again" {
+  edited = each("[[B]] [[B]] [[A]]", "[[A]] [[A]]", "[[A]] [[B]] [[A]]", "[[B]] [[A]] [[A]] [[B]]")
+  edits: [Edit] = [:queue(a_to_b(), "[[B]]\n [[A]] [[A]]"), :person("[[B]]\n[[A]] [[A]]")]
+  expect reverts_after("[[A]]\n [[A]] [[A]]", edits + [:person(edited)]) == ""
+}
+
+test "a swap that's undone under an open tag stays undone once that's closed" {
+  var queue = Queue { history: ["[[A]] [[B]]"] }
+  _ = queue.work_on(changes_for(:swap))
+  queue.history.extend(["<code>[[A]] [[B]]", "<code></code>[[A]] [[B]]"])
+  expect not queue.work_on(changes_for(:swap)).needs_save()
+}

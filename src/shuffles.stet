@@ -6,7 +6,7 @@ import ./spans { Span }
 
 // Returns the titles that an edit may have put back where the queue had renamed them. That takes
 // a group of titles that the renames join, of which the page has several, and among them one that
-// the queue has renamed elsewhere. Then any change in the group's order counts, apart from
+// the queue has both renamed and written. Then any change in the group's order counts, apart from
 // the places that the edit `cleared` of doubt.
 pub fn shuffled_titles(
   made: [Change],
@@ -16,23 +16,62 @@ pub fn shuffled_titles(
 ) -> Set<Subject> {
   claim result.is_empty() or any change in made { change.applies_to(after) }
 
-  renames = made.filter(change => not change.is_value())
-  reused = renames.filter(rename => rename.is_needed(before) and rename.is_needed(after))
-  var shuffled = Set<Subject>(), seen = Set<Subject>()
-  if reused.is_empty() { return shuffled }
+  needed = made.filter(
+    change => not change.is_value() and change.is_needed(before) and change.is_needed(after)
+  )
+  var shuffled = Set<Subject>()
+  if needed.is_empty() { return shuffled }
 
-  neighbors = neighbors_by_title(renames)
-  for rename in reused {
-    if seen.has(rename.from) { continue }
-    group = group_of([rename.from], neighbors)
-    seen.add_all(group)
-    order = in_page_order(group, before, Set())
-    if order.any(title => title != order[0]) and order != in_page_order(group, after, cleared) {
-      shuffled.add_all(group)
-    }
+  for group in groups_with_reuse(needed, made) {
+    had = in_page_order(group, title => copy before.places_of(title))
+    now = in_page_order(
+      group,
+      title => after.places_of(title).filter(span => not cleared.has(span)),
+    )
+    if had.any(title => title != had[0]) and had != now { shuffled.add_all(group) }
   }
 
   shuffled
+}
+
+// The same for an edit that leaves them in doubt. Clearing up doubt may add or remove places, so
+// only another order of just as many counts.
+pub fn shuffled_in_doubt(made: [Change], before: Outline, after: Outline) -> Set<Subject> {
+  needed = made.filter(change => not change.is_value() and change.left_in_doubt(after) > 0)
+  var shuffled = Set<Subject>()
+  if needed.is_empty() { return shuffled }
+
+  for group in groups_with_reuse(needed, made) {
+    had = in_page_order(group, title => before.places_of(title) + before.doubtful_places_of(title))
+    now = in_page_order(group, title => after.places_of(title) + after.doubtful_places_of(title))
+    if had != now and tally(had) == tally(now) { shuffled.add_all(group) }
+  }
+
+  shuffled
+}
+
+fn tally(titles: [Subject]) -> Map<Subject, Int> {
+  var counts = Map<Subject, Int>()
+  for title in titles { counts.increment(title) }
+  counts
+}
+
+// Returns the groups of the renames whose old titles the queue has written too. Any other is only
+// needed because of a place that was in doubt, or a revert that shows by itself.
+fn groups_with_reuse(needed: [Change], made: [Change]) -> List<Set<Subject>> {
+  written = Set.of(made.map(change => change.to))
+  values = made.filter(change => change.text.contains("[[")).map(change => Outline.of(change.text))
+  neighbors = neighbors_by_title(made)
+  var groups = List<Set<Subject>>(), seen = Set<Subject>()
+  for rename in needed {
+    if seen.has(rename.from) { continue }
+    if not (written.has(rename.from) or values.any(value => rename.is_needed(value))) { continue }
+    group = group_of([rename.from], neighbors)
+    seen.add_all(group)
+    groups.push(group)
+  }
+
+  groups
 }
 
 // Returns the titles that renames join to those of the chosen changes, which have to be in `made`.
@@ -61,12 +100,10 @@ fn group_of(first: [Subject], neighbors: Map<Subject, List<Subject>>) -> Set<Sub
 }
 
 // Lists a title once for each place that it has.
-fn in_page_order(titles: Set<Subject>, page: Outline, except: Set<Span>) -> List<Subject> {
+fn in_page_order(titles: Set<Subject>, places_of: fn(Subject) -> List<Span>) -> List<Subject> {
   var places = List<(Size, Subject)>()
   for title in titles {
-    for span in page.places_of(title) {
-      if not except.has(span) { places.push((span.start, title)) }
-    }
+    for span in places_of(title) { places.push((span.start, title)) }
   }
 
   places.sort_by_int(((start, _)) => start)
