@@ -260,7 +260,12 @@ pub fn Disputes.record(edit self, page: PageKey, step: Step) {
     if edit moves.get(exception.move) is some(standing) { standing.excepted = exception.places }
   }
 
-  for move in step.undone {
+  for at, move in step.undone {
+    // This spares the prover a long search.
+    invariant every done in step.undone[..at] {
+      if done.rule == rule { not moves.has(done) } else { moves.get(done)?.undoer == rule }
+    }
+
     if move.rule == rule {
       moves.swap_remove(move)
     } else {
