@@ -2,20 +2,15 @@
 
 ## Rules that must always hold
 1. My edit is never overwritten by a save that's based on older text.
-2. Everything outside the requested changes stays the same byte for byte, including quoted code.
-3. A change that I reverted is never applied to that page again.
-4. Every request gets exactly one outcome, applied, unnecessary or refused, and it's true, even after a crash or a lost reply.
+2. Everything outside the requested changes stays the same byte for byte, including a tag's content. So do quoted code and doubtful places, unless a value that holds them is replaced.
+3. A change that I reverted is never applied to that page again. A value that I reverted in a call is never written there again, whatever the queue itself did to pick that call in that edit.
+4. Every request gets exactly one outcome, applied, unnecessary or refused, and it's true, even after a crash or a lost reply. So a request is never called unnecessary for want of anything to change while a doubtful place still needs it.
 5. The requests that are waiting for a page go into one edit, and the wiki never gets more saves a minute than it allows.
 6. Rules that keep reversing each other are stopped until an operator resumes them.
-7. A request is never called unnecessary for want of anything to change while a doubtful place still needs it.
-8. Quoted code and doubtful places stay the same byte for byte, unless a value that holds them is replaced. So does a tag's content, apart from the requested changes.
-9. A request is refused as reverted only if a person reverted that result, and it would write it on this page at its turn.
-10. A request writes only in the calls that it picks, and with `expect`, only over that value.
-11. A value that I reverted in a call is never written there again, whatever the queue itself did to pick that call in that edit. That bars no call that the reverted request doesn't pick.
-12. A queue that's never given `where`, `expect` or `add` answers as it did before they existed, apart from fixes that are for every queue. Old journals still open, and keep their recorded reverts.
-13. A withdrawn request stays withdrawn, even after a restart, and never reaches the wiki.
-14. Withdrawing takes no other rule's request, and none that's submitted after the command has finished.
-15. An edit that only clears up doubt is never a revert.
+7. A request is refused as reverted only if a person reverted that result, and it would write it on this page at its turn. An edit that only clears up doubt is never a revert, and a value's revert bars no call that the reverted request doesn't pick.
+8. A request writes only in the calls that it picks, and with `expect`, only over that value.
+9. A withdrawn request stays withdrawn, even after a restart, and never reaches the wiki. Withdrawing takes no other rule's request, and none that's submitted after the command has finished.
+10. Old journals still open, and keep their recorded reverts.
 
 ## Other rules
 ### The wiki
@@ -67,14 +62,14 @@
 - Saves are evenly spaced, and failed ones count. The first waits for a full interval after the worker starts. A save counts when it's sent, even if the wiki gets to it much later.
 - A save that the wiki can merge isn't a conflict. A person's edit is kept, but if it wraps a passage in `<pre>` just as the queue saves, the change lands in their quoted code. Likewise `where` and `add` go by the text that was read, even if the merged edit renames the row or adds the parameter on another line.
 - An edit's summary lists its changes, each with any `where` and its rule, and ends with a mark that identifies it.
-- If a save gets no answer, its page waits until the mark shows up in the history, or for five minutes. Rules 3, 4 and 13 assume that the wiki doesn't act on a save later than that. Its changes are watched even if it's never found, so an edit in that time can count as a revert.
+- If a save gets no answer, its page waits until the mark shows up in the history, or for five minutes. Rules 3, 4 and 9 assume that the wiki doesn't act on a save later than that. Its changes are watched even if it's never found, so an edit in that time can count as a revert.
 
 ### Reverts and suspensions
 - A revert is any edit that brings back something that one of the queue's changes on that page would replace. Adding a fresh link to the old title counts. Once the queue has given one link the title that it took from another, as in a swap, removing or reordering links to those titles counts too.
 - A place that an edit only takes out of doubt isn't brought back. It's told from a fresh one by comparing the words of the two revisions, so a doubtful place that's moved can count as fresh. Clearing one up does count if the edit also takes away that change's result.
 - Undoing a change is a revert even if the place ends up doubtful, so long as more places need the change and fewer have its result, or swapped titles are reordered. But losing a doubtful parameter that has another value isn't taking one out, since it may just have been quoted.
 - A new row counts as a revert of a request that picks it and would write in it. So once a stat has been added with no `where`, a person's new row without it bars that value on the page. So does giving a row with another value the tier that a `where` picks.
-- Taking out a parameter is an ordinary revert of the values that were set there with `where` or `add`. A value that was set with neither is only barred from being added, so that old queues answer as before. That too becomes an ordinary revert once `add` is used there for another value of the parameter.
+- Taking out a parameter is an ordinary revert of the values that were set there with `where` or `add`. A value that was set with neither is only barred from being added. That too becomes an ordinary revert once `add` is used there for another value of the parameter.
 - One correction of a value bars every other value that the queue has ever set there.
 - A revert holds for that page, even after it's moved, and for every bot. It also bars any other request that would add what the change wrote, anywhere on the page: a link to that title, that category or that value. So a value can't bring back a reverted link, nor a rename a reverted value. Nothing lifts it, but a person can make the change by hand.
 - A value's revert holds only for the calls that its request picks, however a later request picks them, and `expect` makes no difference. It also bars a request that would make a call with that value one of them, as renaming a row can. Once the queue has set a parameter with `where` or `add`, putting another value in a picked call that had the queue's or none is a revert, even if the edit takes that value out of another call.
