@@ -82,6 +82,30 @@ test "a malformed line is refused, and the others wait" {
   })
 }
 
+test "titles are made canonical, and each line that makes no sense gets its reason" {
+  with_queue(() => {
+    lines: [Text] = [
+      `{"id":"1","bot":"Links","rule":"mines","page":"iron_sword","action":"rename_link","from":"Old mine","to":"Deep mine"}`,
+      "",
+      `{"id":"2","bot":"Links","rule":"mines","page":"Axe","action":"rename_link","from":"Old mine","to":"old_mine"}`,
+      `{"id":"3","bot":"Links","rule":"mines","page":"Axe","action":"rename_link","from":"Axe","to":"Image:Axe.png"}`,
+      `{"id":"4","bot":"Stats","rule":"tiers","page":"Axe","action":"set_value","template":"Item","parameter":"notes","value":"Checked. ~~~~"}`,
+      `{"id":"5","bot":"Links","rule":"mines","page":"Axe","action":"delete_page"}`,
+      `{"id":"1","bot":"Links","rule":"mines","page":"image: iron  sword.png","action":"move_category","from":"Tools","to":"Category:Weapons"}`,
+    ]
+    result = run_command("submit q", input: lines.join("\n") + "\n")
+    expect result.exit_code == 1
+    expect result.stdout.lines() == [
+      `{"id":"1","bot":"Links","rule":"mines","page":"Iron sword","outcome":"waiting"}`,
+      `{"line":3,"outcome":"refused","reason":"from and to are the same title"}`,
+      `{"line":4,"outcome":"refused","reason":"a link to a file or a category has to stay one, and other links can't become one"}`,
+      `{"line":5,"outcome":"refused","reason":"the wiki would rewrite a value that has ~~~ or subst: in it"}`,
+      `{"line":6,"outcome":"refused","reason":"action must be rename_link, move_category or set_value"}`,
+      `{"id":"1","bot":"Links","rule":"mines","page":"File:Iron sword.png","outcome":"waiting"}`,
+    ]
+  })
+}
+
 test "a title that's too long for the wiki is refused at once" {
   with_queue(() => {
     long = "L".repeat(each(256, 70_000))
@@ -332,6 +356,13 @@ test "saves keep to the wiki's pace, even across restarts" {
     times = Peers.save_times
     expect times.size == 9
     for i in 1..9 { expect 30s <= times[i] - times[i - 1] <= 35s }
+  })
+}
+
+test "a pace of no saves is a wrong option" {
+  with_queue(() => {
+    result = run_command("run q --saves-per-minute 0 --until-idle")
+    expect result.exit_code == 2 and result.stdout == ""
   })
 }
 
@@ -1823,5 +1854,55 @@ test "in any order of tasks, bots that submit during a run get one true report e
     expected = "00:applied 01:applied 10:applied 11:applied 20:applied 21:applied"
     expect outcomes(running.stdout()) == expected and reported() == expected
     for page in 0..3 { expect Peers.text("P{page}") == "[[B]] [[B]]" }
+  })
+}
+
+// ## Journals that a release wrote
+
+// It has a revert on Axe, a stand-in on Weapons, a fight on Pick and a request that's waiting.
+const three_pages: [u8] = embed "samples/three_pages.journal"
+
+test "a journal with a revert, a stand-in and a fight has the same reports" {
+  with_queue(() => {
+    write_file("q/wikiqueue.journal", three_pages)
+    result = run_command("report q")
+    expect result.exit_code == 0
+    expect result.stdout.lines() == [
+      `{"id":"1","bot":"Links","rule":"mines","page":"Axe","outcome":"applied","revision":4,"left":1}`,
+      `{"id":"2","bot":"Links","rule":"mines","page":"Axe","outcome":"refused","reason":"Pat reverted this change in revision 5"}`,
+      `{"id":"3","bot":"Stats","rule":"tiers","page":"Weapons","outcome":"unnecessary","reason":"a later request for this page undoes it"}`,
+      `{"id":"4","bot":"Stats","rule":"tiers","page":"Weapons","outcome":"applied","revision":6}`,
+      `{"id":"5","bot":"Stats","rule":"tiers","page":"Weapons","outcome":"applied","revision":6}`,
+      `{"id":"6","bot":"Ann","rule":"damage","page":"Pick","outcome":"applied","revision":7}`,
+      `{"id":"7","bot":"Bo","rule":"damage","page":"Pick","outcome":"applied","revision":8}`,
+      `{"id":"8","bot":"Ann","rule":"damage","page":"Pick","outcome":"applied","revision":9}`,
+      `{"id":"9","bot":"Bo","rule":"damage","page":"Pick","outcome":"applied","revision":10}`,
+      `{"id":"10","bot":"Ann","rule":"damage","page":"Pick","outcome":"applied","revision":11}`,
+      `{"id":"11","bot":"Bo","rule":"damage","page":"Pick","outcome":"refused","reason":"this rule is suspended, since it and Ann/damage kept reversing each other"}`,
+      `{"id":"12","bot":"Sorter","rule":"tools","page":"Axe","outcome":"waiting"}`,
+    ]
+  })
+}
+
+test "a rule that's suspended in such a journal can be resumed once, and its rival stays suspended" {
+  with_queue(() => {
+    write_file("q/wikiqueue.journal", three_pages)
+    expect run_command("resume q Bo damage") == CommandResult { exit_code: 0 }
+    listed = `{"bot":"Ann","rule":"damage","rival_bot":"Bo","rival_rule":"damage"}` + "\n"
+    expect run_command("suspended q") == CommandResult { exit_code: 0, stdout: listed }
+    again = run_command("resume q Bo damage")
+    expect again.exit_code == 1 and again.stdout == "" and again.stderr.contains("suspended")
+  })
+}
+
+test "a journal that's damaged before its last record has no report" {
+  with_queue(() => {
+    start = three_pages.utf8_lossy().lines()[..3].map(record => "{record}\n")
+    write_file(
+      "q/wikiqueue.journal",
+      start[0].replace("Old mine", "Odd mine") + start[1..].join(""),
+    )
+    result = run_command("report q")
+    expect result.exit_code == 3 and result.stdout == "" and result.stderr.contains("damaged")
   })
 }
