@@ -181,7 +181,7 @@ fn Later.erases(self, change: Change, place: Place) -> Bool {
 fn Later.final_title(self, title: Subject) -> Subject { @final_titles.get(title) else title }
 
 // The call around the value has no name, so no change is about it. It's there because an indented
-// line is quoted code only outside a call.
+// line is doubtful outside a call, and only layout inside one.
 fn Later.final_value(self, value: Str) -> Text {
   var call = Outline.of(`{{|` + value + "}}")
   for change in reverse @last_first {

@@ -10,7 +10,8 @@ import ./summaries
 import ./verdicts { Verdict }
 import ./wiki { Page, Trouble, Wiki }
 
-pub type Next = done | needs_save | in_doubt | try_later
+// A page is `unconfirmed` while it waits to learn the fate of a save that got no answer.
+pub type Next = done | needs_save | unconfirmed | try_later
 
 // Settles the requests that need no edit, so that they don't wait for a turn to save.
 pub fn check(journal: Journal, wiki: Wiki, title: Str) -> Next {
@@ -212,7 +213,7 @@ pub fn confirm(journal: Journal, wiki: Wiki, save: Save, may_give_up: Bool) -> N
     if revision.summary is some(summary) and summary.contains(save.mark) { found = revision.id }
   })
 
-  if found is none and not may_give_up { return :in_doubt }
+  if found is none and not may_give_up { return :unconfirmed }
   title = save.batch.page
   desk.commit(journal, if found is some(id) { :saved(title, id) } else { :given_up(title) })
   :done

@@ -509,7 +509,7 @@ test "a token that may not edit stops the worker, and a good one finishes the wo
     expect result.exit_code == 3 and result.stderr.contains("doesn't accept this account")
     expect reported() == ":waiting :waiting :waiting"
 
-    // No save is left in doubt, which would hold its page up for minutes.
+    // No save is left unconfirmed, which would hold its page up for minutes.
     Peers.may_edit = true
     expect start_command("run q --until-idle").wait_for_exit(1m) == 0
     expect reported() == ":applied :applied :applied"
@@ -756,7 +756,7 @@ test "a reverted edit isn't made again by a request that was unnecessary the fir
   })
 }
 
-test "a rename goes ahead if an earlier request took away the value that it would have redone" {
+test "a rename goes ahead if an earlier request took away the value that it would have restored" {
   with_queue(() => {
     original = `{{Item|drop=[[X]]}} [[X]]`
     Peers.write("Axe", original)
@@ -1790,7 +1790,7 @@ test "a save that arrives minutes late is applied once, and can be reverted" {
   })
 }
 
-test "a page in doubt gets no other save, even under a new title, while other pages do" {
+test "a page with an unconfirmed save gets no other, even under a new title, while other pages do" {
   with_queue(() => {
     Peers.write("Axe", "[[A]] [[C]]")
     Peers.write("Bow", "[[A]]")

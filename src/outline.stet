@@ -118,8 +118,8 @@ pub fn Outline.places_of(self, subject: Subject) -> [Span] {
   if @places.get(subject) is some(places) { places.sure } else { [] }
 }
 
-// Returns the places that would be listed too, but for an indented line, a tag that's never closed
-// or one that they'd cut in two.
+// Returns the places that would be listed too, but for an indented line, a tag that's never closed,
+// a tag that they'd cut in two, or a typo that leaves their call without a bracket.
 pub fn Outline.doubtful_places_of(self, subject: Subject) -> [Span] {
   if @places.get(subject) is some(places) { places.doubtful } else { [] }
 }

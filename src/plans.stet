@@ -64,7 +64,7 @@ spec fn adds_nothing_reverted(reverts: [Revert], before: Outline, after: Outline
 }
 
 // On this page, in an edit of `start`, the change would write a result that a person has reverted.
-spec fn would_redo(change: Change, start: Outline, page: Outline, reverts: [Revert]) -> Bool {
+spec fn writes_reverted(change: Change, start: Outline, page: Outline, reverts: [Revert]) -> Bool {
   page_after(change, page) is some(after)
     and (was_reverted(change, reverts)
       or (any revert in reverts {
@@ -167,10 +167,10 @@ spec fn is_true_of(
       and request.expected == expected
       and change.first_unexpected(page, expected) == found
     _ if not finds_expected(request, page) => false
-    :reverted(_, _) => would_redo(change, start, page, reverts)
-    :only_doubtful => left > 0 and not would_redo(change, start, page, reverts)
+    :reverted(_, _) => writes_reverted(change, start, page, reverts)
+    :only_doubtful => left > 0 and not writes_reverted(change, start, page, reverts)
     :redirect(target) => is_misdirected and redirects.target(page.text) == target
-    else => not would_redo(change, start, page, reverts)
+    else => not writes_reverted(change, start, page, reverts)
       and not (left > 0 and (is_idle or verdict is :nothing_to_change))
       and not (is_misdirected and redirects.target(page.text) is not none)
   }
@@ -313,7 +313,7 @@ pub fn combine(
     shorter = draft.without(superseded, original, requests, reverts, left)
 
     // A link that keeps its spelling could complete a value that was reverted.
-    if first_redone(reverts, original, shorter.page) is not none { break }
+    if first_restored(reverts, original, shorter.page) is not none { break }
     draft = shorter
   }
 
@@ -366,12 +366,12 @@ fn first_barring(
     return revert
   }
 
-  first_redone(reverts, before, after)
+  first_restored(reverts, before, after)
 }
 
 // Finds a reverted change whose result is in more places after than before. A value can hold a link
 // or another value, so one kind of request can write just what another kind did.
-fn first_redone(reverts: [Revert], before: Outline, after: Outline) -> read Revert? {
+fn first_restored(reverts: [Revert], before: Outline, after: Outline) -> read Revert? {
   claim (result is none) == adds_nothing_reverted(reverts, before, after)
 
   reverts.first_where(
@@ -444,7 +444,7 @@ fn Draft.without(
     picked = @picks[index]
     if @verdicts[index] is :applied and superseded.has(index) {
       draft.pass_over(picked, :superseded)
-    } else if @has_to_redo(request.change, @verdicts[index]) {
+    } else if @has_to_try_again(request.change, @verdicts[index]) {
       (verdict, changed) = attempt_again(request, picked, draft.page, reverts)
 
       // This isn't the page that it found at its turn, which is the one that reverts, doubtful
@@ -463,8 +463,9 @@ fn Draft.without(
 }
 
 // A value that needed no change may owe its spelling to a rename that's now left out. With an aim,
-// the page's end doesn't show whether it was overwritten, so it's only redone if it has a link.
-fn Draft.has_to_redo(self, change: Change, verdict: Verdict) -> Bool {
+// the page's end doesn't show whether it was overwritten, so it's only tried again if it has a
+// link.
+fn Draft.has_to_try_again(self, change: Change, verdict: Verdict) -> Bool {
   may_owe_spelling = change.is_value() and (change.aim is none or change.text.contains("[["))
   verdict is :applied
     or (verdict is :nothing_to_change and may_owe_spelling and not change.is_needed(@page))

@@ -172,7 +172,7 @@ fn Watch.reverted_by(
     }
   }
 
-  // Nothing is reverted by an edit that came first, or that leaves nothing for the queue to redo.
+  // Nothing is reverted by an edit that came first, or that leaves no change to be made again.
   claim every change in result { @made.get(change) is some(since) and since < revision }
   claim result.is_empty()
     or (any change, _ in @made { change.applies_to(after) })

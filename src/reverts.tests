@@ -225,14 +225,14 @@ fn check_turns(links: [Title; 3], turns: [Turn]) {
   }
 }
 
-test "reverts agree with a plain model, and nothing that's taken back is redone" (
+test "reverts agree with a plain model, and nothing that's taken back is made again" (
   links: [Title; 3],
   turns: List<Turn>,
 ) {
   check_turns(links, turns)
 }
 
-test "no edit of three requests is redone once it's undone" {
+test "no edit of three requests is made again once it's undone" {
   links = [each(Title.all), each(Title.all), each(Title.all)]
   sheets.for_each_list_of(3, asks => {
     check_turns(links, [:bots(:ask(asks)), :person(:roll_back(1)), :bots(:ask_again)])
@@ -348,7 +348,7 @@ test "a value that's reverted in a row stays out of it, and bars no other" (
   check_row_turns(start, turns)
 }
 
-test "no two edits of aimed values are redone once they're rolled back" {
+test "no two edits of aimed values are made again once they're rolled back" {
   var choices = List<Order>()
   for value in [Word.short, Word.long] {
     for pick in [rows_model.Pick.all, :by_id(0), :by_name(:short)] {

@@ -4,8 +4,8 @@
 // Pages are checked first, and only those that need an edit wait for a turn to save.
 pub type Line = checking | saving
 
-// `in_doubt_since` is when a save that got no answer was first looked for in vain.
-pub data Job { page: Text, failures: Size = 0, in_doubt_since: MonotonicTime? = none }
+// `unconfirmed_since` is when a save that got no answer was first looked for in vain.
+pub data Job { page: Text, failures: Size = 0, unconfirmed_since: MonotonicTime? = none }
 
 // `number` keeps jobs that are due together in the order that they were added.
 data Entry { due: MonotonicTime, number: Int, job: Job }
@@ -75,10 +75,10 @@ const longest_save = 5m
 const time_between_looks = 30s
 
 pub fn Schedule.look_again(edit self, job: Job, now: MonotonicTime) {
-  in_doubt_since = job.in_doubt_since else now
-  @put_back(Job { ..job, in_doubt_since }, :checking, now + time_between_looks)
+  unconfirmed_since = job.unconfirmed_since else now
+  @put_back(Job { ..job, unconfirmed_since }, :checking, now + time_between_looks)
 }
 
 pub fn Job.may_give_up(self, now: MonotonicTime) -> Bool {
-  @in_doubt_since is some(since) and now - since >= longest_save
+  @unconfirmed_since is some(since) and now - since >= longest_save
 }

@@ -110,7 +110,7 @@ fn move_on(job: Job, next: Next) {
   match next {
     :done => Desk.finish(job, Clock.monotonic())
     :needs_save => Desk.pass_on(job, Clock.monotonic())
-    :in_doubt => Desk.look_again(job, Clock.monotonic())
+    :unconfirmed => Desk.look_again(job, Clock.monotonic())
     :try_later => Desk.retry(job, Clock.monotonic())
   }
 }
