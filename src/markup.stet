@@ -1,7 +1,7 @@
 // Finds the links, template calls and quoted code in wikitext. It pairs brackets as MediaWiki's
 // preprocessor does, in one pass, so a `|` belongs to the innermost link or template around it.
 import ./spans { Span }
-import ./tags { Tag }
+import ./tags { Head, Tag, TagKind }
 
 // The text between two pipes of a template call. `equals` is where the first `=` of its own is.
 pub data Field { span: Span, equals: Size? = none }
@@ -22,19 +22,6 @@ pub data Markup {
   // What may be code: indented lines, and all that follows a quoting tag that's never closed.
   doubtful: List<Span> = [],
   other_tags: List<Tag> = [],
-}
-
-// A `verbatim` tag's content isn't wikitext. A `container`'s is, but its brackets and pipes don't
-// mix with those outside. A `code` tag only changes how its content looks.
-type TagKind = verbatim | container | code
-
-table kind_of_tag(name: Str) -> TagKind? {
-  "nowiki" or "pre" or "syntaxhighlight" or "source" or "templatedata" => :verbatim
-  "math" or "chem" or "ce" or "score" or "graph" or "timeline" or "html" => :verbatim
-  "ref" or "references" or "gallery" or "poem" or "imagemap" or "indicator" => :container
-  "tabber" or "infobox" or "inputbox" => :container
-  "code" or "tt" or "kbd" or "samp"   => :code
-  else                                => none
 }
 
 type Bracket = brace | square | heading
@@ -71,8 +58,6 @@ type Scanner {
 }
 
 const plain = ascii_set_where(c => c is not '{' | '}' | '[' | ']' | '|' | '=' | '<' | '\n')
-const tag_letters = ascii_set_where(c => c.is_letter())
-const spaces = ascii_set(" \t\r\n")
 const indent = ascii_set(" \t")
 
 pub fn scan(text: Str) -> Markup { scan_from(text.bytes, 0, Markup {}) }
@@ -96,7 +81,7 @@ fn Scanner.step(edit self) {
     '[' => @open(:square)
     '}' => @close(:brace)
     ']' => @close(:square)
-    '<' => @read_tag()
+    '<' => if @text[@at..].starts_with("<!--") { @read_comment() } else { @read_tag() }
     '|' => {
       if edit @stack.last() is some(top) { top.end_field(@at) }
       @at += 1
@@ -271,9 +256,7 @@ fn Scanner.record(edit self, take closed: Open, holds_code: Bool) {
 // {{#tag:pre|…}} is another way to write <pre>…</pre>.
 fn is_code_tag(call_name: [u8]) -> Bool {
   name = skip_blanks(call_name)
-  if not name.first_items(5).equals_no_case_ascii("#tag:") { return false }
-  tag = skip_blanks(name[5..])
-  kind_of_tag(tag[..tag.skip(0, tag_letters)].lower_ascii().utf8_lossy()) is some(:verbatim | :code)
+  name.first_items(5).equals_no_case_ascii("#tag:") and tags.names_code(skip_blanks(name[5..]))
 }
 
 // Leaves out the white space and comments at the start.
@@ -291,34 +274,47 @@ fn Open.end_field(edit self, end: Size) {
   @field_start = end + 1
 }
 
+// ## Comments and tags
+
 // A comment that never ends hides the rest of the text, as it does on the wiki.
-fn Scanner.read_tag(edit self) {
+fn Scanner.read_comment(edit self) {
   start = @at
-  if @text[start..].starts_with("<!--") {
-    @at = @end_of("-->", start + 4)
-    return @found.comments.push(Span { start, end: @at })
+  @at = if @text[start + 4..].find_bytes("-->") is some(size) {
+    start + size + 7
+  } else {
+    @text.size
   }
 
-  is_closing = @text.get(start + 1) == '/'
-  name_start = start + if is_closing { 2 } else { 1 }
-  @at = @text.skip(name_start, tag_letters)
-  name = @text[name_start..@at].lower_ascii().utf8_lossy()
-  ends_name = @text.get(@at) is some(next) and (next is '>' | '/' or spaces.has(next))
-  (some(kind), true) = (kind_of_tag(name), ends_name) else {
-    if tags.tag_at(@text, start) is some(tag) { @found.other_tags.push(tag) }
+  @found.comments.push(Span { start, end: @at })
+}
+
+// The attributes of a tag that isn't known are scanned like any other text.
+fn Scanner.read_tag(edit self) {
+  head = tags.head_at(@text, @at) else {
+    @at += 1
     return
   }
 
+  @at = head.span.end
+  if head.kind is some(kind) {
+    @read_known_tag(head, kind)
+  } else {
+    @found.other_tags.push(Tag.of(head, @text))
+  }
+}
+
+// A known tag lasts to the next `>`, whatever its attributes hold, as it does on the wiki.
+fn Scanner.read_known_tag(edit self, head: Head, kind: TagKind) {
+  Head { name, is_closing, span, .. } = head
   if @is_past_stray_tag and @unclosed.has(name) { return }
 
-  name_end = @at
-  rest_size = @text[@at..].find('>') else return @pass_stray_tag(name, start, name_end)
+  rest_size = @text[@at..].find('>') else return @pass_stray_tag(head)
   @at += rest_size + 1
   if @text[..@at].ends_with("/>") { return }
   match kind {
-    :code => if is_closing { @close_code(name) } else { @open_code(name, start) }
+    :code => if is_closing { @close_code(name) } else { @open_code(name, span.start) }
     :verbatim => if not is_closing {
-      closing = @closing_tag(name) else return @pass_stray_tag(name, start, name_end)
+      closing = tags.find_closing(@text, @at, name) else return @pass_stray_tag(head)
       @at = closing.end
     }
     :container => if not is_closing { @read_container(name) }
@@ -327,11 +323,11 @@ fn Scanner.read_tag(edit self) {
 
 // A stray tag has no `>`, or is verbatim and has no closing tag. What follows it may have been
 // meant as code or as wikitext, so it's read as wikitext that's in doubt.
-fn Scanner.pass_stray_tag(edit self, name: Str, start: Size, name_end: Size) {
-  @found.doubtful.push(Span { start, end: @text.size })
-  @unclosed.add(name)
+fn Scanner.pass_stray_tag(edit self, head: Head) {
+  @found.doubtful.push(Span { start: head.span.start, end: @text.size })
+  @unclosed.add(head.name)
   @is_past_stray_tag = true
-  @at = name_end
+  @at = head.span.end
 }
 
 fn Scanner.open_code(edit self, name: Str, start: Size) {
@@ -349,28 +345,11 @@ fn Scanner.close_code(edit self, name: Str) {
 // this recursion.
 fn Scanner.read_container(edit self, name: Str) {
   if @unclosed.has(name) { return }
-  closing = @closing_tag(name) else {
+  closing = tags.find_closing(@text, @at, name) else {
     @unclosed.add(name)
     return
   }
 
   @found = scan_from(@text[..closing.start], @at, replace(edit @found, Markup {}))
   @at = closing.end
-}
-
-fn Scanner.closing_tag(self, name: Str) -> Span? {
-  var from = @at
-  loop {
-    start = from + try @text[from..].find_bytes("</")
-    from = @text.skip(start + 2, tag_letters)
-    last = @text.skip(from, spaces)
-    if @text[start + 2..from].equals_no_case_ascii(name) and @text.get(last) == '>' {
-      return Span { start, end: last + 1 }
-    }
-  }
-}
-
-// Returns the position after the next `marker`, or the end of the text if there's none.
-fn Scanner.end_of(self, marker: Str, from: Size) -> Size {
-  if @text[from..].find_bytes(marker) is some(at) { from + at + marker.size } else { @text.size }
 }

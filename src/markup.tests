@@ -64,6 +64,11 @@ test doubtful {
   "  \{\{A\n  |x=\n    y\n  }}"                      => "  \{\{A"
 }
 
+test "a tag is only known by its whole name, and if that ends in the usual way" {
+  text = each("<pre2>", "<pre-x>", "<preé>", "<pre\u{c}>", "<pre")
+  expect doubtful(text) == "" and scan(text).other_tags.size == 1
+}
+
 test "indented lines are code if the brackets around them seem to be a typo's" {
   (opening, closing) = each(
     (`{{A}`, `{B}}`),
