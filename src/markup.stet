@@ -138,6 +138,8 @@ fn Scanner.is_in_code(self) -> Bool {
   not @open_code_tags.is_empty() or (@indented_lines.last() is some(line) and @at < line.end)
 }
 
+// ## Pairing brackets
+
 // Counts the copies of the current byte that start here, up to `limit`.
 fn Scanner.run_length(self, limit: Int) -> Size {
   var count: Size = 0
@@ -162,9 +164,38 @@ fn Scanner.open(edit self, bracket: Bracket) {
   @at += count
 }
 
-fn Scanner.singles_in(self, open: Open) -> Size {
-  starts = @open_singles[Int(open.bracket)]
-  starts.size - starts.partition_point(start => start < open.start)
+fn Scanner.close(edit self, bracket: Bracket) {
+  count = @closing_count(bracket)
+  if count >= 2 and @stack.pop() is some(closed) {
+    holds_code = @holds_code(closed)
+    if not holds_code { @forgive_indents(closed) }
+    @keep_rest_open(closed, count)
+
+    // Three braces enclose a template's own parameter, which isn't a call.
+    if count == 2 { @record(closed, holds_code) }
+  } else {
+    @close_single(bracket)
+  }
+
+  @at += count
+}
+
+// Counts the brackets here that close the innermost run. It's 1 if they don't close it.
+fn Scanner.closing_count(self, bracket: Bracket) -> Size {
+  top = @stack.last() else return 1
+  if top.bracket != bracket { return 1 }
+  @run_length(min(top.count, if bracket is :brace { 3 } else { 2 }))
+}
+
+// Opening brackets that are left over stay open, as in {{{{name}}|x}}.
+fn Scanner.keep_rest_open(edit self, closed: Open, closing_count: Size) {
+  Open { bracket, start, is_code, .. } = closed
+  left = closed.count - closing_count
+  if left >= 2 {
+    @stack.push(Open { bracket, start, count: left, is_code, field_start: start + left })
+  } else if left == 1 {
+    @open_singles[Int(bracket)].push(@at)
+  }
 }
 
 fn Scanner.close_single(edit self, bracket: Bracket) {
@@ -175,62 +206,9 @@ fn Scanner.close_single(edit self, bracket: Bracket) {
   }
 }
 
-// Three braces enclose a template's own parameter, which isn't a call. Opening brackets that are
-// left over stay open, as in {{{{name}}|x}}.
-fn Scanner.close(edit self, bracket: Bracket) {
-  count = if @stack.last() is some(top) and top.bracket == bracket {
-    @run_length(min(top.count, if bracket is :brace { 3 } else { 2 }))
-  } else {
-    1
-  }
-
-  if count >= 2 and @stack.pop() is some(closed) {
-    Open { start, count: opened, is_code, .. } = closed
-    holds_code =
-      @indented_lines.last() is some(last) and last.start > start and @seems_mistyped(closed)
-    if count == 2 { @record(closed, holds_code) }
-
-    // People indent the lines of a template call for layout, and not to quote them.
-    is_layout = not is_code and not @is_past_stray_tag and not holds_code
-    while is_layout and @indented_lines.last() is some(line) and line.start > start {
-      _ = @indented_lines.pop()
-    }
-
-    left = opened - count
-    if left >= 2 {
-      @stack.push(Open { bracket, start, count: left, is_code, field_start: start + left })
-    } else if left == 1 {
-      @open_singles[Int(bracket)].push(@at)
-    }
-  } else {
-    @close_single(bracket)
-  }
-
-  @at += count
-}
-
-// Says whether a link or a call seems to lack a bracket, so that those which close it here aren't
-// its own. A real one can show any one of the three signs.
-fn Scanner.seems_mistyped(self, closed: Open) -> Bool {
-  name = closed.fields.first()?.span else Span { start: closed.field_start, end: @at }
-  if closed.first_stray is some(stray) and stray < name.end { return true }
-  if runs_over_lines(@text[name.start..name.end], closed.bracket) { return true }
-
-  has_stray = closed.first_stray is not none
-  takes_others = @singles_in(closed) >= 2
-  ends_in_code = @is_in_code() and not closed.has_parameter_line
-  [has_stray, takes_others, ends_in_code].count(sign => sign) >= 2
-}
-
-const ends_plain_name = ascii_set("\n\{[<")
-
-// A name that's worked out by other markup may take several lines, and so may what follows a parser
-// function's colon.
-fn runs_over_lines(written: [u8], bracket: Bracket) -> Bool {
-  name = skip_blanks(written)
-  size = name.find_in(ends_plain_name) else return false
-  if bracket is :brace and name[..size].has(':') { return false }
-  skip_blanks(name[size..]).first() is some(next) and not ends_plain_name.has(next)
+fn Scanner.singles_in(self, open: Open) -> Size {
+  starts = @open_singles[Int(open.bracket)]
+  starts.size - starts.partition_point(start => start < open.start)
 }
 
 fn Scanner.record(edit self, take closed: Open, holds_code: Bool) {
@@ -272,6 +250,47 @@ fn skip_blanks(text: [u8]) -> [u8] {
 fn Open.end_field(edit self, end: Size) {
   @fields.push(Field { span: Span { start: @field_start, end }, equals: @equals.take() })
   @field_start = end + 1
+}
+
+// ## Indented lines between brackets
+
+// People indent the lines of a link or a call for layout, and not to quote them.
+fn Scanner.forgive_indents(edit self, closed: Open) {
+  if closed.is_code or @is_past_stray_tag { return }
+  while @has_indented_line(closed) { _ = @indented_lines.pop() }
+}
+
+// Says whether the run that closes here has taken in indented lines by way of a typo.
+fn Scanner.holds_code(self, closed: Open) -> Bool {
+  @has_indented_line(closed) and @seems_mistyped(closed)
+}
+
+fn Scanner.has_indented_line(self, closed: Open) -> Bool {
+  @indented_lines.last() is some(line) and line.start > closed.start
+}
+
+// Says whether a link or a call seems to lack a bracket, so that those which close it here aren't
+// its own. A real one can show any one of the three signs.
+fn Scanner.seems_mistyped(self, closed: Open) -> Bool {
+  name = closed.fields.first()?.span else Span { start: closed.field_start, end: @at }
+  if closed.first_stray is some(stray) and stray < name.end { return true }
+  if runs_over_lines(@text[name.start..name.end], closed.bracket) { return true }
+
+  has_stray = closed.first_stray is not none
+  takes_others = @singles_in(closed) >= 2
+  ends_in_code = @is_in_code() and not closed.has_parameter_line
+  [has_stray, takes_others, ends_in_code].count(sign => sign) >= 2
+}
+
+const ends_plain_name = ascii_set("\n\{[<")
+
+// A name that's worked out by other markup may take several lines, and so may what follows a parser
+// function's colon.
+fn runs_over_lines(written: [u8], bracket: Bracket) -> Bool {
+  name = skip_blanks(written)
+  size = name.find_in(ends_plain_name) else return false
+  if bracket is :brace and name[..size].has(':') { return false }
+  skip_blanks(name[size..]).first() is some(next) and not ends_plain_name.has(next)
 }
 
 // ## Comments and tags
