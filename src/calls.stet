@@ -1,25 +1,19 @@
 // A page's calls of one template, for the requests that pick among them.
 import crc
+import ./places { Place }
 import ./spans { Patch, Span }
 
 // A call meets this if its own parameter has just this value.
 pub data Condition { name: Text, value: Text }
 
-// Where a value is written. A gap is an empty span where its parameter would be added.
-pub data Slot { span: Span, is_doubtful: Bool, kind: SlotKind = :value }
-
-pub type SlotKind = value | gap | gap_at_line_start
-
-pub fn Slot.is_gap(self) -> Bool { @kind is not :value }
-
-pub data Argument { name: Text, value: Slot }
+pub data Argument { name: Text, value: Place }
 
 // A call keeps its id through an edit's changes. On the page as it was read, that's its position
 // among its template's calls.
 pub type CallId = Size
 
 // `span` includes the braces.
-pub data Call { id: CallId, span: Span, arguments: List<Argument>, gap: Slot }
+pub data Call { id: CallId, span: Span, arguments: List<Argument>, gap: Place }
 
 // `text` is the page's.
 pub spec fn Call.gives(self, text: Str, condition: Condition) -> Bool {
@@ -47,35 +41,22 @@ pub fn Call.key_without(self, name: Str, text: Str) -> Int {
   })
 }
 
-// The slot is one of the call's values for the parameter, or it has none and that's its gap.
-pub spec fn Call.has_slot(self, name: Str, slot: Slot) -> Bool {
-  (any argument in @arguments { argument.name == name and argument.value == slot })
-    or (slot == @gap and every argument in @arguments { argument.name != name })
+// The place is one of the call's values for the parameter, or it has none and that's its gap.
+pub spec fn Call.has_place(self, name: Str, place: Place) -> Bool {
+  (any argument in @arguments { argument.name == name and argument.value == place })
+    or (place == @gap and every argument in @arguments { argument.name != name })
 }
 
 // Returns each value that the call has for a parameter, or else its gap.
-pub fn Call.slots(self, name: Str) -> List<Slot> {
-  claim every slot: Slot { result.has(slot) == @has_slot(name, slot) }
+pub fn Call.places_for(self, name: Str) -> List<Place> {
+  claim every place: Place { result.has(place) == @has_place(name, place) }
 
   values =
     @arguments.filter_map(argument => if argument.name == name { argument.value } else { none })
   if values.is_empty() { [@gap] } else { values }
 }
 
-pub fn Call.all_slots(self) -> List<Slot> { @arguments.map(argument => argument.value) + [@gap] }
-
-// Puts slots in order, and leaves out those that are inside another.
-pub fn outermost(take slots: List<Slot>) -> List<Slot> {
-  claim every slot in result { (old slots).has(slot) }
-
-  slots.sort_by_int(slot => slot.span.start)
-  var outer = List<Slot>()
-  for slot in slots {
-    if not (outer.last() is some(last) and slot.span.start <= last.span.end) { outer.push(slot) }
-  }
-
-  outer
-}
+pub fn Call.all_places(self) -> List<Place> { @arguments.map(argument => argument.value) + [@gap] }
 
 // A call goes by its position in `all`. `index` is sorted, so that finding a row of a long list
 // doesn't take a look at every other.

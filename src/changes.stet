@@ -1,7 +1,8 @@
 // The changes that a bot can ask for, and what each does to a page's text.
 import unicode
-import ./calls { Condition, Slot }
+import ./calls { Condition }
 import ./outline { Outline, Subject }
+import ./places { Place }
 import ./spans { Patch, Span }
 import ./titles
 
@@ -115,59 +116,59 @@ pub fn Change.picks(self, page: Outline) -> List<Size> {
   page.matching(template, aim.conditions)
 }
 
-// The slot is for this change's parameter, in one of those calls.
-spec fn Change.is_slot_in(self, page: Outline, picked: [Size], slot: Slot) -> Bool {
+// The place is for this change's parameter, in one of those calls.
+spec fn Change.is_place_in(self, page: Outline, picked: [Size], place: Place) -> Bool {
   @from is :parameter(template, name) and any at in picked {
-    page.calls_of(template).get(at) is some(call) and call.has_slot(name, slot)
+    page.calls_of(template).get(at) is some(call) and call.has_place(name, place)
   }
 }
 
-// Returns all this parameter's slots in those calls, including their gaps.
-fn Change.slots_in(self, page: Outline, picked: [Size]) -> List<Slot> {
-  claim every slot: Slot { result.has(slot) == @is_slot_in(page, picked, slot) }
+// Returns all this parameter's places in those calls, including their gaps.
+fn Change.places_in_calls(self, page: Outline, picked: [Size]) -> List<Place> {
+  claim every place: Place { result.has(place) == @is_place_in(page, picked, place) }
 
   :parameter(template, name) = @from else return []
   all = page.calls_of(template)
-  picked.flat_map(at => all[at].slots(name))
+  picked.flat_map(at => all[at].places_for(name))
 }
 
 // Returns the sure or the doubtful places that this change is about, in order and apart. With no
 // aim it's about all of its subject's, and `picked` makes no difference.
-fn Change.places_in(self, page: Outline, picked: [Size], is_doubtful: Bool) -> List<Slot> {
+fn Change.places_in(self, page: Outline, picked: [Size], is_doubtful: Bool) -> List<Place> {
   claim if @aim is none {
-    result.map(slot => slot.span)
+    result.map(place => place.span)
       == if is_doubtful { page.doubtful_places_of(@from) } else { page.places_of(@from) }
   }
 
   if @aim is none {
     found = if is_doubtful { page.doubtful_places_of(@from) } else { page.places_of(@from) }
-    return found.map(span => Slot { span, is_doubtful })
+    return found.map(span => Place { span, is_doubtful })
   }
 
-  slots = @slots_in(page, picked).filter(slot => @adds() or not slot.is_gap())
-  calls.outermost(slots).filter(slot => slot.is_doubtful == is_doubtful)
+  wanted = @places_in_calls(page, picked).filter(place => @adds() or not place.is_gap())
+  places.outermost(wanted).filter(place => place.is_doubtful == is_doubtful)
 }
 
-fn Change.places(self, page: Outline, is_doubtful: Bool = false) -> List<Slot> {
+fn Change.places(self, page: Outline, is_doubtful: Bool = false) -> List<Place> {
   @places_in(page, @picks(page), is_doubtful)
 }
 
 // A place that's about this change is left alone only if it's a value that's already right.
-spec fn Change.is_met_at(self, page: Outline, slot: Slot) -> Bool {
+spec fn Change.is_met_at(self, page: Outline, place: Place) -> Bool {
   @from is :parameter(_, _)
-    and not slot.is_gap()
-    and page.text.bytes.slice(slot.span.start, slot.span.end) == @text.bytes
+    and not place.is_gap()
+    and page.text.bytes.slice(place.span.start, place.span.end) == @text.bytes
 }
 
 // The page has a place that this change would rewrite.
 pub spec fn Change.applies_to(self, page: Outline) -> Bool {
-  any slot in @places(page) { not @is_met_at(page, slot) }
+  any place in @places(page) { not @is_met_at(page, place) }
 }
 
 // Returns the places that this change would rewrite.
-pub fn Change.pending(self, page: Outline) -> List<Slot> {
-  claim every slot: Slot {
-    result.has(slot) == (@places(page).has(slot) and not @is_met_at(page, slot))
+pub fn Change.pending(self, page: Outline) -> List<Place> {
+  claim every place: Place {
+    result.has(place) == (@places(page).has(place) and not @is_met_at(page, place))
   }
 
   claim result.is_empty() == not @applies_to(page)
@@ -176,16 +177,16 @@ pub fn Change.pending(self, page: Outline) -> List<Slot> {
 }
 
 // Returns those that it would rewrite if it picked these calls.
-pub fn Change.pending_in(self, page: Outline, picked: [Size]) -> List<Slot> {
+pub fn Change.pending_in(self, page: Outline, picked: [Size]) -> List<Place> {
   // With an aim, it writes only its own parameter in those calls, and nowhere that's in doubt.
   claim if @aim is not none {
-    every slot in result { @is_slot_in(page, picked, slot) and not slot.is_doubtful }
+    every place in result { @is_place_in(page, picked, place) and not place.is_doubtful }
   }
 
   // Only `add` adds a parameter.
-  claim @adds() or every slot in result { not slot.is_gap() }
+  claim @adds() or every place in result { not place.is_gap() }
 
-  @places_in(page, picked, false).filter(slot => @would_rewrite(slot, page))
+  @places_in(page, picked, false).filter(place => @would_rewrite(place, page))
 }
 
 pub fn Change.is_needed(self, page: Outline) -> Bool {
@@ -197,18 +198,19 @@ pub fn Change.is_needed(self, page: Outline) -> Bool {
 
 // Counts the places that this change would rewrite too, if they weren't in doubt.
 pub fn Change.left_in_doubt(self, page: Outline) -> Size {
-  claim (result > 0) == any slot in @places(page, is_doubtful: true) { not @is_met_at(page, slot) }
+  claim (result > 0)
+    == any place in @places(page, is_doubtful: true) { not @is_met_at(page, place) }
 
-  @places(page, is_doubtful: true).count(slot => @would_rewrite(slot, page))
+  @places(page, is_doubtful: true).count(place => @would_rewrite(place, page))
 }
 
-fn Change.would_rewrite(self, slot: Slot, page: Outline) -> Bool {
-  not @is_value() or slot.is_gap() or slot.span.of(page.text) != @text
+fn Change.would_rewrite(self, place: Place, page: Outline) -> Bool {
+  not @is_value() or place.is_gap() or place.span.of(page.text) != @text
 }
 
 // Returns the first value that this change would replace, of those that aren't the expected one.
 pub fn Change.first_unexpected(self, page: Outline, expected: Str) -> Str? {
-  (try @pending(page).first_where(slot => slot.span.of(page.text) != expected)).span.of(page.text)
+  (try @pending(page).first_where(place => place.span.of(page.text) != expected)).span.of(page.text)
 }
 
 // Returns the calls that it picks on this page, and those that it picked at the start of the edit.
@@ -220,10 +222,10 @@ fn Change.picks_since(self, start: Outline, page: Outline) -> List<Size> {
 
 pub fn Change.pending_spans(self, page: Outline) -> Set<Span> {
   claim every span: Span {
-    result.has(span) == any slot in @pending(page) { slot.span == span }
+    result.has(span) == any place in @pending(page) { place.span == span }
   }
 
-  Set.of(@pending(page).map(slot => slot.span))
+  Set.of(@pending(page).map(place => place.span))
 }
 
 // Says whether this would write the other change's value in a call that the other picks, or did at
@@ -237,20 +239,21 @@ pub fn Change.repeats(
 ) -> Bool {
   claim result
     == (@is_value() and @to == other.to and @text == other.text and any span in pending {
-      other.aim is none or any theirs in other.slots_in(page, other.picks_since(start, page)) {
-        theirs.span == span
-      }
+      other.aim is none
+        or any theirs in other.places_in_calls(page, other.picks_since(start, page)) {
+          theirs.span == span
+        }
     })
 
   if not @is_value() or @to != other.to or @text != other.text { return false }
   if other.aim is none { return not pending.is_empty() }
-  other.slots_in(page, other.picks_since(start, page)).any(slot => pending.has(slot.span))
+  other.places_in_calls(page, other.picks_since(start, page)).any(place => pending.has(place.span))
 }
 
 // Counts the places that have what this change asks for.
 pub fn Change.fulfilled(self, page: Outline) -> Size {
   if @aim is not none {
-    return @places(page).count(slot => not @would_rewrite(slot, page))
+    return @places(page).count(place => not @would_rewrite(place, page))
   }
 
   page.places_of(@to).count(span => not @is_value() or span.of(page.text) == @text)
@@ -262,7 +265,9 @@ pub fn Change.results(self, page: Outline, is_doubtful: Bool) -> List<Span> {
     return if is_doubtful { page.doubtful_places_of(@to) } else { page.places_of(@to) }
   }
 
-  @places(page, is_doubtful).filter(slot => not @would_rewrite(slot, page)).map(slot => slot.span)
+  @places(page, is_doubtful)
+    .filter(place => not @would_rewrite(place, page))
+    .map(place => place.span)
 }
 
 pub type Effect =
@@ -306,27 +311,27 @@ fn Change.has_loose_inclusion(self) -> Bool {
 
 fn is_inclusion(tag: Text) -> Bool { tag is "includeonly" | "noinclude" | "onlyinclude" }
 
-pub fn Change.written_at(self, page: Outline, places: [Slot]) -> Outline {
+pub fn Change.written_at(self, page: Outline, places: [Place]) -> Outline {
   page.patched(@patches(places))
 }
 
-fn Change.patches(self, places: [Slot]) -> List<Patch> {
+fn Change.patches(self, places: [Place]) -> List<Patch> {
   // Each place gets one. Unless it's a gap, that's just this change's text.
-  claim result.size == places.size and every i, slot in places {
-    result[i].span == slot.span and (slot.is_gap() or result[i].text == @text)
+  claim result.size == places.size and every i, place in places {
+    result[i].span == place.span and (place.is_gap() or result[i].text == @text)
   }
 
-  places.map(slot => {
-    (before, after) = @around_text(slot)
-    Patch { span: slot.span, text: "{before}{@text}{after}" }
+  places.map(place => {
+    (before, after) = @around_text(place)
+    Patch { span: place.span, text: "{before}{@text}{after}" }
   })
 }
 
 // Returns what's written before this change's text, and after it.
-pub fn Change.around_text(self, slot: Slot) -> (Text, Text) {
+pub fn Change.around_text(self, place: Place) -> (Text, Text) {
   :parameter(_, name) = @to else return ("", "")
-  match slot.kind {
-    :value => ("", "")
+  match place.kind {
+    :filled => ("", "")
     :gap => ("|{name}=", "")
     :gap_at_line_start => ("|{name}=", "\n")
   }

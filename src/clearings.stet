@@ -3,8 +3,8 @@
 // deletes a doubtful one. So this follows each place by its words, which clearing up doubt leaves
 // alone.
 import diff
-import ./calls { Slot }
 import ./outline { Outline }
+import ./places { Place }
 import ./spans { Span }
 
 // `places` are in the edit's new text, and include gaps. If any part of a call was in doubt, so was
@@ -27,19 +27,19 @@ pub fn Cleared.by_edit(before: Outline?, after: Outline) -> Cleared {
   // A doubtful place can hide the parameters after it, so it's enough that one wasn't sure.
   var is_sure = Map<(Size, Bool), Bool>()
   for call in page.all_calls() {
-    for slot in call.all_slots() {
-      edit known = is_sure.get_or_insert((words.first_in(slot), slot.is_gap()), true)
-      if slot.is_doubtful { known = false }
+    for place in call.all_places() {
+      edit known = is_sure.get_or_insert((words.first_in(place), place.is_gap()), true)
+      if place.is_doubtful { known = false }
     }
   }
 
   for call in after.all_calls() {
-    slots = call.all_slots()
-    was_in_doubt = slots.any(slot => {
-      words.first_kept(slot) is some(word) and is_sure.get((word, slot.is_gap())) != true
+    places = call.all_places()
+    was_in_doubt = places.any(place => {
+      words.first_kept(place) is some(word) and is_sure.get((word, place.is_gap())) != true
     })
 
-    if was_in_doubt { found.places.extend(slots.map(slot => slot.span)) }
+    if was_in_doubt { found.places.extend(places.map(place => place.span)) }
   }
 
   found.lost_words = words.lost
@@ -75,11 +75,11 @@ fn Words.of(old_text: Str, new_text: Str) -> Words {
 }
 
 // Returns the first word of a place in the old text.
-fn Words.first_in(self, place: Slot) -> Size { words_at(@before, place.span).start }
+fn Words.first_in(self, place: Place) -> Size { words_at(@before, place.span).start }
 
 // Returns the first word of a place in the new text that the old one had too, by its position
 // there.
-fn Words.first_kept(self, place: Slot) -> Size? {
+fn Words.first_kept(self, place: Place) -> Size? {
   words = words_at(@after, place.span)
   first = try @kept.get(@kept.partition_point(word => word.after < words.start))
   if first.after < words.end { first.before } else { none }

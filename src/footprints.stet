@@ -1,8 +1,8 @@
 // Finds the changes in a combined edit that make no difference in the end, because later ones
 // overwrite them or rename them back.
-import ./calls { Slot }
 import ./changes { Change }
 import ./outline { Outline, Subject }
+import ./places { Place }
 import ./spans { Span }
 
 // What an edit may set: the parameters that it sets in every call, and the templates among whose
@@ -24,14 +24,14 @@ pub fn Scope.of(all: [Change]) -> Scope {
 pub type Footprint {
   index: Int,
   change: Change,
-  places: Set<Place>,
+  marks: Set<Mark>,
   writes: List<Write>,
   shapes_calls: Bool,
 }
 
 // What was written in a place, and the parameters whose values it's part of. If the edit picks
 // calls, it goes by `new_span` instead, which is where the change's text went.
-data Place { written: Text, holders: List<Subject>, new_span: Span? }
+data Mark { written: Text, holders: List<Subject>, new_span: Span? }
 
 // A stretch of the page before a change, and what took its place. `room` is the first with any
 // white space in which an earlier, empty value could have been written.
@@ -40,27 +40,27 @@ data Write { before: Span, room: Span?, after: Span }
 pub fn Footprint.of(
   index: Int,
   change: Change,
-  rewritten: [Slot],
+  rewritten: [Place],
   page: Outline,
   after: Outline,
   scope: Scope,
 ) -> Footprint {
-  var places = Set<Place>(), writes = List<Write>(), growth = 0
-  for slot in rewritten {
-    span = slot.span
+  var marks = Set<Mark>(), writes = List<Write>(), growth = 0
+  for place in rewritten {
+    span = place.span
     var holders = List<Subject>(), new_span: Span? = none
     if scope.aimed_at.is_empty() {
       for parameter in scope.parameters {
         if spans.covers(page.places_of(parameter), span) { holders.push(parameter) }
       }
     } else {
-      (opening, closing) = change.around_text(slot)
+      (opening, closing) = change.around_text(place)
       start = span.start + growth
       value = Span { start: start + opening.size, end: start + opening.size + change.text.size }
       end = value.end + closing.size
       writes.push(Write {
         before: span,
-        room: room_of(slot, page.text),
+        room: room_of(place, page.text),
         after: Span { start, end },
       })
 
@@ -68,26 +68,26 @@ pub fn Footprint.of(
       new_span = value
     }
 
-    places.add(Place { written: span.of(page.text), holders, new_span })
+    marks.add(Mark { written: span.of(page.text), holders, new_span })
   }
 
   // A stray tag could pair with one in another value, and hide the calls between them.
   replaced = writes.map(write => write.before)
   moves_tags = replaced.any(span => span.of(page.text).has('<') or change.text.has('<'))
   shapes_calls = moves_tags
-    or rewritten.any(slot => slot.is_gap())
+    or rewritten.any(place => place.is_gap())
     or scope.aimed_at.any(template => {
       had = page.calls_of(template)
       had.size != after.calls_of(template).size
         or had.any(call => spans.covers(replaced, call.span))
     })
 
-  Footprint { index, change, places, writes, shapes_calls }
+  Footprint { index, change, marks, writes, shapes_calls }
 }
 
-fn room_of(slot: Slot, text: Str) -> Span? {
-  if slot.is_gap() { return none }
-  value = slot.span
+fn room_of(place: Place, text: Str) -> Span? {
+  if place.is_gap() { return none }
+  value = place.span
   if value.start < value.end { return value }
   Span {
     start: text[..value.start].trim_end().size,
@@ -122,7 +122,7 @@ pub data Superseded { to_leave_out: Set<Int> = Set(), to_keep: Set<Int> = Set() 
 pub fn superseded(footprints: [Footprint]) -> Superseded {
   var erased = List<Size>(), later = Later {}
   for at, footprint in reverse footprints {
-    is_erased = footprint.places.all(place => later.erases(footprint.change, place))
+    is_erased = footprint.marks.all(mark => later.erases(footprint.change, mark))
     later.overwritten = later.overwritten.filter_map(value => footprint.trace_back(value))
     if is_erased { erased.push(at) } else { later.add_earlier(footprint) }
   }
@@ -169,13 +169,13 @@ fn Later.add_earlier(edit self, footprint: Footprint) {
 
 // Says whether the place ends up the same with the change as without it. A value that reaches the
 // wiki just as it was asked for is kept, even if a rename would have led to it too.
-fn Later.erases(self, change: Change, place: Place) -> Bool {
-  if place.new_span is some(span) and spans.covers(@overwritten, span) { return true }
-  if place.holders.any(holder => @parameters.has(holder)) { return true }
+fn Later.erases(self, change: Change, mark: Mark) -> Bool {
+  if mark.new_span is some(span) and spans.covers(@overwritten, span) { return true }
+  if mark.holders.any(holder => @parameters.has(holder)) { return true }
   if not change.is_value() { return @final_title(change.from) == @final_title(change.to) }
 
   value = @final_value(change.text)
-  value != change.text and value == @final_value(place.written)
+  value != change.text and value == @final_value(mark.written)
 }
 
 fn Later.final_title(self, title: Subject) -> Subject { @final_titles.get(title) else title }

@@ -1,7 +1,8 @@
 // The places in a page that a change may rewrite, by what each one is about. None of them is in
 // quoted code, and those in text that may be code are kept apart.
-import ./calls { Argument, CallId, Calls, Condition, Slot }
+import ./calls { Argument, CallId, Calls, Condition }
 import ./markup { Call, Field, Link }
+import ./places { Place }
 import ./spans { Patch, Span }
 import ./tags { Pairs }
 import ./titles
@@ -48,9 +49,9 @@ pub fn Outline.of(take text: Text) -> Outline {
   doubtful = spans.outermost(found.doubtful)
   pairs = Pairs.of(found.other_tags.filter(tag => not spans.is_inside(quoted, tag.span.start)))
   var all = found.links.filter_map(link => reader.link(link))
-  all.retain(place => not cuts(quoted, place.span))
-  for edit place in all {
-    place.is_doubtful = place.is_doubtful or cuts(doubtful, place.span)
+  all.retain(((_, place)) => not cuts(quoted, place.span))
+  for edit link in all {
+    if cuts(doubtful, link.1.span) { link.1.is_doubtful = true }
   }
 
   var unquoted = Map<Text, List<calls.Call>>()
@@ -58,8 +59,7 @@ pub fn Outline.of(take text: Text) -> Outline {
     var arguments = reader.arguments(call, doubtful, pairs)
     arguments.retain(argument => not cuts(quoted, argument.value.span))
     for argument in arguments {
-      Slot { span, is_doubtful, .. } = argument.value
-      all.push(Place { subject: :parameter(template, argument.name), span, is_doubtful })
+      all.push((:parameter(template, argument.name), argument.value))
     }
 
     if cuts(quoted, call.span) { continue }
@@ -69,15 +69,15 @@ pub fn Outline.of(take text: Text) -> Outline {
   }
 
   doubt = Doubt {
-    places: all.count(place => place.is_doubtful)
+    places: all.count(((_, place)) => place.is_doubtful)
       + unquoted.map((_, list) => list.count(call => call.gap.is_doubtful)).sum(),
     bytes: doubtful.sum(span => span.end - span.start),
   }
 
-  all.sort_by_int(place => place.span.start)
+  all.sort_by_int(((_, place)) => place.span.start)
   var places = Map<Subject, Places>()
-  for place in take all {
-    Place { subject, span, is_doubtful } = take place
+  for (subject, place) in all {
+    Place { span, is_doubtful, .. } = place
     edit known = places.get_or_insert(subject, Places {})
     if is_in_last(known.sure, span) or is_in_last(known.doubtful, span) { continue }
     if is_doubtful { known.doubtful.push(span) } else { known.sure.push(span) }
@@ -125,12 +125,12 @@ pub fn Outline.doubtful_places_of(self, subject: Subject) -> [Span] {
 }
 
 // Returns the places of all links and categories, in no order.
-pub fn Outline.links(self) -> List<Slot> {
-  var links = List<Slot>()
+pub fn Outline.links(self) -> List<Place> {
+  var links = List<Place>()
   for subject, places in @places {
     if subject is :parameter(_, _) { continue }
-    links.extend(places.sure.map(span => Slot { span, is_doubtful: false }))
-    links.extend(places.doubtful.map(span => Slot { span, is_doubtful: true }))
+    links.extend(places.sure.map(span => Place { span, is_doubtful: false }))
+    links.extend(places.doubtful.map(span => Place { span, is_doubtful: true }))
   }
 
   links
@@ -177,8 +177,6 @@ fn quotes_code(template: Str) -> Bool {
   template is "Template:Code" | "Template:Pre" | "Template:Nowiki" | "Template:Syntaxhighlight"
 }
 
-data Place { subject: Subject, span: Span, is_doubtful: Bool }
-
 type Reader { text: Str, comment_ends: Map<Size, Size>, comment_starts: Map<Size, Size> }
 
 fn Reader.new(text: Str, comments: [Span]) -> Reader {
@@ -192,7 +190,7 @@ fn Reader.new(text: Str, comments: [Span]) -> Reader {
 // Stopping at a bracket keeps the search short in links that are nested deeply.
 const ends_title = ascii_set(`#{[`)
 
-fn Reader.link(self, link: Link) -> Place? {
+fn Reader.link(self, link: Link) -> (Subject, Place)? {
   Link { target, is_doubtful } = link
   var span = @trimmed(target)
   if span.of(@text).find_in(ends_title) is some(size) {
@@ -208,9 +206,9 @@ fn Reader.link(self, link: Link) -> Place? {
   if has_colon { span = @after_colon(span) }
   title = try titles.canonical(span.of(@text))
   if titles.is_in("Category", title) and not has_colon {
-    Place { subject: :category(title), span: @after_colon(span), is_doubtful }
+    (:category(title), Place { span: @after_colon(span), is_doubtful })
   } else {
-    Place { subject: :link(title), span, is_doubtful }
+    (:link(title), Place { span, is_doubtful })
   }
 }
 
@@ -236,7 +234,7 @@ fn Reader.arguments(self, call: Call, doubtful: [Span], pairs: Pairs) -> List<Ar
 
     value = @trimmed(Span { start, end: span.end })
     is_doubtful = call.is_doubtful or cuts(doubtful, value) or pairs.cut(value, call.span)
-    arguments.push(Argument { name, value: Slot { span: value, is_doubtful } })
+    arguments.push(Argument { name, value: Place { span: value, is_doubtful } })
   }
 
   arguments
@@ -246,16 +244,16 @@ const indent = ascii_set(" \t")
 
 // Returns where another parameter would go. That may be at the very start of an indented line, or
 // just after one, so its doubt goes by what's on either side of it.
-fn Reader.gap(self, call: Call, doubtful: [Span], pairs: Pairs) -> Slot {
+fn Reader.gap(self, call: Call, doubtful: [Span], pairs: Pairs) -> Place {
   last = call.arguments.last()?.span else call.name
   at_end = Span { start: last.end, end: last.end }
   is_doubtful = call.is_doubtful or cuts(doubtful, last) or pairs.cut(at_end, call.span)
   var start = last.end
   while indent.has(@text[start - 1]) { start -= 1 }
   if @text[start - 1] == '\n' {
-    Slot { span: Span { start, end: start }, is_doubtful, kind: :gap_at_line_start }
+    Place { span: Span { start, end: start }, is_doubtful, kind: :gap_at_line_start }
   } else {
-    Slot { span: at_end, is_doubtful, kind: :gap }
+    Place { span: at_end, is_doubtful, kind: :gap }
   }
 }
 

@@ -144,8 +144,8 @@ spec fn page_at_turn(
 // The request has no `expect`, or that's the value in every place that it would rewrite.
 spec fn finds_expected(request: Request, page: Outline) -> Bool {
   expected = request.expected else return true
-  every slot in request.change.pending(page) {
-    page.text.bytes.slice(slot.span.start, slot.span.end) == expected.bytes
+  every place in request.change.pending(page) {
+    page.text.bytes.slice(place.span.start, place.span.end) == expected.bytes
   }
 }
 

@@ -26,7 +26,7 @@ pub fn Revert.is_repeated_by(
   page: Outline,
 ) -> Bool {
   change.repeats(pending, @change, start, page)
-    and (not @only_bars_adding or change.pending(page).any(slot => slot.is_gap()))
+    and (not @only_bars_adding or change.pending(page).any(place => place.is_gap()))
 }
 
 // What the queue remembers of a page that it has edited.
@@ -282,17 +282,18 @@ fn brings_back(change: Change, before: Outline?, after: Outline, cleared: Set<Sp
 }
 
 spec fn is_needed_beyond(change: Change, page: Outline, except: Set<Span>) -> Bool {
-  any slot in change.pending(page) { not except.has(slot.span) }
+  any place in change.pending(page) { not except.has(place.span) }
 }
 
 fn to_replace(change: Change, page: Outline?, except: Set<Span>) -> List<Text> {
   claim result.is_empty()
-    == not (page is some(known) and any slot in change.pending(known) { not except.has(slot.span) })
+    == not (page is some(known)
+      and any place in change.pending(known) { not except.has(place.span) })
 
   known = page else return []
   change.pending(known)
-    .filter(slot => not except.has(slot.span))
-    .map(slot => copy slot.span.of(known.text))
+    .filter(place => not except.has(place.span))
+    .map(place => copy place.span.of(known.text))
 }
 
 fn has_more_of_any(now: [Text], before: [Text]) -> Bool {

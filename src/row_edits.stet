@@ -1,8 +1,9 @@
 // Finds what an edit did to a parameter in the calls that a change picks, where counting its values
 // wouldn't show it.
-import ./calls { Call, Slot }
+import ./calls { Call }
 import ./changes { Change }
 import ./outline { Outline }
+import ./places { Place }
 import ./spans { Span }
 
 // What a call has for the change's parameter. Only another value counts as doubtful.
@@ -67,7 +68,7 @@ fn rows_of(change: Change, page: Outline, cleared: Set<Span>) -> List<Row> {
 
 fn state_of(call: Call, name: Str, value: Str, page: Outline, cleared: Set<Span>) -> State {
   last = call.arguments.last_where(argument => argument.name == name) else return :nothing
-  Slot { span, is_doubtful, .. } = last.value
+  Place { span, is_doubtful, .. } = last.value
   if span.of(page.text) == value { return :its_value }
   if is_doubtful or cleared.has(span) { :doubtful_value } else { :other_value }
 }
