@@ -2,7 +2,7 @@
 import unicode
 import ./calls { Condition }
 import ./outline { Outline, Subject }
-import ./places { Place }
+import ./places { Certainty, Place }
 import ./spans { Patch, Span }
 import ./titles
 
@@ -103,6 +103,8 @@ pub fn Change.has_same_result(self, other: Change) -> Bool {
     and (not @is_value() or (@text == other.text and @conditions() == other.conditions()))
 }
 
+// ## A change's places
+
 // Returns the calls that an aim picks, by their positions among the template's.
 pub fn Change.picks(self, page: Outline) -> List<Size> {
   // Each of them has every value that the aim asks for.
@@ -132,25 +134,30 @@ fn Change.places_in_calls(self, page: Outline, picked: [Size]) -> List<Place> {
   picked.flat_map(at => all[at].places_for(name))
 }
 
-// Returns the sure or the doubtful places that this change is about, in order and apart. With no
-// aim it's about all of its subject's, and `picked` makes no difference.
-fn Change.places_in(self, page: Outline, picked: [Size], is_doubtful: Bool) -> List<Place> {
-  claim if @aim is none {
-    result.map(place => place.span)
-      == if is_doubtful { page.doubtful_places_of(@from) } else { page.places_of(@from) }
+// Returns those that an aim may write in, in order and apart.
+fn Change.aimed_places(self, page: Outline, picked: [Size]) -> List<Place> {
+  claim every place in result {
+    @is_place_in(page, picked, place) and (@adds() or not place.is_gap())
   }
 
-  if @aim is none {
-    found = if is_doubtful { page.doubtful_places_of(@from) } else { page.places_of(@from) }
-    return found.map(span => Place { span, is_doubtful })
-  }
-
-  wanted = @places_in_calls(page, picked).filter(place => @adds() or not place.is_gap())
-  places.outermost(wanted).filter(place => place.is_doubtful == is_doubtful)
+  places.outermost(@places_in_calls(page, picked).filter(place => @adds() or not place.is_gap()))
 }
 
-fn Change.places(self, page: Outline, is_doubtful: Bool = false) -> List<Place> {
-  @places_in(page, @picks(page), is_doubtful)
+// Shows `look` the subject's places that this change is about, without copying a long list of them.
+// With no aim it's about all of them, and `picked` makes no difference.
+fn Change.with_places<R: Owned>(
+  self,
+  subject: Subject,
+  page: Outline,
+  picked: [Size],
+  look: fn([Place]) -> R,
+) -> R {
+  if @aim is none { look(page.places_of(subject)) } else { look(@aimed_places(page, picked)) }
+}
+
+// The places that this change is about, sure or not.
+spec fn Change.places(self, page: Outline) -> [Place] {
+  if @aim is none { page.places_of(@from) } else { @aimed_places(page, @picks(page)) }
 }
 
 // A place that's about this change is left alone only if it's a value that's already right.
@@ -160,52 +167,78 @@ spec fn Change.is_met_at(self, page: Outline, place: Place) -> Bool {
     and page.text.bytes.slice(place.span.start, place.span.end) == @text.bytes
 }
 
-// The page has a place that this change would rewrite.
+// The page has a sure place that this change would rewrite.
 pub spec fn Change.applies_to(self, page: Outline) -> Bool {
-  any place in @places(page) { not @is_met_at(page, place) }
+  any place in @places(page) { not place.is_doubtful and not @is_met_at(page, place) }
 }
 
-// Returns the places that this change would rewrite.
-pub fn Change.pending(self, page: Outline) -> List<Place> {
+fn Change.would_rewrite(self, place: Place, page: Outline) -> Bool {
+  not @is_value() or place.is_gap() or place.span.of(page.text) != @text
+}
+
+// Returns the places that need this change. It rewrites the sure ones, and leaves the doubtful.
+pub fn Change.pending(self, page: Outline, certainty: Certainty = :sure) -> List<Place> {
   claim every place: Place {
-    result.has(place) == (@places(page).has(place) and not @is_met_at(page, place))
+    result.has(place)
+      == (@places(page).has(place)
+        and (certainty is :sure_or_not or place.is_doubtful == (certainty is :doubtful))
+        and not @is_met_at(page, place))
   }
 
-  claim result.is_empty() == not @applies_to(page)
+  claim if certainty is :sure { result.is_empty() == not @applies_to(page) }
 
-  @pending_in(page, @picks(page))
+  @pending_in(page, @picks(page), certainty)
 }
 
-// Returns those that it would rewrite if it picked these calls.
-pub fn Change.pending_in(self, page: Outline, picked: [Size]) -> List<Place> {
-  // With an aim, it writes only its own parameter in those calls, and nowhere that's in doubt.
+// The same, if it picked these calls.
+pub fn Change.pending_in(
+  self,
+  page: Outline,
+  picked: [Size],
+  certainty: Certainty = :sure,
+) -> List<Place> {
+  // With an aim, it writes only its own parameter in those calls.
   claim if @aim is not none {
-    every place in result { @is_place_in(page, picked, place) and not place.is_doubtful }
+    every place in result { @is_place_in(page, picked, place) }
+  }
+
+  // It writes nowhere that's in doubt.
+  claim if certainty is :sure {
+    every place in result { not place.is_doubtful }
   }
 
   // Only `add` adds a parameter.
   claim @adds() or every place in result { not place.is_gap() }
 
-  @places_in(page, picked, false).filter(place => @would_rewrite(place, page))
+  @with_places(@from, page, picked, all => {
+    all.filter(place => place.counts_as(certainty) and @would_rewrite(place, page))
+  })
 }
 
+// Says whether any sure place is pending, and stops at the first.
 pub fn Change.is_needed(self, page: Outline) -> Bool {
   claim result == @applies_to(page)
 
-  if @aim is not none { return not @pending(page).is_empty() }
-  page.places_of(@from).any(span => not @is_value() or span.of(page.text) != @text)
+  @with_places(@from, page, @picks(page), all => {
+    all.any(place => not place.is_doubtful and @would_rewrite(place, page))
+  })
 }
 
 // Counts the places that this change would rewrite too, if they weren't in doubt.
 pub fn Change.left_in_doubt(self, page: Outline) -> Size {
   claim (result > 0)
-    == any place in @places(page, is_doubtful: true) { not @is_met_at(page, place) }
+    == any place in @places(page) { place.is_doubtful and not @is_met_at(page, place) }
 
-  @places(page, is_doubtful: true).count(place => @would_rewrite(place, page))
+  @pending(page, :doubtful).size
 }
 
-fn Change.would_rewrite(self, place: Place, page: Outline) -> Bool {
-  not @is_value() or place.is_gap() or place.span.of(page.text) != @text
+// Returns the places that have what this change asks for.
+pub fn Change.results(self, page: Outline, certainty: Certainty = :sure) -> List<Place> {
+  @with_places(@to, page, @picks(page), all => {
+    all.filter(
+      place => place.counts_as(certainty) and not (@is_value() and @would_rewrite(place, page))
+    )
+  })
 }
 
 // Returns the first value that this change would replace, of those that aren't the expected one.
@@ -250,25 +283,7 @@ pub fn Change.repeats(
   other.places_in_calls(page, other.picks_since(start, page)).any(place => pending.has(place.span))
 }
 
-// Counts the places that have what this change asks for.
-pub fn Change.fulfilled(self, page: Outline) -> Size {
-  if @aim is not none {
-    return @places(page).count(place => not @would_rewrite(place, page))
-  }
-
-  page.places_of(@to).count(span => not @is_value() or span.of(page.text) == @text)
-}
-
-// Returns those places, or the doubtful ones that have it.
-pub fn Change.results(self, page: Outline, is_doubtful: Bool) -> List<Span> {
-  if not @is_value() {
-    return if is_doubtful { page.doubtful_places_of(@to) } else { page.places_of(@to) }
-  }
-
-  @places(page, is_doubtful)
-    .filter(place => not @would_rewrite(place, page))
-    .map(place => place.span)
-}
+// ## Making a change
 
 pub type Effect =
   | changed(Outline)
@@ -294,7 +309,7 @@ pub fn Change.apply(self, page: Outline) -> Effect {
   changed = @written_at(page, pending)
 
   // A value with a stray pipe or bracket would spill out of its place, and so not read back.
-  if @fulfilled(changed) == @fulfilled(page) + pending.size and @pending(changed).is_empty() {
+  if @results(changed).size == @results(page).size + pending.size and @pending(changed).is_empty() {
     :changed(changed)
   } else {
     :breaks_markup
@@ -338,10 +353,10 @@ pub fn Change.around_text(self, place: Place) -> (Text, Text) {
 }
 
 fn Change.why_idle(self, page: Outline) -> Effect {
-  if not @is_value() or @fulfilled(page) > 0 { return :nothing_to_change }
+  if not @is_value() or @results(page).size > 0 { return :nothing_to_change }
   if @aim is none { return :no_such_parameter }
   if @picks(page).is_empty() { return :no_matching_call }
-  if @places(page, is_doubtful: true).is_empty() {
+  if @pending(page, :doubtful).is_empty() and @results(page, :doubtful).is_empty() {
     :no_matching_parameter
   } else {
     :nothing_to_change

@@ -51,7 +51,7 @@ pub fn Footprint.of(
     var holders = List<Subject>(), new_span: Span? = none
     if scope.aimed_at.is_empty() {
       for parameter in scope.parameters {
-        if spans.covers(page.places_of(parameter), span) { holders.push(parameter) }
+        if is_in_sure_place(page.places_of(parameter), span) { holders.push(parameter) }
       }
     } else {
       (opening, closing) = change.around_text(place)
@@ -83,6 +83,13 @@ pub fn Footprint.of(
     })
 
   Footprint { index, change, marks, writes, shapes_calls }
+}
+
+// The places have to be in order and apart.
+fn is_in_sure_place(all: [Place], inner: Span) -> Bool {
+  all.get(all.partition_point(place => place.span.end < inner.end)) is some(next)
+    and next.span.start <= inner.start
+    and not next.is_doubtful
 }
 
 fn room_of(place: Place, text: Str) -> Span? {

@@ -1,5 +1,5 @@
 // The places in a page that a change may rewrite, by what each one is about. None of them is in
-// quoted code, and those in text that may be code are kept apart.
+// quoted code, and those in text that may be code are marked as doubtful.
 import ./calls { Argument, CallId, Calls, Condition }
 import ./markup { Call, Field, Link }
 import ./places { Place }
@@ -12,7 +12,7 @@ pub type Subject = link(Text) | category(Text) | parameter(template: Text, name:
 
 pub type Outline {
   pub readonly text: Text,
-  places: Map<Subject, Places>,
+  places: Map<Subject, List<FilledPlace>>,
   templates: Map<Text, Calls>,
   next_id: CallId,
   pub readonly doubt: Doubt,
@@ -21,10 +21,11 @@ pub type Outline {
   pub readonly unpaired_tags: Set<Text>,
 }
 
+// A gap is only found by way of its call.
+type FilledPlace = Place where not it.is_gap()
+
 // How much of a page is in doubt. Its places include gaps.
 pub data Doubt { places: Int, bytes: Int }
-
-data Places { sure: List<Span> = [], doubtful: List<Span> = [] }
 
 pub fn Outline.of(take text: Text) -> Outline {
   claim result.text == old text
@@ -75,12 +76,12 @@ pub fn Outline.of(take text: Text) -> Outline {
   }
 
   all.sort_by_int(((_, place)) => place.span.start)
-  var places = Map<Subject, Places>()
+  var places = Map<Subject, List<FilledPlace>>()
   for (subject, place) in all {
-    Place { span, is_doubtful, .. } = place
-    edit known = places.get_or_insert(subject, Places {})
-    if is_in_last(known.sure, span) or is_in_last(known.doubtful, span) { continue }
-    if is_doubtful { known.doubtful.push(span) } else { known.sure.push(span) }
+    edit known = places.get_or_insert(subject, [])
+    if not (known.last() is some(outer) and place.span.start <= outer.span.end) {
+      known.push(place)
+    }
   }
 
   var templates = Map<Text, Calls>()
@@ -108,29 +109,21 @@ fn cuts(stretches: [Span], place: Span) -> Bool {
   spans.is_inside(stretches, place.start) or spans.is_inside(stretches, place.end)
 }
 
-fn is_in_last(places: [Span], place: Span) -> Bool {
-  places.last() is some(outer) and place.start <= outer.end
-}
-
 // Returns a link's title, a category's name or a parameter's value, wherever the page has one, in
-// order. If one of them holds another, only the outer one is listed.
-pub fn Outline.places_of(self, subject: Subject) -> [Span] {
-  if @places.get(subject) is some(places) { places.sure } else { [] }
-}
+// order. If one of them holds another, only the outer one is listed. They're doubtful because of an
+// indented line, a tag that's never closed, a tag that they'd cut in two, or a typo that leaves
+// their call without a bracket.
+pub fn Outline.places_of(self, subject: Subject) -> [Place] {
+  claim every place in result { not place.is_gap() }
 
-// Returns the places that would be listed too, but for an indented line, a tag that's never closed,
-// a tag that they'd cut in two, or a typo that leaves their call without a bracket.
-pub fn Outline.doubtful_places_of(self, subject: Subject) -> [Span] {
-  if @places.get(subject) is some(places) { places.doubtful } else { [] }
+  @places.get(subject) else []
 }
 
 // Returns the places of all links and categories, in no order.
 pub fn Outline.links(self) -> List<Place> {
   var links = List<Place>()
   for subject, places in @places {
-    if subject is :parameter(_, _) { continue }
-    links.extend(places.sure.map(span => Place { span, is_doubtful: false }))
-    links.extend(places.doubtful.map(span => Place { span, is_doubtful: true }))
+    if subject is not :parameter(_, _) { links.extend(places) }
   }
 
   links

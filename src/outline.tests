@@ -1,7 +1,14 @@
-// Returns the text with «» around each place of the subject.
+fn spans_of(text: Str, subject: Subject, certainty: places.Certainty) -> List<Span> {
+  Outline.of(text)
+    .places_of(subject)
+    .filter(place => place.counts_as(certainty))
+    .map(place => place.span)
+}
+
+// Returns the text with «» around each sure place of the subject.
 fn marked(text: Str, subject: Subject) -> Text {
   var result = copy text
-  for span in reverse Outline.of(text).places_of(subject) {
+  for span in reverse spans_of(text, subject, :sure) {
     result.insert(span.end, "»")
     result.insert(span.start, "«")
   }
@@ -55,7 +62,7 @@ test "quoted code stays quoted, though parts of it look like markup" {
 }
 
 fn doubtful(text: Str, subject: Subject) -> Text {
-  Outline.of(text).doubtful_places_of(subject).map(span => span.of(text)).join(",")
+  spans_of(text, subject, :doubtful).map(span => span.of(text)).join(",")
 }
 
 test "a link is doubtful if only an indent or a stray tag hides it" {

@@ -9,6 +9,17 @@ pub type PlaceKind = filled | gap | gap_at_line_start
 
 pub fn Place.is_gap(self) -> Bool { @kind is not :filled }
 
+// Which places a question is about.
+pub type Certainty = sure | doubtful | sure_or_not
+
+pub fn Place.counts_as(self, certainty: Certainty) -> Bool {
+  match certainty {
+    :sure => not @is_doubtful
+    :doubtful => @is_doubtful
+    :sure_or_not => true
+  }
+}
+
 // Puts places in order, and leaves out those that are inside another.
 pub fn outermost(take all: List<Place>) -> List<Place> {
   claim every place in result { (old all).has(place) }

@@ -59,7 +59,8 @@ spec fn was_reverted(change: Change, reverts: [Revert]) -> Bool {
 
 spec fn adds_nothing_reverted(reverts: [Revert], before: Outline, after: Outline) -> Bool {
   every revert in reverts {
-    revert.only_bars_adding or revert.change.fulfilled(after) <= revert.change.fulfilled(before)
+    revert.only_bars_adding
+      or revert.change.results(after).size <= revert.change.results(before).size
   }
 }
 
@@ -160,7 +161,7 @@ spec fn is_true_of(
 ) -> Bool {
   change = request.change
   is_idle = not change.applies_to(page)
-  is_misdirected = is_idle and left == 0 and change.fulfilled(page) == 0
+  is_misdirected = is_idle and left == 0 and change.results(page).size == 0
   left == change.left_in_doubt(page) and match verdict {
     :suspended(_) => true
     :unexpected(expected, found) => not finds_expected(request, page)
@@ -376,7 +377,7 @@ fn first_restored(reverts: [Revert], before: Outline, after: Outline) -> read Re
 
   reverts.first_where(
     revert => not revert.only_bars_adding
-      and revert.change.fulfilled(after) > revert.change.fulfilled(before)
+      and revert.change.results(after).size > revert.change.results(before).size
   )
 }
 
@@ -572,7 +573,7 @@ fn attempt_again(
 // may still be there to do, in a doubtful place or on the page that a redirect leads to.
 fn explained(take plain: Verdict, change: Change, page: Outline) -> Verdict {
   if change.left_in_doubt(page) > 0 { return :only_doubtful }
-  if change.fulfilled(page) == 0 and redirects.target(page.text) is some(target) {
+  if change.results(page).size == 0 and redirects.target(page.text) is some(target) {
     return :redirect(target)
   }
 

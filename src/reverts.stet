@@ -164,7 +164,7 @@ fn Watch.reverted_by(
     every trigger, trigger_since in @made {
       if trigger_since < revision and brings_back(trigger, before, after, cleared) {
         every change, since in @made {
-          if since < revision and change.fulfilled(after) < change.fulfilled(page) {
+          if since < revision and change.results(after).size < change.results(page).size {
             result.has(change)
           }
         }
@@ -201,7 +201,7 @@ fn Watch.reverted_by(
   earlier.filter(
     change => brings_back(change, before, after, cleared)
       or shuffled.has(change.from)
-      or (before is some(page) and change.fulfilled(after) < change.fulfilled(page))
+      or (before is some(page) and change.results(after).size < change.results(page).size)
   )
 }
 
@@ -229,9 +229,9 @@ fn Watch.undone_amid_doubt(
   disguised = undone(
     unclear.filter(change => brings_back(change, before, after, Set())),
     earlier,
-    change => change.fulfilled(after) < change.fulfilled(before)
+    change => change.results(after).size < change.results(before).size
       or (having(change, after) < having(change, before)
-        and change.results(before, false).any(place => cleared.rewrote(place))),
+        and change.results(before).any(place => cleared.rewrote(place.span))),
   )
 
   shuffled = shuffles.shuffled_in_doubt(earlier, before, after)
@@ -249,13 +249,8 @@ fn undone(needed: [Change], made: [Change], has_lost: fn(Change) -> Bool) -> Lis
 }
 
 // These two count the places that have a change's result, and those that need it, sure or not.
-fn having(change: Change, page: Outline) -> Int {
-  change.fulfilled(page) + change.results(page, true).size
-}
-
-fn needing(change: Change, page: Outline) -> Int {
-  change.pending(page).size + change.left_in_doubt(page)
-}
+fn having(change: Change, page: Outline) -> Int { change.results(page, :sure_or_not).size }
+fn needing(change: Change, page: Outline) -> Int { change.pending(page, :sure_or_not).size }
 
 // Says whether an edit adds anything that the change would replace, apart from the places that it
 // only `cleared` of doubt.

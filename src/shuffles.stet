@@ -2,6 +2,7 @@
 // swaps them back leaves as many links to each as there were.
 import ./changes { Change }
 import ./outline { Outline, Subject }
+import ./places { Place }
 import ./spans { Span }
 
 // Returns the titles that an edit may have put back where the queue had renamed them. That takes
@@ -23,10 +24,14 @@ pub fn shuffled_titles(
   if needed.is_empty() { return shuffled }
 
   for group in groups_with_reuse(needed, made) {
-    had = in_page_order(group, title => copy before.places_of(title))
+    had = in_page_order(
+      group,
+      title => before.places_of(title).filter(place => not place.is_doubtful),
+    )
     now = in_page_order(
       group,
-      title => after.places_of(title).filter(span => not cleared.has(span)),
+      title => after.places_of(title)
+        .filter(place => not place.is_doubtful and not cleared.has(place.span)),
     )
     if had.any(title => title != had[0]) and had != now { shuffled.add_all(group) }
   }
@@ -42,8 +47,8 @@ pub fn shuffled_in_doubt(made: [Change], before: Outline, after: Outline) -> Set
   if needed.is_empty() { return shuffled }
 
   for group in groups_with_reuse(needed, made) {
-    had = in_page_order(group, title => before.places_of(title) + before.doubtful_places_of(title))
-    now = in_page_order(group, title => after.places_of(title) + after.doubtful_places_of(title))
+    had = in_page_order(group, title => copy before.places_of(title))
+    now = in_page_order(group, title => copy after.places_of(title))
     if had != now and tally(had) == tally(now) { shuffled.add_all(group) }
   }
 
@@ -100,10 +105,10 @@ fn group_of(first: [Subject], neighbors: Map<Subject, List<Subject>>) -> Set<Sub
 }
 
 // Lists a title once for each place that it has.
-fn in_page_order(titles: Set<Subject>, places_of: fn(Subject) -> List<Span>) -> List<Subject> {
+fn in_page_order(titles: Set<Subject>, places_of: fn(Subject) -> List<Place>) -> List<Subject> {
   var places = List<(Size, Subject)>()
   for title in titles {
-    for span in places_of(title) { places.push((span.start, title)) }
+    for place in places_of(title) { places.push((place.span.start, title)) }
   }
 
   places.sort_by_int(((start, _)) => start)
