@@ -1,8 +1,9 @@
 // The changes that a bot can ask for, and what each does to a page's text.
 import unicode
 import ./calls { Condition }
-import ./outline { Outline, Subject }
-import ./places { Certainty, Place }
+import ./outline { Outline }
+import ./places { Certainty, Place, Subject }
+import ./reading
 import ./spans { Patch, Span }
 import ./titles
 
@@ -81,7 +82,7 @@ pub fn Change.or_add(self) -> Change {
 }
 
 // Returns the form in which a value is compared with those on a page.
-pub fn as_compared(value: Str) -> Text { outline.bare(as_stored(value)) }
+pub fn as_compared(value: Str) -> Text { reading.bare(as_stored(value)) }
 
 // The wiki stores text in this form. Any other would look like a change that's still to be made.
 fn as_stored(text: Str) -> Text {

@@ -1,8 +1,8 @@
 // Finds the changes in a combined edit that make no difference in the end, because later ones
 // overwrite them or rename them back.
 import ./changes { Change }
-import ./outline { Outline, Subject }
-import ./places { Place }
+import ./outline { Outline }
+import ./places { Place, Subject }
 import ./spans { Span }
 
 // What an edit may set: the parameters that it sets in every call, and the templates among whose

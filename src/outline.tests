@@ -1,3 +1,5 @@
+import ./spans { Span }
+
 fn spans_of(text: Str, subject: Subject, certainty: places.Certainty) -> List<Span> {
   Outline.of(text)
     .places_of(subject)

@@ -1,6 +1,10 @@
 // The places in a page's text where a change may write.
 import ./spans { Span }
 
+// What a place is about. Titles are canonical, and include their namespace. A parameter with no
+// name has its number.
+pub type Subject = link(Text) | category(Text) | parameter(template: Text, name: Text)
+
 // A link's title, a category's name or a parameter's value, or else a gap, which is the empty span
 // where a parameter would be added. A doubtful one may be quoted code, so it's never written.
 pub data Place { span: Span, is_doubtful: Bool, kind: PlaceKind = :filled }

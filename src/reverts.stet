@@ -2,7 +2,8 @@
 // summaries or tags, so a revert that's typed by hand counts too.
 import ./changes { Change }
 import ./clearings { Cleared }
-import ./outline { Outline, Subject }
+import ./outline { Outline }
+import ./places { Subject }
 import ./row_edits
 import ./shuffles
 import ./spans { Span }

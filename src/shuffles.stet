@@ -1,8 +1,8 @@
 // Finds the reverts that counting would miss. Once the queue has swapped two titles, an edit that
 // swaps them back leaves as many links to each as there were.
 import ./changes { Change }
-import ./outline { Outline, Subject }
-import ./places { Place }
+import ./outline { Outline }
+import ./places { Place, Subject }
 import ./spans { Span }
 
 // Returns the titles that an edit may have put back where the queue had renamed them. That takes
