@@ -9,7 +9,7 @@ import ./spans { Span }
 
 // `places` are in the edit's new text, and include gaps. If any part of a call was in doubt, so was
 // whether it's picked, so all of its parts are listed. `lost_words` are in the old text.
-pub type Cleared { pub readonly places: Set<Span> = Set(), lost_words: List<Span> = [] }
+pub type Cleared { places: Set<Span> = Set(), lost_words: List<Span> = [] }
 
 pub fn Cleared.by_edit(before: Outline?, after: Outline) -> Cleared {
   var found = Cleared {}
@@ -46,10 +46,15 @@ pub fn Cleared.by_edit(before: Outline?, after: Outline) -> Cleared {
   found
 }
 
+pub fn Cleared.is_empty(self) -> Bool { @places.is_empty() }
+
+// The place is in the new text.
+pub fn Cleared.has(self, place: Place) -> Bool { @places.has(place.span) }
+
 // Says whether the edit also deleted or replaced a word of this place in the old text.
-pub fn Cleared.rewrote(self, place: Span) -> Bool {
-  @lost_words.get(@lost_words.partition_point(word => word.end <= place.start)) is some(next)
-    and next.start < place.end
+pub fn Cleared.rewrote(self, place: Place) -> Bool {
+  @lost_words.get(@lost_words.partition_point(word => word.end <= place.span.start)) is some(next)
+    and next.start < place.span.end
 }
 
 // The words before an edit and after it. Each goes by its position among them.

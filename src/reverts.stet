@@ -3,7 +3,7 @@
 import ./changes { Change }
 import ./clearings { Cleared }
 import ./outline { Outline }
-import ./places { Subject }
+import ./places { Certainty, Subject }
 import ./row_edits
 import ./shuffles
 import ./spans { Span }
@@ -147,149 +147,221 @@ fn Watch.aimed_at(self) -> Set<Subject> {
   subjects
 }
 
-// Returns the changes that one revision reverts. `before` is none if the earlier text is unknown.
-fn Watch.reverted_by(
-  self,
-  revision: Int,
-  before: Outline?,
-  after: Outline,
-  cleared: Set<Span>,
-) -> List<Change> {
-  // A change is reverted by a later edit that brings back what it would replace.
-  claim every change, since in @made {
-    if since < revision and brings_back(change, before, after, cleared) { result.has(change) }
+// Returns the changes that a revision comes late enough to revert.
+pub fn Watch.made_before(self, revision: Int) -> List<Change> {
+  claim every change: Change {
+    result.has(change) == (@made.get(change) is some(since) and since < revision)
   }
 
-  // That also reverts each change whose result it takes away.
-  claim if before is some(page) {
-    every trigger, trigger_since in @made {
-      if trigger_since < revision and brings_back(trigger, before, after, cleared) {
-        every change, since in @made {
-          if since < revision and change.results(after).size < change.results(page).size {
-            result.has(change)
-          }
-        }
-      }
+  @made.filter_map((change, since) => if since < revision { copy change } else { none })
+}
+
+// An edit by a person. `before` is none if the earlier text is unknown.
+pub type Edit { before: read Outline?, after: read Outline, cleared: Cleared }
+
+pub fn Edit.of(before: Outline?, after: Outline) -> Edit {
+  Edit { before, after, cleared: Cleared.by_edit(before, after) }
+}
+
+// An edit that only takes a change's parameter out of a call may bar less than one that reverts it.
+pub type Finding = reverted | taken_out
+
+// Says what the edit did to each change in `made` that it undid at all. Those are the watched ones
+// that came before it. Reverts are recorded in this order, and a refusal names the first that fits.
+pub fn Edit.findings(self, made: [Change], watch: Watch) -> Map<Change, Finding> {
+  // A change is reverted by an edit that brings back what it would replace.
+  claim every change in made {
+    if @brings_back(change) { result.get(change) == :reverted }
+  }
+
+  // A parameter that's taken out never goes unnoticed.
+  claim every change in made {
+    if row_edits.takes_out(change, @before, @after) { result.has(change) }
+  }
+
+  reverted = @reverted(made, watch)
+  var found = Map<Change, Finding>()
+  for at, change in reverted {
+    invariant every done in reverted[..at] { found.get(done) == :reverted }
+
+    found[change] = :reverted
+  }
+
+  for change in made {
+    invariant every done in reverted { found.get(done) == :reverted }
+
+    if not found.has(change) and row_edits.takes_out(change, @before, @after) {
+      found[change] = :taken_out
     }
   }
 
-  // Nothing is reverted by an edit that came first, or that leaves no change to be made again.
-  claim every change in result { @made.get(change) is some(since) and since < revision }
-  claim result.is_empty()
-    or (any change, _ in @made { change.applies_to(after) })
-    or (any revert in @reverts { revert.change.applies_to(after) })
+  found
+}
 
-  earlier = @made.filter_map((change, since) => if since < revision { copy change } else { none })
+// ## The signs of a revert
 
-  // This spares the prover a long search.
-  prove every change, since in @made {
-    if since < revision { earlier.has(change) }
+// Any one sign is enough, and a change is listed for each that it shows.
+fn Edit.reverted(self, made: [Change], watch: Watch) -> List<Change> {
+  claim every change in made {
+    if @brings_back(change) { result.has(change) }
   }
+
+  unclear = @unclear(made)
+  @plainly_undone(made, watch.reverts)
+    + @undone_in(:with_doubtful, unclear, made)
+    + @undone_in(:with_cleared, unclear, made)
+    + @shuffled_in_doubt(unclear, made)
+    + @replaced_in_rows(made, watch.aimed_at())
+}
+
+// One of these is needed again in a sure place, or its titles are shuffled. Rolling back A to B to
+// C brings back no B, so the others show only by the results that are gone.
+fn Edit.plainly_undone(self, made: [Change], earlier: [Revert]) -> List<Change> {
+  claim every change in made {
+    if @brings_back(change) { result.has(change) }
+  }
+
+  // That also reverts each change whose result it takes away.
+  claim if @before is some(page) and any trigger in made { @brings_back(trigger) } {
+    every change in made {
+      if change.results(@after).size < change.results(page).size { result.has(change) }
+    }
+  }
+
+  // It finds no other change, and none at all if the edit leaves none to be made again.
+  claim every change in result { made.has(change) }
+  claim result.is_empty()
+    or (any change in made { change.applies_to(@after) })
+    or (any revert in earlier { revert.change.applies_to(@after) })
 
   // A change that's already reverted can still show that this edit is a rollback.
-  all = earlier + @reverts.map(revert => revert.change)
-  shuffled = if before is some(page) {
-    shuffles.shuffled_titles(all, page, after, cleared)
-  } else {
-    Set()
-  }
-
-  if shuffled.is_empty() and not all.any(change => brings_back(change, before, after, cleared)) {
-    return []
-  }
-
-  // Rolling back A to B to C brings back no B, so the second rename shows only by what's gone.
-  earlier.filter(
-    change => brings_back(change, before, after, cleared)
+  all = made + earlier.map(revert => revert.change)
+  shuffled = @shuffled_titles(all, :sure_links)
+  if shuffled.is_empty() and not all.any(change => @needs_again(change, :sure)) { return [] }
+  made.filter(
+    change => @needs_again(change, :sure)
       or shuffled.has(change.from)
-      or (before is some(page) and change.results(after).size < change.results(page).size)
+      or @takes_result(change, :sure)
   )
 }
 
-// Returns the changes that one revision undoes, where doubt keeps that from showing by itself.
-fn Watch.undone_amid_doubt(
-  self,
-  revision: Int,
+// Returns the changes whose revert doubt may hide.
+fn Edit.unclear(self, made: [Change]) -> List<Change> {
+  if not @cleared.is_empty() { return made }
+  if @after.doubt.places == 0 {
+    []
+  } else {
+    made.filter(change => change.left_in_doubt(@after) > 0)
+  }
+}
+
+// Where there's doubt, being needed again isn't enough. The change also has to lose a result, or a
+// rename that it's joined to does. Then each one that lost any is undone too, as in a rollback.
+fn Edit.undone_in(self, view: View, unclear: [Change], made: [Change]) -> List<Change> {
+  needed = unclear.filter(change => @needs_again(change, view))
+  if needed.is_empty() { return [] }
+  lost = made.filter(change => @takes_result(change, view))
+  titles = shuffles.joined_titles(lost, made)
+  undone = needed.filter(change => @takes_result(change, view) or titles.has(change.to))
+  if undone.is_empty() { [] } else { undone + lost }
+}
+
+fn Edit.shuffled_in_doubt(self, unclear: [Change], made: [Change]) -> List<Change> {
+  if unclear.is_empty() { return [] }
+  shuffled = @shuffled_titles(made, :all_links)
+  made.filter(change => shuffled.has(change.from))
+}
+
+// Values can trade rows and leave every count as it was, once the queue has set them row by row.
+fn Edit.replaced_in_rows(self, made: [Change], aimed_at: Set<Subject>) -> List<Change> {
+  before = @before else return []
+  made.filter(
+    change => aimed_at.has(change.to) and row_edits.replaces(change, before, @after, @cleared)
+  )
+}
+
+fn Edit.shuffled_titles(self, made: [Change], among: shuffles.Among) -> Set<Subject> {
+  before = @before else return Set()
+  shuffles.shuffled_titles(made, among, before, @after, @cleared)
+}
+
+// ## What an edit does to one change
+
+// The places that a comparison goes by.
+type View =
+  // The sure ones, apart from those that the edit only cleared of doubt.
+  | sure
+  // Clearing up a doubtful place won't be a revert, so undoing a change there has to be.
+  | with_doubtful
+  // Undoing a change and deleting a doubtful place can look just like clearing that up.
+  | with_cleared
+
+fn Edit.needs_again(self, change: Change, view: View) -> Bool {
+  match view {
+    :sure => @brings_back(change)
+    :with_doubtful => @before is some(page)
+      and change.pending(@after, :sure_or_not).size > change.pending(page, :sure_or_not).size
+    :with_cleared => has_more_of_any(to_replace(change, @after), to_replace(change, @before))
+  }
+}
+
+fn Edit.takes_result(self, change: Change, view: View) -> Bool {
+  before = @before else return false
+  match view {
+    :sure => has_fewer_results(change, :sure, before, @after)
+    :with_doubtful => has_fewer_results(change, :sure_or_not, before, @after)
+    :with_cleared => has_fewer_results(change, :sure, before, @after)
+      or (has_fewer_results(change, :sure_or_not, before, @after)
+        and change.results(before).any(place => @cleared.rewrote(place)))
+  }
+}
+
+fn has_fewer_results(
+  change: Change,
+  certainty: Certainty,
   before: Outline,
   after: Outline,
-  cleared: Cleared,
-) -> List<Change> {
-  if after.doubt.places == 0 and cleared.places.is_empty() { return [] }
-  earlier = @made.filter_map((change, since) => if since < revision { copy change } else { none })
-  unclear =
-    earlier.filter(change => not cleared.places.is_empty() or change.left_in_doubt(after) > 0)
-
-  // Clearing up a place won't be a revert, so undoing a change there has to be.
-  in_doubt = undone(
-    unclear.filter(change => needing(change, after) > needing(change, before)),
-    earlier,
-    change => having(change, after) < having(change, before),
-  )
-
-  // Undoing a change and deleting a doubtful place can look just like the reverse.
-  disguised = undone(
-    unclear.filter(change => brings_back(change, before, after, Set())),
-    earlier,
-    change => change.results(after).size < change.results(before).size
-      or (having(change, after) < having(change, before)
-        and change.results(before).any(place => cleared.rewrote(place.span))),
-  )
-
-  shuffled = shuffles.shuffled_in_doubt(earlier, before, after)
-  in_doubt + disguised + earlier.filter(change => shuffled.has(change.from))
+) -> Bool {
+  change.results(after, certainty).size < change.results(before, certainty).size
 }
 
-// A change that's needed in more places is undone if it has also lost a result, or a rename that
-// it's joined to has. Then so is each one that lost any, as in a rollback.
-fn undone(needed: [Change], made: [Change], has_lost: fn(Change) -> Bool) -> List<Change> {
-  if needed.is_empty() { return [] }
-  lost = made.filter(has_lost)
-  titles = shuffles.joined_titles(lost, made)
-  found = needed.filter(change => has_lost(change) or titles.has(change.to))
-  if found.is_empty() { [] } else { found + lost }
-}
-
-// These two count the places that have a change's result, and those that need it, sure or not.
-fn having(change: Change, page: Outline) -> Int { change.results(page, :sure_or_not).size }
-fn needing(change: Change, page: Outline) -> Int { change.pending(page, :sure_or_not).size }
-
-// Says whether an edit adds anything that the change would replace, apart from the places that it
-// only `cleared` of doubt.
-fn brings_back(change: Change, before: Outline?, after: Outline, cleared: Set<Span>) -> Bool {
+// Says whether the edit adds anything that the change would replace, apart from the places that it
+// only cleared of doubt.
+pub fn Edit.brings_back(self, change: Change) -> Bool {
   // It does if some spelling of the old title, or some other value, is there more often than
   // before.
-  claim if to_replace(change, after, cleared) returns now
-      and to_replace(change, before, Set()) returns had {
+  claim if @uncleared_to_replace(change) returns now and to_replace(change, @before) returns had {
     result == any text in now { now.count_of(text) > had.count_of(text) }
   }
 
   // So it does whenever the edit leaves the change to be made in another place, and it wasn't
   // needed before. It never does if only the cleared places need it.
-  claim if is_needed_beyond(change, after, cleared)
-      and not (before is some(page) and change.applies_to(page)) {
+  claim if @leaves_uncleared(change) and not (@before is some(page) and change.applies_to(page)) {
     result
   }
 
-  claim if result {
-    change.applies_to(after) and is_needed_beyond(change, after, cleared)
-  }
+  claim if result { change.applies_to(@after) and @leaves_uncleared(change) }
 
-  has_more_of_any(to_replace(change, after, cleared), to_replace(change, before, Set()))
+  has_more_of_any(@uncleared_to_replace(change), to_replace(change, @before))
 }
 
-spec fn is_needed_beyond(change: Change, page: Outline, except: Set<Span>) -> Bool {
-  any place in change.pending(page) { not except.has(place.span) }
+spec fn Edit.leaves_uncleared(self, change: Change) -> Bool {
+  any place in change.pending(@after) { not @cleared.has(place) }
 }
 
-fn to_replace(change: Change, page: Outline?, except: Set<Span>) -> List<Text> {
-  claim result.is_empty()
-    == not (page is some(known)
-      and any place in change.pending(known) { not except.has(place.span) })
+fn Edit.uncleared_to_replace(self, change: Change) -> List<Text> {
+  claim result.is_empty() == not @leaves_uncleared(change)
+
+  change.pending(@after)
+    .filter(place => not @cleared.has(place))
+    .map(place => copy place.span.of(@after.text))
+}
+
+fn to_replace(change: Change, page: Outline?) -> List<Text> {
+  claim result.is_empty() == not (page is some(known) and change.applies_to(known))
 
   known = page else return []
-  change.pending(known)
-    .filter(place => not except.has(place.span))
-    .map(place => copy place.span.of(known.text))
+  change.pending(known).map(place => copy place.span.of(known.text))
 }
 
 fn has_more_of_any(now: [Text], before: [Text]) -> Bool {
@@ -345,10 +417,7 @@ pub fn Review.add_older(edit self, take revision: Revision) {
       and not @watch.own.has(newer.id)
       and @newer is some(older) {
     every change, since in @watch.made {
-      if since < newer.id
-          and brings_back(change, older.page, after, Cleared.by_edit(older.page, after).places) {
-        @found.has(change)
-      }
+      if since < newer.id and Edit.of(older.page, after).brings_back(change) { @found.has(change) }
     }
   }
 
@@ -374,14 +443,10 @@ pub fn Review.finish(take self, current_text: Str) -> List<Revert> {
 
   if not @unseen.is_empty() and @latest is some(id) {
     current = Outline.of(current_text)
-    for change, _ in @watch.made {
+    for change, finding in Edit.of(none, current).findings(@watch.made.keys(), @watch) {
       invariant every known, _ in (old self).found { @found.has(known) }
 
-      if brings_back(change, none, current, Set()) {
-        _ = @found.get_or_insert(change, Revert { change, revision: id, user: none })
-      } else if row_edits.takes_out(change, none, current) {
-        _ = @taken_out.get_or_insert(change, removal_of(change, id, none))
-      }
+      if not @has_noted(change, finding) { @note(change, finding, id, none) }
     }
   }
 
@@ -392,56 +457,40 @@ fn Review.compare(edit self, before: Outline?, newer: Version) {
   claim every change, _ in old @found { @found.has(change) }
   claim if newer.page is some(after) {
     every change, since in @watch.made {
-      if since < newer.id
-          and brings_back(change, before, after, Cleared.by_edit(before, after).places) {
-        @found.has(change)
+      if since < newer.id and Edit.of(before, after).brings_back(change) { @found.has(change) }
+    }
+  }
+
+  // A parameter that's taken out bars at least adding each value that was set before.
+  claim if newer.page is some(after) {
+    every change, since in @watch.made {
+      if since < newer.id and row_edits.takes_out(change, before, after) {
+        @found.has(change) or @taken_out.has(change)
       }
     }
   }
 
   after = newer.page else return
-  cleared = Cleared.by_edit(before, after)
-  var reverted = @watch.reverted_by(newer.id, before, after, cleared.places)
-  if before is some(page) {
-    reverted.append(@watch.undone_amid_doubt(newer.id, page, after, cleared))
-  }
-
-  for change in reverted {
-    @found[change] = Revert { change, revision: newer.id, user: newer.user }
-  }
-
-  @compare_rows(before, after, cleared, newer)
-}
-
-fn Review.compare_rows(
-  edit self,
-  before: Outline?,
-  after: Outline,
-  cleared: Cleared,
-  newer: Version,
-) {
-  claim every change, _ in old @found { @found.has(change) }
-
-  // A parameter that's taken out bars at least adding each value that was set before.
-  claim every change, since in @watch.made {
-    if since < newer.id and row_edits.takes_out(change, before, after) {
-      @found.has(change) or @taken_out.has(change)
+  findings = Edit.of(before, after).findings(@watch.made_before(newer.id), @watch)
+  for change, finding in findings {
+    invariant every known, _ in old @found { @found.has(known) }
+    invariant every done, its_finding in findings {
+      _rest.has(done) or @has_noted(done, its_finding)
     }
-  }
 
-  aimed_at = @watch.aimed_at()
-  for change, since in @watch.made {
-    if since >= newer.id { continue }
-    if aimed_at.has(change.to)
-        and before is some(page)
-        and row_edits.replaces(change, page, after, cleared.places) {
-      @found[change] = Revert { change, revision: newer.id, user: newer.user }
-    } else if row_edits.takes_out(change, before, after) {
-      @taken_out[change] = removal_of(change, newer.id, newer.user)
-    }
+    @note(change, finding, newer.id, newer.user)
   }
 }
 
-fn removal_of(change: Change, revision: Int, user: Text?) -> Revert {
-  Revert { change, revision, user, only_bars_adding: change.aim is none }
+// The search goes back in time, so this replaces a later revision with an earlier one.
+fn Review.note(edit self, change: Change, finding: Finding, revision: Int, user: Text?) {
+  revert = Revert { change, revision, user }
+  match finding {
+    :reverted => @found[change] = revert
+    :taken_out => @taken_out[change] = Revert { ..revert, only_bars_adding: change.aim is none }
+  }
+}
+
+fn Review.has_noted(self, change: Change, finding: Finding) -> Bool {
+  if finding is :reverted { @found.has(change) } else { @taken_out.has(change) }
 }

@@ -6,15 +6,15 @@ import ./revert_model { Model, Turn }
 import ./rows_model { Field, Id, Order, Row, Word }
 import ./sheets { Title }
 
-type Edit = queue(Change, Str) | person(Str) | hidden | deleted(Change)
+type Event = queue(Change, Str) | person(Str) | hidden | deleted(Change)
 
 // Plays the edits after revision 1, and lists the reverts as "what the change wrote@revision".
-fn reverts_after(first: Str, edits: [Edit]) -> Text {
+fn reverts_after(first: Str, edits: [Event]) -> Text {
   var watch = Watch.new(), history: List<Revision> = [revision_with(1, first)]
-  for index, each_edit in edits {
+  for index, event in edits {
     id = index + 2
-    if each_edit is :queue(change, _) | :deleted(change) { watch.note_save([change], 1, id) }
-    match each_edit {
+    if event is :queue(change, _) | :deleted(change) { watch.note_save([change], 1, id) }
+    match event {
       :queue(_, text) | :person(text) => history.push(revision_with(id, text))
       :hidden => history.push(revision_with(id, none))
       :deleted(_) => {}
@@ -54,11 +54,11 @@ test "the queue's own edits aren't reverts, and nor is an edit that came first" 
 }
 
 test "a rollback reverts all the edits that it spans" {
-  edits: [Edit] = [:queue(set("2"), `{{T|2}}`), :queue(set("3"), `{{T|3}}`)]
+  edits: [Event] = [:queue(set("2"), `{{T|2}}`), :queue(set("3"), `{{T|3}}`)]
   expect reverts_after(`{{T|1}}`, edits + [:person(`{{T|1}}`)]) == "2@4 3@4"
   expect reverts_after(`{{T|1}}`, edits + [:person(`{{T|2}}`)]) == "3@4"
 
-  renames: [Edit] = [:queue(a_to_b(), "[[B]]"), :queue(rename_link("B", "C"), "[[C]]")]
+  renames: [Event] = [:queue(a_to_b(), "[[B]]"), :queue(rename_link("B", "C"), "[[C]]")]
   expect reverts_after("[[A]]", renames + [:person("[[A]]")]) == "B@4 C@4"
 }
 
@@ -105,7 +105,7 @@ test "a page that has an old title again can still be edited" {
 fn set_in(row: Str, value: Str) -> Change { set(value).only_where([("row", row)]) }
 
 test "an edit to another row, or a new one, isn't a revert" {
-  edits: [Edit] = [
+  edits: [Event] = [
     :queue(set_in("a", "2"), `{{T|2|row=a}} {{T|1|row=b}}`),
     :queue(set_in("b", "3"), `{{T|2|row=a}} {{T|3|row=b}}`),
   ]
@@ -614,7 +614,7 @@ test "clearing up doubt inside a call is no revert, though it changes what the c
 }
 
 test "a chain of renames is undone, though the edit deletes a doubtful link that looks the same" {
-  renames: [Edit] = [
+  renames: [Event] = [
     :queue(a_to_b(), "[[B]]\n [[A]]"),
     :queue(rename_link("B", "C"), "[[C]]\n [[A]]"),
   ]
@@ -622,20 +622,20 @@ test "a chain of renames is undone, though the edit deletes a doubtful link that
 }
 
 test "a tag that's left open and then closed reverts nothing, but a rollback under it does" {
-  values: [Edit] = [:queue(set("2"), `{{T|2}}`), :queue(set("3"), `{{T|3}}`)]
+  values: [Event] = [:queue(set("2"), `{{T|2}}`), :queue(set("3"), `{{T|3}}`)]
   expect reverts_after(
     `{{T|1}}`,
     values + [:person(`<code>{{T|3}}`), :person(`<code></code>{{T|3}}`)],
   ) == ""
 
-  renames: [Edit] = [:queue(a_to_b(), "[[B]]"), :queue(rename_link("B", "C"), "[[C]]")]
+  renames: [Event] = [:queue(a_to_b(), "[[B]]"), :queue(rename_link("B", "C"), "[[C]]")]
   expect reverts_after("[[A]]", renames + [:person("<code>[[A]]"), :person("[[A]]")]) == "B@4 C@4"
   expect reverts_after("[[A]]", renames + [:person("[[C]]\n [[A]]"), :person("[[C]]\n[[A]]")]) == ""
 }
 
 test "once a link is cleared up, the page can be edited as usual until the rename is sent again" {
   edited = each("[[B]] [[B]] [[A]]", "[[A]] [[A]]", "[[A]] [[B]] [[A]]", "[[B]] [[A]] [[A]] [[B]]")
-  edits: [Edit] = [:queue(a_to_b(), "[[B]]\n [[A]] [[A]]"), :person("[[B]]\n[[A]] [[A]]")]
+  edits: [Event] = [:queue(a_to_b(), "[[B]]\n [[A]] [[A]]"), :person("[[B]]\n[[A]] [[A]]")]
   expect reverts_after("[[A]]\n [[A]] [[A]]", edits + [:person(edited)]) == ""
 }
 

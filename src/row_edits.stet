@@ -2,15 +2,15 @@
 // wouldn't show it.
 import ./calls { Call }
 import ./changes { Change }
+import ./clearings { Cleared }
 import ./outline { Outline }
 import ./places { Place }
-import ./spans { Span }
 
 // What a call has for the change's parameter. Only another value counts as doubtful.
 type State = its_value | other_value | doubtful_value | nothing
 
-// `rest` stands for the call's other parameters.
-data Row { rest: Int, state: State }
+// `rest` stands for the call's other parameters, and `value` is where it has this one.
+data Row { rest: Int, value: Place?, state: State }
 
 // Calls that may be the same ones, before an edit and after it.
 data Group { before: List<State> = [], after: List<State> = [] }
@@ -31,7 +31,7 @@ fn Group.gain_in(self, state: State) -> Int {
 pub fn takes_out(change: Change, before: Outline?, after: Outline) -> Bool {
   if not any_has(:nothing, change, after) { return false }
   page = before else return true
-  (had, now) = (rows_of(change, page, Set()), rows_of(change, after, Set()))
+  (had, now) = (rows_of(change, page), rows_of(change, after))
 
   // The call may have been deleted first, and then put back without it.
   if now.all(row => row.state is :nothing)
@@ -44,33 +44,42 @@ pub fn takes_out(change: Change, before: Outline?, after: Outline) -> Bool {
 
 // Says whether an edit puts another value in a call that had the change's or none, even if it takes
 // that out of a different call. A value that it `cleared` of doubt was there already.
-pub fn replaces(change: Change, before: Outline, after: Outline, cleared: Set<Span>) -> Bool {
+pub fn replaces(change: Change, before: Outline, after: Outline, cleared: Cleared) -> Bool {
   if not any_has(:other_value, change, after) { return false }
-  groups_of(rows_of(change, before, Set()), rows_of(change, after, cleared))
-    .any(group => group.gains(:other_value))
+  var now = rows_of(change, after)
+  for edit row in now {
+    if row.state is :other_value and row.value is some(place) and cleared.has(place) {
+      row.state = :doubtful_value
+    }
+  }
+
+  groups_of(rows_of(change, before), now).any(group => group.gains(:other_value))
 }
 
 fn any_has(state: State, change: Change, page: Outline) -> Bool {
   :parameter(template, name) = change.from else return false
   all = page.calls_of(template)
   page.matching(template, change.conditions())
-    .any(at => state_of(all[at], name, change.text, page, Set()) == state)
+    .any(at => state_of(value_in(all[at], name), change, page) == state)
 }
 
-fn rows_of(change: Change, page: Outline, cleared: Set<Span>) -> List<Row> {
+fn rows_of(change: Change, page: Outline) -> List<Row> {
   :parameter(template, name) = change.from else return []
   all = page.calls_of(template)
-  page.matching(template, change.conditions()).map(at => Row {
-    rest: all[at].key_without(name, page.text),
-    state: state_of(all[at], name, change.text, page, cleared),
+  page.matching(template, change.conditions()).map(at => {
+    value = value_in(all[at], name)
+    Row { rest: all[at].key_without(name, page.text), value, state: state_of(value, change, page) }
   })
 }
 
-fn state_of(call: Call, name: Str, value: Str, page: Outline, cleared: Set<Span>) -> State {
-  last = call.arguments.last_where(argument => argument.name == name) else return :nothing
-  Place { span, is_doubtful, .. } = last.value
-  if span.of(page.text) == value { return :its_value }
-  if is_doubtful or cleared.has(span) { :doubtful_value } else { :other_value }
+fn value_in(call: Call, name: Str) -> Place? {
+  call.arguments.last_where(argument => argument.name == name)?.value
+}
+
+fn state_of(value: Place?, change: Change, page: Outline) -> State {
+  place = value else return :nothing
+  if place.span.of(page.text) == change.text { return :its_value }
+  if place.is_doubtful { :doubtful_value } else { :other_value }
 }
 
 // Calls go together if the rest of them is the same. Those that are left over go by their order, if

@@ -51,5 +51,7 @@ test "a value that changes rows is replaced, but not one whose row is moved" {
     (`{{T|y|a=2}} {{T|x2|a=1}}`, false),
     (`{{T|y|a=2}}`, false),
   )
-  expect replaces(set_value("T", "a", "1"), before, Outline.of(after), Set()) == is_replaced
+  edited = Outline.of(after)
+  expect replaces(set_value("T", "a", "1"), before, edited, Cleared.by_edit(before, edited))
+    == is_replaced
 }

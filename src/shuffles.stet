@@ -1,58 +1,57 @@
 // Finds the reverts that counting would miss. Once the queue has swapped two titles, an edit that
 // swaps them back leaves as many links to each as there were.
 import ./changes { Change }
+import ./clearings { Cleared }
 import ./outline { Outline }
 import ./places { Place, Subject }
-import ./spans { Span }
+
+// The links whose order is compared. The sure ones leave out those that the edit cleared of doubt.
+pub type Among = sure_links | all_links
 
 // Returns the titles that an edit may have put back where the queue had renamed them. That takes
-// a group of titles that the renames join, of which the page has several, and among them one that
-// the queue has both renamed and written. Then any change in the group's order counts, apart from
-// the places that the edit `cleared` of doubt.
+// a group of titles that the renames join, and among them one that the queue has both renamed and
+// written.
 pub fn shuffled_titles(
   made: [Change],
+  among: Among,
   before: Outline,
   after: Outline,
-  cleared: Set<Span>,
+  cleared: Cleared,
 ) -> Set<Subject> {
-  claim result.is_empty() or any change in made { change.applies_to(after) }
+  claim if among is :sure_links {
+    result.is_empty() or any change in made { change.applies_to(after) }
+  }
 
   needed = made.filter(
-    change => not change.is_value() and change.is_needed(before) and change.is_needed(after)
+    change => not change.is_value() and match among {
+      :sure_links => change.is_needed(before) and change.is_needed(after)
+      :all_links => change.left_in_doubt(after) > 0
+    }
   )
   var shuffled = Set<Subject>()
   if needed.is_empty() { return shuffled }
 
+  takes_all = among is :all_links
   for group in groups_with_reuse(needed, made) {
-    had = in_page_order(
-      group,
-      title => before.places_of(title).filter(place => not place.is_doubtful),
-    )
+    had = in_page_order(group, before, link => takes_all or not link.is_doubtful)
     now = in_page_order(
       group,
-      title => after.places_of(title)
-        .filter(place => not place.is_doubtful and not cleared.has(place.span)),
+      after,
+      link => takes_all or not (link.is_doubtful or cleared.has(link)),
     )
-    if had.any(title => title != had[0]) and had != now { shuffled.add_all(group) }
+    if is_shuffle(had, now, among) { shuffled.add_all(group) }
   }
 
   shuffled
 }
 
-// The same for an edit that leaves them in doubt. Clearing up doubt may add or remove places, so
-// only another order of just as many counts.
-pub fn shuffled_in_doubt(made: [Change], before: Outline, after: Outline) -> Set<Subject> {
-  needed = made.filter(change => not change.is_value() and change.left_in_doubt(after) > 0)
-  var shuffled = Set<Subject>()
-  if needed.is_empty() { return shuffled }
-
-  for group in groups_with_reuse(needed, made) {
-    had = in_page_order(group, title => copy before.places_of(title))
-    now = in_page_order(group, title => copy after.places_of(title))
-    if had != now and tally(had) == tally(now) { shuffled.add_all(group) }
+// Among sure links, any change in the order counts, if the page had several of the titles. Clearing
+// up doubt may add or remove links, so among all of them, only another order of just as many does.
+fn is_shuffle(had: [Subject], now: [Subject], among: Among) -> Bool {
+  had != now and match among {
+    :sure_links => had.any(title => title != had[0])
+    :all_links => tally(had) == tally(now)
   }
-
-  shuffled
 }
 
 fn tally(titles: [Subject]) -> Map<Subject, Int> {
@@ -104,11 +103,13 @@ fn group_of(first: [Subject], neighbors: Map<Subject, List<Subject>>) -> Set<Sub
   group
 }
 
-// Lists a title once for each place that it has.
-fn in_page_order(titles: Set<Subject>, places_of: fn(Subject) -> List<Place>) -> List<Subject> {
+// Lists a title once for each of its places that counts.
+fn in_page_order(titles: Set<Subject>, page: Outline, counts: fn(Place) -> Bool) -> List<Subject> {
   var places = List<(Size, Subject)>()
   for title in titles {
-    for place in places_of(title) { places.push((place.span.start, title)) }
+    for place in page.places_of(title) {
+      if counts(place) { places.push((place.span.start, title)) }
+    }
   }
 
   places.sort_by_int(((start, _)) => start)
