@@ -5,8 +5,8 @@ import ./disputes { Disputes }
 import ./journal { Journal }
 import ./ledger { Event, Ledger, Save }
 import ./requests { Request, Rule }
-import ./reverts { Watch }
 import ./schedule { Job, Line, Schedule }
+import ./watches { Watch }
 
 pub shared port Desk = State {
   position,

@@ -5,9 +5,10 @@ import ./desk { Desk, Waiting }
 import ./journal { Journal }
 import ./ledger { Batch, Save }
 import ./plans { Plan }
-import ./reverts { Review }
+import ./reviews { Review }
 import ./summaries
 import ./verdicts { Verdict }
+import ./watches { Watch }
 import ./wiki { Page, Trouble, Wiki }
 
 // A page is `unconfirmed` while it waits to learn the fate of a save that got no answer.
@@ -171,7 +172,7 @@ pub fn edit_page(journal: Journal, wiki: Wiki, title: Str, on_save: fn()) -> Nex
 fn review_history(journal: Journal, wiki: Wiki, page: Page) -> Bool {
   // It only passes if there was nothing to search, or once all that the search found is recorded.
   claim if succeeds and result {
-    reverts.Watch.needs_review(_, page.revision) returned false
+    Watch.needs_review(_, page.revision) returned false
       or (last Review.finish(_, page.text) returned found
         and last desk.commit(_, event) returned _
         and event is :reviewed(page_id, latest, recorded)

@@ -5,8 +5,9 @@ import ./disputes { Disputes, PageKey, Step }
 import ./journal { Damaged, Journal }
 import ./reports { Report }
 import ./requests { Request, Rule }
-import ./reverts { Revert, Watch }
+import ./reverts { Revert }
 import ./verdicts { Verdict }
+import ./watches { Watch }
 
 pub type Event =
   | submitted(List<Request>)

@@ -3,8 +3,11 @@ import ./disputes { Disputes }
 import ./plans
 import ./requests { Request, Rule }
 import ./revert_model { Model, Turn }
+import ./reviews { Review }
 import ./rows_model { Field, Id, Order, Row, Word }
 import ./sheets { Title }
+import ./watches { Watch }
+import ./wiki { Revision }
 
 type Event = queue(Change, Str) | person(Str) | hidden | deleted(Change)
 
