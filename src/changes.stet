@@ -286,35 +286,23 @@ pub fn Change.repeats(
 
 // ## Making a change
 
-pub type Effect =
-  | changed(Outline)
-  | nothing_to_change
-  | no_such_parameter
-  | no_matching_call
-  | no_matching_parameter
-  | breaks_markup
-
-pub fn Change.apply(self, page: Outline) -> Effect {
+// Returns the changed page, or none if no place needs the change or it would break the markup.
+pub fn Change.apply(self, page: Outline) -> Outline? {
   // The only difference is this change's text, in the places that it's about.
-  claim if result is :changed(after) {
+  claim if result is some(after) {
     after.text.bytes == spans.splice(page.text.bytes, @patches(@pending(page)))
   }
 
-  // A change is made in full, and is only passed over if no place needs it.
-  claim if result is :changed(after) { not @applies_to(after) }
-  claim (result is :changed(_) | :breaks_markup) == @applies_to(page)
+  // A change is only made if some place needs it, and then it's made in full.
+  claim if result is some(after) { @applies_to(page) and not @applies_to(after) }
 
   pending = @pending(page)
-  if pending.is_empty() { return @why_idle(page) }
-  if @has_loose_inclusion() { return :breaks_markup }
+  if pending.is_empty() or @has_loose_inclusion() { return none }
   changed = @written_at(page, pending)
 
   // A value with a stray pipe or bracket would spill out of its place, and so not read back.
-  if @results(changed).size == @results(page).size + pending.size and @pending(changed).is_empty() {
-    :changed(changed)
-  } else {
-    :breaks_markup
-  }
+  reads_back = @results(changed).size == @results(page).size + pending.size
+  if reads_back and not @is_needed(changed) { changed } else { none }
 }
 
 // One of these tags acts on all the rest of the page, unless its partner is beside it.
@@ -350,16 +338,5 @@ pub fn Change.around_text(self, place: Place) -> (Text, Text) {
     :filled => ("", "")
     :gap => ("|{name}=", "")
     :gap_at_line_start => ("|{name}=", "\n")
-  }
-}
-
-fn Change.why_idle(self, page: Outline) -> Effect {
-  if not @is_value() or @results(page).size > 0 { return :nothing_to_change }
-  if @aim is none { return :no_such_parameter }
-  if @picks(page).is_empty() { return :no_matching_call }
-  if @pending(page, :doubtful).is_empty() and @results(page, :doubtful).is_empty() {
-    :no_matching_parameter
-  } else {
-    :nothing_to_change
   }
 }

@@ -1,19 +1,16 @@
+import ./plans { why_unchanged }
+
+// Returns the changed text, or else the verdict.
 fn after(change: Change, text: Str) -> Text {
-  match change.apply(Outline.of(text)) {
-    :changed(page) => page.text
-    :nothing_to_change => "(nothing to change)"
-    :no_such_parameter => "(no such parameter)"
-    :no_matching_call => "(no matching call)"
-    :no_matching_parameter => "(no matching parameter)"
-    :breaks_markup => "(breaks markup)"
-  }
+  page = Outline.of(text)
+  if change.apply(page) is some(changed) { changed.text } else { "({why_unchanged(change, page)})" }
 }
 
 test "a rename keeps a link's section, label and spacing" {
   rename = rename_link("old sword", "iSword")
   expect after(rename, "[[ Old_sword#Stats |it]]\r\n[[old sword]]s")
     == "[[ iSword#Stats |it]]\r\n[[iSword]]s"
-  expect after(rename, "<nowiki>[[Old sword]]</nowiki>") == "(nothing to change)"
+  expect after(rename, "<nowiki>[[Old sword]]</nowiki>") == "(nothing_to_change)"
 }
 
 test "a move keeps the sort key, and leaves links to the category" {
@@ -25,8 +22,8 @@ test "a value is set in every call that has the parameter" {
   set = set_value("Item", "damage", " 12 ")
   expect after(set, `{{Item|damage = 10 <!--x-->|drop={{item|damage=}}}}{{Item}}`)
     == `{{Item|damage = 12 <!--x-->|drop={{item|damage=12}}}}{{Item}}`
-  expect after(set, `{{Item|damage=12}}`) == "(nothing to change)"
-  expect after(set, `{{Item|drop={{Other|damage=1}}}}`) == "(no such parameter)"
+  expect after(set, `{{Item|damage=12}}`) == "(nothing_to_change)"
+  expect after(set, `{{Item|drop={{Other|damage=1}}}}`) == "(no_such_parameter)"
 }
 
 test "a value may have markup of its own, but can't spill out of its place" {
@@ -34,8 +31,8 @@ test "a value may have markup of its own, but can't spill out of its place" {
   expect after(set_value("T", "a", `{{U|[[V|v]]}}`), page).starts_with(`{{T|a={{U|[[V|v]]}}|b=2}}`)
 
   stray = each("1|b=3", "1}}", `{{U`, "[[V", "1<nowiki>", "1<!--", "<code>1")
-  expect after(set_value("T", "a", stray), page) == "(breaks markup)"
-  expect after(set_value("T", "1", "x=y"), `{{T|z}}`) == "(breaks markup)"
+  expect after(set_value("T", "a", stray), page) == "(breaks_markup)"
+  expect after(set_value("T", "1", "x=y"), `{{T|z}}`) == "(breaks_markup)"
 }
 
 test "no kind of change reaches into any kind of quoted code" {
@@ -79,7 +76,7 @@ test "no kind of change reaches into any kind of quoted code" {
 test "a quoting template's own parameters are quoted, but a value that holds it can be replaced" {
   name = each(QuotingTemplate.all).name
   call = "\{\{{name}|a={each("1", "")}}}"
-  expect after(set_value(name, "a", "2"), call) == "(no such parameter)"
+  expect after(set_value(name, "a", "2"), call) == "(no_such_parameter)"
   expect after(set_value("T", "a", "2"), "\{\{T|a={call}}}") == `{{T|a=2}}`
   expect after(set_value("T", "a", call), `{{T|a=2}}`) == "\{\{T|a={call}}}"
 }
@@ -104,10 +101,10 @@ test "a value with an aim is only set in the calls that it picks" {
   set = set_in_axe("2")
   expect after(set, `{{T|name=Axe|a=1|a= 3 }}{{T|name=Pick|a=1}}{{T|name=Axe}}`)
     == `{{T|name=Axe|a=2|a= 2 }}{{T|name=Pick|a=1}}{{T|name=Axe}}`
-  expect after(set, `{{T|name=Axe|a=2}}{{T|name=Pick|a=1}}`) == "(nothing to change)"
-  expect after(set, `{{T|name=axe|a=1}}`) == "(no matching call)"
-  expect after(set, `{{T|name=Axe}}{{T|name=Pick|a=1}}`) == "(no matching parameter)"
-  expect after(set_in_axe("2|name=Pick"), `{{T|name=Axe|a=1}}`) == "(breaks markup)"
+  expect after(set, `{{T|name=Axe|a=2}}{{T|name=Pick|a=1}}`) == "(nothing_to_change)"
+  expect after(set, `{{T|name=axe|a=1}}`) == "(no_matching_call)"
+  expect after(set, `{{T|name=Axe}}{{T|name=Pick|a=1}}`) == "(no_matching_parameter)"
+  expect after(set_in_axe("2|name=Pick"), `{{T|name=Axe|a=1}}`) == "(breaks_markup)"
 }
 
 test "a call is picked inside the same parameter of another, unless that's replaced" {
@@ -119,7 +116,7 @@ test "a call is picked inside the same parameter of another, unless that's repla
 test "only the doubtful places of picked calls are left" {
   page = Outline.of(` {{T|name=Axe|a=1}} {{T|name=Axe|a=2}} {{T|name=Pick|a=1}}`)
   expect set_in_axe("2").left_in_doubt(page) == 1 and not set_in_axe("2").is_needed(page)
-  expect after(set_in_axe("2"), ` {{T|name=Axe|a=2}}`) == "(nothing to change)"
+  expect after(set_in_axe("2"), ` {{T|name=Axe|a=2}}`) == "(nothing_to_change)"
 }
 
 test "a missing parameter is added before the closing braces, or above them" {
@@ -136,9 +133,9 @@ test "a missing parameter is added before the closing braces, or above them" {
 
 test "an empty value can be added, and one that would spill can't" {
   expect after(set_value("T", "a", "").or_add(), `{{T}}`) == `{{T|a=}}`
-  expect after(set_value("T", "a", each("1|b=2", "1}")).or_add(), `{{T}}`) == "(breaks markup)"
-  expect after(set_value("T", "a<!--", "1").or_add(), `{{T}}`) == "(breaks markup)"
-  expect after(set_value("T", "<noinclude>", "1").or_add(), `{{T}}`) == "(breaks markup)"
+  expect after(set_value("T", "a", each("1|b=2", "1}")).or_add(), `{{T}}`) == "(breaks_markup)"
+  expect after(set_value("T", "a<!--", "1").or_add(), `{{T}}`) == "(breaks_markup)"
+  expect after(set_value("T", "<noinclude>", "1").or_add(), `{{T}}`) == "(breaks_markup)"
   expect set_value("T", "~~~~", "1").or_add() fails :not_a_parameter
 }
 
@@ -203,7 +200,7 @@ fn render(pieces: [Piece], title: Str, damage: Str) -> Text {
 test "only the requested places change, however they're nested" (pieces: List<Piece>) {
   var page = Outline.of(render(pieces, "Old", "10"))
   for change in [rename_link("Old", "Newer"), set_value("Item", "damage", "7")] {
-    if change.apply(page) is :changed(changed) { page = changed }
+    if change.apply(page) is some(changed) { page = changed }
   }
 
   expect page.text == render(pieces, "Newer", "7")
@@ -244,8 +241,9 @@ test "in broken markup, a second try has nothing left to change" (choices: List<
     set_value("T", "1", ""),
     set_value("T", "a", "").or_add(),
   ] {
-    if change.apply(page) is :changed(changed) {
-      expect change.apply(changed) is :nothing_to_change
+    if change.apply(page) is some(changed) {
+      expect change.apply(changed) is none and not change.is_needed(changed)
+      expect not change.results(changed).is_empty()
     }
   }
 }
@@ -418,7 +416,7 @@ test "whatever a tag is called or holds, a value replaces all of it or none" (dr
     change = set_value("T", name, "7").or_add()
     var wanted = copy values
     wanted[name] = "7"
-    if change.apply(Outline.of(page)) is :changed(changed) {
+    if change.apply(Outline.of(page)) is some(changed) {
       expect changed.text == call_with(wanted)
     } else {
       // It's only left if a tag's content could be taken for the call's own.
@@ -463,5 +461,5 @@ test "a value is written just when its inclusion tags are paired, outside quoted
   }
 
   expect after(set_value("T", "a", value), `{{T|a=1}}`)
-    == if is_paired and open.is_empty() { "\{\{T|a={value}}}" } else { "(breaks markup)" }
+    == if is_paired and open.is_empty() { "\{\{T|a={value}}}" } else { "(breaks_markup)" }
 }

@@ -7,7 +7,7 @@ fn set(value: Str) -> Change { set_value("T", "1", value) }
 
 fn World.play(edit self, bot: Str, change: Change, page: Str = "P") {
   before = Outline.of(@texts.get(page) else `[[A]] {{T|0}}`)
-  :changed(after) = change.apply(before) else return
+  after = change.apply(before) else return
   request = Request { id: "", rule: rule_of(bot), page, change }
   @texts[page] = after.text
   id = @texts.keys().find(page) else panic("it was just added")

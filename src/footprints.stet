@@ -192,7 +192,7 @@ fn Later.final_title(self, title: Subject) -> Subject { @final_titles.get(title)
 fn Later.final_value(self, value: Str) -> Text {
   var call = Outline.of(`{{|` + value + "}}")
   for change in reverse @last_first {
-    if change.is_needed(call) and change.apply(call) is :changed(after) { call = after }
+    if change.is_needed(call) and change.apply(call) is some(after) { call = after }
   }
 
   call.text.trim_prefix(`{{|`).trim_suffix("}}")

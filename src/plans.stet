@@ -66,7 +66,7 @@ spec fn adds_nothing_reverted(reverts: [Revert], before: Outline, after: Outline
 
 // On this page, in an edit of `start`, the change would write a result that a person has reverted.
 spec fn writes_reverted(change: Change, start: Outline, page: Outline, reverts: [Revert]) -> Bool {
-  page_after(change, page) is some(after)
+  change.apply(page) is some(after)
     and (was_reverted(change, reverts)
       or (any revert in reverts {
         revert.is_repeated_by(change, change.pending_spans(page), start, page)
@@ -108,7 +108,7 @@ spec fn replayed(
 }
 
 spec fn made_in(change: Change, picked: [Size], page: Outline) -> Outline? {
-  if change.aim is none { return page_after(change, page) }
+  if change.aim is none { return change.apply(page) }
   pending = change.pending_in(page, picked)
   if pending.is_empty() { none } else { change.written_at(page, pending) }
 }
@@ -139,7 +139,7 @@ spec fn page_at_turn(
   if turn <= 0 or turn > requests.size or turn > verdicts.size { return start }
   before = page_at_turn(turn - 1, start, requests, verdicts)
   if is_barred(verdicts[turn - 1]) { return before }
-  page_after(requests[turn - 1].change, before) else before
+  requests[turn - 1].change.apply(before) else before
 }
 
 // The request has no `expect`, or that's the value in every place that it would rewrite.
@@ -222,10 +222,6 @@ proof fn same_turns(
   }
 
   if count > 0 { same_turns(count - 1, start, requests, one, other) }
-}
-
-fn page_after(change: Change, page: Outline) -> Outline? {
-  if change.apply(page) is :changed(after) { after } else { none }
 }
 
 // Makes the changes in the order that they were requested.
@@ -520,7 +516,7 @@ fn attempt(
       or not finds_expected(request, page) {
     result.1 is none
   } else {
-    identical(result.1, page_after(request.change, page))
+    identical(result.1, request.change.apply(page))
   }
 
   if disputes.suspended.get(request.rule) is some(rival) { return (:suspended(rival), none) }
@@ -529,17 +525,9 @@ fn attempt(
     return (:unexpected(expected, found), none)
   }
 
-  match take change.apply(page) {
-    :changed(after) => {
-      revert = reverts.first_where(each => each.bars_outright(change)) else return (:applied, after)
-      (:reverted(revert.revision, revert.user), none)
-    }
-    :nothing_to_change => (explained(:nothing_to_change, change, page), none)
-    :no_such_parameter => (explained(:no_such_parameter, change, page), none)
-    :no_matching_call => (explained(:no_matching_call, change, page), none)
-    :no_matching_parameter => (explained(:no_matching_parameter, change, page), none)
-    :breaks_markup => (:breaks_markup, none)
-  }
+  after = change.apply(page) else return (why_unchanged(change, page), none)
+  revert = reverts.first_where(each => each.bars_outright(change)) else return (:applied, after)
+  (:reverted(revert.revision, revert.user), none)
 }
 
 // The same for a request that was allowed at its turn, where it picked these calls. So it found
@@ -569,13 +557,23 @@ fn attempt_again(
   (:applied, change.written_at(page, pending))
 }
 
-// Returns the verdict for a change that finds nothing to rewrite. That's `plain` unless the work
-// may still be there to do, in a doubtful place or on the page that a redirect leads to.
-fn explained(take plain: Verdict, change: Change, page: Outline) -> Verdict {
-  if change.left_in_doubt(page) > 0 { return :only_doubtful }
-  if change.results(page).size == 0 and redirects.target(page.text) is some(target) {
-    return :redirect(target)
-  }
+// Returns the verdict for a change that `apply` didn't make. The work may still be there to do, in
+// a doubtful place or on the page that a redirect leads to, so those reasons come before the
+// others.
+pub fn why_unchanged(change: Change, page: Outline) -> Verdict {
+  // A change that some place needs is only passed over because it would break the markup.
+  claim (result is :breaks_markup) == change.applies_to(page)
 
-  plain
+  if change.is_needed(page) { return :breaks_markup }
+  if change.left_in_doubt(page) > 0 { return :only_doubtful }
+  if not change.results(page).is_empty() { return :nothing_to_change }
+  if redirects.target(page.text) is some(target) { return :redirect(target) }
+  if not change.is_value() { return :nothing_to_change }
+  if change.aim is none { return :no_such_parameter }
+  if change.picks(page).is_empty() { return :no_matching_call }
+  if change.results(page, :doubtful).is_empty() {
+    :no_matching_parameter
+  } else {
+    :nothing_to_change
+  }
 }
