@@ -97,13 +97,6 @@ pub fn Change.conditions(self) -> [Condition] {
 
 pub fn Change.adds(self) -> Bool { @aim is some(aim) and aim.adds }
 
-// Two renames to one title have the same result, so a revert can't be dodged by way of a third
-// title.
-pub fn Change.has_same_result(self, other: Change) -> Bool {
-  @to == other.to
-    and (not @is_value() or (@text == other.text and @conditions() == other.conditions()))
-}
-
 // ## A change's places
 
 // Returns the calls that an aim picks, by their positions among the template's.
@@ -127,7 +120,7 @@ spec fn Change.is_place_in(self, page: Outline, picked: [Size], place: Place) ->
 }
 
 // Returns all this parameter's places in those calls, including their gaps.
-fn Change.places_in_calls(self, page: Outline, picked: [Size]) -> List<Place> {
+pub fn Change.places_in_calls(self, page: Outline, picked: [Size]) -> List<Place> {
   claim every place: Place { result.has(place) == @is_place_in(page, picked, place) }
 
   :parameter(template, name) = @from else return []
@@ -245,43 +238,6 @@ pub fn Change.results(self, page: Outline, certainty: Certainty = :sure) -> List
 // Returns the first value that this change would replace, of those that aren't the expected one.
 pub fn Change.first_unexpected(self, page: Outline, expected: Str) -> Str? {
   (try @pending(page).first_where(place => place.span.of(page.text) != expected)).span.of(page.text)
-}
-
-// Returns the calls that it picks on this page, and those that it picked at the start of the edit.
-fn Change.picks_since(self, start: Outline, page: Outline) -> List<Size> {
-  :parameter(template, _) = @from else return []
-  @picks(page)
-    + start.ids_of(template, @picks(start)).filter_map(id => page.position_of(template, id))
-}
-
-pub fn Change.pending_spans(self, page: Outline) -> Set<Span> {
-  claim every span: Span {
-    result.has(span) == any place in @pending(page) { place.span == span }
-  }
-
-  Set.of(@pending(page).map(place => place.span))
-}
-
-// Says whether this would write the other change's value in a call that the other picks, or did at
-// the start of the edit. `pending` is passed in, since there can be thousands of others.
-pub fn Change.repeats(
-  self,
-  pending: Set<Span>,
-  other: Change,
-  start: Outline,
-  page: Outline,
-) -> Bool {
-  claim result
-    == (@is_value() and @to == other.to and @text == other.text and any span in pending {
-      other.aim is none
-        or any theirs in other.places_in_calls(page, other.picks_since(start, page)) {
-          theirs.span == span
-        }
-    })
-
-  if not @is_value() or @to != other.to or @text != other.text { return false }
-  if other.aim is none { return not pending.is_empty() }
-  other.places_in_calls(page, other.picks_since(start, page)).any(place => pending.has(place.span))
 }
 
 // ## Making a change

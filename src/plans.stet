@@ -1,4 +1,5 @@
 // Combines the requests for a page into one edit.
+import ./bars { adds_nothing_reverted, was_reverted }
 import ./changes { Change }
 import ./disputes { Disputes, Step }
 import ./footprints { Footprint, Scope }
@@ -46,32 +47,9 @@ fn unless_doubtful(verdict: Verdict, left: Size) -> Verdict {
   if left > 0 and verdict is :nothing_to_change { :only_doubtful } else { verdict }
 }
 
-// A person has reverted this very change, or a rename or a move to the same title.
-spec fn was_reverted(change: Change, reverts: [Revert]) -> Bool {
-  any revert in reverts {
-    not revert.only_bars_adding
-      and revert.change.to == change.to
-      and (revert.change.from is not :parameter(_, _)
-        or (revert.change.text == change.text
-          and revert.change.conditions() == change.conditions()))
-  }
-}
-
-spec fn adds_nothing_reverted(reverts: [Revert], before: Outline, after: Outline) -> Bool {
-  every revert in reverts {
-    revert.only_bars_adding
-      or revert.change.results(after).size <= revert.change.results(before).size
-  }
-}
-
 // On this page, in an edit of `start`, the change would write a result that a person has reverted.
 spec fn writes_reverted(change: Change, start: Outline, page: Outline, reverts: [Revert]) -> Bool {
-  change.apply(page) is some(after)
-    and (was_reverted(change, reverts)
-      or (any revert in reverts {
-        revert.is_repeated_by(change, change.pending_spans(page), start, page)
-      })
-      or not adds_nothing_reverted(reverts, page, after))
+  change.apply(page) is some(after) and bars.is_barred(change, reverts, start, page, after)
 }
 
 // A reverted change isn't applied, and a suspended rule is refused.
@@ -277,14 +255,8 @@ pub fn combine(
     spec earlier = draft.verdicts
     left.push(request.change.left_in_doubt(draft.page))
     picked = request.change.picks(draft.page)
-    (verdict, changed) = attempt(request, draft.page, reverts, disputes)
+    (verdict, changed) = attempt(request, original, draft.page, reverts, disputes)
     if changed is some(after) {
-      if first_barring(reverts, request.change, original, draft.page, after) is some(revert) {
-        draft.pass_over(picked, :reverted(revert.revision, revert.user))
-        proof same_turns(index, original, requests, earlier, draft.verdicts)
-        continue
-      }
-
       step = disputes.step_for(:id(page_id), request, draft.page, after)
       disputes.record(:id(page_id), step)
       steps.push(step)
@@ -310,7 +282,7 @@ pub fn combine(
     shorter = draft.without(superseded, original, requests, reverts, left)
 
     // A link that keeps its spelling could complete a value that was reverted.
-    if first_restored(reverts, original, shorter.page) is not none { break }
+    if bars.first_restored(reverts, original, shorter.page) is not none { break }
     draft = shorter
   }
 
@@ -347,34 +319,6 @@ fn with_superseded(made: [Verdict], kept: Set<Int>) -> List<Verdict> {
   List.filled_by(made.size, i => {
     if i < last and kept.has(i) and made[i] is :applied { Verdict.superseded } else { made[i] }
   })
-}
-
-// Finds a revert whose result a change would write, however it picks the calls.
-fn first_barring(
-  reverts: [Revert],
-  change: Change,
-  start: Outline,
-  before: Outline,
-  after: Outline,
-) -> read Revert? {
-  pending = change.pending_spans(before)
-  if reverts.first_where(revert => revert.is_repeated_by(change, pending, start, before))
-      is some(revert) {
-    return revert
-  }
-
-  first_restored(reverts, before, after)
-}
-
-// Finds a reverted change whose result is in more places after than before. A value can hold a link
-// or another value, so one kind of request can write just what another kind did.
-fn first_restored(reverts: [Revert], before: Outline, after: Outline) -> read Revert? {
-  claim (result is none) == adds_nothing_reverted(reverts, before, after)
-
-  reverts.first_where(
-    revert => not revert.only_bars_adding
-      and revert.change.results(after).size > revert.change.results(before).size
-  )
 }
 
 // An edit that has dealt with the first few requests. `picks` has the calls that each picked at its
@@ -442,7 +386,7 @@ fn Draft.without(
     if @verdicts[index] is :applied and superseded.has(index) {
       draft.pass_over(picked, :superseded)
     } else if @has_to_try_again(request.change, @verdicts[index]) {
-      (verdict, changed) = attempt_again(request, picked, draft.page, reverts)
+      (verdict, changed) = attempt_again(request.change, picked, draft.page, reverts)
 
       // This isn't the page that it found at its turn, which is the one that reverts, doubtful
       // places and redirects are judged by.
@@ -484,7 +428,7 @@ pub fn verdicts_before_any_change(
   page = Outline.of(text)
   var verdicts = List<Verdict>()
   for request in requests {
-    (verdict, _) = attempt(request, page, [], disputes)
+    (verdict, _) = attempt(request, page, page, [], disputes)
     if verdict is :applied { break }
     verdicts.push(verdict)
   }
@@ -492,9 +436,11 @@ pub fn verdicts_before_any_change(
   verdicts
 }
 
-// Returns the request's verdict, and the new page if that's `applied`.
+// Returns the request's verdict at its turn, and the new page if that's `applied`. `start` is the
+// page before the edit's earlier changes.
 fn attempt(
   request: Request,
+  start: Outline,
   page: Outline,
   reverts: [Revert],
   disputes: Disputes,
@@ -502,16 +448,15 @@ fn attempt(
   claim (result.0 is :applied) == (result.1 is not none)
   claim is_fair(result.0, request, reverts, disputes)
   claim (result.0 is :suspended(_)) == disputes.suspended.has(request.rule)
-  claim result.0 is :applied or every start: Outline {
-    is_true_of(start, page, result.0, request.change.left_in_doubt(page), request, reverts)
+  claim is_true_of(start, page, result.0, request.change.left_in_doubt(page), request, reverts)
+  claim if result.1 is some(after) {
+    request.change.applies_to(page)
+      and finds_expected(request, page)
+      and adds_nothing_reverted(reverts, page, after)
   }
 
-  claim if result.0 is :applied {
-    request.change.applies_to(page) and finds_expected(request, page)
-  }
-
-  // Nothing else stands in a change's way here.
-  claim if was_reverted(request.change, reverts)
+  // Nothing else stands in a change's way.
+  claim if writes_reverted(request.change, start, page, reverts)
       or disputes.suspended.has(request.rule)
       or not finds_expected(request, page) {
     result.1 is none
@@ -526,34 +471,32 @@ fn attempt(
   }
 
   after = change.apply(page) else return (why_unchanged(change, page), none)
-  revert = reverts.first_where(each => each.bars_outright(change)) else return (:applied, after)
+  revert = bars.first_barring(change, reverts, start, page, after) else return (:applied, after)
   (:reverted(revert.revision, revert.user), none)
 }
 
-// The same for a request that was allowed at its turn, where it picked these calls. So it found
-// what it expected, and got in before any suspension that the edit leads to.
+// The same for a change that was allowed at its turn, where it picked these calls. So it found what
+// it expected, and got in before any suspension that the edit leads to.
 fn attempt_again(
-  request: Request,
+  change: Change,
   picked: [Size],
   page: Outline,
   reverts: [Revert],
 ) -> (Verdict, Outline?) {
   claim (result.0 is :applied) == (result.1 is not none)
   claim if result.0 is :applied {
-    identical(result.1, made_in(request.change, picked, page))
-      and not was_reverted(request.change, reverts)
+    identical(result.1, made_in(change, picked, page)) and not was_reverted(change, reverts)
   }
 
-  change = request.change
+  // A reverted change is only here if it had nothing to change at its turn.
+  is_reverted = bars.first_with_same_result(change, reverts) is not none
   if change.aim is none {
-    return attempt(Request { ..request, expected: none }, page, reverts, Disputes.new())
+    after = change.apply(page) else return (why_unchanged(change, page), none)
+    return if is_reverted { (:nothing_to_change, none) } else { (:applied, after) }
   }
 
   pending = change.pending_in(page, picked)
-  if pending.is_empty() or reverts.any(each => each.bars_outright(change)) {
-    return (:nothing_to_change, none)
-  }
-
+  if is_reverted or pending.is_empty() { return (:nothing_to_change, none) }
   (:applied, change.written_at(page, pending))
 }
 

@@ -6,28 +6,10 @@ import ./outline { Outline }
 import ./places { Certainty, Subject }
 import ./row_edits
 import ./shuffles
-import ./spans { Span }
 
 // If a person takes out a parameter that a change with no aim had set, that `only_bars_adding`. So
-// it makes no difference to a queue that never adds.
+// it makes no difference to a queue that never adds. bars.stet says what a revert bars.
 pub data Revert { change: Change, revision: Int, user: Text?, only_bars_adding: Bool = false }
-
-pub fn Revert.bars_outright(self, change: Change) -> Bool {
-  not @only_bars_adding and @change.has_same_result(change)
-}
-
-// Says whether a change would write the reverted value in a call that the revert holds for. `start`
-// is the page before the edit's earlier changes, which can't free a call.
-pub fn Revert.is_repeated_by(
-  self,
-  change: Change,
-  pending: Set<Span>,
-  start: Outline,
-  page: Outline,
-) -> Bool {
-  change.repeats(pending, @change, start, page)
-    and (not @only_bars_adding or change.pending(page).any(place => place.is_gap()))
-}
 
 // An edit by a person. `before` is none if the earlier text is unknown.
 pub type Edit { before: read Outline?, after: read Outline, cleared: Cleared }
