@@ -1,4 +1,4 @@
-import ./plans { why_unchanged }
+import ./attempts { why_unchanged }
 
 // Returns the changed text, or else the verdict.
 fn after(change: Change, text: Str) -> Text {

@@ -1,10 +1,14 @@
 // Combines the requests for a page into one edit.
+import ./attempts { attempt, attempt_again, unless_doubtful }
 import ./bars { adds_nothing_reverted, was_reverted }
 import ./changes { Change }
 import ./disputes { Disputes, Step }
 import ./footprints { Footprint, Scope }
 import ./outline { Outline }
-import ./redirects
+import ./plan_specs {
+  are_fair, are_picks_at_turns, are_true, is_fair, is_true_of, may_become, page_at_turn, replayed,
+  same_turns,
+}
 import ./requests { Request }
 import ./reverts { Revert }
 import ./stand_ins { Turn }
@@ -40,166 +44,6 @@ pub fn Plan.verdicts_without_save(self, instead: Verdict) -> List<Verdict> {
       unless_doubtful(instead, @left[i])
     }
   })
-}
-
-// Having nothing to change isn't the whole truth while doubtful places still need the change.
-fn unless_doubtful(verdict: Verdict, left: Size) -> Verdict {
-  if left > 0 and verdict is :nothing_to_change { :only_doubtful } else { verdict }
-}
-
-// On this page, in an edit of `start`, the change would write a result that a person has reverted.
-spec fn writes_reverted(change: Change, start: Outline, page: Outline, reverts: [Revert]) -> Bool {
-  change.apply(page) is some(after) and bars.is_barred(change, reverts, start, page, after)
-}
-
-// A reverted change isn't applied, and a suspended rule is refused.
-spec fn is_fair(verdict: Verdict, request: Request, reverts: [Revert], disputes: Disputes) -> Bool {
-  (verdict is not :applied or not was_reverted(request.change, reverts))
-    and (verdict is :suspended(_) or not disputes.suspended.has(request.rule))
-}
-
-spec fn are_fair(
-  verdicts: [Verdict],
-  requests: [Request],
-  reverts: [Revert],
-  disputes: Disputes,
-) -> Bool {
-  verdicts.size <= requests.size
-    and every i in 0..verdicts.size { is_fair(verdicts[i], requests[i], reverts, disputes) }
-}
-
-// The page that's left by making just the applied changes, one after another, each in the calls
-// that it picked. It's none if one of them would have changed nothing at its turn.
-spec fn replayed(
-  start: Outline,
-  requests: [Request],
-  picks: [List<Size>],
-  verdicts: [Verdict],
-) -> Outline? {
-  claim if not verdicts.has(:applied) and picks.size == verdicts.size { identical(result, start) }
-
-  last = verdicts.last() else return start
-  picked = try picks.last()
-  before = try replayed(start, requests, picks[..picks.size - 1], verdicts[..verdicts.size - 1])
-  if last is not :applied { return before }
-  made_in((try requests.get(verdicts.size - 1)).change, picked, before)
-}
-
-spec fn made_in(change: Change, picked: [Size], page: Outline) -> Outline? {
-  if change.aim is none { return change.apply(page) }
-  pending = change.pending_in(page, picked)
-  if pending.is_empty() { none } else { change.written_at(page, pending) }
-}
-
-spec fn are_picks_at_turns(
-  picks: [List<Size>],
-  start: Outline,
-  requests: [Request],
-  verdicts: [Verdict],
-) -> Bool {
-  picks.size <= requests.size and every i in 0..picks.size {
-    picks[i] == requests[i].change.picks(page_at_turn(i, start, requests, verdicts))
-  }
-}
-
-spec fn is_barred(verdict: Verdict) -> Bool {
-  verdict is :reverted(_, _) | :suspended(_) | :unexpected(_, _)
-}
-
-// The page that a request finds at its turn. Each earlier change that isn't barred has been made,
-// even if it's superseded in the end.
-spec fn page_at_turn(
-  turn: Int,
-  start: Outline,
-  requests: [Request],
-  verdicts: [Verdict],
-) -> Outline {
-  if turn <= 0 or turn > requests.size or turn > verdicts.size { return start }
-  before = page_at_turn(turn - 1, start, requests, verdicts)
-  if is_barred(verdicts[turn - 1]) { return before }
-  requests[turn - 1].change.apply(before) else before
-}
-
-// The request has no `expect`, or that's the value in every place that it would rewrite.
-spec fn finds_expected(request: Request, page: Outline) -> Bool {
-  expected = request.expected else return true
-  every place in request.change.pending(page) {
-    page.text.bytes.slice(place.span.start, place.span.end) == expected.bytes
-  }
-}
-
-// What a verdict says of the page that the request found. `left` doubtful places there need it.
-spec fn is_true_of(
-  start: Outline,
-  page: Outline,
-  verdict: Verdict,
-  left: Int,
-  request: Request,
-  reverts: [Revert],
-) -> Bool {
-  change = request.change
-  is_idle = not change.applies_to(page)
-  is_misdirected = is_idle and left == 0 and change.results(page).size == 0
-  left == change.left_in_doubt(page) and match verdict {
-    :suspended(_) => true
-    :unexpected(expected, found) => not finds_expected(request, page)
-      and request.expected == expected
-      and change.first_unexpected(page, expected) == found
-    _ if not finds_expected(request, page) => false
-    :reverted(_, _) => writes_reverted(change, start, page, reverts)
-    :only_doubtful => left > 0 and not writes_reverted(change, start, page, reverts)
-    :redirect(target) => is_misdirected and redirects.target(page.text) == target
-    else => not writes_reverted(change, start, page, reverts)
-      and not (left > 0 and (is_idle or verdict is :nothing_to_change))
-      and not (is_misdirected and redirects.target(page.text) is not none)
-  }
-}
-
-spec fn are_true(
-  start: Outline,
-  requests: [Request],
-  verdicts: [Verdict],
-  left: [Size],
-  reverts: [Revert],
-) -> Bool {
-  verdicts.size <= requests.size and left.size == verdicts.size and every i in 0..verdicts.size {
-    is_true_of(
-      start,
-      page_at_turn(i, start, requests, verdicts),
-      verdicts[i],
-      left[i],
-      requests[i],
-      reverts,
-    )
-  }
-}
-
-// Leaving out superseded changes may only alter the verdict of a request that was allowed.
-spec fn may_become(at_turn: Verdict, final: Verdict, left: Int) -> Bool {
-  final == at_turn
-    or (at_turn is :applied | :nothing_to_change and match final {
-      :applied | :superseded | :no_such_parameter | :breaks_markup => true
-      :nothing_to_change => left == 0
-      :only_doubtful => left > 0
-      else => false
-    })
-}
-
-// The pages at the turns depend only on which of the earlier requests were barred.
-proof fn same_turns(
-  count: Int,
-  start: Outline,
-  requests: [Request],
-  one: [Verdict],
-  other: [Verdict],
-) {
-  require 0 <= count <= min(one.size, other.size)
-  require every i in 0..count { is_barred(one[i]) == is_barred(other[i]) }
-  claim every turn in 0..=count {
-    identical(page_at_turn(turn, start, requests, one), page_at_turn(turn, start, requests, other))
-  }
-
-  if count > 0 { same_turns(count - 1, start, requests, one, other) }
 }
 
 // Makes the changes in the order that they were requested.
@@ -434,89 +278,4 @@ pub fn verdicts_before_any_change(
   }
 
   verdicts
-}
-
-// Returns the request's verdict at its turn, and the new page if that's `applied`. `start` is the
-// page before the edit's earlier changes.
-fn attempt(
-  request: Request,
-  start: Outline,
-  page: Outline,
-  reverts: [Revert],
-  disputes: Disputes,
-) -> (Verdict, Outline?) {
-  claim (result.0 is :applied) == (result.1 is not none)
-  claim is_fair(result.0, request, reverts, disputes)
-  claim (result.0 is :suspended(_)) == disputes.suspended.has(request.rule)
-  claim is_true_of(start, page, result.0, request.change.left_in_doubt(page), request, reverts)
-  claim if result.1 is some(after) {
-    request.change.applies_to(page)
-      and finds_expected(request, page)
-      and adds_nothing_reverted(reverts, page, after)
-  }
-
-  // Nothing else stands in a change's way.
-  claim if writes_reverted(request.change, start, page, reverts)
-      or disputes.suspended.has(request.rule)
-      or not finds_expected(request, page) {
-    result.1 is none
-  } else {
-    identical(result.1, request.change.apply(page))
-  }
-
-  if disputes.suspended.get(request.rule) is some(rival) { return (:suspended(rival), none) }
-  change = request.change
-  if request.expected is some(expected) and change.first_unexpected(page, expected) is some(found) {
-    return (:unexpected(expected, found), none)
-  }
-
-  after = change.apply(page) else return (why_unchanged(change, page), none)
-  revert = bars.first_barring(change, reverts, start, page, after) else return (:applied, after)
-  (:reverted(revert.revision, revert.user), none)
-}
-
-// The same for a change that was allowed at its turn, where it picked these calls. So it found what
-// it expected, and got in before any suspension that the edit leads to.
-fn attempt_again(
-  change: Change,
-  picked: [Size],
-  page: Outline,
-  reverts: [Revert],
-) -> (Verdict, Outline?) {
-  claim (result.0 is :applied) == (result.1 is not none)
-  claim if result.0 is :applied {
-    identical(result.1, made_in(change, picked, page)) and not was_reverted(change, reverts)
-  }
-
-  // A reverted change is only here if it had nothing to change at its turn.
-  is_reverted = bars.first_with_same_result(change, reverts) is not none
-  if change.aim is none {
-    after = change.apply(page) else return (why_unchanged(change, page), none)
-    return if is_reverted { (:nothing_to_change, none) } else { (:applied, after) }
-  }
-
-  pending = change.pending_in(page, picked)
-  if is_reverted or pending.is_empty() { return (:nothing_to_change, none) }
-  (:applied, change.written_at(page, pending))
-}
-
-// Returns the verdict for a change that `apply` didn't make. The work may still be there to do, in
-// a doubtful place or on the page that a redirect leads to, so those reasons come before the
-// others.
-pub fn why_unchanged(change: Change, page: Outline) -> Verdict {
-  // A change that some place needs is only passed over because it would break the markup.
-  claim (result is :breaks_markup) == change.applies_to(page)
-
-  if change.is_needed(page) { return :breaks_markup }
-  if change.left_in_doubt(page) > 0 { return :only_doubtful }
-  if not change.results(page).is_empty() { return :nothing_to_change }
-  if redirects.target(page.text) is some(target) { return :redirect(target) }
-  if not change.is_value() { return :nothing_to_change }
-  if change.aim is none { return :no_such_parameter }
-  if change.picks(page).is_empty() { return :no_matching_call }
-  if change.results(page, :doubtful).is_empty() {
-    :no_matching_parameter
-  } else {
-    :nothing_to_change
-  }
 }
