@@ -1,17 +1,14 @@
 // Combines the requests for a page into one edit.
-import ./attempts { attempt, attempt_again, unless_doubtful }
-import ./bars { adds_nothing_reverted, was_reverted }
+import ./attempts { attempt, unless_doubtful }
+import ./bars { adds_nothing_reverted }
 import ./changes { Change }
 import ./disputes { Disputes, Step }
-import ./footprints { Footprint, Scope }
+import ./drafts { Draft, FirstDraft }
 import ./outline { Outline }
-import ./plan_specs {
-  are_fair, are_picks_at_turns, are_true, is_fair, is_true_of, may_become, page_at_turn, replayed,
-  same_turns,
-}
+import ./plan_specs { are_fair, are_picks_at_turns, are_true, is_true_of, replayed, same_turns }
 import ./requests { Request }
 import ./reverts { Revert }
-import ./stand_ins { Turn }
+import ./stand_ins
 import ./verdicts { Verdict }
 
 // There's a verdict for each request, which stands once `text` is the page's text. If none of them
@@ -85,70 +82,28 @@ pub fn combine(
   }
 
   original = Outline.of(text)
-  var draft = Draft.new(original, requests), steps = List<Step>(), left = List<Size>()
-  for index, request in requests {
-    invariant adds_nothing_reverted(reverts, original, draft.page)
-    invariant draft.verdicts.size == index and draft.picks.size == index
-    invariant are_picks_at_turns(draft.picks, original, requests, draft.verdicts)
-    invariant identical(replayed(original, requests, draft.picks, draft.verdicts), draft.page)
-    invariant are_fair(draft.verdicts, requests, reverts, old disputes)
-    invariant every rule, _ in (old disputes).suspended { disputes.suspended.has(rule) }
-    invariant identical(page_at_turn(index, original, requests, draft.verdicts), draft.page)
-    invariant are_true(original, requests, draft.verdicts, left, reverts)
-
-    spec earlier = draft.verdicts
-    left.push(request.change.left_in_doubt(draft.page))
-    picked = request.change.picks(draft.page)
-    (verdict, changed) = attempt(request, original, draft.page, reverts, disputes)
-    if changed is some(after) {
-      step = disputes.step_for(:id(page_id), request, draft.page, after)
-      disputes.record(:id(page_id), step)
-      steps.push(step)
-    }
-
-    draft.add(request.change, picked, verdict, changed)
-    proof same_turns(index, original, requests, earlier, draft.verdicts)
-  }
-
+  FirstDraft { draft, steps, left } =
+    drafts.take_turns(original, requests, reverts, disputes, page_id)
   spec at_turns = draft.verdicts
-  spec picks = draft.picks
-
-  // Leaving out some changes can make others needless. This ends, since none is ever put back.
-  loop {
-    invariant are_fair(draft.verdicts, requests, reverts, old disputes)
-    invariant identical(replayed(original, requests, draft.picks, draft.verdicts), draft.page)
-    invariant adds_nothing_reverted(reverts, original, draft.page)
-    invariant draft.verdicts.size == requests.size and draft.picks == picks
-    invariant every i in 0..requests.size { may_become(at_turns[i], draft.verdicts[i], left[i]) }
-
-    superseded = footprints.superseded(draft.footprints).to_leave_out
-    if superseded.is_empty() { break }
-    shorter = draft.without(superseded, original, requests, reverts, left)
-
-    // A link that keeps its spelling could complete a value that was reverted.
-    if bars.first_restored(reverts, original, shorter.page) is not none { break }
-    draft = shorter
-  }
-
-  // An edit that changes nothing is never sent.
-  var made = copy draft.verdicts
-  if draft.page.text == text {
-    made = made.map(verdict => if verdict is :applied { :superseded } else { verdict })
-  }
-
-  is_aimed = requests.any(request => request.change.aim is not none)
-  kept = if is_aimed { footprints.superseded(draft.footprints).to_keep } else { Set() }
-  verdicts = with_superseded(made, kept)
+  final = draft.shortened(original, requests, reverts, left)
+  made = made_in_text(final, text)
+  verdicts = with_superseded(made, final.kept_for_calls(requests))
   proof same_turns(requests.size, original, requests, at_turns, verdicts)
   Plan {
-    text: draft.page.text,
+    text: final.page.text,
     verdicts,
     steps,
     left,
-    stand_ins: stand_ins.for_edit(draft.turns, verdicts, original, draft.page),
-    picks: draft.picks,
+    stand_ins: stand_ins.for_edit(final.turns, verdicts, original, final.page),
+    picks: final.picks,
     made,
   }
+}
+
+// An edit that changes nothing is never sent, so then none of its changes is applied.
+fn made_in_text(draft: Draft, original: Str) -> List<Verdict> {
+  if draft.page.text != original { return draft.verdicts }
+  draft.verdicts.map(verdict => if verdict is :applied { :superseded } else { verdict })
 }
 
 // Marks the changes that were only made for the calls that they shape. The last is never one, since
@@ -163,97 +118,6 @@ fn with_superseded(made: [Verdict], kept: Set<Int>) -> List<Verdict> {
   List.filled_by(made.size, i => {
     if i < last and kept.has(i) and made[i] is :applied { Verdict.superseded } else { made[i] }
   })
-}
-
-// An edit that has dealt with the first few requests. `picks` has the calls that each picked at its
-// turn.
-type Draft {
-  page: Outline,
-  scope: Scope,
-  picks: List<List<Size>> = [],
-  verdicts: List<Verdict> = [],
-  footprints: List<Footprint> = [],
-  turns: List<Turn> = [],
-}
-
-fn Draft.new(take page: Outline, requests: [Request]) -> Draft {
-  Draft { page, scope: Scope.of(requests.map(request => request.change)) }
-}
-
-fn Draft.add(
-  edit self,
-  change: Change,
-  picked: [Size],
-  take verdict: Verdict,
-  take changed: Outline?,
-) {
-  if take changed is some(after) {
-    rewritten = change.pending_in(@page, picked)
-    @footprints.push(Footprint.of(@verdicts.size, change, rewritten, @page, after, @scope))
-    @turns.push(Turn.of(@verdicts.size, change, picked, @page))
-    @page = after
-  }
-
-  @pass_over(picked, verdict)
-}
-
-fn Draft.pass_over(edit self, picked: [Size], take verdict: Verdict) {
-  @picks.push(picked)
-  @verdicts.push(verdict)
-}
-
-// Starting again without the superseded changes keeps the spelling of what they'd have touched.
-// No request picks its calls anew, since it may have picked them by what one of those wrote.
-fn Draft.without(
-  self,
-  superseded: Set<Int>,
-  original: Outline,
-  requests: [Request],
-  reverts: [Revert],
-  left: [Size],
-) -> Draft {
-  proved require @verdicts.size == @picks.size == requests.size == left.size
-  claim result.verdicts.size == requests.size and result.picks == @picks
-  claim identical(replayed(original, requests, result.picks, result.verdicts), result.page)
-  claim every i in 0..requests.size {
-    may_become(@verdicts[i], result.verdicts[i], left[i])
-      and (result.verdicts[i] == @verdicts[i]
-        or is_fair(result.verdicts[i], requests[i], reverts, Disputes.new()))
-  }
-
-  var draft = Draft.new(original, requests)
-  for index, request in requests {
-    invariant draft.verdicts.size == index and draft.picks == @picks[..index]
-    invariant identical(replayed(original, requests, draft.picks, draft.verdicts), draft.page)
-
-    picked = @picks[index]
-    if @verdicts[index] is :applied and superseded.has(index) {
-      draft.pass_over(picked, :superseded)
-    } else if @has_to_try_again(request.change, @verdicts[index]) {
-      (verdict, changed) = attempt_again(request.change, picked, draft.page, reverts)
-
-      // This isn't the page that it found at its turn, which is the one that reverts, doubtful
-      // places and redirects are judged by.
-      if verdict is :applied | :no_such_parameter | :breaks_markup {
-        draft.add(request.change, picked, verdict, changed)
-      } else {
-        draft.pass_over(picked, unless_doubtful(:nothing_to_change, left[index]))
-      }
-    } else {
-      draft.pass_over(picked, @verdicts[index])
-    }
-  }
-
-  draft
-}
-
-// A value that needed no change may owe its spelling to a rename that's now left out. With an aim,
-// the page's end doesn't show whether it was overwritten, so it's only tried again if it has a
-// link.
-fn Draft.has_to_try_again(self, change: Change, verdict: Verdict) -> Bool {
-  may_owe_spelling = change.is_value() and (change.aim is none or change.text.contains("[["))
-  verdict is :applied
-    or (verdict is :nothing_to_change and may_owe_spelling and not change.is_needed(@page))
 }
 
 // Returns the verdicts of the requests that come before the first one that would change the page.
