@@ -4,7 +4,7 @@ import ./attempts { attempt, attempt_again, unless_doubtful }
 import ./bars { adds_nothing_reverted }
 import ./changes { Change }
 import ./disputes { Disputes, Step }
-import ./footprints { Footprint, Scope }
+import ./footprints { Footprints }
 import ./outline { Outline }
 import ./plan_specs {
   are_fair, are_picks_at_turns, are_true, is_fair, may_become, page_at_turn, replayed, same_turns,
@@ -18,15 +18,14 @@ import ./verdicts { Verdict }
 // turn.
 pub type Draft {
   pub readonly page: Outline,
-  scope: Scope,
+  footprints: Footprints,
   pub readonly picks: List<List<Size>> = [],
   pub readonly verdicts: List<Verdict> = [],
-  footprints: List<Footprint> = [],
   pub readonly turns: List<Turn> = [],
 }
 
 fn Draft.new(take page: Outline, requests: [Request]) -> Draft {
-  Draft { page, scope: Scope.of(requests.map(request => request.change)) }
+  Draft { page, footprints: Footprints.new(requests.map(request => request.change)) }
 }
 
 fn Draft.add(
@@ -38,7 +37,7 @@ fn Draft.add(
 ) {
   if take changed is some(after) {
     rewritten = change.pending_in(@page, picked)
-    @footprints.push(Footprint.of(@verdicts.size, change, rewritten, @page, after, @scope))
+    @footprints.add(@verdicts.size, change, rewritten, @page, after)
     @turns.push(Turn.of(@verdicts.size, change, picked, @page))
     @page = after
   }
@@ -130,7 +129,7 @@ pub fn Draft.shortened(
     invariant draft.is_complete(original, requests, reverts)
     invariant draft.follows_from(old self, requests, reverts, left)
 
-    superseded = footprints.superseded(draft.footprints).to_leave_out
+    superseded = draft.footprints.superseded().to_leave_out
     if superseded.is_empty() { return draft }
     shorter = draft.without(superseded, original, requests, reverts, left)
 
@@ -211,5 +210,5 @@ fn Draft.has_to_try_again(self, change: Change, verdict: Verdict) -> Bool {
 // that they shape.
 pub fn Draft.kept_for_calls(self, requests: [Request]) -> Set<Int> {
   if requests.all(request => request.change.aim is none) { return Set() }
-  footprints.superseded(@footprints).to_keep
+  @footprints.superseded().to_keep
 }
