@@ -43,7 +43,8 @@ pub fn attempt(
     return (:unexpected(expected, found), none)
   }
 
-  after = change.apply(page) else return (why_unchanged(change, page), none)
+  (verdict, changed) = attempt_change(change, page)
+  after = take changed else return (verdict, none)
   revert = bars.first_barring(change, reverts, start, page, after) else return (:applied, after)
   (:reverted(revert.revision, revert.user), none)
 }
@@ -64,8 +65,8 @@ pub fn attempt_again(
   // A reverted change is only here if it had nothing to change at its turn.
   is_reverted = bars.first_with_same_result(change, reverts) is not none
   if change.aim is none {
-    after = change.apply(page) else return (why_unchanged(change, page), none)
-    return if is_reverted { (:nothing_to_change, none) } else { (:applied, after) }
+    ending = attempt_change(change, page)
+    return if is_reverted and ending.0 is :applied { (:nothing_to_change, none) } else { ending }
   }
 
   pending = change.pending_in(page, picked)
@@ -73,21 +74,30 @@ pub fn attempt_again(
   (:applied, change.written_at(page, pending))
 }
 
-// Returns the verdict for a change that `apply` didn't make. The work may still be there to do, in
+// The same for a change that nothing bars.
+pub fn attempt_change(change: Change, page: Outline) -> (Verdict, Outline?) {
+  claim identical(result.1, change.apply(page))
+  claim (result.0 is :applied) == (result.1 is not none)
+
+  // It's only passed over if no place needs it, or it would break the markup.
+  claim (result.0 is :applied | :breaks_markup) == change.applies_to(page)
+
+  if not change.is_needed(page) { return (why_idle(change, page), none) }
+  after = change.apply(page) else return (:breaks_markup, none)
+  (:applied, after)
+}
+
+// Returns the verdict for a change that no sure place needs. The work may still be there to do, in
 // a doubtful place or on the page that a redirect leads to, so those reasons come before the
 // others.
-pub fn why_unchanged(change: Change, page: Outline) -> Verdict {
-  // A change that some place needs is only passed over because it would break the markup.
-  claim (result is :breaks_markup) == change.applies_to(page)
-
-  if change.is_needed(page) { return :breaks_markup }
+fn why_idle(change: Change, page: Outline) -> Verdict {
   if change.left_in_doubt(page) > 0 { return :only_doubtful }
-  if not change.results(page).is_empty() { return :nothing_to_change }
+  if change.count_results(page) > 0 { return :nothing_to_change }
   if redirects.target(page.text) is some(target) { return :redirect(target) }
   if not change.is_value() { return :nothing_to_change }
   if change.aim is none { return :no_such_parameter }
   if change.picks(page).is_empty() { return :no_matching_call }
-  if change.results(page, :doubtful).is_empty() {
+  if change.count_results(page, :doubtful) == 0 {
     :no_matching_parameter
   } else {
     :nothing_to_change

@@ -22,7 +22,7 @@ pub spec fn was_reverted(change: Change, reverts: [Revert]) -> Bool {
 pub spec fn adds_nothing_reverted(reverts: [Revert], before: Outline, after: Outline) -> Bool {
   every revert in reverts {
     revert.only_bars_adding
-      or revert.change.results(after).size <= revert.change.results(before).size
+      or revert.change.count_results(after) <= revert.change.count_results(before)
   }
 }
 
@@ -123,6 +123,6 @@ pub fn first_restored(reverts: [Revert], before: Outline, after: Outline) -> rea
 
   reverts.first_where(
     revert => not revert.only_bars_adding
-      and revert.change.results(after).size > revert.change.results(before).size
+      and revert.change.count_results(after) > revert.change.count_results(before)
   )
 }

@@ -226,13 +226,28 @@ pub fn Change.left_in_doubt(self, page: Outline) -> Size {
   @pending(page, :doubtful).size
 }
 
+fn Change.has_result_at(self, place: Place, page: Outline, certainty: Certainty) -> Bool {
+  place.counts_as(certainty) and not (@is_value() and @would_rewrite(place, page))
+}
+
 // Returns the places that have what this change asks for.
 pub fn Change.results(self, page: Outline, certainty: Certainty = :sure) -> List<Place> {
-  @with_places(@to, page, @picks(page), all => {
-    all.filter(
-      place => place.counts_as(certainty) and not (@is_value() and @would_rewrite(place, page))
-    )
-  })
+  @with_places(
+    @to,
+    page,
+    @picks(page),
+    all => all.filter(place => @has_result_at(place, page, certainty)),
+  )
+}
+
+// Counts them without making a list, since that's asked for each request and each revert.
+pub fn Change.count_results(self, page: Outline, certainty: Certainty = :sure) -> Size {
+  @with_places(
+    @to,
+    page,
+    @picks(page),
+    all => all.count(place => @has_result_at(place, page, certainty)),
+  )
 }
 
 // Returns the first value that this change would replace, of those that aren't the expected one.
@@ -257,7 +272,7 @@ pub fn Change.apply(self, page: Outline) -> Outline? {
   changed = @written_at(page, pending)
 
   // A value with a stray pipe or bracket would spill out of its place, and so not read back.
-  reads_back = @results(changed).size == @results(page).size + pending.size
+  reads_back = @count_results(changed) == @count_results(page) + pending.size
   if reads_back and not @is_needed(changed) { changed } else { none }
 }
 

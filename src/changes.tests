@@ -1,9 +1,9 @@
-import ./attempts { why_unchanged }
+import ./attempts { attempt_change }
 
 // Returns the changed text, or else the verdict.
 fn after(change: Change, text: Str) -> Text {
-  page = Outline.of(text)
-  if change.apply(page) is some(changed) { changed.text } else { "({why_unchanged(change, page)})" }
+  (verdict, changed) = attempt_change(change, Outline.of(text))
+  if changed is some(page) { page.text } else { "({verdict})" }
 }
 
 test "a rename keeps a link's section, label and spacing" {

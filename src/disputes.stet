@@ -134,7 +134,7 @@ pub fn Disputes.step_for(
   claim every move: Move {
     result.undone.has(move)
       == (@is_set_back(page, move, before, after)
-        and (move.rule != request.rule or move.change.results(after).size == 0))
+        and (move.rule != request.rule or move.change.count_results(after) == 0))
   }
 
   claim every move: Move {
@@ -168,7 +168,7 @@ pub fn Disputes.step_for(
 
     // An exception also shrinks, if the move's result is put back there.
     has_shrunk = standing.excepted > 0 and change.pending(after).size < standing.excepted
-    if is_set_back and (move.rule != own.rule or change.results(after).size == 0) {
+    if is_set_back and (move.rule != own.rule or change.count_results(after) == 0) {
       undone.push(move)
     } else if is_set_back or has_shrunk {
       excepted.push(Exception { move, places: change.pending(after).size })
@@ -198,7 +198,7 @@ spec fn Disputes.is_set_back(
   @standing_of(page, move) is some(standing)
     and change.pending(before).size <= standing.excepted
     and change.pending(before).size < change.pending(after).size
-    and (change.aim is none or change.results(after).size < change.results(before).size)
+    and (change.aim is none or change.count_results(after) < change.count_results(before))
 }
 
 fn Standing.is_whole(self, change: Change, page: Outline) -> Bool {
@@ -209,7 +209,7 @@ fn Standing.is_set_back(self, change: Change, before: Outline, after: Outline) -
   change.is_needed(after)
     and @is_whole(change, before)
     and change.pending(before).size < change.pending(after).size
-    and (change.aim is none or change.results(after).size < change.results(before).size)
+    and (change.aim is none or change.count_results(after) < change.count_results(before))
 }
 
 fn Move.remakes(self, earlier: Move, standing: Standing, before: Outline, after: Outline) -> Bool {

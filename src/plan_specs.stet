@@ -110,7 +110,7 @@ pub spec fn is_true_of(
 ) -> Bool {
   change = request.change
   is_idle = not change.applies_to(page)
-  is_misdirected = is_idle and left == 0 and change.results(page).size == 0
+  is_misdirected = is_idle and left == 0 and change.count_results(page) == 0
   left == change.left_in_doubt(page) and match verdict {
     :suspended(_) => true
     :unexpected(expected, found) => not finds_expected(request, page)

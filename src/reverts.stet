@@ -85,7 +85,7 @@ fn Edit.plainly_undone(self, made: [Change], earlier: [Revert]) -> List<Change> 
   // That also reverts each change whose result it takes away.
   claim if @before is some(page) and any trigger in made { @brings_back(trigger) } {
     every change in made {
-      if change.results(@after).size < change.results(page).size { result.has(change) }
+      if change.count_results(@after) < change.count_results(page) { result.has(change) }
     }
   }
 
@@ -183,7 +183,7 @@ fn has_fewer_results(
   before: Outline,
   after: Outline,
 ) -> Bool {
-  change.results(after, certainty).size < change.results(before, certainty).size
+  change.count_results(after, certainty) < change.count_results(before, certainty)
 }
 
 // Says whether the edit adds anything that the change would replace, apart from the places that it
