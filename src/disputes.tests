@@ -1,4 +1,5 @@
 import ./changes { rename_link, set_value }
+import ./helpers { request_for }
 
 type World { disputes: Disputes = Disputes.new(), texts: Map<Text, Text> = Map() }
 
@@ -8,7 +9,7 @@ fn set(value: Str) -> Change { set_value("T", "1", value) }
 fn World.play(edit self, bot: Str, change: Change, page: Str = "P") {
   before = Outline.of(@texts.get(page) else `[[A]] {{T|0}}`)
   after = change.apply(before) else return
-  request = Request { id: "", rule: rule_of(bot), page, change }
+  request = request_for(change, bot)
   @texts[page] = after.text
   id = @texts.keys().find(page) else panic("it was just added")
   @disputes.record(:id(id), @disputes.for_page(page, id).step_for(:id(id), request, before, after))

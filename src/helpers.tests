@@ -1,5 +1,25 @@
-// Writes requests as a bot would. Each comes from the rule "main" of its bot.
+// What the tests of several modules share. Each request comes from the rule "main" of its bot.
 import json
+import ./changes { Change }
+import ./requests { Request, Rule }
+
+// Calls `check` with every list of this many of the choices, repeats included.
+pub fn for_each_list_of<T: Copy>(size: Size, choices: [T], check: fn([T])) {
+  for number in 0..choices.size.pow(size) {
+    check(List.filled_by(size, at => copy choices[number / choices.size.pow(at) % choices.size]))
+  }
+}
+
+// For a test in which only the change matters, and perhaps who asks for it.
+pub fn request_for(change: Change, bot: Str = "Ann") -> Request {
+  Request { id: "", rule: Rule { bot, name: "main" }, page: "P", change }
+}
+
+pub fn requests_for(changes: [Change]) -> List<Request> {
+  changes.map(change => request_for(change))
+}
+
+// ## Lines, as a bot would write them
 
 pub fn request(id: Str, bot: Str, page: Str, fields: [(Str, Str)]) -> Text {
   var line = json.object().put("id", id).put("bot", bot).put("rule", "main").put("page", page)

@@ -1,3 +1,5 @@
+import ./helpers { request_for }
+
 type Name = a | b | c
 
 // The third rule has the first one's name, and the second has its bot.
@@ -8,12 +10,8 @@ table rule_of(name: Name) -> Rule {
 }
 
 fn request_of(id: Int, rule: Name, page: Name) -> Request {
-  Request {
-    id: "{id}",
-    rule: rule_of(rule),
-    page: page.name,
-    change: changes.rename_link("A", "B"),
-  }
+  request = request_for(changes.rename_link("A", "B"))
+  Request { ..request, id: "{id}", rule: rule_of(rule), page: page.name }
 }
 
 type Fate = saved | not_saved | given_up

@@ -1,11 +1,7 @@
 import ./changes { move_category, rename_link, set_value }
-import ./requests { Rule }
+import ./helpers { for_each_list_of, requests_for }
 import ./rows_model { Field, Order, Word }
 import ./sheets { Ask, Link, Sheet, Title }
-
-fn requests_for(changes: [Change]) -> List<Request> {
-  changes.map(change => Request { id: "", rule: Rule { bot: "Ann", name: "r" }, page: "P", change })
-}
 
 fn plan_for(text: Str, changes: [Change]) -> Plan {
   combine(text, requests_for(changes), [], Disputes.new(), 1)
@@ -474,7 +470,11 @@ test "each outcome is true, for any four renames and values" {
     Link { title: :a, is_small: each(false, true) },
   ]
   start = Sheet { links, category: :a, chance: :a }
-  sheets.for_each_list_of(4, asks => check_outcomes(start, asks + [:move(:a, :b)], []))
+  for_each_list_of(
+    4,
+    sheets.asks_about_links(),
+    asks => check_outcomes(start, asks + [:move(:a, :b)], []),
+  )
 }
 
 // ## Aimed values, against a plain model
@@ -561,10 +561,9 @@ test "aimed values agree with the model, for any four of those that meet in a ro
     Order { ..order, field: :name, pick: :by_id(0) },
     Order { ..order, field: :name, pick: :all, value: :short },
   ]
-  for number in 0..choices.size.pow(4) {
-    orders = List.filled_by(4, at => copy choices[number / choices.size.pow(at) % choices.size])
+  for_each_list_of(4, choices, orders => {
     check_orders([(:short, :short), (:long, none), (:short, :empty)], orders)
-  }
+  })
 }
 
 test "aimed values agree with the model where leaving out one changes what the others write" {

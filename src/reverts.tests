@@ -1,7 +1,7 @@
 import ./changes { move_category, rename_link, set_value }
 import ./disputes { Disputes }
+import ./helpers { for_each_list_of, requests_for }
 import ./plans
-import ./requests { Request, Rule }
 import ./revert_model { Model, Turn }
 import ./reviews { Review }
 import ./rows_model { Field, Id, Order, Row, Word }
@@ -193,8 +193,7 @@ fn Queue.work_on(edit self, changes: [Change]) -> plans.Plan {
     @watch.note_review(latest, found)
   }
 
-  rule = Rule { bot: "Ann", name: "r" }
-  waiting = changes.map(change => Request { id: "", rule, page: "P", change })
+  waiting = requests_for(changes)
   plan = plans.combine(@text(), waiting, @watch.reverts_for(changes), Disputes.new(), 1)
   if plan.needs_save() {
     var applied = List<Change>()
@@ -237,7 +236,7 @@ test "reverts agree with a plain model, and nothing that's taken back is made ag
 
 test "no edit of three requests is made again once it's undone" {
   links = [each(Title.all), each(Title.all), each(Title.all)]
-  sheets.for_each_list_of(3, asks => {
+  for_each_list_of(3, sheets.asks_about_links(), asks => {
     check_turns(links, [:bots(:ask(asks)), :person(:roll_back(1)), :bots(:ask_again)])
   })
 }
@@ -366,12 +365,14 @@ test "no two edits of aimed values are made again once they're rolled back" {
     (:short, :short),
     (:long, each(:long, none)),
   ]
-  for first in choices {
-    for second in choices {
-      undone = [RowTurn.bots([first]), :bots([second]), :roll_back(1)]
-      for again in choices { check_row_turns(start, undone[..] + [:bots([again])]) }
-    }
-  }
+  for_each_list_of(3, choices, orders => {
+    check_row_turns(start, [
+      :bots([orders[0]]),
+      :bots([orders[1]]),
+      :roll_back(1),
+      :bots([orders[2]]),
+    ])
+  })
 }
 
 // ## Reverts in rows that the queue renames
@@ -479,12 +480,10 @@ test "a reverted value stays out of its row, for any three renames and values" {
   start: [(Word, Word?)] = [(:short, each(:short, none)), (:empty, :short), (:long, :empty)]
   only: Id? = each(none, 0, 1)
   detour = [RowOrder.rename(0, :empty), :set_by_name(:empty, :long, true)].map(order_for)
-  for number in 0..choices.size.pow(3) {
-    orders =
-      List.filled_by(3, at => order_for(choices[number / choices.size.pow(at) % choices.size]))
+  for_each_list_of(3, choices.map(order_for), orders => {
     check_renamed_rows(start, orders, only, orders)
     check_renamed_rows(start, orders, only, detour)
-  }
+  })
 }
 
 // ## Edits that clear up doubt

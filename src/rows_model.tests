@@ -1,7 +1,8 @@
 // A plain model of a list page, and of what an aimed value does to it. It parses nothing, and knows
 // each row by its position, which is also its id.
 import ./changes { set_value }
-import ./requests { Request, Rule }
+import ./helpers { request_for }
+import ./requests { Request }
 import ./verdicts { Verdict }
 
 // Their sizes differ, so a change moves what comes after it.
@@ -66,7 +67,7 @@ pub fn Order.request(self) -> Request {
 
   if @adds { change = change.or_add() }
   expected = @expected.map(word => copy word.text)
-  Request { id: "", rule: Rule { bot: "Ann", name: "r" }, page: "P", change, expected }
+  Request { ..request_for(change), expected }
 }
 
 pub fn Order.picks(self, rows: [Row], id: Int) -> Bool {

@@ -107,8 +107,8 @@ pub fn Sheet.after(self, asks: [Ask]) -> Sheet {
 
 pub fn Sheet.reads_as(self, other: Sheet) -> Bool { @text().equals_no_case_ascii(other.text()) }
 
-// Calls `check` with every list of this many requests about the links.
-pub fn for_each_list_of(size: Size, check: fn([Ask])) {
+// Returns every request about the links.
+pub fn asks_about_links() -> List<Ask> {
   var choices: List<Ask> = Title.all.map(title => Ask.set_damage(title))
   for from in Title.all {
     for to in Title.all {
@@ -116,7 +116,5 @@ pub fn for_each_list_of(size: Size, check: fn([Ask])) {
     }
   }
 
-  for number in 0..choices.size.pow(size) {
-    check(List.filled_by(size, place => choices[number / choices.size.pow(place) % choices.size]))
-  }
+  choices
 }

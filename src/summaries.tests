@@ -1,8 +1,4 @@
-import ./requests { Rule }
-
-fn request_for(change: Change) -> Request {
-  Request { id: "", rule: Rule { bot: "Ann", name: "tidy" }, page: "P", change }
-}
+import ./helpers { request_for, requests_for }
 
 test "a summary lists the changes that were applied" {
   all = [
@@ -10,14 +6,14 @@ test "a summary lists the changes that were applied" {
     changes.move_category("C", "D"),
     changes.set_value("T", "a", "1"),
   ]
-  expect describe(all.map(request_for), [:applied, :nothing_to_change, :applied])
-    == "link A → B (Ann/tidy); a in Template:T (Ann/tidy)"
+  expect describe(requests_for(all), [:applied, :nothing_to_change, :applied])
+    == "link A → B (Ann/main); a in Template:T (Ann/main)"
 }
 
 test "a summary says which calls were picked" {
   change = changes.set_value("T", "a", "1").only_where([("name", "Axe"), ("tier", "2")])
   expect describe([request_for(change)], [:applied])
-    == "a in Template:T where name=Axe and tier=2 (Ann/tidy)"
+    == "a in Template:T where name=Axe and tier=2 (Ann/main)"
 }
 
 test "a long summary counts what it leaves out" {
@@ -25,5 +21,5 @@ test "a long summary counts what it leaves out" {
     List.filled(100, request_for(changes.move_category("C", "D"))),
     List.filled(100, Verdict.applied),
   )
-  expect summary.size < 450 and summary.ends_with("Category:C → D (Ann/tidy); 87 unlisted changes")
+  expect summary.size < 450 and summary.ends_with("Category:C → D (Ann/main); 87 unlisted changes")
 }
