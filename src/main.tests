@@ -115,21 +115,30 @@ test "a title that's too long for the wiki is refused at once" {
   })
 }
 
-test "a value may quote code, and a request can't say how much is left" {
+const guide_axe = `"bot":"Links","rule":"mines","page":"Guide:Axe"`
+const old_to_deep = `"action":"rename_link","from":"Old mine","to":"Deep mine"`
+
+test "a value may quote code" {
   with_queue(() => {
-    start = `"bot":"Links","rule":"mines","page":"Guide:Axe"`
-    mines = `"action":"rename_link","from":"Old mine","to":"Deep mine"`
     notes = `"action":"set_value","template":"Item","parameter":"notes","value":"{{code|s = [[Old mine]]}}"`
-    waiting = ["1", "2"].map(id => "\{\"id\":\"{id}\",{start},\"outcome\":\"waiting\"}\n").join("")
-    both = "\{\"id\":\"1\",{start},{mines}}\n\{\"id\":\"2\",{start},{notes}}\n"
+    both = "\{\"id\":\"1\",{guide_axe},{old_to_deep}}\n\{\"id\":\"2\",{guide_axe},{notes}}\n"
+    waiting =
+      ["1", "2"].map(id => "\{\"id\":\"{id}\",{guide_axe},\"outcome\":\"waiting\"}\n").join("")
     accepted = run_command("submit q", input: both)
     expect accepted.exit_code == 0 and accepted.stdout == waiting
+    expect run_command("report q").stdout == waiting and run_command("suspended q").stdout == ""
+  })
+}
 
-    refused = run_command("submit q", input: "\{\"id\":\"3\",{start},{mines},\"left\":\"1\"}\n")
+test "a request can't say how much is left" {
+  with_queue(() => {
+    line = "\{\"id\":\"1\",{guide_axe},{old_to_deep}}\n"
+    submit_all([line])
+    refused = run_command("submit q", input: with_fields(line, `"left":"1"`))
     expect refused.exit_code == 1
     expect refused.stdout.lines()
       == [`{"line":1,"outcome":"refused","reason":"this action has no field left"}`]
-    expect run_command("report q").stdout == waiting and run_command("suspended q").stdout == ""
+    expect run_command("report q").stdout == report_of(line, `"waiting"`)
   })
 }
 
@@ -193,28 +202,32 @@ test "only set_value takes where, expect and add, and each has to be well formed
   })
 }
 
-test "values with tags, defaults and exceptions all wait, and suspend nothing until they're judged" {
+// Checks that the requests are taken, and that nothing comes of them until a worker runs.
+fn check_waiting(lines: [Text]) {
   with_queue(() => {
-    notes = [
-      set_damage("1", "Axe", "<includeonly>x"),
-      set_damage("2", "Axe", "5<noinclude>x</noinclude>"),
-      with_fields(set_in_item("3", "Axe", "video", "<youtube>abc</youtube>"), add),
-    ].map(line => from_rule("notes", line))
-    rivals = [
-      from_rule("A", with_fields(set_damage("4", "Weapons", "5"), `"where":{"kind":"axe"}`)),
-      from_rule("A", with_fields(set_damage("5", "Weapons", "9"), `"where":{"id":"1"}`)),
-      from_rule("B", with_fields(set_damage("6", "Weapons", "6"), `"where":{"tier":"1"}`)),
-      from_rule("B", with_fields(set_damage("7", "Weapons", "8"), `"where":{"id":"3"}`)),
-    ]
-    for lines in [notes[..], rivals[..]] {
-      expect run_command("submit q", input: lines.join(""))
-        == CommandResult { exit_code: 0, stdout: reports_of(lines, `"waiting"`) }
-    }
-
+    waiting = CommandResult { exit_code: 0, stdout: reports_of(lines, `"waiting"`) }
+    expect run_command("submit q", input: lines.join("")) == waiting
     expect run_command("suspended q") == CommandResult { exit_code: 0 }
-    expect run_command("report q")
-      == CommandResult { exit_code: 0, stdout: reports_of(notes + rivals, `"waiting"`) }
+    expect run_command("report q") == waiting
   })
+}
+
+test "values with tags wait, whether or not those are paired" {
+  notes = [
+    set_damage("1", "Axe", "<includeonly>x"),
+    set_damage("2", "Axe", "5<noinclude>x</noinclude>"),
+    with_fields(set_in_item("3", "Axe", "video", "<youtube>abc</youtube>"), add),
+  ]
+  check_waiting(notes.map(line => from_rule("notes", line)))
+}
+
+test "rival defaults and exceptions wait, and suspend nothing until they're judged" {
+  check_waiting([
+    from_rule("A", with_fields(set_damage("4", "Weapons", "5"), `"where":{"kind":"axe"}`)),
+    from_rule("A", with_fields(set_damage("5", "Weapons", "9"), `"where":{"id":"1"}`)),
+    from_rule("B", with_fields(set_damage("6", "Weapons", "6"), `"where":{"tier":"1"}`)),
+    from_rule("B", with_fields(set_damage("7", "Weapons", "8"), `"where":{"id":"3"}`)),
+  ])
 }
 
 test "a bot can keep its pipe open" {
@@ -264,11 +277,21 @@ test "requests that need no edit are reported once" {
   })
 }
 
-test "a running worker takes new requests, and keeps out a second worker" {
+test "a running worker takes new requests" {
   with_queue(() => {
     running = start_command("run q")
     wait(1m)
     submit_all([rename("1", "Bow", "A", "B")])
+    expect becomes_true(15s, () => outcomes(running.stdout()) == "1:refused")
+    running.signal(:term)
+    expect running.wait_for_exit(1s) == 143
+  })
+}
+
+test "a running worker keeps out a second one" {
+  with_queue(() => {
+    submit_all([rename("1", "Bow", "A", "B")])
+    running = start_command("run q")
     expect becomes_true(15s, () => outcomes(running.stdout()) == "1:refused")
     expect run_command("run q").stderr.contains("another worker")
     running.signal(:term)
@@ -436,13 +459,23 @@ test "while a page waits for its turn, more requests join it, and other pages ar
   })
 }
 
-test "a busy wiki gets a rest, and a protected page's requests are refused" {
+test "a busy wiki gets a rest" {
   with_queue(() => {
     Peers.write("Axe", "[[A]]")
-    Peers.save_errors = [each("ratelimited", "maxlag", "readonly"), "protectedpage"]
+    Peers.save_errors = [each("ratelimited", "maxlag", "readonly")]
+    expect work_on([rename("1", "Axe", "A", "B")]) == "1:applied"
+    expect Peers.save_times[1] - Peers.save_times[0] >= 1m
+  })
+}
+
+test "all of a protected page's requests are refused, even if the wiki was busy at first" {
+  with_queue(() => {
+    Peers.write("Axe", "[[A]]")
+    Peers.save_errors = ["protectedpage"]
+    busy: Str? = each(none, "ratelimited", "maxlag", "readonly")
+    if busy is some(code) { Peers.save_errors.insert(0, code) }
     expect work_on([rename("1", "Axe", "A", "B"), rename("2", "Axe", "A", "B")])
       == "1:refused 2:refused"
-    expect Peers.save_times[1] - Peers.save_times[0] >= 1m
   })
 }
 
@@ -1232,13 +1265,11 @@ test "add supplies a missing parameter" {
   check_aim(page, members, applied, saved)
 }
 
-test "a missing value is empty, and no call is created" {
-  (page, members, answer) = each(
-    (`{{Item|name=Axe}}`, `"add":true,"expect":"5"`, expected_5_but("")),
-    (`<pre>{{Item}}</pre>`, add, copy no_match),
-  )
-  check_aim(page, members, answer)
+test "for expect, a value that would be added is empty" {
+  check_aim(`{{Item|name=Axe}}`, `"add":true,"expect":"5"`, expected_5_but(""))
 }
+
+test "add creates no call" { check_aim(`<pre>{{Item}}</pre>`, add, no_match) }
 
 fn add_speed(members: Str) -> Text {
   with_fields(set_in_item("", "List", "speed", "2"), "{members},{add}")
@@ -1500,8 +1531,6 @@ test "withdraw takes one rule's requests on all pages, in the order that they ca
 
     expect run_command("submit q", input: patch("7"))
       == CommandResult { exit_code: 0, stdout: report_of(patch("7"), `"waiting"`) }
-    incomplete = run_command("withdraw q Stats")
-    expect incomplete.exit_code == 2 and incomplete.stdout == ""
 
     waiting = reports_of([lines[1], lines[3], lines[5], patch("7")], `"waiting"`)
     expect run_command("report q") == CommandResult { exit_code: 0, stdout: ended + waiting }
@@ -1517,14 +1546,28 @@ test "the pages that are left are listed in the same order" {
   })
 }
 
-test "withdraw needs a queue but no wiki settings, and writes nothing if it has nothing to do" {
+test "withdraw needs a queue, but no wiki settings" {
   scenarios.run(main, autostart: false, () => {
     expect run_command(withdraw_patch).exit_code == 3
+    submit_all([patch("1")])
+    expect run_command(withdraw_patch).exit_code == 0
+  })
+}
+
+test "withdraw needs a rule's name as well as its bot" {
+  with_queue(() => {
+    submit_all([patch("1")])
+    incomplete = run_command("withdraw q Stats")
+    expect incomplete.exit_code == 2 and incomplete.stdout == "" and reported() == "1:waiting"
+  })
+}
+
+test "withdraw writes nothing if it has nothing to do" {
+  scenarios.run(main, autostart: false, () => {
     submit_all([patch("1")])
     before = read_file("q/wikiqueue.journal")
     expect run_command("withdraw q Stats patch").exit_code == 1
     expect read_file("q/wikiqueue.journal") == before
-    expect run_command(withdraw_patch).exit_code == 0
   })
 }
 

@@ -141,8 +141,11 @@ test "a call is picked by its own values, less the spaces and comments around th
   expect picked("{other} {call} \{\{T|a=y|b={call}}}", [("a", "x")]) == "{call} {call}"
 }
 
-test "a missing parameter isn't an empty one, and one with no name goes by its number" {
+test "a missing parameter isn't an empty one" {
   expect picked(`{{T}} {{T|a=}}`, [("a", "")]) == `{{T|a=}}`
+}
+
+test "a call is picked by the number of a parameter with no name" {
   expect picked(`{{T|x|y}} {{T|a=1|y|x}} {{T|2=x}}`, [("2", "x")]) == `{{T|a=1|y|x}} {{T|2=x}}`
 }
 
