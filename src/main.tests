@@ -8,7 +8,6 @@ import server/scenarios {
 import ./dispute_model { Bot, Fights, Wish }
 import ./fake_wiki { FakeWiki }
 import ./helpers { move, outcomes, rename, set_damage, set_in_item, with_fields }
-import ./passages { Passage }
 import ./revert_model { Model, Turn }
 import ./sheets { Link, Sheet, Title }
 import ./verdicts { Outcome }
@@ -37,14 +36,14 @@ pub fn work_on(lines: [Text]) -> Text {
 }
 
 // The same for one request. Returns its report from the outcome on, which `report` has to repeat.
-fn answer_to(line: Text) -> Text {
+pub fn answer_to(line: Text) -> Text {
   submit_all([line])
   result = run_command("run q --until-idle")
   expect result.exit_code == 0 and run_command("report q").stdout.ends_with(result.stdout)
   result.stdout.cut_text(`"outcome":`).1?.trim_suffix("}\n") else panic("there's no report")
 }
 
-const unnecessary = `"unnecessary","reason":"nothing outside quoted code needs this change"`
+pub const unnecessary = `"unnecessary","reason":"nothing outside quoted code needs this change"`
 
 const no_such_parameter =
   `"refused","reason":"no call of the template on this page has that parameter"`
@@ -53,7 +52,7 @@ fn reverted_in(revision: Int) -> Text {
   "\"refused\",\"reason\":\"Pat reverted this change in revision {revision}\""
 }
 
-fn rename_mine() -> Text { rename("", "Axe", "Old mine", "Deep mine") }
+pub fn rename_mine() -> Text { rename("", "Axe", "Old mine", "Deep mine") }
 
 pub type Mishap = nothing | conflict | lost_answer | lost_save | rate_limit | refusal | slow_answer
 
@@ -136,14 +135,6 @@ test "three bots' requests make one edit" {
   })
 }
 
-test "a link in a template that quotes code is left alone" {
-  with_queue(() => {
-    Peers.write("Axe", `{{code|s = [[Old mine]]}} [[Old mine]]`)
-    expect answer_to(rename_mine()) == `"applied","revision":2`
-    expect Peers.text("Axe") == `{{code|s = [[Old mine]]}} [[Deep mine]]`
-  })
-}
-
 test "after a person's edit, the changes are made again on their text" {
   with_queue(() => {
     Peers.write("Axe", "[[A]]")
@@ -169,93 +160,17 @@ pub fn submit_for_pages(count: Size) {
 
 // ## Doubtful places
 
-const doubtful = `"refused","reason":"only text that may be quoted code needs this change"`
+pub const doubtful = `"refused","reason":"only text that may be quoted code needs this change"`
 
-test "a request that only doubtful places need is refused" {
-  with_queue(() => {
-    (text, line) = each(
-      ("An axe.\n [[Category:Tools]]", move("", "Axe", "Tools", "Weapons")),
-      ("Use <nowiki> here. [[Old mine]]", rename_mine()),
-      ("\{\{Item|damage=7}}\n<div>\n  \{\{Item|damage=5}}\n</div>", set_damage("", "Axe", "7")),
-      ("<references>\n <ref name=a>[[Old mine]]</ref>\n</references>", rename_mine()),
-      (`{{Item|damage=5|notes=Use <nowiki> here.}}`, set_damage("", "Axe", "7")),
-    )
-    Peers.write("Axe", text)
-    expect answer_to(line) == doubtful and Peers.save_times.is_empty()
-  })
-}
-
-test "a typo further up doesn't let the queue into indented code" {
-  with_queue(() => {
-    (typo, code) = each(("[[Axe]", "print(t[ids[1]])"), (`{{Stub}`, `t = {a={1}}`))
-    Peers.write("Axe", "See {typo} for more.\n\n local s = \"[[Old mine]]\"\n {code}")
-    expect answer_to(rename_mine()) == doubtful and Peers.save_times.is_empty()
-  })
-}
-
-test "what's surely quoted isn't doubtful, even if it's indented" {
-  with_queue(() => {
-    Peers.write("Axe", "<pre>\n [[Old mine]]\n</pre>\n <!-- [[Old mine]] -->")
-    expect answer_to(rename_mine()) == unnecessary
-  })
-}
-
-const indented_table = "\n<table>\n  <tr><td>[[Old mine]]</td><td>[[old_mine]]</td></tr>\n</table>"
-
-test "an applied request says how many doubtful places it left" {
-  with_queue(() => {
-    Peers.write("Axe", "[[Old mine]]{indented_table}")
-    expect answer_to(rename_mine()) == `"applied","revision":2,"left":2`
-    expect Peers.text("Axe") == "[[Deep mine]]{indented_table}"
-  })
-}
-
-type Kind = link | category | value
+pub type Kind = link | category | value
 
 // Returns a text, what it should become, and the request for that.
-fn work_of(kind: Kind) -> (Text, Text, Text) {
+pub fn work_of(kind: Kind) -> (Text, Text, Text) {
   match kind {
     :link => ("[[Old mine]]", "[[Deep mine]]", rename_mine())
     :category => ("[[Category:A]]", "[[Category:B]]", move("", "Axe", "A", "B"))
     :value => (`{{Item|damage=5}}`, `{{Item|damage=7}}`, set_damage("", "Axe", "7"))
   }
-}
-
-test "whatever a page is made of, each place is changed, reported or surely quoted" (
-  page: List<Passage>,
-  kind: Kind,
-) {
-  (outdated, up_to_date, line) = work_of(kind)
-  (sure, left) = (passages.count(page, :sure), passages.count(page, :doubtful))
-  with_queue(() => {
-    Peers.write("Axe", "{up_to_date}\n{passages.render(page, outdated, up_to_date, false)}")
-    expect answer_to(line) == match (sure, left) {
-      (0, 0) => unnecessary
-      (0, _) => doubtful
-      (_, 0) => `"applied","revision":2`
-      else => `"applied","revision":2,"left":` + "{left}"
-    }
-
-    expect Peers.text("Axe") == "{up_to_date}\n{passages.render(page, outdated, up_to_date, true)}"
-  })
-}
-
-test "whatever fails, the report says how many places were left" {
-  with_queue(() => {
-    Peers.write("Axe", "[[Old mine]]{indented_table}")
-    submit_all([rename_mine()])
-    _ = simulate(() => run_command("run q --until-idle --gather 0s --saves-per-minute 60"))
-    _ = work_on([])
-    expect run_command("report q").stdout.ends_with(`"applied","revision":2,"left":2}` + "\n")
-  })
-}
-
-test "if a person makes the sure part of a change first, the doubtful part is still reported" {
-  with_queue(() => {
-    Peers.write("Axe", "[[Old mine]]{indented_table}")
-    Peers.interruptions = ["[[Deep mine]]{indented_table}"]
-    expect answer_to(rename_mine()) == doubtful
-  })
 }
 
 // ## Redirects
@@ -689,23 +604,23 @@ test "the third redo suspends both rules, whatever each calls the page, with or 
 
 // ## Aiming a value
 
-const list = "\{\{Item|id=1|name=Axe|damage=5}}\n\{\{Item|id=2|name=Pick|damage=3}}"
-const axe = `"where":{"name":"Axe"}`
+pub const list = "\{\{Item|id=1|name=Axe|damage=5}}\n\{\{Item|id=2|name=Pick|damage=3}}"
+pub const axe = `"where":{"name":"Axe"}`
 const pick = `"where":{"name":"Pick"}`
 const first_row = `"where":{"id":"1"}`
-const applied = `"applied","revision":2`
+pub const applied = `"applied","revision":2`
 const no_match = `"refused","reason":"no call of the template on this page matches"`
 
-fn aim(value: Str, members: Str, bot: Str = "Stats") -> Text {
+pub fn aim(value: Str, members: Str, bot: Str = "Stats") -> Text {
   with_fields(set_damage("", "List", value, bot), members)
 }
 
-fn list_with(axe_damage: Str, pick_damage: Str) -> Text {
+pub fn list_with(axe_damage: Str, pick_damage: Str) -> Text {
   "\{\{Item|id=1|name=Axe|damage={axe_damage}}}\n\{\{Item|id=2|name=Pick|damage={pick_damage}}}"
 }
 
 // Asks for a damage of 12 on a new page. `saved` is none if there mustn't be a save.
-fn check_aim(page: Str, members: Str, answer: Str, saved: Str? = none) {
+pub fn check_aim(page: Str, members: Str, answer: Str, saved: Str? = none) {
   with_queue(() => {
     Peers.write("List", page)
     expect answer_to(aim("12", members)) == answer
@@ -750,7 +665,7 @@ fn expected_5_but(found: Str) -> Text {
   `"refused","reason":"expected \"5\" but found \"` + found + `\""`
 }
 
-const expect_5 = `"expect":"5"`
+pub const expect_5 = `"expect":"5"`
 
 test "a request changes nothing unless each value that it would replace is the expected one" {
   (page, answer) = each(
@@ -766,12 +681,6 @@ test "a request changes nothing unless each value that it would replace is the e
 test "a value that's already right is no obstacle" {
   page = `{{Item|damage=12}} {{Item|damage= 5 }}`
   check_aim(page, expect_5, applied, `{{Item|damage=12}} {{Item|damage= 12 }}`)
-}
-
-test "picked calls in doubtful places are left and counted, whatever is expected" {
-  indented = "\n \{\{Item|name=Axe|damage=9}} \{\{Item|name=Pick|damage=9}}"
-  saved = list_with("12", "3") + indented
-  check_aim(list + indented, "{axe},{expect_5}", applied + `,"left":1`, saved)
 }
 
 test "a request may expect what a superseded one wrote" {
@@ -1008,50 +917,6 @@ test "a rule's exception to its own default is no fight" {
     for _ in 0..12 { expect not work_on(axes_and_exception()).contains("refused") }
     expect run_command("suspended q").stdout == ""
     expect Peers.text("List").lines().map(row => copy row.last_bytes(4)) == ["=9}}", "=5}}", "=1}}"]
-  })
-}
-
-// ## Tags in a call
-
-const breaks_markup = `"refused","reason":"the new text would break the markup around it"`
-
-test "a value or a gap that's partly inside a tag is doubtful" {
-  (page, parameter, members) = each(
-    (`{{Item|map=<mapframe>{"a":{"b":1}}</mapframe>|damage=5}}`, "damage", add),
-    (`{{Item|video=<youtube>abc|300</youtube>|damage=5}}`, "video", ""),
-    (`{{Item|damage=5<noinclude>|x=1</noinclude>}}`, "damage", ""),
-  )
-  with_queue(() => {
-    Peers.write("List", page)
-    expect answer_to(with_fields(set_in_item("", "List", parameter, "6"), members)) == doubtful
-    expect Peers.save_times.is_empty()
-  })
-}
-
-test "a value beside a tag, around one, or in a call inside one is set" {
-  page = each(
-    `{{Item|video=<youtube>abc|300</youtube>|damage=5}}`,
-    `{{Box|text=<div>{{Item|damage=5}}</div>}}`,
-    `{{Item|damage=<b>5</b>}}`,
-  )
-  check_aim(page, "", applied, page.replace("<b>5</b>", "5").replace("=5", "=12"))
-}
-
-test "a value with an unpaired inclusion tag waits, and is refused at its turn" {
-  (value, answer) = each(
-    ("5<noinclude>x</noinclude>", applied),
-    ("5<br>6", applied),
-    ("<nowiki><includeonly></nowiki>", applied),
-    ("<youtube>abc</youtube>", applied),
-    ("<includeonly>x", breaks_markup),
-    ("x</noinclude>", breaks_markup),
-  )
-  with_queue(() => {
-    Peers.write("List", `{{Item|damage=5}}`)
-    line = aim(value, each("", add))
-    expect run_command("submit q", input: line).stdout == report_of(line, `"waiting"`)
-    expect run_command("run q --until-idle").stdout == report_of(line, answer)
-    expect Peers.text("List") == "\{\{Item|damage={if answer == applied { value } else { "5" }}}}"
   })
 }
 
