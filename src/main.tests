@@ -9,6 +9,8 @@ import ./verdicts { Outcome }
 
 with scenarios, Peers = FakeWiki {}
 
+// ## Running commands
+
 pub fn with_queue(scene: fn()) {
   settings: [Str] = ["WIKI_URL={peer_address("wiki")}/api.php", "WIKI_TOKEN=placeholder-token"]
   scenarios.run(main, autostart: false, settings: settings, scene)
@@ -38,12 +40,34 @@ pub fn answer_to(line: Text) -> Text {
   result.stdout.cut_text(`"outcome":`).1?.trim_suffix("}\n") else panic("there's no report")
 }
 
+// Submits each request for its bot, and returns their outcomes in the same order.
+pub fn outcomes_of(page: Str, asks: [(Text, sheets.Ask)]) -> List<Outcome> {
+  printed =
+    work_on(List.filled_by(asks.size, i => asks[i].1.line("{i.zero_pad(2)}", asks[i].0, page)))
+  found = printed.words().filter_map(word => Outcome.from_name(word[3..]))
+  expect found.size == asks.size
+  found
+}
+
+// ## Answers
+
+pub const applied = `"applied","revision":2`
 pub const unnecessary = `"unnecessary","reason":"nothing outside quoted code needs this change"`
+pub const doubtful = `"refused","reason":"only text that may be quoted code needs this change"`
 
 pub const no_such_parameter =
   `"refused","reason":"no call of the template on this page has that parameter"`
 
-pub fn rename_mine() -> Text { rename("", "Axe", "Old mine", "Deep mine") }
+// The report line for a request, given from its outcome on.
+pub fn report_of(request: Str, ending: Str) -> Text {
+  "{request.cut_text(`"action":`).0}\"outcome\":{ending}}\n"
+}
+
+pub fn reports_of(lines: [Text], ending: Str) -> Text {
+  lines.map(line => report_of(line, ending)).join("")
+}
+
+// ## Setting up the wiki
 
 pub type Mishap = nothing | conflict | lost_answer | lost_save | rate_limit | refusal | slow_answer
 
@@ -60,16 +84,63 @@ pub fn arrange(mishap: Mishap, interruption: Str) {
   }
 }
 
-// ## Submitting
+pub fn submit_for_pages(count: Size) {
+  for page in 0..count { Peers.write("P{page}", "[[A]]") }
+  submit_all(List.filled_by(count, page => rename("", "P{page}", "A", "B")))
+}
 
-test "a folder with no queue has no report" {
+// ## Pages and requests
+
+pub const list = "\{\{Item|id=1|name=Axe|damage=5}}\n\{\{Item|id=2|name=Pick|damage=3}}"
+pub const axe = `"where":{"name":"Axe"}`
+pub const pick = `"where":{"name":"Pick"}`
+pub const first_row = `"where":{"id":"1"}`
+pub const expect_5 = `"expect":"5"`
+pub const add = `"add":true`
+pub type Kind = link | category | value
+
+pub fn rename_mine() -> Text { rename("", "Axe", "Old mine", "Deep mine") }
+
+// Returns a text, what it should become, and the request for that.
+pub fn work_of(kind: Kind) -> (Text, Text, Text) {
+  match kind {
+    :link => ("[[Old mine]]", "[[Deep mine]]", rename_mine())
+    :category => ("[[Category:A]]", "[[Category:B]]", move("", "Axe", "A", "B"))
+    :value => (`{{Item|damage=5}}`, `{{Item|damage=7}}`, set_damage("", "Axe", "7"))
+  }
+}
+
+pub fn aim(value: Str, members: Str, bot: Str = "Stats") -> Text {
+  with_fields(set_damage("", "List", value, bot), members)
+}
+
+pub fn list_with(axe_damage: Str, pick_damage: Str) -> Text {
+  "\{\{Item|id=1|name=Axe|damage={axe_damage}}}\n\{\{Item|id=2|name=Pick|damage={pick_damage}}}"
+}
+
+// Asks for a damage of 12 on a new page. `saved` is none if there mustn't be a save.
+pub fn check_aim(page: Str, members: Str, answer: Str, saved: Str? = none) {
   with_queue(() => {
-    result = run_command("report q")
-    expect result.exit_code == 3 and result.stderr.contains("no such file")
+    Peers.write("List", page)
+    expect answer_to(aim("12", members)) == answer
+    expect Peers.text("List") == (saved else page)
+    expect Peers.save_times.size == if saved is none { 0 } else { 1 }
   })
 }
 
-// ## Checking
+pub fn expected_5_but(found: Str) -> Text {
+  `"refused","reason":"expected \"5\" but found \"` + found + `\""`
+}
+
+pub fn add_speed(members: Str) -> Text {
+  with_fields(set_in_item("", "List", "speed", "2"), "{members},{add}")
+}
+
+pub fn from_rule(rule: Str, line: Str) -> Text {
+  line.replace(`"rule":"main"`, "\"rule\":\"{rule}\"")
+}
+
+// ## Reading and editing a page
 
 test "requests that need no edit are reported once" {
   with_queue(() => {
@@ -82,30 +153,6 @@ test "requests that need no edit are reported once" {
     expect reported() == "1:unnecessary 2:refused 3:refused 4:refused"
   })
 }
-
-test "a running worker takes new requests" {
-  with_queue(() => {
-    running = start_command("run q")
-    wait(1m)
-    submit_all([rename("1", "Bow", "A", "B")])
-    expect becomes_true(15s, () => outcomes(running.stdout()) == "1:refused")
-    running.signal(:term)
-    expect running.wait_for_exit(1s) == 143
-  })
-}
-
-test "a running worker keeps out a second one" {
-  with_queue(() => {
-    submit_all([rename("1", "Bow", "A", "B")])
-    running = start_command("run q")
-    expect becomes_true(15s, () => outcomes(running.stdout()) == "1:refused")
-    expect run_command("run q").stderr.contains("another worker")
-    running.signal(:term)
-    expect running.wait_for_exit(1s) == 143
-  })
-}
-
-// ## Saving
 
 test "three bots' requests make one edit" {
   with_queue(() => {
@@ -144,91 +191,29 @@ test "a change that a person makes first is unnecessary" {
   })
 }
 
-pub fn submit_for_pages(count: Size) {
-  for page in 0..count { Peers.write("P{page}", "[[A]]") }
-  submit_all(List.filled_by(count, page => rename("", "P{page}", "A", "B")))
-}
+// ## Running the worker
 
-// ## Doubtful places
-
-pub const doubtful = `"refused","reason":"only text that may be quoted code needs this change"`
-
-pub type Kind = link | category | value
-
-// Returns a text, what it should become, and the request for that.
-pub fn work_of(kind: Kind) -> (Text, Text, Text) {
-  match kind {
-    :link => ("[[Old mine]]", "[[Deep mine]]", rename_mine())
-    :category => ("[[Category:A]]", "[[Category:B]]", move("", "Axe", "A", "B"))
-    :value => (`{{Item|damage=5}}`, `{{Item|damage=7}}`, set_damage("", "Axe", "7"))
-  }
-}
-
-// ## Reverts
-
-// Submits each request for its bot, and returns their outcomes in the same order.
-pub fn outcomes_of(page: Str, asks: [(Text, sheets.Ask)]) -> List<Outcome> {
-  printed =
-    work_on(List.filled_by(asks.size, i => asks[i].1.line("{i.zero_pad(2)}", asks[i].0, page)))
-  found = printed.words().filter_map(word => Outcome.from_name(word[3..]))
-  expect found.size == asks.size
-  found
-}
-
-// ## Aiming a value
-
-pub const list = "\{\{Item|id=1|name=Axe|damage=5}}\n\{\{Item|id=2|name=Pick|damage=3}}"
-pub const axe = `"where":{"name":"Axe"}`
-pub const pick = `"where":{"name":"Pick"}`
-pub const first_row = `"where":{"id":"1"}`
-pub const applied = `"applied","revision":2`
-
-pub fn aim(value: Str, members: Str, bot: Str = "Stats") -> Text {
-  with_fields(set_damage("", "List", value, bot), members)
-}
-
-pub fn list_with(axe_damage: Str, pick_damage: Str) -> Text {
-  "\{\{Item|id=1|name=Axe|damage={axe_damage}}}\n\{\{Item|id=2|name=Pick|damage={pick_damage}}}"
-}
-
-// Asks for a damage of 12 on a new page. `saved` is none if there mustn't be a save.
-pub fn check_aim(page: Str, members: Str, answer: Str, saved: Str? = none) {
+test "a running worker takes new requests" {
   with_queue(() => {
-    Peers.write("List", page)
-    expect answer_to(aim("12", members)) == answer
-    expect Peers.text("List") == (saved else page)
-    expect Peers.save_times.size == if saved is none { 0 } else { 1 }
+    running = start_command("run q")
+    wait(1m)
+    submit_all([rename("1", "Bow", "A", "B")])
+    expect becomes_true(15s, () => outcomes(running.stdout()) == "1:refused")
+    running.signal(:term)
+    expect running.wait_for_exit(1s) == 143
   })
 }
 
-pub fn expected_5_but(found: Str) -> Text {
-  `"refused","reason":"expected \"5\" but found \"` + found + `\""`
+test "a running worker keeps out a second one" {
+  with_queue(() => {
+    submit_all([rename("1", "Bow", "A", "B")])
+    running = start_command("run q")
+    expect becomes_true(15s, () => outcomes(running.stdout()) == "1:refused")
+    expect run_command("run q").stderr.contains("another worker")
+    running.signal(:term)
+    expect running.wait_for_exit(1s) == 143
+  })
 }
-
-pub const expect_5 = `"expect":"5"`
-
-pub const add = `"add":true`
-
-pub fn add_speed(members: Str) -> Text {
-  with_fields(set_in_item("", "List", "speed", "2"), "{members},{add}")
-}
-
-// ## Withdrawing
-
-pub fn from_rule(rule: Str, line: Str) -> Text {
-  line.replace(`"rule":"main"`, "\"rule\":\"{rule}\"")
-}
-
-// The report line for a request, given from its outcome on.
-pub fn report_of(request: Str, ending: Str) -> Text {
-  "{request.cut_text(`"action":`).0}\"outcome\":{ending}}\n"
-}
-
-pub fn reports_of(lines: [Text], ending: Str) -> Text {
-  lines.map(line => report_of(line, ending)).join("")
-}
-
-// ## Failures
 
 test "in any order of tasks, bots that submit during a run get one true report each" {
   with_queue(() => {
@@ -249,5 +234,12 @@ test "in any order of tasks, bots that submit during a run get one true report e
     expected = "00:applied 01:applied 10:applied 11:applied 20:applied 21:applied"
     expect outcomes(running.stdout()) == expected and reported() == expected
     for page in 0..3 { expect Peers.text("P{page}") == "[[B]] [[B]]" }
+  })
+}
+
+test "a folder with no queue has no report" {
+  with_queue(() => {
+    result = run_command("report q")
+    expect result.exit_code == 3 and result.stderr.contains("no such file")
   })
 }
