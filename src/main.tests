@@ -97,6 +97,7 @@ pub const pick = `"where":{"name":"Pick"}`
 pub const first_row = `"where":{"id":"1"}`
 pub const expect_5 = `"expect":"5"`
 pub const add = `"add":true`
+
 pub type Kind = link | category | value
 
 pub fn rename_mine() -> Text { rename("", "Axe", "Old mine", "Deep mine") }

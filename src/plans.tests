@@ -7,6 +7,11 @@ fn plan_for(text: Str, changes: [Change]) -> Plan {
   combine(text, requests_for(changes), [], Disputes.new(), 1)
 }
 
+fn plan_after_revert(text: Str, reverted: Change, changes: [Change]) -> Plan {
+  reverts = [Revert { change: reverted, revision: 9, user: "Pat" }]
+  combine(text, requests_for(changes), reverts, Disputes.new(), 1)
+}
+
 fn damage(value: Str) -> Change { set_value("Item", "damage", value) }
 
 test "each request sees what the earlier ones did" {
@@ -130,11 +135,6 @@ test "a reverted change is refused however it's spelled or reached, and the rest
   refused: Verdict = :reverted(9, "Pat")
   expect plan.verdicts == [refused, :applied, refused, :applied, refused]
   expect plan.text == `[[T]] {{Item|damage=3}}`
-}
-
-fn plan_after_revert(text: Str, reverted: Change, changes: [Change]) -> Plan {
-  reverts = [Revert { change: reverted, revision: 9, user: "Pat" }]
-  combine(text, requests_for(changes), reverts, Disputes.new(), 1)
 }
 
 test "a value may keep a link that was reverted elsewhere, but may not add one" {
@@ -333,6 +333,8 @@ test "a revert follows its row through an edit that adds or removes calls above 
   expect plan.verdicts == [:applied, :applied, :reverted(9, "Pat"), :applied]
 }
 
+// ## Stand-ins
+
 // Lists the `where` of each stand-in.
 fn stand_ins_of(text: Str, changes: [Change]) -> Text {
   plan_for(text, changes).stand_ins
@@ -368,6 +370,8 @@ test "a row that's picked by a renamed link, or was written in the same edit, ha
   ]
   expect stand_ins_of(`{{Box|x=}}` + two_rows, written) == "id=3"
 }
+
+// ## One edit, against separate ones
 
 type Action = rename(Title, Title) | set(Title)
 

@@ -75,8 +75,9 @@ fn Edit.reverted(self, made: [Change], earlier: [Revert], aimed_at: Set<Subject>
     + @replaced_in_rows(made, aimed_at)
 }
 
-// One of these is needed again in a sure place, or its titles are shuffled. Rolling back A to B to
-// C brings back no B, so the others show only by the results that are gone.
+// Finds the changes that a sure place needs again, and the renames whose titles are shuffled. If
+// there are any, each change that loses a result counts too, since rolling back A to B to C brings
+// back no B.
 fn Edit.plainly_undone(self, made: [Change], earlier: [Revert]) -> List<Change> {
   claim every change in made {
     if @brings_back(change) { result.has(change) }

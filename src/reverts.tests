@@ -36,6 +36,42 @@ fn revision_with(id: Int, text: Text?) -> Revision {
 
 fn a_to_b() -> Change { rename_link("A", "B") }
 fn set(value: Str) -> Change { set_value("T", "1", value) }
+fn set_in(row: Str, value: Str) -> Change { set(value).only_where([("row", row)]) }
+
+// Does for a page what the worker does. scenes/reverts.tests plays fewer turns on the real one.
+type Queue { watch: Watch = Watch.new(), history: List<Text> }
+
+fn Queue.text(self) -> Str { @history[@history.size - 1] }
+
+fn Queue.work_on(edit self, changes: [Change]) -> plans.Plan {
+  latest = @history.size - 1
+  if @watch.needs_review(latest) {
+    var review = Review.new(@watch)
+    for id in reverse @watch.reviewed..@history.size {
+      review.add_older(revision_with(id, @history[id]))
+    }
+
+    found = review.finish(@text())
+    @watch.note_review(latest, found)
+  }
+
+  waiting = requests_for(changes)
+  plan = plans.combine(@text(), waiting, @watch.reverts_for(changes), Disputes.new(), 1)
+  if plan.needs_save() {
+    var applied = List<Change>()
+    for index, change in changes {
+      if plan.verdicts[index] is :applied { applied.push(change) }
+    }
+
+    @watch.note_save(applied + plan.stand_ins, latest, latest + 1)
+    @watch.note_additions(plan.steps.map(step => step.move.change))
+    @history.push(plan.text)
+  }
+
+  plan
+}
+
+// ## What counts as a revert
 
 test "a revert counts even if it's partial, done in steps, or taken back" {
   expect reverts_after("[[A]] [[A]]", [:queue(a_to_b(), "[[B]] [[B]]"), :person("[[B]] [[a|x]]")])
@@ -105,7 +141,7 @@ test "a page that has an old title again can still be edited" {
   expect corrected.watch.reverts.is_empty()
 }
 
-fn set_in(row: Str, value: Str) -> Change { set(value).only_where([("row", row)]) }
+// ## Values in rows
 
 test "an edit to another row, or a new one, isn't a revert" {
   edits: [Event] = [
@@ -165,6 +201,8 @@ test "a rollback is noticed in each row, though it leaves as many of each value"
   expect queue.work_on([set_in("b", "2")]).verdicts == [:reverted(2, "Pat")]
 }
 
+// ## Hidden and deleted revisions
+
 test "hiding or deleting revisions doesn't hide that a parameter was taken out" {
   expect reverts_after(`{{T|1}}`, [:queue(set("2"), `{{T|2}}`), :hidden, :person(`{{T}}`)]) == "2@4"
   expect reverts_after(`{{T}}`, [:deleted(set("2"))]) == "2@1"
@@ -176,38 +214,7 @@ test "hiding or deleting revisions doesn't hide a revert" {
   expect reverts_after("[[A]]", [:deleted(a_to_b())]) == "B@1"
 }
 
-// Does for a page what the worker does. main.tests plays fewer turns on the real one.
-type Queue { watch: Watch = Watch.new(), history: List<Text> }
-
-fn Queue.text(self) -> Str { @history[@history.size - 1] }
-
-fn Queue.work_on(edit self, changes: [Change]) -> plans.Plan {
-  latest = @history.size - 1
-  if @watch.needs_review(latest) {
-    var review = Review.new(@watch)
-    for id in reverse @watch.reviewed..@history.size {
-      review.add_older(revision_with(id, @history[id]))
-    }
-
-    found = review.finish(@text())
-    @watch.note_review(latest, found)
-  }
-
-  waiting = requests_for(changes)
-  plan = plans.combine(@text(), waiting, @watch.reverts_for(changes), Disputes.new(), 1)
-  if plan.needs_save() {
-    var applied = List<Change>()
-    for index, change in changes {
-      if plan.verdicts[index] is :applied { applied.push(change) }
-    }
-
-    @watch.note_save(applied + plan.stand_ins, latest, latest + 1)
-    @watch.note_additions(plan.steps.map(step => step.move.change))
-    @history.push(plan.text)
-  }
-
-  plan
-}
+// ## Reverts, against a plain model
 
 fn check_turns(links: [Title; 3], turns: [Turn]) {
   var model = Model.new(links)
