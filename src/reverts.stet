@@ -3,7 +3,7 @@
 import ./changes { Change }
 import ./clearings { Cleared }
 import ./outline { Outline }
-import ./places { Certainty, Subject }
+import ./places { Certainty, Place, Subject }
 import ./row_edits
 import ./shuffles
 
@@ -163,7 +163,8 @@ fn Edit.needs_again(self, change: Change, view: View) -> Bool {
     :sure => @brings_back(change)
     :with_doubtful => @before is some(page)
       and change.pending(@after, :sure_or_not).size > change.pending(page, :sure_or_not).size
-    :with_cleared => has_more_of_any(to_replace(change, @after), to_replace(change, @before))
+    :with_cleared =>
+      has_more_of_any(texts_of(change.pending(@after), @after), @texts_before(change))
   }
 }
 
@@ -192,7 +193,7 @@ fn has_fewer_results(
 pub fn Edit.brings_back(self, change: Change) -> Bool {
   // It does if some spelling of the old title, or some other value, is there more often than
   // before.
-  claim if @uncleared_to_replace(change) returns now and to_replace(change, @before) returns had {
+  claim if @texts_after(change) returns now and @texts_before(change) returns had {
     result == any text in now { now.count_of(text) > had.count_of(text) }
   }
 
@@ -204,26 +205,29 @@ pub fn Edit.brings_back(self, change: Change) -> Bool {
 
   claim if result { change.applies_to(@after) and @leaves_uncleared(change) }
 
-  has_more_of_any(@uncleared_to_replace(change), to_replace(change, @before))
+  has_more_of_any(@texts_after(change), @texts_before(change))
 }
 
 spec fn Edit.leaves_uncleared(self, change: Change) -> Bool {
   any place in change.pending(@after) { not @cleared.has(place) }
 }
 
-fn Edit.uncleared_to_replace(self, change: Change) -> List<Text> {
+// These two return what the change would replace, leaving out the places that were cleared.
+fn Edit.texts_after(self, change: Change) -> List<Text> {
   claim result.is_empty() == not @leaves_uncleared(change)
 
-  change.pending(@after)
-    .filter(place => not @cleared.has(place))
-    .map(place => copy place.span.of(@after.text))
+  texts_of(change.pending(@after).filter(place => not @cleared.has(place)), @after)
 }
 
-fn to_replace(change: Change, page: Outline?) -> List<Text> {
-  claim result.is_empty() == not (page is some(known) and change.applies_to(known))
+fn Edit.texts_before(self, change: Change) -> List<Text> {
+  claim result.is_empty() == not (@before is some(page) and change.applies_to(page))
 
-  known = page else return []
-  change.pending(known).map(place => copy place.span.of(known.text))
+  page = @before else return []
+  texts_of(change.pending(page), page)
+}
+
+fn texts_of(all: [Place], page: Outline) -> List<Text> {
+  all.map(place => copy place.span.of(page.text))
 }
 
 fn has_more_of_any(now: [Text], before: [Text]) -> Bool {

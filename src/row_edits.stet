@@ -28,7 +28,7 @@ fn Group.gain_in(self, state: State) -> Int {
 
 // Says whether an edit takes the parameter out of a call. A new call that never had it is no such
 // edit. `before` is none if the earlier text is unknown.
-pub fn takes_out(change: Change, before: Outline?, after: Outline) -> Bool {
+pub fn takes_out(change: Change, before: read Outline?, after: Outline) -> Bool {
   if not any_has(:nothing, change, after) { return false }
   page = before else return true
   (had, now) = (rows_of(change, page), rows_of(change, after))
