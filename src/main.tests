@@ -155,6 +155,22 @@ test "requests that need no edit are reported once" {
   })
 }
 
+test "the first run in README.md goes as it's shown" {
+  with_queue(() => {
+    Peers.write("Axe", `{{Item|damage=5}} From the [[Old mine]]. [[Category:Weapons]]`)
+    lines: [Text] = [
+      `{"id":"1","bot":"Links","rule":"mines","page":"Axe","action":"rename_link","from":"Old mine","to":"Deep mine"}`,
+      `{"id":"2","bot":"Stats","rule":"patch 1.6","page":"Axe","action":"set_value","template":"Item","parameter":"damage","value":"12"}`,
+      `{"id":"3","bot":"Sorter","rule":"tools","page":"Axe","action":"move_category","from":"Tools","to":"Weapons"}`,
+    ]
+    expect run_command("submit queue", input: lines.join("\n") + "\n").stdout
+      == reports_of(lines, `"waiting"`)
+    expect run_command("run queue --until-idle").stdout
+      == reports_of(lines[..2], applied) + report_of(lines[2], unnecessary)
+    expect Peers.text("Axe") == `{{Item|damage=12}} From the [[Deep mine]]. [[Category:Weapons]]`
+  })
+}
+
 test "three bots' requests make one edit" {
   with_queue(() => {
     Peers.write(
