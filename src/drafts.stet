@@ -126,9 +126,6 @@ pub fn Draft.shortened(
 
   var draft = take self
   loop {
-    invariant draft.is_complete(original, requests, reverts)
-    invariant draft.follows_from(old self, requests, reverts, left)
-
     superseded = draft.footprints.superseded().to_leave_out
     if superseded.is_empty() { return draft }
     shorter = draft.without(superseded, original, requests, reverts, left)

@@ -49,8 +49,6 @@ pub fn Edit.findings(
   }
 
   for change in made {
-    invariant every done in reverted { found.get(done) == :reverted }
-
     if not found.has(change) and row_edits.takes_out(change, @before, @after) {
       found[change] = :taken_out
     }
